@@ -3,6 +3,7 @@ import ./ports { Port }
 
 pub const container_count = 720
 pub const ship_count = 24
+pub const unpacking_hours = 72
 
 pub type ContainerId = Int where 0 <= it < container_count
 pub type ShipId = Int where 0 <= it < ship_count
@@ -19,6 +20,36 @@ pub type Status =
 // `origin` is the port that last filled it.
 pub data Container { id: ContainerId, origin: Port, status: Status }
 
-pub fn Container.is_cargo_on(self, ship: ShipId) -> Bool {
-  @status is :laden(on, _, _) and on == ship
+pub fn Status.ship(self) -> ShipId? {
+  match self {
+    :laden(on, _, _) | :returning(on) => on
+    :empty(_) | :booked(_, _) | :unpacking(_, _) => none
+  }
+}
+
+pub fn Status.is_cargo_on(self, ship: ShipId) -> Bool { self is :laden(on, _, _) and on == ship }
+
+// A ship's visit to a port. `drop_offs` has, for each importer, the port where this ship would land
+// its cargo. It leaves out the importers whose way the ship isn't going.
+pub data Call { ship: ShipId, port: Port, drop_offs: Map<Port, Port> }
+
+pub fn Status.is_booked_for(self, call: Call) -> Bool {
+  self is :booked(at, to) and at == call.port and call.drop_offs.has(to)
+}
+
+pub fn Status.is_due_off(self, call: Call) -> Bool {
+  self is :laden(on, off_at, _) and on == call.ship and off_at == call.port
+}
+
+// What becomes of cargo that's landed: it's unpacked if it has arrived, or waits for another ship.
+pub fn Status.landed_at(self, port: Port, hour: Int) -> Status {
+  if self is :laden(_, _, to) and to != port { return :booked(port, to) }
+  :unpacking(port, hour + unpacking_hours)
+}
+
+pub fn Status.loaded_for(self, call: Call) -> Status {
+  require @is_booked_for(call)
+
+  :booked(_, to) = self else never
+  :laden(call.ship, call.drop_offs[to], to)
 }

@@ -1,6 +1,6 @@
 // Where every container is. Other modules can only change a Ledger through these methods, so its
 // rules hold whatever the planner asks for, and whatever services are drawn.
-import ./containers { Container, ShipId, Status, container_count, ship_count }
+import ./containers { Call, Container, ContainerId, ShipId, Status, container_count, ship_count }
 import ./ports { Port, port_count }
 
 // A container goes to the end of the list whenever it's handled. So among those in one place, the
@@ -16,7 +16,7 @@ pub type Ledger {
   claim every id in 0..container_count { @containers.count(box => box.id == id) == 1 }
   // No ship carries more than its slots.
   claim every ship: ShipId {
-    @containers.count(box => box.is_cargo_on(ship))
+    @containers.count(box => box.status.is_cargo_on(ship))
         + @containers.count(box => box.status == :returning(ship))
       <= @slots[ship]
   }
@@ -41,7 +41,14 @@ pub fn Ledger.empties_on(self, ship: ShipId) -> Size {
 }
 
 pub fn Ledger.cargo_on(self, ship: ShipId) -> Size {
-  @containers.count(box => box.is_cargo_on(ship))
+  @containers.count(box => box.status.is_cargo_on(ship))
+}
+
+// The slots that cargo doesn't take, whether or not there are empties in them.
+pub fn Ledger.spare_slots(self, ship: ShipId) -> Size { @slots[ship] - @cargo_on(ship) }
+
+pub fn Ledger.waiting_for(self, call: Call) -> Size {
+  @containers.count(box => box.status.is_booked_for(call))
 }
 
 pub fn Ledger.booked_at(self, port: Port) -> Size {
@@ -55,10 +62,46 @@ pub fn Ledger.spare_at(self, port: Port) -> Size { max(@empties_at(port) - @need
 
 pub fn Ledger.shortage_at(self, port: Port) -> Size { max(@needs(port) - @empties_at(port), 0) }
 
-fn handle(edit containers: List<Container>, index: Size, status: Status) {
-  box = containers.remove(index)
+// ## Moving one container
+
+// How a count changes when a container that `was` counted or not, `is_now` counted or not.
+spec fn change(was: Bool, is_now: Bool) -> Int {
+  (if is_now { 1 } else { 0 }) - (if was { 1 } else { 0 })
+}
+
+fn Ledger.handle(edit self, index: ContainerId, status: Status) {
+  proved require if status.ship() is some(ship) { @empties_on(ship) < @spare_slots(ship) }
+  spec was = (old @containers)[index].status
+  claim @orders == old @orders and @slots == old @slots
+  claim every port: Port {
+    @empties_at(port)
+      == (old self).empties_at(port) + change(was == :empty(port), status == :empty(port))
+  }
+
+  claim every ship: ShipId {
+    @empties_on(ship)
+      == (old self).empties_on(ship) + change(was == :returning(ship), status == :returning(ship))
+  }
+
+  claim every ship: ShipId {
+    @cargo_on(ship)
+      == (old self).cargo_on(ship) + change(was.is_cargo_on(ship), status.is_cargo_on(ship))
+  }
+
+  claim every call: Call {
+    @waiting_for(call)
+      == (old self).waiting_for(call) + change(was.is_booked_for(call), status.is_booked_for(call))
+  }
+
+  box = @containers.remove(index)
   origin = if box.status is :empty(port) and status is :booked(_, _) { port } else { box.origin }
-  containers.push(Container { id: box.id, origin, status })
+  @containers.push(Container { id: box.id, origin, status })
+}
+
+fn Ledger.top(self, status: Status) -> ContainerId {
+  claim @containers[result].status == status
+
+  @containers.find_last_where(box => box.status == status) else panic("there's no such box")
 }
 
 // ## Ashore
@@ -80,7 +123,7 @@ pub fn Ledger.fill(edit self, port: Port) -> Bool {
 
   top = @containers.find_last_where(box => box.status == :empty(port)) else return false
   customer = @orders[Int(port)].pop() else return false
-  handle(edit @containers, top, :booked(port, customer))
+  @handle(top, :booked(port, customer))
   true
 }
 
@@ -88,7 +131,7 @@ pub fn Ledger.fill(edit self, port: Port) -> Bool {
 pub fn Ledger.unpack(edit self, hour: Int) {
   for index in reverse 0..container_count {
     if @containers[index].status is :unpacking(port, until) and until <= hour {
-      handle(edit @containers, index, :empty(port))
+      @handle(index, :empty(port))
     }
   }
 }
@@ -96,8 +139,113 @@ pub fn Ledger.unpack(edit self, hour: Int) {
 // Takes the goods back out of the containers that are waiting to go between two ports.
 pub fn Ledger.cancel(edit self, from: Port, to: Port) {
   for index in reverse 0..container_count {
-    if @containers[index].status == :booked(from, to) {
-      handle(edit @containers, index, :empty(from))
+    if @containers[index].status == :booked(from, to) { @handle(index, :empty(from)) }
+  }
+}
+
+// ## Ships
+
+pub fn Ledger.launch(edit self, ship: ShipId, slots: Size) {
+  require @slots[ship] == 0
+
+  @slots[ship] = slots
+}
+
+// Lands everything that's aboard, and lays the ship up.
+pub fn Ledger.retire(edit self, ship: ShipId, port: Port, hour: Int) {
+  claim @slots[ship] == 0
+
+  while @containers.find_where(box => box.status.is_cargo_on(ship)) is some(index) {
+    @handle(index, @containers[index].status.landed_at(port, hour))
+  }
+
+  while @empties_on(ship) > 0 {
+    invariant @cargo_on(ship) == 0
+
+    @handle(@top(:returning(ship)), :empty(port))
+  }
+
+  @slots[ship] = 0
+}
+
+// Works a ship in port. The planner would like it to sail with `planned` empties.
+pub fn Ledger.work(edit self, call: Call, planned: Size, hour: Int) {
+  // Empties never displace booked cargo: if any is left behind, every slot holds cargo.
+  claim @waiting_for(call) == 0 or @cargo_on(call.ship) == @slots[call.ship]
+
+  // No port loses a box that it needs for this week's exports.
+  claim @orders == old @orders and @slots == old @slots
+  claim every port: Port { @shortage_at(port) <= (old self).shortage_at(port) }
+
+  // Within those two rules, the planner gets all that it asks for.
+  spec available = old @empties_on(call.ship) + old @spare_at(call.port)
+  claim @empties_on(call.ship) == min(min(planned, available), @spare_slots(call.ship))
+
+  @discharge(call, hour)
+  @load_cargo(call)
+  @trim_empties(call, min(planned, @spare_slots(call.ship)))
+}
+
+// Empties have only passed between the ship and its port, and the orders and slots are as they
+// were.
+spec fn only_traded_empties(before: Ledger, after: Ledger, call: Call) -> Bool {
+  after.orders == before.orders
+    and after.slots == before.slots
+    and after.empties_on(call.ship) + after.empties_at(call.port)
+      == before.empties_on(call.ship) + before.empties_at(call.port)
+    and every port: Port {
+      port == call.port or after.empties_at(port) == before.empties_at(port)
+    }
+}
+
+fn Ledger.discharge(edit self, call: Call, hour: Int) {
+  claim only_traded_empties(old self, self, call)
+  claim @empties_on(call.ship) == old @empties_on(call.ship)
+
+  while @containers.find_where(box => box.status.is_due_off(call)) is some(index) {
+    invariant only_traded_empties(old self, self, call)
+    invariant @empties_on(call.ship) == old @empties_on(call.ship)
+
+    @handle(index, @containers[index].status.landed_at(call.port, hour))
+  }
+}
+
+// The cargo that has waited longest goes first, and an empty goes ashore if it's in the way.
+fn Ledger.load_cargo(edit self, call: Call) {
+  claim only_traded_empties(old self, self, call)
+  claim @waiting_for(call) == 0 or @spare_slots(call.ship) == 0
+  claim @empties_on(call.ship) == min(old @empties_on(call.ship), @spare_slots(call.ship))
+
+  while @waiting_for(call) > 0 and @spare_slots(call.ship) > 0 {
+    invariant only_traded_empties(old self, self, call)
+    invariant @empties_on(call.ship) == min(old @empties_on(call.ship), @spare_slots(call.ship))
+
+    if @empties_on(call.ship) == @spare_slots(call.ship) {
+      @handle(@top(:returning(call.ship)), :empty(call.port))
+    }
+
+    oldest = @containers.find_where(box => box.status.is_booked_for(call)) else never
+    @handle(oldest, @containers[oldest].status.loaded_for(call))
+  }
+}
+
+fn Ledger.trim_empties(edit self, call: Call, wanted: Size) {
+  proved require wanted <= @spare_slots(call.ship)
+  claim only_traded_empties(old self, self, call)
+  claim @waiting_for(call) == old @waiting_for(call)
+  claim @cargo_on(call.ship) == old @cargo_on(call.ship)
+  claim @empties_on(call.ship) == min(wanted, old @empties_on(call.ship) + old @spare_at(call.port))
+
+  goal = min(wanted, @empties_on(call.ship) + @spare_at(call.port))
+  while @empties_on(call.ship) != goal {
+    invariant only_traded_empties(old self, self, call)
+    invariant @waiting_for(call) == old @waiting_for(call)
+    invariant @cargo_on(call.ship) == old @cargo_on(call.ship)
+
+    if @empties_on(call.ship) < goal {
+      @handle(@top(:empty(call.port)), :returning(call.ship))
+    } else {
+      @handle(@top(:returning(call.ship)), :empty(call.port))
     }
   }
 }

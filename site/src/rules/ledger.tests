@@ -20,3 +20,66 @@ test "canceling empties the containers for one customer, and leaves the others b
   ledger.cancel(:meilun, :solano)
   expect ledger.booked_at(:meilun) == 1 and ledger.empties_at(:meilun) == 79
 }
+
+fn call_at(port: Port, drop_offs: [(Port, Port)] = []) -> Call {
+  Call { ship: 0, port, drop_offs: Map.of(drop_offs, pair => pair) }
+}
+
+// Ship 0 has ten slots, and Meilun has filled a container for each of these customers.
+fn with_cargo(customers: [Port]) -> Ledger {
+  var ledger = Ledger()
+  ledger.launch(0, 10)
+  ledger.take_orders(:meilun, customers.reversed())
+  while ledger.fill(:meilun) {}
+  ledger
+}
+
+test "cargo is delivered, and is an empty of its exporter's three days later" {
+  var ledger = with_cargo([:solano, :norhaven])
+  ledger.work(call_at(:meilun, [(:solano, :solano)]), 0, 0)
+  ledger.work(call_at(:tamoa), 0, 50)
+  expect ledger.cargo_on(0) == 1 and ledger.booked_at(:meilun) == 1
+  ledger.work(call_at(:solano), 0, 100)
+  ledger.unpack(171)
+  expect ledger.cargo_on(0) == 0 and ledger.empties_at(:solano) == 80
+  ledger.unpack(172)
+  expect ledger.empties_at(:solano) == 81 and ledger.containers.last()?.origin == :meilun
+}
+
+test "cargo that changes ships waits on the quay, and is still its exporter's" {
+  var ledger = with_cargo([:solano])
+  ledger.work(call_at(:meilun, [(:solano, :tamoa)]), 0, 0)
+  ledger.work(call_at(:tamoa), 0, 50)
+  expect ledger.containers.last()?.status == :booked(:tamoa, :solano)
+  expect ledger.containers.last()?.origin == :meilun
+}
+
+test "a ship that's full of empties lands just enough of them to take the cargo" {
+  var ledger = with_cargo(List.filled(4, Port.solano))
+  ledger.work(call_at(:tamoa), 99, 0)
+  expect ledger.empties_on(0) == 10
+  ledger.work(call_at(:meilun, [(:solano, :solano)]), 99, 50)
+  expect ledger.cargo_on(0) == 4 and ledger.empties_on(0) == 6
+}
+
+test "the newest cargo is what a full ship leaves behind" {
+  var ledger = with_cargo(List.filled(10, Port.solano) + [Port.tamoa])
+  ledger.work(call_at(:meilun, [(:solano, :solano), (:tamoa, :tamoa)]), 5, 0)
+  expect ledger.containers.count(box => box.status == :booked(:meilun, :tamoa)) == 1
+  expect ledger.cargo_on(0) == 10 and ledger.empties_on(0) == 0
+}
+
+test "a greedy plan leaves the port the boxes for its orders" {
+  var ledger = with_cargo([])
+  ledger.take_orders(:tamoa, List.filled(77, Port.solano))
+  ledger.work(call_at(:tamoa), 10, 0)
+  expect ledger.empties_on(0) == 3 and ledger.empties_at(:tamoa) == 77
+}
+
+test "a ship that retires lands everything" {
+  var ledger = with_cargo([:solano, :tamoa])
+  ledger.work(call_at(:meilun, [(:solano, :solano), (:tamoa, :tamoa)]), 5, 0)
+  ledger.retire(0, :tamoa, 50)
+  expect ledger.booked_at(:tamoa) == 1 and ledger.empties_at(:tamoa) == 85
+  expect ledger.containers.count(box => box.status == :unpacking(:tamoa, 122)) == 1
+}
