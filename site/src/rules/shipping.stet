@@ -1,0 +1,87 @@
+// The whole trade, an hour at a time: ports fill containers, ships call, and importers unpack.
+import ./calendar { Season, week_hours }
+import ./fleet { Fleet, Visit }
+import ./ledger { Ledger }
+import ./ports { Port, port_count }
+import ./routes { Routes }
+import ./tally { Tally }
+import ./trade { Trade }
+
+// An exporter refuses a customer's orders while this many of its containers for them wait on quays.
+const most_waiting = 20
+
+// `hour` is the next one to be played. `tallies` has each port's figures for this week so far, and
+// `past_weeks` has the same for up to a year of finished weeks, with the latest last.
+pub type Shipping {
+  pub trade: Trade = Trade(),
+  pub fleet: Fleet = Fleet(),
+  pub readonly ledger: Ledger = Ledger(),
+  pub readonly hour: Int = 0,
+  pub readonly past_weeks: List<List<Tally>> = [],
+  tallies: List<Tally> = List.filled(port_count, Tally {}),
+}
+
+pub fn Shipping.new() -> Shipping { Shipping {} }
+
+pub fn Shipping.week(self) -> Int { @hour / week_hours }
+
+pub fn Shipping.season(self) -> Season { calendar.season_of(@week()) }
+
+pub fn Shipping.play_hour(edit self) {
+  if @hour % week_hours == 0 { @begin_week() }
+  @ledger.unpack(@hour)
+  for visit in @fleet.visits(@hour, @hour + 1) { @receive(visit) }
+  for port in Port.all { @fill_due_orders(port) }
+  @hour += 1
+  if @hour % week_hours == 0 { @end_week() }
+}
+
+fn Shipping.begin_week(edit self) {
+  routes = Routes(@fleet)
+  for port in Port.all {
+    // Cargo whose service has closed would otherwise hold on to its containers for ever.
+    for to in Port.all {
+      if not routes.links(port, to) { @ledger.cancel(port, to) }
+    }
+
+    wanted = @trade.customers(port, @week(), @season())
+    accepted = wanted.filter(to => routes.links(port, to) and @backlog(port, to) < most_waiting)
+    @tallies[Int(port)] = Tally { no_ship: wanted.size - accepted.size }
+    @ledger.take_orders(port, accepted)
+  }
+}
+
+fn Shipping.backlog(self, exporter: Port, customer: Port) -> Size {
+  @ledger.containers.count(
+    box => box.origin == exporter and box.status is :booked(_, to) and to == customer
+  )
+}
+
+fn Shipping.receive(edit self, visit: Visit) {
+  ship = visit.ship.id
+  if visit.ship.is_retiring {
+    @ledger.retire(ship, visit.port, @hour)
+    @fleet.lay_up(visit.line, ship)
+    return
+  }
+
+  if @ledger.slots[ship] == 0 {
+    @ledger.launch(ship, @fleet.services[visit.line].class.slots)
+  }
+
+  @ledger.work(Routes(@fleet).call_for(@fleet, visit), 0, @hour)
+}
+
+// A port spreads its orders over the week, and catches up when boxes come after a shortage.
+fn Shipping.fill_due_orders(edit self, port: Port) {
+  edit tally = @tallies[Int(port)]
+  accepted = tally.filled + @ledger.needs(port)
+  due = (accepted * (@hour % week_hours + 1)).ceil_div(week_hours)
+  while tally.filled < due and @ledger.fill(port) { tally.filled += 1 }
+}
+
+fn Shipping.end_week(edit self) {
+  for port in Port.all { @tallies[Int(port)].no_box = @ledger.needs(port) }
+  @past_weeks.push(@tallies)
+  if @past_weeks.size > calendar.year_weeks { _ = @past_weeks.remove(0) }
+}
