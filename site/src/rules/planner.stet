@@ -1,0 +1,123 @@
+// Finds the cheapest way to return empties, as a flow through a network of places and times. Each
+// port is a chain of nodes along which boxes wait, and each ship is a chain whose links have room
+// for its spare slots. The two are joined wherever a ship calls.
+import graph
+import ./calendar { day_hours }
+import ./containers { ShipId, container_count }
+import ./ports { Port }
+
+pub const horizon_weeks = 9
+
+// Each empty costs this much to lift on and off a ship, and this much for each hour aboard.
+pub const lift_dollars = 150
+pub const hourly_dollars = 1
+
+pub type WeeksAhead = Int where 0 <= it <= horizon_weeks
+
+// `aboard` counts the empties that a ship is carrying already, so it's 0 after the first call.
+pub type Happening =
+  | supply(boxes: Size)
+  | demand(boxes: Size, week: WeeksAhead)
+  | call(ship: ShipId, aboard: Size, spare_slots: Size)
+
+pub data Event { hour: Int, port: Port, what: Happening }
+
+// `loads` says how many empties a ship should sail with, after its call at some hour. `covered`
+// counts the orders that will get a box.
+pub data Plan { loads: Map<(ShipId, Int), Size> = Map(), covered: Int = 0, dollars: Int = 0 }
+
+pub fn Plan.load(self, ship: ShipId, hour: Int) -> Size { @loads.get((ship, hour)) else 0 }
+
+// Covers as many orders as it can, the soonest first, for the fewest dollars. The events have to be
+// in order.
+pub fn plan(events: [Event]) -> Plan {
+  var network = Network {}
+  last_hour = events.last()?.hour else return Plan {}
+  for event in events { network.add(event, (last_hour - event.hour) / day_hours) }
+
+  flow = network.solve()
+  var found = Plan { covered: flow.total }
+  for index, link in network.links {
+    boxes = Int(flow.edge_flows[index])
+    found.dollars += boxes * link.dollars
+    if boxes > 0 and link.sailing is some(sailing) { found.loads[sailing] = boxes }
+  }
+
+  found
+}
+
+const source = 0
+const sink = 1
+
+// The solver takes one cost for each link, so our three aims are weighted to keep them in order:
+// sooner weeks, then dollars, and then lifting late, so that a box stays put until it's wanted.
+const week_weight = 400_000_000
+const dollar_weight = 2000
+
+data Link {
+  from: Int,
+  to: Int,
+  room: Size = container_count,
+  week: WeeksAhead = 0,
+  dollars: Int = 0,
+  days_early: Int = 0,
+  sailing: (ShipId, Int)? = none,
+}
+
+// A ship's latest call, from which the link to its next one will start.
+data Departure { node: Int, hour: Int, spare_slots: Size }
+
+type Network {
+  node_count: Int = 2,
+  links: List<Link> = [],
+  quays: Map<Port, Int> = Map(),
+  departures: Map<ShipId, Departure> = Map(),
+}
+
+fn Network.new_node(edit self) -> Int {
+  @node_count += 1
+  @node_count - 1
+}
+
+fn Network.add(edit self, event: Event, days_early: Int) {
+  quay = @new_node()
+  if @quays.get(event.port) is some(earlier) { @links.push(Link { from: earlier, to: quay }) }
+  @quays[event.port] = quay
+
+  match event.what {
+    :supply(boxes) => @links.push(Link { from: source, to: quay, room: boxes })
+    :demand(boxes, week) => @links.push(Link { from: quay, to: sink, room: boxes, week })
+    :call(ship, aboard, spare_slots) => {
+      deck = @arrive(ship, event.hour, spare_slots)
+      @links.push(Link { from: source, to: deck, room: aboard })
+      @links.push(Link { from: quay, to: deck, dollars: lift_dollars, days_early })
+      @links.push(Link { from: deck, to: quay })
+    }
+  }
+}
+
+fn Network.arrive(edit self, ship: ShipId, hour: Int, spare_slots: Size) -> Int {
+  node = @new_node()
+  if @departures.get(ship) is some(last) {
+    dollars = (hour - last.hour) * hourly_dollars
+    @links.push(Link {
+      from: last.node,
+      to: node,
+      room: last.spare_slots,
+      dollars,
+      sailing: (ship, last.hour),
+    })
+  }
+
+  @departures[ship] = Departure { node, hour, spare_slots }
+  node
+}
+
+fn Network.solve(self) -> graph.Flow {
+  shape = graph.Network.from_edges(@node_count, @links.map(link => (link.from, link.to)))
+    else panic("every link joins two nodes")
+  costs = @links.map(
+    link => u32(link.week * week_weight + link.dollars * dollar_weight + link.days_early)
+  )
+  shape.min_cost_flow(source, sink, @links.map(link => u32(link.room)), costs, Int.max_value())
+}
