@@ -1,21 +1,23 @@
 // The whole trade, an hour at a time: ports fill containers, ships call, and importers unpack.
 import ./calendar { Season, week_hours }
 import ./fleet { Fleet, Visit }
+import ./forecast
 import ./ledger { Ledger }
+import ./planner { Plan }
 import ./ports { Port, port_count }
 import ./routes { Routes }
 import ./tally { Tally }
 import ./trade { Trade }
 
-// An exporter refuses a customer's orders while this many of its containers for them wait on quays.
-const most_waiting = 20
-
 // `hour` is the next one to be played. `tallies` has each port's figures for this week so far, and
-// `past_weeks` has the same for up to a year of finished weeks, with the latest last.
+// `past_weeks` has the same for up to a year of finished weeks, with the latest last. A plan is
+// made every week, but ships only follow it while `is_planning`.
 pub type Shipping {
   pub trade: Trade = Trade(),
   pub fleet: Fleet = Fleet(),
+  pub is_planning: Bool = true,
   pub readonly ledger: Ledger = Ledger(),
+  pub readonly plan: Plan = Plan {},
   pub readonly hour: Int = 0,
   pub readonly past_weeks: List<List<Tally>> = [],
   tallies: List<Tally> = List.filled(port_count, Tally {}),
@@ -45,11 +47,20 @@ fn Shipping.begin_week(edit self) {
     }
 
     wanted = @trade.customers(port, @week(), @season())
-    accepted = wanted.filter(to => routes.links(port, to) and @backlog(port, to) < most_waiting)
+    accepted = wanted.filter(
+      to => routes.links(port, to)
+        and not is_backed_up(@backlog(port, to), wanted.count(other => other == to))
+    )
     @tallies[Int(port)] = Tally { no_ship: wanted.size - accepted.size }
     @ledger.take_orders(port, accepted)
   }
+
+  @plan = planner.plan(forecast.events(self, routes))
 }
+
+// An exporter refuses a customer's orders while too many of its boxes for them wait on quays. A
+// week or two of waiting is usual, where ships are few or cargo has to change.
+fn is_backed_up(waiting: Size, weekly_orders: Size) -> Bool { waiting >= 3 * weekly_orders + 6 }
 
 fn Shipping.backlog(self, exporter: Port, customer: Port) -> Size {
   @ledger.containers.count(
@@ -69,7 +80,8 @@ fn Shipping.receive(edit self, visit: Visit) {
     @ledger.launch(ship, @fleet.services[visit.line].class.slots)
   }
 
-  @ledger.work(Routes(@fleet).call_for(@fleet, visit), 0, @hour)
+  planned = if @is_planning { @plan.load(ship, @hour) } else { 0 }
+  @ledger.work(Routes(@fleet).call_for(@fleet, visit), planned, @hour)
 }
 
 // A port spreads its orders over the week, and catches up when boxes come after a shortage.

@@ -1,4 +1,7 @@
+import ./fleet { Line }
 import ./helpers { loop_of }
+import ./ports { Exports }
+import ./service { Class }
 import ./tally
 
 // Meilun would export 40 a week, of which about 12 are for Bellmouth, and nobody else exports. A
@@ -26,8 +29,9 @@ test "with no services, every order is refused and no box moves" {
   expect shipping.ledger.containers == Ledger().containers
 }
 
-test "one-way trade piles empties on the importer and starves the exporter" {
+test "with no planner, one-way trade piles empties on the importer and starves the exporter" {
   var shipping = one_way_trade()
+  shipping.is_planning = false
   play_weeks(edit shipping, 14)
   expect shipping.ledger.empties_at(:bellmouth) == 160 and shipping.ledger.empties_at(:meilun) == 0
 
@@ -47,7 +51,10 @@ test "a service that's too small makes the exporter refuse orders, and not hoard
   var shipping = Shipping()
   _ = shipping.fleet.open(loop_of([:meilun, :bellmouth], 2000, :feeder), 1, 0)
   play_weeks(edit shipping, 10)
-  expect 20 <= shipping.ledger.booked_at(:meilun) < 28
+
+  // Bellmouth orders six or seven a week, so the limit is 24 or 27, and a week's orders can pass
+  // it.
+  expect 24 <= shipping.ledger.booked_at(:meilun) < 27 + 7
 }
 
 test "closing a service brings every box ashore, and empties it" {
@@ -57,4 +64,74 @@ test "closing a service brings every box ashore, and empties it" {
   play_weeks(edit shipping, 3)
   expect shipping.fleet.services.is_empty() and shipping.ledger.slots.sum() == 0
   expect shipping.ledger.containers.all(box => box.status is :empty(_))
+}
+
+test "with the planner, the same trade loses no order" {
+  var shipping = one_way_trade()
+  play_weeks(edit shipping, 20)
+  expect all_weeks(shipping).no_box == 0 and all_weeks(shipping).filled > 200
+}
+
+test "empties change ships to reach a port that's two services away" {
+  var shipping = one_way_trade()
+  shipping.fleet = Fleet()
+  _ = shipping.fleet.open(loop_of([:tamoa, :bellmouth]), 2, 0)
+  _ = shipping.fleet.open(loop_of([:meilun, :tamoa]), 2, 0)
+  play_weeks(edit shipping, 28)
+  late = tally.total(shipping.past_weeks[12..].map(week => tally.total(week)))
+  expect late.no_box == 0 and late.filled > 240
+}
+
+test "while nothing is changed, every ship sails with just the empties that were planned" {
+  var shipping = Shipping(), carried = 0
+  _ = shipping.fleet.open(loop_of([:meilun, :kaishan, :norhaven, :bellmouth]), 5, 0)
+  for hour in 0..16 * week_hours {
+    shipping.play_hour()
+    for visit in shipping.fleet.visits(hour, hour + 1) {
+      expect shipping.ledger.empties_on(visit.ship.id) == shipping.plan.load(visit.ship.id, hour)
+      carried += shipping.ledger.empties_on(visit.ship.id)
+    }
+  }
+
+  expect carried > 200
+}
+
+type Move =
+  | open(first: Port, second: Port, third: Port, sailing_hours: u8, class: Class)
+  | close(Line)
+  | add_ship(Line)
+  | withdraw_ship(Line)
+  | set_exports(Port, Exports)
+  | set_planning(Bool)
+
+fn make(edit shipping: Shipping, move: Move) {
+  match move {
+    :open(first, second, third, hours, class) => {
+      _ = shipping.fleet.open(
+        loop_of([first, second, third], hours, class),
+        5,
+        shipping.hour,
+      ) catch _ {}
+    }
+    :close(line) => shipping.fleet.close(line)
+    :add_ship(line) => shipping.fleet.add_ship(line, shipping.hour)
+    :withdraw_ship(line) => shipping.fleet.withdraw_ship(line)
+    :set_exports(port, exports) => shipping.trade.set_exports(port, exports)
+    :set_planning(is_on) => shipping.is_planning = is_on
+  }
+}
+
+type Game = List<(Move, u8)> where it.size <= 8
+
+test "whatever a person does, no box is left on a ship that has gone" (game: Game) {
+  set_time_limit(120s)
+  var shipping = one_way_trade()
+  for (move, hours) in game {
+    make(edit shipping, move)
+    for _ in 0..hours { shipping.play_hour() }
+    for ship in shipping.fleet.idle_ships() { expect shipping.ledger.slots[ship] == 0 }
+    for _, service in shipping.fleet.services {
+      expect service.ships.all(ship => shipping.ledger.slots[ship.id] <= service.class.slots)
+    }
+  }
 }

@@ -1,0 +1,115 @@
+// What the planner expects of the coming weeks: where empties will turn up, where they'll be
+// wanted, and how many slots the cargo will leave spare. It assumes that this week's trade goes on,
+// so a new season, or a hand on a port's trade, takes it by surprise.
+import ./calendar { week_hours }
+import ./containers { Call, ShipId, Status }
+import ./planner { Event, horizon_weeks }
+import ./ports { Port }
+import ./routes { Routes }
+import ./shipping { Shipping }
+
+// A load of cargo, which may not be in a container until the hour `ready`.
+data Parcel { ready: Int, status: Status }
+
+type Forecast { events: List<Event> = [], parcels: List<Parcel> = [] }
+
+// Call this at the start of a week, once the ports have taken their orders.
+pub fn events(shipping: Shipping, routes: Routes) -> List<Event> {
+  var forecast = Forecast {}
+  forecast.add_stock(shipping)
+  forecast.add_orders(shipping, routes)
+  forecast.parcels.sort_by(parcel => parcel.ready)
+  forecast.add_calls(shipping, routes)
+
+  // Boxes that are unpacked in some hour can leave in the same one.
+  forecast.events.sorted_by(event => (event.hour, event.what is not :supply(_)))
+}
+
+// The boxes that a port needs this week aren't offered to the planner at all.
+fn Forecast.add_stock(edit self, shipping: Shipping) {
+  (hour, last_chance) = (shipping.hour, shipping.hour + week_hours - 1)
+  for port in Port.all {
+    @events.push(Event { hour, port, what: :supply(shipping.ledger.spare_at(port)) })
+    @events.push(Event {
+      hour: last_chance,
+      port,
+      what: :demand(shipping.ledger.shortage_at(port), 0),
+    })
+  }
+
+  for box in shipping.ledger.containers { @follow(Parcel { ready: hour, status: box.status }) }
+}
+
+fn Forecast.follow(edit self, parcel: Parcel) {
+  match parcel.status {
+    :booked(_, _) | :laden(_, _, _) => @parcels.push(parcel)
+    :unpacking(port, until) => @events.push(Event { hour: until, port, what: :supply(1) })
+    :empty(_) | :returning(_) => {}
+  }
+}
+
+fn Forecast.add_orders(edit self, shipping: Shipping, routes: Routes) {
+  for port in Port.all {
+    @add_parcels(port, shipping.ledger.orders[Int(port)], shipping.hour)
+    for week in 1..=horizon_weeks {
+      hour = shipping.hour + week * week_hours
+      customers = shipping.trade.customers(port, shipping.week() + week, shipping.season())
+        .filter(to => routes.links(port, to))
+      @events.push(Event { hour, port, what: :demand(customers.size, week) })
+      @add_parcels(port, customers, hour)
+    }
+  }
+}
+
+// A port fills its orders from the last to the first, evenly through the week.
+fn Forecast.add_parcels(edit self, port: Port, customers: [Port], week_start: Int) {
+  for place, to in customers.reversed() {
+    ready = week_start + place * week_hours / customers.size + 1
+    @parcels.push(Parcel { ready, status: :booked(port, to) })
+  }
+}
+
+fn Forecast.add_calls(edit self, shipping: Shipping, routes: Routes) {
+  fleet = shipping.fleet
+  var seen = Set<ShipId>()
+  for visit in fleet.visits(shipping.hour, shipping.hour + horizon_weeks * week_hours) {
+    ship = visit.ship.id
+    aboard = if seen.has(ship) { 0 } else { shipping.ledger.empties_on(ship) }
+    seen.add(ship)
+
+    call = routes.call_for(fleet, visit)
+    slots = if visit.ship.is_retiring { 0 } else { fleet.services[visit.line].class.slots }
+    @discharge(call, visit.hour, visit.ship.is_retiring)
+    spare_slots = @load(call, visit.hour, slots)
+    @events.push(Event {
+      hour: visit.hour,
+      port: visit.port,
+      what: :call(ship, aboard, spare_slots),
+    })
+  }
+}
+
+fn Forecast.discharge(edit self, call: Call, hour: Int, is_last_call: Bool) {
+  landed = @parcels.filter(parcel => parcel.gets_off(call, is_last_call))
+  @parcels.retain(parcel => not parcel.gets_off(call, is_last_call))
+  for parcel in landed {
+    @follow(Parcel { ready: hour, status: parcel.status.landed_at(call.port, hour) })
+  }
+}
+
+fn Parcel.gets_off(self, call: Call, is_last_call: Bool) -> Bool {
+  if is_last_call { @status.is_cargo_on(call.ship) } else { @status.is_due_off(call) }
+}
+
+// Returns how many slots are left.
+fn Forecast.load(edit self, call: Call, hour: Int, slots: Size) -> Size {
+  var spare = slots - @parcels.count(parcel => parcel.status.is_cargo_on(call.ship))
+  for edit parcel in @parcels {
+    if spare > 0 and parcel.ready <= hour and parcel.status.is_booked_for(call) {
+      parcel.status = parcel.status.loaded_for(call)
+      spare -= 1
+    }
+  }
+
+  spare
+}
