@@ -1,0 +1,39 @@
+import shading { Vec2 }
+import test_tabs { BrowserTab, css, open_blank_tab, open_tab, wait }
+import ./map/globe { View }
+
+with test_tabs
+
+fn open_world() -> BrowserTab {
+  tab = open_blank_tab()
+  tab.add_gpu()
+  tab.resize(1100, 720)
+  tab.set_frame_rate(10)
+  tab.visit("/")
+  wait(250ms)
+  tab
+}
+
+fn pixel_of(tab: BrowserTab, place: Vec2) -> Vec2 {
+  box = tab.bounding_box(css("canvas"))
+  view = View { window: vec2(F32(box.width), F32(box.height)) }
+  view.to_pixel(view.to_sheet(place))
+}
+
+fn color_of(tab: BrowserTab, place: Vec2) -> test_tabs.TestColor {
+  pixel = pixel_of(tab, place)
+  tab.color_at(css("canvas"), pixel.x, pixel.y)
+}
+
+test "a browser with no GPU is told so" {
+  tab = open_tab("/")
+  expect tab.is_visible("This page needs WebGPU.")
+}
+
+test "the globe has blue sea, warm land and polar ice, on a dark table" {
+  set_time_limit(5m)
+  tab = open_world()
+  (sea, land) = (color_of(tab, vec2(-40, -20)), color_of(tab, vec2(-122, -25)))
+  expect sea.b > sea.r + 25 and land.r > land.b
+  expect color_of(tab, vec2(0, 85)).r > 60 and color_of(tab, vec2(0, 93)).b < 25
+}
