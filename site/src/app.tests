@@ -1,6 +1,9 @@
 import shading { Vec2 }
 import test_tabs { BrowserTab, css, open_blank_tab, open_tab, wait }
 import ./map/globe { View }
+import ./map/harbors { harbor_of }
+import ./picture/colors
+import ./rules/ports { Port }
 
 with test_tabs
 
@@ -25,6 +28,11 @@ fn color_of(tab: BrowserTab, place: Vec2) -> test_tabs.TestColor {
   tab.color_at(css("canvas"), pixel.x, pixel.y)
 }
 
+fn is_near(color: test_tabs.TestColor, hex: u32) -> Bool {
+  (r, g, b) = (Int(hex >> 16), Int((hex >> 8) & 255), Int(hex & 255))
+  (color.r - r).abs() + (color.g - g).abs() + (color.b - b).abs() < 30
+}
+
 test "a browser with no GPU is told so" {
   tab = open_tab("/")
   expect tab.is_visible("This page needs WebGPU.")
@@ -36,4 +44,12 @@ test "the globe has blue sea, warm land and polar ice, on a dark table" {
   (sea, land) = (color_of(tab, vec2(-40, -20)), color_of(tab, vec2(-122, -25)))
   expect sea.b > sea.r + 25 and land.r > land.b
   expect color_of(tab, vec2(0, 85)).r > 60 and color_of(tab, vec2(0, 93)).b < 25
+}
+
+test "each port has a beacon of its own color" {
+  set_time_limit(5m)
+  tab = open_world()
+  for port in Port.all {
+    expect is_near(color_of(tab, harbor_of(port).beacon() + vec2(0, 0.5)), colors.port_hex(port))
+  }
 }

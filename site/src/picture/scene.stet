@@ -1,15 +1,21 @@
 // Draws the world, from the sea upward.
 import browser
 import graphics
+import ../rules/ports { Port }
 import ../world { World }
 import ./border
+import ./piers
+import ./strokes
 import ./terrain { Terrain }
 
 pub fn draw(canvas: HTMLCanvasElement, world: World, terrain: Terrain) {
-  view = world.view
+  (view, seconds) = (world.view, F32(world.seconds))
+  pixel_size = 1 / view.scale()
+  ashore = piers.towns(view, seconds) + Port.all.flat_map(port => piers.pier(port, view))
   graphics.Frame.new(canvas).render_to_screen(border.table_color, (edit pass) => {
     pass.camera = view.camera()
-    terrain.draw(edit pass, view, F32(world.seconds), 0)
+    terrain.draw(edit pass, view, seconds, 0)
+    strokes.draw(edit pass, ashore, pixel_size)
     border.draw(edit pass, view)
   })
 }

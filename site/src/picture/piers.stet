@@ -1,0 +1,60 @@
+// Each port's town, yard, pier, crane and beacon.
+import shading { Rgb, Vec2, black, direction, random, sin, srgb, vec2 }
+import ../map/globe { View }
+import ../map/harbors { harbor_of }
+import ../map/land
+import ../rules/ports { Port }
+import ./colors
+import ./strokes { Stroke }
+
+const concrete = srgb(0x9aa3ad)
+const lamplight = srgb(0xffd9a0)
+
+// A larger port has a larger town, whose lights thin out toward the country.
+fn town_lights(port: Port) -> List<Vec2> {
+  List
+    .filled_by(port.size * 5, light => {
+      seed = Int(port) * 1000 + light * 2
+      harbor_of(port).shore + direction(random(seed) * 6.3) * (2 + random(seed + 1).powi(2) * 26)
+    })
+    .filter(place => land.inland(place) > 0.5)
+}
+
+const lights = Port.all.flat_map(town_lights)
+
+pub fn towns(view: View, seconds: F32) -> List<Stroke> {
+  lights.map(place => {
+    twinkle = 0.6 + 0.25 * sin(seconds * 1.5 + place.x * 40)
+    strokes.glow(view.to_sheet(place), 0.6, lamplight.with_alpha(twinkle))
+  })
+}
+
+pub fn pier(port: Port, view: View) -> List<Stroke> {
+  (harbor, color) = (harbor_of(port), colors.of_port(port))
+  tip = view.to_sheet(harbor.beacon()) + vec2(0, 0.55)
+  root = tip + vec2(harbor.landward * 41, 0)
+  crane(tip, harbor.landward, color) + [
+    strokes.line(tip + 0.5, root + 0.5, 0.8, black.with_alpha(0.5)),
+    strokes.line(tip, root, 0.5, concrete.opaque()),
+    strokes.glow(tip, 8, color.with_alpha(0.3)),
+    strokes.dot(tip, 2.2, black.with_alpha(0.9)),
+    strokes.ring(tip, 2.2, 0.4, color.opaque()),
+    strokes.dot(tip, 1.1, color.opaque()),
+  ]
+}
+
+// The ends of each girder, as (landward, up) from the tip of the pier.
+const girders = [
+  (vec2(2.4, 0), vec2(2.4, 10.5)),
+  (vec2(-3.5, 7), vec2(6, 7)),
+  (vec2(-2.8, 7), vec2(2.4, 10.5)),
+  (vec2(6, 7), vec2(2.4, 10.5)),
+  (vec2(5, 0), vec2(5, 7)),
+  (vec2(2.4, 3.5), vec2(5, 7)),
+  (vec2(2.4, 3.5), vec2(5, 3.5)),
+]
+
+fn crane(tip: Vec2, landward: F32, color: Rgb) -> List<Stroke> {
+  (axes, steel) = (vec2(landward, -1), concrete.mix(color, 0.3).with_alpha(0.8))
+  girders.map(((from, to)) => strokes.line(tip + from * axes, tip + to * axes, 0.15, steel))
+}
