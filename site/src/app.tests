@@ -3,7 +3,9 @@ import test_tabs { BrowserTab, css, open_blank_tab, open_tab, wait }
 import ./map/globe { View }
 import ./map/harbors { harbor_of }
 import ./picture/colors
+import ./picture/hulls { Hull }
 import ./rules/ports { Port }
+import ./world { World }
 
 with test_tabs
 
@@ -17,9 +19,13 @@ fn open_world() -> BrowserTab {
   tab
 }
 
-fn pixel_of(tab: BrowserTab, place: Vec2) -> Vec2 {
+fn view_of(tab: BrowserTab) -> View {
   box = tab.bounding_box(css("canvas"))
-  view = View { window: vec2(F32(box.width), F32(box.height)) }
+  View { window: vec2(F32(box.width), F32(box.height)) }
+}
+
+fn pixel_of(tab: BrowserTab, place: Vec2) -> Vec2 {
+  view = view_of(tab)
   view.to_pixel(view.to_sheet(place))
 }
 
@@ -31,6 +37,16 @@ fn color_of(tab: BrowserTab, place: Vec2) -> test_tabs.TestColor {
 fn is_near(color: test_tabs.TestColor, hex: u32) -> Bool {
   (r, g, b) = (Int(hex >> 16), Int((hex >> 8) & 255), Int(hex & 255))
   (color.r - r).abs() + (color.g - g).abs() + (color.b - b).abs() < 30
+}
+
+// The colors of a row of pixels, between two points of the sheet.
+fn colors_along(tab: BrowserTab, from: Vec2, to: Vec2) -> List<test_tabs.TestColor> {
+  (start, end) = (view_of(tab).to_pixel(from), view_of(tab).to_pixel(to))
+  count = (end - start).length().to_int_clamped(1, 200)
+  List.filled_by(count, step => {
+    pixel = start.mix(end, F32(step) / F32(count))
+    tab.color_at(css("canvas"), pixel.x, pixel.y)
+  })
 }
 
 test "a browser with no GPU is told so" {
@@ -51,5 +67,18 @@ test "each port has a beacon of its own color" {
   tab = open_world()
   for port in Port.all {
     expect is_near(color_of(tab, harbor_of(port).beacon() + vec2(0, 0.5)), colors.port_hex(port))
+  }
+}
+
+test "each ship at sea is drawn where it is, in its service's color" {
+  set_time_limit(5m)
+  tab = open_world()
+  at_sea = World().vessels.filter(vessel => vessel.is_at_sea and vessel.place.x.abs() < 45)
+  expect at_sea.size >= 3
+  for vessel in at_sea {
+    hull = Hull(vessel, view_of(tab))
+    beam = hull.forward.perpendicular() * 3
+    expect colors_along(tab, hull.center - beam, hull.center + beam)
+      .any(color => is_near(color, colors.line_hex(vessel.line)))
   }
 }

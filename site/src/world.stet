@@ -1,9 +1,76 @@
 // All that the page shows. Nothing here is on the GPU, so the world goes on if that's lost.
+import shading { vec2 }
+import ./map/course { Course, Leg }
 import ./map/globe { View }
+import ./motion/vessels { Vessel }
+import ./rules/calendar { week_hours }
+import ./rules/containers { ship_count }
+import ./rules/fleet { Line }
+import ./rules/ports { Port }
+import ./rules/shipping { Shipping }
 
-// `seconds` is the time that the page has been open, for the waves and the clouds.
-pub type World { pub view: View = View {}, pub readonly seconds: F64 = 0.0 }
+const hours_a_second = 20.0
 
-pub fn World.new() -> World { World {} }
+// The trade has been going for a while when the page opens, so that there's something to see.
+const weeks_before_opening = 10
 
-pub fn World.step(edit self, seconds: F64) { @seconds += seconds }
+// `hours` is the time in the world, and `seconds` the time on the page, for the waves and clouds.
+pub type World {
+  pub view: View = View {},
+  pub readonly shipping: Shipping,
+  pub readonly courses: Map<Line, Course> = Map(),
+  pub readonly vessels: List<Vessel> = List.filled(ship_count, Vessel {}),
+  pub readonly hours: F64 = 0.0,
+  pub readonly seconds: F64 = 0.0,
+}
+
+const northern_loop = [
+  Leg { port: :meilun },
+  Leg { port: :kaishan, waypoints: [vec2(30, -51), vec2(0, -52), vec2(-30, -50)] },
+  Leg { port: :norhaven },
+  Leg {
+    port: :bellmouth,
+    waypoints: [vec2(-45, -17), vec2(-18, -26), vec2(18, -26), vec2(45, -17)],
+  },
+]
+
+const southern_loop = [
+  Leg { port: :suvarna },
+  Leg { port: :meilun, waypoints: [vec2(35, -3), vec2(0, -4), vec2(-40, 2)] },
+  Leg { port: :bellmouth },
+  Leg { port: :solano, waypoints: [vec2(-25, 46), vec2(0, 48), vec2(25, 49)] },
+]
+
+pub fn World.new() -> World {
+  // The containers begin where they're wanted, in proportion to each port's exports.
+  var world = World {
+    shipping: Shipping(homes: Port.all.flat_map(port => List.filled(port.exports, port))),
+  }
+
+  for legs in [northern_loop, southern_loop] {
+    _ = world.open(legs) catch _ { panic("there are ships for the first services") }
+  }
+
+  world.advance(F64(weeks_before_opening * week_hours), 1)
+  world
+}
+
+// Opens a service with enough ships to call at each port once a week, or with all that are idle.
+pub fn World.open(edit self, legs: [Leg]) -> Line {
+  course = Course(legs)
+  service = course.service()
+  line = @shipping.fleet.open(service, service.ships_for_weekly_calls(), @shipping.hour)
+  @courses[line] = course
+  line
+}
+
+pub fn World.step(edit self, seconds: F64) {
+  @seconds += seconds
+  @advance(seconds * hours_a_second, F32(seconds))
+}
+
+fn World.advance(edit self, hours: F64, seconds: F32) {
+  @hours += hours
+  while F64(@shipping.hour) <= @hours { @shipping.play_hour() }
+  vessels.update(edit @vessels, @shipping.fleet, @courses, @hours, seconds)
+}

@@ -36,6 +36,12 @@ pub fn View.to_sheet(self, place: Vec2) -> Vec2 {
   vec2(wrap(place.x - @center.x) * squeeze(place.y), place.y)
 }
 
+// What a short step from a place becomes on the sheet.
+pub fn View.stretch(self, place: Vec2, step: Vec2) -> Vec2 {
+  longitude = wrap(place.x - @center.x)
+  vec2((longitude + step.x) * squeeze(place.y + step.y) - longitude * squeeze(place.y), step.y)
+}
+
 pub fn View.to_place(self, on_sheet: Vec2) -> Vec2 {
   vec2(on_sheet.x / squeeze(on_sheet.y) + @center.x, on_sheet.y)
 }

@@ -1,5 +1,6 @@
 // The colors that mean something. Both the picture and the page's labels take them from here.
 import shading { Rgb, srgb }
+import ../rules/fleet { Line }
 import ../rules/ports { Port }
 
 pub table port_hex(port: Port) -> u32 {
@@ -17,3 +18,16 @@ pub table port_hex(port: Port) -> u32 {
 const port_colors = Port.all.map(port => srgb(port_hex(port)))
 
 pub fn of_port(port: Port) -> Rgb { port_colors[Int(port)] }
+
+pub table line_hex(line: Line) -> u32 {
+  :albatross => 0xe8e4d8
+  :petrel    => 0xf0908a
+  :tern      => 0x9be3a0
+  :gannet    => 0xc5adff
+  :fulmar    => 0xf2e58a
+  :skua      => 0x8db8ff
+}
+
+const line_colors = Line.all.map(line => srgb(line_hex(line)))
+
+pub fn of_line(line: Line) -> Rgb { line_colors[Int(line)] }

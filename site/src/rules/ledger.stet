@@ -21,11 +21,13 @@ pub type Ledger {
       <= @slots[ship]
   }
 
-// The containers begin empty, and shared evenly among the ports.
-pub fn Ledger.new() -> Ledger {
+// The containers begin empty, and are dealt out to `homes` in turn.
+pub fn Ledger.new(homes: [Port] = Port.all) -> Ledger {
+  require not homes.is_empty()
+
   var containers = List<Container>()
   for id in 0..container_count {
-    port = Port.all[id % port_count]
+    port = homes[id % homes.size]
     containers.push(Container { id, origin: port, status: :empty(port) })
   }
 

@@ -16,14 +16,16 @@ pub type Shipping {
   pub trade: Trade = Trade(),
   pub fleet: Fleet = Fleet(),
   pub is_planning: Bool = true,
-  pub readonly ledger: Ledger = Ledger(),
+  pub readonly ledger: Ledger,
   pub readonly plan: Plan = Plan {},
   pub readonly hour: Int = 0,
   pub readonly past_weeks: List<List<Tally>> = [],
   tallies: List<Tally> = List.filled(port_count, Tally {}),
 }
 
-pub fn Shipping.new() -> Shipping { Shipping {} }
+pub fn Shipping.new(homes: [Port] = Port.all) -> Shipping {
+  Shipping { ledger: Ledger(homes: homes) }
+}
 
 pub fn Shipping.week(self) -> Int { @hour / week_hours }
 
