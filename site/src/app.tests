@@ -2,7 +2,9 @@ import shading { Vec2 }
 import test_tabs { BrowserTab, css, open_blank_tab, open_tab, wait }
 import ./map/globe { View }
 import ./map/harbors { harbor_of }
+import ./motion/stowage { Stowed }
 import ./picture/colors
+import ./picture/heaps { Layout }
 import ./picture/hulls { Hull }
 import ./rules/ports { Port }
 import ./world { World }
@@ -49,6 +51,16 @@ fn colors_along(tab: BrowserTab, from: Vec2, to: Vec2) -> List<test_tabs.TestCol
   })
 }
 
+// The world as this tab shows it when it has just been opened.
+fn twin_of(tab: BrowserTab) -> World {
+  var world = World()
+  world.view = view_of(tab)
+  world.step(0.1)
+  world
+}
+
+fn brightness(color: test_tabs.TestColor) -> Int { max(max(color.r, color.g), color.b) }
+
 test "a browser with no GPU is told so" {
   tab = open_tab("/")
   expect tab.is_visible("This page needs WebGPU.")
@@ -81,4 +93,26 @@ test "each ship at sea is drawn where it is, in its service's color" {
     expect colors_along(tab, hull.center - beam, hull.center + beam)
       .any(color => is_near(color, colors.line_hex(vessel.line)))
   }
+}
+
+fn colors_down(tab: BrowserTab, world: World, stowed: Stowed) -> List<test_tabs.TestColor> {
+  pose = Layout(world).pose_of(stowed, world.hours)
+  colors_along(tab, pose.center - vec2(0, pose.size.y / 2), pose.center + vec2(0, pose.size.y / 2))
+}
+
+test "a full box is solid in its exporter's color, ashore or afloat, and an empty is hollow" {
+  set_time_limit(5m)
+  tab = open_world()
+  world = twin_of(tab)
+  settled = world.stowage.boxes.filter(stowed => stowed.flown(world.hours - 20) == 1)
+  on_pier = settled.first_where(stowed => stowed.spot.pile is :pier(_)) else never
+  on_deck = settled.first_where(stowed => stowed.box.status is :laden(_, _, _)) else never
+  for full in [on_pier, on_deck] {
+    expect colors_down(tab, world, full)
+      .any(color => is_near(color, colors.port_hex(full.box.origin)))
+  }
+
+  empty = settled.first_where(stowed => stowed.box.status == :empty(:orissay)) else never
+  shades = colors_down(tab, world, empty).map(brightness)
+  expect shades[shades.size / 2] < 70 and shades.any(shade => shade > 170)
 }

@@ -2,6 +2,7 @@
 import shading { vec2 }
 import ./map/course { Course, Leg }
 import ./map/globe { View }
+import ./motion/stowage { Stowage }
 import ./motion/vessels { Vessel }
 import ./rules/calendar { week_hours }
 import ./rules/containers { ship_count }
@@ -12,12 +13,13 @@ import ./rules/shipping { Shipping }
 const hours_a_second = 20.0
 
 // The trade has been going for a while when the page opens, so that there's something to see.
-const weeks_before_opening = 10
+const weeks_before_opening = 15
 
 // `hours` is the time in the world, and `seconds` the time on the page, for the waves and clouds.
 pub type World {
   pub view: View = View {},
   pub readonly shipping: Shipping,
+  pub readonly stowage: Stowage,
   pub readonly courses: Map<Line, Course> = Map(),
   pub readonly vessels: List<Vessel> = List.filled(ship_count, Vessel {}),
   pub readonly hours: F64 = 0.0,
@@ -43,15 +45,13 @@ const southern_loop = [
 
 pub fn World.new() -> World {
   // The containers begin where they're wanted, in proportion to each port's exports.
-  var world = World {
-    shipping: Shipping(homes: Port.all.flat_map(port => List.filled(port.exports, port))),
-  }
-
+  shipping = Shipping(homes: Port.all.flat_map(port => List.filled(port.exports, port)))
+  var world = World { shipping, stowage: Stowage(shipping.ledger.containers) }
   for legs in [northern_loop, southern_loop] {
     _ = world.open(legs) catch _ { panic("there are ships for the first services") }
   }
 
-  world.advance(F64(weeks_before_opening * week_hours), 1)
+  for _ in 0..weeks_before_opening * week_hours / 4 { world.advance(4, 1) }
   world
 }
 
@@ -71,6 +71,11 @@ pub fn World.step(edit self, seconds: F64) {
 
 fn World.advance(edit self, hours: F64, seconds: F32) {
   @hours += hours
-  while F64(@shipping.hour) <= @hours { @shipping.play_hour() }
+  if F64(@shipping.hour) <= @hours {
+    while F64(@shipping.hour) <= @hours { @shipping.play_hour() }
+    @stowage.follow(@shipping.ledger.containers, @hours)
+  }
+
+  @stowage.fade(hours)
   vessels.update(edit @vessels, @shipping.fleet, @courses, @hours, seconds)
 }

@@ -20,3 +20,22 @@ test "a ship is at a port's berth whenever the rules have it call there, and nev
 
   expect calls > 20
 }
+
+test "the piles in the picture hold just what the ledger says, with one box in each spot" {
+  var world = World()
+  for _ in 0..60 {
+    world.step(0.25)
+    (ledger, stowage) = (world.shipping.ledger, world.stowage)
+    expect Set.of(stowage.boxes.map(stowed => stowed.spot)).size == 720
+    expect stowage.boxes.all(stowed => stowed.spot.index < stowage.size_of(stowed.spot.pile))
+    for port in Port.all {
+      unpacking = ledger.containers.count(box => box.status is :unpacking(at, _) and at == port)
+      expect stowage.size_of(:yard(port)) == ledger.empties_at(port) + unpacking
+      expect stowage.size_of(:pier(port)) == ledger.booked_at(port)
+    }
+
+    for ship in 0..ship_count {
+      expect stowage.size_of(:deck(ship)) == ledger.cargo_on(ship) + ledger.empties_on(ship)
+    }
+  }
+}

@@ -35,10 +35,10 @@ fn Harbor.seaward(self, units: F32) -> Vec2 {
   @shore - vec2(@landward * units / globe.squeeze(@shore.y), 0)
 }
 
-pub fn Harbor.yard(self) -> Vec2 { @seaward(-17) }
+pub fn Harbor.yard(self) -> Vec2 { @seaward(-17.5) }
 
-pub fn Harbor.pier(self) -> Vec2 { @seaward(3) }
+pub fn Harbor.pier(self) -> Vec2 { @seaward(2.5) }
 
 pub fn Harbor.beacon(self) -> Vec2 { @seaward(10) }
 
-pub fn Harbor.berth(self) -> Vec2 { @seaward(15) }
+pub fn Harbor.berth(self) -> Vec2 { @seaward(16.5) }

@@ -77,7 +77,7 @@ fn Hull.color_at(self, at: Vec2, pixel_size: F32, seconds: F32) -> Rgba {
   house = max((at.x + deck.x + 0.85).abs() - 0.5, at.y - deck.y)
   paint = plating
     .mix(@color * 0.3, smoothstep(0.1, 0.15, bow))
-    .mix(@color, smoothstep(-0.3 - pixel_size / 2, -0.3 + pixel_size / 2, outside))
+    .mix(@color, smoothstep(-0.32 - pixel_size, -0.32, outside))
     .mix(bridge, smoothstep(pixel_size, 0, house))
 
   astern = deck.x + 4 - at.x

@@ -32,11 +32,19 @@ pub fn towns(view: View, seconds: F32) -> List<Stroke> {
 pub fn pier(port: Port, view: View) -> List<Stroke> {
   (harbor, color) = (harbor_of(port), colors.of_port(port))
   tip = view.to_sheet(harbor.beacon()) + vec2(0, 0.55)
-  root = tip + vec2(harbor.landward * 41, 0)
+  yard = view.to_sheet(harbor.yard()) + vec2(0, 0.55)
+  inland = vec2(harbor.landward * 14, 0)
   crane(tip, harbor.landward, color) + [
-    strokes.line(tip + 0.5, root + 0.5, 0.8, black.with_alpha(0.5)),
-    strokes.line(tip, root, 0.5, concrete.opaque()),
+    strokes.line(tip, tip + inland, 0.45, (concrete * 0.5).opaque()),
+    strokes.line(yard - inland, yard + inland, 0.45, (concrete * 0.5).opaque()),
     strokes.glow(tip, 8, color.with_alpha(0.3)),
+  ]
+}
+
+// Services are drawn from beacon to beacon, so these go on top of the ships and their boxes.
+pub fn beacon(port: Port, view: View) -> List<Stroke> {
+  (tip, color) = (view.to_sheet(harbor_of(port).beacon()) + vec2(0, 0.55), colors.of_port(port))
+  [
     strokes.dot(tip, 2.2, black.with_alpha(0.9)),
     strokes.ring(tip, 2.2, 0.4, color.opaque()),
     strokes.dot(tip, 1.1, color.opaque()),

@@ -4,7 +4,10 @@ import graphics
 import ../rules/ports { Port }
 import ../world { World }
 import ./border
-import ./hulls { Hull }
+import ./boxes { Crate }
+import ./colors
+import ./heaps { Layout }
+import ./hulls
 import ./piers
 import ./strokes { Stroke }
 import ./terrain { Terrain }
@@ -14,13 +17,15 @@ pub fn draw(canvas: HTMLCanvasElement, world: World, terrain: Terrain) {
   (view, seconds) = (world.view, F32(world.seconds))
   pixel_size = 1 / view.scale()
   ashore = piers.towns(view, seconds) + Port.all.flat_map(port => piers.pier(port, view))
-  ships = world.vessels.map(vessel => Hull(vessel, view))
+  layout = Layout(world)
   graphics.Frame.new(canvas).render_to_screen(border.table_color, (edit pass) => {
     pass.camera = view.camera()
     terrain.draw(edit pass, view, seconds, 0)
     strokes.draw(edit pass, services(world), pixel_size)
-    hulls.draw(edit pass, ships, pixel_size, seconds)
+    hulls.draw(edit pass, layout.ships, pixel_size, seconds)
     strokes.draw(edit pass, ashore, pixel_size)
+    boxes.draw(edit pass, crates(world, layout), pixel_size)
+    strokes.draw(edit pass, Port.all.flat_map(port => piers.beacon(port, view)), pixel_size)
     border.draw(edit pass, view)
   })
 }
@@ -28,4 +33,12 @@ pub fn draw(canvas: HTMLCanvasElement, world: World, terrain: Terrain) {
 fn services(world: World) -> List<Stroke> {
   world.shipping.fleet.services.keys()
     .flat_map(line => tracks.of_service(line, world.courses[line], world.view))
+}
+
+fn crates(world: World, layout: Layout) -> List<Crate> {
+  world.stowage.boxes.map(stowed => Crate {
+    pose: layout.pose_of(stowed, world.hours),
+    color: colors.of_port(stowed.box.origin),
+    fullness: stowed.fullness,
+  })
 }

@@ -20,6 +20,8 @@ pub type Status =
 // `origin` is the port that last filled it.
 pub data Container { id: ContainerId, origin: Port, status: Status }
 
+pub fn Status.is_full(self) -> Bool { self is not :empty(_) | :returning(_) }
+
 pub fn Status.ship(self) -> ShipId? {
   match self {
     :laden(on, _, _) | :returning(on) => on
