@@ -4,6 +4,7 @@ import ./map/globe { View }
 import ./map/harbors { harbor_of }
 import ./motion/stowage { Stowed }
 import ./picture/colors
+import ./picture/flows { Daub }
 import ./picture/heaps { Layout }
 import ./picture/hulls { Hull }
 import ./rules/ports { Port }
@@ -69,7 +70,7 @@ test "a browser with no GPU is told so" {
 test "the globe has blue sea, warm land and polar ice, on a dark table" {
   set_time_limit(5m)
   tab = open_world()
-  (sea, land) = (color_of(tab, vec2(-40, -20)), color_of(tab, vec2(-122, -25)))
+  (sea, land) = (color_of(tab, vec2(-42, 26)), color_of(tab, vec2(-122, -25)))
   expect sea.b > sea.r + 25 and land.r > land.b
   expect color_of(tab, vec2(0, 85)).r > 60 and color_of(tab, vec2(0, 93)).b < 25
 }
@@ -115,4 +116,23 @@ test "a full box is solid in its exporter's color, ashore or afloat, and an empt
   empty = settled.first_where(stowed => stowed.box.status == :empty(:orissay)) else never
   shades = colors_down(tab, world, empty).map(brightness)
   expect shades[shades.size / 2] < 70 and shades.any(shade => shade > 170)
+}
+
+test "cargo leaves a solid amber wake going west, and empties a hollow blue one going east" {
+  set_time_limit(5m)
+  tab = open_world()
+  world = twin_of(tab)
+  fresh = world.wakes.marks.filter(
+    mark => 30 < world.hours - mark.to.hour < 60 and mark.to.place.x.abs() < 45
+  )
+
+  laden = fresh.max_by(mark => mark.cargo) else never
+  middle = color_of(tab, world.view.to_place(Daub(laden, false, world.view, world.hours).to))
+  expect laden.to.heading.x < 0 and middle.r > 190 and middle.b < 110
+
+  hollow = fresh.max_by(mark => mark.empties) else never
+  ring = Daub(hollow, true, world.view, world.hours)
+  outward = colors_along(tab, ring.to, ring.to - vec2(0, ring.radius + 0.5))
+  expect hollow.to.heading.x > 0 and outward[0].g < 100
+  expect outward.any(color => color.g > 150 and color.b > color.r + 50)
 }

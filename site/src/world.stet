@@ -4,6 +4,7 @@ import ./map/course { Course, Leg }
 import ./map/globe { View }
 import ./motion/stowage { Stowage }
 import ./motion/vessels { Vessel }
+import ./motion/wakes { Wakes }
 import ./rules/calendar { week_hours }
 import ./rules/containers { ship_count }
 import ./rules/fleet { Line }
@@ -22,6 +23,7 @@ pub type World {
   pub readonly stowage: Stowage,
   pub readonly courses: Map<Line, Course> = Map(),
   pub readonly vessels: List<Vessel> = List.filled(ship_count, Vessel {}),
+  pub readonly wakes: Wakes = Wakes(),
   pub readonly hours: F64 = 0.0,
   pub readonly seconds: F64 = 0.0,
 }
@@ -78,4 +80,5 @@ fn World.advance(edit self, hours: F64, seconds: F32) {
 
   @stowage.fade(hours)
   vessels.update(edit @vessels, @shipping.fleet, @courses, @hours, seconds)
+  @wakes.trail(@vessels, @shipping.ledger, @hours)
 }

@@ -3,6 +3,9 @@ import shading { Rgb, srgb }
 import ../rules/fleet { Line }
 import ../rules/ports { Port }
 
+pub const cargo = srgb(0xffb347)
+pub const empties = srgb(0x8ff0ff)
+
 pub table port_hex(port: Port) -> u32 {
   :norhaven  => 0x5b9dff
   :bellmouth => 0x45d69a

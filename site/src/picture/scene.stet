@@ -1,11 +1,14 @@
 // Draws the world, from the sea upward.
 import browser
 import graphics
+import math { tau }
+import ../rules/calendar { week_hours, year_weeks }
 import ../rules/ports { Port }
 import ../world { World }
 import ./border
 import ./boxes { Crate }
 import ./colors
+import ./flows
 import ./heaps { Layout }
 import ./hulls
 import ./piers
@@ -18,9 +21,13 @@ pub fn draw(canvas: HTMLCanvasElement, world: World, terrain: Terrain) {
   pixel_size = 1 / view.scale()
   ashore = piers.towns(view, seconds) + Port.all.flat_map(port => piers.pier(port, view))
   layout = Layout(world)
-  graphics.Frame.new(canvas).render_to_screen(border.table_color, (edit pass) => {
+  winter = F32((world.hours / F64(year_weeks * week_hours) * tau).cos())
+
+  var frame = graphics.Frame.new(canvas)
+  wakes = flows.paint(edit frame, world.wakes.marks, view, world.hours)
+  frame.render_to_screen(border.table_color, (edit pass) => {
     pass.camera = view.camera()
-    terrain.draw(edit pass, view, seconds, 0)
+    terrain.draw(edit pass, view, wakes, seconds, winter)
     strokes.draw(edit pass, services(world), pixel_size)
     hulls.draw(edit pass, layout.ships, pixel_size, seconds)
     strokes.draw(edit pass, ashore, pixel_size)

@@ -7,11 +7,13 @@ import shading {
 import ../map/globe { View }
 import ../map/land
 import ../map/noise
+import ./colors
 
 const abyss = srgb(0x081a2e)
 const open_sea = srgb(0x0d2c47)
 const shallows = srgb(0x1a5a6c)
 const surf = srgb(0x8fc7c4)
+const ember = srgb(0xff7a28)
 const forest = srgb(0x294639)
 const steppe = srgb(0x52593f)
 const desert = srgb(0x756549)
@@ -19,7 +21,7 @@ const rock = srgb(0x625d5c)
 const snow = srgb(0x9fb2c2)
 
 // The channels of `relief` are degrees inland, mountains, dryness and clouds.
-pub type Terrain { relief: Texture, colors: Texture }
+pub type Terrain { relief: Texture, ground: Texture }
 
 pub fn Terrain.new() -> Terrain {
   whole_globe = Camera2d { top_left: vec2(-180, -90), size: vec2(360, 180) }
@@ -29,12 +31,12 @@ pub fn Terrain.new() -> Terrain {
     pass.fill_with_alpha(:replace, pixel => relief_at(pixel.position_2d()))
   }, sampler: sampler)
 
-  colors = graphics.create_texture_by_drawing(1536, 768, transparent, (edit pass) => {
+  ground = graphics.create_texture_by_drawing(1536, 768, transparent, (edit pass) => {
     pass.camera = whole_globe
     pass.fill(pixel => ground_color(relief, pixel.position_2d()))
   }, sampler: sampler)
 
-  Terrain { relief, colors }
+  Terrain { relief, ground }
 }
 
 fn relief_at(place: Vec2) -> Rgba {
@@ -56,13 +58,21 @@ fn ground_color(relief: Texture, place: Vec2) -> Rgb {
   color * (0.9 + (rise * 8).tanh() * 0.55)
 }
 
-pub fn Terrain.draw(self, edit pass: RenderPass, view: View, seconds: F32, winter: F32) {
+pub fn Terrain.draw(
+  self,
+  edit pass: RenderPass,
+  view: View,
+  wakes: Texture,
+  seconds: F32,
+  winter: F32,
+) {
   pixel_size = 1 / view.scale()
   pass.fill(pixel => {
     place = view.to_place(pixel.position_2d())
     relief = @relief.sample(globe.uv_of(place))
-    water = @sea_color(place, -relief.r, seconds) + surf * (graticule(place, pixel_size) * 0.018)
-    ground = @colors.sample(globe.uv_of(place)).rgb()
+    sea = @sea_color(place, -relief.r, seconds) + surf * (graticule(place, pixel_size) * 0.018)
+    water = painted(sea, wakes.sample(pixel.uv))
+    ground = @ground.sample(globe.uv_of(place)).rgb()
     shore = exp(-(relief.r / pixel_size * 0.8).powi(2))
     color = water.mix(ground, smoothstep(-pixel_size, pixel_size, relief.r)).mix(surf, shore * 0.25)
     color
@@ -78,6 +88,13 @@ fn Terrain.sea_color(self, place: Vec2, offshore: F32, seconds: F32) -> Rgb {
   wind = @relief.sample(globe.uv_of(place + vec2(seconds * 0.5, 0)))
   swell = sin(place.y * 2.2 + wind.b * 14 + seconds) * wind.a
   water * (1 + swell * 0.3) + surf * (breakers * 0.05)
+}
+
+// Cargo's paint reddens as it thins, since pale orange over blue would be gray.
+fn painted(sea: Rgb, wake: Rgba) -> Rgb {
+  sea * saturate(1 - wake.r * 4)
+    + ember.mix(colors.cargo, wake.r.sqrt()) * wake.r
+    + colors.empties * wake.g
 }
 
 fn Terrain.cloud(self, place: Vec2, seconds: F32) -> F32 {
