@@ -3,6 +3,8 @@ import browser
 import gpu
 import graphics
 import shading { vec2 }
+import widgets/toasts
+import ./page/pointer
 import ./page/state
 import ./picture/scene
 import ./picture/terrain { Terrain }
@@ -36,7 +38,7 @@ task play {
     state.step(min(now - last_frame, 250.0) / 1000.0, window)
     last_frame = now
     graphics.resize_to_display(canvas)
-    scene.draw(canvas, state.world, terrain)
+    scene.draw(canvas, state.world, terrain, pointer.overlay())
   }
 }
 
@@ -46,9 +48,15 @@ view Page() {
       <canvas
         role="img"
         aria-label="A map of an invented world."
+        class.on-port={pointer.hovered is not none}
         on.mount={@screen = element}
+        on.pointerdown={pointer.press(event)}
+        on.pointermove={pointer.move(event)}
+        on.pointerup={pointer.lift()}
+        on.pointercancel={pointer.cancel()}
       ></canvas>
       if @has_gpu == false { <p class="alert no-gpu">"This page needs WebGPU."</p> }
     </div>
+    <toasts.ToastList/>
   </main>
 }

@@ -62,6 +62,18 @@ fn twin_of(tab: BrowserTab) -> World {
 
 fn brightness(color: test_tabs.TestColor) -> Int { max(max(color.r, color.g), color.b) }
 
+fn point_at(tab: BrowserTab, place: Vec2) {
+  pixel = pixel_of(tab, place)
+  tab.point_at(css("canvas"), pixel.x, pixel.y)
+}
+
+// Presses at the first place and moves through the others, but doesn't let go.
+fn drag_through(tab: BrowserTab, places: [Vec2]) {
+  point_at(tab, places[0])
+  tab.pointer_down()
+  for place in places[1..] { point_at(tab, place) }
+}
+
 test "a browser with no GPU is told so" {
   tab = open_tab("/")
   expect tab.is_visible("This page needs WebGPU.")
@@ -79,7 +91,7 @@ test "each port has a beacon of its own color" {
   set_time_limit(5m)
   tab = open_world()
   for port in Port.all {
-    expect is_near(color_of(tab, harbor_of(port).beacon() + vec2(0, 0.5)), colors.port_hex(port))
+    expect is_near(color_of(tab, harbor_of(port).beacon()), colors.port_hex(port))
   }
 }
 
@@ -135,4 +147,14 @@ test "cargo leaves a solid amber wake going west, and empties a hollow blue one 
   outward = colors_along(tab, ring.to, ring.to - vec2(0, ring.radius + 0.5))
   expect hollow.to.heading.x > 0 and outward[0].g < 100
   expect outward.any(color => color.g > 150 and color.b > color.r + 50)
+}
+
+test "a line that's drawn between two ports shows under the pointer, and opens a service" {
+  set_time_limit(5m)
+  tab = open_world()
+  drag_through(tab, [harbor_of(:tamoa).beacon(), vec2(-50, 24), harbor_of(:solano).beacon()])
+  wait(200ms)
+  expect is_near(color_of(tab, vec2(-34, 24)), 0xffffff)
+  tab.pointer_up()
+  expect tab.is_visible("The Tern line opens with 2 ships.")
 }

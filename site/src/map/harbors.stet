@@ -42,3 +42,12 @@ pub fn Harbor.pier(self) -> Vec2 { @seaward(2.5) }
 pub fn Harbor.beacon(self) -> Vec2 { @seaward(10) }
 
 pub fn Harbor.berth(self) -> Vec2 { @seaward(16.5) }
+
+// The port that a pointer at this place is on, anywhere from its berth to the foot of its stacks.
+pub fn port_at(place: Vec2) -> Port? {
+  Port.all.first_where(port => {
+    harbor = harbor_of(port)
+    away = globe.offset(harbor.shore, place)
+    -19 < away.x * harbor.landward * globe.squeeze(place.y) < 28 and -10 < away.y < 7
+  })
+}

@@ -43,7 +43,7 @@ pub fn pier(port: Port, view: View) -> List<Stroke> {
 
 // Services are drawn from beacon to beacon, so these go on top of the ships and their boxes.
 pub fn beacon(port: Port, view: View) -> List<Stroke> {
-  (tip, color) = (view.to_sheet(harbor_of(port).beacon()) + vec2(0, 0.55), colors.of_port(port))
+  (tip, color) = (view.to_sheet(harbor_of(port).beacon()), colors.of_port(port))
   [
     strokes.dot(tip, 2.2, black.with_alpha(0.9)),
     strokes.ring(tip, 2.2, 0.4, color.opaque()),

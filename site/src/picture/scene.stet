@@ -16,7 +16,8 @@ import ./strokes { Stroke }
 import ./terrain { Terrain }
 import ./tracks
 
-pub fn draw(canvas: HTMLCanvasElement, world: World, terrain: Terrain) {
+// `overlay` is drawn on top, and shows what the pointer is doing.
+pub fn draw(canvas: HTMLCanvasElement, world: World, terrain: Terrain, overlay: [Stroke]) {
   (view, seconds) = (world.view, F32(world.seconds))
   pixel_size = 1 / view.scale()
   ashore = piers.towns(view, seconds) + Port.all.flat_map(port => piers.pier(port, view))
@@ -32,7 +33,11 @@ pub fn draw(canvas: HTMLCanvasElement, world: World, terrain: Terrain) {
     hulls.draw(edit pass, layout.ships, pixel_size, seconds)
     strokes.draw(edit pass, ashore, pixel_size)
     boxes.draw(edit pass, crates(world, layout), pixel_size)
-    strokes.draw(edit pass, Port.all.flat_map(port => piers.beacon(port, view)), pixel_size)
+    strokes.draw(
+      edit pass,
+      Port.all.flat_map(port => piers.beacon(port, view)) + overlay,
+      pixel_size,
+    )
     border.draw(edit pass, view)
   })
 }
