@@ -52,8 +52,10 @@ view Page() {
         on.mount={@screen = element}
         on.pointerdown={pointer.press(event)}
         on.pointermove={pointer.move(event)}
-        on.pointerup={pointer.lift()}
-        on.pointercancel={pointer.cancel()}
+        on.pointerup={pointer.lift(event)}
+        on.pointercancel={pointer.cancel(event)}
+        on.pointerleave={pointer.leave()}
+        on.wheel.prevent={pointer.wheel(event)}
       ></canvas>
       if @has_gpu == false { <p class="alert no-gpu">"This page needs WebGPU."</p> }
     </div>

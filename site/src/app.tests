@@ -158,3 +158,13 @@ test "a line that's drawn between two ports shows under the pointer, and opens a
   tab.pointer_up()
   expect tab.is_visible("The Tern line opens with 2 ships.")
 }
+
+test "dragging the sea turns the globe" {
+  set_time_limit(5m)
+  tab = open_world()
+  beacon = harbor_of(:tamoa).beacon()
+  drag_through(tab, [beacon - vec2(30, 0), beacon + vec2(30, 0)])
+  tab.pointer_up()
+  wait(200ms)
+  expect is_near(color_of(tab, beacon + vec2(60, 0)), colors.port_hex(:tamoa))
+}

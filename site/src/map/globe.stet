@@ -9,13 +9,14 @@ pub fn wrap(longitude: F32) -> F32 { modulo(longitude + 180, 360) - 180 }
 pub fn offset(from: Vec2, to: Vec2) -> Vec2 { vec2(wrap(to.x - from.x), to.y - from.y) }
 
 // How wide a degree of longitude is on the sheet.
-pub fn squeeze(y: F32) -> F32 { 0.866 * sqrt(max(1 - y * y / 10800, 0.01)) }
+pub fn squeeze(y: F32) -> F32 { 0.866 * sqrt(max(1 - y * y / 10800, 0.2)) }
 
 // Where a place is in a texture that covers the globe.
 pub fn uv_of(place: Vec2) -> Vec2 { place / vec2(360, 180) + 0.5 }
 
 // The whole sheet, with a margin.
 const sheet_size = vec2(324, 188)
+const most_zoom = 4
 
 // What the window shows. `center` is the place in its middle, whose meridian is also the middle of
 // the sheet, and `window` is its size in CSS pixels.
@@ -49,6 +50,15 @@ pub fn View.to_place(self, on_sheet: Vec2) -> Vec2 {
 pub fn View.to_pixel(self, on_sheet: Vec2) -> Vec2 { (on_sheet - @camera().top_left) * @scale() }
 
 pub fn View.under(self, pixel: Vec2) -> Vec2 { @camera().top_left + pixel / @scale() }
+
+// Zooms by `factor`, and turns the globe so that what was under one pixel is under another.
+pub fn View.drag(edit self, from: Vec2, to: Vec2, factor: F32) {
+  held = @to_place(@under(from))
+  @zoom = (@zoom * factor).clamp(1, most_zoom)
+  slack = max(sheet_size.y - @camera().size.y, 0) / 2
+  @center.y = (@center.y + held.y - @under(to).y).clamp(-slack, slack)
+  @center.x = wrap(held.x - @under(to).x / squeeze(held.y))
+}
 
 // About how far a point of the sheet is outside the globe's outline. It's negative inside.
 pub fn beyond_edge(on_sheet: Vec2) -> F32 {

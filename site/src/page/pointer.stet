@@ -1,5 +1,7 @@
-// What the pointer does on the map.
+// What the pointer does on the map. A drag from a port draws a service, and any other turns the
+// globe.
 import shading { Vec2, vec2 }
+import extra/gestures
 import ../map/harbors
 import ../map/sketch { Sketch }
 import ../picture/strokes { Stroke }
@@ -7,6 +9,7 @@ import ../picture/tracks
 import ../rules/ports { Port }
 import ./state
 
+var pointers = gestures.Pointers()
 var drawing: Sketch? = none
 pub var hovered: Port? = none
 
@@ -17,21 +20,34 @@ fn place_of(event: PointerEvent) -> Vec2 {
 
 pub fn press(event: PointerEvent) {
   if event.button != 0 { return }
-  @drawing = harbors.port_at(place_of(event)).map(port => Sketch(port, place_of(event)))
+  @pointers.press(event)
+
+  // A second finger means a pinch.
+  start = if @pointers.count() == 1 { harbors.port_at(place_of(event)) } else { none }
+  @drawing = start.map(port => Sketch(port, place_of(event)))
 }
 
 pub fn move(event: PointerEvent) {
   place = place_of(event)
   @hovered = harbors.port_at(place)
-  if edit @drawing is some(line) { line.draw_to(place) }
+  motion = @pointers.move(event) else return
+  if edit @drawing is some(line) { line.draw_to(place) } else { state.move_view(motion) }
 }
 
-pub fn lift() {
+pub fn lift(event: PointerEvent) {
+  @pointers.lift(event)
   line = @drawing.take() else return
   if line.finish() is some(legs) { state.open(legs) }
 }
 
-pub fn cancel() { @drawing = none }
+pub fn cancel(event: PointerEvent) {
+  @pointers.cancel(event)
+  @drawing = none
+}
+
+pub fn leave() { @hovered = none }
+
+pub fn wheel(event: PointerEvent) { state.move_view(gestures.wheel(event, always_zooms: true)) }
 
 pub fn overlay() -> List<Stroke> {
   view = state.world.view

@@ -1,5 +1,6 @@
 // The page's one World, and the ways in which the page can change it.
-import shading { Vec2 }
+import shading { Vec2, vec2 }
+import extra/gestures { Motion }
 import widgets/toasts
 import ../map/course { Leg }
 import ../world { World }
@@ -9,6 +10,11 @@ pub var world = World()
 pub fn step(seconds: F64, window: Vec2) {
   @world.view.window = window
   @world.step(seconds)
+}
+
+pub fn move_view(motion: Motion) {
+  to = vec2(F32(motion.x), F32(motion.y))
+  @world.view.drag(to - vec2(F32(motion.dx), F32(motion.dy)), to, F32(motion.scale))
 }
 
 pub fn open(legs: [Leg]) {
