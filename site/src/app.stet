@@ -6,6 +6,7 @@ import shading { vec2 }
 import widgets/toasts
 import ./page/pointer
 import ./page/state
+import ./page/tags { Tags }
 import ./picture/scene
 import ./picture/terrain { Terrain }
 
@@ -57,6 +58,7 @@ view Page() {
         on.pointerleave={pointer.leave()}
         on.wheel.prevent={pointer.wheel(event)}
       ></canvas>
+      if @has_gpu == true { <Tags/> }
       if @has_gpu == false { <p class="alert no-gpu">"This page needs WebGPU."</p> }
     </div>
     <toasts.ToastList/>

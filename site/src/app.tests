@@ -74,6 +74,15 @@ fn drag_through(tab: BrowserTab, places: [Vec2]) {
   for place in places[1..] { point_at(tab, place) }
 }
 
+fn pass_time(tab: BrowserTab, time: Duration) {
+  tab.set_gpu_drawing(false)
+  wait(time)
+  tab.set_gpu_drawing(true)
+  wait(200ms)
+}
+
+fn tag_note(tab: BrowserTab, port: Port) -> Text { tab.texts(css(".tag small"))[Int(port)] }
+
 test "a browser with no GPU is told so" {
   tab = open_tab("/")
   expect tab.is_visible("This page needs WebGPU.")
@@ -167,4 +176,26 @@ test "dragging the sea turns the globe" {
   tab.pointer_up()
   wait(200ms)
   expect is_near(color_of(tab, beacon + vec2(60, 0)), colors.port_hex(:tamoa))
+}
+
+test "dragging a port's trade up uses up its stack, and it starves in red" {
+  set_time_limit(5m)
+  tab = open_world()
+  expect tag_note(tab, :norhaven) == "{World().shipping.ledger.empties_at(:norhaven)} empty"
+  expect tag_note(tab, :tamoa) == "no service"
+  below_yard = harbor_of(:suvarna).yard() + vec2(0, 4)
+  before = color_of(tab, below_yard)
+
+  tab.point_at("Suvarna's exports", 10.0, 10.0)
+  tab.pointer_down()
+  tab.point_at("Suvarna's exports", 10.0, -98.0)
+  tab.pointer_up()
+  expect tab.attribute("Suvarna's exports", "aria-valuenow") == "39"
+  for _ in 0..2 { tab.press_in("Suvarna's exports", "up") }
+  expect tab.texts(css(".lever")) == ["3", "4", "4", "2", "4", "18", "20", "40", "6"]
+
+  pass_time(tab, 13s)
+  after = color_of(tab, below_yard)
+  expect tag_note(tab, :suvarna).ends_with(" short")
+  expect before.r < before.g + 10 and after.r > after.g + 30
 }

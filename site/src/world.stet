@@ -19,7 +19,7 @@ const weeks_before_opening = 15
 // `hours` is the time in the world, and `seconds` the time on the page, for the waves and clouds.
 pub type World {
   pub view: View = View {},
-  pub readonly shipping: Shipping,
+  pub shipping: Shipping,
   pub readonly stowage: Stowage,
   pub readonly courses: Map<Line, Course> = Map(),
   pub readonly vessels: List<Vessel> = List.filled(ship_count, Vessel {}),

@@ -8,6 +8,7 @@ import ../picture/strokes { Stroke }
 import ../picture/tracks
 import ../rules/ports { Port }
 import ./state
+import ./tags
 
 var pointers = gestures.Pointers()
 var drawing: Sketch? = none
@@ -52,6 +53,10 @@ pub fn wheel(event: PointerEvent) { state.move_view(gestures.wheel(event, always
 pub fn overlay() -> List<Stroke> {
   view = state.world.view
   if @drawing is some(line) { return tracks.of_sketch(line, view) }
+  if tags.touched is some(seller) {
+    return tracks.of_trade(seller, state.world.shipping.trade, view, F32(state.world.seconds))
+  }
+
   port = @hovered else return []
   [tracks.halo(port, view)]
 }

@@ -3,13 +3,27 @@ import shading { Vec2, vec2 }
 import extra/gestures { Motion }
 import widgets/toasts
 import ../map/course { Leg }
+import ../rules/ports { Exports, Port }
+import ../rules/report { Report }
 import ../world { World }
 
 pub var world = World()
 
+// This isn't a live value, which would be worked out again at every frame.
+pub var report = Report(@world.shipping)
+
+fn refresh() { @report = Report(@world.shipping) }
+
 pub fn step(seconds: F64, window: Vec2) {
   @world.view.window = window
+  watch = @world.shipping.hour / 4
   @world.step(seconds)
+  if @world.shipping.hour / 4 != watch { refresh() }
+}
+
+pub fn set_exports(port: Port, exports: Exports) {
+  @world.shipping.trade.set_exports(port, exports)
+  refresh()
 }
 
 pub fn move_view(motion: Motion) {
@@ -28,6 +42,7 @@ pub fn open(legs: [Leg]) {
     return
   }
 
+  refresh()
   ships = @world.shipping.fleet.services[line].ships.size
   toasts.show(
     "The {line.title} line opens with {ships.with_noun("ship", "ships")}.",

@@ -1,10 +1,12 @@
 // The colors that mean something. Both the picture and the page's labels take them from here.
+import colors { Color, rgb }
 import shading { Rgb, srgb }
 import ../rules/fleet { Line }
 import ../rules/ports { Port }
 
 pub const cargo = srgb(0xffb347)
 pub const empties = srgb(0x8ff0ff)
+pub const shortage = srgb(0xff5a5a)
 
 pub table port_hex(port: Port) -> u32 {
   :norhaven  => 0x5b9dff
@@ -34,3 +36,5 @@ pub table line_hex(line: Line) -> u32 {
 const line_colors = Line.all.map(line => srgb(line_hex(line)))
 
 pub fn of_line(line: Line) -> Rgb { line_colors[Int(line)] }
+
+pub fn css(hex: u32) -> Color { rgb(u8.wrap(hex >> 16), u8.wrap(hex >> 8), u8.wrap(hex)) }

@@ -1,10 +1,11 @@
 // Each port's town, yard, pier, crane and beacon.
-import shading { Rgb, Vec2, black, direction, random, sin, srgb, vec2 }
+import shading { Rgb, Rgba, Vec2, black, direction, fract, random, sin, srgb, vec2 }
 import ../map/globe { View }
 import ../map/harbors { harbor_of }
 import ../map/land
 import ../rules/ports { Port }
 import ./colors
+import ./heaps { Pose }
 import ./strokes { Stroke }
 
 const concrete = srgb(0x9aa3ad)
@@ -65,4 +66,30 @@ const girders = [
 fn crane(tip: Vec2, landward: F32, color: Rgb) -> List<Stroke> {
   (axes, steel) = (vec2(landward, -1), concrete.mix(color, 0.3).with_alpha(0.8))
   girders.map(((from, to)) => strokes.line(tip + from * axes, tip + to * axes, 0.15, steel))
+}
+
+// A starving port throbs red, and has an outline on its heap for each box that it lacks.
+pub fn shortage(missing: [Pose], seconds: F32) -> List<Stroke> {
+  first = missing.first() else return []
+  throb = 0.8 + 0.2 * sin(seconds * 4)
+  alarm = strokes.glow(
+    first.center,
+    20 + F32(missing.size) * 0.4,
+    (colors.shortage * 0.12).with_alpha(throb),
+  )
+  spread = fract(seconds * 0.64)
+  ripple = strokes.ring(
+    first.center,
+    6 + spread * 16,
+    0.4,
+    colors.shortage.with_alpha((1 - spread).powi(2)),
+  )
+  [alarm, ripple] + missing.flat_map(pose => outline(pose, colors.shortage.with_alpha(throb)))
+}
+
+fn outline(pose: Pose, color: Rgba) -> List<Stroke> {
+  corners = [vec2(-1, -1), vec2(1, -1), vec2(1, 1), vec2(-1, 1)].map(
+    corner => pose.center + corner * (pose.size / 2 - 0.25)
+  )
+  List.filled_by(4, side => strokes.line(corners[side], corners[(side + 1) % 4], 0.1, color))
 }

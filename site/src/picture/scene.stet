@@ -2,6 +2,7 @@
 import browser
 import graphics
 import math { tau }
+import ../motion/stowage { Spot }
 import ../rules/calendar { week_hours, year_weeks }
 import ../rules/ports { Port }
 import ../world { World }
@@ -30,6 +31,7 @@ pub fn draw(canvas: HTMLCanvasElement, world: World, terrain: Terrain, overlay: 
     pass.camera = view.camera()
     terrain.draw(edit pass, view, wakes, seconds, winter)
     strokes.draw(edit pass, services(world), pixel_size)
+    strokes.draw(edit pass, shortages(world, layout), pixel_size)
     hulls.draw(edit pass, layout.ships, pixel_size, seconds)
     strokes.draw(edit pass, ashore, pixel_size)
     boxes.draw(edit pass, crates(world, layout), pixel_size)
@@ -52,5 +54,17 @@ fn crates(world: World, layout: Layout) -> List<Crate> {
     pose: layout.pose_of(stowed, world.hours),
     color: colors.of_port(stowed.box.origin),
     fullness: stowed.fullness,
+  })
+}
+
+fn shortages(world: World, layout: Layout) -> List<Stroke> {
+  Port.all.flat_map(port => {
+    top = world.stowage.size_of(:yard(port))
+    missing = List.filled_by(world.shipping.ledger.shortage_at(port), box => layout.pose_at(Spot {
+      pile: :yard(port),
+      index: top + box,
+    }))
+
+    piers.shortage(missing, F32(world.seconds))
   })
 }

@@ -1,11 +1,13 @@
 // The lines on the chart that show where services go.
-import shading { Rgba, Vec2, white }
+import math { pi }
+import shading { Rgba, Vec2, fract, sin, vec2, white }
 import ../map/course { Course }
 import ../map/globe { View }
 import ../map/harbors { harbor_of }
 import ../map/sketch { Sketch }
 import ../rules/fleet { Line }
 import ../rules/ports { Port }
+import ../rules/trade { Trade }
 import ./colors
 import ./strokes { Stroke }
 
@@ -47,4 +49,23 @@ fn chalk(points: [Vec2], view: View) -> List<Stroke> {
 
 pub fn halo(port: Port, view: View) -> Stroke {
   strokes.ring(view.to_sheet(harbor_of(port).beacon()), 3.8, 0.4, white.opaque())
+}
+
+// Dots stream from a port to each of its customers, and are larger for those that buy more.
+pub fn of_trade(port: Port, trade: Trade, view: View, seconds: F32) -> List<Stroke> {
+  from = view.to_sheet(harbor_of(port).beacon())
+  var dots = List<Stroke>()
+  for customer in Port.all {
+    weekly = F32(trade.usual_sales(port, customer))
+    if weekly == 0 { continue }
+    way = view.to_sheet(harbor_of(customer).beacon()) - from
+    count = (way.length() / 4).to_int_clamped(1, 100)
+    for dot in 0..count {
+      along = (F32(dot) + fract(seconds * 2)) / F32(count)
+      at = from + way * along - vec2(0, sin(along * pi) * way.length() * 0.1)
+      dots.push(strokes.dot(at, 0.15 + weekly.sqrt() * 0.27, colors.of_port(port).opaque()))
+    }
+  }
+
+  dots
 }

@@ -20,6 +20,7 @@ test "a port that sells more buys less" {
   // Bellmouth has 22 of the 67 shares in Meilun's thousand exports.
   var trade = Trade()
   expect 326 <= sales_in_fifty_weeks(trade, :meilun, :bellmouth) <= 330
+  expect trade.usual_sales(:meilun, :bellmouth).is_near(6.57, 0.01)
 
   // Now it has 1 of 46.
   trade.set_exports(:bellmouth, 40)

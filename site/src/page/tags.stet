@@ -1,0 +1,74 @@
+// The tag under each port's yard, which is dragged up or down to change the port's trade.
+import icons { Icon }
+import ../map/harbors { harbor_of }
+import ../picture/colors
+import ../rules/ports { Port, max_exports }
+import ../rules/report { PortReport }
+import ./state
+
+const pixels_an_export = 4.0
+
+// The port whose tag the pointer is on.
+pub var touched: Port? = none
+
+pub view Tags() {
+  for figures in state.report.ports { <Tag figures={figures}/> }
+}
+
+// Where a drag began, and what the port was exporting then.
+data Grip { y: F64, exports: Int }
+
+view Tag(figures: PortReport) {
+  var grip: Grip? = none
+  live port = figures.port
+  live at = state.world.view.to_pixel(state.world.view.to_sheet(harbor_of(@port).yard()))
+
+  fn set(exports: Int) { state.set_exports(@port, exports.clamp(0, max_exports)) }
+
+  fn drag_to(y: F64) {
+    start = @grip else return
+    set(start.exports + ((start.y - y) / pixels_an_export).round().to_int_clamped(-999, 999))
+  }
+
+  <div
+    class="tag"
+    class.held={@grip is not none}
+    role="slider"
+    tabindex="0"
+    aria-label="{@port.title}'s exports"
+    aria-orientation="vertical"
+    aria-valuemin="0"
+    aria-valuemax={max_exports}
+    aria-valuenow={figures.exports}
+    style.left="{@at.x.round()}px"
+    style.top="{@at.y.round()}px"
+    style.color="{colors.css(colors.port_hex(@port))}"
+    on.pointerdown={
+      if event.button == 0 { @grip = Grip { y: event.client_y, exports: figures.exports } }
+    }
+    on.pointermove={drag_to(event.client_y)}
+    on.pointerup={@grip = none}
+    on.pointercancel={@grip = none}
+    on.pointerenter={@touched = @port}
+    on.pointerleave={@touched = none}
+    on.keydown.up.prevent={set(figures.exports + 1)}
+    on.keydown.down.prevent={set(figures.exports - 1)}
+  >
+    <div class="words">
+      <b>{@port.title}</b>
+      if not figures.is_served {
+        <small class="unserved">"no service"</small>
+      } else if figures.shortage > 0 {
+        <small class="short">"{figures.shortage} short"</small>
+      } else {
+        <small>"{figures.empties} empty"</small>
+      }
+    </div>
+    <div class="lever">
+      <i style.height="{figures.exports * 100 / max_exports}%"></i>
+      <Icon name={icons.chevrons_up_down}/>
+      <span>"{figures.exports}"</span>
+    </div>
+    <div class="caption">"exports {figures.exports} a week"</div>
+  </div>
+}
