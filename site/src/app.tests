@@ -52,11 +52,11 @@ fn colors_along(tab: BrowserTab, from: Vec2, to: Vec2) -> List<test_tabs.TestCol
   })
 }
 
-// The world as this tab shows it when it has just been opened.
+// The world as this tab shows it when it has just been opened, which is at its third frame.
 fn twin_of(tab: BrowserTab) -> World {
   var world = World()
   world.view = view_of(tab)
-  world.step(0.1)
+  for _ in 0..2 { world.step(0.1) }
   world
 }
 
@@ -107,7 +107,7 @@ test "each port has a beacon of its own color" {
 test "each ship at sea is drawn where it is, in its service's color" {
   set_time_limit(5m)
   tab = open_world()
-  at_sea = World().vessels.filter(vessel => vessel.is_at_sea and vessel.place.x.abs() < 45)
+  at_sea = twin_of(tab).vessels.filter(vessel => vessel.is_at_sea and vessel.place.x.abs() < 45)
   expect at_sea.size >= 3
   for vessel in at_sea {
     hull = Hull(vessel, view_of(tab))

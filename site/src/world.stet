@@ -34,13 +34,13 @@ const northern_loop = [
   Leg { port: :norhaven },
   Leg {
     port: :bellmouth,
-    waypoints: [vec2(-45, -17), vec2(-18, -26), vec2(18, -26), vec2(45, -17)],
+    waypoints: [vec2(-45, -21), vec2(-18, -28), vec2(18, -27), vec2(45, -17)],
   },
 ]
 
 const southern_loop = [
   Leg { port: :suvarna },
-  Leg { port: :meilun, waypoints: [vec2(35, -3), vec2(0, -4), vec2(-40, 2)] },
+  Leg { port: :meilun, waypoints: [vec2(38, -1), vec2(10, -5), vec2(-30, -3)] },
   Leg { port: :bellmouth },
   Leg { port: :solano, waypoints: [vec2(-25, 46), vec2(0, 48), vec2(25, 49)] },
 ]
@@ -50,18 +50,18 @@ pub fn World.new() -> World {
   shipping = Shipping(homes: Port.all.flat_map(port => List.filled(port.exports, port)))
   var world = World { shipping, stowage: Stowage(shipping.ledger.containers) }
   for legs in [northern_loop, southern_loop] {
-    _ = world.open(legs) catch _ { panic("there are ships for the first services") }
+    _ = world.open(legs, ships: 6) catch _ { panic("there are ships for the first services") }
   }
 
   for _ in 0..weeks_before_opening * week_hours / 4 { world.advance(4, 1) }
   world
 }
 
-// Opens a service with enough ships to call at each port once a week, or with all that are idle.
-pub fn World.open(edit self, legs: [Leg]) -> Line {
+// Unless it's told how many ships, a service takes enough to call at each port once a week.
+pub fn World.open(edit self, legs: [Leg], ships: Size? = none) -> Line {
   course = Course(legs)
   service = course.service()
-  line = @shipping.fleet.open(service, service.ships_for_weekly_calls(), @shipping.hour)
+  line = @shipping.fleet.open(service, ships else service.ships_for_weekly_calls(), @shipping.hour)
   @courses[line] = course
   line
 }

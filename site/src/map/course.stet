@@ -1,9 +1,9 @@
 // The loop that a service follows over the sea.
-import shading { Vec2 }
+import shading { Vec2, vec2 }
 import ../rules/calendar { week_hours }
 import ../rules/ports { Port }
 import ../rules/service { Service, Stop }
-import ./harbors { harbor_of }
+import ./harbors { berth_reach, harbor_of }
 import ./lane { Lane }
 
 // A port, and the way that was drawn from it toward the next one.
@@ -20,8 +20,20 @@ pub fn Leg.lane_to(self, next: Port) -> Lane {
 pub fn Course.new(legs: [Leg]) -> Course {
   require legs.size >= 2
 
-  lanes = List.filled_by(legs.size, leg => legs[leg].lane_to(legs[(leg + 1) % legs.size].port))
-  Course { ports: legs.map(leg => leg.port), lanes }
+  ports = legs.map(leg => leg.port)
+  lanes = List.filled_by(
+    legs.size,
+    leg => Lane(mooring(ports, leg), legs[leg].waypoints, mooring(ports, leg + 1)),
+  )
+  Course { ports, lanes }
+}
+
+// A service moors toward the side of the berth that its loop is on. So two that meet at a port
+// seldom lie on top of each other.
+fn mooring(ports: [Port], stop: Int) -> Vec2 {
+  berths = [-1, 0, 1].map(step => harbor_of(ports[(stop + step).floor_mod(ports.size)]).berth())
+  lean = (berths[0].y + berths[2].y) / 2 - berths[1].y
+  berths[1] + vec2(0, (lean / 4).clamp(-berth_reach, berth_reach))
 }
 
 // A short loop is worked by small ships.

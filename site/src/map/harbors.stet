@@ -4,20 +4,23 @@ import ../rules/ports { Port }
 import ./globe
 import ./land
 
+// Ships may moor this far to the north or south of the middle of a berth.
+pub const berth_reach: F32 = 5
+
 // `landward` is 1 if the land is to the east, and -1 if it's to the west.
 pub data Harbor { shore: Vec2, landward: F32 }
 
 // A point offshore, from which the coast is found. So a harbor follows any change to the land.
 table approach(port: Port) -> Harbor {
   :norhaven  => Harbor { shore: vec2(-60, -42), landward: -1 }
-  :bellmouth => Harbor { shore: vec2(-60, 1), landward: -1 }
-  :solano    => Harbor { shore: vec2(-60, 44), landward: -1 }
-  :lastlight => Harbor { shore: vec2(-175, 17), landward: 1 }
+  :bellmouth => Harbor { shore: vec2(-60, -3), landward: -1 }
+  :solano    => Harbor { shore: vec2(-60, 46), landward: -1 }
+  :lastlight => Harbor { shore: vec2(-175, 20), landward: 1 }
   :tamoa     => Harbor { shore: vec2(-25, 24), landward: 1 }
   :kaishan   => Harbor { shore: vec2(60, -44), landward: 1 }
-  :meilun    => Harbor { shore: vec2(60, 3), landward: 1 }
+  :meilun    => Harbor { shore: vec2(60, 4), landward: 1 }
   :suvarna   => Harbor { shore: vec2(60, 44), landward: 1 }
-  :orissay   => Harbor { shore: vec2(175, -17), landward: -1 }
+  :orissay   => Harbor { shore: vec2(175, -19), landward: -1 }
 }
 
 fn find_coast(port: Port) -> Harbor {

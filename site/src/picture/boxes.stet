@@ -51,12 +51,13 @@ fn Crate.front_at(self, on_sheet: Vec2, pixel_size: F32) -> Rgba {
   // The ribs only show when they're large enough not to shimmer.
   ribs = 1 - 0.25 * smoothstep(0, 1, sin(at.x * 22)) * smoothstep(0.14, 0.07, pixel_size)
   panel = (@color * 0.02).mix(@color * ribs, @fullness)
-  (seam, frame) = (@pose.size.y * 0.04, @pose.size.y * 0.18)
+  (seam, frame) =
+    (@pose.size.y * 0.04, max(@pose.size.y * 0.18, pixel_size * mix(0.7, 1, @pose.depth)))
   paint = (@color * mix(mix(0.5, 0.9, @pose.depth), 1, @fullness)).mix(
     panel,
     smoothstep(frame - blur, frame + blur, inside),
   )
-  (paint * mix(0.1, 1, smoothstep(seam - blur, seam + blur, inside))).with_alpha(
-    smoothstep(-pixel_size, 0, inside)
-  )
+  (
+    paint * mix(mix(0.6, 0.1, @fullness), 1, smoothstep(seam - blur, seam + blur, inside))
+  ).with_alpha(smoothstep(-pixel_size, 0, inside))
 }

@@ -9,6 +9,7 @@ import ./heaps { Pose }
 import ./strokes { Stroke }
 
 const concrete = srgb(0x9aa3ad)
+const dark_red = srgb(0x700c1c)
 const lamplight = srgb(0xffd9a0)
 
 // A larger port has a larger town, whose lights thin out toward the country.
@@ -69,21 +70,14 @@ fn crane(tip: Vec2, landward: F32, color: Rgb) -> List<Stroke> {
 }
 
 // A starving port throbs red, and has an outline on its heap for each box that it lacks.
-pub fn shortage(missing: [Pose], seconds: F32) -> List<Stroke> {
-  first = missing.first() else return []
+pub fn shortage(port: Port, missing: [Pose], view: View, seconds: F32) -> List<Stroke> {
+  if missing.is_empty() { return [] }
+  middle = view.to_sheet(harbor_of(port).yard()) - vec2(0, 3)
   throb = 0.8 + 0.2 * sin(seconds * 4)
-  alarm = strokes.glow(
-    first.center,
-    20 + F32(missing.size) * 0.4,
-    (colors.shortage * 0.12).with_alpha(throb),
-  )
+  alarm = strokes.glow(middle, 28 + F32(missing.size) * 0.3, dark_red.with_alpha(throb))
   spread = fract(seconds * 0.64)
-  ripple = strokes.ring(
-    first.center,
-    6 + spread * 16,
-    0.4,
-    colors.shortage.with_alpha((1 - spread).powi(2)),
-  )
+  ripple =
+    strokes.ring(middle, 6 + spread * 16, 0.4, colors.shortage.with_alpha((1 - spread).powi(2)))
   [alarm, ripple] + missing.flat_map(pose => outline(pose, colors.shortage.with_alpha(throb)))
 }
 

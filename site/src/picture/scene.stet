@@ -65,6 +65,6 @@ fn shortages(world: World, layout: Layout) -> List<Stroke> {
       index: top + box,
     }))
 
-    piers.shortage(missing, F32(world.seconds))
+    piers.shortage(port, missing, world.view, F32(world.seconds))
   })
 }
