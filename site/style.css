@@ -1,6 +1,7 @@
 @import "stet/look";
 @palette { color: #ffb347; gray: cool }
 
+:root { --cargo: #ffb347; --empties: #8ff0ff; --shortage: #ff5a5a; }
 :root { --font-size: 14px; --spacing: 3.5px; --font-heading: Georgia, "Liberation Serif", serif; }
 html, body { margin: 0; height: 100%; overflow: hidden; background: #070b12; }
 main { position: fixed; inset: 0; display: grid; grid-template: minmax(0, 1fr) auto / minmax(0, 1fr); }

@@ -4,6 +4,8 @@ import gpu
 import graphics
 import shading { vec2 }
 import widgets/toasts
+import widgets/tooltips
+import ./page/margins
 import ./page/pointer
 import ./page/state
 import ./page/tags { Tags }
@@ -33,13 +35,23 @@ task play {
   var last_frame = await Window.next_frame()
   loop {
     now = await Window.next_frame()
-    window = vec2(F32(max(canvas.client_width, 1)), F32(max(canvas.client_height, 1)))
+    state.resize(vec2(F32(max(canvas.client_width, 1)), F32(max(canvas.client_height, 1))))
 
     // A hidden tab gets no frames, so the gap is limited.
-    state.step(min(now - last_frame, 250.0) / 1000.0, window)
+    state.step(min(now - last_frame, 250.0) / 1000.0)
     last_frame = now
     graphics.resize_to_display(canvas)
     scene.draw(canvas, state.world, terrain, pointer.overlay())
+  }
+}
+
+// With no GPU there's no map, but the trade and its figures go on.
+task play_unseen {
+  run while @has_gpu == false
+
+  loop {
+    await sleep(200ms)
+    state.step(0.2)
   }
 }
 
@@ -59,8 +71,13 @@ view Page() {
         on.wheel.prevent={pointer.wheel(event)}
       ></canvas>
       if @has_gpu == true { <Tags/> }
+      <margins.Title/>
+      <margins.Clock/>
+      <margins.Key/>
+      <margins.Hints/>
       if @has_gpu == false { <p class="alert no-gpu">"This page needs WebGPU."</p> }
     </div>
     <toasts.ToastList/>
+    <tooltips.Tooltips/>
   </main>
 }

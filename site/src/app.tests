@@ -199,3 +199,18 @@ test "dragging a port's trade up uses up its stack, and it starves in red" {
   expect tag_note(tab, :suvarna).ends_with(" short")
   expect before.r < before.g + 10 and after.r > after.g + 30
 }
+
+test "a week takes 8.4 seconds, or a fifth of that, or for ever" {
+  set_time_limit(5m)
+  tab = open_tab("/")
+  expect tab.texts(css("time")) == ["Year 1, week 16 Mon"] and tab.is_visible("Steady trade")
+  wait(11s)
+  expect tab.texts(css("time")) == ["Year 1, week 17 Wed"]
+  tab.click("Pause")
+  wait(11s)
+  expect tab.texts(css("time")) == ["Year 1, week 17 Wed"]
+  tab.click("Fast forward")
+  wait(22s)
+  expect tab.texts(css("time")) == ["Year 1, week 30 Wed"]
+  expect tab.is_visible("Harvest: the west exports double")
+}

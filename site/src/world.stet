@@ -66,9 +66,9 @@ pub fn World.open(edit self, legs: [Leg], ships: Size? = none) -> Line {
   line
 }
 
-pub fn World.step(edit self, seconds: F64) {
+pub fn World.step(edit self, seconds: F64, pace: F64 = 1.0) {
   @seconds += seconds
-  @advance(seconds * hours_a_second, F32(seconds))
+  @advance(seconds * pace * hours_a_second, F32(seconds))
 }
 
 fn World.advance(edit self, hours: F64, seconds: F32) {

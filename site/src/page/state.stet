@@ -7,17 +7,27 @@ import ../rules/ports { Exports, Port }
 import ../rules/report { Report }
 import ../world { World }
 
+pub table Speed | title: Str     | pace: F64 {
+  paused        | "Pause"        | 0.0
+  normal        | "Play"         | 1.0
+  fast          | "Fast forward" | 5.0
+}
+
 pub var world = World()
+pub var speed = Speed.normal
 
 // This isn't a live value, which would be worked out again at every frame.
 pub var report = Report(@world.shipping)
 
 fn refresh() { @report = Report(@world.shipping) }
 
-pub fn step(seconds: F64, window: Vec2) {
-  @world.view.window = window
+pub fn set_speed(chosen: Speed) { @speed = chosen }
+
+pub fn resize(window: Vec2) { @world.view.window = window }
+
+pub fn step(seconds: F64) {
   watch = @world.shipping.hour / 4
-  @world.step(seconds)
+  @world.step(seconds, pace: @speed.pace)
   if @world.shipping.hour / 4 != watch { refresh() }
 }
 

@@ -1,4 +1,5 @@
 // The figures that the page shows.
+import ./calendar { Season }
 import ./ports { Exports, Port }
 import ./routes { Routes }
 import ./shipping { Shipping }
@@ -11,11 +12,15 @@ pub data PortReport {
   is_served: Bool,
 }
 
-pub data Report { ports: List<PortReport> }
+pub data Report { hour: Int, season: Season, ports: List<PortReport> }
 
 pub fn Report.new(shipping: Shipping) -> Report {
   routes = Routes(shipping.fleet)
-  Report { ports: Port.all.map(port => on_port(port, shipping, routes)) }
+  Report {
+    hour: shipping.hour,
+    season: shipping.season(),
+    ports: Port.all.map(port => on_port(port, shipping, routes)),
+  }
 }
 
 fn on_port(port: Port, shipping: Shipping, routes: Routes) -> PortReport {
