@@ -7,6 +7,7 @@ import widgets/toasts
 import widgets/tooltips
 import ./page/margins
 import ./page/pointer
+import ./page/services { Services }
 import ./page/state
 import ./page/tags { Tags }
 import ./picture/scene
@@ -76,6 +77,9 @@ view Page() {
       <margins.Key/>
       <margins.Hints/>
       if @has_gpu == false { <p class="alert no-gpu">"This page needs WebGPU."</p> }
+    </div>
+    <div class="dock">
+      <Services/>
     </div>
     <toasts.ToastList/>
     <tooltips.Tooltips/>

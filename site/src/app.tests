@@ -214,3 +214,20 @@ test "a week takes 8.4 seconds, or a fifth of that, or for ever" {
   expect tab.texts(css("time")) == ["Year 1, week 30 Wed"]
   expect tab.is_visible("Harvest: the west exports double")
 }
+
+test "ships are added and withdrawn, and a closed service gives its own back once they reach port" {
+  set_time_limit(5m)
+  tab = open_tab("/")
+  expect tab.texts(css(".ships")) == ["6 ships", "6 ships"] and tab.is_visible("12 ships idle")
+  for _ in 0..12 { tab.click("Add a ship to Petrel") }
+  expect tab.is_disabled("Add a ship to Albatross")
+  tab.click("Take a ship off Petrel")
+  tab.click("Close Albatross")
+  expect tab.texts(css(".ships")) == ["closing", "17 ships"] and tab.is_visible("0 ships idle")
+
+  wait(20s)
+  expect tab.texts(css(".services b")) == ["Petrel"] and tab.is_visible("7 ships idle")
+  tab.click("Close Petrel")
+  wait(20s)
+  expect tab.has_text(css(".services"), "Nothing sails.") and tab.is_visible("24 ships idle")
+}

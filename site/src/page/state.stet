@@ -3,6 +3,7 @@ import shading { Vec2, vec2 }
 import extra/gestures { Motion }
 import widgets/toasts
 import ../map/course { Leg }
+import ../rules/fleet { Line }
 import ../rules/ports { Exports, Port }
 import ../rules/report { Report }
 import ../world { World }
@@ -58,4 +59,19 @@ pub fn open(legs: [Leg]) {
     "The {line.title} line opens with {ships.with_noun("ship", "ships")}.",
     kind: :success,
   )
+}
+
+pub fn add_ship(line: Line) {
+  @world.shipping.fleet.add_ship(line, @world.shipping.hour)
+  refresh()
+}
+
+pub fn withdraw_ship(line: Line) {
+  @world.shipping.fleet.withdraw_ship(line)
+  refresh()
+}
+
+pub fn close(line: Line) {
+  @world.shipping.fleet.close(line)
+  refresh()
 }

@@ -1,7 +1,9 @@
 // The figures that the page shows.
-import ./calendar { Season }
+import ./calendar { Season, day_hours, week_hours }
+import ./fleet { Line }
 import ./ports { Exports, Port }
 import ./routes { Routes }
+import ./service { Service }
 import ./shipping { Shipping }
 
 pub data PortReport {
@@ -12,14 +14,32 @@ pub data PortReport {
   is_served: Bool,
 }
 
-pub data Report { hour: Int, season: Season, ports: List<PortReport> }
+pub data ServiceReport {
+  key line: Line,
+  ports: List<Port>,
+  ships: Size,
+  weekly_slots: Size,
+  days: Size,
+  can_grow: Bool,
+}
+
+pub data Report {
+  hour: Int,
+  season: Season,
+  ports: List<PortReport>,
+  services: List<ServiceReport>,
+  idle_ships: Size,
+}
 
 pub fn Report.new(shipping: Shipping) -> Report {
   routes = Routes(shipping.fleet)
+  idle_ships = shipping.fleet.idle_ships().size
   Report {
     hour: shipping.hour,
     season: shipping.season(),
     ports: Port.all.map(port => on_port(port, shipping, routes)),
+    services: shipping.fleet.services.map((line, service) => on_service(line, service, idle_ships)),
+    idle_ships,
   }
 }
 
@@ -31,4 +51,20 @@ fn on_port(port: Port, shipping: Shipping, routes: Routes) -> PortReport {
     shortage: shipping.ledger.shortage_at(port),
     is_served: Port.all.any(other => other != port and routes.links(port, other)),
   }
+}
+
+fn on_service(line: Line, service: Service, idle_ships: Size) -> ServiceReport {
+  ships = service.working_ships().size
+  ServiceReport {
+    line,
+    ports: service.stops.map(stop => stop.port),
+    ships,
+    weekly_slots: ships * service.class.slots * week_hours / service.round_trip(),
+    days: service.round_trip().ceil_div(day_hours),
+    can_grow: idle_ships > 0 or ships < service.ships.size,
+  }
+}
+
+pub fn ServiceReport.describe(self) -> Text {
+  "{@ports.map(port => port.title).join(" → ")}: {@days} days round, {@weekly_slots} slots a week"
 }
