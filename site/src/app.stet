@@ -5,6 +5,7 @@ import graphics
 import shading { vec2 }
 import widgets/toasts
 import widgets/tooltips
+import ./page/figures
 import ./page/margins
 import ./page/pointer
 import ./page/services { Services }
@@ -79,6 +80,8 @@ view Page() {
       if @has_gpu == false { <p class="alert no-gpu">"This page needs WebGPU."</p> }
     </div>
     <div class="dock">
+      <figures.Orders/>
+      <figures.Planner/>
       <Services/>
     </div>
     <toasts.ToastList/>

@@ -231,3 +231,27 @@ test "ships are added and withdrawn, and a closed service gives its own back onc
   wait(20s)
   expect tab.has_text(css(".services"), "Nothing sails.") and tab.is_visible("24 ships idle")
 }
+
+fn numbers(tab: BrowserTab, target: Str) -> List<Int> {
+  tab.texts(target).map(text => text.to_int() else never)
+}
+
+test "the planner says what it lifts, and without it orders are lost for want of boxes" {
+  set_time_limit(5m)
+  tab = open_tab("/")
+  plan = World().shipping.plan
+  expect tab.has_text(css(".lifts"), "{plan.lifts[:bellmouth]} at Bellmouth")
+  expect tab.is_visible("Its 9-week plan costs ${plan.dollars.with_commas()}.")
+
+  // The ports have 73 orders in a week.
+  [filled, no_box, no_ship] = numbers(tab, css(".orders b")) else never
+  expect no_box == 0 and filled + no_ship == 4 * 73 and filled > no_ship
+  expect tab.texts(css(".orders strong")) == ["{filled * 100 / 292}%"]
+
+  tab.click("Return empties")
+  expect tab.has_text(css(".planner"), "The planner is off")
+  tab.click("Fast forward")
+  wait(15s)
+  starved = numbers(tab, css(".orders b"))
+  expect starved[1] > 100 and starved.sum() == 4 * 73
+}

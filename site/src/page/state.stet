@@ -75,3 +75,8 @@ pub fn close(line: Line) {
   @world.shipping.fleet.close(line)
   refresh()
 }
+
+pub fn set_planning(is_on: Bool) {
+  @world.shipping.is_planning = is_on
+  refresh()
+}

@@ -2,7 +2,7 @@
 // port is a chain of nodes along which boxes wait, and each ship is a chain whose links have room
 // for its spare slots. The two are joined wherever a ship calls.
 import graph
-import ./calendar { day_hours }
+import ./calendar { day_hours, week_hours }
 import ./containers { ShipId, container_count }
 import ./ports { Port }
 
@@ -23,8 +23,14 @@ pub type Happening =
 pub data Event { hour: Int, port: Port, what: Happening }
 
 // `loads` says how many empties a ship should sail with, after its call at some hour. `covered`
-// counts the orders that will get a box.
-pub data Plan { loads: Map<(ShipId, Int), Size> = Map(), covered: Int = 0, dollars: Int = 0 }
+// counts the orders that will get a box, and `lifts` the empties that leave each port in the first
+// week.
+pub data Plan {
+  loads: Map<(ShipId, Int), Size> = Map(),
+  lifts: Map<Port, Int> = Map(),
+  covered: Int = 0,
+  dollars: Int = 0,
+}
 
 pub fn Plan.load(self, ship: ShipId, hour: Int) -> Size { @loads.get((ship, hour)) else 0 }
 
@@ -39,8 +45,12 @@ pub fn plan(events: [Event]) -> Plan {
   var found = Plan { covered: flow.total }
   for index, link in network.links {
     boxes = Int(flow.edge_flows[index])
+    if boxes == 0 { continue }
     found.dollars += boxes * link.dollars
-    if boxes > 0 and link.sailing is some(sailing) { found.loads[sailing] = boxes }
+    if link.sailing is some(sailing) { found.loads[sailing] = boxes }
+    if link.lift is some((port, hour)) and hour < events[0].hour + week_hours {
+      found.lifts.get_or_insert(port, 0) += boxes
+    }
   }
 
   found
@@ -62,6 +72,7 @@ data Link {
   dollars: Int = 0,
   days_early: Int = 0,
   sailing: (ShipId, Int)? = none,
+  lift: (Port, Int)? = none,
 }
 
 // A ship's latest call, from which the link to its next one will start.
@@ -89,8 +100,9 @@ fn Network.add(edit self, event: Event, days_early: Int) {
     :demand(boxes, week) => @links.push(Link { from: quay, to: sink, room: boxes, week })
     :call(ship, aboard, spare_slots) => {
       deck = @arrive(ship, event.hour, spare_slots)
+      lift = (event.port, event.hour)
       @links.push(Link { from: source, to: deck, room: aboard })
-      @links.push(Link { from: quay, to: deck, dollars: lift_dollars, days_early })
+      @links.push(Link { from: quay, to: deck, dollars: lift_dollars, days_early, lift })
       @links.push(Link { from: deck, to: quay })
     }
   }

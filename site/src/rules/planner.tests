@@ -13,6 +13,7 @@ test "the nearer port gives all that it has, and the farther one the rest" {
   ])
 
   expect (found.load(0, 10), found.load(0, 110), found.load(0, 160)) == (2, 5, 0)
+  expect (found.lifts[:solano], found.lifts[:tamoa]) == (2, 3)
   expect found.covered == 5 and found.dollars == 5 * 150 + 2 * 100 + 5 * 50
 }
 

@@ -5,6 +5,7 @@ import ./ports { Exports, Port }
 import ./routes { Routes }
 import ./service { Service }
 import ./shipping { Shipping }
+import ./tally { Tally }
 
 pub data PortReport {
   key port: Port,
@@ -23,12 +24,17 @@ pub data ServiceReport {
   can_grow: Bool,
 }
 
+// `recent` covers the last four whole weeks.
 pub data Report {
   hour: Int,
   season: Season,
   ports: List<PortReport>,
   services: List<ServiceReport>,
   idle_ships: Size,
+  recent: Tally,
+  is_planning: Bool,
+  lifts: List<(Port, Int)>,
+  plan_dollars: Int,
 }
 
 pub fn Report.new(shipping: Shipping) -> Report {
@@ -40,7 +46,16 @@ pub fn Report.new(shipping: Shipping) -> Report {
     ports: Port.all.map(port => on_port(port, shipping, routes)),
     services: shipping.fleet.services.map((line, service) => on_service(line, service, idle_ships)),
     idle_ships,
+    recent: tally.total(Port.all.map(port => recent_at(port, shipping))),
+    is_planning: shipping.is_planning,
+    lifts: shipping.plan.lifts.map((port, boxes) => (port, boxes)).sorted_by(lift => -lift.1),
+    plan_dollars: shipping.plan.dollars,
   }
+}
+
+fn recent_at(port: Port, shipping: Shipping) -> Tally {
+  weeks = shipping.past_weeks
+  tally.total(weeks[max(weeks.size - 4, 0)..].map(week => week[Int(port)]))
 }
 
 fn on_port(port: Port, shipping: Shipping, routes: Routes) -> PortReport {
