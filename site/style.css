@@ -18,6 +18,9 @@ main { position: fixed; inset: 0; display: grid; grid-template: minmax(0, 1fr) a
 .dock header { display: flex; align-items: center; justify-content: space-between; gap: 0.5rem; height: 1.3rem; flex: none; white-space: nowrap; }
 .dock h2 { font-size: 1.15em; font-weight: 400; color: #f3ead6; }
 .dock small { color: #93a2b3; }
+.legend { margin: 0; padding: 0; list-style: none; font-size: 0.93em; color: #a9b7c6; white-space: nowrap; }
+.legend i { display: inline-block; width: 9px; height: 9px; border-radius: 2px; }
+.legend b { display: inline-block; min-width: 2.3em; text-align: right; color: white; font-variant-numeric: tabular-nums; }
 
 @media (max-width: 1050px) {
   .dock { grid-template-columns: 15rem 22rem 17rem 20rem; overflow-x: auto; }

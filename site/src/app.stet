@@ -6,6 +6,7 @@ import shading { vec2 }
 import widgets/toasts
 import widgets/tooltips
 import ./page/figures
+import ./page/history { History }
 import ./page/margins
 import ./page/pointer
 import ./page/services { Services }
@@ -81,6 +82,7 @@ view Page() {
     </div>
     <div class="dock">
       <figures.Orders/>
+      <History/>
       <figures.Planner/>
       <Services/>
     </div>

@@ -255,3 +255,19 @@ test "the planner says what it lifts, and without it orders are lost for want of
   starved = numbers(tab, css(".orders b"))
   expect starved[1] > 100 and starved.sum() == 4 * 73
 }
+
+test "the chart accounts for every box, as they drain to the west" {
+  set_time_limit(5m)
+  tab = open_tab("/")
+  ledger = World().shipping.ledger
+  [full, east, at_sea, west] = numbers(tab, css(".history b")) else never
+  expect full + east + at_sea + west == 720
+  expect at_sea == ledger.containers.count(box => box.status is :returning(_)) > 0
+  expect tab.attribute(css("polygon.at-sea"), "points")?.ends_with(" 1000,{full + east}") == true
+
+  tab.click("Return empties")
+  tab.click("Fast forward")
+  wait(15s)
+  later = numbers(tab, css(".history b"))
+  expect later.sum() == 720 and later[2] == 0 and later[3] > west + 150
+}

@@ -1,5 +1,6 @@
 // The figures that the page shows.
 import ./calendar { Season, day_hours, week_hours }
+import ./census { Census }
 import ./fleet { Line }
 import ./ports { Exports, Port }
 import ./routes { Routes }
@@ -32,6 +33,7 @@ pub data Report {
   services: List<ServiceReport>,
   idle_ships: Size,
   recent: Tally,
+  censuses: List<Census>,
   is_planning: Bool,
   lifts: List<(Port, Int)>,
   plan_dollars: Int,
@@ -47,6 +49,7 @@ pub fn Report.new(shipping: Shipping) -> Report {
     services: shipping.fleet.services.map((line, service) => on_service(line, service, idle_ships)),
     idle_ships,
     recent: tally.total(Port.all.map(port => recent_at(port, shipping))),
+    censuses: shipping.censuses,
     is_planning: shipping.is_planning,
     lifts: shipping.plan.lifts.map((port, boxes) => (port, boxes)).sorted_by(lift => -lift.1),
     plan_dollars: shipping.plan.dollars,

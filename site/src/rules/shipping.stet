@@ -1,5 +1,6 @@
 // The whole trade, an hour at a time: ports fill containers, ships call, and importers unpack.
-import ./calendar { Season, week_hours }
+import ./calendar { Season, day_hours, week_hours, year_weeks }
+import ./census { Census }
 import ./fleet { Fleet, Visit }
 import ./forecast
 import ./ledger { Ledger }
@@ -20,6 +21,7 @@ pub type Shipping {
   pub readonly plan: Plan = Plan {},
   pub readonly hour: Int = 0,
   pub readonly past_weeks: List<List<Tally>> = [],
+  pub readonly censuses: List<Census> = [],
   tallies: List<Tally> = List.filled(port_count, Tally {}),
 }
 
@@ -33,6 +35,7 @@ pub fn Shipping.season(self) -> Season { calendar.season_of(@week()) }
 
 pub fn Shipping.play_hour(edit self) {
   if @hour % week_hours == 0 { @begin_week() }
+  if @hour % day_hours == 0 { @take_census() }
   @ledger.unpack(@hour)
   for visit in @fleet.visits(@hour, @hour + 1) { @receive(visit) }
   for port in Port.all { @fill_due_orders(port) }
@@ -97,5 +100,10 @@ fn Shipping.fill_due_orders(edit self, port: Port) {
 fn Shipping.end_week(edit self) {
   for port in Port.all { @tallies[Int(port)].no_box = @ledger.needs(port) }
   @past_weeks.push(@tallies)
-  if @past_weeks.size > calendar.year_weeks { _ = @past_weeks.remove(0) }
+  if @past_weeks.size > year_weeks { _ = @past_weeks.remove(0) }
+}
+
+fn Shipping.take_census(edit self) {
+  @censuses.push(Census(@ledger.containers))
+  if @censuses.size > 7 * year_weeks { _ = @censuses.remove(0) }
 }
