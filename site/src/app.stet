@@ -6,6 +6,7 @@ import shading { vec2 }
 import widgets/toasts
 import widgets/tooltips
 import ./page/figures
+import ./page/following { Following }
 import ./page/history { History }
 import ./page/margins
 import ./page/pointer
@@ -78,6 +79,7 @@ view Page() {
       <margins.Clock/>
       <margins.Key/>
       <margins.Hints/>
+      <Following/>
       if @has_gpu == false { <p class="alert no-gpu">"This page needs WebGPU."</p> }
     </div>
     <div class="dock">

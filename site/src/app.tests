@@ -271,3 +271,17 @@ test "the chart accounts for every box, as they drain to the west" {
   later = numbers(tab, css(".history b"))
   expect later.sum() == 720 and later[2] == 0 and later[3] > west + 150
 }
+
+test "a box that's tapped is ringed, and its days are counted" {
+  set_time_limit(5m)
+  tab = open_world()
+  foot = harbor_of(:tamoa).yard()
+  drag_through(tab, [foot - vec2(0, 0.7)])
+  tab.pointer_up()
+  pass_time(tab, 2200ms)
+  expect tab.texts(css(".following span")) == ["Empty at Tamoa"]
+  expect tab.is_visible("Empty for 2 of 2 days")
+  expect is_near(color_of(tab, foot + vec2(0, 2.03)), 0xffffff)
+  tab.click("Stop following")
+  expect tab.count(css(".following")) == 0
+}

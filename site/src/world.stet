@@ -7,6 +7,7 @@ import ./motion/vessels { Vessel }
 import ./motion/wakes { Wakes }
 import ./rules/calendar { week_hours }
 import ./rules/containers { ship_count }
+import ./rules/diary { Diary }
 import ./rules/fleet { Line }
 import ./rules/ports { Port }
 import ./rules/shipping { Shipping }
@@ -20,6 +21,7 @@ const weeks_before_opening = 15
 pub type World {
   pub view: View = View {},
   pub shipping: Shipping,
+  pub diary: Diary? = none,
   pub readonly stowage: Stowage,
   pub readonly courses: Map<Line, Course> = Map(),
   pub readonly vessels: List<Vessel> = List.filled(ship_count, Vessel {}),
@@ -78,6 +80,7 @@ fn World.advance(edit self, hours: F64, seconds: F32) {
     @stowage.follow(@shipping.ledger.containers, @hours)
   }
 
+  if edit @diary is some(story) { story.note(hours, @stowage.boxes[story.id].box.status) }
   @stowage.fade(hours)
   vessels.update(edit @vessels, @shipping.fleet, @courses, @hours, seconds)
   @wakes.trail(@vessels, @shipping.ledger, @hours)

@@ -62,7 +62,7 @@ pub view Key() {
 
 pub view Hints() {
   <ul class="corner hints">
-    <li><b>"Drag the sea"</b>" to turn the globe"</li>
+    <li><b>"Tap a box"</b>" to follow it"</li>
     <li><b>"Drag a tag"</b>" up or down to change its trade"</li>
     <li><b>"Drag from port to port"</b>" to draw a new service"</li>
   </ul>

@@ -1,9 +1,10 @@
 // What the pointer does on the map. A drag from a port draws a service, and any other turns the
-// globe.
+// globe. A tap picks a container to follow.
 import shading { Vec2, vec2 }
 import extra/gestures
 import ../map/harbors
 import ../map/sketch { Sketch }
+import ../picture/heaps
 import ../picture/strokes { Stroke }
 import ../picture/tracks
 import ../rules/ports { Port }
@@ -14,10 +15,11 @@ var pointers = gestures.Pointers()
 var drawing: Sketch? = none
 pub var hovered: Port? = none
 
-fn place_of(event: PointerEvent) -> Vec2 {
-  view = state.world.view
-  view.to_place(view.under(vec2(F32(event.x), F32(event.y))))
+fn on_sheet(event: PointerEvent) -> Vec2 {
+  state.world.view.under(vec2(F32(event.x), F32(event.y)))
 }
+
+fn place_of(event: PointerEvent) -> Vec2 { state.world.view.to_place(on_sheet(event)) }
 
 pub fn press(event: PointerEvent) {
   if event.button != 0 { return }
@@ -36,7 +38,8 @@ pub fn move(event: PointerEvent) {
 }
 
 pub fn lift(event: PointerEvent) {
-  @pointers.lift(event)
+  is_tap = @pointers.lift(event)
+  if is_tap { state.follow(heaps.box_near(state.world, on_sheet(event))) }
   line = @drawing.take() else return
   if line.finish() is some(legs) { state.open(legs) }
 }

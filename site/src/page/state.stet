@@ -3,6 +3,8 @@ import shading { Vec2, vec2 }
 import extra/gestures { Motion }
 import widgets/toasts
 import ../map/course { Leg }
+import ../rules/containers { Container }
+import ../rules/diary { Diary }
 import ../rules/fleet { Line }
 import ../rules/ports { Exports, Port }
 import ../rules/report { Report }
@@ -80,3 +82,5 @@ pub fn set_planning(is_on: Bool) {
   @world.shipping.is_planning = is_on
   refresh()
 }
+
+pub fn follow(box: Container?) { @world.diary = box.map(Diary.new) }

@@ -3,7 +3,7 @@ import math { pi }
 import shading { Vec2, mix, random, sin, smoothstep, vec2 }
 import ../map/harbors { harbor_of }
 import ../motion/stowage { Spot, Stowed }
-import ../rules/containers { container_count }
+import ../rules/containers { Container, container_count }
 import ../rules/ports { Port, max_exports }
 import ../world { World }
 import ./hulls { Hull }
@@ -92,4 +92,16 @@ pub fn Layout.pose_of(self, stowed: Stowed, hours: F64) -> Pose {
     size: from.size.mix(to.size, along),
     depth: mix(from.depth, to.depth, along),
   }
+}
+
+// The container that's drawn nearest to a point of the sheet, if any is near.
+pub fn box_near(world: World, on_sheet: Vec2) -> Container? {
+  layout = Layout(world)
+  var nearest: Container? = none, reach: F32 = 5
+  for stowed in world.stowage.boxes {
+    distance = (layout.pose_of(stowed, world.hours).center - on_sheet).length()
+    if distance < reach { (nearest, reach) = (stowed.box, distance) }
+  }
+
+  nearest
 }

@@ -2,6 +2,7 @@
 import browser
 import graphics
 import math { tau }
+import shading { black, white }
 import ../motion/stowage { Spot }
 import ../rules/calendar { week_hours, year_weeks }
 import ../rules/ports { Port }
@@ -22,6 +23,7 @@ pub fn draw(canvas: HTMLCanvasElement, world: World, terrain: Terrain, overlay: 
   (view, seconds) = (world.view, F32(world.seconds))
   pixel_size = 1 / view.scale()
   ashore = piers.towns(view, seconds) + Port.all.flat_map(port => piers.pier(port, view))
+  beacons = Port.all.flat_map(port => piers.beacon(port, view))
   layout = Layout(world)
   winter = F32((world.hours / F64(year_weeks * week_hours) * tau).cos())
 
@@ -35,11 +37,7 @@ pub fn draw(canvas: HTMLCanvasElement, world: World, terrain: Terrain, overlay: 
     hulls.draw(edit pass, layout.ships, pixel_size, seconds)
     strokes.draw(edit pass, ashore, pixel_size)
     boxes.draw(edit pass, crates(world, layout), pixel_size)
-    strokes.draw(
-      edit pass,
-      Port.all.flat_map(port => piers.beacon(port, view)) + overlay,
-      pixel_size,
-    )
+    strokes.draw(edit pass, beacons + spotlight(world, layout) + overlay, pixel_size)
     border.draw(edit pass, view)
   })
 }
@@ -67,4 +65,11 @@ fn shortages(world: World, layout: Layout) -> List<Stroke> {
 
     piers.shortage(port, missing, world.view, F32(world.seconds))
   })
+}
+
+// A ring round the container that's being followed.
+fn spotlight(world: World, layout: Layout) -> List<Stroke> {
+  story = world.diary else return []
+  at = layout.pose_of(world.stowage.boxes[story.id], world.hours).center
+  [strokes.ring(at, 3.5, 1.5, black.with_alpha(0.8)), strokes.ring(at, 3.1, 0.7, white.opaque())]
 }
