@@ -11,6 +11,7 @@ main { position: fixed; inset: 0; display: grid; grid-template: minmax(0, 1fr) a
 .no-gpu { position: absolute; top: 45%; left: 50%; translate: -50%; }
 .map canvas.on-port { cursor: crosshair; }
 .toasts { --toasts-inset: 4rem 1rem auto auto; }
+dialog.help { width: 38rem; max-width: calc(100vw - 2rem); }
 
 .dock { display: grid; grid-template-columns: 3fr 5fr 3.4fr 4fr; height: 8.6rem; background: #0c131d; border-top: 1px solid #ffffff1c; }
 .dock section { display: flex; flex-direction: column; gap: 0.35rem; min-width: 0; min-height: 0; padding: 0.65rem 1.1rem; line-height: 1.4; }

@@ -7,6 +7,7 @@ import widgets/toasts
 import widgets/tooltips
 import ./page/figures
 import ./page/following { Following }
+import ./page/help { Help }
 import ./page/history { History }
 import ./page/margins
 import ./page/pointer
@@ -60,11 +61,11 @@ task play_unseen {
 }
 
 view Page() {
-  <main class="dark">
+  <main class="dark" on.keydown={help.press(event)}>
     <div class="map">
       <canvas
         role="img"
-        aria-label="A map of an invented world."
+        aria-label="A map of an invented world, where ships carry full containers west and empty ones back east."
         class.on-port={pointer.hovered is not none}
         on.mount={@screen = element}
         on.pointerdown={pointer.press(event)}
@@ -88,6 +89,7 @@ view Page() {
       <figures.Planner/>
       <Services/>
     </div>
+    <Help/>
     <toasts.ToastList/>
     <tooltips.Tooltips/>
   </main>

@@ -285,3 +285,20 @@ test "a box that's tapped is ringed, and its days are counted" {
   tab.click("Stop following")
   expect tab.count(css(".following")) == 0
 }
+
+test "the keys work the clock and the planner, and open the help" {
+  set_time_limit(5m)
+  tab = open_tab("/")
+  tab.press("p")
+  expect tab.attribute("Pause", "aria-pressed") == "true"
+  tab.press("f")
+  expect tab.attribute("Fast forward", "aria-pressed") == "true"
+  tab.press("f")
+  expect tab.attribute("Play", "aria-pressed") == "true"
+  tab.press("e")
+  expect not tab.is_checked("Return empties")
+  tab.press("?")
+  expect tab.has_text(css("dialog"), "Each costs $150 to lift and $24 a day aboard.")
+  tab.click("Back to sea")
+  expect tab.count(css("dialog")) == 0
+}

@@ -1,6 +1,7 @@
 // What's written in the corners of the map: its title, the date and speed, and a key.
 import icons { Icon }
 import ../rules/calendar { day_hours, week_hours, year_weeks }
+import ./help
 import ./state { Speed }
 
 const day_names: List<Text> = ["Mon", "Tue", "Wed", "Thu", "Fri", "Sat", "Sun"]
@@ -28,6 +29,14 @@ pub view Clock() {
       <div class="segmented" role="group" aria-label="Speed">
         for speed in Speed.all { <SpeedButton speed={speed}/> }
       </div>
+      <button
+        class="ghost icon small"
+        aria-label="Help"
+        data-tip="How it works"
+        on.click={help.open()}
+      >
+        <Icon name={icons.info}/>
+      </button>
     </div>
     <p role="status" class.unusual={state.report.season != :steady}>{state.report.season.news}</p>
   </div>

@@ -1,0 +1,68 @@
+// The keyboard's shortcuts, and a sheet that explains the world.
+import widgets/dialog
+import widgets/shortcuts { Command }
+import ../rules/calendar { day_hours }
+import ../rules/containers { container_count, ship_count }
+import ../rules/planner { horizon_weeks, hourly_dollars, lift_dollars }
+import ./state { Speed }
+
+type Action = pause | hurry | switch_planner | explain
+
+const commands: List<Command<Action>> = [
+  Command { id: :pause, label: "Pause or play", keys: "p" },
+  Command { id: :hurry, label: "Fast forward or play", keys: "f" },
+  Command { id: :switch_planner, label: "Turn the planner off or on", keys: "e" },
+  Command { id: :explain, label: "Show this sheet", keys: "?" },
+]
+
+var listener = shortcuts.Listener()
+var is_open = false
+
+pub fn open() { @is_open = true }
+
+fn toggle(speed: Speed) {
+  state.set_speed(if state.speed == speed { :normal } else { speed })
+}
+
+pub fn press(event: KeyEvent) {
+  chosen = @listener.press(event, commands) else return
+  match chosen {
+    :pause => toggle(:paused)
+    :hurry => toggle(:fast)
+    :switch_planner => state.set_planning(not state.report.is_planning)
+    :explain => open()
+  }
+}
+
+pub view Help() {
+  if @is_open {
+    <dialog.Dialog class="help stack" aria-label="How it works" on.close={@is_open = false}>
+      <h2>"How it works"</h2>
+      <p>
+        "There are {container_count} containers and {ship_count} ships, and never any more. The east "
+        "sells far more than it buys, so its boxes pile up in the west. An order that has no box by "
+        "the end of its week is lost."
+      </p>
+      <p>
+        "Each Monday the planner looks {horizon_weeks} weeks ahead, and finds the cheapest way to "
+        "bring empties back in the slots that cargo leaves spare. Each costs ${lift_dollars} to lift "
+        "and ${hourly_dollars * day_hours} a day aboard. It expects trade to stay as it is, so any "
+        "change catches it out."
+      </p>
+      <h3>"Things to try"</h3>
+      <ul>
+        <li>"Turn the planner off, and see how long the east lasts."</li>
+        <li>"Drag the west's trade up and the east's down, until the wakes change places."</li>
+        <li>
+          "Norhaven's mountain is the dearest to fetch. Draw a service that makes it the cheapest."
+        </li>
+        <li>
+          "Drag the sea to turn the globe. Orissay and Lastlight are neighbors round the back."
+        </li>
+        <li>"Reach every port, and fill every order."</li>
+      </ul>
+      <shortcuts.Sheet commands={commands}/>
+      <button class="primary" on.click={@is_open = false}>"Back to sea"</button>
+    </dialog.Dialog>
+  }
+}
