@@ -82,6 +82,7 @@ type Network {
   node_count: Int = 2,
   links: List<Link> = [],
   quays: Map<Port, Int> = Map(),
+  fresh_supply: Map<Port, Size> = Map(),
   departures: Map<ShipId, Departure> = Map(),
 }
 
@@ -91,21 +92,34 @@ fn Network.new_node(edit self) -> Int {
 }
 
 fn Network.add(edit self, event: Event, days_early: Int) {
-  quay = @new_node()
-  if @quays.get(event.port) is some(earlier) { @links.push(Link { from: earlier, to: quay }) }
-  @quays[event.port] = quay
-
   match event.what {
-    :supply(boxes) => @links.push(Link { from: source, to: quay, room: boxes })
-    :demand(boxes, week) => @links.push(Link { from: quay, to: sink, room: boxes, week })
+    :supply(boxes) => @fresh_supply.get_or_insert(event.port, 0) += boxes
+    :demand(0, _) => {}
+    :demand(boxes, week) => {
+      quay = @extend_quay(event.port)
+      @links.push(Link { from: quay, to: sink, room: boxes, week })
+    }
     :call(ship, aboard, spare_slots) => {
-      deck = @arrive(ship, event.hour, spare_slots)
+      (quay, deck) = (@extend_quay(event.port), @arrive(ship, event.hour, spare_slots))
       lift = (event.port, event.hour)
-      @links.push(Link { from: source, to: deck, room: aboard })
+      if aboard > 0 { @links.push(Link { from: source, to: deck, room: aboard }) }
       @links.push(Link { from: quay, to: deck, dollars: lift_dollars, days_early, lift })
       @links.push(Link { from: deck, to: quay })
     }
   }
+}
+
+// Supplies are saved up until something could use them. With a node for each box that's unpacked,
+// the page would stutter every Monday.
+fn Network.extend_quay(edit self, port: Port) -> Int {
+  node = @new_node()
+  if @quays.get(port) is some(earlier) { @links.push(Link { from: earlier, to: node }) }
+  if @fresh_supply.swap_remove(port) is some(boxes) {
+    @links.push(Link { from: source, to: node, room: boxes })
+  }
+
+  @quays[port] = node
+  node
 }
 
 fn Network.arrive(edit self, ship: ShipId, hour: Int, spare_slots: Size) -> Int {
