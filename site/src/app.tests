@@ -248,6 +248,8 @@ test "the planner says what it lifts, and without it orders are lost for want of
   expect no_box == 0 and filled + no_ship == 4 * 73 and filled > no_ship
   expect tab.texts(css(".orders strong")) == ["{filled * 100 / 292}%"]
 
+  tab.type("Safety margin", "50")
+  expect tab.texts(css(".margin span")) == ["50%"]
   tab.click("Return empties")
   expect tab.has_text(css(".planner"), "The planner is off")
   tab.click("Fast forward")

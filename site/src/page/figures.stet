@@ -52,6 +52,19 @@ pub view Planner() {
       <small>
         "Its {horizon_weeks}-week plan costs ${state.report.plan_dollars.with_commas()}."
       </small>
+      <label class="margin" data-tip="Send boxes for this many more orders than are expected">
+        "Margin"
+        <input
+          type="range"
+          aria-label="Safety margin"
+          min="0"
+          max="100"
+          step="10"
+          value={state.report.margin}
+          on.input={state.set_margin(value)}
+        />
+        <span>"{state.report.margin}%"</span>
+      </label>
     }
   </section>
 }

@@ -6,6 +6,7 @@ import ../map/course { Leg }
 import ../rules/containers { Container }
 import ../rules/diary { Diary }
 import ../rules/fleet { Line }
+import ../rules/forecast { Margin }
 import ../rules/ports { Exports, Port }
 import ../rules/report { Report }
 import ../world { World }
@@ -84,3 +85,8 @@ pub fn set_planning(is_on: Bool) {
 }
 
 pub fn follow(box: Container?) { @world.diary = box.map(Diary.new) }
+
+pub fn set_margin(margin: Margin) {
+  @world.shipping.margin = margin
+  refresh()
+}

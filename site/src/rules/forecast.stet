@@ -8,6 +8,9 @@ import ./ports { Port }
 import ./routes { Routes }
 import ./shipping { Shipping }
 
+// To guard against surprises, the planner can provide for this percent more orders than it expects.
+pub type Margin = Int where 0 <= it <= 100
+
 // A load of cargo, which may not be in a container until the hour `ready`.
 data Parcel { ready: Int, status: Status }
 
@@ -55,7 +58,8 @@ fn Forecast.add_orders(edit self, shipping: Shipping, routes: Routes) {
       hour = shipping.hour + week * week_hours
       customers = shipping.trade.customers(port, shipping.week() + week, shipping.season())
         .filter(to => routes.links(port, to))
-      @events.push(Event { hour, port, what: :demand(customers.size, week) })
+      boxes = (customers.size * (100 + shipping.margin)).ceil_div(100)
+      @events.push(Event { hour, port, what: :demand(boxes, week) })
       @add_parcels(port, customers, hour)
     }
   }

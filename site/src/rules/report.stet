@@ -2,6 +2,7 @@
 import ./calendar { Season, day_hours, week_hours }
 import ./census { Census }
 import ./fleet { Line }
+import ./forecast { Margin }
 import ./ports { Exports, Port }
 import ./routes { Routes }
 import ./service { Service }
@@ -35,6 +36,7 @@ pub data Report {
   recent: Tally,
   censuses: List<Census>,
   is_planning: Bool,
+  margin: Margin,
   lifts: List<(Port, Int)>,
   plan_dollars: Int,
 }
@@ -51,6 +53,7 @@ pub fn Report.new(shipping: Shipping) -> Report {
     recent: tally.total(Port.all.map(port => recent_at(port, shipping))),
     censuses: shipping.censuses,
     is_planning: shipping.is_planning,
+    margin: shipping.margin,
     lifts: shipping.plan.lifts.map((port, boxes) => (port, boxes)).sorted_by(lift => -lift.1),
     plan_dollars: shipping.plan.dollars,
   }

@@ -2,7 +2,7 @@
 import ./calendar { Season, day_hours, week_hours, year_weeks }
 import ./census { Census }
 import ./fleet { Fleet, Visit }
-import ./forecast
+import ./forecast { Margin }
 import ./ledger { Ledger }
 import ./planner { Plan }
 import ./ports { Port, port_count }
@@ -17,6 +17,7 @@ pub type Shipping {
   pub trade: Trade = Trade(),
   pub fleet: Fleet = Fleet(),
   pub is_planning: Bool = true,
+  pub margin: Margin = 0,
   pub readonly ledger: Ledger,
   pub readonly plan: Plan = Plan {},
   pub readonly hour: Int = 0,

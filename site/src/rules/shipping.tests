@@ -72,6 +72,20 @@ test "with the planner, the same trade loses no order" {
   expect all_weeks(shipping).no_box == 0 and all_weeks(shipping).filled > 200
 }
 
+test "the rush catches a lean planner out, but not one with a margin" {
+  set_time_limit(120s)
+  for margin in [0, 50] {
+    var shipping = one_way_trade()
+    shipping.margin = margin
+
+    // Over a short passage, even a lean planner has time to answer.
+    shipping.fleet = Fleet()
+    _ = shipping.fleet.open(loop_of([:meilun, :bellmouth], 400), 6, 0)
+    play_weeks(edit shipping, 46)
+    expect (all_weeks(shipping).no_box > 0) == (margin == 0)
+  }
+}
+
 test "empties change ships to reach a port that's two services away" {
   var shipping = one_way_trade()
   shipping.fleet = Fleet()
