@@ -53,6 +53,10 @@ pub fn Ledger.waiting_for(self, call: Call) -> Size {
   @containers.count(box => box.status.is_booked_for(call))
 }
 
+fn Ledger.due_off(self, call: Call) -> Size {
+  @containers.count(box => box.status.is_due_off(call))
+}
+
 pub fn Ledger.booked_at(self, port: Port) -> Size {
   @containers.count(box => box.status is :booked(at, _) and at == port)
 }
@@ -93,6 +97,11 @@ fn Ledger.handle(edit self, index: ContainerId, status: Status) {
   claim every call: Call {
     @waiting_for(call)
       == (old self).waiting_for(call) + change(was.is_booked_for(call), status.is_booked_for(call))
+  }
+
+  claim every call: Call {
+    @due_off(call)
+      == (old self).due_off(call) + change(was.is_due_off(call), status.is_due_off(call))
   }
 
   box = @containers.remove(index)
@@ -175,6 +184,10 @@ pub fn Ledger.work(edit self, call: Call, planned: Size, hour: Int) {
   // Empties never displace booked cargo: if any is left behind, every slot holds cargo.
   claim @waiting_for(call) == 0 or @cargo_on(call.ship) == @slots[call.ship]
 
+  // Nor is room made by landing cargo early, or by unbooking it.
+  spec booked = old @cargo_on(call.ship) - old @due_off(call) + old @waiting_for(call)
+  claim @cargo_on(call.ship) >= min(booked, @slots[call.ship])
+
   // No port loses a box that it needs for this week's exports.
   claim @orders == old @orders and @slots == old @slots
   claim every port: Port { @shortage_at(port) <= (old self).shortage_at(port) }
@@ -203,10 +216,14 @@ spec fn only_traded_empties(before: Ledger, after: Ledger, call: Call) -> Bool {
 fn Ledger.discharge(edit self, call: Call, hour: Int) {
   claim only_traded_empties(old self, self, call)
   claim @empties_on(call.ship) == old @empties_on(call.ship)
+  claim @cargo_on(call.ship) == old @cargo_on(call.ship) - old @due_off(call)
+  claim @waiting_for(call) >= old @waiting_for(call)
 
   while @containers.find_where(box => box.status.is_due_off(call)) is some(index) {
     invariant only_traded_empties(old self, self, call)
     invariant @empties_on(call.ship) == old @empties_on(call.ship)
+    invariant @cargo_on(call.ship) - @due_off(call) == old @cargo_on(call.ship) - old @due_off(call)
+    invariant @waiting_for(call) >= old @waiting_for(call)
 
     @handle(index, @containers[index].status.landed_at(call.port, hour))
   }
@@ -216,11 +233,15 @@ fn Ledger.discharge(edit self, call: Call, hour: Int) {
 fn Ledger.load_cargo(edit self, call: Call) {
   claim only_traded_empties(old self, self, call)
   claim @waiting_for(call) == 0 or @spare_slots(call.ship) == 0
+  claim @cargo_on(call.ship) + @waiting_for(call)
+    == old @cargo_on(call.ship) + old @waiting_for(call)
   claim @empties_on(call.ship) == min(old @empties_on(call.ship), @spare_slots(call.ship))
 
   while @waiting_for(call) > 0 and @spare_slots(call.ship) > 0 {
     invariant only_traded_empties(old self, self, call)
     invariant @empties_on(call.ship) == min(old @empties_on(call.ship), @spare_slots(call.ship))
+    invariant @cargo_on(call.ship) + @waiting_for(call)
+      == old @cargo_on(call.ship) + old @waiting_for(call)
 
     if @empties_on(call.ship) == @spare_slots(call.ship) {
       @handle(@top(:returning(call.ship)), :empty(call.port))
