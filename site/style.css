@@ -12,20 +12,18 @@ main { position: fixed; inset: 0; display: grid; grid-template: minmax(0, 1fr) a
 .map canvas.on-port { cursor: crosshair; }
 .toasts { --toasts-inset: 4rem 1rem auto auto; }
 dialog.help { width: 38rem; max-width: calc(100vw - 2rem); }
+dialog.help p { color: inherit; }
 
-.dock { display: grid; grid-template-columns: 3fr 5fr 3.4fr 4fr; height: 8.6rem; background: #0c131d; border-top: 1px solid #ffffff1c; }
+.dock { display: grid; grid-template-columns: minmax(15.5rem, 3fr) minmax(18rem, 5fr) minmax(16rem, 3.8fr) minmax(18.5rem, 4fr); height: 8.6rem; overflow-x: auto; background: #0c131d; border-top: 1px solid #ffffff1c; }
 .dock section { display: flex; flex-direction: column; gap: 0.35rem; min-width: 0; min-height: 0; padding: 0.65rem 1.1rem; line-height: 1.4; }
 .dock section + section { border-left: 1px solid #ffffff12; }
 .dock header { display: flex; align-items: center; justify-content: space-between; gap: 0.5rem; height: 1.3rem; flex: none; white-space: nowrap; }
-.dock h2 { font-size: 1.15em; font-weight: 400; color: #f3ead6; }
+.dock h2 { font: 400 1.2em var(--font-heading); white-space: nowrap; color: #f3ead6; }
 .dock small { color: #93a2b3; }
 .legend { margin: 0; padding: 0; list-style: none; font-size: 0.93em; color: #a9b7c6; white-space: nowrap; }
 .legend i { display: inline-block; width: 9px; height: 9px; border-radius: 2px; }
 .legend b { display: inline-block; min-width: 2.3em; text-align: right; color: white; font-variant-numeric: tabular-nums; }
 
-@media (max-width: 1050px) {
-  .dock { grid-template-columns: 15rem 22rem 17rem 20rem; overflow-x: auto; }
-}
 @media (max-width: 1050px) and (orientation: portrait) {
   .dock { grid-template-columns: repeat(auto-fit, minmax(21rem, 1fr)); grid-auto-rows: max-content; height: auto; max-height: 36dvh; overflow-y: auto; }
 }

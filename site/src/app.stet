@@ -62,7 +62,7 @@ task play_unseen {
 
 view Page() {
   <main class="dark" on.keydown={help.press(event)}>
-    <div class="map">
+    <div class="map" on.wheel.prevent={pointer.wheel(event)}>
       <canvas
         role="img"
         aria-label="A map of an invented world, where ships carry full containers west and empty ones back east."
@@ -73,7 +73,6 @@ view Page() {
         on.pointerup={pointer.lift(event)}
         on.pointercancel={pointer.cancel(event)}
         on.pointerleave={pointer.leave()}
-        on.wheel.prevent={pointer.wheel(event)}
       ></canvas>
       if @has_gpu == true { <Tags/> }
       <margins.Title/>

@@ -166,15 +166,29 @@ test "a line that's drawn between two ports shows under the pointer, and opens a
   expect is_near(color_of(tab, vec2(-34, 24)), 0xffffff)
   tab.pointer_up()
   expect tab.is_visible("The Tern line opens with 2 ships.")
+  expect tab.texts(css(".services b")) == ["Albatross", "Petrel", "Tern"]
+
+  // The first ship begins at the first port.
+  pass_time(tab, 500ms)
+  berth = view_of(tab).to_sheet(harbor_of(:tamoa).berth() + vec2(0, 5))
+  expect colors_along(tab, berth - vec2(10, 0), berth)
+    .any(color => is_near(color, colors.line_hex(:tern)))
+
+  drag_through(tab, [harbor_of(:tamoa).beacon(), vec2(-40, 15)])
+  tab.pointer_up()
+  expect tab.is_visible("A service needs two ports. Drag on until you reach another.")
 }
 
-test "dragging the sea turns the globe" {
+test "dragging the sea turns the globe, which stays turned if the GPU is lost" {
   set_time_limit(5m)
   tab = open_world()
   beacon = harbor_of(:tamoa).beacon()
   drag_through(tab, [beacon - vec2(30, 0), beacon + vec2(30, 0)])
   tab.pointer_up()
   wait(200ms)
+  expect is_near(color_of(tab, beacon + vec2(60, 0)), colors.port_hex(:tamoa))
+  tab.lose_gpu(missing_for: 1s)
+  wait(2300ms)
   expect is_near(color_of(tab, beacon + vec2(60, 0)), colors.port_hex(:tamoa))
 }
 

@@ -1,5 +1,6 @@
 import ./map/globe
 import ./map/harbors { harbor_of }
+import ./rules/census { Census }
 
 test "a ship is at a port's berth whenever the rules have it call there, and never jumps" {
   var world = World(), calls = 0
@@ -37,4 +38,27 @@ test "the piles in the picture hold just what the ledger says, with one box in e
       expect stowage.size_of(:deck(ship)) == ledger.cargo_on(ship) + ledger.empties_on(ship)
     }
   }
+}
+
+fn eastward_empties(world: World) -> Int {
+  world.wakes.marks.sum(mark => if mark.to.place.x > mark.from.place.x {
+    Int(mark.empties)
+  } else {
+    -Int(mark.empties)
+  })
+}
+
+test "turning the trade round moves the stacks to the east, and sends the empties west" {
+  set_time_limit(120s)
+  var world = World()
+  before = Census(world.shipping.ledger.containers)
+  expect before.west > 2 * before.east and eastward_empties(world) > 0
+
+  for port in Port.all {
+    world.shipping.trade.set_exports(port, if port.shore == :west { 18 } else { 2 })
+  }
+
+  for _ in 0..200 { world.step(1) }
+  after = Census(world.shipping.ledger.containers)
+  expect after.east > 2 * after.west and eastward_empties(world) < 0
 }

@@ -46,11 +46,13 @@ pub fn Harbor.beacon(self) -> Vec2 { @seaward(10) }
 
 pub fn Harbor.berth(self) -> Vec2 { @seaward(16.5) }
 
-// The port that a pointer at this place is on, anywhere from its berth to the foot of its stacks.
+// The port that a pointer at this place is on, anywhere from its berth to its yard and its tag.
 pub fn port_at(place: Vec2) -> Port? {
   Port.all.first_where(port => {
     harbor = harbor_of(port)
     away = globe.offset(harbor.shore, place)
-    -19 < away.x * harbor.landward * globe.squeeze(place.y) < 28 and -10 < away.y < 7
+    inland = away.x * harbor.landward * globe.squeeze(place.y)
+    reach: F32 = if inland > 4 { 12 } else { 8 }
+    -19 < inland < 32 and away.y.abs() < reach
   })
 }

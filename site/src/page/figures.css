@@ -1,5 +1,5 @@
 .summary { flex: 1; display: flex; align-items: center; justify-content: space-between; gap: 0.5rem; }
-strong { font-size: 2.6rem; font-weight: 300; line-height: 1; color: var(--cargo); }
+strong { font-size: 2.3rem; font-weight: 300; line-height: 1; color: var(--cargo); }
 .bar { display: flex; height: 7px; margin-bottom: 0.2rem; border-radius: 4px; overflow: hidden; }
 .bar i { transition: flex-grow 0.8s; }
 .filled { background: var(--cargo); }

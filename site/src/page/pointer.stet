@@ -2,6 +2,8 @@
 // globe. A tap picks a container to follow.
 import shading { Vec2, vec2 }
 import extra/gestures
+import widgets/toasts
+import ../map/globe
 import ../map/harbors
 import ../map/sketch { Sketch }
 import ../picture/heaps
@@ -21,27 +23,36 @@ fn on_sheet(event: PointerEvent) -> Vec2 {
 
 fn place_of(event: PointerEvent) -> Vec2 { state.world.view.to_place(on_sheet(event)) }
 
+// The table round the map is no place at all, though a line may be drawn out over it.
+fn port_under(event: PointerEvent) -> Port? {
+  if globe.beyond_edge(on_sheet(event)) > 0 { return none }
+  harbors.port_at(place_of(event))
+}
+
 pub fn press(event: PointerEvent) {
   if event.button != 0 { return }
   @pointers.press(event)
 
   // A second finger means a pinch.
-  start = if @pointers.count() == 1 { harbors.port_at(place_of(event)) } else { none }
+  start = if @pointers.count() == 1 { port_under(event) } else { none }
   @drawing = start.map(port => Sketch(port, place_of(event)))
 }
 
 pub fn move(event: PointerEvent) {
-  place = place_of(event)
-  @hovered = harbors.port_at(place)
+  @hovered = port_under(event)
   motion = @pointers.move(event) else return
-  if edit @drawing is some(line) { line.draw_to(place) } else { state.move_view(motion) }
+  if edit @drawing is some(line) { line.draw_to(place_of(event)) } else { state.move_view(motion) }
 }
 
 pub fn lift(event: PointerEvent) {
   is_tap = @pointers.lift(event)
   if is_tap { state.follow(heaps.box_near(state.world, on_sheet(event))) }
   line = @drawing.take() else return
-  if line.finish() is some(legs) { state.open(legs) }
+  if line.finish() is some(legs) {
+    state.open(legs)
+  } else if not is_tap {
+    toasts.show("A service needs two ports. Drag on until you reach another.")
+  }
 }
 
 pub fn cancel(event: PointerEvent) {

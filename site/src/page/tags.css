@@ -2,7 +2,7 @@
   position: absolute;
   translate: -50% 6px;
   display: flex;
-  font-size: clamp(9px, min(1.7vh, 1.1vw), 14px);
+  font-size: clamp(8px, min(1.55vh, 1.05vw), 15px);
   line-height: 1.15;
   white-space: nowrap;
   background: #0a111be0;

@@ -1,7 +1,7 @@
 // The containers. Each has the color of the port that last filled it, and an empty one is hollow.
 import gpu
 import graphics { RenderPass }
-import shading { Quad, Rgb, Rgba, Vec2, mix, sin, smoothstep, vec2 }
+import shading { Quad, Rgb, Rgba, Vec2, clamp, mix, sin, smoothstep, vec2 }
 import ./heaps { Pose }
 
 pub data Crate { pose: Pose, color: Rgb, fullness: F32 }
@@ -51,13 +51,12 @@ fn Crate.front_at(self, on_sheet: Vec2, pixel_size: F32) -> Rgba {
   // The ribs only show when they're large enough not to shimmer.
   ribs = 1 - 0.25 * smoothstep(0, 1, sin(at.x * 22)) * smoothstep(0.14, 0.07, pixel_size)
   panel = (@color * 0.02).mix(@color * ribs, @fullness)
-  (seam, frame) =
-    (@pose.size.y * 0.04, max(@pose.size.y * 0.18, pixel_size * mix(0.7, 1, @pose.depth)))
-  paint = (@color * mix(mix(0.5, 0.9, @pose.depth), 1, @fullness)).mix(
-    panel,
-    smoothstep(frame - blur, frame + blur, inside),
-  )
-  (
-    paint * mix(mix(0.6, 0.1, @fullness), 1, smoothstep(seam - blur, seam + blur, inside))
-  ).with_alpha(smoothstep(-pixel_size, 0, inside))
+
+  // A frame is about a pixel wide or more, as long as that leaves a hole.
+  height = @pose.size.y
+  frame = clamp(pixel_size * mix(0.7, 1, @pose.depth), height * 0.18, height * 0.25)
+  steel = @color * mix(mix(0.5, 0.9, @pose.depth), 1, @fullness)
+  paint = steel.mix(panel, smoothstep(-blur, blur, inside - frame))
+  seam = mix(mix(0.6, 0.1, @fullness), 1, smoothstep(-blur, blur, inside - height * 0.04))
+  (paint * seam).with_alpha(smoothstep(-pixel_size, 0, inside))
 }
