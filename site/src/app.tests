@@ -1,87 +1,16 @@
-import shading { Vec2 }
-import test_tabs { BrowserTab, css, open_blank_tab, open_tab, wait }
-import ./map/globe { View }
+import test_tabs { css, open_tab, wait }
+import ./helpers {
+  brightness, color_of, colors_along, colors_down, drag_through, is_near, numbers, open_world,
+  pass_time, pixel_of, point_at, tag_note, twin_of, view_of,
+}
 import ./map/harbors { harbor_of }
-import ./motion/stowage { Stowed }
 import ./picture/colors
 import ./picture/flows { Daub }
-import ./picture/heaps { Layout }
 import ./picture/hulls { Hull }
 import ./rules/ports { Port }
 import ./world { World }
 
 with test_tabs
-
-fn open_world() -> BrowserTab {
-  tab = open_blank_tab()
-  tab.add_gpu()
-  tab.resize(1100, 720)
-  tab.set_frame_rate(10)
-  tab.visit("/")
-  wait(250ms)
-  tab
-}
-
-fn view_of(tab: BrowserTab) -> View {
-  box = tab.bounding_box(css("canvas"))
-  View { window: vec2(F32(box.width), F32(box.height)) }
-}
-
-fn pixel_of(tab: BrowserTab, place: Vec2) -> Vec2 {
-  view = view_of(tab)
-  view.to_pixel(view.to_sheet(place))
-}
-
-fn color_of(tab: BrowserTab, place: Vec2) -> test_tabs.TestColor {
-  pixel = pixel_of(tab, place)
-  tab.color_at(css("canvas"), pixel.x, pixel.y)
-}
-
-fn is_near(color: test_tabs.TestColor, hex: u32) -> Bool {
-  (r, g, b) = (Int(hex >> 16), Int((hex >> 8) & 255), Int(hex & 255))
-  (color.r - r).abs() + (color.g - g).abs() + (color.b - b).abs() < 30
-}
-
-// The colors of a row of pixels, between two points of the sheet.
-fn colors_along(tab: BrowserTab, from: Vec2, to: Vec2) -> List<test_tabs.TestColor> {
-  (start, end) = (view_of(tab).to_pixel(from), view_of(tab).to_pixel(to))
-  count = (end - start).length().to_int_clamped(1, 200)
-  List.filled_by(count, step => {
-    pixel = start.mix(end, F32(step) / F32(count))
-    tab.color_at(css("canvas"), pixel.x, pixel.y)
-  })
-}
-
-// The world as this tab shows it when it has just been opened, which is at its third frame.
-fn twin_of(tab: BrowserTab) -> World {
-  var world = World()
-  world.view = view_of(tab)
-  for _ in 0..2 { world.step(0.1) }
-  world
-}
-
-fn brightness(color: test_tabs.TestColor) -> Int { max(max(color.r, color.g), color.b) }
-
-fn point_at(tab: BrowserTab, place: Vec2) {
-  pixel = pixel_of(tab, place)
-  tab.point_at(css("canvas"), pixel.x, pixel.y)
-}
-
-// Presses at the first place and moves through the others, but doesn't let go.
-fn drag_through(tab: BrowserTab, places: [Vec2]) {
-  point_at(tab, places[0])
-  tab.pointer_down()
-  for place in places[1..] { point_at(tab, place) }
-}
-
-fn pass_time(tab: BrowserTab, time: Duration) {
-  tab.set_gpu_drawing(false)
-  wait(time)
-  tab.set_gpu_drawing(true)
-  wait(200ms)
-}
-
-fn tag_note(tab: BrowserTab, port: Port) -> Text { tab.texts(css(".tag small"))[Int(port)] }
 
 test "a browser with no GPU is told so" {
   tab = open_tab("/")
@@ -115,11 +44,6 @@ test "each ship at sea is drawn where it is, in its service's color" {
     expect colors_along(tab, hull.center - beam, hull.center + beam)
       .any(color => is_near(color, colors.line_hex(vessel.line)))
   }
-}
-
-fn colors_down(tab: BrowserTab, world: World, stowed: Stowed) -> List<test_tabs.TestColor> {
-  pose = Layout(world).pose_of(stowed, world.hours)
-  colors_along(tab, pose.center - vec2(0, pose.size.y / 2), pose.center + vec2(0, pose.size.y / 2))
 }
 
 test "a full box is solid in its exporter's color, ashore or afloat, and an empty is hollow" {
@@ -246,10 +170,6 @@ test "ships are added and withdrawn, and a closed service gives its own back onc
   expect tab.has_text(css(".services"), "Nothing sails.") and tab.is_visible("24 ships idle")
 }
 
-fn numbers(tab: BrowserTab, target: Str) -> List<Int> {
-  tab.texts(target).map(text => text.to_int() else never)
-}
-
 test "the planner says what it lifts, and without it orders are lost for want of boxes" {
   set_time_limit(5m)
   tab = open_tab("/")
@@ -317,4 +237,33 @@ test "the keys work the clock and the planner, and open the help" {
   expect tab.has_text(css("dialog"), "Each costs $150 to lift and $24 a day aboard.")
   tab.click("Back to sea")
   expect tab.count(css("dialog")) == 0
+}
+
+test "a service's track is dashed in its color, and a port has a pier, with its tag beneath" {
+  set_time_limit(5m)
+  tab = open_world()
+  world = twin_of(tab)
+  (view, track) = (world.view, world.courses[:petrel].lanes[1])
+  dashes = colors_along(tab, view.to_sheet(track.at(0.5)), view.to_sheet(track.at(0.56)))
+  expect dashes.any(color => color.r > 110 and color.r > color.g + 30 and color.b > 70)
+  expect dashes.any(color => color.r < 80)
+
+  yard = harbor_of(:tamoa).yard()
+  expect is_near(color_of(tab, yard + vec2(0, 0.55)), 0x70777e)
+  (tag, foot) = (tab.bounding_box("Tamoa's exports"), pixel_of(tab, yard))
+  expect (tag.x + tag.width / 2).is_near(foot.x, 1) and 0 < tag.y - foot.y < 10
+}
+
+test "a tag shows its port's trade as a stream of dots while the pointer is on it" {
+  set_time_limit(5m)
+  tab = open_world()
+  from = view_of(tab).to_sheet(harbor_of(:suvarna).beacon())
+  to = view_of(tab).to_sheet(harbor_of(:solano).beacon())
+  crest = from.mix(to, 0.5) - vec2(0, (to - from).length() * 0.1)
+  (left, right, pink) = (crest - vec2(3, 0), crest + vec2(3, 0), colors.port_hex(:suvarna))
+  expect not colors_along(tab, left, right).any(color => is_near(color, pink))
+  tab.hover("Suvarna's exports")
+  wait(200ms)
+  expect colors_along(tab, left, right).any(color => is_near(color, pink))
+  expect tab.is_visible("exports 12 a week")
 }

@@ -1,0 +1,88 @@
+// Ways for a test to open the page, look at its picture and use the pointer.
+import shading { Vec2, vec2 }
+import test_tabs { BrowserTab, TestColor, css, open_blank_tab, wait }
+import ./map/globe { View }
+import ./motion/stowage { Stowed }
+import ./picture/heaps { Layout }
+import ./rules/ports { Port }
+import ./world { World }
+
+pub fn open_world() -> BrowserTab {
+  tab = open_blank_tab()
+  tab.add_gpu()
+  tab.resize(1100, 720)
+  tab.set_frame_rate(10)
+  tab.visit("/")
+  wait(250ms)
+  tab
+}
+
+pub fn view_of(tab: BrowserTab) -> View {
+  box = tab.bounding_box(css("canvas"))
+  View { window: vec2(F32(box.width), F32(box.height)) }
+}
+
+pub fn pixel_of(tab: BrowserTab, place: Vec2) -> Vec2 {
+  view = view_of(tab)
+  view.to_pixel(view.to_sheet(place))
+}
+
+pub fn color_of(tab: BrowserTab, place: Vec2) -> TestColor {
+  pixel = pixel_of(tab, place)
+  tab.color_at(css("canvas"), pixel.x, pixel.y)
+}
+
+pub fn is_near(color: TestColor, hex: u32) -> Bool {
+  (r, g, b) = (Int(hex >> 16), Int((hex >> 8) & 255), Int(hex & 255))
+  (color.r - r).abs() + (color.g - g).abs() + (color.b - b).abs() < 30
+}
+
+// The colors of a row of pixels, between two points of the sheet.
+pub fn colors_along(tab: BrowserTab, from: Vec2, to: Vec2) -> List<TestColor> {
+  (start, end) = (view_of(tab).to_pixel(from), view_of(tab).to_pixel(to))
+  count = (end - start).length().to_int_clamped(1, 200)
+  List.filled_by(count, step => {
+    pixel = start.mix(end, F32(step) / F32(count))
+    tab.color_at(css("canvas"), pixel.x, pixel.y)
+  })
+}
+
+// The world as this tab shows it when it has just been opened, which is at its third frame.
+pub fn twin_of(tab: BrowserTab) -> World {
+  var world = World()
+  world.view = view_of(tab)
+  for _ in 0..2 { world.step(0.1) }
+  world
+}
+
+pub fn brightness(color: TestColor) -> Int { max(max(color.r, color.g), color.b) }
+
+pub fn point_at(tab: BrowserTab, place: Vec2) {
+  pixel = pixel_of(tab, place)
+  tab.point_at(css("canvas"), pixel.x, pixel.y)
+}
+
+// Presses at the first place and moves through the others, but doesn't let go.
+pub fn drag_through(tab: BrowserTab, places: [Vec2]) {
+  point_at(tab, places[0])
+  tab.pointer_down()
+  for place in places[1..] { point_at(tab, place) }
+}
+
+pub fn pass_time(tab: BrowserTab, time: Duration) {
+  tab.set_gpu_drawing(false)
+  wait(time)
+  tab.set_gpu_drawing(true)
+  wait(200ms)
+}
+
+pub fn tag_note(tab: BrowserTab, port: Port) -> Text { tab.texts(css(".tag small"))[Int(port)] }
+
+pub fn colors_down(tab: BrowserTab, world: World, stowed: Stowed) -> List<TestColor> {
+  pose = Layout(world).pose_of(stowed, world.hours)
+  colors_along(tab, pose.center - vec2(0, pose.size.y / 2), pose.center + vec2(0, pose.size.y / 2))
+}
+
+pub fn numbers(tab: BrowserTab, target: Str) -> List<Int> {
+  tab.texts(target).map(text => text.to_int() else never)
+}
