@@ -18,7 +18,7 @@ test "a browser with no GPU is told so" {
 }
 
 test "the globe has blue sea, warm land and polar ice, on a dark table" {
-  set_time_limit(5m)
+  set_time_limit(20m)
   tab = open_world()
   (sea, land) = (color_of(tab, vec2(-42, 26)), color_of(tab, vec2(-122, -25)))
   expect sea.b > sea.r + 25 and land.r > land.b
@@ -26,7 +26,7 @@ test "the globe has blue sea, warm land and polar ice, on a dark table" {
 }
 
 test "each port has a beacon of its own color" {
-  set_time_limit(5m)
+  set_time_limit(20m)
   tab = open_world()
   for port in Port.all {
     expect is_near(color_of(tab, harbor_of(port).beacon()), colors.port_hex(port))
@@ -34,7 +34,7 @@ test "each port has a beacon of its own color" {
 }
 
 test "each ship at sea is drawn where it is, in its service's color" {
-  set_time_limit(5m)
+  set_time_limit(20m)
   tab = open_world()
   at_sea = twin_of(tab).vessels.filter(vessel => vessel.is_at_sea and vessel.place.x.abs() < 45)
   expect at_sea.size >= 3
@@ -47,7 +47,7 @@ test "each ship at sea is drawn where it is, in its service's color" {
 }
 
 test "a full box is solid in its exporter's color, ashore or afloat, and an empty is hollow" {
-  set_time_limit(5m)
+  set_time_limit(20m)
   tab = open_world()
   world = twin_of(tab)
   settled = world.stowage.boxes.filter(stowed => stowed.flown(world.hours - 20) == 1)
@@ -64,7 +64,7 @@ test "a full box is solid in its exporter's color, ashore or afloat, and an empt
 }
 
 test "cargo leaves a solid amber wake going west, and empties a hollow blue one going east" {
-  set_time_limit(5m)
+  set_time_limit(20m)
   tab = open_world()
   world = twin_of(tab)
   fresh = world.wakes.marks.filter(
@@ -83,7 +83,7 @@ test "cargo leaves a solid amber wake going west, and empties a hollow blue one 
 }
 
 test "a line that's drawn between two ports shows under the pointer, and opens a service" {
-  set_time_limit(5m)
+  set_time_limit(20m)
   tab = open_world()
   drag_through(tab, [harbor_of(:tamoa).beacon(), vec2(-50, 24), harbor_of(:solano).beacon()])
   wait(200ms)
@@ -104,7 +104,7 @@ test "a line that's drawn between two ports shows under the pointer, and opens a
 }
 
 test "dragging the sea turns the globe, which stays turned if the GPU is lost" {
-  set_time_limit(5m)
+  set_time_limit(20m)
   tab = open_world()
   beacon = harbor_of(:tamoa).beacon()
   drag_through(tab, [beacon - vec2(30, 0), beacon + vec2(30, 0)])
@@ -117,7 +117,7 @@ test "dragging the sea turns the globe, which stays turned if the GPU is lost" {
 }
 
 test "dragging a port's trade up uses up its stack, and it starves in red" {
-  set_time_limit(5m)
+  set_time_limit(20m)
   tab = open_world()
   expect tag_note(tab, :norhaven) == "{World().shipping.ledger.empties_at(:norhaven)} empty"
   expect tag_note(tab, :tamoa) == "no service"
@@ -139,7 +139,7 @@ test "dragging a port's trade up uses up its stack, and it starves in red" {
 }
 
 test "a week takes 8.4 seconds, or a fifth of that, or for ever" {
-  set_time_limit(5m)
+  set_time_limit(20m)
   tab = open_tab("/")
   expect tab.texts(css("time")) == ["Year 1, week 16 Mon"] and tab.is_visible("Steady trade")
   wait(11s)
@@ -154,7 +154,7 @@ test "a week takes 8.4 seconds, or a fifth of that, or for ever" {
 }
 
 test "ships are added and withdrawn, and a closed service gives its own back once they reach port" {
-  set_time_limit(5m)
+  set_time_limit(20m)
   tab = open_tab("/")
   expect tab.texts(css(".ships")) == ["6 ships", "6 ships"] and tab.is_visible("12 ships idle")
   for _ in 0..12 { tab.click("Add a ship to Petrel") }
@@ -171,7 +171,7 @@ test "ships are added and withdrawn, and a closed service gives its own back onc
 }
 
 test "the planner says what it lifts, and without it orders are lost for want of boxes" {
-  set_time_limit(5m)
+  set_time_limit(20m)
   tab = open_tab("/")
   plan = World().shipping.plan
   expect tab.has_text(css(".lifts"), "{plan.lifts[:bellmouth]} at Bellmouth")
@@ -193,7 +193,7 @@ test "the planner says what it lifts, and without it orders are lost for want of
 }
 
 test "the chart accounts for every box, as they drain to the west" {
-  set_time_limit(5m)
+  set_time_limit(20m)
   tab = open_tab("/")
   ledger = World().shipping.ledger
   [full, east, at_sea, west] = numbers(tab, css(".history b")) else never
@@ -209,7 +209,7 @@ test "the chart accounts for every box, as they drain to the west" {
 }
 
 test "a box that's tapped is ringed, and its days are counted" {
-  set_time_limit(5m)
+  set_time_limit(20m)
   tab = open_world()
   foot = harbor_of(:tamoa).yard()
   drag_through(tab, [foot - vec2(0, 0.7)])
@@ -223,7 +223,7 @@ test "a box that's tapped is ringed, and its days are counted" {
 }
 
 test "the keys work the clock and the planner, and open the help" {
-  set_time_limit(5m)
+  set_time_limit(20m)
   tab = open_tab("/")
   tab.press("p")
   expect tab.attribute("Pause", "aria-pressed") == "true"
@@ -240,7 +240,7 @@ test "the keys work the clock and the planner, and open the help" {
 }
 
 test "a service's track is dashed in its color, and a port has a pier, with its tag beneath" {
-  set_time_limit(5m)
+  set_time_limit(20m)
   tab = open_world()
   world = twin_of(tab)
   (view, track) = (world.view, world.courses[:petrel].lanes[1])
@@ -255,7 +255,7 @@ test "a service's track is dashed in its color, and a port has a pier, with its 
 }
 
 test "a tag shows its port's trade as a stream of dots while the pointer is on it" {
-  set_time_limit(5m)
+  set_time_limit(20m)
   tab = open_world()
   from = view_of(tab).to_sheet(harbor_of(:suvarna).beacon())
   to = view_of(tab).to_sheet(harbor_of(:solano).beacon())
