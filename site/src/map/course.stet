@@ -1,6 +1,5 @@
 // The loop that a service follows over the sea.
 import shading { Vec2, vec2 }
-import ../rules/calendar { week_hours }
 import ../rules/ports { Port }
 import ../rules/service { Service, Stop }
 import ./harbors { berth_reach, harbor_of }
@@ -36,13 +35,11 @@ fn mooring(ports: [Port], stop: Int) -> Vec2 {
   berths[1] + vec2(0, (lean / 4).clamp(-berth_reach, berth_reach))
 }
 
-// A short loop is worked by small ships.
 pub fn Course.service(self) -> Service {
   stops = List.filled_by(@ports.size, leg => Stop {
     port: @ports[leg],
     sailing_hours: @lanes[leg].sailing_hours(),
   })
 
-  is_short = stops.sum(stop => stop.hours()) <= 3 * week_hours
-  Service { stops, class: if is_short { :feeder } else { :liner } }
+  Service(stops)
 }

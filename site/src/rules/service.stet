@@ -22,6 +22,19 @@ pub data Progress { stop: Size, hours: Size }
 
 pub data Service { stops: List<Stop>, class: Class, ships: List<Ship> = [] } where stops.size >= 2
 
+// A short loop is worked by small ships.
+pub fn Service.new(stops: [Stop]) -> Service {
+  require stops.size >= 2
+  claim result.stops == stops and result.ships.is_empty()
+
+  // A loop of up to three weeks, with a day and a half in each port, has ships of 12 slots.
+  spec hours = stops.sum(stop => 36 + stop.sailing_hours)
+  claim result.class.slots == if hours <= 21 * 24 { 12 } else { 24 }
+
+  is_short = stops.sum(stop => stop.hours()) <= 3 * week_hours
+  Service { stops, class: if is_short { :feeder } else { :liner } }
+}
+
 // The time from arriving here to arriving at the next stop.
 pub fn Stop.hours(self) -> Size { hours_in_port + @sailing_hours }
 
