@@ -1,4 +1,5 @@
 import ./helpers { loop_of }
+import ./planner { Happening }
 
 // All of the boxes begin at `home`, and the first week's orders have just been taken.
 fn shuttle_from(home: Port) -> Shipping {
@@ -39,4 +40,58 @@ test "boxes are rushed to a port that's short, if they can get there within the 
   // That was on top of the boxes for the second week, which has just begun.
   expect shipping.past_weeks[0][Int(Port.meilun)].no_box == 0
   expect shipping.ledger.shortage_at(:meilun) == 0
+}
+
+// Two ships take turns to bring Meilun its empties, and its exports back.
+fn two_ships_at(hour: Int) -> Shipping {
+  var shipping = Shipping(homes: [Port.bellmouth])
+  shipping.trade.set_exports(:bellmouth, 0)
+  _ = shipping.fleet.open(loop_of([:bellmouth, :meilun]), 2, 0)
+  while shipping.hour < hour { shipping.play_hour() }
+  shipping
+}
+
+fn calls_of(ship: ShipId, shipping: Shipping) -> List<Happening> {
+  events(shipping, Routes(shipping.fleet))
+    .map(event => event.what)
+    .filter(what => what is :call(caller, _, _) and caller == ship)
+}
+
+test "a ship that's being withdrawn brings in its empties, and then has no slots to offer" {
+  var shipping = two_ships_at(2 * week_hours)
+  aboard = shipping.ledger.empties_on(1)
+  expect aboard > 0 and calls_of(1, shipping)[1] == :call(1, 0, 24)
+
+  shipping.fleet.withdraw_ship(:albatross)
+  expect calls_of(1, shipping)[0] == :call(1, aboard, 0)
+  expect calls_of(1, shipping)[1..].all(what => what == :call(1, 0, 0))
+  expect calls_of(0, shipping)[0] == :call(0, 0, 24)
+}
+
+test "the ship that stays is given the empties that a withdrawn one would have carried" {
+  var kept = two_ships_at(6 * week_hours), cut = copy kept
+  cut.fleet.withdraw_ship(:albatross)
+  kept.play_hour()
+  cut.play_hour()
+  expect kept.plan.loads.any((sailing, _) => sailing.0 == 1)
+  expect cut.plan.loads.all((sailing, _) => sailing.0 == 0)
+  expect cut.plan.load(0, cut.hour) > kept.plan.load(0, kept.hour)
+}
+
+test "a withdrawn ship's cargo is expected to wait at its next port, and take another's slots" {
+  var shipping = Shipping(homes: [Port.meilun])
+  for port in [Port.kaishan, :bellmouth] { shipping.trade.set_exports(port, 0) }
+  _ = shipping.fleet.open(loop_of([:meilun, :kaishan, :bellmouth], 76), 2, 0)
+
+  // Ship 1 has just left Meilun with the first week's cargo, and there will be no more.
+  shipping.play_hour()
+  shipping.trade.set_exports(:meilun, 0)
+  while shipping.hour < 170 { shipping.play_hour() }
+  cargo = shipping.ledger.cargo_on(1)
+  expect cargo > 0 and calls_of(0, shipping).all(what => what == :call(0, 0, 24))
+
+  // Ship 0 calls at Bellmouth, Meilun, Kaishan and Bellmouth again.
+  shipping.fleet.withdraw_ship(:albatross)
+  expect calls_of(0, shipping)[..4]
+    == [24, 24, 24 - cargo, 24].map(spare => Happening.call(0, 0, spare))
 }
