@@ -40,7 +40,9 @@ Where SPEC.md is silent, the world goes by these:
 
 - A port sells only to other shores, and the more it sells, the less it buys.
 - An order is lost if it has no box by the end of its week. It's refused if no service leads to its
-  customer, or if over three weeks of that customer's boxes are already waiting.
+  customer, or if on Monday at least three weeks and six boxes of that port's cargo for that
+  customer are waiting, on any quay. A week is that customer's orders from that port in this week.
+  So with 12 orders, all are accepted if 41 boxes are waiting, and all are refused if 42 are.
 - Cargo and empties both change ships where services meet. Unpacking takes three days.
 - A ship that's withdrawn lands everything at its next port. Cargo that's left with no route is
   taken out of its boxes on Monday.

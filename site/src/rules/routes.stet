@@ -8,7 +8,7 @@ import ./service { Service }
 const boarding_hours = 120
 
 // The hours that the quickest journey takes, for each pair of ports that has one.
-pub type Routes { quickest: List<Int?> }
+pub type Routes { quickest: List<Int?> } where quickest.size == port_count * port_count
 
 pub fn Routes.new(fleet: Fleet) -> Routes {
   var routes = Routes { quickest: List.filled(port_count * port_count, none) }

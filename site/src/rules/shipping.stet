@@ -53,15 +53,30 @@ fn Shipping.begin_week(edit self) {
     }
 
     wanted = @trade.customers(port, @week(), @season())
-    accepted = wanted.filter(
-      to => routes.links(port, to)
-        and not is_backed_up(@backlog(port, to), wanted.count(other => other == to))
-    )
+    accepted = @acceptable(port, wanted, routes)
     @tallies[Int(port)] = Tally { no_ship: wanted.size - accepted.size }
     @ledger.take_orders(port, accepted)
   }
 
   @plan = planner.plan(forecast.events(self, routes))
+}
+
+fn Shipping.acceptable(self, port: Port, wanted: [Port], routes: Routes) -> List<Port> {
+  // A customer's orders are all accepted, unless no service leads there, or three weeks of its
+  // boxes and six more are waiting. Then they're all refused.
+  claim every customer: Port {
+    orders = wanted.count(to => to == customer)
+    waiting = @ledger.containers.count(
+      box => box.origin == port and box.status is :booked(_, to) and to == customer
+    )
+    is_refused = not routes.links(port, customer) or waiting >= 3 * orders + 6
+    result.count(to => to == customer) == if is_refused { 0 } else { orders }
+  }
+
+  wanted.filter(
+    to => routes.links(port, to)
+      and not is_backed_up(@backlog(port, to), wanted.count(other => other == to))
+  )
 }
 
 // An exporter refuses a customer's orders while too many of its boxes for them wait on quays. A

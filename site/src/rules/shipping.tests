@@ -1,3 +1,4 @@
+import ./containers { Call }
 import ./fleet { Line }
 import ./helpers { loop_of }
 import ./ports { Exports }
@@ -55,6 +56,50 @@ test "a service that's too small makes the exporter refuse orders, and not hoard
   // Bellmouth orders six or seven a week, so the limit is 24 or 27, and a week's orders can pass
   // it.
   expect 24 <= shipping.ledger.booked_at(:meilun) < 27 + 7
+}
+
+fn book(edit shipping: Shipping, boxes: Size, from: Port, to: Port) {
+  shipping.ledger.take_orders(from, List.filled(boxes, to))
+  for _ in 0..boxes { expect shipping.ledger.fill(from) }
+}
+
+fn accepted_for_bellmouth(take shipping: Shipping) -> Size {
+  shipping.begin_week()
+  shipping.ledger.orders[Int(Port.meilun)].count(to => to == :bellmouth)
+}
+
+test "orders are accepted until three weeks of their boxes and six more are waiting" {
+  for (exports, orders, limit) in [(3, 1, 9), (20, 6, 24), (40, 12, 42)] {
+    var shipping = one_way_trade()
+    shipping.trade.set_exports(:meilun, exports)
+    book(edit shipping, limit - 1, :meilun, :bellmouth)
+    expect accepted_for_bellmouth(shipping) == orders
+
+    book(edit shipping, 1, :meilun, :bellmouth)
+    expect accepted_for_bellmouth(shipping) == 0
+    play_weeks(edit shipping, 1)
+    expect all_weeks(shipping) == Tally { no_ship: exports }
+  }
+}
+
+test "the boxes of another exporter, or for another customer, don't count toward that limit" {
+  var shipping = one_way_trade()
+  book(edit shipping, 41, :meilun, :bellmouth)
+  book(edit shipping, 1, :kaishan, :bellmouth)
+  book(edit shipping, 1, :meilun, :solano)
+  expect accepted_for_bellmouth(shipping) == 12
+}
+
+test "a box counts toward that limit while it waits to change ships, but not while it's aboard" {
+  var shipping = one_way_trade()
+  _ = shipping.fleet.open(loop_of([:tamoa, :bellmouth]), 1, 0)
+  book(edit shipping, 42, :meilun, :bellmouth)
+  drop_offs = Map.of([Port.bellmouth], to => (to, Port.tamoa))
+  shipping.ledger.launch(9, 1)
+  shipping.ledger.work(Call { ship: 9, port: :meilun, drop_offs }, 0, 0)
+  expect accepted_for_bellmouth(shipping) == 12
+  shipping.ledger.retire(9, :tamoa, 0)
+  expect accepted_for_bellmouth(shipping) == 0
 }
 
 test "closing a service brings every box ashore, and empties it" {
