@@ -46,12 +46,16 @@ pub fn Shipping.play_hour(edit self) {
 
 fn Shipping.begin_week(edit self) {
   routes = Routes(@fleet)
+
+  // Cargo whose service has closed would otherwise hold on to its containers for ever. It goes from
+  // every quay before any exporter counts what it has waiting.
   for port in Port.all {
-    // Cargo whose service has closed would otherwise hold on to its containers for ever.
     for to in Port.all {
       if not routes.links(port, to) { @ledger.cancel(port, to) }
     }
+  }
 
+  for port in Port.all {
     wanted = @trade.customers(port, @week(), @season())
     accepted = @acceptable(port, wanted, routes)
     @tallies[Int(port)] = Tally { no_ship: wanted.size - accepted.size }

@@ -102,6 +102,18 @@ test "a box counts toward that limit while it waits to change ships, but not whi
   expect accepted_for_bellmouth(shipping) == 0
 }
 
+test "a box that's stranded, and so emptied on Monday, doesn't count toward that limit" {
+  var shipping = one_way_trade()
+  book(edit shipping, 42, :meilun, :bellmouth)
+  drop_offs = Map.of([Port.bellmouth], to => (to, to))
+  shipping.ledger.launch(9, 1)
+  shipping.ledger.work(Call { ship: 9, port: :meilun, drop_offs }, 0, 0)
+
+  // One of these is before Meilun in the list of ports, and the other after.
+  shipping.ledger.retire(9, each(Port.tamoa, Port.suvarna), 0)
+  expect accepted_for_bellmouth(shipping) == 12
+}
+
 test "closing a service brings every box ashore, and empties it" {
   var shipping = one_way_trade()
   play_weeks(edit shipping, 3)
