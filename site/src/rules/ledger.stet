@@ -16,7 +16,7 @@ pub type Ledger {
   claim every id in 0..container_count { @containers.count(box => box.id == id) == 1 }
   // No ship carries more than its slots.
   claim every ship: ShipId {
-    @containers.count(box => box.status.is_cargo_on(ship))
+    @containers.count(box => box.status is :laden(on, _, _) and on == ship)
         + @containers.count(box => box.status == :returning(ship))
       <= @slots[ship]
   }
@@ -64,9 +64,55 @@ pub fn Ledger.booked_at(self, port: Port) -> Size {
 // How many empties the port still needs for this week's exports.
 pub fn Ledger.needs(self, port: Port) -> Size { @orders[Int(port)].size }
 
-pub fn Ledger.spare_at(self, port: Port) -> Size { max(@empties_at(port) - @needs(port), 0) }
+pub fn Ledger.spare_at(self, port: Port) -> Size {
+  claim result == max(surplus(self, port), 0)
 
-pub fn Ledger.shortage_at(self, port: Port) -> Size { max(@needs(port) - @empties_at(port), 0) }
+  max(@empties_at(port) - @needs(port), 0)
+}
+
+pub fn Ledger.shortage_at(self, port: Port) -> Size {
+  claim result == max(-surplus(self, port), 0)
+
+  max(@needs(port) - @empties_at(port), 0)
+}
+
+// ## What the rules count
+//
+// These read the ledger's fields, and call nothing that the code does. So a slip in one of the
+// code's helpers can't change what a claim means. Don't merge them with those above.
+
+spec fn cargo_aboard(ledger: Ledger, ship: ShipId) -> Int {
+  ledger.containers.count(box => box.status is :laden(on, _, _) and on == ship)
+}
+
+spec fn empties_aboard(ledger: Ledger, ship: ShipId) -> Int {
+  ledger.containers.count(box => box.status == :returning(ship))
+}
+
+// The cargo that the ship has for this port, whether to deliver or to pass on.
+spec fn cargo_to_land(ledger: Ledger, call: Call) -> Int {
+  ledger.containers.count(
+    box => box.status is :laden(on, off_at, _) and on == call.ship and off_at == call.port
+  )
+}
+
+// The cargo on the quay that's booked on this ship.
+spec fn cargo_to_load(ledger: Ledger, call: Call) -> Int {
+  ledger.containers.count(
+    box => box.status is :booked(at, to) and at == call.port and call.drop_offs.has(to)
+  )
+}
+
+// The empties that a port would have left after this week's orders. It's negative if it's short.
+spec fn surplus(ledger: Ledger, port: Port) -> Int {
+  ledger.containers.count(box => box.status == :empty(port)) - ledger.orders[Int(port)].size
+}
+
+proof fn counts_agree(ledger: Ledger, call: Call) {
+  claim ledger.cargo_on(call.ship) == cargo_aboard(ledger, call.ship)
+  claim ledger.due_off(call) == cargo_to_land(ledger, call)
+  claim ledger.waiting_for(call) == cargo_to_load(ledger, call)
+}
 
 // ## Moving one container
 
@@ -181,24 +227,29 @@ pub fn Ledger.retire(edit self, ship: ShipId, port: Port, hour: Int) {
 
 // Works a ship in port. The planner would like it to sail with `planned` empties.
 pub fn Ledger.work(edit self, call: Call, planned: Size, hour: Int) {
+  spec slots = old @slots[call.ship]
+
   // Empties never displace booked cargo: if any is left behind, every slot holds cargo.
-  claim @waiting_for(call) == 0 or @cargo_on(call.ship) == @slots[call.ship]
+  claim cargo_to_load(self, call) == 0 or cargo_aboard(self, call.ship) == slots
 
   // Nor is room made by landing cargo early, or by unbooking it.
-  spec booked = old @cargo_on(call.ship) - old @due_off(call) + old @waiting_for(call)
-  claim @cargo_on(call.ship) >= min(booked, @slots[call.ship])
+  spec staying = cargo_aboard(old self, call.ship) - cargo_to_land(old self, call)
+  claim cargo_aboard(self, call.ship) >= min(staying + cargo_to_load(old self, call), slots)
 
   // No port loses a box that it needs for this week's exports.
   claim @orders == old @orders and @slots == old @slots
-  claim every port: Port { @shortage_at(port) <= (old self).shortage_at(port) }
+  claim every port: Port { surplus(self, port) >= min(surplus(old self, port), 0) }
 
   // Within those two rules, the planner gets all that it asks for.
-  spec available = old @empties_on(call.ship) + old @spare_at(call.port)
-  claim @empties_on(call.ship) == min(min(planned, available), @spare_slots(call.ship))
+  spec available = empties_aboard(old self, call.ship) + max(surplus(old self, call.port), 0)
+  claim empties_aboard(self, call.ship)
+    == min(min(planned, available), slots - cargo_aboard(self, call.ship))
 
+  proof counts_agree(self, call)
   @discharge(call, hour)
   @load_cargo(call)
   @trim_empties(call, min(planned, @spare_slots(call.ship)))
+  proof counts_agree(self, call)
 }
 
 // Empties have only passed between the ship and its port, and the orders and slots are as they
