@@ -1,6 +1,7 @@
 // Where every container is. Other modules can only change a Ledger through these methods, so its
 // rules hold whatever the planner asks for, and whatever services are drawn.
 import ./containers { Call, Container, ContainerId, ShipId, Status, container_count, ship_count }
+import ./moves { follows_call, follows_withdrawal, keeps_its_customer }
 import ./ports { Port, port_count }
 
 // A container goes to the end of the list whenever it's handled. So among those in one place, the
@@ -114,6 +115,24 @@ proof fn counts_agree(ledger: Ledger, call: Call) {
   claim ledger.waiting_for(call) == cargo_to_load(ledger, call)
 }
 
+// The container with this id, wherever it is in the list.
+spec fn Ledger.box(self, id: ContainerId) -> Container {
+  opaque
+
+  claim result.id == id and @containers.has(result)
+  claim every box in @containers { box.id != id or box == result }
+
+  only_one_with(id, @containers)
+}
+
+spec fn only_one_with(id: Int, boxes: [Container]) -> Container {
+  require boxes.count(box => box.id == id) == 1
+  claim result.id == id and boxes.has(result)
+  claim every box in boxes { box.id != id or box == result }
+
+  if boxes[0].id == id { boxes[0] } else { only_one_with(id, boxes[1..]) }
+}
+
 // ## Moving one container
 
 // How a count changes when a container that `was` counted or not, `is_now` counted or not.
@@ -149,6 +168,12 @@ fn Ledger.handle(edit self, index: ContainerId, status: Status) {
     @due_off(call)
       == (old self).due_off(call) + change(was.is_due_off(call), status.is_due_off(call))
   }
+
+  spec handled = (old @containers)[index]
+  claim (old self).box(handled.id) == handled and @box(handled.id).status == status
+  claim @box(handled.id).origin
+    == if was is :empty(port) and status is :booked(_, _) { port } else { handled.origin }
+  claim every id: ContainerId { id == handled.id or @box(id) == (old self).box(id) }
 
   box = @containers.remove(index)
   origin = if box.status is :empty(port) and status is :booked(_, _) { port } else { box.origin }
@@ -211,18 +236,49 @@ pub fn Ledger.launch(edit self, ship: ShipId, slots: Size) {
 // Lands everything that's aboard, and lays the ship up.
 pub fn Ledger.retire(edit self, ship: ShipId, port: Port, hour: Int) {
   claim @slots[ship] == 0
+  claim every id: ContainerId {
+    follows_withdrawal((old self).box(id).status, @box(id).status, ship, port, hour)
+  }
+
+  claim cargo_is_kept(old self, self)
 
   while @containers.find_where(box => box.status.is_cargo_on(ship)) is some(index) {
+    invariant is_partly_landed(old self, self, ship, port, hour)
+
     @handle(index, @containers[index].status.landed_at(port, hour))
   }
 
   while @empties_on(ship) > 0 {
     invariant @cargo_on(ship) == 0
+    invariant is_partly_landed(old self, self, ship, port, hour)
 
     @handle(@top(:returning(ship)), :empty(port))
   }
 
   @slots[ship] = 0
+}
+
+// Each box is where it was, or has been landed from this ship as it should be.
+spec fn is_partly_landed(
+  before: Ledger,
+  after: Ledger,
+  ship: ShipId,
+  port: Port,
+  hour: Int,
+) -> Bool {
+  every id: ContainerId {
+    (was, now) = (before.box(id), after.box(id))
+    now.origin == was.origin
+      and (now.status == was.status or follows_withdrawal(was.status, now.status, ship, port, hour))
+  }
+}
+
+// Each box keeps its exporter and its customer.
+spec fn cargo_is_kept(before: Ledger, after: Ledger) -> Bool {
+  every id: ContainerId {
+    (was, now) = (before.box(id), after.box(id))
+    now.origin == was.origin and keeps_its_customer(was.status, now.status)
+  }
 }
 
 // Works a ship in port. The planner would like it to sail with `planned` empties.
@@ -245,6 +301,13 @@ pub fn Ledger.work(edit self, call: Call, planned: Size, hour: Int) {
   claim empties_aboard(self, call.ship)
     == min(min(planned, available), slots - cargo_aboard(self, call.ship))
 
+  // Each box goes only where it should.
+  claim every id: ContainerId {
+    follows_call((old self).box(id).status, @box(id).status, call, hour)
+  }
+
+  claim cargo_is_kept(old self, self)
+
   proof counts_agree(self, call)
   @discharge(call, hour)
   @load_cargo(call)
@@ -264,7 +327,25 @@ spec fn only_traded_empties(before: Ledger, after: Ledger, call: Call) -> Bool {
     }
 }
 
+// No cargo has been landed. A box that has moved is booked cargo that's now aboard, or an empty
+// that has crossed between the ship and its port.
+spec fn only_loaded(before: Ledger, after: Ledger, call: Call) -> Bool {
+  every id: ContainerId {
+    (was, now) = (before.box(id).status, after.box(id).status)
+    after.box(id).origin == before.box(id).origin
+      and (now == was
+        or (was == :empty(call.port) and now == :returning(call.ship))
+        or (was == :returning(call.ship) and now == :empty(call.port))
+        or (was.is_booked_for(call) and now == was.loaded_for(call)))
+  }
+}
+
 fn Ledger.discharge(edit self, call: Call, hour: Int) {
+  claim is_partly_landed(old self, self, call.ship, call.port, hour)
+  claim every id: ContainerId {
+    (@box(id) != (old self).box(id)) == (old self).box(id).status.is_due_off(call)
+  }
+
   claim only_traded_empties(old self, self, call)
   claim @empties_on(call.ship) == old @empties_on(call.ship)
   claim @cargo_on(call.ship) == old @cargo_on(call.ship) - old @due_off(call)
@@ -275,6 +356,10 @@ fn Ledger.discharge(edit self, call: Call, hour: Int) {
     invariant @empties_on(call.ship) == old @empties_on(call.ship)
     invariant @cargo_on(call.ship) - @due_off(call) == old @cargo_on(call.ship) - old @due_off(call)
     invariant @waiting_for(call) >= old @waiting_for(call)
+    invariant is_partly_landed(old self, self, call.ship, call.port, hour)
+    invariant every id: ContainerId {
+      @box(id) == (old self).box(id) or (old self).box(id).status.is_due_off(call)
+    }
 
     @handle(index, @containers[index].status.landed_at(call.port, hour))
   }
@@ -282,6 +367,7 @@ fn Ledger.discharge(edit self, call: Call, hour: Int) {
 
 // The cargo that has waited longest goes first, and an empty goes ashore if it's in the way.
 fn Ledger.load_cargo(edit self, call: Call) {
+  claim only_loaded(old self, self, call)
   claim only_traded_empties(old self, self, call)
   claim @waiting_for(call) == 0 or @spare_slots(call.ship) == 0
   claim @cargo_on(call.ship) + @waiting_for(call)
@@ -289,6 +375,7 @@ fn Ledger.load_cargo(edit self, call: Call) {
   claim @empties_on(call.ship) == min(old @empties_on(call.ship), @spare_slots(call.ship))
 
   while @waiting_for(call) > 0 and @spare_slots(call.ship) > 0 {
+    invariant only_loaded(old self, self, call)
     invariant only_traded_empties(old self, self, call)
     invariant @empties_on(call.ship) == min(old @empties_on(call.ship), @spare_slots(call.ship))
     invariant @cargo_on(call.ship) + @waiting_for(call)
@@ -305,6 +392,7 @@ fn Ledger.load_cargo(edit self, call: Call) {
 
 fn Ledger.trim_empties(edit self, call: Call, wanted: Size) {
   proved require wanted <= @spare_slots(call.ship)
+  claim only_loaded(old self, self, call)
   claim only_traded_empties(old self, self, call)
   claim @waiting_for(call) == old @waiting_for(call)
   claim @cargo_on(call.ship) == old @cargo_on(call.ship)
@@ -312,6 +400,7 @@ fn Ledger.trim_empties(edit self, call: Call, wanted: Size) {
 
   goal = min(wanted, @empties_on(call.ship) + @spare_at(call.port))
   while @empties_on(call.ship) != goal {
+    invariant only_loaded(old self, self, call)
     invariant only_traded_empties(old self, self, call)
     invariant @waiting_for(call) == old @waiting_for(call)
     invariant @cargo_on(call.ship) == old @cargo_on(call.ship)

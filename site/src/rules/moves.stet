@@ -1,0 +1,52 @@
+// Where one container may go when a ship is in port. The ledger is proved against these, so they
+// call none of the helpers that it does.
+import ./containers { Call, ShipId, Status }
+import ./ports { Port }
+
+// Only the boxes on this ship and this quay move, and only between the two.
+pub spec fn follows_call(was: Status, now: Status, call: Call, hour: Int) -> Bool {
+  match was {
+    :empty(at) if at == call.port => now == was or now == :returning(call.ship)
+    :returning(on) if on == call.ship => now == was or now == :empty(call.port)
+    :booked(at, to) if at == call.port => waits_or_sails(now, to, call)
+    :laden(on, off_at, to) if on == call.ship and off_at == call.port => {
+      if to == call.port { is_delivered(now, to, hour) } else { waits_or_sails(now, to, call) }
+    }
+    else => now == was
+  }
+}
+
+// Cargo that doesn't sail, as when the ship is full, stays booked on this quay for its customer.
+spec fn waits_or_sails(now: Status, to: Port, call: Call) -> Bool {
+  now == :booked(call.port, to)
+    or (call.drop_offs.get(to) is some(off_at) and now == :laden(call.ship, off_at, to))
+}
+
+// All of a withdrawn ship's boxes land at the port where it is, and no others move.
+pub spec fn follows_withdrawal(was: Status, now: Status, ship: ShipId, port: Port, hour: Int) -> Bool {
+  match was {
+    :returning(on) if on == ship => now == :empty(port)
+    :laden(on, _, to) if on == ship => {
+      if to == port { is_delivered(now, to, hour) } else { now == :booked(port, to) }
+    }
+    else => now == was
+  }
+}
+
+// Unpacking takes three days.
+spec fn is_delivered(now: Status, to: Port, hour: Int) -> Bool {
+  now is :unpacking(at, until) and at == to and until == hour + 3 * 24
+}
+
+// What a shipper relies on, whatever the rules above allow: goods stay on their way to the same
+// customer until they're unpacked there, and none appear from nowhere.
+pub spec fn keeps_its_customer(was: Status, now: Status) -> Bool {
+  customer(now) == customer(was) or (now is :unpacking(at, _) and customer(was) == at)
+}
+
+spec fn customer(status: Status) -> Port? {
+  match status {
+    :booked(_, to) | :laden(_, _, to) => to
+    else => none
+  }
+}
