@@ -1,7 +1,9 @@
 // Where every container is. Other modules can only change a Ledger through these methods, so its
 // rules hold whatever the planner asks for, and whatever services are drawn.
 import ./containers { Call, Container, ContainerId, ShipId, Status, container_count, ship_count }
-import ./moves { follows_call, follows_withdrawal, keeps_its_customer }
+import ./moves {
+  after_canceling, after_unpacking, follows_call, follows_withdrawal, keeps_its_customer,
+}
 import ./ports { Port, port_count }
 
 // A container goes to the end of the list whenever it's handled. So among those in one place, the
@@ -191,8 +193,15 @@ fn Ledger.top(self, status: Status) -> ContainerId {
 // Replaces whatever was left of the port's orders.
 pub fn Ledger.take_orders(edit self, port: Port, take customers: List<Port>) {
   claim @orders[Int(port)] == old customers and @containers == old @containers
+  claim keeps_other_orders(old self, self, port)
 
   @orders[Int(port)] = customers
+}
+
+spec fn keeps_other_orders(before: Ledger, after: Ledger, port: Port) -> Bool {
+  every other: Port {
+    other == port or after.orders[Int(other)] == before.orders[Int(other)]
+  }
 }
 
 // Fills the top empty for the port's next order. Returns false if there's no empty or no order.
@@ -203,6 +212,22 @@ pub fn Ledger.fill(edit self, port: Port) -> Bool {
   claim @empties_at(port) == old @empties_at(port) - filled
   claim @booked_at(port) == old @booked_at(port) + filled
 
+  // One of this port's empties is booked for the customer whose order is struck off.
+  claim if result {
+    newest = @containers[container_count - 1]
+    (old self).box(newest.id).status == :empty(port)
+      and newest.origin == port
+      and newest.status is :booked(at, to)
+      and at == port
+      and (old @orders)[Int(port)] == @orders[Int(port)] + [to]
+  }
+
+  claim every id: ContainerId {
+    (result and id == @containers[container_count - 1].id) or @box(id) == (old self).box(id)
+  }
+
+  claim keeps_other_orders(old self, self, port)
+
   top = @containers.find_last_where(box => box.status == :empty(port)) else return false
   customer = @orders[Int(port)].pop() else return false
   @handle(top, :booked(port, customer))
@@ -211,7 +236,17 @@ pub fn Ledger.fill(edit self, port: Port) -> Bool {
 
 // Importers hand back the containers that they've finished with by this hour.
 pub fn Ledger.unpack(edit self, hour: Int) {
+  claim every id: ContainerId { @box(id) == after_unpacking((old self).box(id), hour) }
+
   for index in reverse 0..container_count {
+    invariant every id: ContainerId {
+      after_unpacking(@box(id), hour) == after_unpacking((old self).box(id), hour)
+    }
+
+    invariant every done in index..container_count {
+      after_unpacking(@containers[done], hour) == @containers[done]
+    }
+
     if @containers[index].status is :unpacking(port, until) and until <= hour {
       @handle(index, :empty(port))
     }
@@ -220,7 +255,15 @@ pub fn Ledger.unpack(edit self, hour: Int) {
 
 // Takes the goods back out of the containers that are waiting to go between two ports.
 pub fn Ledger.cancel(edit self, from: Port, to: Port) {
+  claim every id: ContainerId { @box(id) == after_canceling((old self).box(id), from, to) }
+
   for index in reverse 0..container_count {
+    invariant every id: ContainerId {
+      after_canceling(@box(id), from, to) == after_canceling((old self).box(id), from, to)
+    }
+
+    invariant every done in index..container_count { @containers[done].status != :booked(from, to) }
+
     if @containers[index].status == :booked(from, to) { @handle(index, :empty(from)) }
   }
 }
@@ -229,13 +272,14 @@ pub fn Ledger.cancel(edit self, from: Port, to: Port) {
 
 pub fn Ledger.launch(edit self, ship: ShipId, slots: Size) {
   require @slots[ship] == 0
+  claim @slots == (old @slots).with_item_at(ship, slots) and @containers == old @containers
 
   @slots[ship] = slots
 }
 
 // Lands everything that's aboard, and lays the ship up.
 pub fn Ledger.retire(edit self, ship: ShipId, port: Port, hour: Int) {
-  claim @slots[ship] == 0
+  claim @slots == (old @slots).with_item_at(ship, 0) and @orders == old @orders
   claim every id: ContainerId {
     follows_withdrawal((old self).box(id).status, @box(id).status, ship, port, hour)
   }

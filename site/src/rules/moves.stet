@@ -1,6 +1,6 @@
-// Where one container may go when a ship is in port. The ledger is proved against these, so they
-// call none of the helpers that it does.
-import ./containers { Call, ShipId, Status }
+// Where one container may go. The ledger is proved against these, so they call none of the helpers
+// that it does.
+import ./containers { Call, Container, ShipId, Status }
 import ./ports { Port }
 
 // Only the boxes on this ship and this quay move, and only between the two.
@@ -23,7 +23,13 @@ spec fn waits_or_sails(now: Status, to: Port, call: Call) -> Bool {
 }
 
 // All of a withdrawn ship's boxes land at the port where it is, and no others move.
-pub spec fn follows_withdrawal(was: Status, now: Status, ship: ShipId, port: Port, hour: Int) -> Bool {
+pub spec fn follows_withdrawal(
+  was: Status,
+  now: Status,
+  ship: ShipId,
+  port: Port,
+  hour: Int,
+) -> Bool {
   match was {
     :returning(on) if on == ship => now == :empty(port)
     :laden(on, _, to) if on == ship => {
@@ -38,7 +44,19 @@ spec fn is_delivered(now: Status, to: Port, hour: Int) -> Bool {
   now is :unpacking(at, until) and at == to and until == hour + 3 * 24
 }
 
-// What a shipper relies on, whatever the rules above allow: goods stay on their way to the same
+pub spec fn after_unpacking(box: Container, hour: Int) -> Container {
+  if box.status is :unpacking(at, until) and until <= hour {
+    Container { ..box, status: :empty(at) }
+  } else {
+    box
+  }
+}
+
+pub spec fn after_canceling(box: Container, from: Port, to: Port) -> Container {
+  if box.status == :booked(from, to) { Container { ..box, status: :empty(from) } } else { box }
+}
+
+// What a shipper relies on when a ship is in port: goods stay on their way to the same
 // customer until they're unpacked there, and none appear from nowhere.
 pub spec fn keeps_its_customer(was: Status, now: Status) -> Bool {
   customer(now) == customer(was) or (now is :unpacking(at, _) and customer(was) == at)
