@@ -1,3 +1,5 @@
+import random
+import ./audit { Audit }
 import ./containers { Call }
 import ./fleet { Line }
 import ./helpers { loop_of }
@@ -174,6 +176,7 @@ type Move =
   | withdraw_ship(Line)
   | set_exports(Port, Exports)
   | set_planning(Bool)
+  | set_margin(Margin)
 
 fn make(edit shipping: Shipping, move: Move) {
   match move {
@@ -189,20 +192,89 @@ fn make(edit shipping: Shipping, move: Move) {
     :withdraw_ship(line) => shipping.fleet.withdraw_ship(line)
     :set_exports(port, exports) => shipping.trade.set_exports(port, exports)
     :set_planning(is_on) => shipping.is_planning = is_on
+    :set_margin(margin) => shipping.margin = margin
   }
+}
+
+fn check_ships(shipping: Shipping) {
+  (fleet, slots) = (shipping.fleet, shipping.ledger.slots)
+  for ship in fleet.idle_ships() { expect slots[ship] == 0 }
+  for _, service in fleet.services {
+    expect service.ships.all(ship => slots[ship.id] <= service.class.slots)
+  }
+
+  // This would be more if a ship were on two services.
+  expect fleet.idle_ships().size + fleet.services.values().sum(service => service.ships.size) == 24
+}
+
+// Each move is followed by some hours. After the last, trade stops and all of the cargo has to
+// arrive.
+fn play_audited(edit shipping: Shipping, game: [(Move, u8)]) -> Audit {
+  var audit = Audit(shipping)
+  for (move, hours) in game {
+    make(edit shipping, move)
+    audit.play(edit shipping, hours)
+    check_ships(shipping)
+  }
+
+  for port in Port.all { shipping.trade.set_exports(port, 0) }
+  audit.play(edit shipping, week_hours - shipping.hour % week_hours)
+  while audit.cargo_under_way() > 0 {
+    // That's long enough to wait for a ship on every service, and ride it.
+    patience =
+      week_hours + 2 * shipping.fleet.services.values().sum(service => service.round_trip())
+    (cargo, deadline) = (audit.cargo_under_way(), shipping.hour + patience)
+    while audit.cargo_under_way() >= cargo {
+      expect shipping.hour < deadline
+      audit.play(edit shipping, week_hours)
+    }
+  }
+
+  audit
 }
 
 type Game = List<(Move, u8)> where it.size <= 8
 
-test "whatever a person does, no box is left on a ship that has gone" (game: Game) {
+test "whatever a person does, every order and ship is accounted for, and cargo arrives" (
+  game: Game,
+) {
   set_time_limit(120s)
   var shipping = one_way_trade()
-  for (move, hours) in game {
-    make(edit shipping, move)
-    for _ in 0..hours { shipping.play_hour() }
-    for ship in shipping.fleet.idle_ships() { expect shipping.ledger.slots[ship] == 0 }
-    for _, service in shipping.fleet.services {
-      expect service.ships.all(ship => shipping.ledger.slots[ship.id] <= service.class.slots)
+  _ = play_audited(edit shipping, game)
+}
+
+// Generated games are short, and few of their services meet. This one takes about half a year.
+fn long_game(seed: Int) -> List<(Move, u8)> {
+  var rng = random.new(seed), game = List<(Move, u8)>()
+  for _ in 0..36 {
+    ports = List.filled_by(3, _ => Port.all[rng.below(port_count)])
+    line = Line.all[rng.below(4)]
+    move: Move = match rng.below(12) {
+      0..=3 => :open(ports[0], ports[1], ports[2], u8(rng.below(256)), Class.all[rng.below(2)])
+      4 | 5 => :close(line)
+      6 => :add_ship(line)
+      7 | 8 => :withdraw_ship(line)
+      9 => :set_exports(ports[0], rng.below(41))
+      10 => :set_margin(rng.below(101))
+      else => :set_planning(rng.below(3) > 0)
     }
+
+    game.push((move, u8(rng.below(256))))
   }
+
+  game
+}
+
+test "the books also balance in long games, where services meet and close, and ports run short" {
+  set_time_limit(120s)
+  var delivered = 0, stranded = 0, lost = 0
+  for seed in 0..12 {
+    var shipping = Shipping()
+    audit = play_audited(edit shipping, long_game(seed))
+    delivered += audit.delivered
+    stranded += audit.stranded
+    lost += all_weeks(shipping).no_box
+  }
+
+  expect delivered > 1000 and stranded > 100 and lost > 100
 }

@@ -1,0 +1,147 @@
+// A second set of books, kept by watching the boxes from one hour to the next. It goes by the rules
+// in README.md, and doesn't use the program's routes or tallies to work anything out.
+import ./containers { Container, Status }
+import ./fleet { Fleet, Visit }
+import ./ports { Port }
+import ./shipping { Shipping }
+import ./tally { Tally }
+
+// `boxes` is in order of id, and `since` has the hour at which each last moved. `unfilled` and
+// `tallies` are each port's for this week, and the last two count from the start.
+pub type Audit {
+  boxes: List<Container>,
+  since: List<Int> = List.filled(720, 0),
+  unfilled: List<List<Port>> = List.filled(9, []),
+  tallies: List<Tally> = List.filled(9, Tally {}),
+  pub readonly delivered: Int = 0,
+  pub readonly stranded: Int = 0,
+}
+
+pub fn Audit.new(shipping: Shipping) -> Audit {
+  require shipping.hour == 0
+
+  Audit { boxes: shipping.ledger.containers.sorted_by(box => box.id) }
+}
+
+pub fn Audit.cargo_under_way(self) -> Size { @boxes.count(box => customer(box.status) is not none) }
+
+pub fn Audit.play(edit self, edit shipping: Shipping, hours: Int) {
+  for hour in shipping.hour..shipping.hour + hours {
+    if hour % 168 == 0 { @begin_week(shipping) }
+    visits = shipping.fleet.visits(hour, hour + 1)
+    shipping.play_hour()
+    @follow_boxes(shipping, visits, hour)
+    for visit in visits {
+      slots = if visit.ship.is_retiring {
+        0
+      } else {
+        shipping.fleet.services[visit.line].class.slots
+      }
+
+      expect shipping.ledger.slots[visit.ship.id] == slots
+    }
+
+    if hour % 168 == 167 { @end_week(shipping) }
+  }
+}
+
+fn customer(status: Status) -> Port? {
+  match status {
+    :booked(_, to) | :laden(_, _, to) => to
+    else => none
+  }
+}
+
+// It's none for a box whose ship isn't among the visits.
+fn whereabouts(status: Status, visits: [Visit]) -> Port? {
+  match status {
+    :empty(at) | :booked(at, _) | :unpacking(at, _) => at
+    :laden(on, _, _) | :returning(on) => visits.first_where(visit => visit.ship.id == on)?.port
+  }
+}
+
+// Two ports get the same number if working services join them.
+fn networks(fleet: Fleet) -> List<Int> {
+  var numbers = List.filled_by(9, port => port)
+  for _, service in fleet.services {
+    if service.ships.all(ship => ship.is_retiring) { continue }
+    joined = service.stops.map(stop => numbers[Int(stop.port)])
+    numbers = numbers.map(number => if joined.has(number) { joined[0] } else { number })
+  }
+
+  numbers
+}
+
+fn Audit.begin_week(edit self, shipping: Shipping) {
+  network = networks(shipping.fleet)
+  for edit box in @boxes {
+    if box.status is :booked(at, to) and network[Int(at)] != network[Int(to)] {
+      box.status = :empty(at)
+      @stranded += 1
+    }
+  }
+
+  for port in Port.all {
+    orders = shipping.trade.customers(port, shipping.week(), shipping.season())
+    var accepted = List<Port>()
+    for buyer in Port.all {
+      weekly = orders.count(to => to == buyer)
+      waiting =
+        @boxes.count(box => box.origin == port and box.status is :booked(_, to) and to == buyer)
+      if network[Int(port)] == network[Int(buyer)] and waiting < 3 * weekly + 6 {
+        accepted.grow_by(weekly, buyer)
+      }
+    }
+
+    @tallies[Int(port)] = Tally { no_ship: orders.size - accepted.size }
+    @unfilled[Int(port)] = accepted
+  }
+}
+
+fn Audit.follow_boxes(edit self, shipping: Shipping, visits: [Visit], hour: Int) {
+  var lifted_from = Set<Port>()
+  for now in shipping.ledger.containers {
+    was = @boxes[now.id]
+    if now == was { continue }
+    expect whereabouts(was.status, visits) is some(here) and whereabouts(now.status, visits) == here
+    @boxes[now.id] = now
+    @since[now.id] = hour
+    if customer(was.status) is some(to) {
+      is_delivered = now.status == :unpacking(to, hour + 72)
+      expect now.origin == was.origin and (is_delivered or customer(now.status) == to)
+      if is_delivered { @delivered += 1 }
+    } else if customer(now.status) is some(to) {
+      edit orders = @unfilled[Int(now.origin)]
+      expect now.status == :booked(now.origin, to) and orders.has(to)
+      _ = orders.remove(orders.find(to) else never)
+      @tallies[Int(now.origin)].filled += 1
+    } else if was.status is :empty(port) | :unpacking(port, _) and now.status is :returning(_) {
+      lifted_from.add(port)
+    }
+  }
+
+  for port in lifted_from { expect @empties_at(port) >= @unfilled[Int(port)].size }
+}
+
+fn Audit.empties_at(self, port: Port) -> Size { @boxes.count(box => box.status == :empty(port)) }
+
+fn Audit.end_week(edit self, shipping: Shipping) {
+  for port in Port.all {
+    lost = @unfilled[Int(port)].size
+    expect lost == 0 or @empties_at(port) == 0
+    @tallies[Int(port)].no_box = lost
+  }
+
+  expect shipping.past_weeks.last() == @tallies
+
+  // Nothing is forgotten with an importer, or carried right round its loop.
+  for box in @boxes {
+    age = shipping.hour - @since[box.id]
+    if box.status is :unpacking(_, _) { expect age <= 72 }
+    if box.status is :laden(on, _, _) {
+      expect shipping.fleet.services.any(
+        (_, service) => service.ships.any(ship => ship.id == on) and age < service.round_trip()
+      )
+    }
+  }
+}
