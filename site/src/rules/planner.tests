@@ -1,4 +1,5 @@
 import random
+import ./referee { can_be_bettered, check_plan, outcome }
 
 fn at(hour: Int, port: Port, what: Happening) -> Event { Event { hour, port, what } }
 
@@ -40,33 +41,6 @@ test "nothing is sent that would arrive too late" {
   expect found == Plan {} and plan([]) == Plan {}
 }
 
-// Plays the events with these loads, one for each call. Returns the orders that are covered in each
-// week and the dollars spent, or none if a port hasn't the boxes for some load.
-fn outcome(events: [Event], loads: [Int]) -> (List<Int>, Int)? {
-  var stock = List.filled(9, 0), decks = [0, 0], left_at = [0, 0]
-  var covered: List<Int> = [0, 0], dollars = 0, calls = 0
-  for event in events {
-    edit here = stock[Int(event.port)]
-    match event.what {
-      :supply(boxes) => here += boxes
-      :demand(boxes, week) => {
-        covered[week] += min(boxes, here)
-        here -= min(boxes, here)
-      }
-      :call(ship, aboard, spare_slots) => {
-        lifted = loads[calls] - decks[ship] - aboard
-        if lifted > here or loads[calls] > spare_slots { return none }
-        dollars += decks[ship] * (event.hour - left_at[ship]) + max(lifted, 0) * 150
-        here -= lifted
-        (decks[ship], left_at[ship]) = (loads[calls], event.hour)
-        calls += 1
-      }
-    }
-  }
-
-  (covered, dollars)
-}
-
 // Two ships make six calls at three ports, over two weeks.
 fn small_world(seed: u32) -> List<Event> {
   var rng = random.new(seed)
@@ -89,19 +63,46 @@ fn small_world(seed: u32) -> List<Event> {
 
 test "no way of loading the ships is better than the plan" (seed: u32) {
   events = small_world(seed)
-  found = plan(events)
-  loads = events.filter_map(event => if event.what is :call(ship, _, _) {
-    some(Int(found.load(ship, event.hour)))
-  } else {
-    none
-  })
-
-  (covered, dollars) = outcome(events, loads) else panic("the plan can't be carried out")
-  expect found.covered == covered.sum() and found.dollars == dollars
-
+  best = check_plan(plan(events), events)
   for choice in 0..3.pow(6) {
-    (other_covered, other_dollars) =
-      outcome(events, List.filled_by(6, call => choice / 3.pow(call) % 3)) else continue
-    expect (other_covered, -other_dollars) <= (covered, -dollars)
+    loads = List.filled_by(6, call => choice / 3.pow(call) % 3)
+    other = outcome(events, loads) else continue
+    expect (other.covered, -other.dollars) <= (best.covered, -best.dollars)
+
+    // The search for cycles, which the larger tests rely on, picks out just the worse ways.
+    is_worse = (other.covered, other.dollars) != (best.covered, best.dollars)
+    expect can_be_bettered(events, loads) == is_worse
   }
+}
+
+// All 24 ships wander among the nine ports for nine weeks. Boxes and slots may be scarce or not.
+fn large_world(seed: u32) -> List<Event> {
+  var rng = random.new(seed), events = List<Event>()
+  (most_boxes, most_slots) = (rng.between(2, 14), rng.between(2, 25))
+  for port in Port.all {
+    for _ in 0..5 {
+      events.push(at(rng.below(9 * 168), port, :supply(rng.below(most_boxes))))
+    }
+
+    most_orders = [1, 3, 10, 41][rng.below(4)]
+    for week in 0..=9 {
+      events.push(at(max(week * 168, 167), port, :demand(rng.below(most_orders), week)))
+    }
+  }
+
+  for ship in 0..24 {
+    var hour = rng.below(200), aboard = rng.below(4)
+    while hour < 9 * 168 {
+      events.push(at(hour, Port.all[rng.below(9)], :call(ship, aboard, rng.below(most_slots))))
+      (hour, aboard) = (hour + rng.between(36, 300), 0)
+    }
+  }
+
+  events.sorted_by(event => (event.hour, event.what is :call(_, _, _)))
+}
+
+test "no way of loading 24 ships for nine weeks is better than the plan" (seed: u32) {
+  set_time_limit(120s)
+  events = large_world(seed)
+  _ = check_plan(plan(events), events)
 }

@@ -4,6 +4,7 @@ import ./containers { Call }
 import ./fleet { Line }
 import ./helpers { loop_of }
 import ./ports { Exports }
+import ./referee { check_plan }
 import ./service { Class }
 import ./tally
 
@@ -167,6 +168,41 @@ test "while nothing is changed, every ship sails with just the empties that were
   }
 
   expect carried > 200
+}
+
+// All 24 ships, on six services that join the nine ports.
+fn whole_fleet() -> Shipping {
+  var shipping = Shipping()
+  for service in [
+    loop_of([:meilun, :kaishan, :norhaven, :bellmouth], 190),
+    loop_of([:suvarna, :meilun, :bellmouth, :solano], 170),
+    loop_of([:orissay, :lastlight], 110, :feeder),
+    loop_of([:tamoa, :solano, :lastlight, :solano], 90, :feeder),
+    loop_of([:kaishan, :tamoa], 200, :feeder),
+    loop_of([:suvarna, :orissay], 60, :feeder),
+  ] {
+    _ = shipping.fleet.open(service, 4, 0)
+  }
+
+  expect shipping.fleet.idle_ships().is_empty()
+  shipping
+}
+
+test "each Monday's plan for the whole fleet is the best for its nine-week forecast" {
+  set_time_limit(120s)
+  var shipping = whole_fleet()
+  for week in 0..52 {
+    if week == 20 { shipping.fleet.withdraw_ship(:albatross) }
+    if week == 35 { shipping.margin = 100 }
+    var monday = copy shipping
+    monday.begin_week()
+    events = forecast.events(monday, Routes(monday.fleet))
+    last_call = events.last_where(event => event.what is :call(_, _, _)) else never
+    expect last_call.hour / week_hours == week + 8
+
+    play_weeks(edit shipping, 1)
+    expect check_plan(shipping.plan, events).covered[9] > 0 and shipping.plan.dollars > 0
+  }
 }
 
 type Move =

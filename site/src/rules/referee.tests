@@ -1,0 +1,138 @@
+// Says whether a plan is the best one for its events, without the planner's network or its solver.
+import ./containers { ShipId }
+import ./planner { Event, Plan }
+import ./ports { Port }
+
+// `covered` has the orders that get a box in each week. For each event, `ashore` has the empties
+// that its port is left with, and `moved` those that are lifted, or used for orders.
+pub data Outcome {
+  covered: List<Int>,
+  dollars: Int = 0,
+  ashore: List<Int> = [],
+  moved: List<Int> = [],
+}
+
+// Plays the events with these loads, one for each call. It's none if a port hasn't the boxes for
+// some load, or a ship the slots.
+pub fn outcome(events: [Event], loads: [Int]) -> Outcome? {
+  var stock = List.filled(9, 0), decks = List.filled(24, 0), left_at = List.filled(24, 0)
+  var played = Outcome { covered: List.filled(10, 0) }, calls = 0
+  for event in events {
+    edit here = stock[Int(event.port)]
+    var moved = 0
+    match event.what {
+      :supply(boxes) => here += boxes
+      :demand(boxes, week) => {
+        moved = min(boxes, here)
+        played.covered[week] += moved
+      }
+      :call(ship, aboard, spare_slots) => {
+        moved = loads[calls] - decks[ship] - aboard
+        if moved > here or loads[calls] > spare_slots { return none }
+        played.dollars += decks[ship] * (event.hour - left_at[ship]) + max(moved, 0) * 150
+        (decks[ship], left_at[ship]) = (loads[calls], event.hour)
+        calls += 1
+      }
+    }
+
+    here -= moved
+    played.ashore.push(here)
+    played.moved.push(moved)
+  }
+
+  played
+}
+
+fn loads_of(found: Plan, events: [Event]) -> List<Int> {
+  events.filter_map(event => if event.what is :call(ship, _, _) {
+    some(Int(found.load(ship, event.hour)))
+  } else {
+    none
+  })
+}
+
+// A way to send one more box between two places, or to take back one that went the other way.
+data Change { from: Int, to: Int, cost: Int }
+
+// Place 0 is outside, where boxes come from and go to. Each event then has a quay and a deck. An
+// order is worth more than any dollars, and a sooner one more again.
+fn possible_changes(events: [Event], loads: [Int], played: Outcome) -> List<Change> {
+  var changes = List<Change>(), calls = 0
+  var last_at = Map<Port, Int>(), last_call = Map<ShipId, (Int, Int, Int)>()
+  for index, event in events {
+    (quay, deck, moved) = (2 * index + 1, 2 * index + 2, played.moved[index])
+    if last_at.get(event.port) is some(earlier) {
+      allow(edit changes, 2 * earlier + 1, quay, played.ashore[earlier])
+    }
+
+    last_at[event.port] = index
+    match event.what {
+      :supply(_) => {}
+      :demand(boxes, week) =>
+        allow(edit changes, quay, 0, moved, room: boxes, cost: (week - 10) * 1_000_000_000)
+      :call(ship, _, spare_slots) => {
+        allow(edit changes, quay, deck, max(moved, 0), cost: 150)
+        allow(edit changes, deck, quay, max(-moved, 0))
+        if last_call.get(ship) is some((earlier, load, room)) {
+          allow(
+            edit changes,
+            2 * earlier + 2,
+            deck,
+            load,
+            room: room,
+            cost: event.hour - events[earlier].hour,
+          )
+        }
+
+        last_call[ship] = (index, loads[calls], spare_slots)
+        calls += 1
+      }
+    }
+  }
+
+  // At the end, boxes may be left ashore or afloat.
+  for _, last in last_at { allow(edit changes, 2 * last + 1, 0, played.ashore[last]) }
+  for _, (last, load, room) in last_call { allow(edit changes, 2 * last + 2, 0, load, room: room) }
+  changes
+}
+
+fn allow(
+  edit changes: List<Change>,
+  from: Int,
+  to: Int,
+  boxes: Int,
+  room: Int = Int.max_value(),
+  cost: Int = 0,
+) {
+  if boxes < room { changes.push(Change { from, to, cost }) }
+  if boxes > 0 { changes.push(Change { from: to, to: from, cost: -cost }) }
+}
+
+// Any other way to load the ships differs from this one by some cycles of changes. So there's a
+// better way just if some cycle has a negative cost, which the Bellman-Ford algorithm finds.
+pub fn can_be_bettered(events: [Event], loads: [Int]) -> Bool {
+  played = outcome(events, loads) else panic("the loads can't be carried out")
+  changes = possible_changes(events, loads, played)
+  var cheapest = List.filled(2 * events.size + 1, 0)
+  for _ in 0..=cheapest.size {
+    var is_settled = true
+    for change in changes {
+      if cheapest[change.from] + change.cost < cheapest[change.to] {
+        cheapest[change.to] = cheapest[change.from] + change.cost
+        is_settled = false
+      }
+    }
+
+    if is_settled { return false }
+  }
+
+  true
+}
+
+pub fn check_plan(found: Plan, events: [Event]) -> Outcome {
+  loads = loads_of(found, events)
+  played = outcome(events, loads) else panic("the plan can't be carried out")
+  expect found.covered == played.covered.sum() and found.dollars == played.dollars
+  expect not can_be_bettered(events, loads)
+  played
+}
