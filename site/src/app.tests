@@ -1,7 +1,8 @@
 import test_tabs { css, open_tab, wait }
 import ./helpers {
   brightness, color_of, colors_along, colors_down, drag_through, is_near, numbers, open_world,
-  pass_time, pixel_of, point_at, tag_note, twin_of, view_of,
+  pass_time, pixel_of, point_at, slide_to, tag_note, touch_through, twin_of, view_of, yard_pixel,
+  zoom_of,
 }
 import ./map/harbors { harbor_of }
 import ./picture/colors
@@ -266,4 +267,92 @@ test "a tag shows its port's trade as a stream of dots while the pointer is on i
   wait(200ms)
   expect colors_along(tab, left, right).any(color => is_near(color, pink))
   expect tab.is_visible("exports 12 a week")
+}
+
+test "the wheel zooms about the pointer, even over a tag, up to four times and back" {
+  set_time_limit(20m)
+  tab = open_world()
+  (middle, yard) = (pixel_of(tab, vec2(0, 0)), yard_pixel(tab, :tamoa))
+  beacon = pixel_of(tab, harbor_of(:tamoa).beacon())
+
+  // The pointer goes to the middle of whatever is scrolled.
+  tab.scroll_by(css("canvas"), 0.0, -200.0)
+  wait(200ms)
+  moved = middle + (beacon - middle) * 1.35
+  expect zoom_of(tab).is_near(1.35, 0.01)
+  expect is_near(tab.color_at(css("canvas"), moved.x, moved.y), colors.port_hex(:tamoa))
+
+  tab.set_gpu_drawing(false)
+  for _ in 0..8 { tab.scroll_by(css("canvas"), 0.0, -200.0) }
+  expect zoom_of(tab).is_near(4, 0.01)
+  for _ in 0..8 { tab.scroll_by(css("canvas"), 0.0, 200.0) }
+  expect zoom_of(tab).is_near(1, 0.01) and (yard_pixel(tab, :tamoa) - yard).length() < 1
+
+  on_tag = yard + vec2(0, F32(6 + tab.bounding_box("Tamoa's exports").height / 2))
+  tab.scroll_by("Tamoa's exports", 0.0, -200.0)
+  expect zoom_of(tab).is_near(1.35, 0.01)
+  expect (yard_pixel(tab, :tamoa) - (on_tag + (yard - on_tag) * 1.35)).length() < 2
+}
+
+test "a pinch zooms about the middle of the fingers, and draws no service" {
+  set_time_limit(20m)
+  tab = open_world(has_touch: true)
+
+  // The first finger comes down on the port, and the gap between the two is then doubled.
+  (beacon, yard) = (harbor_of(:tamoa).beacon(), yard_pixel(tab, :tamoa))
+  touch_through(tab, [beacon - vec2(0, 6)])
+  touch_through(tab, [beacon + vec2(0, 6), beacon + vec2(0, 12)], finger: 2)
+  slide_to(tab, beacon - vec2(0, 12))
+  for finger in [1, 2] { tab.finger_up(finger: finger) }
+  wait(200ms)
+  middle = pixel_of(tab, beacon)
+  expect zoom_of(tab).is_near(2, 0.02)
+  expect (yard_pixel(tab, :tamoa) - (middle + (yard - middle) * 2)).length() < 2
+  expect is_near(color_of(tab, beacon), colors.port_hex(:tamoa))
+  expect tab.count(css(".following")) == 0
+  expect not tab.is_visible("A service needs two ports. Drag on until you reach another.")
+
+  touch_through(tab, [vec2(-30, -20)])
+  touch_through(tab, [vec2(10, -20), vec2(0, -20)], finger: 2)
+  expect zoom_of(tab).is_near(1.5, 0.02)
+}
+
+test "a finger draws a service, unless it's interrupted or joined by another" {
+  set_time_limit(20m)
+  tab = open_world(has_touch: true)
+  tab.set_gpu_drawing(false)
+  line = [harbor_of(:tamoa).beacon(), vec2(-50, 24), harbor_of(:solano).beacon()]
+  touch_through(tab, line)
+  tab.cancel_touch()
+  touch_through(tab, line)
+  touch_through(tab, [vec2(0, -20)], finger: 2)
+  for finger in [2, 1] { tab.finger_up(finger: finger) }
+  expect tab.texts(css(".services b")) == ["Albatross", "Petrel"]
+
+  touch_through(tab, line)
+  tab.finger_up()
+  expect tab.texts(css(".services b")) == ["Albatross", "Petrel", "Tern"]
+  expect (yard_pixel(tab, :tamoa) - pixel_of(tab, harbor_of(:tamoa).yard())).length() < 1
+}
+
+test "a finger taps a box, drags a port's trade, and turns the globe" {
+  set_time_limit(20m)
+  tab = open_world(has_touch: true)
+  tab.set_gpu_drawing(false)
+
+  // The browser gives a touch at the foot of a heap to the tag below, so this one is higher up.
+  yard = harbor_of(:tamoa).yard()
+  touch_through(tab, [yard - vec2(0, 5)])
+  tab.finger_up()
+  expect tab.texts(css(".following span")) == ["Empty at Tamoa"]
+
+  tab.finger_down("Suvarna's exports", 10.0, 10.0)
+  tab.finger_move("Suvarna's exports", 10.0, -30.0)
+  tab.finger_up()
+  expect tab.attribute("Suvarna's exports", "aria-valuenow") == "22"
+
+  touch_through(tab, [vec2(-30, -20), vec2(10, -20)])
+  tab.finger_up()
+  expect (yard_pixel(tab, :tamoa) - pixel_of(tab, yard + vec2(40, 0))).length() < 2
+  expect zoom_of(tab).is_near(1, 0.01)
 }

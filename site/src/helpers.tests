@@ -2,13 +2,15 @@
 import shading { Vec2, vec2 }
 import test_tabs { BrowserTab, TestColor, css, open_blank_tab, wait }
 import ./map/globe { View }
+import ./map/harbors { harbor_of }
 import ./motion/stowage { Stowed }
 import ./picture/heaps { Layout }
 import ./rules/ports { Port }
 import ./world { World }
 
-pub fn open_world() -> BrowserTab {
+pub fn open_world(has_touch: Bool = false) -> BrowserTab {
   tab = open_blank_tab()
+  if has_touch { tab.add_touch_screen() }
   tab.add_gpu()
   tab.resize(1100, 720)
   tab.set_frame_rate(10)
@@ -67,6 +69,30 @@ pub fn drag_through(tab: BrowserTab, places: [Vec2]) {
   point_at(tab, places[0])
   tab.pointer_down()
   for place in places[1..] { point_at(tab, place) }
+}
+
+// The same, with a finger.
+pub fn touch_through(tab: BrowserTab, places: [Vec2], finger: Int = 1) {
+  start = pixel_of(tab, places[0])
+  tab.finger_down(css("canvas"), start.x, start.y, finger: finger)
+  for place in places[1..] { slide_to(tab, place, finger: finger) }
+}
+
+pub fn slide_to(tab: BrowserTab, place: Vec2, finger: Int = 1) {
+  pixel = pixel_of(tab, place)
+  tab.finger_move(css("canvas"), pixel.x, pixel.y, finger: finger)
+}
+
+// The pixel of a port's yard, going by the tag that hangs just below it.
+pub fn yard_pixel(tab: BrowserTab, port: Port) -> Vec2 {
+  tag = tab.bounding_box("{port.title}'s exports")
+  vec2(F32(tag.x + tag.width / 2), F32(tag.y - 6))
+}
+
+// Turning the globe doesn't change how far one port is south of another, so that gives the zoom.
+pub fn zoom_of(tab: BrowserTab) -> F32 {
+  at_first = pixel_of(tab, harbor_of(:solano).yard()) - pixel_of(tab, harbor_of(:norhaven).yard())
+  (yard_pixel(tab, :solano) - yard_pixel(tab, :norhaven)).y / at_first.y
 }
 
 pub fn pass_time(tab: BrowserTab, time: Duration) {
