@@ -30,6 +30,30 @@ test "a box goes to the sooner order, even though it costs more" {
   expect found.load(0, 10) == 1
 }
 
+test "a box goes to the sooner order, even if that takes eight weeks and eight ships" {
+  var events: List<Event> = [at(0, :norhaven, :supply(1))]
+  for ship in 0..8 {
+    events.push(at(168 * ship, Port.all[ship], :call(ship, 0, 1)))
+    events.push(at(168 * ship + 167, Port.all[ship + 1], :call(ship, 0, 1)))
+  }
+
+  events += [at(8 * 168, :orissay, :demand(1, 8)), at(9 * 168, :norhaven, :demand(1, 9))]
+  expect plan(events).dollars == 8 * (150 + 167)
+}
+
+test "of two ships that cost the same, a box waits for the later" {
+  found = plan([
+    at(0, :solano, :supply(1)),
+    at(10, :solano, :call(0, 0, 24)),
+    at(60, :meilun, :call(0, 0, 24)),
+    at(100, :solano, :call(1, 0, 24)),
+    at(150, :meilun, :call(1, 0, 24)),
+    at(168, :meilun, :demand(1, 1)),
+  ])
+
+  expect (found.load(0, 10), found.load(1, 100)) == (0, 1)
+}
+
 test "nothing is sent that would arrive too late" {
   found = plan([
     at(0, :solano, :supply(9)),
