@@ -205,6 +205,19 @@ test "each Monday's plan for the whole fleet is the best for its nine-week forec
   }
 }
 
+test "the whole fleet can carry out its plans, where cargo changes ships and seasons turn" {
+  var shipping = whole_fleet(), carried = 0
+  for hour in 0..52 * week_hours {
+    shipping.play_hour()
+    for visit in shipping.fleet.visits(hour, hour + 1) {
+      expect shipping.ledger.empties_on(visit.ship.id) == shipping.plan.load(visit.ship.id, hour)
+      carried += shipping.ledger.empties_on(visit.ship.id)
+    }
+  }
+
+  expect carried > 1000
+}
+
 type Move =
   | open(first: Port, second: Port, third: Port, sailing_hours: u8, class: Class)
   | close(Line)
