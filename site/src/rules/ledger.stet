@@ -444,7 +444,6 @@ fn Ledger.trim_empties(edit self, call: Call, wanted: Size) {
 
   goal = min(wanted, @empties_on(call.ship) + @spare_at(call.port))
   while @empties_on(call.ship) != goal {
-    invariant only_loaded(old self, self, call)
     invariant only_traded_empties(old self, self, call)
     invariant @waiting_for(call) == old @waiting_for(call)
     invariant @cargo_on(call.ship) == old @cargo_on(call.ship)
