@@ -183,9 +183,10 @@ fn Ledger.handle(edit self, index: ContainerId, status: Status) {
 }
 
 fn Ledger.top(self, status: Status) -> ContainerId {
+  proved require @containers.count(box => box.status == status) > 0
   claim @containers[result].status == status
 
-  @containers.find_last_where(box => box.status == status) else panic("there's no such box")
+  @containers.find_last_where(box => box.status == status) else never
 }
 
 // ## Ashore
@@ -285,9 +286,12 @@ pub fn Ledger.retire(edit self, ship: ShipId, port: Port, hour: Int) {
   }
 
   claim cargo_is_kept(old self, self)
+  claim never panics except [Status.landed_at]
+  claim terminates
 
   while @containers.find_where(box => box.status.is_cargo_on(ship)) is some(index) {
     invariant is_partly_landed(old self, self, ship, port, hour)
+    decreases @cargo_on(ship)
 
     @handle(index, @containers[index].status.landed_at(port, hour))
   }
@@ -295,6 +299,7 @@ pub fn Ledger.retire(edit self, ship: ShipId, port: Port, hour: Int) {
   while @empties_on(ship) > 0 {
     invariant @cargo_on(ship) == 0
     invariant is_partly_landed(old self, self, ship, port, hour)
+    decreases @empties_on(ship)
 
     @handle(@top(:returning(ship)), :empty(port))
   }
@@ -352,6 +357,10 @@ pub fn Ledger.work(edit self, call: Call, planned: Size, hour: Int) {
 
   claim cargo_is_kept(old self, self)
 
+  // None of this is kept by giving up. Landing could only panic if the hour overflowed.
+  claim never panics except [Status.landed_at]
+  claim terminates
+
   proof counts_agree(self, call)
   @discharge(call, hour)
   @load_cargo(call)
@@ -405,6 +414,8 @@ fn Ledger.discharge(edit self, call: Call, hour: Int) {
       @box(id) == (old self).box(id) or (old self).box(id).status.is_due_off(call)
     }
 
+    decreases @due_off(call)
+
     @handle(index, @containers[index].status.landed_at(call.port, hour))
   }
 }
@@ -424,11 +435,14 @@ fn Ledger.load_cargo(edit self, call: Call) {
     invariant @empties_on(call.ship) == min(old @empties_on(call.ship), @spare_slots(call.ship))
     invariant @cargo_on(call.ship) + @waiting_for(call)
       == old @cargo_on(call.ship) + old @waiting_for(call)
+    decreases @waiting_for(call)
 
     if @empties_on(call.ship) == @spare_slots(call.ship) {
       @handle(@top(:returning(call.ship)), :empty(call.port))
     }
 
+    prove @waiting_for(call) > 0
+    proof count_range(@containers, box => box.status.is_booked_for(call))
     oldest = @containers.find_where(box => box.status.is_booked_for(call)) else never
     @handle(oldest, @containers[oldest].status.loaded_for(call))
   }
@@ -447,6 +461,7 @@ fn Ledger.trim_empties(edit self, call: Call, wanted: Size) {
     invariant only_traded_empties(old self, self, call)
     invariant @waiting_for(call) == old @waiting_for(call)
     invariant @cargo_on(call.ship) == old @cargo_on(call.ship)
+    decreases (goal - @empties_on(call.ship)).abs()
 
     if @empties_on(call.ship) < goal {
       @handle(@top(:empty(call.port)), :returning(call.ship))
