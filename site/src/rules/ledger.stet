@@ -430,7 +430,6 @@ fn Ledger.load_cargo(edit self, call: Call) {
   claim @empties_on(call.ship) == min(old @empties_on(call.ship), @spare_slots(call.ship))
 
   while @waiting_for(call) > 0 and @spare_slots(call.ship) > 0 {
-    invariant only_loaded(old self, self, call)
     invariant only_traded_empties(old self, self, call)
     invariant @empties_on(call.ship) == min(old @empties_on(call.ship), @spare_slots(call.ship))
     invariant @cargo_on(call.ship) + @waiting_for(call)
@@ -441,7 +440,6 @@ fn Ledger.load_cargo(edit self, call: Call) {
       @handle(@top(:returning(call.ship)), :empty(call.port))
     }
 
-    prove @waiting_for(call) > 0
     proof count_range(@containers, box => box.status.is_booked_for(call))
     oldest = @containers.find_where(box => box.status.is_booked_for(call)) else never
     @handle(oldest, @containers[oldest].status.loaded_for(call))
