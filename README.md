@@ -17,7 +17,8 @@ It's written in Stet, and needs a browser with WebGPU.
 
 ## Its rules
 
-These are **proved**, in site/src/rules/ledger.stet, whatever is drawn and whatever is planned:
+These are **proved**, in site/src/rules/ledger.stet and moves.stet, whatever is drawn and whatever
+is planned. The claims about ships read the boxes for themselves, and not through the code's helpers.
 
 - There are always 720 containers, and each is in exactly one place.
 - No ship carries more than its slots.
@@ -25,16 +26,40 @@ These are **proved**, in site/src/rules/ledger.stet, whatever is drawn and whate
   it, every one of its slots holds cargo, and no cargo is landed early to make room for an empty.
 - When a ship is loaded, no port loses a box that it needs for the rest of this week's exports.
 - Within those rules, a ship takes as many empties as the planner asks for, if they're there.
+- A call moves boxes only between that ship and that port. Cargo keeps its exporter and its
+  customer, and is unpacked only at that customer's port. What a full ship leaves stays booked there.
+- A withdrawn ship lands all of its boxes at the one port, and no other box moves.
+- A call or a withdrawal always ends, and can't panic unless the count of hours overflows.
+- Filling an order books one of that port's empties for that customer. An import is empty once its
+  three days are up, and not before. Canceling empties only one quay's cargo for one customer.
 
-What feeds those rules is **only tested**: which orders a port accepts, which ship its cargo is
-booked on, and how many slots each ship is given. So are these:
+Two more are proved in service.stet and shipping.stet: which size of ship a loop of so many hours
+gets, and which orders a port accepts, given the ports that services link. The limits are below.
 
-- The plan covers as many orders as it can, the soonest first, at the least cost. On small
-  forecasts it's compared with every other way to load the ships. It's the best plan for the next
-  nine weeks if trade stays as it is, so a new season catches it out.
+Each proof stops at its own step. What feeds the steps is **only tested**: which ports are linked,
+which ship cargo is booked on and where it changes, how long a drawn loop takes, what's canceled,
+and that each step is taken at the right hour, for the right port and with the right slots. So are
+these:
+
+- Every order is filled, lost or refused, and all cargo arrives unless it's left with no route. A
+  second set of books follows each box, hour by hour, through random games in which services open
+  and close.
+- The plan covers as many of its forecast's orders as it can, the soonest first, at the least cost.
+  On small forecasts it's compared with every other way to load the ships. With 24 ships and nine
+  weeks, a separate search looks for any change that would better it.
+- The forecast counts on no slot of a ship that's being withdrawn. In a sample year with all 24
+  ships, each sails with just the empties that were planned.
 - Lanes stay at sea, and the picture's piles hold what the ledger says.
 - The ports, ships, boxes, wakes and shortages are drawn where they should be, and the page's figures
-  are right. Those tests use a GPU that's simulated in software. It hasn't been tried on a real one.
+  are right. The mouse, the wheel, a finger and a pinch do what they should. Those tests use a GPU
+  and a touch screen that are simulated in software. It hasn't been tried on real ones.
+
+It's **checked at run time** that a service has at least two stops, and that only a ship that's laid
+up is launched.
+
+A plan is only as good as its forecast. That takes trade to stay as it is, so a new season catches
+it out, and it expects no later order to be refused for a backlog. It may also hope to pass empties
+through a port that's short this week. The port keeps them, and the ship sails with fewer.
 
 Where SPEC.md is silent, the world goes by these:
 
