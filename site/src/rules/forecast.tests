@@ -1,5 +1,6 @@
 import ./helpers { loop_of }
 import ./planner { Happening }
+import ./service { Class }
 
 // All of the boxes begin at `home`, and the first week's orders have just been taken.
 fn shuttle_from(home: Port) -> Shipping {
@@ -94,4 +95,23 @@ test "a withdrawn ship's cargo is expected to wait at its next port, and take an
   shipping.fleet.withdraw_ship(:albatross)
   expect calls_of(0, shipping)[..4]
     == [24, 24, 24 - cargo, 24].map(spare => Happening.call(0, 0, spare))
+}
+
+// All of the boxes begin at Bellmouth, which exports nothing. Tamoa's trade has no seasons.
+fn supplying_tamoa(sailing_hours: Size, ships: Size, class: Class = :liner) -> Shipping {
+  var shipping = Shipping(homes: [Port.bellmouth])
+  shipping.trade.set_exports(:bellmouth, 0)
+  shipping.trade.set_exports(:tamoa, 40)
+  _ = shipping.fleet.open(loop_of([:bellmouth, :tamoa], sailing_hours, class), ships, 0)
+  shipping
+}
+
+test "a port that has fallen a week behind catches up, where there are boxes and slots to spare" {
+  // From the second week on, a ship brings up to 24 empties each Wednesday, for about 12 orders.
+  var shipping = supplying_tamoa(216, 3)
+  for week in 2..12 {
+    while shipping.hour <= week * week_hours { shipping.play_hour() }
+    expect shipping.past_weeks[week - 1][Int(Port.tamoa)].no_box == 0
+    expect shipping.ledger.shortage_at(:tamoa) == 0
+  }
 }
