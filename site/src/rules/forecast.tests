@@ -115,3 +115,40 @@ test "a port that has fallen a week behind catches up, where there are boxes and
     expect shipping.ledger.shortage_at(:tamoa) == 0
   }
 }
+
+// No planner could do better for Tamoa than to send it every ship full of empties.
+fn check_losses(take shipping: Shipping) {
+  var has_loaded = Set<ShipId>(), stock = 0
+  for week in 0..horizon_weeks {
+    for visit in shipping.fleet.visits(week * 168, (week + 1) * 168) {
+      if visit.port == :bellmouth {
+        has_loaded.add(visit.ship.id)
+      } else if has_loaded.has(visit.ship.id) {
+        stock += shipping.fleet.services[visit.line].class.slots
+      }
+    }
+
+    for _ in 0..168 { shipping.play_hour() }
+    tally = shipping.past_weeks[week][Int(Port.tamoa)]
+    expect tally.filled == min(tally.filled + tally.no_box, stock)
+    stock -= tally.filled
+  }
+}
+
+type Passage = Int where 0 <= it <= 600
+type Ships = Int where 1 <= it <= 8
+
+test "in steady trade, no order is lost that a ship could have brought a box for" (
+  sailing_hours: Passage,
+  ships: Ships,
+  class: Class,
+) {
+  set_time_limit(120s)
+  check_losses(supplying_tamoa(sailing_hours, ships, class))
+}
+
+test "that goes for a ship that arrives in the last hour of a week, or the first of the next" {
+  // The first ship calls at Bellmouth at hour 1, and stays for 36.
+  arrival = each(1..=4) * week_hours - each(0, 1)
+  check_losses(supplying_tamoa(arrival - 37, each(1, 2, 6)))
+}
