@@ -44,9 +44,11 @@ these:
 - Every order is filled, lost or refused, and all cargo arrives unless it's left with no route. A
   second set of books follows each box, hour by hour, through random games in which services open
   and close.
-- The plan covers as many of its forecast's orders as it can, the soonest first, at the least cost.
-  On small forecasts it's compared with every other way to load the ships. With 24 ships and nine
-  weeks, a separate search looks for any change that would better it.
+- The plan covers as many of its forecast's orders as it can, the soonest first. It has their boxes
+  there by Monday where it can, and otherwise by Sunday, at the least cost. On small forecasts it's
+  compared with every other way to load the ships. With 24 ships and nine weeks, a separate search
+  looks for any change that would better it.
+- On one service with steady trade, no order is lost that a ship could have brought a box for.
 - The forecast counts on no slot of a ship that's being withdrawn. In a sample year with all 24
   ships, each sails with just the empties that were planned.
 - Lanes stay at sea, and the picture's piles hold what the ledger says.

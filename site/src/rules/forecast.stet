@@ -3,7 +3,7 @@
 // so a new season, or a hand on a port's trade, takes it by surprise.
 import ./calendar { week_hours }
 import ./containers { Call, ShipId, Status }
-import ./planner { Event, horizon_weeks }
+import ./planner { Event, Happening, WeeksAhead, horizon_weeks }
 import ./ports { Port }
 import ./routes { Routes }
 import ./shipping { Shipping }
@@ -23,21 +23,24 @@ pub fn events(shipping: Shipping, routes: Routes) -> List<Event> {
   forecast.add_orders(shipping, routes)
   forecast.parcels.sort_by(parcel => parcel.ready)
   forecast.add_calls(shipping, routes)
+  forecast.events.sorted_by(event => (event.hour, turn_in_hour(event.what)))
+}
 
-  // Boxes that are unpacked in some hour can leave in the same one.
-  forecast.events.sorted_by(event => (event.hour, event.what is not :supply(_)))
+// A box that's unpacked in some hour can leave in the same one, and one that's landed can be
+// filled.
+table turn_in_hour(what: Happening) -> Int {
+  :supply(_)     => 0
+  :demand(_, _)  => 1
+  :call(_, _, _) => 2
+  :deadline      => 3
 }
 
 // The boxes that a port needs this week aren't offered to the planner at all.
 fn Forecast.add_stock(edit self, shipping: Shipping) {
-  (hour, last_chance) = (shipping.hour, shipping.hour + week_hours - 1)
+  hour = shipping.hour
   for port in Port.all {
     @events.push(Event { hour, port, what: :supply(shipping.ledger.spare_at(port)) })
-    @events.push(Event {
-      hour: last_chance,
-      port,
-      what: :demand(shipping.ledger.shortage_at(port), 0),
-    })
+    @add_demand(port, shipping.ledger.shortage_at(port), 0, hour)
   }
 
   for box in shipping.ledger.containers { @follow(Parcel { ready: hour, status: box.status }) }
@@ -59,10 +62,15 @@ fn Forecast.add_orders(edit self, shipping: Shipping, routes: Routes) {
       customers = shipping.trade.customers(port, shipping.week() + week, shipping.season())
         .filter(to => routes.links(port, to))
       boxes = (customers.size * (100 + shipping.margin)).ceil_div(100)
-      @events.push(Event { hour, port, what: :demand(boxes, week) })
+      @add_demand(port, boxes, week, hour)
       @add_parcels(port, customers, hour)
     }
   }
+}
+
+fn Forecast.add_demand(edit self, port: Port, boxes: Size, week: WeeksAhead, week_start: Int) {
+  @events.push(Event { hour: week_start, port, what: :demand(boxes, week) })
+  @events.push(Event { hour: week_start + week_hours - 1, port, what: :deadline })
 }
 
 // A port fills its orders from the last to the first, evenly through the week.

@@ -14,10 +14,12 @@ pub const hourly_dollars = 1
 
 pub type WeeksAhead = Int where 0 <= it <= horizon_weeks
 
+// A port would like its boxes at the hour of its `demand`, and can use them until its `deadline`.
 // `aboard` counts the empties that a ship is carrying already, so it's 0 after the first call.
 pub type Happening =
   | supply(boxes: Size)
   | demand(boxes: Size, week: WeeksAhead)
+  | deadline
   | call(ship: ShipId, aboard: Size, spare_slots: Size)
 
 pub data Event { hour: Int, port: Port, what: Happening }
@@ -34,8 +36,8 @@ pub data Plan {
 
 pub fn Plan.load(self, ship: ShipId, hour: Int) -> Size { @loads.get((ship, hour)) else 0 }
 
-// Covers as many orders as it can, the soonest first, for the fewest dollars. The events have to be
-// in order.
+// Covers as many orders as it can, the soonest first, and keeps as few as it can waiting, for the
+// fewest dollars. The events have to be in order.
 pub fn plan(events: [Event]) -> Plan {
   var network = Network {}
   last_hour = events.last()?.hour else return Plan {}
@@ -59,9 +61,11 @@ pub fn plan(events: [Event]) -> Plan {
 const source = 0
 const sink = 1
 
-// The solver takes one cost for each link, so our three aims are weighted to keep them in order:
-// sooner weeks, then dollars, and then lifting late, so that a box stays put until it's wanted.
+// The solver takes one cost for each link, so our four aims are weighted to keep them in order:
+// sooner weeks, no order kept waiting, dollars, and then lifting late, so that a box stays put
+// until it's wanted.
 const week_weight = 400_000_000
+const waiting_weight = 20_000_000
 const dollar_weight = 2000
 
 data Link {
@@ -69,10 +73,16 @@ data Link {
   to: Int,
   room: Size = container_count,
   week: WeeksAhead = 0,
+  keeps_order_waiting: Bool = false,
   dollars: Int = 0,
   days_early: Int = 0,
   sailing: (ShipId, Int)? = none,
   lift: (Port, Int)? = none,
+}
+
+fn Link.cost(self) -> Int {
+  waiting = if @keeps_order_waiting { waiting_weight } else { 0 }
+  @week * week_weight + waiting + @dollars * dollar_weight + @days_early
 }
 
 // A ship's latest call, from which the link to its next one will start.
@@ -83,6 +93,7 @@ type Network {
   links: List<Link> = [],
   quays: Map<Port, Int> = Map(),
   fresh_supply: Map<Port, Size> = Map(),
+  open_orders: Map<Port, Int> = Map(),
   departures: Map<ShipId, Departure> = Map(),
 }
 
@@ -96,8 +107,15 @@ fn Network.add(edit self, event: Event, days_early: Int) {
     :supply(boxes) => @fresh_supply.get_or_insert(event.port, 0) += boxes
     :demand(0, _) => {}
     :demand(boxes, week) => {
+      (quay, orders) = (@extend_quay(event.port), @new_node())
+      @links.push(Link { from: quay, to: orders })
+      @links.push(Link { from: orders, to: sink, room: boxes, week })
+      @open_orders[event.port] = orders
+    }
+    :deadline => {
+      orders = @open_orders.swap_remove(event.port) else return
       quay = @extend_quay(event.port)
-      @links.push(Link { from: quay, to: sink, room: boxes, week })
+      @links.push(Link { from: quay, to: orders, keeps_order_waiting: true })
     }
     :call(ship, aboard, spare_slots) => {
       (quay, deck) = (@extend_quay(event.port), @arrive(ship, event.hour, spare_slots))
@@ -142,8 +160,6 @@ fn Network.arrive(edit self, ship: ShipId, hour: Int, spare_slots: Size) -> Int 
 fn Network.solve(self) -> graph.Flow {
   shape = graph.Network.from_edges(@node_count, @links.map(link => (link.from, link.to)))
     else panic("every link joins two nodes")
-  costs = @links.map(
-    link => u32(link.week * week_weight + link.dollars * dollar_weight + link.days_early)
-  )
+  costs = @links.map(link => u32(link.cost()))
   shape.min_cost_flow(source, sink, @links.map(link => u32(link.room)), costs, Int.max_value())
 }

@@ -54,12 +54,27 @@ test "of two ships that cost the same, a box waits for the later" {
   expect (found.load(0, 10), found.load(1, 100)) == (0, 1)
 }
 
+test "boxes come by Monday where they can, though it costs more, and otherwise by Sunday" {
+  found = plan([
+    at(0, :solano, :supply(9)),
+    at(10, :solano, :call(0, 0, 2)),
+    at(160, :meilun, :call(0, 0, 2)),
+    at(168, :meilun, :demand(5, 1)),
+    at(200, :solano, :call(1, 0, 24)),
+    at(250, :meilun, :call(1, 0, 24)),
+    at(335, :meilun, :deadline),
+  ])
+
+  expect (found.load(0, 10), found.load(1, 200)) == (2, 3)
+}
+
 test "nothing is sent that would arrive too late" {
   found = plan([
     at(0, :solano, :supply(9)),
     at(10, :solano, :call(0, 0, 24)),
     at(168, :meilun, :demand(5, 1)),
-    at(169, :meilun, :call(0, 0, 24)),
+    at(335, :meilun, :deadline),
+    at(336, :meilun, :call(0, 0, 24)),
   ])
 
   expect found == Plan {} and plan([]) == Plan {}
@@ -77,8 +92,9 @@ fn small_world(seed: u32) -> List<Event> {
     hour += rng.between(1, 200)
     aboard = if call < 2 { rng.below(2) } else { 0 }
     events.push(at(hour, ports[rng.below(3)], :call(call % 2, aboard, rng.below(3))))
-    if call is 3 | 5 {
-      for port in ports[1..] { events.push(at(hour, port, :demand(rng.below(3), call / 5))) }
+    for port in ports[1..] {
+      if call is 3 | 5 { events.push(at(hour, port, :deadline)) }
+      if call is 1 | 3 { events.push(at(hour, port, :demand(rng.below(3), call / 3))) }
     }
   }
 
@@ -91,11 +107,10 @@ test "no way of loading the ships is better than the plan" (seed: u32) {
   for choice in 0..3.pow(6) {
     loads = List.filled_by(6, call => choice / 3.pow(call) % 3)
     other = outcome(events, loads) else continue
-    expect (other.covered, -other.dollars) <= (best.covered, -best.dollars)
+    expect other.score() <= best.score()
 
     // The search for cycles, which the larger tests rely on, picks out just the worse ways.
-    is_worse = (other.covered, other.dollars) != (best.covered, best.dollars)
-    expect can_be_bettered(events, loads) == is_worse
+    expect can_be_bettered(events, loads) == (other.score() < best.score())
   }
 }
 
@@ -110,7 +125,8 @@ fn large_world(seed: u32) -> List<Event> {
 
     most_orders = [1, 3, 10, 41][rng.below(4)]
     for week in 0..=9 {
-      events.push(at(max(week * 168, 167), port, :demand(rng.below(most_orders), week)))
+      events.push(at(week * 168, port, :demand(rng.below(most_orders), week)))
+      events.push(at(week * 168 + 167, port, :deadline))
     }
   }
 

@@ -3,21 +3,27 @@ import ./containers { ShipId }
 import ./planner { Event, Plan }
 import ./ports { Port }
 
-// `covered` has the orders that get a box in each week. For each event, `ashore` has the empties
-// that its port is left with, and `moved` those that are lifted, or used for orders.
+// `covered` has the orders that get a box in each week, and `kept_waiting` counts those that only
+// get one by their deadline. For each event, `ashore` has the empties that its port is left with,
+// and `moved` those that are lifted, or used for orders.
 pub data Outcome {
   covered: List<Int>,
+  kept_waiting: Int = 0,
   dollars: Int = 0,
   ashore: List<Int> = [],
   moved: List<Int> = [],
 }
+
+// A better outcome has a greater score.
+pub fn Outcome.score(self) -> (List<Int>, Int, Int) { (@covered, -@kept_waiting, -@dollars) }
 
 // Plays the events with these loads, one for each call. It's none if a port hasn't the boxes for
 // some load, or a ship the slots.
 pub fn outcome(events: [Event], loads: [Int]) -> Outcome? {
   var stock = List.filled(9, 0), decks = List.filled(24, 0), left_at = List.filled(24, 0)
   var played = Outcome { covered: List.filled(10, 0) }, calls = 0
-  for event in events {
+  var open_orders = Map<Port, (Int, Int, Int)>()
+  for index, event in events {
     edit here = stock[Int(event.port)]
     var moved = 0
     match event.what {
@@ -25,10 +31,30 @@ pub fn outcome(events: [Event], loads: [Int]) -> Outcome? {
       :demand(boxes, week) => {
         moved = min(boxes, here)
         played.covered[week] += moved
+        open_orders[event.port] = (index, boxes, week)
+      }
+      :deadline => {
+        (demand, boxes, week) = open_orders.swap_remove(event.port) else never
+        moved = min(boxes - played.moved[demand], here)
+        played.covered[week] += moved
+        played.kept_waiting += moved
       }
       :call(ship, aboard, spare_slots) => {
         moved = loads[calls] - decks[ship] - aboard
-        if moved > here or loads[calls] > spare_slots { return none }
+        if loads[calls] > spare_slots { return none }
+        if moved > here {
+          // The ship takes boxes that were put by for the week's orders.
+          (demand, _, week) = try open_orders.get(event.port)
+          taken = moved - here
+          if taken > played.moved[demand] { return none }
+          played.moved[demand] -= taken
+          played.covered[week] -= taken
+          here += taken
+          for since in demand..index {
+            if events[since].port == event.port { played.ashore[since] += taken }
+          }
+        }
+
         played.dollars += decks[ship] * (event.hour - left_at[ship]) + max(moved, 0) * 150
         (decks[ship], left_at[ship]) = (loads[calls], event.hour)
         calls += 1
@@ -54,11 +80,13 @@ fn loads_of(found: Plan, events: [Event]) -> List<Int> {
 // A way to send one more box between two places, or to take back one that went the other way.
 data Change { from: Int, to: Int, cost: Int }
 
-// Place 0 is outside, where boxes come from and go to. Each event then has a quay and a deck. An
-// order is worth more than any dollars, and a sooner one more again.
+// Place 0 is outside, where boxes come from and go to. Each event then has a quay, and a deck or a
+// book of orders. Not keeping an order waiting is worth more than any dollars, covering one more
+// than that, and covering a sooner one more again.
 fn possible_changes(events: [Event], loads: [Int], played: Outcome) -> List<Change> {
   var changes = List<Change>(), calls = 0
   var last_at = Map<Port, Int>(), last_call = Map<ShipId, (Int, Int, Int)>()
+  var open_orders = Map<Port, (Int, Int, Int)>()
   for index, event in events {
     (quay, deck, moved) = (2 * index + 1, 2 * index + 2, played.moved[index])
     if last_at.get(event.port) is some(earlier) {
@@ -68,8 +96,16 @@ fn possible_changes(events: [Event], loads: [Int], played: Outcome) -> List<Chan
     last_at[event.port] = index
     match event.what {
       :supply(_) => {}
-      :demand(boxes, week) =>
-        allow(edit changes, quay, 0, moved, room: boxes, cost: (week - 10) * 1_000_000_000)
+      :demand(boxes, week) => {
+        allow(edit changes, quay, 2 * index + 2, moved)
+        open_orders[event.port] = (index, boxes, week)
+      }
+      :deadline => {
+        (demand, boxes, week) = open_orders[event.port]
+        (book, covered) = (2 * demand + 2, played.moved[demand] + moved)
+        allow(edit changes, quay, book, moved, cost: 1_000_000)
+        allow(edit changes, book, 0, covered, room: boxes, cost: (week - 10) * 1_000_000_000)
+      }
       :call(ship, _, spare_slots) => {
         allow(edit changes, quay, deck, max(moved, 0), cost: 150)
         allow(edit changes, deck, quay, max(-moved, 0))

@@ -134,15 +134,16 @@ test "with the planner, the same trade loses no order" {
 
 test "the rush catches a lean planner out, but not one with a margin" {
   set_time_limit(120s)
+  (sailing_hours, ships) = each((400, 6), (600, 8))
   for margin in [0, 50] {
     var shipping = one_way_trade()
     shipping.margin = margin
 
-    // Over a short passage, even a lean planner has time to answer.
+    // Over the shorter passage, even a lean planner has time to answer.
     shipping.fleet = Fleet()
-    _ = shipping.fleet.open(loop_of([:meilun, :bellmouth], 400), 6, 0)
+    _ = shipping.fleet.open(loop_of([:meilun, :bellmouth], sailing_hours), ships, 0)
     play_weeks(edit shipping, 46)
-    expect (all_weeks(shipping).no_box > 0) == (margin == 0)
+    expect (all_weeks(shipping).no_box > 0) == (margin == 0 and sailing_hours == 600)
   }
 }
 
