@@ -68,6 +68,26 @@ test "boxes come by Monday where they can, though it costs more, and otherwise b
   expect (found.load(0, 10), found.load(1, 200)) == (2, 3)
 }
 
+test "a port that's short this week isn't asked for its boxes, even if they'd be replaced" {
+  found = plan([
+    at(0, :solano, :supply(9)),
+    at(0, :tamoa, :demand(2, 0)),
+    at(5, :tamoa, :supply(2)),
+    at(10, :tamoa, :call(0, 0, 24)),
+    at(20, :solano, :call(1, 0, 24)),
+    at(30, :solano, :call(2, 0, 24)),
+    at(60, :meilun, :call(0, 0, 24)),
+    at(70, :tamoa, :call(1, 0, 24)),
+    at(167, :tamoa, :deadline),
+    at(330, :meilun, :call(2, 0, 24)),
+    at(336, :meilun, :demand(2, 2)),
+  ])
+
+  // Tamoa will keep its two, so Meilun only gets any if they go by the slow ship.
+  expect (found.load(0, 10), found.load(1, 20), found.load(2, 30)) == (0, 0, 2)
+  expect not found.lifts.has(:tamoa)
+}
+
 test "nothing is sent that would arrive too late" {
   found = plan([
     at(0, :solano, :supply(9)),
