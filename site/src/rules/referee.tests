@@ -165,10 +165,26 @@ pub fn can_be_bettered(events: [Event], loads: [Int]) -> Bool {
   true
 }
 
+// In the first week, which is the one that's carried out, a port that gives up a box is left with
+// one for each of its orders.
+fn check_nothing_needed_is_taken(events: [Event], played: Outcome) {
+  var lacking = List.filled(9, 0)
+  for index, event in events {
+    edit orders = lacking[Int(event.port)]
+    match event.what {
+      :demand(boxes, 0) => orders = boxes - played.moved[index]
+      :deadline => orders = 0
+      :call(_, _, _) if played.moved[index] > 0 => expect played.ashore[index] >= orders
+      else => {}
+    }
+  }
+}
+
 pub fn check_plan(found: Plan, events: [Event]) -> Outcome {
   loads = loads_of(found, events)
   played = outcome(events, loads) else panic("the plan can't be carried out")
   expect found.covered == played.covered.sum() and found.dollars == played.dollars
+  check_nothing_needed_is_taken(events, played)
   expect not can_be_bettered(events, loads)
   played
 }

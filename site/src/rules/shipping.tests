@@ -172,8 +172,8 @@ test "while nothing is changed, every ship sails with just the empties that were
 }
 
 // All 24 ships, on six services that join the nine ports.
-fn whole_fleet() -> Shipping {
-  var shipping = Shipping()
+fn whole_fleet(homes: [Port] = Port.all) -> Shipping {
+  var shipping = Shipping(homes: homes)
   for service in [
     loop_of([:meilun, :kaishan, :norhaven, :bellmouth], 190),
     loop_of([:suvarna, :meilun, :bellmouth, :solano], 170),
@@ -191,7 +191,9 @@ fn whole_fleet() -> Shipping {
 
 test "each Monday's plan for the whole fleet is the best for its nine-week forecast" {
   set_time_limit(120s)
-  var shipping = whole_fleet()
+
+  // With every box at Norhaven, the other ports are short for months.
+  var shipping = whole_fleet(homes: Port.all[..each(1, port_count)])
   for week in 0..52 {
     if week == 20 { shipping.fleet.withdraw_ship(:albatross) }
     if week == 35 { shipping.margin = 100 }
