@@ -48,6 +48,8 @@ these:
   there by Monday where it can, and otherwise by Sunday, at the least cost. On small forecasts it's
   compared with every other way to load the ships. With 24 ships and nine weeks, a separate search
   looks for any change that would better it.
+- No plan asks for a box that its port needs this week. If the best one would, that call is rationed
+  to what the port could spare, and the plan is the best within those rations.
 - On one service with steady trade, no order is lost that a ship could have brought a box for.
 - The forecast counts on no slot of a ship that's being withdrawn. In a sample year with all 24
   ships, each sails with just the empties that were planned.
@@ -60,8 +62,9 @@ It's **checked at run time** that a service has at least two stops, and that onl
 up is launched.
 
 A plan is only as good as its forecast. That takes trade to stay as it is, so a new season catches
-it out, and it expects no later order to be refused for a backlog. It may also hope to pass empties
-through a port that's short this week. The port keeps them, and the ship sails with fewer.
+it out, and it expects no later order to be refused for a backlog. It also expects every order to be
+filled on time. Cargo that's filled late may take slots that were meant for empties, and the ship
+then sails with fewer.
 
 Where SPEC.md is silent, the world goes by these:
 

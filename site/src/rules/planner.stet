@@ -3,8 +3,8 @@
 // for its spare slots. The two are joined wherever a ship calls.
 import graph
 import ./calendar { day_hours, week_hours }
-import ./containers { ShipId, container_count }
-import ./ports { Port }
+import ./containers { ShipId, container_count, ship_count }
+import ./ports { Port, port_count }
 
 pub const horizon_weeks = 9
 
@@ -24,27 +24,67 @@ pub type Happening =
 
 pub data Event { hour: Int, port: Port, what: Happening }
 
+// The most empties that a ship may lift in its call at some hour, where the port needs the rest.
+pub type Rations = Map<(ShipId, Int), Size>
+
 // `loads` says how many empties a ship should sail with, after its call at some hour. `covered`
 // counts the orders that will get a box, and `lifts` the empties that leave each port in the first
 // week.
 pub data Plan {
   loads: Map<(ShipId, Int), Size> = Map(),
   lifts: Map<Port, Int> = Map(),
+  rations: Rations = Map(),
   covered: Int = 0,
   dollars: Int = 0,
 }
 
 pub fn Plan.load(self, ship: ShipId, hour: Int) -> Size { @loads.get((ship, hour)) else 0 }
 
-// Covers as many orders as it can, the soonest first, and keeps as few as it can waiting, for the
-// fewest dollars. The events have to be in order.
+// The events have to be in order. A flow may borrow a box that a port needs this week and replace
+// it by Sunday, which no port allows. Such a call is rationed, and the plan is made again. That
+// ends, since a ration only ever shrinks.
 pub fn plan(events: [Event]) -> Plan {
-  var network = Network {}
+  var rations: Rations = Map()
+  loop {
+    found = cheapest(events, rations)
+    tighter = found.rations_needed(events)
+    if tighter.is_empty() { return found }
+    for call, boxes in tighter { rations[call] = boxes }
+  }
+}
+
+// What the port could spare, at each call that would leave it short of this week's boxes.
+fn Plan.rations_needed(self, events: [Event]) -> Rations {
+  var spares = List.filled(port_count, 0), decks = List.filled(ship_count, 0)
+  var needed: Rations = Map()
+  for event in events {
+    edit spare = spares[Int(event.port)]
+    match event.what {
+      :supply(boxes) => spare += boxes
+      :demand(boxes, 0) => spare -= boxes
+      :demand(_, _) | :deadline => break
+      :call(ship, aboard, _) => {
+        load = @load(ship, event.hour)
+        lifted = load - decks[ship] - aboard
+        if lifted > max(spare, 0) { needed[(ship, event.hour)] = max(spare, 0) }
+        decks[ship] = load
+        spare -= lifted
+      }
+    }
+  }
+
+  needed
+}
+
+// Covers as many orders as it can, the soonest first, and keeps as few as it can waiting, for the
+// fewest dollars.
+fn cheapest(events: [Event], rations: Rations) -> Plan {
+  var network = Network { rations }
   last_hour = events.last()?.hour else return Plan {}
   for event in events { network.add(event, (last_hour - event.hour) / day_hours) }
 
   flow = network.solve()
-  var found = Plan { covered: flow.total }
+  var found = Plan { rations, covered: flow.total }
   for index, link in network.links {
     boxes = Int(flow.edge_flows[index])
     if boxes == 0 { continue }
@@ -89,6 +129,7 @@ fn Link.cost(self) -> Int {
 data Departure { node: Int, hour: Int, spare_slots: Size }
 
 type Network {
+  rations: Rations,
   node_count: Int = 2,
   links: List<Link> = [],
   quays: Map<Port, Int> = Map(),
@@ -120,8 +161,9 @@ fn Network.add(edit self, event: Event, days_early: Int) {
     :call(ship, aboard, spare_slots) => {
       (quay, deck) = (@extend_quay(event.port), @arrive(ship, event.hour, spare_slots))
       lift = (event.port, event.hour)
+      room = @rations.get((ship, event.hour)) else container_count
       if aboard > 0 { @links.push(Link { from: source, to: deck, room: aboard }) }
-      @links.push(Link { from: quay, to: deck, dollars: lift_dollars, days_early, lift })
+      @links.push(Link { from: quay, to: deck, room, dollars: lift_dollars, days_early, lift })
       @links.push(Link { from: deck, to: quay })
     }
   }

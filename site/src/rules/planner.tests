@@ -88,6 +88,20 @@ test "a port that's short this week isn't asked for its boxes, even if they'd be
   expect not found.lifts.has(:tamoa)
 }
 
+test "a port that began the week short still gives all that it comes to have to spare" {
+  found = plan([
+    at(0, :tamoa, :demand(2, 0)),
+    at(5, :tamoa, each(Happening.supply(20), Happening.call(1, 20, 0))),
+    at(10, :tamoa, :call(0, 0, 24)),
+    at(60, :meilun, :call(0, 0, 24)),
+    at(100, :tamoa, :supply(2)),
+    at(167, :tamoa, :deadline),
+    at(168, :meilun, :demand(20, 1)),
+  ])
+
+  expect found.load(0, 10) == 18
+}
+
 test "nothing is sent that would arrive too late" {
   found = plan([
     at(0, :solano, :supply(9)),
@@ -123,14 +137,15 @@ fn small_world(seed: u32) -> List<Event> {
 
 test "no way of loading the ships is better than the plan" (seed: u32) {
   events = small_world(seed)
-  best = check_plan(plan(events), events)
+  found = plan(events)
+  best = check_plan(found, events)
   for choice in 0..3.pow(6) {
     loads = List.filled_by(6, call => choice / 3.pow(call) % 3)
-    other = outcome(events, loads) else continue
+    other = outcome(events, loads, found.rations) else continue
     expect other.score() <= best.score()
 
     // The search for cycles, which the larger tests rely on, picks out just the worse ways.
-    expect can_be_bettered(events, loads) == (other.score() < best.score())
+    expect can_be_bettered(events, loads, found.rations) == (other.score() < best.score())
   }
 }
 

@@ -1,6 +1,6 @@
 // Says whether a plan is the best one for its events, without the planner's network or its solver.
 import ./containers { ShipId }
-import ./planner { Event, Plan }
+import ./planner { Event, Plan, Rations }
 import ./ports { Port }
 
 // `covered` has the orders that get a box in each week, and `kept_waiting` counts those that only
@@ -18,8 +18,8 @@ pub data Outcome {
 pub fn Outcome.score(self) -> (List<Int>, Int, Int) { (@covered, -@kept_waiting, -@dollars) }
 
 // Plays the events with these loads, one for each call. It's none if a port hasn't the boxes for
-// some load, or a ship the slots.
-pub fn outcome(events: [Event], loads: [Int]) -> Outcome? {
+// some load, or a ship the slots, or if a lift is over its ration.
+pub fn outcome(events: [Event], loads: [Int], rations: Rations) -> Outcome? {
   var stock = List.filled(9, 0), decks = List.filled(24, 0), left_at = List.filled(24, 0)
   var played = Outcome { covered: List.filled(10, 0) }, calls = 0
   var open_orders = Map<Port, (Int, Int, Int)>()
@@ -41,7 +41,7 @@ pub fn outcome(events: [Event], loads: [Int]) -> Outcome? {
       }
       :call(ship, aboard, spare_slots) => {
         moved = loads[calls] - decks[ship] - aboard
-        if loads[calls] > spare_slots { return none }
+        if loads[calls] > spare_slots or moved > ration(rations, ship, event) { return none }
         if moved > here {
           // The ship takes boxes that were put by for the week's orders.
           (demand, _, week) = try open_orders.get(event.port)
@@ -69,6 +69,10 @@ pub fn outcome(events: [Event], loads: [Int]) -> Outcome? {
   played
 }
 
+fn ration(rations: Rations, ship: ShipId, call: Event) -> Int {
+  rations.get((ship, call.hour)) else Int.max_value()
+}
+
 fn loads_of(found: Plan, events: [Event]) -> List<Int> {
   events.filter_map(event => if event.what is :call(ship, _, _) {
     some(Int(found.load(ship, event.hour)))
@@ -83,7 +87,12 @@ data Change { from: Int, to: Int, cost: Int }
 // Place 0 is outside, where boxes come from and go to. Each event then has a quay, and a deck or a
 // book of orders. Not keeping an order waiting is worth more than any dollars, covering one more
 // than that, and covering a sooner one more again.
-fn possible_changes(events: [Event], loads: [Int], played: Outcome) -> List<Change> {
+fn possible_changes(
+  events: [Event],
+  loads: [Int],
+  rations: Rations,
+  played: Outcome,
+) -> List<Change> {
   var changes = List<Change>(), calls = 0
   var last_at = Map<Port, Int>(), last_call = Map<ShipId, (Int, Int, Int)>()
   var open_orders = Map<Port, (Int, Int, Int)>()
@@ -107,7 +116,14 @@ fn possible_changes(events: [Event], loads: [Int], played: Outcome) -> List<Chan
         allow(edit changes, book, 0, covered, room: boxes, cost: (week - 10) * 1_000_000_000)
       }
       :call(ship, _, spare_slots) => {
-        allow(edit changes, quay, deck, max(moved, 0), cost: 150)
+        allow(
+          edit changes,
+          quay,
+          deck,
+          max(moved, 0),
+          room: ration(rations, ship, event),
+          cost: 150,
+        )
         allow(edit changes, deck, quay, max(-moved, 0))
         if last_call.get(ship) is some((earlier, load, room)) {
           allow(
@@ -146,9 +162,9 @@ fn allow(
 
 // Any other way to load the ships differs from this one by some cycles of changes. So there's a
 // better way just if some cycle has a negative cost, which the Bellman-Ford algorithm finds.
-pub fn can_be_bettered(events: [Event], loads: [Int]) -> Bool {
-  played = outcome(events, loads) else panic("the loads can't be carried out")
-  changes = possible_changes(events, loads, played)
+pub fn can_be_bettered(events: [Event], loads: [Int], rations: Rations) -> Bool {
+  played = outcome(events, loads, rations) else panic("the loads can't be carried out")
+  changes = possible_changes(events, loads, rations, played)
   var cheapest = List.filled(2 * events.size + 1, 0)
   for _ in 0..=cheapest.size {
     var is_settled = true
@@ -180,11 +196,23 @@ fn check_nothing_needed_is_taken(events: [Event], played: Outcome) {
   }
 }
 
+// Whether a call comes in the first week, at a port that began it short of boxes.
+fn is_at_short_port(events: [Event], ship: ShipId, hour: Int) -> Bool {
+  call = events.find_where(
+    event => event.hour == hour and event.what is :call(caller, _, _) and caller == ship
+  ) else never
+  latest = events[..call].last_where(
+    event => event.port == events[call].port and event.what is :demand(_, _) | :deadline
+  )
+  latest?.what is some(:demand(boxes, 0)) and boxes > 0
+}
+
 pub fn check_plan(found: Plan, events: [Event]) -> Outcome {
   loads = loads_of(found, events)
-  played = outcome(events, loads) else panic("the plan can't be carried out")
+  played = outcome(events, loads, found.rations) else panic("the plan can't be carried out")
   expect found.covered == played.covered.sum() and found.dollars == played.dollars
   check_nothing_needed_is_taken(events, played)
-  expect not can_be_bettered(events, loads)
+  expect not can_be_bettered(events, loads, found.rations)
+  for (ship, hour), _ in found.rations { expect is_at_short_port(events, ship, hour) }
   played
 }
