@@ -32,3 +32,8 @@ test "the far shores are near each other, round the back of the globe" {
   lane = between(:orissay, [], :lastlight)
   expect lane.at(1).x > 180 and lane.sailing_hours() < 150
 }
+
+test "a lane may be drawn to the very top of the chart" {
+  lane = between(:tamoa, [vec2(-50, 56.1), vec2(-30, -72)], :orissay)
+  expect globe.offset(lane.at(1), harbor_of(:orissay).berth()).length() < 0.01
+}
