@@ -37,3 +37,16 @@ test "a lane may be drawn to the very top of the chart" {
   lane = between(:tamoa, [vec2(-50, 56.1), vec2(-30, -72)], :orissay)
   expect globe.offset(lane.at(1), harbor_of(:orissay).berth()).length() < 0.01
 }
+
+test "a lane goes on from the edge of any cell, however its steps are rounded" (
+  tenths: u8,
+  column: i8,
+  row: u8,
+  to: Port,
+) {
+  set_time_limit(120s)
+  for y in [-72, -72 + Int(row) % 48 * 3] {
+    waypoints = [vec2(-50, 46 + F32(tenths) / 10), vec2(F32(column) * 3, F32(y))]
+    expect between(:tamoa, waypoints, to).points.all(place => land.inland(place) < 0)
+  }
+}
