@@ -14,8 +14,10 @@ pub type Lane { pub readonly points: List<Vec2> } where points.size >= 2
 pub fn Lane.new(from: Vec2, waypoints: [Vec2], to: Vec2) -> Lane {
   marks: List<Vec2> = if waypoints.is_empty() { arc_between(from, to) } else { copy waypoints }
   var points: List<Vec2> = [from], here = from
-  for mark in marks.filter(chart.is_navigable) + [to] {
-    for place in chart.passage(here, mark) {
+  afloat = [from][..] + marks.filter(chart.is_navigable) + [to]
+  for mark in 1..afloat.size {
+    // A passage starts from the mark itself, since rounding may leave `here` in another cell.
+    for place in chart.passage(afloat[mark - 1], afloat[mark]) {
       here += globe.offset(here, place)
       points.push(here)
     }
