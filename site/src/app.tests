@@ -154,6 +154,17 @@ test "a week takes 8.4 seconds, or a fifth of that, or for ever" {
   expect tab.is_visible("Harvest: the west exports double")
 }
 
+test "when the world is paused, a tag counts the boxes that are there" {
+  set_time_limit(20m)
+  tab = open_world()
+  tab.set_gpu_drawing(false)
+
+  // Bellmouth has 64, and eight more are unpacked just before the pause.
+  for _ in 0..6 { wait(100ms) }
+  tab.click("Pause")
+  expect tag_note(tab, :bellmouth) == "72 empty"
+}
+
 test "ships are added and withdrawn, and a closed service gives its own back once they reach port" {
   set_time_limit(20m)
   tab = open_tab("/")
