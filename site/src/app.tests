@@ -165,6 +165,22 @@ test "when the world is paused, a tag counts the boxes that are there" {
   expect tag_note(tab, :bellmouth) == "72 empty"
 }
 
+test "no figure is out of date, at whichever frame the world is paused" {
+  set_time_limit(20m)
+  tab = open_world()
+  tab.set_gpu_drawing(false)
+  for _ in 0..16 {
+    wait(100ms)
+    tab.press("p")
+    paused = tab.screen()
+
+    // Turning the planner off and on changes nothing, but has the figures worked out afresh.
+    for _ in 0..2 { tab.press("e") }
+    expect tab.screen() == paused
+    tab.press("p")
+  }
+}
+
 test "ships are added and withdrawn, and a closed service gives its own back once they reach port" {
   set_time_limit(20m)
   tab = open_tab("/")
