@@ -25,7 +25,11 @@ pub var report = Report(@world.shipping)
 
 fn refresh() { @report = Report(@world.shipping) }
 
-pub fn set_speed(chosen: Speed) { @speed = chosen }
+// The figures may be a few hours behind while the world runs, but not once it's paused.
+pub fn set_speed(chosen: Speed) {
+  @speed = chosen
+  refresh()
+}
 
 pub fn resize(window: Vec2) { @world.view.window = window }
 
