@@ -367,9 +367,9 @@ test "a finger taps a box, drags a port's trade, and turns the globe" {
   tab = open_world(has_touch: true)
   tab.set_gpu_drawing(false)
 
-  // The browser gives a touch at the foot of a heap to the tag below, so this one is higher up.
+  // This is in the bottom row, just above the port's tag.
   yard = harbor_of(:tamoa).yard()
-  touch_through(tab, [yard - vec2(0, 5)])
+  touch_through(tab, [yard - vec2(0, 0.7)])
   tab.finger_up()
   expect tab.texts(css(".following span")) == ["Empty at Tamoa"]
 
