@@ -383,3 +383,24 @@ test "a finger taps a box, drags a port's trade, and turns the globe" {
   expect (yard_pixel(tab, :tamoa) - pixel_of(tab, yard + vec2(40, 0))).length() < 2
   expect zoom_of(tab).is_near(1, 0.01)
 }
+
+test "a finger that's on the map is heard by the map, however near it is to a tag" {
+  set_time_limit(20m)
+  tab = open_world(has_touch: true)
+  tab.set_gpu_drawing(false)
+  for port in Port.all {
+    tag = tab.bounding_box("{port.title}'s exports")
+    for x in [tag.x + 3, tag.x + tag.width / 2] {
+      // On the tag, this drag would change the port's trade.
+      tab.finger_down(css("canvas"), x, tag.y - 3)
+      tab.finger_move(css("canvas"), x, tag.y - 23)
+      tab.finger_up()
+      expect tab.attribute("{port.title}'s exports", "aria-valuenow") == "{port.exports}"
+      if tab.is_visible("Dismiss") { tab.click("Dismiss") }
+    }
+
+    touch_through(tab, [harbor_of(port).yard() - vec2(0, 0.7)])
+    tab.finger_up()
+    expect tab.has_text(css(".following"), port.title)
+  }
+}
