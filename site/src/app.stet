@@ -63,8 +63,10 @@ task play_unseen {
 view Page() {
   <main class="dark" on.keydown={help.press(event)}>
     <div class="map" on.wheel.prevent={pointer.wheel(event)}>
+      // Unless the map can take the focus, a browser gives any touch that's near a tag to the tag.
       <canvas
         role="img"
+        tabindex="-1"
         aria-label="A map of an invented world, where ships carry full containers west and empty ones back east."
         class.on-port={pointer.hovered is not none}
         on.mount={@screen = element}
