@@ -404,3 +404,20 @@ test "a finger that's on the map is heard by the map, however near it is to a ta
     expect tab.has_text(css(".following"), port.title)
   }
 }
+
+test "the keyboard opens a service, or gives one up" {
+  set_time_limit(20m)
+  tab = open_world()
+  tab.set_gpu_drawing(false)
+  tab.press_in("Norhaven's exports", "enter")
+  tab.press("escape")
+  for _ in 0..2 { tab.press_in("Kaishan's exports", "enter") }
+  expect tab.is_visible("A service needs two ports.")
+
+  // A straight line from Solano to Norhaven would cross Bellmouth's berth.
+  for port in [Port.tamoa, :solano, :norhaven] { tab.press_in("{port.title}'s exports", "enter") }
+  expect tab.texts(css(".services b")) == ["Albatross", "Petrel"]
+  tab.press("enter")
+  expect tab.texts(css(".services b")) == ["Albatross", "Petrel", "Tern"]
+  expect tab.screen().contains("Tern (Tamoa → Solano → Norhaven: ")
+}
