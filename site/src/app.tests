@@ -282,7 +282,7 @@ test "a service's track is dashed in its color, and a port has a pier, with its 
   expect (tag.x + tag.width / 2).is_near(foot.x, 1) and 0 < tag.y - foot.y < 10
 }
 
-test "a tag shows its port's trade as a stream of dots while the pointer is on it" {
+test "a tag shows its port's trade as a stream of dots while the pointer or the focus is on it" {
   set_time_limit(20m)
   tab = open_world()
   from = view_of(tab).to_sheet(harbor_of(:suvarna).beacon())
@@ -294,6 +294,13 @@ test "a tag shows its port's trade as a stream of dots while the pointer is on i
   wait(200ms)
   expect colors_along(tab, left, right).any(color => is_near(color, pink))
   expect tab.is_visible("exports 12 a week")
+
+  tab.hover("Help")
+  for target in ["Suvarna's exports", "Help"] {
+    tab.focus(target)
+    wait(200ms)
+    expect colors_along(tab, left, right).any(color => is_near(color, pink)) == (target != "Help")
+  }
 }
 
 test "the wheel zooms about the pointer, even over a tag, up to four times and back" {
@@ -420,4 +427,44 @@ test "the keyboard opens a service, or gives one up" {
   tab.press("enter")
   expect tab.texts(css(".services b")) == ["Albatross", "Petrel", "Tern"]
   expect tab.screen().contains("Tern (Tamoa → Solano → Norhaven: ")
+}
+
+test "the keyboard turns and zooms the globe, but not from a tag" {
+  set_time_limit(20m)
+  tab = open_world()
+  tab.set_gpu_drawing(false)
+  yard = yard_pixel(tab, :tamoa)
+  tab.press_in("Tamoa's exports", "right")
+  expect yard_pixel(tab, :tamoa) == yard
+  tab.press_in(css("canvas"), "right")
+  expect (yard_pixel(tab, :tamoa) - (yard - vec2(110, 0))).length() < 5
+  tab.press("+")
+  expect zoom_of(tab) > 1.1
+  tab.press("0")
+  expect zoom_of(tab).is_near(1, 0.01)
+}
+
+test "the keyboard follows a box" {
+  set_time_limit(20m)
+  tab = open_world()
+  tab.set_gpu_drawing(false)
+  for port in Port.all {
+    tab.press_in("{port.title}'s exports", "b")
+    expect tab.has_text(css(".following"), "at {port.title}")
+  }
+}
+
+test "Tab reaches everything that has a tooltip, and the map" {
+  set_time_limit(20m)
+  tab = open_tab("/")
+  var tips = Set<Text>(), has_reached_map = false
+  for _ in 0..20 {
+    tab.press("tab")
+    if tab.is_focused(css("canvas")) { has_reached_map = true }
+    if tab.count(css("[data-tip]:focus-within")) == 1 {
+      tips.add(tab.attribute(css("[data-tip]:focus-within"), "data-tip") else never)
+    }
+  }
+
+  expect tips.size == tab.count(css("[data-tip]")) and has_reached_map
 }
