@@ -7,6 +7,7 @@ ship's wake is a solid amber ribbon for its cargo, and a chain of hollow rings f
 - **Drag from port to port** to draw a service. Its ships follow your line, and go round any land.
 - **Drag a port's tag up or down** to change its trade from next Monday, and watch the stacks shift.
 - **Tap a box** to follow it. Drag the sea to turn the globe, and scroll or pinch to zoom.
+- The keyboard can do each of those too. Press ? to see how.
 - Add ships or take them off, give the planner a safety margin, or turn it off and see who starves.
 
 It's written in Stet, and needs a browser with WebGPU.
@@ -55,8 +56,8 @@ these:
   ships, each sails with just the empties that were planned.
 - Lanes stay at sea, and the picture's piles hold what the ledger says.
 - The ports, ships, boxes, wakes and shortages are drawn where they should be, and the page's figures
-  are right. The mouse, the wheel, a finger and a pinch do what they should. Those tests use a GPU
-  and a touch screen that are simulated in software. It hasn't been tried on real ones.
+  are right. The mouse, the wheel, the keys, a finger and a pinch do what they should. Those tests
+  use a GPU and a touch screen that are simulated in software. It hasn't been tried on real ones.
 
 It's **checked at run time** that a service has at least two stops, and that only a ship that's laid
 up is launched.

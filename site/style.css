@@ -9,6 +9,7 @@ main { position: fixed; inset: 0; display: grid; grid-template: minmax(0, 1fr) a
 .map { position: relative; overflow: clip; user-select: none; }
 .map canvas { position: absolute; inset: 0; width: 100%; height: 100%; touch-action: none; }
 .no-gpu { position: absolute; top: 45%; left: 50%; translate: -50%; }
+.map canvas:focus-visible { outline-offset: -2px; }
 .map canvas.on-port { cursor: crosshair; }
 .toasts { --toasts-inset: 4rem 1rem auto auto; }
 dialog.help { width: 38rem; max-width: calc(100vw - 2rem); }

@@ -62,11 +62,11 @@ task play_unseen {
 
 view Page() {
   <main class="dark" on.keydown={help.press(event)}>
-    <div class="map" on.wheel.prevent={pointer.wheel(event)}>
+    <div class="map" on.wheel.prevent={pointer.wheel(event)} on.keydown.escape={pointer.give_up()}>
       // Unless the map can take the focus, a browser gives any touch that's near a tag to the tag.
       <canvas
         role="img"
-        tabindex="-1"
+        tabindex="0"
         aria-label="A map of an invented world, where ships carry full containers west and empty ones back east."
         class.on-port={pointer.hovered is not none}
         on.mount={@screen = element}
@@ -75,6 +75,7 @@ view Page() {
         on.pointerup={pointer.lift(event)}
         on.pointercancel={pointer.cancel(event)}
         on.pointerleave={pointer.leave()}
+        on.keydown={pointer.steer(event)}
       ></canvas>
       if @has_gpu == true { <Tags/> }
       <margins.Title/>

@@ -31,6 +31,14 @@ pub fn Sketch.draw_to(edit self, place: Vec2) {
   }
 }
 
+// Goes to a port without touching any on the way. Returns false if that adds no stop.
+pub fn Sketch.jump_to(edit self, port: Port) -> Bool {
+  stops = @legs.size
+  @tip = harbors.harbor_of(port).beacon()
+  @call_at(port)
+  @legs.size > stops
+}
+
 fn Sketch.call_at(edit self, port: Port) {
   if port == @last_leg().port or @legs.size == most_legs { return }
   @lanes.push(@last_leg().lane_to(port))

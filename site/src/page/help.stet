@@ -61,6 +61,12 @@ pub view Help() {
         </li>
         <li>"Reach every port, and fill every order."</li>
       </ul>
+      <h3>"Keys"</h3>
+      <p>
+        "On the map, the arrows turn the globe, and + and - zoom. On a port's tag, Up and Down change "
+        "its trade, and B follows one of its boxes. To open a service, press Enter on each tag in "
+        "turn, and twice on the last, or Escape to give up."
+      </p>
       <shortcuts.Sheet commands={commands}/>
       <button class="primary" on.click={@is_open = false}>"Back to sea"</button>
     </dialog.Dialog>

@@ -1,5 +1,5 @@
 // What the pointer does on the map. A drag from a port draws a service, and any other turns the
-// globe. A tap picks a container to follow.
+// globe. A tap picks a container to follow. Keys can draw and turn in its place.
 import shading { Vec2, vec2 }
 import extra/gestures
 import widgets/toasts
@@ -63,6 +63,31 @@ pub fn cancel(event: PointerEvent) {
 pub fn leave() { @hovered = none }
 
 pub fn wheel(event: PointerEvent) { state.move_view(gestures.wheel(event, always_zooms: true)) }
+
+pub fn steer(event: KeyEvent) {
+  window = state.world.view.window
+  motion = gestures.key(event, F64(window.x), F64(window.y)) else return
+  event.prevent_default()
+  state.move_view(motion)
+}
+
+// Draws a service a port at a time. It opens when a port is picked twice, or is one too many.
+pub fn pick(port: Port) {
+  edit line = @drawing else {
+    @drawing = Sketch(port, harbors.harbor_of(port).beacon())
+    toasts.show("Press Enter on each port's tag in turn, and twice on the last.")
+    return
+  }
+
+  if line.jump_to(port) { return }
+  if @drawing.take()?.finish() is some(legs) {
+    state.open(legs)
+  } else {
+    toasts.show("A service needs two ports.")
+  }
+}
+
+pub fn give_up() { @drawing = none }
 
 pub fn overlay() -> List<Stroke> {
   view = state.world.view

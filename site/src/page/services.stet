@@ -24,7 +24,13 @@ view Row(service: ServiceReport) {
 
   <li>
     <b style.color="{colors.css(colors.line_hex(@line))}">{@line.title}</b>
-    <span class="stops" role="img" aria-label={service.describe()} data-tip={service.describe()}>
+    <span
+      class="stops"
+      role="img"
+      tabindex="0"
+      aria-label={service.describe()}
+      data-tip={service.describe()}
+    >
       for index, port in service.ports key index {
         <i style.color="{colors.css(colors.port_hex(port))}"></i>
       }

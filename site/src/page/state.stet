@@ -90,6 +90,15 @@ pub fn set_planning(is_on: Bool) {
 
 pub fn follow(box: Container?) { @world.diary = box.map(Diary.new) }
 
+// Follows the box that this port handled last, if it has any.
+pub fn follow_latest_at(port: Port) {
+  follow(
+    @world.shipping.ledger.containers.last_where(
+      box => box.status is :empty(at) | :booked(at, _) | :unpacking(at, _) and at == port
+    )
+  )
+}
+
 pub fn set_margin(margin: Margin) {
   @world.shipping.margin = margin
   refresh()

@@ -1,14 +1,16 @@
 // The tag under each port's yard, which is dragged up or down to change the port's trade.
 import icons { Icon }
+import widgets/shortcuts
 import ../map/harbors { harbor_of }
 import ../picture/colors
 import ../rules/ports { Port, max_exports }
 import ../rules/report { PortReport }
+import ./pointer
 import ./state
 
 const pixels_an_export = 4.0
 
-// The port whose tag the pointer is on.
+// The port whose tag the pointer or the focus is on.
 pub var touched: Port? = none
 
 pub view Tags() {
@@ -28,6 +30,16 @@ view Tag(figures: PortReport) {
   fn drag_to(y: F64) {
     start = @grip else return
     set(start.exports + ((start.y - y) / pixels_an_export).round().to_int_clamped(-999, 999))
+  }
+
+  fn press(event: KeyEvent) {
+    if event.repeat { return }
+    keys = shortcuts.keys_of(event) else return
+    match keys {
+      "enter" => pointer.pick(@port)
+      "b" => state.follow_latest_at(@port)
+      else => {}
+    }
   }
 
   <div
@@ -51,6 +63,9 @@ view Tag(figures: PortReport) {
     on.pointercancel={@grip = none}
     on.pointerenter={@touched = @port}
     on.pointerleave={@touched = none}
+    on.focus={@touched = @port}
+    on.blur={if @touched == @port { @touched = none }}
+    on.keydown={press(event)}
     on.keydown.up.prevent={set(figures.exports + 1)}
     on.keydown.down.prevent={set(figures.exports - 1)}
   >
