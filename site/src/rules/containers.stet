@@ -46,8 +46,11 @@ pub fn Status.is_due_off(self, call: Call) -> Bool {
 // What becomes of cargo that's landed: it's unpacked if it has arrived, or waits for another ship.
 pub fn Status.landed_at(self, port: Port, hour: Int) -> Status {
   if self is :laden(_, _, to) and to != port { return :booked(port, to) }
-  :unpacking(port, hour + unpacking_hours)
+  :unpacking(port, unpacked_by(hour))
 }
+
+// This is the one place where the ledger's claims let a call panic.
+pub fn unpacked_by(landed: Int) -> Int { landed + unpacking_hours }
 
 pub fn Status.loaded_for(self, call: Call) -> Status {
   require @is_booked_for(call)

@@ -1,6 +1,8 @@
 // Where every container is. Other modules can only change a Ledger through these methods, so its
 // rules hold whatever the planner asks for, and whatever services are drawn.
-import ./containers { Call, Container, ContainerId, ShipId, Status, container_count, ship_count }
+import ./containers {
+  Call, Container, ContainerId, ShipId, Status, container_count, ship_count, unpacked_by,
+}
 import ./moves {
   after_canceling, after_unpacking, follows_call, follows_withdrawal, keeps_its_customer,
 }
@@ -194,7 +196,7 @@ fn Ledger.top(self, status: Status) -> ContainerId {
 // Replaces whatever was left of the port's orders.
 pub fn Ledger.take_orders(edit self, port: Port, take customers: List<Port>) {
   claim @orders[Int(port)] == old customers and @containers == old @containers
-  claim keeps_other_orders(old self, self, port)
+  claim keeps_other_orders(old self, self, port) and @slots == old @slots
 
   @orders[Int(port)] = customers
 }
@@ -227,7 +229,8 @@ pub fn Ledger.fill(edit self, port: Port) -> Bool {
     (result and id == @containers[container_count - 1].id) or @box(id) == (old self).box(id)
   }
 
-  claim keeps_other_orders(old self, self, port)
+  claim keeps_other_orders(old self, self, port) and @slots == old @slots
+  claim result or @orders == old @orders
 
   top = @containers.find_last_where(box => box.status == :empty(port)) else return false
   customer = @orders[Int(port)].pop() else return false
@@ -238,6 +241,7 @@ pub fn Ledger.fill(edit self, port: Port) -> Bool {
 // Importers hand back the containers that they've finished with by this hour.
 pub fn Ledger.unpack(edit self, hour: Int) {
   claim every id: ContainerId { @box(id) == after_unpacking((old self).box(id), hour) }
+  claim @orders == old @orders and @slots == old @slots
 
   for index in reverse 0..container_count {
     invariant every id: ContainerId {
@@ -257,6 +261,7 @@ pub fn Ledger.unpack(edit self, hour: Int) {
 // Takes the goods back out of the containers that are waiting to go between two ports.
 pub fn Ledger.cancel(edit self, from: Port, to: Port) {
   claim every id: ContainerId { @box(id) == after_canceling((old self).box(id), from, to) }
+  claim @orders == old @orders and @slots == old @slots
 
   for index in reverse 0..container_count {
     invariant every id: ContainerId {
@@ -274,6 +279,7 @@ pub fn Ledger.cancel(edit self, from: Port, to: Port) {
 pub fn Ledger.launch(edit self, ship: ShipId, slots: Size) {
   require @slots[ship] == 0
   claim @slots == (old @slots).with_item_at(ship, slots) and @containers == old @containers
+  claim @orders == old @orders
 
   @slots[ship] = slots
 }
@@ -286,7 +292,7 @@ pub fn Ledger.retire(edit self, ship: ShipId, port: Port, hour: Int) {
   }
 
   claim cargo_is_kept(old self, self)
-  claim never panics except [Status.landed_at]
+  claim never panics except [unpacked_by]
   claim terminates
 
   while @containers.find_where(box => box.status.is_cargo_on(ship)) is some(index) {
@@ -358,7 +364,7 @@ pub fn Ledger.work(edit self, call: Call, planned: Size, hour: Int) {
   claim cargo_is_kept(old self, self)
 
   // None of this is kept by giving up. Landing could only panic if the hour overflowed.
-  claim never panics except [Status.landed_at]
+  claim never panics except [unpacked_by]
   claim terminates
 
   proof counts_agree(self, call)
