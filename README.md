@@ -16,6 +16,19 @@ It's written in Stet, and needs a browser with WebGPU.
     stet prove
     stet test
 
+## Open questions
+
+SPEC.md doesn't settle these, so they're for its owner.
+
+- **Should cargo take a slow ship when the quick one is full?** It's only booked on a ship that makes
+  its journey at most half as long again as the quickest. Slower ones leave it on the quay, and may
+  load empties. So one small quick ship can cost a large slow service all of its cargo.
+- **Should the planner foresee more?** It doesn't expect a new season, so the opening world loses
+  some orders each year. It doesn't expect later orders to be refused for a backlog, so a backed-up
+  port gets boxes that it doesn't use, and the plan's cost reads too high. It looks nine weeks
+  ahead, so it sends no empties on a journey that takes longer.
+- **Should a reload keep the services that were drawn?** Nothing is saved.
+
 ## Its rules
 
 These are **proved**, in site/src/rules/ledger.stet and moves.stet, whatever is drawn and whatever
@@ -33,6 +46,8 @@ is planned. The claims about ships read the boxes for themselves, and not throug
 - A call or a withdrawal always ends, and can't panic unless the count of hours overflows.
 - Filling an order books one of that port's empties for that customer. An import is empty once its
   three days are up, and not before. Canceling empties only one quay's cargo for one customer.
+- Of these steps, only filling strikes off an order. Once a ship is launched, only its withdrawal
+  changes its slots.
 
 Two more are proved in service.stet and shipping.stet: which size of ship a loop of so many hours
 gets, and which orders a port accepts, given the ports that services link. The limits are below.
@@ -51,7 +66,8 @@ these:
   looks for any change that would better it.
 - No plan asks for a box that its port needs this week. If the best one would, that call is rationed
   to what the port could spare, and the plan is the best within those rations.
-- On one service with steady trade, no order is lost that a ship could have brought a box for.
+- In nine weeks of steady trade between two ports, no order is lost that a ship could have brought a
+  box for.
 - The forecast counts on no slot of a ship that's being withdrawn. In a sample year with all 24
   ships, each sails with just the empties that were planned.
 - Lanes stay at sea, and the picture's piles hold what the ledger says.
@@ -62,10 +78,9 @@ these:
 It's **checked at run time** that a service has at least two stops, and that only a ship that's laid
 up is launched.
 
-A plan is only as good as its forecast. That takes trade to stay as it is, so a new season catches
-it out, and it expects no later order to be refused for a backlog. It also expects every order to be
-filled on time. Cargo that's filled late may take slots that were meant for empties, and the ship
-then sails with fewer.
+A plan is only as good as its forecast. Besides what's under Open questions, that expects every order
+to be filled on time. Cargo that's filled late may take slots that were meant for empties, and the
+ship then sails with fewer.
 
 Where SPEC.md is silent, the world goes by these:
 
@@ -77,9 +92,10 @@ Where SPEC.md is silent, the world goes by these:
 - Cargo and empties both change ships where services meet. Unpacking takes three days.
 - A ship that's withdrawn lands everything at its next port. Cargo that's left with no route is
   taken out of its boxes on Monday.
-- There are 24 ships and at most six services. A loop of up to three weeks has ships of 12 slots,
-  and a longer one 24.
-- A tall heap's boxes are drawn smaller, so go by its tag for the number.
+- There are 24 ships and at most six services, of up to 12 stops. A loop of up to three weeks has
+  ships of 12 slots, and a longer one 24.
+- A tall heap's boxes are drawn smaller, so go by its tag for the number of empties. A port with no
+  service doesn't give one.
 
 ## The code
 
