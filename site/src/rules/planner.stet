@@ -65,10 +65,10 @@ fn Plan.rations_needed(self, events: [Event]) -> Rations {
       :demand(_, _) | :deadline => break
       :call(ship, aboard, _) => {
         load = @load(ship, event.hour)
-        lifted = load - decks[ship] - aboard
-        if lifted > max(spare, 0) { needed[(ship, event.hour)] = max(spare, 0) }
+        (asked, ration) = (load - decks[ship] - aboard, max(spare, 0))
+        if asked > ration { needed[(ship, event.hour)] = ration }
         decks[ship] = load
-        spare -= lifted
+        spare -= min(asked, ration)
       }
     }
   }

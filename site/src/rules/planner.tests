@@ -102,6 +102,23 @@ test "a port that began the week short still gives all that it comes to have to 
   expect found.load(0, 10) == 18
 }
 
+test "a second ship's ration allows for the boxes that the first was refused" {
+  found = plan([
+    at(0, :tamoa, :demand(2, 0)),
+    at(5, :tamoa, :supply(10)),
+    at(10, :tamoa, :call(0, 0, 10)),
+    at(15, :tamoa, :supply(10)),
+    at(20, :tamoa, :call(1, 0, 10)),
+    at(60, :meilun, :call(0, 0, 10)),
+    at(70, :meilun, :call(1, 0, 10)),
+    at(100, :tamoa, :supply(2)),
+    at(167, :tamoa, :deadline),
+    at(168, :meilun, :demand(20, 1)),
+  ])
+
+  expect (found.load(0, 10), found.load(1, 20)) == (8, 10)
+}
+
 test "nothing is sent that would arrive too late" {
   found = plan([
     at(0, :solano, :supply(9)),
