@@ -1,5 +1,6 @@
 import ./map/globe
 import ./map/harbors { harbor_of }
+import ./map/sketch { Sketch }
 import ./rules/census { Census }
 
 test "a ship is at a port's berth whenever the rules have it call there, and never jumps" {
@@ -61,4 +62,62 @@ test "turning the trade round moves the stacks to the east, and sends the emptie
   for _ in 0..200 { world.step(1) }
   after = Census(world.shipping.ledger.containers)
   expect after.east > 2 * after.west and eastward_empties(world) < 0
+}
+
+fn filled_in_next_year(edit world: World) -> Int {
+  for _ in 0..52 * week_hours { world.shipping.play_hour() }
+  world.shipping.past_weeks.sum(week => week.sum(tally => tally.filled))
+}
+
+// A loop that's dragged from pier to pier hugs the coast, so it's slower than the keyboard's.
+type Hand = pointer | keyboard
+
+fn drawn(ports: [Port], hand: Hand) -> List<Leg> {
+  var line = Sketch(ports[0], harbor_of(ports[0]).pier())
+  for port in ports[1..] {
+    match hand {
+      :pointer => line.draw_to(harbor_of(port).pier())
+      :keyboard => _ = line.jump_to(port)
+    }
+  }
+
+  expect line.legs.map(leg => leg.port) == ports
+  line.legs
+}
+
+// The orders that a loop fills in its second year, without and with one ship on a shortcut.
+fn second_years(ports: [Port], ships: Size, shortcut: [Port], hand: Hand) -> (Int, Int) {
+  var alone = World()
+  for line in [Line.albatross, :petrel] { alone.shipping.fleet.close(line) }
+  for _ in 0..3 * week_hours { alone.shipping.play_hour() }
+  _ = alone.open(drawn(ports, hand), ships: ships)
+
+  var joined = copy alone
+  quick = joined.open(drawn(shortcut, hand))
+  while joined.shipping.fleet.services[quick].working_ships().size > 1 {
+    joined.shipping.fleet.withdraw_ship(quick)
+  }
+
+  _ = (filled_in_next_year(edit alone), filled_in_next_year(edit joined))
+  (filled_in_next_year(edit alone), filled_in_next_year(edit joined))
+}
+
+test "one quick ship beside a long loop loses next to no trade" {
+  set_time_limit(120s)
+  ports = [Port.solano, :bellmouth, :norhaven, :kaishan, :meilun, :suvarna]
+  (alone, joined) = second_years(ports, 14, [:meilun, :bellmouth], each(Hand.all))
+  expect alone > 2600 and joined * 100 >= alone * 99
+}
+
+test "one quick ship beside a loop round the globe gains trade" {
+  set_time_limit(120s)
+  ports = [Port.orissay, :lastlight, :solano, :bellmouth, :norhaven, :meilun, :suvarna]
+  (alone, joined) = second_years(ports, 11, [:suvarna, :solano], each(Hand.all))
+  expect joined > alone > 1700
+}
+
+test "left alone, the opening world fills at least 2,590 orders in its next year" {
+  set_time_limit(120s)
+  var world = World()
+  expect filled_in_next_year(edit world) >= 2590
 }

@@ -5,7 +5,7 @@ import ./fleet { Line }
 import ./helpers { loop_of }
 import ./ports { Exports }
 import ./referee { check_plan }
-import ./service { Class }
+import ./service { Class, Service, Stop }
 import ./tally
 
 // Meilun would export 40 a week, of which about 12 are for Bellmouth, and nobody else exports. A
@@ -115,6 +115,71 @@ test "a box that's stranded, and so emptied on Monday, doesn't count toward that
   // One of these is before Meilun in the list of ports, and the other after.
   shipping.ledger.retire(9, each(Port.tamoa, Port.suvarna), 0)
   expect accepted_for_bellmouth(shipping) == 12
+}
+
+// Nobody exports. Ship 0 of a long loop calls at Meilun in the hour `call`, on its way to Bellmouth
+// by Suvarna and Solano. Ship 1 goes straight there, but doesn't call until hour 600.
+fn slow_and_quick(call: Int) -> Shipping {
+  var shipping = Shipping()
+  for port in Port.all { shipping.trade.set_exports(port, 0) }
+  ports = [Port.meilun, :suvarna, :solano, :bellmouth, :norhaven, :kaishan]
+  hours: List<Size> = [100, 237, 119, 95, 257, 117]
+  stops = List.filled_by(6, leg => Stop { port: ports[leg], sailing_hours: hours[leg] })
+  _ = shipping.fleet.open(Service(stops), 1, call - 1)
+  _ = shipping.fleet.open(loop_of([:meilun, :bellmouth], 273), 1, 599)
+  shipping
+}
+
+fn play_until(edit shipping: Shipping, hour: Int) {
+  while shipping.hour < hour { shipping.play_hour() }
+}
+
+test "a slow ship leaves a box that has waited 167 hours, but at 168 takes it and the newer ones" {
+  for (wait, taken) in [(167, 0), (168, 4)] {
+    var shipping = slow_and_quick(10 + wait)
+    play_until(edit shipping, 10)
+    shipping.ledger.take_orders(:meilun, [:bellmouth])
+    shipping.play_hour()
+    expect shipping.ledger.booked_at(:meilun) == 1
+
+    play_until(edit shipping, 10 + wait)
+    book(edit shipping, 3, :meilun, :bellmouth)
+    shipping.play_hour()
+    expect shipping.ledger.containers.count(box => box.status == :laden(0, :bellmouth, :bellmouth))
+      == taken
+    expect shipping.ledger.booked_at(:meilun) == 4 - taken
+  }
+}
+
+test "cargo that has waited a week puts a slow ship's empties ashore, but not its other cargo" {
+  var shipping = slow_and_quick(200)
+  play_until(edit shipping, 32)
+  book(edit shipping, 1, :meilun, :bellmouth)
+  play_until(edit shipping, 200)
+  book(edit shipping, 29, :meilun, :bellmouth)
+
+  book(edit shipping, 10, :kaishan, :solano)
+  drop_offs = Map.of([Port.solano], to => (to, to))
+  shipping.ledger.work(Call { ship: 0, port: :kaishan, drop_offs }, 14, 200)
+  shipping.plan.loads[(0, 200)] = 14
+  expect (shipping.ledger.cargo_on(0), shipping.ledger.empties_on(0)) == (10, 14)
+
+  shipping.play_hour()
+  expect (shipping.ledger.cargo_on(0), shipping.ledger.empties_on(0)) == (24, 0)
+  expect shipping.ledger.booked_at(:meilun) == 16
+}
+
+test "a ship that wouldn't bring cargo nearer never takes it, however long it has waited" {
+  var shipping = slow_and_quick(590)
+  _ = shipping.fleet.open(loop_of([:meilun, :orissay], 60), 2, 0)
+  book(edit shipping, 5, :meilun, :bellmouth)
+  while shipping.hour < 590 {
+    shipping.play_hour()
+    expect shipping.ledger.booked_at(:meilun) == 5
+  }
+
+  shipping.play_hour()
+  expect shipping.ledger.cargo_on(0) == 5
 }
 
 test "closing a service brings every box ashore, and empties it" {
