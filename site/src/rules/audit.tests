@@ -3,11 +3,12 @@
 import ./containers { Container, Status }
 import ./fleet { Fleet, Visit }
 import ./ports { Port }
+import ./service { Service }
 import ./shipping { Shipping }
 import ./tally { Tally }
 
 // `boxes` is in order of id, and `since` has the hour at which each last moved. `unfilled` and
-// `tallies` are each port's for this week, and the last two count from the start.
+// `tallies` are each port's for this week, and the last three count from the start.
 pub type Audit {
   boxes: List<Container>,
   since: List<Int> = List.filled(720, 0),
@@ -15,6 +16,7 @@ pub type Audit {
   tallies: List<Tally> = List.filled(9, Tally {}),
   pub readonly delivered: Int = 0,
   pub readonly stranded: Int = 0,
+  pub readonly sent_slowly: Int = 0,
 }
 
 pub fn Audit.new(shipping: Shipping) -> Audit {
@@ -30,6 +32,7 @@ pub fn Audit.play(edit self, edit shipping: Shipping, hours: Int) {
     if hour % 168 == 0 { @begin_week(shipping) }
     visits = shipping.fleet.visits(hour, hour + 1)
     shipping.play_hour()
+    @check_bookings(shipping, visits, hour)
     @follow_boxes(shipping, visits, hour)
     for visit in visits {
       slots = if visit.ship.is_retiring {
@@ -95,6 +98,88 @@ fn Audit.begin_week(edit self, shipping: Shipping) {
 
     @tallies[Int(port)] = Tally { no_ship: orders.size - accepted.size }
     @unfilled[Int(port)] = accepted
+  }
+}
+
+// Each port that a ship goes on to from this stop, and the hours to it with 120 for boarding.
+fn rides(service: Service, stop: Int) -> List<(Port, Int)> {
+  stops = service.stops[stop..] + service.stops[..stop]
+  List.filled_by(
+    stops.size - 1,
+    leg => (stops[leg + 1].port, 120 + stops[..leg + 1].sum(left => 36 + left.sailing_hours)),
+  )
+}
+
+const no_journey = 1_000_000_000
+
+// The hours of the quickest journey from each port to this customer.
+fn hours_to(customer: Port, fleet: Fleet) -> List<Int> {
+  var hours = Port.all.map(port => if port == customer { 0 } else { no_journey })
+  loop {
+    before = copy hours
+    for _, service in fleet.services {
+      if service.ships.all(ship => ship.is_retiring) { continue }
+      for index, stop in service.stops {
+        for (port, ride) in rides(service, index) {
+          hours[Int(stop.port)] = min(hours[Int(stop.port)], ride + hours[Int(port)])
+        }
+      }
+    }
+
+    if hours == before { return hours }
+  }
+}
+
+// Where a ship would land a customer's cargo, and whether that's at most half as long again as the
+// quickest way.
+data Ride { off_at: Port, is_quick: Bool }
+
+// It's none unless the ship would bring the cargo nearer. Of equal journeys, it stays on longest.
+fn best_ride(fleet: Fleet, visit: Visit, to: Port) -> Ride? {
+  hours = hours_to(to, fleet)
+  journeys = rides(fleet.services[visit.line], visit.stop)
+    .filter(((port, _)) => hours[Int(port)] < hours[Int(visit.port)])
+    .map(((port, ride)) => (port, ride + hours[Int(port)]))
+  shortest = try journeys.map(journey => journey.1).min()
+  (off_at, _) = try journeys.last_where(journey => journey.1 == shortest)
+  Ride { off_at, is_quick: 2 * shortest <= 3 * hours[Int(visit.port)] }
+}
+
+fn is_on_quay(status: Status, port: Port, to: Port) -> Bool { status == :booked(port, to) }
+
+// This comes before the books are brought up to date, so they show the quays as the ships found
+// them.
+fn Audit.check_bookings(edit self, shipping: Shipping, visits: [Visit], hour: Int) {
+  boxes = shipping.ledger.containers
+  for visit in visits.filter(visit => not visit.ship.is_retiring) {
+    cargo = boxes.filter(box => box.status is :laden(on, _, _) and on == visit.ship.id)
+    is_full = cargo.size == shipping.fleet.services[visit.line].class.slots
+    is_alone = visits.count(other => other.port == visit.port) == 1
+    for to in Port.all {
+      waited = @boxes.filter(box => is_on_quay(box.status, visit.port, to))
+      overdue = waited.filter(box => hour - @since[box.id] >= 168)
+      left = boxes.filter(box => is_on_quay(box.status, visit.port, to) and waited.has(box))
+      taken = cargo.filter(box => customer(box.status) == to and box != @boxes[box.id])
+      if waited.is_empty() and taken.is_empty() { continue }
+
+      // Each ride ends nearer to the customer, so no cargo goes round in circles.
+      ride = best_ride(shipping.fleet, visit, to) else {
+        expect taken.is_empty()
+        continue
+      }
+
+      expect taken.all(box => box.status == :laden(visit.ship.id, ride.off_at, to))
+      if not ride.is_quick {
+        expect taken.is_empty() or not overdue.is_empty()
+        @sent_slowly += taken.size
+      }
+
+      // A box that has waited a week is only left by a ship that's full of cargo.
+      expect is_full or not left.any(box => overdue.has(box))
+
+      // So are the newer ones, unless another ship has just taken all of the overdue.
+      if ride.is_quick or (is_alone and not overdue.is_empty()) { expect is_full or left.is_empty() }
+    }
   }
 }
 

@@ -384,14 +384,15 @@ fn long_game(seed: Int) -> List<(Move, u8)> {
 
 test "the books also balance in long games, where services meet and close, and ports run short" {
   set_time_limit(120s)
-  var delivered = 0, stranded = 0, lost = 0
+  var delivered = 0, stranded = 0, lost = 0, sent_slowly = 0
   for seed in 0..12 {
     var shipping = Shipping()
     audit = play_audited(edit shipping, long_game(seed))
     delivered += audit.delivered
     stranded += audit.stranded
+    sent_slowly += audit.sent_slowly
     lost += all_weeks(shipping).no_box
   }
 
-  expect delivered > 1000 and stranded > 100 and lost > 100
+  expect delivered > 1000 and stranded > 100 and lost > 100 and sent_slowly > 100
 }
