@@ -20,9 +20,6 @@ It's written in Stet, and needs a browser with WebGPU.
 
 SPEC.md doesn't settle these, so they're for its owner.
 
-- **Should cargo take a slow ship when the quick one is full?** It's only booked on a ship that makes
-  its journey at most half as long again as the quickest. Slower ones leave it on the quay, and may
-  load empties. So one small quick ship can cost a large slow service all of its cargo.
 - **Should the planner foresee more?** It doesn't expect a new season, so the opening world loses
   some orders each year. It doesn't expect later orders to be refused for a backlog, so a backed-up
   port gets boxes that it doesn't use, and the plan's cost reads too high. It looks nine weeks
@@ -89,6 +86,13 @@ Where SPEC.md is silent, the world goes by these:
   customer, or if on Monday at least three weeks and six boxes of that port's cargo for that
   customer are waiting, on any quay. A week is that customer's orders from that port in this week.
   So with 12 orders, all are accepted if 41 boxes are waiting, and all are refused if 42 are.
+- Cargo is booked on a ship that brings it nearer, and makes its journey at most half as long again
+  as the quickest. Nearer means that the ship goes on to a port from which the quickest journey to
+  the customer is shorter. Of those ports, the cargo gets off at the one that makes its whole journey
+  shortest, or the last if there's a tie. Each boarding counts as five days.
+- A box is overdue once it has waited 168 hours on one quay, from the hour when it was filled or
+  landed there. All of that quay's cargo for its customer is then booked on any ship that calls and
+  would bring it nearer, however slow. The oldest goes first.
 - Cargo and empties both change ships where services meet. Unpacking takes three days.
 - A ship that's withdrawn lands everything at its next port. Cargo that's left with no route is
   taken out of its boxes on Monday.

@@ -24,7 +24,7 @@ pub type Stowage {
 fn pile_for(status: Status) -> Pile {
   match status {
     :empty(port) | :unpacking(port, _) => :yard(port)
-    :booked(port, _) => :pier(port)
+    :booked(port, _, _) => :pier(port)
     :laden(ship, _, _) | :returning(ship) => :deck(ship)
   }
 }

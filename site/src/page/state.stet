@@ -94,7 +94,7 @@ pub fn follow(box: Container?) { @world.diary = box.map(Diary.new) }
 pub fn follow_latest_at(port: Port) {
   follow(
     @world.shipping.ledger.containers.last_where(
-      box => box.status is :empty(at) | :booked(at, _) | :unpacking(at, _) and at == port
+      box => box.status is :empty(at) | :booked(at, _, _) | :unpacking(at, _) and at == port
     )
   )
 }

@@ -50,7 +50,7 @@ pub fn Audit.play(edit self, edit shipping: Shipping, hours: Int) {
 
 fn customer(status: Status) -> Port? {
   match status {
-    :booked(_, to) | :laden(_, _, to) => to
+    :booked(_, to, _) | :laden(_, _, to) => to
     else => none
   }
 }
@@ -58,7 +58,7 @@ fn customer(status: Status) -> Port? {
 // It's none for a box whose ship isn't among the visits.
 fn whereabouts(status: Status, visits: [Visit]) -> Port? {
   match status {
-    :empty(at) | :booked(at, _) | :unpacking(at, _) => at
+    :empty(at) | :booked(at, _, _) | :unpacking(at, _) => at
     :laden(on, _, _) | :returning(on) => visits.first_where(visit => visit.ship.id == on)?.port
   }
 }
@@ -78,7 +78,7 @@ fn networks(fleet: Fleet) -> List<Int> {
 fn Audit.begin_week(edit self, shipping: Shipping) {
   network = networks(shipping.fleet)
   for edit box in @boxes {
-    if box.status is :booked(at, to) and network[Int(at)] != network[Int(to)] {
+    if box.status is :booked(at, to, _) and network[Int(at)] != network[Int(to)] {
       box.status = :empty(at)
       @stranded += 1
     }
@@ -90,7 +90,7 @@ fn Audit.begin_week(edit self, shipping: Shipping) {
     for buyer in Port.all {
       weekly = orders.count(to => to == buyer)
       waiting =
-        @boxes.count(box => box.origin == port and box.status is :booked(_, to) and to == buyer)
+        @boxes.count(box => box.origin == port and box.status is :booked(_, to, _) and to == buyer)
       if network[Int(port)] == network[Int(buyer)] and waiting < 3 * weekly + 6 {
         accepted.grow_by(weekly, buyer)
       }
@@ -145,7 +145,9 @@ fn best_ride(fleet: Fleet, visit: Visit, to: Port) -> Ride? {
   Ride { off_at, is_quick: 2 * shortest <= 3 * hours[Int(visit.port)] }
 }
 
-fn is_on_quay(status: Status, port: Port, to: Port) -> Bool { status == :booked(port, to) }
+fn is_on_quay(status: Status, port: Port, to: Port) -> Bool {
+  status is :booked(at, buyer, _) and at == port and buyer == to
+}
 
 // This comes before the books are brought up to date, so they show the quays as the ships found
 // them.
@@ -178,7 +180,9 @@ fn Audit.check_bookings(edit self, shipping: Shipping, visits: [Visit], hour: In
       expect is_full or not left.any(box => overdue.has(box))
 
       // So are the newer ones, unless another ship has just taken all of the overdue.
-      if ride.is_quick or (is_alone and not overdue.is_empty()) { expect is_full or left.is_empty() }
+      if ride.is_quick or (is_alone and not overdue.is_empty()) {
+        expect is_full or left.is_empty()
+      }
     }
   }
 }
@@ -197,7 +201,7 @@ fn Audit.follow_boxes(edit self, shipping: Shipping, visits: [Visit], hour: Int)
       if is_delivered { @delivered += 1 }
     } else if customer(now.status) is some(to) {
       edit orders = @unfilled[Int(now.origin)]
-      expect now.status == :booked(now.origin, to) and orders.has(to)
+      expect now.status == :booked(now.origin, to, hour) and orders.has(to)
       _ = orders.remove(orders.find(to) else never)
       @tallies[Int(now.origin)].filled += 1
     } else if was.status is :empty(port) | :unpacking(port, _) and now.status is :returning(_) {

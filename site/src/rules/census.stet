@@ -13,7 +13,7 @@ pub fn Census.new(containers: [Container]) -> Census {
       :empty(port) if port.shore == :west => census.west += 1
       :empty(_) => census.east += 1
       :returning(_) => census.at_sea += 1
-      :booked(_, _) | :laden(_, _, _) | :unpacking(_, _) => census.full += 1
+      :booked(_, _, _) | :laden(_, _, _) | :unpacking(_, _) => census.full += 1
     }
   }
 

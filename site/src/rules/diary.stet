@@ -36,7 +36,7 @@ pub fn Diary.summary(self) -> Text {
 pub fn Entry.describe(self) -> Text {
   match @status {
     :empty(port) => "Empty at {port.title}"
-    :booked(port, _) => "On the pier at {port.title}"
+    :booked(port, _, _) => "On the pier at {port.title}"
     :laden(_, off_at, _) => "Sailing full to {off_at.title}"
     :unpacking(port, _) => "Unpacking at {port.title}"
     :returning(_) => "Sailing empty"

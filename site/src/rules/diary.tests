@@ -1,7 +1,7 @@
 test "a diary adds up the days that a box is empty, even those that it no longer lists" {
   var diary = Diary(Container { id: 7, origin: :meilun, status: :empty(:meilun) })
   diary.note(24, :empty(:meilun))
-  diary.note(24, :booked(:meilun, :solano))
+  diary.note(24, :booked(:meilun, :solano, 24))
   diary.note(24, :laden(0, :solano, :solano))
   diary.note(240, :unpacking(:solano, 0))
   diary.note(72, :empty(:solano))

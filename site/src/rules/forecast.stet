@@ -48,7 +48,7 @@ fn Forecast.add_stock(edit self, shipping: Shipping) {
 
 fn Forecast.follow(edit self, parcel: Parcel) {
   match parcel.status {
-    :booked(_, _) | :laden(_, _, _) => @parcels.push(parcel)
+    :booked(_, _, _) | :laden(_, _, _) => @parcels.push(parcel)
     :unpacking(port, until) => @events.push(Event { hour: until, port, what: :supply(1) })
     :empty(_) | :returning(_) => {}
   }
@@ -76,8 +76,8 @@ fn Forecast.add_demand(edit self, port: Port, boxes: Size, week: WeeksAhead, wee
 // A port fills its orders from the last to the first, evenly through the week.
 fn Forecast.add_parcels(edit self, port: Port, customers: [Port], week_start: Int) {
   for place, to in customers.reversed() {
-    ready = week_start + place * week_hours / customers.size + 1
-    @parcels.push(Parcel { ready, status: :booked(port, to) })
+    filled = week_start + place * week_hours / customers.size
+    @parcels.push(Parcel { ready: filled + 1, status: :booked(port, to, filled) })
   }
 }
 
@@ -89,7 +89,8 @@ fn Forecast.add_calls(edit self, shipping: Shipping, routes: Routes) {
     aboard = if seen.has(ship) { 0 } else { shipping.ledger.empties_on(ship) }
     seen.add(ship)
 
-    call = routes.call_for(fleet, visit)
+    overdue = @parcels.filter_map(parcel => parcel.status.overdue_for(visit.port, visit.hour))
+    call = routes.call_for(fleet, visit, overdue)
     slots = if visit.ship.is_retiring { 0 } else { fleet.services[visit.line].class.slots }
     @discharge(call, visit.hour, visit.ship.is_retiring)
     spare_slots = @load(call, visit.hour, slots)

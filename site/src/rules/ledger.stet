@@ -63,7 +63,7 @@ fn Ledger.due_off(self, call: Call) -> Size {
 }
 
 pub fn Ledger.booked_at(self, port: Port) -> Size {
-  @containers.count(box => box.status is :booked(at, _) and at == port)
+  @containers.count(box => box.status is :booked(at, _, _) and at == port)
 }
 
 // How many empties the port still needs for this week's exports.
@@ -104,7 +104,7 @@ spec fn cargo_to_land(ledger: Ledger, call: Call) -> Int {
 // The cargo on the quay that's booked on this ship.
 spec fn cargo_to_load(ledger: Ledger, call: Call) -> Int {
   ledger.containers.count(
-    box => box.status is :booked(at, to) and at == call.port and call.drop_offs.has(to)
+    box => box.status is :booked(at, to, _) and at == call.port and call.drop_offs.has(to)
   )
 }
 
@@ -176,11 +176,11 @@ fn Ledger.handle(edit self, index: ContainerId, status: Status) {
   spec handled = (old @containers)[index]
   claim (old self).box(handled.id) == handled and @box(handled.id).status == status
   claim @box(handled.id).origin
-    == if was is :empty(port) and status is :booked(_, _) { port } else { handled.origin }
+    == if was is :empty(port) and status is :booked(_, _, _) { port } else { handled.origin }
   claim every id: ContainerId { id == handled.id or @box(id) == (old self).box(id) }
 
   box = @containers.remove(index)
-  origin = if box.status is :empty(port) and status is :booked(_, _) { port } else { box.origin }
+  origin = if box.status is :empty(port) and status is :booked(_, _, _) { port } else { box.origin }
   @containers.push(Container { id: box.id, origin, status })
 }
 
@@ -208,7 +208,7 @@ spec fn keeps_other_orders(before: Ledger, after: Ledger, port: Port) -> Bool {
 }
 
 // Fills the top empty for the port's next order. Returns false if there's no empty or no order.
-pub fn Ledger.fill(edit self, port: Port) -> Bool {
+pub fn Ledger.fill(edit self, port: Port, hour: Int) -> Bool {
   claim result == (old @needs(port) > 0 and old @empties_at(port) > 0)
   spec filled = if result { 1 } else { 0 }
   claim @needs(port) == old @needs(port) - filled
@@ -220,8 +220,9 @@ pub fn Ledger.fill(edit self, port: Port) -> Bool {
     newest = @containers[container_count - 1]
     (old self).box(newest.id).status == :empty(port)
       and newest.origin == port
-      and newest.status is :booked(at, to)
+      and newest.status is :booked(at, to, since)
       and at == port
+      and since == hour
       and (old @orders)[Int(port)] == @orders[Int(port)] + [to]
   }
 
@@ -234,7 +235,7 @@ pub fn Ledger.fill(edit self, port: Port) -> Bool {
 
   top = @containers.find_last_where(box => box.status == :empty(port)) else return false
   customer = @orders[Int(port)].pop() else return false
-  @handle(top, :booked(port, customer))
+  @handle(top, :booked(port, customer, hour))
   true
 }
 
@@ -268,9 +269,13 @@ pub fn Ledger.cancel(edit self, from: Port, to: Port) {
       after_canceling(@box(id), from, to) == after_canceling((old self).box(id), from, to)
     }
 
-    invariant every done in index..container_count { @containers[done].status != :booked(from, to) }
+    invariant every done in index..container_count {
+      after_canceling(@containers[done], from, to) == @containers[done]
+    }
 
-    if @containers[index].status == :booked(from, to) { @handle(index, :empty(from)) }
+    if @containers[index].status is :booked(at, customer, _) and at == from and customer == to {
+      @handle(index, :empty(from))
+    }
   }
 }
 

@@ -5,18 +5,18 @@ test "every port begins with the same number of empties" {
 
 test "a port fills its orders until it runs out of empties" {
   var ledger = Ledger()
-  expect not ledger.fill(:meilun)
+  expect not ledger.fill(:meilun, 0)
   ledger.take_orders(:meilun, List.filled(83, Port.solano))
   expect ledger.shortage_at(:meilun) == 3 and ledger.spare_at(:meilun) == 0
-  for _ in 0..80 { expect ledger.fill(:meilun) }
-  expect not ledger.fill(:meilun)
-  expect ledger.containers.count(box => box.status == :booked(:meilun, :solano)) == 80
+  for _ in 0..80 { expect ledger.fill(:meilun, 0) }
+  expect not ledger.fill(:meilun, 0)
+  expect ledger.containers.count(box => box.status == :booked(:meilun, :solano, 0)) == 80
 }
 
 test "canceling empties the containers for one customer, and leaves the others booked" {
   var ledger = Ledger()
   ledger.take_orders(:meilun, [:solano, :tamoa, :solano])
-  while ledger.fill(:meilun) {}
+  while ledger.fill(:meilun, 0) {}
   ledger.cancel(:meilun, :solano)
   expect ledger.booked_at(:meilun) == 1 and ledger.empties_at(:meilun) == 79
 }
@@ -30,7 +30,7 @@ fn with_cargo(customers: [Port]) -> Ledger {
   var ledger = Ledger()
   ledger.launch(0, 10)
   ledger.take_orders(:meilun, customers.reversed())
-  while ledger.fill(:meilun) {}
+  while ledger.fill(:meilun, 0) {}
   ledger
 }
 
@@ -50,7 +50,7 @@ test "cargo that changes ships waits on the quay, and is still its exporter's" {
   var ledger = with_cargo([:solano])
   ledger.work(call_at(:meilun, [(:solano, :tamoa)]), 0, 0)
   ledger.work(call_at(:tamoa), 0, 50)
-  expect ledger.containers.last()?.status == :booked(:tamoa, :solano)
+  expect ledger.containers.last()?.status == :booked(:tamoa, :solano, 50)
   expect ledger.containers.last()?.origin == :meilun
 }
 
@@ -65,7 +65,7 @@ test "a ship that's full of empties lands just enough of them to take the cargo"
 test "the newest cargo is what a full ship leaves behind" {
   var ledger = with_cargo(List.filled(10, Port.solano) + [Port.tamoa])
   ledger.work(call_at(:meilun, [(:solano, :solano), (:tamoa, :tamoa)]), 5, 0)
-  expect ledger.containers.count(box => box.status == :booked(:meilun, :tamoa)) == 1
+  expect ledger.containers.count(box => box.status == :booked(:meilun, :tamoa, 0)) == 1
   expect ledger.cargo_on(0) == 10 and ledger.empties_on(0) == 0
 }
 

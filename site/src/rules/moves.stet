@@ -8,17 +8,22 @@ pub spec fn follows_call(was: Status, now: Status, call: Call, hour: Int) -> Boo
   match was {
     :empty(at) if at == call.port => now == was or now == :returning(call.ship)
     :returning(on) if on == call.ship => now == was or now == :empty(call.port)
-    :booked(at, to) if at == call.port => waits_or_sails(now, to, call)
+    :booked(at, to, since) if at == call.port => waits_or_sails(now, to, since, call)
     :laden(on, off_at, to) if on == call.ship and off_at == call.port => {
-      if to == call.port { is_delivered(now, to, hour) } else { waits_or_sails(now, to, call) }
+      if to == call.port {
+        is_delivered(now, to, hour)
+      } else {
+        waits_or_sails(now, to, hour, call)
+      }
     }
     else => now == was
   }
 }
 
-// Cargo that doesn't sail, as when the ship is full, stays booked on this quay for its customer.
-spec fn waits_or_sails(now: Status, to: Port, call: Call) -> Bool {
-  now == :booked(call.port, to)
+// Cargo that doesn't sail, as when the ship is full, stays booked on this quay for its customer,
+// and its wait goes on.
+spec fn waits_or_sails(now: Status, to: Port, since: Int, call: Call) -> Bool {
+  now == :booked(call.port, to, since)
     or (call.drop_offs.get(to) is some(off_at) and now == :laden(call.ship, off_at, to))
 }
 
@@ -33,7 +38,7 @@ pub spec fn follows_withdrawal(
   match was {
     :returning(on) if on == ship => now == :empty(port)
     :laden(on, _, to) if on == ship => {
-      if to == port { is_delivered(now, to, hour) } else { now == :booked(port, to) }
+      if to == port { is_delivered(now, to, hour) } else { now == :booked(port, to, hour) }
     }
     else => now == was
   }
@@ -53,7 +58,11 @@ pub spec fn after_unpacking(box: Container, hour: Int) -> Container {
 }
 
 pub spec fn after_canceling(box: Container, from: Port, to: Port) -> Container {
-  if box.status == :booked(from, to) { Container { ..box, status: :empty(from) } } else { box }
+  if box.status is :booked(at, customer, _) and at == from and customer == to {
+    Container { ..box, status: :empty(from) }
+  } else {
+    box
+  }
 }
 
 // What a shipper relies on when a ship is in port: goods stay on their way to the same
@@ -64,7 +73,7 @@ pub spec fn keeps_its_customer(was: Status, now: Status) -> Bool {
 
 spec fn customer(status: Status) -> Port? {
   match status {
-    :booked(_, to) | :laden(_, _, to) => to
+    :booked(_, to, _) | :laden(_, _, to) => to
     else => none
   }
 }

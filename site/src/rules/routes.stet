@@ -46,22 +46,24 @@ fn Routes.offer_rides(edit self, service: Service) {
   }
 }
 
-// Works out which cargo is booked on the ship that's making this visit.
-pub fn Routes.call_for(self, fleet: Fleet, visit: Visit) -> Call {
+// Works out which cargo is booked on the ship that's making this visit. `overdue` has the customers
+// for whom some box has waited a week on this quay.
+pub fn Routes.call_for(self, fleet: Fleet, visit: Visit, overdue: [Port]) -> Call {
   onward = fleet.services[visit.line].onward(visit.stop)
   var drop_offs = Map<Port, Port>()
   for to in Port.all {
-    if @drop_off(visit.port, to, onward) is some(port) { drop_offs[to] = port }
+    if @drop_off(visit.port, to, onward, overdue.has(to)) is some(port) { drop_offs[to] = port }
   }
 
   Call { ship: visit.ship.id, port: visit.port, drop_offs }
 }
 
 // Cargo takes any ship that makes its journey at most half as long again as the quickest, so rival
-// services share it. It always gets off nearer to its importer, so it can't go round in circles.
-fn Routes.drop_off(self, from: Port, to: Port, onward: [(Port, Int)]) -> Port? {
+// services share it, and once it's overdue it takes one however slow. It always gets off nearer to
+// its importer, so it can't go round in circles.
+fn Routes.drop_off(self, from: Port, to: Port, onward: [(Port, Int)], is_overdue: Bool) -> Port? {
   quickest = try @hours(from, to)
-  var best: Port? = none, limit = quickest * 3 / 2
+  var best: Port? = none, limit = if is_overdue { Int.max_value() } else { quickest * 3 / 2 }
   for (port, ride) in onward {
     rest = @hours(port, to) else continue
     journey = boarding_hours + ride + rest

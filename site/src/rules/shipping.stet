@@ -71,7 +71,7 @@ fn Shipping.acceptable(self, port: Port, wanted: [Port], routes: Routes) -> List
   claim every customer: Port {
     orders = wanted.count(to => to == customer)
     waiting = @ledger.containers.count(
-      box => box.origin == port and box.status is :booked(_, to) and to == customer
+      box => box.origin == port and box.status is :booked(_, to, _) and to == customer
     )
     is_refused = not routes.links(port, customer) or waiting >= 3 * orders + 6
     result.count(to => to == customer) == if is_refused { 0 } else { orders }
@@ -89,7 +89,7 @@ fn is_backed_up(waiting: Size, weekly_orders: Size) -> Bool { waiting >= 3 * wee
 
 fn Shipping.backlog(self, exporter: Port, customer: Port) -> Size {
   @ledger.containers.count(
-    box => box.origin == exporter and box.status is :booked(_, to) and to == customer
+    box => box.origin == exporter and box.status is :booked(_, to, _) and to == customer
   )
 }
 
@@ -106,7 +106,8 @@ fn Shipping.receive(edit self, visit: Visit) {
   }
 
   planned = if @is_planning { @plan.load(ship, @hour) } else { 0 }
-  @ledger.work(Routes(@fleet).call_for(@fleet, visit), planned, @hour)
+  overdue = @ledger.containers.filter_map(box => box.status.overdue_for(visit.port, @hour))
+  @ledger.work(Routes(@fleet).call_for(@fleet, visit, overdue), planned, @hour)
 }
 
 // A port spreads its orders over the week, and catches up when boxes come after a shortage.
@@ -114,7 +115,7 @@ fn Shipping.fill_due_orders(edit self, port: Port) {
   edit tally = @tallies[Int(port)]
   accepted = tally.filled + @ledger.needs(port)
   due = (accepted * (@hour % week_hours + 1)).ceil_div(week_hours)
-  while tally.filled < due and @ledger.fill(port) { tally.filled += 1 }
+  while tally.filled < due and @ledger.fill(port, @hour) { tally.filled += 1 }
 }
 
 fn Shipping.end_week(edit self) {

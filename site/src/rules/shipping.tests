@@ -63,7 +63,7 @@ test "a service that's too small makes the exporter refuse orders, and not hoard
 
 fn book(edit shipping: Shipping, boxes: Size, from: Port, to: Port) {
   shipping.ledger.take_orders(from, List.filled(boxes, to))
-  for _ in 0..boxes { expect shipping.ledger.fill(from) }
+  for _ in 0..boxes { expect shipping.ledger.fill(from, shipping.hour) }
 }
 
 fn accepted_for_bellmouth(take shipping: Shipping) -> Size {
