@@ -286,6 +286,50 @@ test "the whole fleet can carry out its plans, where cargo changes ships and sea
   expect carried > 1000
 }
 
+// A few small ships on each of four loops, so that cargo changes ships, queues and falls overdue.
+fn crowded_services(seed: u32) -> Shipping {
+  var rng = random.new(seed), shipping = Shipping()
+  var ports = [Port.bellmouth, :solano, :tamoa, :meilun, :suvarna]
+  for port in ports { shipping.trade.set_exports(port, rng.between(4, 14)) }
+  for _ in 0..4 {
+    rng.shuffle(edit ports)
+    service = loop_of(ports[..rng.between(2, 4)], rng.between(20, 300), :feeder)
+    _ = shipping.fleet.open(service, rng.between(1, 3), rng.below(168))
+  }
+
+  shipping
+}
+
+// Whether some port has refused orders for a backlog this week, or may fill them late.
+fn has_surprise(shipping: Shipping, routes: Routes) -> Bool {
+  Port.all.any(port => {
+    wanted = shipping.trade.customers(port, shipping.week(), shipping.season())
+    shipping.tallies[Int(port)].no_ship > wanted.count(to => not routes.links(port, to))
+      or shipping.ledger.shortage_at(port) > 0
+  })
+}
+
+// Plays on from the Monday when the holiday ends, for nine weeks or until there's a surprise.
+fn check_spare_slots(take shipping: Shipping) {
+  play_weeks(edit shipping, 5)
+  routes = Routes(shipping.fleet)
+  var monday = copy shipping
+  monday.begin_week()
+  for event in forecast.events(monday, routes) {
+    :call(ship, _, spare_slots) = event.what else continue
+    while shipping.hour <= event.hour {
+      shipping.play_hour()
+      if shipping.hour % week_hours == 1 and has_surprise(shipping, routes) { return }
+    }
+
+    expect spare_slots == shipping.ledger.spare_slots(ship)
+  }
+}
+
+test "the forecast has cargo that changes ships go ahead of what's filled after it lands" {
+  check_spare_slots(crowded_services(37929))
+}
+
 type Move =
   | open(first: Port, second: Port, third: Port, sailing_hours: u8, class: Class)
   | close(Line)
