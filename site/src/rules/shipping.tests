@@ -330,6 +330,13 @@ test "the forecast has cargo that changes ships go ahead of what's filled after 
   check_spare_slots(crowded_services(37929))
 }
 
+test "until there's a surprise, the forecast knows how many slots cargo will leave at each call" (
+  seed: u32,
+) {
+  set_time_limit(120s)
+  check_spare_slots(crowded_services(seed))
+}
+
 type Move =
   | open(first: Port, second: Port, third: Port, sailing_hours: u8, class: Class)
   | close(Line)
