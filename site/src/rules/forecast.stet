@@ -11,17 +11,18 @@ import ./shipping { Shipping }
 // To guard against surprises, the planner can provide for this percent more orders than it expects.
 pub type Margin = Int where 0 <= it <= 100
 
-// A load of cargo, which may not be in a container until the hour `ready`.
-data Parcel { ready: Int, status: Status }
+// An order that a port is expected to fill in this hour.
+data Order { hour: Int, port: Port, to: Port }
 
-type Forecast { events: List<Event> = [], parcels: List<Parcel> = [] }
+// As in the ledger, `cargo` is in the order that it was last handled, so the oldest sails first.
+type Forecast { events: List<Event> = [], cargo: List<Status> = [], orders: List<Order> = [] }
 
 // Call this at the start of a week, once the ports have taken their orders.
 pub fn events(shipping: Shipping, routes: Routes) -> List<Event> {
   var forecast = Forecast {}
   forecast.add_stock(shipping)
   forecast.add_orders(shipping, routes)
-  forecast.parcels.sort_by(parcel => parcel.ready)
+  forecast.orders.sort_by(order => order.hour)
   forecast.add_calls(shipping, routes)
   forecast.events.sorted_by(event => (event.hour, turn_in_hour(event.what)))
 }
@@ -43,12 +44,12 @@ fn Forecast.add_stock(edit self, shipping: Shipping) {
     @add_demand(port, shipping.ledger.shortage_at(port), 0, hour)
   }
 
-  for box in shipping.ledger.containers { @follow(Parcel { ready: hour, status: box.status }) }
+  for box in shipping.ledger.containers { @follow(box.status) }
 }
 
-fn Forecast.follow(edit self, parcel: Parcel) {
-  match parcel.status {
-    :booked(_, _, _) | :laden(_, _, _) => @parcels.push(parcel)
+fn Forecast.follow(edit self, status: Status) {
+  match status {
+    :booked(_, _, _) | :laden(_, _, _) => @cargo.push(status)
     :unpacking(port, until) => @events.push(Event { hour: until, port, what: :supply(1) })
     :empty(_) | :returning(_) => {}
   }
@@ -56,14 +57,14 @@ fn Forecast.follow(edit self, parcel: Parcel) {
 
 fn Forecast.add_orders(edit self, shipping: Shipping, routes: Routes) {
   for port in Port.all {
-    @add_parcels(port, shipping.ledger.orders[Int(port)], shipping.hour)
+    @spread_orders(port, shipping.ledger.orders[Int(port)], shipping.hour)
     for week in 1..=horizon_weeks {
       hour = shipping.hour + week * week_hours
       customers = shipping.trade.customers(port, shipping.week() + week, shipping.season())
         .filter(to => routes.links(port, to))
       boxes = (customers.size * (100 + shipping.margin)).ceil_div(100)
       @add_demand(port, boxes, week, hour)
-      @add_parcels(port, customers, hour)
+      @spread_orders(port, customers, hour)
     }
   }
 }
@@ -74,10 +75,9 @@ fn Forecast.add_demand(edit self, port: Port, boxes: Size, week: WeeksAhead, wee
 }
 
 // A port fills its orders from the last to the first, evenly through the week.
-fn Forecast.add_parcels(edit self, port: Port, customers: [Port], week_start: Int) {
+fn Forecast.spread_orders(edit self, port: Port, customers: [Port], week_start: Int) {
   for place, to in customers.reversed() {
-    filled = week_start + place * week_hours / customers.size
-    @parcels.push(Parcel { ready: filled + 1, status: :booked(port, to, filled) })
+    @orders.push(Order { hour: week_start + place * week_hours / customers.size, port, to })
   }
 }
 
@@ -89,11 +89,12 @@ fn Forecast.add_calls(edit self, shipping: Shipping, routes: Routes) {
     aboard = if seen.has(ship) { 0 } else { shipping.ledger.empties_on(ship) }
     seen.add(ship)
 
-    overdue = @parcels.filter_map(parcel => parcel.status.overdue_for(visit.port, visit.hour))
+    @fill_before(visit.hour)
+    overdue = @cargo.filter_map(status => status.overdue_for(visit.port, visit.hour))
     call = routes.call_for(fleet, visit, overdue)
     slots = if visit.ship.is_retiring { 0 } else { fleet.services[visit.line].class.slots }
     @discharge(call, visit.hour, visit.ship.is_retiring)
-    spare_slots = @load(call, visit.hour, slots)
+    spare_slots = @load(call, slots)
     @events.push(Event {
       hour: visit.hour,
       port: visit.port,
@@ -102,27 +103,35 @@ fn Forecast.add_calls(edit self, shipping: Shipping, routes: Routes) {
   }
 }
 
-fn Forecast.discharge(edit self, call: Call, hour: Int, is_last_call: Bool) {
-  landed = @parcels.filter(parcel => parcel.gets_off(call, is_last_call))
-  @parcels.retain(parcel => not parcel.gets_off(call, is_last_call))
-  for parcel in landed {
-    @follow(Parcel { ready: hour, status: parcel.status.landed_at(call.port, hour) })
-  }
+// A box is filled after its hour's calls, so it just misses them.
+fn Forecast.fill_before(edit self, hour: Int) {
+  due = @orders.partition_point(order => order.hour < hour)
+  for order in @orders[..due] { @cargo.push(:booked(order.port, order.to, order.hour)) }
+  @orders.remove_range(0, due)
 }
 
-fn Parcel.gets_off(self, call: Call, is_last_call: Bool) -> Bool {
-  if is_last_call { @status.is_cargo_on(call.ship) } else { @status.is_due_off(call) }
+fn Forecast.discharge(edit self, call: Call, hour: Int, is_last_call: Bool) {
+  landed = @cargo.filter(status => gets_off(status, call, is_last_call))
+  @cargo.retain(status => not gets_off(status, call, is_last_call))
+  for status in landed { @follow(status.landed_at(call.port, hour)) }
+}
+
+fn gets_off(status: Status, call: Call, is_last_call: Bool) -> Bool {
+  if is_last_call { status.is_cargo_on(call.ship) } else { status.is_due_off(call) }
 }
 
 // Returns how many slots are left.
-fn Forecast.load(edit self, call: Call, hour: Int, slots: Size) -> Size {
-  var spare = slots - @parcels.count(parcel => parcel.status.is_cargo_on(call.ship))
-  for edit parcel in @parcels {
-    if spare > 0 and parcel.ready <= hour and parcel.status.is_booked_for(call) {
-      parcel.status = parcel.status.loaded_for(call)
-      spare -= 1
+fn Forecast.load(edit self, call: Call, slots: Size) -> Size {
+  spare = slots - @cargo.count(status => status.is_cargo_on(call.ship))
+  var loaded = List<Status>(), others = List<Status>()
+  for status in @cargo {
+    if loaded.size < spare and status.is_booked_for(call) {
+      loaded.push(status.loaded_for(call))
+    } else {
+      others.push(status)
     }
   }
 
-  spare
+  @cargo = others + loaded
+  spare - loaded.size
 }
