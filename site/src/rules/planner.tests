@@ -119,6 +119,29 @@ test "a second ship's ration allows for the boxes that the first was refused" {
   expect (found.load(0, 10), found.load(1, 20)) == (8, 10)
 }
 
+// Ship 1 would be the better way to stock Tamoa, but it comes after ship 2 has left for Meilun.
+fn relay() -> List<Event> {
+  [
+    at(0, :solano, :supply(9)),
+    at(0, :tamoa, :demand(2, 0)),
+    at(5, :tamoa, :supply(2)),
+    at(10, :solano, :call(0, 0, 24)),
+    at(40, :solano, :call(1, 0, 24)),
+    at(60, :tamoa, :call(0, 0, 24)),
+    at(70, :tamoa, :call(2, 0, 24)),
+    at(90, :tamoa, :call(1, 0, 24)),
+    at(160, :meilun, :call(2, 0, 24)),
+    at(167, :tamoa, :deadline),
+    at(168, :meilun, :demand(2, 1)),
+  ]
+}
+
+test "a short port is stocked early, so that it has boxes to pass on" {
+  found = plan(relay())
+  expect (found.load(0, 10), found.load(1, 40), found.load(2, 70)) == (2, 0, 2)
+  expect found.covered == 4 and found.dollars == 880
+}
+
 test "nothing is sent that would arrive too late" {
   found = plan([
     at(0, :solano, :supply(9)),
