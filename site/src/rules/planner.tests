@@ -1,5 +1,5 @@
 import random
-import ./referee { can_be_bettered, check_plan, outcome }
+import ./referee { Outcome, can_be_bettered, check_plan, outcome, play_plan }
 
 fn at(hour: Int, port: Port, what: Happening) -> Event { Event { hour, port, what } }
 
@@ -175,17 +175,72 @@ fn small_world(seed: u32) -> List<Event> {
   events
 }
 
-test "no way of loading the ships is better than the plan" (seed: u32) {
-  events = small_world(seed)
-  found = plan(events)
-  best = check_plan(found, events)
-  for choice in 0..3.pow(6) {
-    loads = List.filled_by(6, call => choice / 3.pow(call) % 3)
-    other = outcome(events, loads, found.rations) else continue
-    expect other.score() <= best.score()
+// Tamoa and Suvarna are short, and five ships call at them in the first week. Those bring boxes
+// from Solano, pass them between the two, or take them on to Meilun.
+fn short_world(seed: u32) -> List<Event> {
+  var rng = random.new(seed)
+  var events: List<Event> = [at(0, :solano, :supply(rng.between(2, 9)))]
+  for port in [Port.tamoa, :suvarna] {
+    events.push(at(0, port, :demand(rng.between(1, 3), 0)))
+    events.push(at(rng.below(80), port, :supply(rng.between(1, 2))))
+    events.push(at(167, port, :deadline))
+  }
 
-    // The search for cycles, which the larger tests rely on, picks out just the worse ways.
-    expect can_be_bettered(events, loads, found.rations) == (other.score() < best.score())
+  for port in [Port.meilun, :tamoa] {
+    events += [at(168, port, :demand(rng.between(1, 3), 1)), at(335, port, :deadline)]
+  }
+
+  for ship in 0..5 {
+    (short, other) = if rng.below(5) > 0 { (Port.tamoa, Port.suvarna) } else { (:suvarna, :tamoa) }
+
+    // Each stop has a port, and the first of 40 hours in which the ship may call there.
+    stops: List<(Port, Int)> = match ship {
+      0 => [(:solano, 0), (short, 50)]
+      1 => [(:solano, 70), (short, 120)]
+      2 => [(short, 70), (:meilun, 140)]
+      3 => [(:solano, 0), (short, 90), (:meilun, 150)]
+      else => [(short, 60), (other, 110)]
+    }
+
+    for stop, (port, earliest) in stops {
+      aboard = if stop == 0 and rng.below(6) == 0 { 1 } else { 0 }
+      spare_slots = if stop == stops.size - 1 { 0 } else { rng.between(1, 2) }
+      events.push(at(earliest + rng.below(40), port, :call(ship, aboard, spare_slots)))
+    }
+  }
+
+  events.sorted_by(event => (event.hour, event.what is :deadline, event.what is :call(_, _, _)))
+}
+
+fn legal_loadings(events: [Event]) -> List<(List<Int>, Outcome)> {
+  var loadings: List<List<Int>> = [[]]
+  for event in events {
+    :call(_, _, spare_slots) = event.what else continue
+    loadings = loadings.flat_map(loads => List.filled_by(spare_slots + 1, load => loads + [load]))
+  }
+
+  loadings.filter_map(loads => outcome(events, loads).map(played => (loads, played)))
+}
+
+test "no way of loading the ships is better than the plan" (seed: u32) {
+  set_time_limit(120s)
+  for events in [small_world(seed), short_world(seed)] {
+    best = play_plan(plan(events), events)
+    for (_, other) in legal_loadings(events) { expect other.score() <= best.score() }
+  }
+}
+
+test "the search for cycles, which the larger tests rely on, finds just the better like ways" (
+  seed: u32,
+) {
+  set_time_limit(120s)
+  for events in [small_world(seed), short_world(seed)] {
+    ways = legal_loadings(events).sorted_by(way => way.1.score())
+    for place, (loads, played) in ways {
+      is_beaten =
+        ways[place..].any(way => played.is_like(way.1, events) and way.1.score() > played.score())
+      expect can_be_bettered(events, loads) == is_beaten
+    }
   }
 }
 
