@@ -57,12 +57,10 @@ these:
 - Every order is filled, lost or refused, and all cargo arrives unless it's left with no route. A
   second set of books follows each box, hour by hour, through random games in which services open
   and close.
-- The plan covers as many of its forecast's orders as it can, the soonest first. It has their boxes
-  there by Monday where it can, and otherwise by Sunday, at the least cost. On small forecasts it's
-  compared with every other way to load the ships. With 24 ships and nine weeks, a separate search
-  looks for any change that would better it.
-- No plan asks for a box that its port needs this week. If the best one would, that call is rationed
-  to what the port could spare, and the plan is the best within those rations.
+- No plan asks for a box that its port needs this week.
+- Unless its search is stopped, as described below, the plan is the best of all the loadings that
+  take no such box. On small forecasts it's compared with every one of them. With 24 ships and nine
+  weeks, a separate search looks for a better one among those that leave the same calls short.
 - In nine weeks of steady trade between two ports, no order is lost that a ship could have brought a
   box for.
 - The forecast counts on no slot of a ship that's being withdrawn. In a sample year with all 24
@@ -94,6 +92,13 @@ Where SPEC.md is silent, the world goes by these:
   landed there. All of that quay's cargo for its customer is then booked on any ship that calls and
   would bring it nearer, however slow. The oldest goes first.
 - Cargo and empties both change ships where services meet. Unpacking takes three days.
+- The best plan covers the most of this week's orders, then of next week's, and so on. After that it
+  has the most boxes there by Monday and not just by Sunday, then costs least, and then lifts latest.
+- So that a Monday can't stall the page, the search for that plan stops once the flow networks that
+  it has solved add up to 10,000 links. That's about nine solves with all 24 ships. It then takes the
+  best legal plan that it has seen, or a rationed one if that's better, in which each call that would
+  take a needed box is held to what its port can spare. In 3,200 weeks of random games on the map,
+  no search was stopped.
 - A ship that's withdrawn lands everything at its next port. Cargo that's left with no route is
   taken out of its boxes on Monday.
 - There are 24 ships and at most six services, of up to 12 stops. A loop of up to three weeks has

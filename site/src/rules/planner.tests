@@ -69,7 +69,7 @@ test "boxes come by Monday where they can, though it costs more, and otherwise b
 }
 
 test "a port that's short this week isn't asked for its boxes, even if they'd be replaced" {
-  found = plan([
+  events = [
     at(0, :solano, :supply(9)),
     at(0, :tamoa, :demand(2, 0)),
     at(5, :tamoa, :supply(2)),
@@ -81,7 +81,9 @@ test "a port that's short this week isn't asked for its boxes, even if they'd be
     at(167, :tamoa, :deadline),
     at(330, :meilun, :call(2, 0, 24)),
     at(336, :meilun, :demand(2, 2)),
-  ])
+  ]
+
+  found = plan(events, budget: each(0, most_links))
 
   // Tamoa will keep its two, so Meilun only gets any if they go by the slow ship.
   expect (found.load(0, 10), found.load(1, 20), found.load(2, 30)) == (0, 0, 2)
@@ -89,7 +91,7 @@ test "a port that's short this week isn't asked for its boxes, even if they'd be
 }
 
 test "a port that began the week short still gives all that it comes to have to spare" {
-  found = plan([
+  events = [
     at(0, :tamoa, :demand(2, 0)),
     at(5, :tamoa, each(Happening.supply(20), Happening.call(1, 20, 0))),
     at(10, :tamoa, :call(0, 0, 24)),
@@ -97,13 +99,14 @@ test "a port that began the week short still gives all that it comes to have to 
     at(100, :tamoa, :supply(2)),
     at(167, :tamoa, :deadline),
     at(168, :meilun, :demand(20, 1)),
-  ])
+  ]
 
+  found = plan(events, budget: each(0, most_links))
   expect found.load(0, 10) == 18
 }
 
 test "a second ship's ration allows for the boxes that the first was refused" {
-  found = plan([
+  events = [
     at(0, :tamoa, :demand(2, 0)),
     at(5, :tamoa, :supply(10)),
     at(10, :tamoa, :call(0, 0, 10)),
@@ -114,14 +117,15 @@ test "a second ship's ration allows for the boxes that the first was refused" {
     at(100, :tamoa, :supply(2)),
     at(167, :tamoa, :deadline),
     at(168, :meilun, :demand(20, 1)),
-  ])
+  ]
 
+  found = plan(events, budget: each(0, most_links))
   expect (found.load(0, 10), found.load(1, 20)) == (8, 10)
 }
 
-// Ship 1 would be the better way to stock Tamoa, but it comes after ship 2 has left for Meilun.
-fn relay() -> List<Event> {
-  [
+test "a short port is stocked early, so that it has boxes to pass on" {
+  // Ship 1 would be the better way to stock Tamoa, but it comes after ship 2 has left for Meilun.
+  found = plan([
     at(0, :solano, :supply(9)),
     at(0, :tamoa, :demand(2, 0)),
     at(5, :tamoa, :supply(2)),
@@ -133,11 +137,8 @@ fn relay() -> List<Event> {
     at(160, :meilun, :call(2, 0, 24)),
     at(167, :tamoa, :deadline),
     at(168, :meilun, :demand(2, 1)),
-  ]
-}
+  ])
 
-test "a short port is stocked early, so that it has boxes to pass on" {
-  found = plan(relay())
   expect (found.load(0, 10), found.load(1, 40), found.load(2, 70)) == (2, 0, 2)
   expect found.covered == 4 and found.dollars == 880
 }
@@ -271,8 +272,31 @@ fn large_world(seed: u32) -> List<Event> {
   events.sorted_by(event => (event.hour, event.what is :call(_, _, _)))
 }
 
-test "no way of loading 24 ships for nine weeks is better than the plan" (seed: u32) {
+test "no change to the loads of 24 ships for nine weeks betters a search that's finished" (
+  seed: u32,
+) {
   set_time_limit(120s)
   events = large_world(seed)
-  _ = check_plan(plan(events), events)
+  _ = check_plan(plan(events, budget: Int.max_value()), events)
+}
+
+test "wherever the search stops, its plan is legal, and no worse than rationing" (seed: u32) {
+  set_time_limit(120s)
+  for (events, budget) in [
+    (short_world(seed), Int(seed % 300)),
+    (large_world(seed), Int(seed % 2 + 1) * most_links / 2),
+  ] {
+    by_rationing = play_plan(plan(events, budget: 0), events)
+    expect play_plan(plan(events, budget: budget), events).score() >= by_rationing.score()
+  }
+}
+
+test "a forecast that would take too long to search gets the rationed plan" {
+  (seed, covered, dollars) = each((u32(109), 215, 32_014), (u32(751), 231, 18_174))
+  events = large_world(seed)
+  stopped = plan(events)
+  expect stopped == plan(events, budget: 0)
+    and (stopped.covered, stopped.dollars) == (covered, dollars)
+  finished = plan(events, budget: Int.max_value())
+  expect check_plan(finished, events).score() > play_plan(stopped, events).score()
 }
