@@ -1,8 +1,8 @@
 import test_tabs { css, open_tab, wait }
 import ./helpers {
-  brightness, color_of, colors_along, colors_down, drag_through, is_near, numbers, open_world,
-  pass_time, pixel_of, point_at, slide_to, tag_note, touch_through, twin_of, view_of, yard_pixel,
-  zoom_of,
+  brightness, check_card_is_clear, color_of, colors_along, colors_down, drag_through, is_near,
+  numbers, open_world, pass_time, pixel_of, point_at, slide_to, tag_note, touch_through, twin_of,
+  view_of, yard_pixel, zoom_of,
 }
 import ./map/harbors { harbor_of }
 import ./picture/colors
@@ -451,6 +451,22 @@ test "the keyboard follows a box" {
   for port in Port.all {
     tab.press_in("{port.title}'s exports", "b")
     expect tab.has_text(css(".following"), "at {port.title}")
+  }
+}
+
+test "two messages leave the followed box's card clear, on a wide screen and on a phone" {
+  set_time_limit(20m)
+  tab = open_world(has_touch: true)
+  tab.set_gpu_drawing(false)
+  for (width, height) in [(1440, 900), (390, 800)] {
+    tab.resize(width, height)
+    wait(200ms)
+    tab.press_in("Tamoa's exports", "b")
+    for _ in 0..2 { tab.press_in("Kaishan's exports", "enter") }
+    check_card_is_clear(tab, 2)
+    tab.tap("Stop following")
+    expect tab.count(css(".following")) == 0 and tab.count(css(".toast")) == 2
+    wait(6s)
   }
 }
 

@@ -112,3 +112,11 @@ pub fn colors_down(tab: BrowserTab, world: World, stowed: Stowed) -> List<TestCo
 pub fn numbers(tab: BrowserTab, target: Str) -> List<Int> {
   tab.texts(target).map(text => text.to_int() else never)
 }
+
+// Expects this many messages, and that none overlaps the followed box's card.
+pub fn check_card_is_clear(tab: BrowserTab, messages: Int) {
+  expect tab.count(css(".toast")) == messages
+  (card, list) = (tab.bounding_box(css(".following")), tab.bounding_box(css(".toasts")))
+  expect list.x + list.width <= card.x or card.x + card.width <= list.x
+    or list.y + list.height <= card.y or card.y + card.height <= list.y
+}
