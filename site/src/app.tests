@@ -470,6 +470,29 @@ test "two messages leave the followed box's card clear, on a wide screen and on 
   }
 }
 
+test "any number of messages keep clear of the card, and inside a window of any shape" {
+  set_time_limit(20m)
+  tab = open_world(has_touch: true)
+  tab.set_gpu_drawing(false)
+  tab.press_in("Meilun's exports", "b")
+  for _ in 0..12 { tab.click("Add a ship to Petrel") }
+
+  // With every ship busy, each try at a service leaves a hint and a warning. Only three hints stay.
+  for tries in 1..=12 {
+    for port in [Port.tamoa, :solano, :solano] { tab.press_in("{port.title}'s exports", "enter") }
+    if tries is not 1 | 3 | 12 { continue }
+    for width in [320, 390, 568, 700, 701, 800, 1440] {
+      for height in [320, 390, 800, 1200] {
+        tab.resize(width, height)
+        check_card_is_clear(tab, tries + min(tries, 3))
+        list = tab.bounding_box(css(".toasts"))
+        expect list.x >= 0 and list.x + list.width <= F64(width) and list.width >= 140
+        expect list.y >= 0 and list.y + list.height <= F64(height) and list.height >= 80
+      }
+    }
+  }
+}
+
 test "Tab reaches everything that has a tooltip, and the map" {
   set_time_limit(20m)
   tab = open_tab("/")
