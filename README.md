@@ -67,7 +67,8 @@ these:
   ships, each sails with just the empties that were planned.
 - Lanes stay at sea, and the picture's piles hold what the ledger says.
 - The ports, ships, boxes, wakes and shortages are drawn where they should be, and the page's figures
-  are right. The mouse, the wheel, the keys, a finger and a pinch do what they should. Those tests
+  are right. Messages keep clear of the followed box's card, in windows from 320 to 1,440 pixels
+  wide. The mouse, the wheel, the keys, a finger and a pinch do what they should. Those tests
   use a GPU and a touch screen that are simulated in software. It hasn't been tried on real ones.
 
 It's **checked at run time** that a service has at least two stops, and that only a ship that's laid

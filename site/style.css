@@ -25,6 +25,15 @@ dialog.help p { color: inherit; }
 .legend i { display: inline-block; width: 9px; height: 9px; border-radius: 2px; }
 .legend b { display: inline-block; min-width: 2.3em; text-align: right; color: white; font-variant-numeric: tabular-nums; }
 
+/* Messages make way for the followed box's card, whose size is in page/following.css. They go
+   beside it, or on a phone below it, and scroll if there are too many. The widget sets its own
+   max-height inline. */
+main:has(.following) .toasts { --toasts-inset: 4rem max(50vw - 10.5rem, 14.5rem) auto auto; max-width: calc(100vw - 15.5rem); overflow-y: auto; }
+
+@media (max-width: 700px) and (orientation: portrait) {
+  main:has(.following) .toasts { --toasts-inset: auto 1rem 1rem auto; max-width: calc(100vw - 2rem); max-height: calc(100dvh - 15rem) !important; }
+}
+
 @media (max-width: 1050px) and (orientation: portrait) {
   .dock { grid-template-columns: repeat(auto-fit, minmax(21rem, 1fr)); grid-auto-rows: max-content; height: auto; max-height: 36dvh; overflow-y: auto; }
 }
