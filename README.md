@@ -39,6 +39,7 @@ is planned. The claims about ships read the boxes for themselves, and not throug
 - Within those rules, a ship takes as many empties as the planner asks for, if they're there.
 - A call moves boxes only between that ship and that port. Cargo keeps its exporter and its
   customer, and is unpacked only at that customer's port. What a full ship leaves stays booked there.
+- A box's wait begins in the hour when it's filled or landed, and no later step restarts it.
 - A withdrawn ship lands all of its boxes at the one port, and no other box moves.
 - A call or a withdrawal always ends, and can't panic unless the count of hours overflows.
 - Filling an order books one of that port's empties for that customer. An import is empty once its
@@ -46,23 +47,31 @@ is planned. The claims about ships read the boxes for themselves, and not throug
 - Of these steps, only filling strikes off an order. Once a ship is launched, only its withdrawal
   changes its slots.
 
-Two more are proved in service.stet and shipping.stet: which size of ship a loop of so many hours
-gets, and which orders a port accepts, given the ports that services link. The limits are below.
+More are proved in routes.stet, service.stet and shipping.stet. Their terms and limits are below.
+
+- Once a box has waited a week on a quay, no working ship that would bring it nearer sails without
+  it, unless all of its slots hold cargo.
+- Cargo is only booked to a port that's nearer to its customer. So while the services stay as they
+  are, it never goes round in circles.
+- Which size of ship a loop of so many hours gets, and which orders a port accepts.
 
 Each proof stops at its own step. What feeds the steps is **only tested**: which ports are linked,
-which ship cargo is booked on and where it changes, how long a drawn loop takes, what's canceled,
-and that each step is taken at the right hour, for the right port and with the right slots. So are
-these:
+how long the quickest journeys are, which ports a ship goes on to, which ships take cargo that isn't
+overdue, which of the nearer ports it gets off at, how long a drawn loop takes, what's canceled, and
+that each step is taken at the right hour, for the right port and with the right slots. So are these:
 
 - Every order is filled, lost or refused, and all cargo arrives unless it's left with no route. A
   second set of books follows each box, hour by hour, through random games in which services open
-  and close.
+  and close. It also works out the journeys for itself, and checks each booking.
+- In two sample worlds, one quick ship beside a long loop costs under 1% of its trade, or adds to it.
 - No plan asks for a box that its port needs this week.
 - Unless its search is stopped, as described below, the plan is the best of all the loadings that
   take no such box. On small forecasts it's compared with every one of them. With 24 ships and nine
   weeks, a separate search looks for a better one among those that leave the same calls short.
 - In nine weeks of steady trade between two ports, no order is lost that a ship could have brought a
   box for.
+- Until a season turns, or an order is refused or filled late, the forecast knows just how many slots
+  cargo will leave at each call.
 - The forecast counts on no slot of a ship that's being withdrawn. In a sample year with all 24
   ships, each sails with just the empties that were planned.
 - Lanes stay at sea, and the picture's piles hold what the ledger says.
@@ -71,8 +80,8 @@ these:
   wide. The mouse, the wheel, the keys, a finger and a pinch do what they should. Those tests
   use a GPU and a touch screen that are simulated in software. It hasn't been tried on real ones.
 
-It's **checked at run time** that a service has at least two stops, and that only a ship that's laid
-up is launched.
+It's **checked at run time** that a service has at least two stops, that a ship which calls has a
+service, and that only a ship that's laid up is launched.
 
 A plan is only as good as its forecast. Besides what's under Open questions, that expects every order
 to be filled on time. Cargo that's filled late may take slots that were meant for empties, and the

@@ -117,6 +117,8 @@ pub fn numbers(tab: BrowserTab, target: Str) -> List<Int> {
 pub fn check_card_is_clear(tab: BrowserTab, messages: Int) {
   expect tab.count(css(".toast")) == messages
   (card, list) = (tab.bounding_box(css(".following")), tab.bounding_box(css(".toasts")))
-  expect list.x + list.width <= card.x or card.x + card.width <= list.x
-    or list.y + list.height <= card.y or card.y + card.height <= list.y
+  expect list.x + list.width <= card.x
+    or card.x + card.width <= list.x
+    or list.y + list.height <= card.y
+    or card.y + card.height <= list.y
 }

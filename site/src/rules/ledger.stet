@@ -368,6 +368,11 @@ pub fn Ledger.work(edit self, call: Call, planned: Size, hour: Int) {
 
   claim cargo_is_kept(old self, self)
 
+  // Only a box that has just been landed begins a new wait.
+  claim every box in @containers {
+    if box.status is :booked(_, _, since) and since != hour { (old @containers).has(box) }
+  }
+
   // None of this is kept by giving up. Landing could only panic if the hour overflowed.
   claim never panics except [unpacked_by]
   claim terminates

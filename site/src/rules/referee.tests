@@ -58,7 +58,10 @@ pub fn outcome(events: [Event], loads: [Int]) -> Outcome? {
       }
       :call(ship, aboard, spare_slots) => {
         moved = loads[calls] - decks[ship] - aboard
-        if loads[calls] > spare_slots or (needed > 0 and moved > max(here - needed, 0)) { return none }
+        if loads[calls] > spare_slots or (needed > 0 and moved > max(here - needed, 0)) {
+          return none
+        }
+
         if moved > here {
           // The ship takes boxes that were put by for a later week's orders.
           (demand, _, week) = try open_orders.get(event.port)
@@ -101,7 +104,9 @@ fn loads_of(found: Plan, events: [Event]) -> List<Int> {
 pub fn Outcome.is_like(self, other: Outcome, events: [Event]) -> Bool {
   for index, event in events {
     if event.what is not :call(_, _, _) { continue }
-    if (if @is_short(index) { other.moved[index] > 0 } else { other.is_short(index) }) { return false }
+    if (if @is_short(index) { other.moved[index] > 0 } else { other.is_short(index) }) {
+      return false
+    }
   }
 
   true

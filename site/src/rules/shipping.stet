@@ -1,12 +1,13 @@
 // The whole trade, an hour at a time: ports fill containers, ships call, and importers unpack.
 import ./calendar { Season, day_hours, week_hours, year_weeks }
 import ./census { Census }
+import ./containers { ShipId }
 import ./fleet { Fleet, Visit }
 import ./forecast { Margin }
 import ./ledger { Ledger }
 import ./planner { Plan }
 import ./ports { Port, port_count }
-import ./routes { Routes }
+import ./routes { Routes, is_nearer }
 import ./tally { Tally }
 import ./trade { Trade }
 
@@ -93,7 +94,24 @@ fn Shipping.backlog(self, exporter: Port, customer: Port) -> Size {
   )
 }
 
+spec fn is_full_of_cargo(ledger: Ledger, ship: ShipId) -> Bool {
+  ledger.containers.count(box => box.status is :laden(on, _, _) and on == ship)
+    == ledger.slots[ship]
+}
+
 fn Shipping.receive(edit self, visit: Visit) {
+  // Once a box has waited a week on a quay, no working ship that would bring it nearer sails
+  // without it, unless all of its slots hold cargo.
+  require @fleet.services.has(visit.line)
+  spec ahead = (old @fleet).services[visit.line].onward(visit.stop)
+  claim visit.ship.is_retiring
+    or is_full_of_cargo(@ledger, visit.ship.id)
+    or every box in @ledger.containers {
+      if box.status is :booked(at, to, since) and at == visit.port and @hour - since >= 168 {
+        not ahead.any(stop => is_nearer(Routes(@fleet), stop.0, at, to))
+      }
+    }
+
   ship = visit.ship.id
   if visit.ship.is_retiring {
     @ledger.retire(ship, visit.port, @hour)
@@ -107,7 +125,23 @@ fn Shipping.receive(edit self, visit: Visit) {
 
   planned = if @is_planning { @plan.load(ship, @hour) } else { 0 }
   overdue = @ledger.containers.filter_map(box => box.status.overdue_for(visit.port, @hour))
-  @ledger.work(Routes(@fleet).call_for(@fleet, visit, overdue), planned, @hour)
+  call = Routes(@fleet).call_for(@fleet, visit, overdue)
+  prove every box in @ledger.containers {
+    if box.status is :booked(at, to, since) and at == visit.port and @hour - since >= 168 {
+      overdue.has(to)
+    }
+  }
+
+  @ledger.work(call, planned, @hour)
+  prove every box in @ledger.containers {
+    if box.status is :booked(at, to, since) and at == visit.port and @hour - since >= 168 {
+      overdue.has(to)
+    }
+  }
+
+  prove is_full_of_cargo(@ledger, ship) or every box in @ledger.containers {
+    if box.status is :booked(at, to, _) and at == visit.port { not call.drop_offs.has(to) }
+  }
 }
 
 // A port spreads its orders over the week, and catches up when boxes come after a shortage.
