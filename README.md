@@ -16,16 +16,6 @@ It's written in Stet, and needs a browser with WebGPU.
     stet prove
     stet test
 
-## Open questions
-
-SPEC.md doesn't settle these, so they're for its owner.
-
-- **Should the planner foresee more?** It doesn't expect a new season, so the opening world loses
-  some orders each year. It doesn't expect later orders to be refused for a backlog, so a backed-up
-  port gets boxes that it doesn't use, and the plan's cost reads too high. It looks nine weeks
-  ahead, so it sends no empties on a journey that takes longer.
-- **Should a reload keep the services that were drawn?** Nothing is saved.
-
 ## Its rules
 
 These are **proved**, in site/src/rules/ledger.stet and moves.stet, whatever is drawn and whatever
@@ -83,10 +73,6 @@ that each step is taken at the right hour, for the right port and with the right
 It's **checked at run time** that a service has at least two stops, that a ship which calls has a
 service, and that only a ship that's laid up is launched.
 
-A plan is only as good as its forecast. Besides what's under Open questions, that expects every order
-to be filled on time. Cargo that's filled late may take slots that were meant for empties, and the
-ship then sails with fewer.
-
 Where SPEC.md is silent, the world goes by these:
 
 - A port sells only to other shores, and the more it sells, the less it buys.
@@ -109,12 +95,16 @@ Where SPEC.md is silent, the world goes by these:
   best legal plan that it has seen, or a rationed one if that's better, in which each call that would
   take a needed box is held to what its port can spare. In 3,200 weeks of random games on the map,
   no search was stopped.
+- The planner doesn't foresee a new season, or later refusals for a backlog, and it looks nine weeks
+  ahead. Surprises are what the margin is for.
+- Cargo that's filled late may take slots that were planned for empties.
 - A ship that's withdrawn lands everything at its next port. Cargo that's left with no route is
   taken out of its boxes on Monday.
 - There are 24 ships and at most six services, of up to 12 stops. A loop of up to three weeks has
   ships of 12 slots, and a longer one 24.
 - A tall heap's boxes are drawn smaller, so go by its tag for the number of empties. A port with no
   service doesn't give one.
+- Nothing is saved. A reload is how a student starts again.
 
 ## The code
 
