@@ -60,8 +60,8 @@ that each step is taken at the right hour, for the right port and with the right
   weeks, a separate search looks for a better one among those that leave the same calls short.
 - In nine weeks of steady trade between two ports, no order is lost that a ship could have brought a
   box for.
-- Until a season turns, or an order is refused or filled late, the forecast knows just how many slots
-  cargo will leave at each call.
+- Until the trade or the services change, or an order is refused for a backlog or filled late, the
+  forecast knows just how many slots cargo will leave at each call.
 - The forecast counts on no slot of a ship that's being withdrawn. In a sample year with all 24
   ships, each sails with just the empties that were planned.
 - Lanes stay at sea, and the picture's piles hold what the ledger says.

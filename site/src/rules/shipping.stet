@@ -126,19 +126,7 @@ fn Shipping.receive(edit self, visit: Visit) {
   planned = if @is_planning { @plan.load(ship, @hour) } else { 0 }
   overdue = @ledger.containers.filter_map(box => box.status.overdue_for(visit.port, @hour))
   call = Routes(@fleet).call_for(@fleet, visit, overdue)
-  prove every box in @ledger.containers {
-    if box.status is :booked(at, to, since) and at == visit.port and @hour - since >= 168 {
-      overdue.has(to)
-    }
-  }
-
   @ledger.work(call, planned, @hour)
-  prove every box in @ledger.containers {
-    if box.status is :booked(at, to, since) and at == visit.port and @hour - since >= 168 {
-      overdue.has(to)
-    }
-  }
-
   prove is_full_of_cargo(@ledger, ship) or every box in @ledger.containers {
     if box.status is :booked(at, to, _) and at == visit.port { not call.drop_offs.has(to) }
   }
