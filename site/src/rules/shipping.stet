@@ -100,9 +100,10 @@ spec fn is_full_of_cargo(ledger: Ledger, ship: ShipId) -> Bool {
 }
 
 fn Shipping.receive(edit self, visit: Visit) {
+  require @fleet.services.has(visit.line)
+
   // Once a box has waited a week on a quay, no working ship that would bring it nearer sails
   // without it, unless all of its slots hold cargo.
-  require @fleet.services.has(visit.line)
   spec ahead = (old @fleet).services[visit.line].onward(visit.stop)
   claim visit.ship.is_retiring
     or is_full_of_cargo(@ledger, visit.ship.id)
