@@ -7,6 +7,7 @@ ship's wake is a solid amber ribbon for its cargo, and a chain of hollow rings f
 - **Drag from port to port** to draw a service. Its ships follow your line, and go round any land.
 - **Drag a port's tag up or down** to change its trade from next Monday, and watch the stacks shift.
 - **Tap a box** to follow it. Drag the sea to turn the globe, and scroll or pinch to zoom.
+- **Open the logbook**, or press L, to see what sailed, where the empties went and what they cost.
 - The keyboard can do each of those too. Press ? to see how.
 - Add ships or take them off, give the planner a safety margin, or turn it off and see who starves.
 
@@ -103,8 +104,29 @@ Where SPEC.md is silent, the world goes by these:
 - There are 24 ships and at most six services, of up to 12 stops. A loop of up to three weeks has
   ships of 12 slots, and a longer one 24.
 - A tall heap's boxes are drawn smaller, so go by its tag for the number of empties. A port with no
-  service doesn't give one.
+  service gives that too.
+- Ships at one berth make room for each other. That's only in the picture, and delays none of them.
 - Nothing is saved. A reload is how a student starts again.
+
+The logbook tells what happened, never what was planned, and changes nothing in the trade.
+
+- It covers the last 4, 13 or 52 finished weeks, or as many as there have been. Those before the
+  page opened count.
+- A sailing belongs to the week of the call that loaded it, and a withdrawn ship's last call isn't
+  one. A leg's full, empty and spare slots add up to those that sailed.
+- A running service has a row for each leg of its loop, even before it has sailed. A closed one
+  stays while the period has a sailing of it, and a later one with its name has its own rows. A
+  service counts as closed from when its last ship is told to withdraw.
+- An order that has no route and a backlog too is refused for having no route.
+- A port's empties at the start, plus those unpacked, emptied of canceled cargo and landed, less
+  those filled and lifted, are its empties at the end. One that changes ships is landed and lifted,
+  even within an hour, and one that stays aboard is neither. One that's put ashore to make room for
+  cargo, or by a withdrawn ship, is landed.
+- A box last became empty where it was unpacked, had its cargo canceled or began the world, however
+  long ago, and whatever ships it has taken since.
+- Spending is $150 for each lift, and $1 for each empty aboard at the end of each hour.
+- The headline has orders to one decimal and whole dollars, and halves round up. One that's kept
+  stays until it's replaced or cleared. The differences are between the figures as they're shown.
 
 ## The code
 
