@@ -14,13 +14,13 @@ pub view Orders() {
       <ul class="legend">
         <li><i class="filled"></i><b>"{@tally.filled}"</b>" filled"</li>
         <li><i class="no-box"></i><b>"{@tally.no_box}"</b>" had no box"</li>
-        <li><i class="no-ship"></i><b>"{@tally.no_ship}"</b>" had no ship"</li>
+        <li><i class="no-ship"></i><b>"{@tally.refused()}"</b>" had no ship"</li>
       </ul>
     </div>
     <div class="bar">
       <i class="filled" style.flex-grow="{@tally.filled}"></i>
       <i class="no-box" style.flex-grow="{@tally.no_box}"></i>
-      <i class="no-ship" style.flex-grow="{@tally.no_ship}"></i>
+      <i class="no-ship" style.flex-grow="{@tally.refused()}"></i>
     </div>
   </section>
 }

@@ -86,17 +86,21 @@ fn Audit.begin_week(edit self, shipping: Shipping) {
 
   for port in Port.all {
     orders = shipping.trade.customers(port, shipping.week(), shipping.season())
-    var accepted = List<Port>()
+    var accepted = List<Port>(), tally = Tally {}
     for buyer in Port.all {
       weekly = orders.count(to => to == buyer)
       waiting =
         @boxes.count(box => box.origin == port and box.status is :booked(_, to, _) and to == buyer)
-      if network[Int(port)] == network[Int(buyer)] and waiting < 3 * weekly + 6 {
+      if network[Int(port)] != network[Int(buyer)] {
+        tally.no_route += weekly
+      } else if waiting >= 3 * weekly + 6 {
+        tally.backlog += weekly
+      } else {
         accepted.grow_by(weekly, buyer)
       }
     }
 
-    @tallies[Int(port)] = Tally { no_ship: orders.size - accepted.size }
+    @tallies[Int(port)] = tally
     @unfilled[Int(port)] = accepted
   }
 }

@@ -59,7 +59,8 @@ fn Shipping.begin_week(edit self) {
   for port in Port.all {
     wanted = @trade.customers(port, @week(), @season())
     accepted = @acceptable(port, wanted, routes)
-    @tallies[Int(port)] = Tally { no_ship: wanted.size - accepted.size }
+    no_route = wanted.count(to => not routes.links(port, to))
+    @tallies[Int(port)] = Tally { no_route, backlog: wanted.size - accepted.size - no_route }
     @ledger.take_orders(port, accepted)
   }
 

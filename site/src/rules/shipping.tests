@@ -29,7 +29,7 @@ fn all_weeks(shipping: Shipping) -> Tally {
 test "with no services, every order is refused and no box moves" {
   var shipping = Shipping()
   play_weeks(edit shipping, 1)
-  expect all_weeks(shipping) == Tally { no_ship: 73 }
+  expect all_weeks(shipping) == Tally { no_route: 73 }
   expect shipping.ledger.containers == Ledger().containers
 }
 
@@ -81,8 +81,23 @@ test "orders are accepted until three weeks of their boxes and six more are wait
     book(edit shipping, 1, :meilun, :bellmouth)
     expect accepted_for_bellmouth(shipping) == 0
     play_weeks(edit shipping, 1)
-    expect all_weeks(shipping) == Tally { no_ship: exports }
+    expect all_weeks(shipping) == Tally { no_route: exports - orders, backlog: orders }
   }
+}
+
+test "an order that has no route and a backlog too is refused for having no route" {
+  var shipping = one_way_trade()
+  _ = shipping.fleet.open(loop_of([:tamoa, :solano]), 1, 0)
+
+  // These wait at Tamoa, from where they can still reach Solano, so they aren't canceled.
+  book(edit shipping, 60, :meilun, :solano)
+  drop_offs = Map.of([Port.solano], to => (to, to))
+  shipping.ledger.launch(9, 60)
+  shipping.ledger.work(Call { ship: 9, port: :meilun, drop_offs }, 0, 0)
+  shipping.ledger.retire(9, :tamoa, 0)
+  shipping.begin_week()
+  expect shipping.backlog(:meilun, :solano) == 60
+  expect shipping.tallies[Int(Port.meilun)] == Tally { no_route: 28 }
 }
 
 test "the boxes of another exporter, or for another customer, don't count toward that limit" {
@@ -301,12 +316,10 @@ fn crowded_services(seed: u32) -> Shipping {
 }
 
 // Whether some port has refused orders for a backlog this week, or may fill them late.
-fn has_surprise(shipping: Shipping, routes: Routes) -> Bool {
-  Port.all.any(port => {
-    wanted = shipping.trade.customers(port, shipping.week(), shipping.season())
-    shipping.tallies[Int(port)].no_ship > wanted.count(to => not routes.links(port, to))
-      or shipping.ledger.shortage_at(port) > 0
-  })
+fn has_surprise(shipping: Shipping) -> Bool {
+  Port.all.any(
+    port => shipping.tallies[Int(port)].backlog > 0 or shipping.ledger.shortage_at(port) > 0
+  )
 }
 
 // Plays on from the Monday when the holiday ends, for nine weeks or until there's a surprise.
@@ -319,7 +332,7 @@ fn check_spare_slots(take shipping: Shipping) {
     :call(ship, _, spare_slots) = event.what else continue
     while shipping.hour <= event.hour {
       shipping.play_hour()
-      if shipping.hour % week_hours == 1 and has_surprise(shipping, routes) { return }
+      if shipping.hour % week_hours == 1 and has_surprise(shipping) { return }
     }
 
     expect spare_slots == shipping.ledger.spare_slots(ship)
