@@ -3,6 +3,7 @@
 import ./containers {
   Call, Container, ContainerId, ShipId, Status, container_count, ship_count, unpacked_by,
 }
+import ./journal { Journal }
 import ./moves {
   after_canceling, after_unpacking, follows_call, follows_withdrawal, keeps_its_customer,
 }
@@ -11,10 +12,12 @@ import ./ports { Port, port_count }
 // A container goes to the end of the list whenever it's handled. So among those in one place, the
 // first has waited longest, and the last is on top of the stack. A ship that's laid up has no
 // slots. `orders` has, for each port, the customers of this week's exports that are still to fill.
+// The `journal` is told of each move, and has no say in any.
 pub type Ledger {
   pub readonly containers: List<Container>,
   pub readonly slots: List<Size>,
   pub readonly orders: List<List<Port>>,
+  pub readonly journal: Journal,
 } where slots.size == ship_count and orders.size == port_count
   // The number of containers never changes, and none is ever swapped for a copy of another.
   claim @containers.size == container_count
@@ -30,13 +33,19 @@ pub type Ledger {
 pub fn Ledger.new(homes: [Port] = Port.all) -> Ledger {
   require not homes.is_empty()
 
-  var containers = List<Container>()
+  var containers = List<Container>(), journal = Journal()
   for id in 0..container_count {
     port = homes[id % homes.size]
     containers.push(Container { id, origin: port, status: :empty(port) })
+    journal.note_unpacked(id, port)
   }
 
-  Ledger { containers, slots: List.filled(ship_count, 0), orders: List.filled(port_count, []) }
+  Ledger {
+    containers,
+    slots: List.filled(ship_count, 0),
+    orders: List.filled(port_count, []),
+    journal,
+  }
 }
 
 pub fn Ledger.empties_at(self, port: Port) -> Size {
@@ -182,6 +191,7 @@ fn Ledger.handle(edit self, index: ContainerId, status: Status) {
   box = @containers.remove(index)
   origin = if box.status is :empty(port) and status is :booked(_, _, _) { port } else { box.origin }
   @containers.push(Container { id: box.id, origin, status })
+  @journal.note_move(box.id, box.status, status)
 }
 
 fn Ledger.top(self, status: Status) -> ContainerId {

@@ -1,3 +1,5 @@
+import ./journal { Meter }
+
 test "every port begins with the same number of empties" {
   ledger = Ledger()
   expect Port.all.all(port => ledger.empties_at(port) == 80)
@@ -82,4 +84,44 @@ test "a ship that retires lands everything" {
   ledger.retire(0, :tamoa, 50)
   expect ledger.booked_at(:tamoa) == 1 and ledger.empties_at(:tamoa) == 85
   expect ledger.containers.count(box => box.status == :unpacking(:tamoa, 122)) == 1
+}
+
+fn meter_at(ledger: Ledger, port: Port) -> Meter { ledger.journal.meters[Int(port)] }
+
+test "an empty that changes ships within an hour is landed and lifted, but not one that stays" {
+  var ledger = with_cargo([])
+  ledger.launch(1, 10)
+  ledger.work(call_at(:solano), 7, 0)
+  ledger.work(call_at(:tamoa), 4, 50)
+  ledger.work(Call { ..call_at(:tamoa), ship: 1 }, 3, 50)
+  expect meter_at(ledger, :solano) == Meter { unpacked: 80, lifted: 7 }
+  expect meter_at(ledger, :tamoa) == Meter { unpacked: 80, landed: 3, lifted: 3 }
+}
+
+test "an empty is landed when it makes room for cargo, or its ship is withdrawn" {
+  var ledger = with_cargo(List.filled(4, Port.solano))
+  ledger.work(call_at(:tamoa), 10, 0)
+  ledger.work(call_at(:meilun, [(:solano, :solano)]), 10, 50)
+  ledger.retire(0, :kaishan, 100)
+  expect meter_at(ledger, :meilun).landed == 4 and meter_at(ledger, :meilun).lifted == 0
+  expect meter_at(ledger, :kaishan) == Meter { unpacked: 80, landed: 6 }
+}
+
+test "a box's source is where it was unpacked, canceled or began, whatever ships it has taken" {
+  var ledger = with_cargo([:solano, :norhaven])
+  ledger.work(call_at(:meilun, [(:solano, :solano), (:norhaven, :tamoa)]), 0, 0)
+  ledger.work(call_at(:tamoa), 0, 50)
+  ledger.cancel(:tamoa, :norhaven)
+  ledger.work(call_at(:tamoa), 1, 50)
+  ledger.work(call_at(:solano), 1, 100)
+  ledger.unpack(172)
+  ledger.work(call_at(:solano), 2, 172)
+  ledger.work(call_at(:orissay), 0, 200)
+  ledger.work(call_at(:orissay), 3, 250)
+  ledger.work(call_at(:kaishan), 0, 300)
+  ledger.take_orders(:kaishan, List.filled(4, Port.solano))
+  while ledger.fill(:kaishan, 300) {}
+  expect meter_at(ledger, :tamoa) == Meter { unpacked: 80, canceled: 1, lifted: 1 }
+  expect meter_at(ledger, :kaishan)
+    == Meter { unpacked: 80, landed: 3, filled: 4, sources: [0, 0, 1, 0, 1, 1, 0, 0, 1] }
 }
