@@ -66,7 +66,7 @@ test "turning the trade round moves the stacks to the east, and sends the emptie
 
 fn filled_in_next_year(edit world: World) -> Int {
   for _ in 0..52 * week_hours { world.shipping.play_hour() }
-  world.shipping.past_weeks.sum(week => week.sum(tally => tally.filled))
+  world.shipping.past_weeks.sum(week => week.tallies.sum(tally => tally.filled))
 }
 
 // A loop that's dragged from pier to pier hugs the coast, so it's slower than the keyboard's.

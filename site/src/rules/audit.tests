@@ -225,7 +225,7 @@ fn Audit.end_week(edit self, shipping: Shipping) {
     @tallies[Int(port)].no_box = lost
   }
 
-  expect shipping.past_weeks.last() == @tallies
+  expect shipping.past_weeks.last()?.tallies == @tallies
 
   // Nothing is forgotten with an importer, or carried right round its loop.
   for box in @boxes {

@@ -13,7 +13,7 @@ pub table Line | title: Str {
   skua         | "Skua"
 }
 
-pub type Fleet { pub readonly services: Map<Line, Service> }
+pub type Fleet { pub readonly services: Map<Line, Service>, opened: Int = 0 }
 
 // A ship's arrival at one of its service's stops.
 pub data Visit { hour: Int, line: Line, stop: Size, port: Port, ship: Ship }
@@ -41,6 +41,8 @@ pub fn Fleet.open(edit self, take service: Service, wanted: Size, hour: Int) -> 
     service.ships.push(Ship { id, start: hour + 1 + place * service.round_trip() / ids.size })
   }
 
+  @opened += 1
+  service.serial = @opened
   @services[line] = service
   line
 }

@@ -62,3 +62,11 @@ test "adding a ship undoes a withdrawal" {
   fleet.add_ship(line, 0)
   expect fleet.services[line].working_ships().size == 2 and fleet.idle_ships().size == 22
 }
+
+test "a service that takes an earlier one's name has a serial of its own" {
+  var fleet = Fleet()
+  line = fleet.open(shuttle(), 1, 0)
+  first = copy fleet.services[line].serial
+  fleet.lay_up(line, 0)
+  expect fleet.open(shuttle(), 1, 0) == line and fleet.services[line].serial != first
+}

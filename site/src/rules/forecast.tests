@@ -39,7 +39,7 @@ test "boxes are rushed to a port that's short, if they can get there within the 
   while shipping.hour <= week_hours { shipping.play_hour() }
 
   // That was on top of the boxes for the second week, which has just begun.
-  expect shipping.past_weeks[0][Int(Port.meilun)].no_box == 0
+  expect shipping.past_weeks[0].tallies[Int(Port.meilun)].no_box == 0
   expect shipping.ledger.shortage_at(:meilun) == 0
 }
 
@@ -111,7 +111,7 @@ test "a port that has fallen a week behind catches up, where there are boxes and
   var shipping = supplying_tamoa(216, 3)
   for week in 2..12 {
     while shipping.hour <= week * week_hours { shipping.play_hour() }
-    expect shipping.past_weeks[week - 1][Int(Port.tamoa)].no_box == 0
+    expect shipping.past_weeks[week - 1].tallies[Int(Port.tamoa)].no_box == 0
 
     // The first ship can't quite bring two weeks' boxes.
     if week > 2 { expect shipping.ledger.shortage_at(:tamoa) == 0 }
@@ -131,7 +131,7 @@ fn check_losses(take shipping: Shipping) {
     }
 
     for _ in 0..168 { shipping.play_hour() }
-    tally = shipping.past_weeks[week][Int(Port.tamoa)]
+    tally = shipping.past_weeks[week].tallies[Int(Port.tamoa)]
     expect tally.filled == min(tally.filled + tally.no_box, stock)
     stock -= tally.filled
   }

@@ -61,7 +61,7 @@ pub fn Report.new(shipping: Shipping) -> Report {
 
 fn recent_at(port: Port, shipping: Shipping) -> Tally {
   weeks = shipping.past_weeks
-  tally.total(weeks[max(weeks.size - 4, 0)..].map(week => week[Int(port)]))
+  tally.total(weeks[max(weeks.size - 4, 0)..].map(week => week.tallies[Int(port)]))
 }
 
 fn on_port(port: Port, shipping: Shipping, routes: Routes) -> PortReport {

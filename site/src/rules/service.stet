@@ -20,7 +20,9 @@ pub data Ship { id: ShipId, start: Int, is_retiring: Bool = false }
 // A ship arrived at this stop `hours` ago. It's at sea again once those pass `hours_in_port`.
 pub data Progress { stop: Size, hours: Size }
 
-pub data Service { stops: List<Stop>, class: Class, ships: List<Ship> = [] } where stops.size >= 2
+// The fleet gives each service that it opens a new `serial`, since names are used again.
+pub data Service { stops: List<Stop>, class: Class, ships: List<Ship> = [], serial: Int = 0 }
+  where stops.size >= 2
 
 // A short loop is worked by small ships.
 pub fn Service.new(stops: [Stop]) -> Service {

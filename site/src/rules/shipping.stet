@@ -6,12 +6,13 @@ import ./fleet { Fleet, Visit }
 import ./forecast { Margin }
 import ./ledger { Ledger }
 import ./planner { Plan }
-import ./ports { Port, port_count }
+import ./ports { Port }
 import ./routes { Routes, is_nearer }
 import ./tally { Tally }
 import ./trade { Trade }
+import ./week { Itinerary, Sailing, Week }
 
-// `hour` is the next one to be played. `tallies` has each port's figures for this week so far, and
+// `hour` is the next one to be played. `this_week` has what has happened in it so far, and
 // `past_weeks` has the same for up to a year of finished weeks, with the latest last. A plan is
 // made every week, but ships only follow it while `is_planning`.
 pub type Shipping {
@@ -22,13 +23,14 @@ pub type Shipping {
   pub readonly ledger: Ledger,
   pub readonly plan: Plan = Plan {},
   pub readonly hour: Int = 0,
-  pub readonly past_weeks: List<List<Tally>> = [],
+  pub readonly this_week: Week,
+  pub readonly past_weeks: List<Week> = [],
   pub readonly censuses: List<Census> = [],
-  tallies: List<Tally> = List.filled(port_count, Tally {}),
 }
 
 pub fn Shipping.new(homes: [Port] = Port.all) -> Shipping {
-  Shipping { ledger: Ledger(homes: homes) }
+  ledger = Ledger(homes: homes)
+  Shipping { ledger, this_week: Week { meters: ledger.journal.meters } }
 }
 
 pub fn Shipping.week(self) -> Int { @hour / week_hours }
@@ -41,6 +43,7 @@ pub fn Shipping.play_hour(edit self) {
   @ledger.unpack(@hour)
   for visit in @fleet.visits(@hour, @hour + 1) { @receive(visit) }
   for port in Port.all { @fill_due_orders(port) }
+  @this_week.hours_aboard += @ledger.containers.count(box => box.status is :returning(_))
   @hour += 1
   if @hour % week_hours == 0 { @end_week() }
 }
@@ -60,7 +63,11 @@ fn Shipping.begin_week(edit self) {
     wanted = @trade.customers(port, @week(), @season())
     accepted = @acceptable(port, wanted, routes)
     no_route = wanted.count(to => not routes.links(port, to))
-    @tallies[Int(port)] = Tally { no_route, backlog: wanted.size - accepted.size - no_route }
+    @this_week.tallies[Int(port)] = Tally {
+      no_route,
+      backlog: wanted.size - accepted.size - no_route,
+    }
+
     @ledger.take_orders(port, accepted)
   }
 
@@ -132,19 +139,34 @@ fn Shipping.receive(edit self, visit: Visit) {
   prove is_full_of_cargo(@ledger, ship) or every box in @ledger.containers {
     if box.status is :booked(at, to, _) and at == visit.port { not call.drop_offs.has(to) }
   }
+
+  @this_week.sailings.push(@sailing_from(visit))
+}
+
+// The ship has just been loaded.
+fn Shipping.sailing_from(self, visit: Visit) -> Sailing {
+  ship = visit.ship.id
+  empty = @ledger.empties_on(ship)
+  Sailing {
+    itinerary: Itinerary(visit.line, @fleet.services[visit.line]),
+    leg: visit.stop,
+    full: @ledger.cargo_on(ship),
+    empty,
+    spare: @ledger.spare_slots(ship) - empty,
+  }
 }
 
 // A port spreads its orders over the week, and catches up when boxes come after a shortage.
 fn Shipping.fill_due_orders(edit self, port: Port) {
-  edit tally = @tallies[Int(port)]
+  edit tally = @this_week.tallies[Int(port)]
   accepted = tally.filled + @ledger.needs(port)
   due = (accepted * (@hour % week_hours + 1)).ceil_div(week_hours)
   while tally.filled < due and @ledger.fill(port, @hour) { tally.filled += 1 }
 }
 
 fn Shipping.end_week(edit self) {
-  for port in Port.all { @tallies[Int(port)].no_box = @ledger.needs(port) }
-  @past_weeks.push(@tallies)
+  for port in Port.all { @this_week.tallies[Int(port)].no_box = @ledger.needs(port) }
+  @past_weeks.push(replace(edit @this_week, Week { meters: @ledger.journal.meters }))
   if @past_weeks.size > year_weeks { _ = @past_weeks.remove(0) }
 }
 

@@ -3,7 +3,7 @@ import ./audit { Audit }
 import ./containers { Call }
 import ./fleet { Line }
 import ./helpers { loop_of }
-import ./ports { Exports }
+import ./ports { Exports, port_count }
 import ./referee { check_plan }
 import ./service { Class, Service, Stop }
 import ./tally
@@ -23,7 +23,7 @@ fn play_weeks(edit shipping: Shipping, weeks: Int) {
 }
 
 fn all_weeks(shipping: Shipping) -> Tally {
-  tally.total(shipping.past_weeks.map(week => tally.total(week)))
+  tally.total(shipping.past_weeks.map(week => tally.total(week.tallies)))
 }
 
 test "with no services, every order is refused and no box moves" {
@@ -48,7 +48,7 @@ test "a port fills its orders evenly through the week" {
   var shipping = one_way_trade()
   for _ in 0..84 { shipping.play_hour() }
   left = shipping.ledger.needs(:meilun)
-  expect left == 6 and shipping.tallies[Int(Port.meilun)].filled is 6 | 7
+  expect left == 6 and shipping.this_week.tallies[Int(Port.meilun)].filled is 6 | 7
 }
 
 test "a service that's too small makes the exporter refuse orders, and not hoard boxes" {
@@ -97,7 +97,7 @@ test "an order that has no route and a backlog too is refused for having no rout
   shipping.ledger.retire(9, :tamoa, 0)
   shipping.begin_week()
   expect shipping.backlog(:meilun, :solano) == 60
-  expect shipping.tallies[Int(Port.meilun)] == Tally { no_route: 28 }
+  expect shipping.this_week.tallies[Int(Port.meilun)] == Tally { no_route: 28 }
 }
 
 test "the boxes of another exporter, or for another customer, don't count toward that limit" {
@@ -197,6 +197,23 @@ test "a ship that wouldn't bring cargo nearer never takes it, however long it ha
   expect shipping.ledger.cargo_on(0) == 5
 }
 
+test "a sailing is in the week of the call that loaded it, and a withdrawn ship's last isn't one" {
+  for (call, week) in [(167, 0), (168, 1)] {
+    var shipping = Shipping()
+    for port in Port.all { shipping.trade.set_exports(port, 0) }
+    _ = shipping.fleet.open(loop_of([:meilun, :suvarna], 200), 1, call - 1)
+    play_until(edit shipping, call)
+    book(edit shipping, 5, :meilun, :suvarna)
+    shipping.play_hour()
+    shipping.fleet.close(:albatross)
+    play_until(edit shipping, 3 * week_hours)
+    expect not shipping.fleet.services.has(:albatross)
+    [sailing] = shipping.past_weeks.flat_map(past => past.sailings) else never
+    expect shipping.past_weeks[week].sailings == [sailing]
+    expect (sailing.leg, sailing.full, sailing.empty, sailing.spare) == (0, 5, 0, 19)
+  }
+}
+
 test "closing a service brings every box ashore, and empties it" {
   var shipping = one_way_trade()
   play_weeks(edit shipping, 3)
@@ -233,7 +250,7 @@ test "empties change ships to reach a port that's two services away" {
   _ = shipping.fleet.open(loop_of([:tamoa, :bellmouth]), 2, 0)
   _ = shipping.fleet.open(loop_of([:meilun, :tamoa]), 2, 0)
   play_weeks(edit shipping, 28)
-  late = tally.total(shipping.past_weeks[12..].map(week => tally.total(week)))
+  late = tally.total(shipping.past_weeks[12..].map(week => tally.total(week.tallies)))
   expect late.no_box == 0 and late.filled > 240
 }
 
@@ -318,7 +335,8 @@ fn crowded_services(seed: u32) -> Shipping {
 // Whether some port has refused orders for a backlog this week, or may fill them late.
 fn has_surprise(shipping: Shipping) -> Bool {
   Port.all.any(
-    port => shipping.tallies[Int(port)].backlog > 0 or shipping.ledger.shortage_at(port) > 0
+    port => shipping.this_week.tallies[Int(port)].backlog > 0
+      or shipping.ledger.shortage_at(port) > 0
   )
 }
 
