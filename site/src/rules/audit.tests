@@ -1,5 +1,6 @@
 // A second set of books, kept by watching the boxes from one hour to the next. It goes by the rules
 // in README.md, and doesn't use the program's routes or tallies to work anything out.
+import ./clerk { Clerk }
 import ./containers { Container, Status }
 import ./fleet { Fleet, Visit }
 import ./ports { Port }
@@ -8,9 +9,11 @@ import ./shipping { Shipping }
 import ./tally { Tally }
 
 // `boxes` is in order of id, and `since` has the hour at which each last moved. `unfilled` and
-// `tallies` are each port's for this week, and the last three count from the start.
+// `tallies` are each port's for this week, and the last three count from the start. The `clerk`
+// checks the logbook.
 pub type Audit {
   boxes: List<Container>,
+  clerk: Clerk,
   since: List<Int> = List.filled(720, 0),
   unfilled: List<List<Port>> = List.filled(9, []),
   tallies: List<Tally> = List.filled(9, Tally {}),
@@ -22,7 +25,8 @@ pub type Audit {
 pub fn Audit.new(shipping: Shipping) -> Audit {
   require shipping.hour == 0
 
-  Audit { boxes: shipping.ledger.containers.sorted_by(box => box.id) }
+  boxes = shipping.ledger.containers.sorted_by(box => box.id)
+  Audit { boxes, clerk: Clerk(boxes) }
 }
 
 pub fn Audit.cargo_under_way(self) -> Size { @boxes.count(box => customer(box.status) is not none) }
@@ -31,7 +35,10 @@ pub fn Audit.play(edit self, edit shipping: Shipping, hours: Int) {
   for hour in shipping.hour..shipping.hour + hours {
     if hour % 168 == 0 { @begin_week(shipping) }
     visits = shipping.fleet.visits(hour, hour + 1)
+    @clerk.see_services(shipping.fleet)
     shipping.play_hour()
+    @clerk.see_ships(shipping, visits)
+    @clerk.see_services(shipping.fleet)
     @check_bookings(shipping, visits, hour)
     @follow_boxes(shipping, visits, hour)
     for visit in visits {
@@ -81,6 +88,7 @@ fn Audit.begin_week(edit self, shipping: Shipping) {
     if box.status is :booked(at, to, _) and network[Int(at)] != network[Int(to)] {
       box.status = :empty(at)
       @stranded += 1
+      @clerk.see_canceled(box.id, at)
     }
   }
 
@@ -196,7 +204,9 @@ fn Audit.follow_boxes(edit self, shipping: Shipping, visits: [Visit], hour: Int)
   for now in shipping.ledger.containers {
     was = @boxes[now.id]
     if now == was { continue }
-    expect whereabouts(was.status, visits) is some(here) and whereabouts(now.status, visits) == here
+    here = whereabouts(was.status, visits) else panic("a box has moved at sea")
+    expect whereabouts(now.status, visits) == here
+    @clerk.see_move(now.id, was.status, now.status, here)
     @boxes[now.id] = now
     @since[now.id] = hour
     if customer(was.status) is some(to) {
@@ -226,6 +236,7 @@ fn Audit.end_week(edit self, shipping: Shipping) {
   }
 
   expect shipping.past_weeks.last()?.tallies == @tallies
+  @clerk.end_week(shipping, @tallies)
 
   // Nothing is forgotten with an importer, or carried right round its loop.
   for box in @boxes {

@@ -3,6 +3,7 @@ import ./audit { Audit }
 import ./containers { Call }
 import ./fleet { Line }
 import ./helpers { loop_of }
+import ./logbook { Logbook }
 import ./ports { Exports, port_count }
 import ./referee { check_plan }
 import ./service { Class, Service, Stop }
@@ -477,4 +478,16 @@ test "the books also balance in long games, where services meet and close, and p
   }
 
   expect delivered > 1000 and stranded > 100 and lost > 100 and sent_slowly > 100
+}
+
+test "the logbook forgets the weeks before its period, but not where a box became empty in them" {
+  set_time_limit(120s)
+
+  // Norhaven has no service for the first year, so its boxes lie where they began.
+  var shipping = one_way_trade(), audit = Audit(shipping)
+  audit.play(edit shipping, 54 * week_hours)
+  shipping.fleet.close(:albatross)
+  _ = shipping.fleet.open(loop_of([:meilun, :norhaven], 60), 3, shipping.hour)
+  audit.play(edit shipping, 6 * week_hours)
+  expect Logbook(shipping, 4).ports[Int(Port.meilun)].sources[Int(Port.norhaven)] > 0
 }
