@@ -9,6 +9,7 @@ import ./page/figures
 import ./page/following { Following }
 import ./page/help { Help }
 import ./page/history { History }
+import ./page/logbook/panel
 import ./page/margins
 import ./page/pointer
 import ./page/services { Services }
@@ -85,6 +86,7 @@ view Page() {
       <Following/>
       if @has_gpu == false { <p class="alert no-gpu">"This page needs WebGPU."</p> }
     </div>
+    if state.logbook is some(book) { <panel.Panel book={book}/> }
     <div class="dock">
       <figures.Orders/>
       <History/>

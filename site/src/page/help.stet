@@ -4,14 +4,16 @@ import widgets/shortcuts { Command }
 import ../rules/calendar { day_hours }
 import ../rules/containers { container_count, ship_count }
 import ../rules/planner { horizon_weeks, hourly_dollars, lift_dollars }
+import ./logbook/panel
 import ./state { Speed }
 
-type Action = pause | hurry | switch_planner | explain
+type Action = pause | hurry | switch_planner | switch_logbook | explain
 
 const commands: List<Command<Action>> = [
   Command { id: :pause, label: "Pause or play", keys: "p" },
   Command { id: :hurry, label: "Fast forward or play", keys: "f" },
   Command { id: :switch_planner, label: "Turn the planner off or on", keys: "e" },
+  Command { id: :switch_logbook, label: "Open or close the logbook", keys: "l" },
   Command { id: :explain, label: "Show this sheet", keys: "?" },
 ]
 
@@ -30,6 +32,7 @@ pub fn press(event: KeyEvent) {
     :pause => toggle(:paused)
     :hurry => toggle(:fast)
     :switch_planner => state.set_planning(not state.report.is_planning)
+    :switch_logbook => panel.toggle()
     :explain => open()
   }
 }

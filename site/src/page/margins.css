@@ -7,6 +7,7 @@ h1 em { color: var(--empties); }
 .title p { max-width: 14em; }
 
 .clock { top: 0; right: 0; display: grid; justify-items: end; gap: 0.3rem; text-align: right; }
+.news { flex-wrap: nowrap; align-items: center; }
 .clock p { max-width: 13em; }
 time { font-family: var(--font-heading); font-size: 1.15em; color: #f3ead6; }
 time small { display: inline-block; width: 2.3em; text-align: left; }

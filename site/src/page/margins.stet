@@ -2,6 +2,7 @@
 import icons { Icon }
 import ../rules/calendar { day_hours, week_hours, year_weeks }
 import ./help
+import ./logbook/panel
 import ./state { Speed }
 
 const day_names: List<Text> = ["Mon", "Tue", "Wed", "Thu", "Fri", "Sat", "Sun"]
@@ -38,7 +39,10 @@ pub view Clock() {
         <Icon name={icons.info}/>
       </button>
     </div>
-    <p role="status" class.unusual={state.report.season != :steady}>{state.report.season.news}</p>
+    <div class="row news">
+      <p role="status" class.unusual={state.report.season != :steady}>{state.report.season.news}</p>
+      <panel.Button/>
+    </div>
   </div>
 }
 

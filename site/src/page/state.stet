@@ -3,10 +3,12 @@ import shading { Vec2, vec2 }
 import extra/gestures { Motion }
 import widgets/toasts
 import ../map/course { Leg }
+import ../rules/calendar { week_hours }
 import ../rules/containers { Container }
 import ../rules/diary { Diary }
 import ../rules/fleet { Line }
 import ../rules/forecast { Margin }
+import ../rules/logbook { Logbook }
 import ../rules/ports { Exports, Port }
 import ../rules/report { Report }
 import ../world { World }
@@ -23,7 +25,23 @@ pub var speed = Speed.normal
 // This isn't a live value, which would be worked out again at every frame.
 pub var report = Report(@world.shipping)
 
-fn refresh() { @report = Report(@world.shipping) }
+// The weeks that the logbook is asked to cover. It's only worked out while it's open.
+pub var period: Size = 13
+pub var logbook: Logbook? = none
+
+fn refresh() {
+  @report = Report(@world.shipping)
+  if @logbook is not none { open_logbook() }
+}
+
+pub fn open_logbook() { @logbook = Logbook(@world.shipping, @period) }
+
+pub fn close_logbook() { @logbook = none }
+
+pub fn set_period(weeks: Size) {
+  @period = weeks
+  refresh()
+}
 
 // The figures may be a few hours behind while the world runs, but not once it's paused.
 pub fn set_speed(chosen: Speed) {
@@ -34,9 +52,13 @@ pub fn set_speed(chosen: Speed) {
 pub fn resize(window: Vec2) { @world.view.window = window }
 
 pub fn step(seconds: F64) {
-  watch = @world.shipping.hour / 4
+  before = copy @world.shipping.hour
   @world.step(seconds, pace: @speed.pace)
-  if @world.shipping.hour / 4 != watch { refresh() }
+  if @world.shipping.hour / week_hours != before / week_hours {
+    refresh()
+  } else if @world.shipping.hour / 4 != before / 4 {
+    @report = Report(@world.shipping)
+  }
 }
 
 pub fn set_exports(port: Port, exports: Exports) {
