@@ -52,3 +52,45 @@ test "the world goes on while the logbook is open, and it moves on as each week 
   play_weeks(tab, 2)
   expect tab.is_visible("Year 1, weeks 6 to 18")
 }
+
+fn compared(tab: BrowserTab) -> List<Text> { tab.texts(css(".comparison tbody tr")) }
+
+test "a kept headline stays beside the current one, while two more ships sail for a year" {
+  set_time_limit(20m)
+  tab = open_tab("/")
+  play_weeks(tab, 52)
+  tab.press("l")
+  tab.click("52 weeks")
+  expect tab.texts(css(".headline dd")) == ["50.2", "1.6", "24.0", "$18,518", "$369"]
+  tab.click("Keep for comparison")
+  for _ in 0..2 { tab.click("Add a ship to Albatross") }
+  play_weeks(tab, 52)
+  expect tab.is_visible("Kept: Year 1, week 16 to year 2, week 15")
+  expect tab.is_visible("Year 2, week 16 to year 3, week 15")
+  expect compared(tab) == [
+    "Filled a week 50.2 51.2 +1.0",
+    "Lost a week 1.6 0.5 −1.1",
+    "Refused a week 24.0 24.1 +0.1",
+    "Cost a week $18,518 $19,144 +$626",
+    "Cost an order $369 $374 +$5",
+  ]
+}
+
+test "it outlasts a change of period and closing, until it's replaced, cleared or reloaded" {
+  set_time_limit(20m)
+  tab = open_tab("/")
+  tab.press("l")
+  tab.click("Keep for comparison")
+  tab.click("4 weeks")
+  for _ in 0..2 { tab.press("l") }
+  expect compared(tab)[4] == "Cost an order $79 $222 +$143"
+  tab.click("Keep for comparison")
+  expect compared(tab)[4] == "Cost an order $222 $222 $0"
+  tab.click("Clear")
+  expect compared(tab).is_empty() and tab.is_focused("Keep for comparison")
+
+  tab.click("Keep for comparison")
+  tab.reload()
+  tab.press("l")
+  expect compared(tab).is_empty() and tab.count(css(".headline dd")) == 5
+}

@@ -12,6 +12,9 @@ dd { margin: 0; font-size: 1.75em; font-weight: 300; line-height: 1.15; font-var
 .figure-refused { --tone: #a9b7c6; }
 .figure-weekly_cost, .figure-order_cost { --tone: var(--empties); }
 
+.comparison { display: grid; gap: 0.3rem; }
+.comparison b { font-weight: 600; color: var(--tone); }
+
 @media (max-width: 700px) {
   dl { gap: 0.2rem; }
   dt { font-size: 0.72em; }
