@@ -9,6 +9,7 @@ import ./page/figures
 import ./page/following { Following }
 import ./page/help { Help }
 import ./page/history { History }
+import ./page/logbook/legs
 import ./page/logbook/panel
 import ./page/margins
 import ./page/pointer
@@ -47,7 +48,7 @@ task play {
     state.step(min(now - last_frame, 250.0) / 1000.0)
     last_frame = now
     graphics.resize_to_display(canvas)
-    scene.draw(canvas, state.world, terrain, pointer.overlay())
+    scene.draw(canvas, state.world, terrain, legs.highlight(), pointer.overlay())
   }
 }
 

@@ -18,8 +18,8 @@ import ./strokes { Stroke }
 import ./terrain { Terrain }
 import ./tracks
 
-// `overlay` is drawn on top, and shows what the pointer is doing.
-pub fn draw(canvas: HTMLCanvasElement, world: World, terrain: Terrain, overlay: [Stroke]) {
+// `highlight` is drawn under the ships. `overlay` is on top, and shows what the pointer is doing.
+pub fn draw(canvas: HTMLCanvasElement, world: World, terrain: Terrain, highlight: [Stroke], overlay: [Stroke]) {
   (view, seconds) = (world.view, F32(world.seconds))
   pixel_size = 1 / view.scale()
   ashore = piers.towns(view, seconds) + Port.all.flat_map(port => piers.pier(port, view))
@@ -32,7 +32,7 @@ pub fn draw(canvas: HTMLCanvasElement, world: World, terrain: Terrain, overlay: 
   frame.render_to_screen(border.table_color, (edit pass) => {
     pass.camera = view.camera()
     terrain.draw(edit pass, view, wakes, seconds, winter)
-    strokes.draw(edit pass, services(world), pixel_size)
+    strokes.draw(edit pass, services(world) + highlight, pixel_size)
     strokes.draw(edit pass, shortages(world, layout), pixel_size)
     hulls.draw(edit pass, layout.ships, pixel_size, seconds)
     strokes.draw(edit pass, ashore, pixel_size)

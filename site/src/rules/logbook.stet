@@ -1,4 +1,5 @@
 // What happened in the last few finished weeks.
+import fields
 import ./fleet { Fleet, Line }
 import ./journal { Meter }
 import ./planner { hourly_dollars, lift_dollars }
@@ -18,6 +19,8 @@ pub data LegLog {
   spare: Int,
   packed: Int,
 }
+
+pub LegLog is fields.Fields
 
 pub data ServiceLog { key serial: Int, line: Line, is_closed: Bool, legs: List<LegLog> }
 

@@ -2,11 +2,13 @@
 import icons { Icon }
 import ../../rules/logbook { Logbook }
 import ../state
+import ./legs { Legs }
 import ./summary { Summary }
 
 const periods: List<Size> = [4, 13, 52]
 
 pub fn toggle() {
+  legs.put_out()
   if state.logbook is none {
     state.open_logbook()
     Window.focus("logbook")
@@ -56,6 +58,7 @@ pub view Panel(book: Logbook) {
     </header>
     <div class="pages">
       <Summary book={book}/>
+      <Legs book={book}/>
     </div>
   </section>
 }

@@ -1,4 +1,7 @@
-import test_tabs { BrowserTab, css, open_tab, wait }
+import test_tabs { BrowserTab, css, open_blank_tab, open_tab, wait }
+import ../../helpers { color_of, is_near, open_world, pass_time }
+import ../../rules/fleet { Line }
+import ../../world { World }
 
 with test_tabs
 
@@ -93,4 +96,100 @@ test "it outlasts a change of period and closing, until it's replaced, cleared o
   tab.reload()
   tab.press("l")
   expect compared(tab).is_empty() and tab.count(css(".headline dd")) == 5
+}
+
+fn row_of(ends: Str) -> Text { css(".loop tbody tr", showing: ends) }
+
+fn bar_of(tab: BrowserTab, row: Int) -> List<Text> {
+  [1, 2, 3].map(part => {
+    bar = ".note + .loop tbody tr:nth-child({row}) .slots i:nth-child({part})"
+    tab.attribute(css(bar), "style") else never
+  })
+}
+
+test "each leg has a row, in the order of its loop, with its five figures and a bar" {
+  set_time_limit(20m)
+  tab = open_tab("/")
+  tab.press("l")
+  tab.click("4 weeks")
+  expect tab.texts(css(".loop h3")) == ["Albatross", "Petrel"]
+  expect tab.texts(css(".ends")) == [
+    "Meilun → Kaishan", "Kaishan → Norhaven", "Norhaven → Bellmouth", "Bellmouth → Meilun",
+    "Suvarna → Meilun", "Meilun → Bellmouth", "Bellmouth → Solano", "Solano → Suvarna",
+  ]
+
+  expect tab.texts(row_of("Kaishan → Norhaven")) == ["Kaishan → Norhaven 5 120 0 0 5"]
+  expect tab.texts(row_of("Bellmouth → Meilun")) == ["Bellmouth → Meilun 5 11 88 21 2"]
+  expect bar_of(tab, 4) == ["flex-grow: 11;", "flex-grow: 88;", "flex-grow: 21;"]
+  expect not tab.is_visible("Nothing sailed in these weeks.")
+}
+
+test "once every service has been closed for long enough, nothing has sailed or been spent" {
+  set_time_limit(20m)
+  tab = open_tab("/")
+  tab.press("l")
+  for line in ["Albatross", "Petrel"] { tab.click("Close {line}") }
+  expect tab.texts(css(".loop h3")) == ["Albatross closed", "Petrel closed"]
+  play_weeks(tab, 8)
+  tab.click("4 weeks")
+  expect tab.count(css(".loop")) == 0 and tab.is_visible("Nothing sailed in these weeks.")
+  tab.click("Keep for comparison")
+  expect compared(tab)[3..] == ["Cost a week $0 $0 $0", "Cost an order – – –"]
+}
+
+// The legs that are white for most of their length. The rest may be under ships.
+fn lit_legs(tab: BrowserTab, world: World) -> List<(Line, Int)> {
+  pass_time(tab, 0ms)
+  tab.set_gpu_drawing(false)
+  var lit = List<(Line, Int)>()
+  for line, course in world.courses {
+    for leg, lane in course.lanes {
+      if lane.points.count(point => is_near(color_of(tab, point), 0xffffff))
+          > lane.points.size / 2 {
+        lit.push((line, leg))
+      }
+    }
+  }
+
+  lit
+}
+
+test "focusing a running service's row, or pointing at it, lights that leg and no other" {
+  set_time_limit(20m)
+  (tab, world) = (open_world(), World())
+  tab.set_gpu_drawing(false)
+  tab.resize(1440, 900)
+  tab.press("l")
+  tab.focus(row_of("Kaishan → Norhaven"))
+  expect lit_legs(tab, world) == [(:albatross, 1)]
+  tab.hover(row_of("Solano → Suvarna"))
+  expect lit_legs(tab, world) == [(:petrel, 3)]
+  tab.press("tab")
+  expect lit_legs(tab, world) == [(:albatross, 2)]
+
+  for _ in 0..2 { tab.press("l") }
+  tab.click("Close Petrel")
+  tab.hover(row_of("Solano → Suvarna"))
+  expect lit_legs(tab, world).is_empty()
+}
+
+test "a closed service is listed while the period has a sailing of it, apart from its namesake" {
+  set_time_limit(20m)
+  tab = open_blank_tab()
+  tab.add_gpu()
+  tab.set_frame_rate(10)
+  tab.visit("/")
+  tab.set_gpu_drawing(false)
+  tab.click("Close Petrel")
+  tab.click("Fast forward")
+  wait(7s)
+  tab.press("l")
+  tab.click("4 weeks")
+  expect tab.texts(css(".loop h3")) == ["Albatross"]
+  tab.click("13 weeks")
+  for port in ["Tamoa", "Solano", "Solano"] { tab.press_in("{port}'s exports", "enter") }
+  wait(1700ms)
+  expect tab.texts(css(".loop h3")) == ["Albatross", "Petrel closed", "Petrel"]
+  expect tab.count(css(".loop:not(.running) .ends")) == 4
+  expect tab.texts(css(".loop:last-child .ends")) == ["Tamoa → Solano", "Solano → Tamoa"]
 }
