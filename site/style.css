@@ -6,7 +6,7 @@
 html, body { margin: 0; height: 100%; overflow: hidden; background: #070b12; }
 main { position: fixed; inset: 0; display: grid; grid-template: "logbook map" minmax(0, 1fr) "dock dock" auto / auto minmax(0, 1fr); }
 
-.map { grid-area: map; position: relative; overflow: clip; user-select: none; }
+.map { grid-area: map; position: relative; overflow: clip; user-select: none; background: #070b12; }
 .map canvas { position: absolute; inset: 0; width: 100%; height: 100%; touch-action: none; }
 .no-gpu { position: absolute; top: 45%; left: 50%; translate: -50%; }
 .map canvas:focus-visible { outline-offset: -2px; }

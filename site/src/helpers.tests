@@ -95,6 +95,13 @@ pub fn zoom_of(tab: BrowserTab) -> F32 {
   (yard_pixel(tab, :solano) - yard_pixel(tab, :norhaven)).y / at_first.y
 }
 
+pub fn drag_tag(tab: BrowserTab, port: Port, more_exports: Int) {
+  tab.point_at("{port.title}'s exports", 10.0, 10.0)
+  tab.pointer_down()
+  tab.point_at("{port.title}'s exports", 10.0, F64(10 - 4 * more_exports))
+  tab.pointer_up()
+}
+
 pub fn pass_time(tab: BrowserTab, time: Duration) {
   tab.set_gpu_drawing(false)
   wait(time)

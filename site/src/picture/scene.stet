@@ -19,7 +19,13 @@ import ./terrain { Terrain }
 import ./tracks
 
 // `highlight` is drawn under the ships. `overlay` is on top, and shows what the pointer is doing.
-pub fn draw(canvas: HTMLCanvasElement, world: World, terrain: Terrain, highlight: [Stroke], overlay: [Stroke]) {
+pub fn draw(
+  canvas: HTMLCanvasElement,
+  world: World,
+  terrain: Terrain,
+  highlight: [Stroke],
+  overlay: [Stroke],
+) {
   (view, seconds) = (world.view, F32(world.seconds))
   pixel_size = 1 / view.scale()
   ashore = piers.towns(view, seconds) + Port.all.flat_map(port => piers.pier(port, view))

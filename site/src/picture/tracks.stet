@@ -34,7 +34,8 @@ pub fn of_service(line: Line, course: Course, view: View) -> List<Stroke> {
 pub fn of_leg(course: Course, leg: Size, view: View, seconds: F32) -> List<Stroke> {
   lane = course.lanes[leg]
   count = lane.points.size.ceil_div(4)
-  beads = List.filled_by(count, bead => view.to_sheet(lane.at((F32(bead) + fract(seconds)) / F32(count))))
+  beads =
+    List.filled_by(count, bead => view.to_sheet(lane.at((F32(bead) + fract(seconds)) / F32(count))))
   lane.points.map(point => strokes.glow(view.to_sheet(point), 6, white.with_alpha(0.1)))
     + chalk(lane.points, view)
     + beads.map(at => strokes.dot(at, 1, white.opaque()))

@@ -135,7 +135,8 @@ fn Clerk.check_legs(self, book: Logbook, departures: [Departure], fleet: Fleet) 
 fn check_ports(book: Logbook, pages: [Page], empties_now: [Int]) {
   expect book.ports.map(log => log.port) == Port.all
   for index, log in book.ports {
-    deeds = pages.flat_map(page => page.deeds.filter(deed => deed.0 == log.port).map(deed => deed.1))
+    deeds =
+      pages.flat_map(page => page.deeds.filter(deed => deed.0 == log.port).map(deed => deed.1))
     expect log.balance == Balance {
       start: pages[0].empties[index],
       unpacked: deeds.count(deed => deed == :unpacked),

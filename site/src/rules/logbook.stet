@@ -38,6 +38,8 @@ pub data Balance {
 // `sources` divides the port's filled orders by the port where each box last became empty.
 pub data PortLog { port: Port, orders: Tally, balance: Balance, sources: List<Int> }
 
+pub PortLog is fields.Fields
+
 // The world's first week is number 0.
 pub data Logbook {
   first_week: Int,

@@ -16,15 +16,21 @@ var focused: RowId? = none
 pub fn highlight() -> List<Stroke> {
   row = (if @pointed is none { @focused } else { @pointed }) else return []
   book = state.logbook else return []
-  service = book.services.first_where(log => log.serial == row.serial and not log.is_closed) else return []
-  tracks.of_leg(state.world.courses[service.line], row.leg, state.world.view, F32(state.world.seconds))
+  service =
+    book.services.first_where(log => log.serial == row.serial and not log.is_closed) else return []
+  tracks.of_leg(
+    state.world.courses[service.line],
+    row.leg,
+    state.world.view,
+    F32(state.world.seconds),
+  )
 }
 
 // A row isn't told that the pointer or the focus has left if it's taken off the page.
 pub fn put_out() { (@pointed, @focused) = (none, none) }
 
 const columns = [
-  column("leg", "Leg", sortable: false),
+  column("from", "Leg", sortable: false),
   column("sailings", "Sailings", sortable: false),
   column("full", "Full", sortable: false, cell_class: "cargo"),
   column("empty", "Empty", sortable: false, cell_class: "empties"),
@@ -66,7 +72,7 @@ view Loop(service: ServiceLog) {
           on.blur={@focused = none}
         >
           view cell(log, field) {
-            if field == "leg" { <Slots log={log}/> } else { "{@table.cell_text(log, field)}" }
+            if field == "from" { <Slots log={log}/> } else { "{@table.cell_text(log, field)}" }
           }
         </data_table.TableRow>
       }

@@ -8,18 +8,20 @@ h2 em { color: var(--cargo); }
 .pages { position: relative; min-height: 0; padding: 0 var(--margin) 1rem; overflow-y: auto; scrollbar-width: thin; }
 
 .pages :global(h3) { margin-top: 0.8rem; font: 400 1.2em var(--font-heading); color: #f3ead6; }
-.pages :global(.note) { font-size: 0.9em; line-height: 1.35; color: #93a2b3; }
+.pages :global(.note) { margin: 0.7rem 0 0.4rem; font-size: 0.9em; line-height: 1.35; color: #93a2b3; }
 .pages :global(.cargo) { color: var(--cargo); }
 .pages :global(.empties) { color: var(--empties); }
 
 /* Every table is ruled like a ledger, and set close enough to need no scrolling. */
 .pages :global(table) { width: 100%; font-size: 0.95em; font-variant-numeric: tabular-nums; background: none; }
-.pages :global(:is(th, td)) { height: auto; padding: 0.2rem 0.3rem; background: none; border-color: #ffffff12; }
+.pages :global(:is(th, td)) { height: auto; padding: 0.2rem 0.3rem; overflow: visible; background: none; border-color: #ffffff12; }
 .pages :global(thead th) { font-size: 0.85em; font-weight: 400; line-height: 1.15; white-space: normal; vertical-align: bottom; color: #93a2b3; border-color: #8a806880; }
 .pages :global(:is(th, td):first-child) { padding-left: 0.2rem; }
 
 @media (max-width: 700px) {
   .logbook { --margin: 0.8rem; }
   h2 { font-size: 1.3em; }
+  .pages :global(table) { font-size: 0.87em; }
+  .pages :global(:is(th, td)) { padding-inline: 0.15rem; }
   #logbook-button { position: absolute; top: -2.2rem; right: 0; }
 }

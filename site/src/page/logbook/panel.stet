@@ -1,11 +1,28 @@
 // The logbook, which opens beside the map while the world goes on.
 import icons { Icon }
+import widgets/tabs
 import ../../rules/logbook { Logbook }
 import ../state
+import ./harbors { Ports, Sources }
 import ./legs { Legs }
+import ./money { Money }
 import ./summary { Summary }
 
 const periods: List<Size> = [4, 13, 52]
+
+table Part | title: Str {
+  legs     | "Legs"
+  ports    | "Ports"
+  sources  | "Where the empties went"
+  money    | "Money"
+}
+
+var part = Part.legs
+
+fn turn_to(chosen: Part) {
+  legs.put_out()
+  @part = chosen
+}
 
 pub fn toggle() {
   legs.put_out()
@@ -58,7 +75,23 @@ pub view Panel(book: Logbook) {
     </header>
     <div class="pages">
       <Summary book={book}/>
-      <Legs book={book}/>
+      <tabs.Tabs
+        id="logbook-parts"
+        aria-label="Parts of the logbook"
+        items={Part.all}
+        selected={@part}
+        on.select={turn_to(value)}
+      >
+        view label(tab) { {tab.title} }
+      </tabs.Tabs>
+      <tabs.Panel id="logbook-parts">
+        match @part {
+          :legs => <Legs book={book}/>
+          :ports => <Ports book={book}/>
+          :sources => <Sources book={book}/>
+          :money => <Money book={book}/>
+        }
+      </tabs.Panel>
     </div>
   </section>
 }

@@ -1,6 +1,7 @@
 import test_tabs { BrowserTab, css, open_blank_tab, open_tab, wait }
-import ../../helpers { color_of, is_near, open_world, pass_time }
+import ../../helpers { color_of, drag_tag, is_near, numbers, open_world, pass_time }
 import ../../rules/fleet { Line }
+import ../../rules/ports { Port }
 import ../../world { World }
 
 with test_tabs
@@ -11,6 +12,16 @@ fn play_weeks(tab: BrowserTab, weeks: Int) {
   wait(200ms * (weeks * 168 / 20))
   tab.click("Play")
   wait(200ms * (weeks * 168 % 20 / 4))
+}
+
+// The page has its tags, but hasn't yet played another hour.
+fn open_at_once() -> BrowserTab {
+  tab = open_blank_tab()
+  tab.add_gpu()
+  tab.set_frame_rate(4)
+  tab.visit("/")
+  tab.set_gpu_drawing(false)
+  tab
 }
 
 test "the button or L opens and closes the logbook, and the focus follows" {
@@ -175,11 +186,7 @@ test "focusing a running service's row, or pointing at it, lights that leg and n
 
 test "a closed service is listed while the period has a sailing of it, apart from its namesake" {
   set_time_limit(20m)
-  tab = open_blank_tab()
-  tab.add_gpu()
-  tab.set_frame_rate(10)
-  tab.visit("/")
-  tab.set_gpu_drawing(false)
+  tab = open_at_once()
   tab.click("Close Petrel")
   tab.click("Fast forward")
   wait(7s)
@@ -188,8 +195,91 @@ test "a closed service is listed while the period has a sailing of it, apart fro
   expect tab.texts(css(".loop h3")) == ["Albatross"]
   tab.click("13 weeks")
   for port in ["Tamoa", "Solano", "Solano"] { tab.press_in("{port}'s exports", "enter") }
-  wait(1700ms)
+  wait(1750ms)
   expect tab.texts(css(".loop h3")) == ["Albatross", "Petrel closed", "Petrel"]
   expect tab.count(css(".loop:not(.running) .ends")) == 4
   expect tab.texts(css(".loop:last-child .ends")) == ["Tamoa → Solano", "Solano → Tamoa"]
+}
+
+fn port_row(tab: BrowserTab, table: Str, port: Port) -> Text {
+  tab.texts(css("{table} tbody tr"))[Int(port)]
+}
+
+test "a year alone shows Kaishan's orders, its balance, where its boxes came from and the cost" {
+  set_time_limit(20m)
+  tab = open_tab("/")
+  play_weeks(tab, 52)
+  tab.press("l")
+  tab.click("52 weeks")
+  tab.click("Ports")
+  expect tab.texts(css(".port-orders th"))
+    == ["Port", "Filled", "Lost with no box", "Refused with no route", "Refused for a backlog"]
+  expect port_row(tab, ".port-orders", :kaishan) == "Kaishan 730 85 142 0"
+  expect port_row(tab, ".balances", :kaishan) == "Kaishan 24 145 0 574 730 0 13"
+
+  tab.press("right")
+  expect tab.texts(css(".sources th"))[1..] == Port.all.map(port => "{port.title}")
+  expect port_row(tab, ".sources", :kaishan) == "Kaishan 371 194 0 0 0 165 0 0 0"
+
+  tab.press("right")
+  expect tab.texts(css(".money dl div")) == [
+    "1,767 lifts at $150 $265,050",
+    "697,878 hours aboard at $1 $697,878",
+    "Total $962,928",
+    "Orders filled 2,609",
+    "For each filled order $369",
+  ]
+}
+
+test "canceled cargo is in a port's balance, and with no order filled the cost of one is a dash" {
+  set_time_limit(20m)
+  tab = open_tab("/")
+  tab.click("Close Petrel")
+  play_weeks(tab, 4)
+  tab.press("l")
+  tab.click("4 weeks")
+  tab.click("Ports")
+  expect tab.texts(css(".balances th"))[1..]
+    == ["Start", "+ Unpacked", "+ Canceled", "+ Landed", "− Filled", "− Lifted", "= End"]
+  expect port_row(tab, ".balances", :suvarna) == "Suvarna 11 3 20 13 11 0 36"
+
+  tab.click("Close Albatross")
+  play_weeks(tab, 8)
+  tab.click("Money")
+  expect tab.texts(css(".money dd")) == ["$0", "$0", "$0", "0", "–"]
+}
+
+test "the more boxes that a cell counts, the brighter it's shaded" {
+  set_time_limit(20m)
+  tab = open_tab("/")
+  tab.press("l")
+  tab.click("Where the empties went")
+  var counts = List<F64>(), depths = List<F64>()
+  for (row, column) in [(4, 1), (1, 1), (8, 8), (7, 7)] {
+    cell = css(".sources tbody tr:nth-child({row}) td:nth-child({column + 1}) .shaded")
+    counts.push(F64(numbers(tab, cell)[0]))
+    color = tab.attribute(cell, "style") else never
+    depths.push(color.cut_last(' ').1?.strip_suffix(");")?.to_float() else never)
+  }
+
+  expect depths[0] == 0
+  for cell in 1..4 {
+    expect counts[cell - 1] < counts[cell] and depths[cell - 1] < depths[cell]
+  }
+}
+
+test "the two kinds of refusal add up to the orders that had no ship" {
+  set_time_limit(20m)
+  tab = open_at_once()
+  for port in Port.all { drag_tag(tab, port, 40 - port.exports) }
+
+  tab.click("Fast forward")
+  wait(22s)
+  tab.press("l")
+  tab.click("Ports")
+  expect port_row(tab, ".port-orders", :norhaven) == "Norhaven 283 0 192 8"
+  tab.click("4 weeks")
+  [no_route, backlog] =
+    [4, 5].map(column => numbers(tab, css(".port-orders td:nth-child({column})")).sum()) else never
+  expect backlog > 0 and no_route + backlog == numbers(tab, css(".orders b"))[2]
 }

@@ -21,7 +21,9 @@ pub view Summary(book: Logbook) {
     } else {
       <dl>
         for figure in Figure.all {
-          <div class="figure-{figure.name}"><dt>{figure.title}</dt><dd>{@now.show(figure)}</dd></div>
+          <div class="figure-{figure.name}">
+            <dt>{figure.title}</dt><dd>{@now.show(figure)}</dd>
+          </div>
         }
       </dl>
     }
