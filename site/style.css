@@ -6,13 +6,14 @@
 html, body { margin: 0; height: 100%; overflow: hidden; background: #070b12; }
 main { position: fixed; inset: 0; display: grid; grid-template: "logbook map" minmax(0, 1fr) "dock dock" auto / auto minmax(0, 1fr); }
 
-.map { grid-area: map; position: relative; overflow: clip; user-select: none; background: #070b12; }
+.map { grid-area: map; container-type: inline-size; position: relative; overflow: clip; user-select: none; background: #070b12; }
 .map canvas { position: absolute; inset: 0; width: 100%; height: 100%; touch-action: none; }
 .no-gpu { position: absolute; top: 45%; left: 50%; translate: -50%; }
 .map canvas:focus-visible { outline-offset: -2px; }
 .map canvas.on-port { cursor: crosshair; }
 .toasts { --toasts-inset: 5rem 1rem auto auto; }
 dialog.help { width: 38rem; max-width: calc(100vw - 2rem); }
+dialog.help h2 { outline: none; }
 dialog.help p { color: inherit; }
 
 .dock { grid-area: dock; display: grid; grid-template-columns: minmax(15.5rem, 3fr) minmax(18rem, 5fr) minmax(16rem, 3.8fr) minmax(18.5rem, 4fr); height: 8.6rem; overflow-x: auto; background: #0c131d; border-top: 1px solid #ffffff1c; }
@@ -31,10 +32,10 @@ dialog.help p { color: inherit; }
 
 @media (max-width: 1050px) {
   .logbook { position: absolute; grid-area: auto; inset: 5.2rem 0 0; width: auto; border-right: none; border-top: 3px double #8a806880; }
-  main:has(.logbook) :is(canvas, .tag, .title p, .following, .dock) { visibility: hidden; }
+  main:has(.logbook) :is(canvas, .tag, .title p, .key, .hints, .following, .dock) { visibility: hidden; }
 }
 
-@media (max-width: 700px) { .logbook { top: 6.8rem; } }
+@media (max-width: 700px) { .logbook { top: 7rem; } }
 
 /* Messages make way for the followed box's card, whose size is in page/following.css. They go
    beside it, or on a phone below it, and scroll if there are too many. The widget sets its own

@@ -1,8 +1,8 @@
 import test_tabs { css, open_tab, wait }
 import ./helpers {
-  brightness, check_card_is_clear, color_of, colors_along, colors_down, drag_through, is_near,
-  numbers, open_world, pass_time, pixel_of, point_at, slide_to, tag_note, touch_through, twin_of,
-  view_of, yard_pixel, zoom_of,
+  brightness, check_card_is_clear, check_tags_are_clear, color_of, colors_along, colors_down,
+  drag_through, is_near, numbers, open_world, pass_time, pixel_of, point_at, slide_to, tag_note,
+  touch_through, twin_of, view_of, yard_pixel, zoom_of,
 }
 import ./map/harbors { harbor_of }
 import ./picture/colors
@@ -121,7 +121,8 @@ test "dragging a port's trade up uses up its stack, and it starves in red" {
   set_time_limit(20m)
   tab = open_world()
   expect tag_note(tab, :norhaven) == "{World().shipping.ledger.empties_at(:norhaven)} empty"
-  expect tag_note(tab, :tamoa) == "no service"
+  expect tab.texts(css(".tag .words"))[Int(Port.tamoa)] == "Tamoa 40 empty no service"
+  expect tab.count(css(".tag em")) == 3
   below_yard = harbor_of(:suvarna).yard() + vec2(0, 4)
   before = color_of(tab, below_yard)
 
@@ -263,6 +264,8 @@ test "the keys work the clock and the planner, and open the help" {
   expect not tab.is_checked("Return empties")
   tab.press("?")
   expect tab.has_text(css("dialog"), "Each costs $150 to lift and $24 a day aboard.")
+  expect tab.has_text(css("dialog"), "The logbook tells what happened")
+  expect tab.has_text(css(".shortcuts"), "Open or close the logbook")
   tab.click("Back to sea")
   expect tab.count(css("dialog")) == 0
 }
@@ -506,4 +509,20 @@ test "Tab reaches everything that has a tooltip, and the map" {
   }
 
   expect tips.size == tab.count(css("[data-tip]")) and has_reached_map
+}
+
+test "on a phone, every tag is wholly on the screen and clear of the others, served or not" {
+  set_time_limit(20m)
+  tab = open_world(has_touch: true)
+  tab.set_gpu_drawing(false)
+  tab.resize(390, 800)
+  wait(200ms)
+  check_tags_are_clear(tab)
+  for line in ["Albatross", "Petrel"] {
+    tab.tap("Close {line}")
+    wait(1s)
+  }
+
+  expect tab.count(css(".tag em")) == 9
+  check_tags_are_clear(tab)
 }

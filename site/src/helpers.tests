@@ -129,3 +129,19 @@ pub fn check_card_is_clear(tab: BrowserTab, messages: Int) {
     or list.y + list.height <= card.y
     or card.y + card.height <= list.y
 }
+
+// Expects each port's tag to be wholly on the map, and clear of the others.
+pub fn check_tags_are_clear(tab: BrowserTab) {
+  map = tab.bounding_box(css(".map"))
+  tags = Port.all.map(port => tab.bounding_box("{port.title}'s exports"))
+  for index, tag in tags {
+    expect map.x <= tag.x and tag.x + tag.width <= map.x + map.width
+    expect map.y <= tag.y and tag.y + tag.height <= map.y + map.height
+    for other in tags[..index] {
+      expect tag.x + tag.width <= other.x
+        or other.x + other.width <= tag.x
+        or tag.y + tag.height <= other.y
+        or other.y + other.height <= tag.y
+    }
+  }
+}

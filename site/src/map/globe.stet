@@ -22,9 +22,9 @@ const most_zoom = 4
 // the sheet, and `window` is its size in CSS pixels.
 pub data View { center: Vec2 = Vec2.zero(), zoom: F32 = 1, window: Vec2 = vec2(960, 600) }
 
-// Pixels for each unit of the sheet. A tall window shows the main ocean, and not the whole width.
+// Pixels for each unit of the sheet. A tall window leaves out its edges, but no port.
 pub fn View.scale(self) -> F32 {
-  width = if @window.x < @window.y { sheet_size.x * 0.7 } else { sheet_size.x }
+  width = if @window.x < @window.y { sheet_size.x * 0.88 } else { sheet_size.x }
   min(@window.x / width, @window.y / sheet_size.y) * @zoom
 }
 

@@ -40,7 +40,8 @@ pub fn press(event: KeyEvent) {
 pub view Help() {
   if @is_open {
     <dialog.Dialog class="help stack" aria-label="How it works" on.close={@is_open = false}>
-      <h2>"How it works"</h2>
+      // The sheet is taller than most windows, and would otherwise open at its button.
+      <h2 tabindex="-1" autofocus>"How it works"</h2>
       <p>
         "There are {container_count} containers and {ship_count} ships, and never any more. The east "
         "sells far more than it buys, so its boxes pile up in the west. An order that has no box by "
@@ -52,6 +53,27 @@ pub view Help() {
         "and ${hourly_dollars * day_hours} a day aboard. It expects trade to stay as it is, so any "
         "change catches it out."
       </p>
+      <h3>"The logbook"</h3>
+      <p>
+        "The logbook tells what happened in the last 4, 13 or 52 finished weeks. Keep its headline, "
+        "change something, and play on to see the difference."
+      </p>
+      <ul>
+        <li>
+          <b>"Legs"</b>" shows how each ship's slots were used. A leg that often has none to spare "
+          "may be holding empties back. Point at its row, or tab to it, to light it on the map."
+        </li>
+        <li>
+          <b>"Ports"</b>" has each port's orders, and every empty that came or went. An order is "
+          "refused if no route leads to its customer, or too much of their cargo is waiting. An "
+          "empty that changes ships is both landed and lifted."
+        </li>
+        <li>
+          <b>"Where the empties went"</b>" traces the box of each filled order back to the port "
+          "where it last became empty."
+        </li>
+        <li><b>"Money"</b>" adds up the lifts, and the hours that empties spent aboard."</li>
+      </ul>
       <h3>"Things to try"</h3>
       <ul>
         <li>"Turn the planner off, and see how long the east lasts."</li>
@@ -62,6 +84,7 @@ pub view Help() {
         <li>
           "Drag the sea to turn the globe. Orissay and Lastlight are neighbors round the back."
         </li>
+        <li>"Find out from the logbook why Kaishan loses orders in the course of a year."</li>
         <li>"Reach every port, and fill every order."</li>
       </ul>
       <h3>"Keys"</h3>

@@ -2,7 +2,7 @@
   position: absolute;
   translate: -50% 6px;
   display: flex;
-  font-size: clamp(8px, min(1.55vh, 1.05vw), 15px);
+  font-size: clamp(8px, min(1.55vh, 1.05vw, 1.3cqw), 15px);
   line-height: 1.15;
   white-space: nowrap;
   background: #0a111be0;
@@ -15,8 +15,8 @@
 
 .words { display: grid; padding: 0.2em 0.5em; }
 b { font-family: var(--font-heading); font-size: 1.08em; }
-small { font-size: 0.9em; color: #b5c2d0; font-variant-numeric: tabular-nums; }
-.unserved { font-style: italic; }
+small, em { font-size: 0.9em; color: #b5c2d0; font-variant-numeric: tabular-nums; }
+em { line-height: 1; }
 .short { color: #ff7b7b; font-weight: 700; }
 
 .lever { position: relative; display: flex; align-items: center; justify-content: center; width: 2.9em; border-left: 1px solid #ffffff22; }

@@ -71,13 +71,12 @@ view Tag(figures: PortReport) {
   >
     <div class="words">
       <b>{@port.title}</b>
-      if not figures.is_served {
-        <small class="unserved">"no service"</small>
-      } else if figures.shortage > 0 {
+      if figures.is_served and figures.shortage > 0 {
         <small class="short">"{figures.shortage} short"</small>
       } else {
         <small>"{figures.empties} empty"</small>
       }
+      if not figures.is_served { <em>"no service"</em> }
     </div>
     <div class="lever">
       <i style.height="{figures.exports * 100 / max_exports}%"></i>

@@ -3,7 +3,7 @@ import icons { Icon }
 import widgets/tabs
 import ../../rules/logbook { Logbook }
 import ../state
-import ./harbors { Ports, Sources }
+import ./port_tables { Ports, Sources }
 import ./legs { Legs }
 import ./money { Money }
 import ./summary { Summary }

@@ -1,5 +1,8 @@
 import test_tabs { BrowserTab, css, open_blank_tab, open_tab, wait }
-import ../../helpers { color_of, drag_tag, is_near, numbers, open_world, pass_time }
+import ../../helpers {
+  check_tags_are_clear, color_of, drag_tag, drag_through, is_near, numbers, open_world, pass_time,
+}
+import ../../map/harbors { harbor_of }
 import ../../rules/fleet { Line }
 import ../../rules/ports { Port }
 import ../../world { World }
@@ -282,4 +285,65 @@ test "the two kinds of refusal add up to the orders that had no ship" {
   [no_route, backlog] =
     [4, 5].map(column => numbers(tab, css(".port-orders td:nth-child({column})")).sum()) else never
   expect backlog > 0 and no_route + backlog == numbers(tab, css(".orders b"))[2]
+}
+
+test "at 1440 by 900, all nine tags can be seen and dragged beside the logbook" {
+  set_time_limit(20m)
+  tab = open_world()
+  tab.set_gpu_drawing(false)
+  tab.resize(1440, 900)
+  tab.press("l")
+  wait(200ms)
+  (book, map) = (tab.bounding_box(css(".logbook")), tab.bounding_box(css(".map")))
+  expect book.x + book.width <= map.x and map.x + map.width <= 1440
+  check_tags_are_clear(tab)
+  for port in Port.all { drag_tag(tab, port, 2) }
+  expect numbers(tab, css(".lever")) == Port.all.map(port => port.exports + 2)
+
+  // The map has moved over, and still knows what's under the pointer.
+  drag_through(tab, [harbor_of(:tamoa).beacon(), harbor_of(:solano).beacon()])
+  tab.pointer_up()
+  expect tab.texts(css(".loop:last-child .ends")) == ["Tamoa → Solano", "Solano → Tamoa"]
+}
+
+test "on a phone, a finger reaches the last figure of each part, and nothing scrolls sideways" {
+  set_time_limit(20m)
+  tab = open_blank_tab()
+  tab.add_touch_screen()
+  tab.resize(390, 800)
+  tab.visit("/")
+  tab.tap("Logbook")
+  for button in ["Pause", "52 weeks", "Keep for comparison"] { tab.tap(button) }
+  last_cell = "tbody tr:last-child td:last-child"
+  for (part, last) in [
+    ("Legs", ".loop:last-child {last_cell}"),
+    ("Ports", ".balances {last_cell}"),
+    ("Where the empties went", ".sources {last_cell}"),
+    ("Money", ".money .total:last-child dd"),
+  ] {
+    tab.tap(part)
+    tab.finger_down(css(".pages"), 200.0, 560.0)
+    for y in [500.0, 300.0, 1.0] { tab.finger_move(css(".pages"), 200.0, y) }
+    tab.finger_up()
+    figure = tab.bounding_box(css(last))
+    expect figure.x + figure.width <= 390 and figure.y + figure.height <= 800
+    for box in ["html", ".logbook", ".pages"] { expect not tab.overflows_horizontally(css(box)) }
+  }
+
+  tab.tap("Close the logbook")
+  expect tab.is_visible("Export orders") and tab.count(css(".logbook")) == 0
+}
+
+test "using the logbook changes nothing in the trade" {
+  set_time_limit(20m)
+  (read, unread) = (open_tab("/"), open_tab("/"))
+  for tab in [read, unread] { tab.click("Fast forward") }
+  read.press("l")
+  for button in ["4 weeks", "Keep for comparison", "Ports", "52 weeks", "Money", "Clear"] {
+    read.click(button)
+    wait(2s)
+  }
+
+  read.press("l")
+  expect read.texts(css("time")) == ["Year 1, week 23 Tue"] and read.screen() == unread.screen()
 }

@@ -3,7 +3,7 @@
 .period b { font: 400 1.1em var(--font-heading); color: #f3ead6; }
 .period small { color: var(--cargo); }
 
-dl { display: flex; justify-content: space-between; gap: 0.5rem; margin: 0; }
+dl { display: flex; flex-wrap: wrap; justify-content: space-between; gap: 0.5rem; margin: 0; }
 dl div { display: flex; flex-direction: column-reverse; }
 dt { font-size: 0.82em; font-weight: 400; white-space: nowrap; color: #93a2b3; }
 dd { margin: 0; font-size: 1.75em; font-weight: 300; line-height: 1.15; font-variant-numeric: tabular-nums; color: var(--tone); }
