@@ -2,6 +2,7 @@
 import shading { vec2 }
 import ./map/course { Course, Leg }
 import ./map/globe { View }
+import ./motion/berthing
 import ./motion/stowage { Stowage }
 import ./motion/vessels { Vessel }
 import ./motion/wakes { Wakes }
@@ -83,5 +84,6 @@ fn World.advance(edit self, hours: F64, seconds: F32) {
   if edit @diary is some(story) { story.note(hours, @stowage.boxes[story.id].box.status) }
   @stowage.fade(hours)
   vessels.update(edit @vessels, @shipping.fleet, @courses, @hours, seconds)
+  berthing.make_room(edit @vessels, @view, F32(hours))
   @wakes.trail(@vessels, @shipping.ledger, @hours)
 }

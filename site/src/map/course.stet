@@ -28,7 +28,7 @@ pub fn Course.new(legs: [Leg]) -> Course {
 }
 
 // A service moors toward the side of the berth that its loop is on. So two that meet at a port
-// seldom lie on top of each other.
+// have less far to move aside.
 fn mooring(ports: [Port], stop: Int) -> Vec2 {
   berths = [-1, 0, 1].map(step => harbor_of(ports[(stop + step).floor_mod(ports.size)]).berth())
   lean = (berths[0].y + berths[2].y) / 2 - berths[1].y

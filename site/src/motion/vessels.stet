@@ -4,7 +4,8 @@ import ../map/course { Course }
 import ../rules/fleet { Fleet, Line }
 import ../rules/service { Class, Service, Ship, hours_in_port }
 
-// `presence` rises to 1 as a ship joins a service, and falls to 0 once it's laid up.
+// `presence` rises to 1 as a ship joins a service, and falls to 0 once it's laid up. It's drawn
+// `aside` from its place, in units of the sheet, while another ship is in the way.
 pub data Vessel {
   place: Vec2 = Vec2.zero(),
   heading: Vec2 = vec2(1, 0),
@@ -12,6 +13,7 @@ pub data Vessel {
   class: Class = :liner,
   is_at_sea: Bool = false,
   presence: F32 = 0,
+  aside: Vec2 = Vec2.zero(),
 }
 
 pub fn update(
@@ -24,7 +26,13 @@ pub fn update(
   for line, service in fleet.services {
     for ship in service.ships {
       presence = saturate(vessels[ship.id].presence + seconds * 2)
-      vessels[ship.id] = Vessel { ..locate(service, courses[line], ship, hours), line, presence }
+      aside = copy vessels[ship.id].aside
+      vessels[ship.id] = Vessel {
+        ..locate(service, courses[line], ship, hours),
+        line,
+        presence,
+        aside,
+      }
     }
   }
 

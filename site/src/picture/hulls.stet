@@ -27,7 +27,7 @@ pub data Hull {
 pub fn Hull.new(vessel: Vessel, view: View) -> Hull {
   abreast: F32 = if vessel.class is :feeder { 3 } else { 4 }
   Hull {
-    center: view.to_sheet(vessel.place),
+    center: view.to_sheet(vessel.place) + vessel.aside,
     forward: view.stretch(vessel.place, vessel.heading).normalize_or_zero(),
     rows: F32(vessel.class.slots) / abreast,
     abreast,
@@ -44,7 +44,7 @@ pub fn Hull.slot(self, number: Int) -> Vec2 {
   @center + (from_middle * slot_size).rotate(@forward)
 }
 
-fn Hull.half_deck(self) -> Vec2 { vec2(@rows, @abreast) * slot_size / 2 }
+pub fn Hull.half_deck(self) -> Vec2 { vec2(@rows, @abreast) * slot_size / 2 }
 
 pub fn draw(edit pass: RenderPass, hulls: [Hull], pixel_size: F32, seconds: F32) {
   pass.draw_quads(
