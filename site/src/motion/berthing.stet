@@ -18,45 +18,57 @@ const most_aside: F32 = 20
 const drift_speed: F32 = 0.6
 const nudge_speed: F32 = 3
 
-// A crowd that hasn't settled in this many rounds goes on in the next frame.
-const most_rounds = 100
+const berths = Port.all.map(port => harbor_of(port).berth())
 
 pub fn make_room(edit vessels: [Vessel], view: View, hours: F32) {
   before = vessels.map(vessel => vessel.aside)
   for edit vessel in vessels { vessel.aside -= at_most(vessel.aside, drift_speed * hours) }
-  spread(edit vessels, view, _ => true)
+  callers = callers_among(vessels)
+  spread(edit vessels, callers, view, 8)
   for ship, was in before {
     wanted = at_most(vessels[ship].aside, most_aside)
     vessels[ship].aside = was + at_most(wanted - was, nudge_speed * hours)
   }
 
   // That was gentle, but moored ships can't wait for room, as when a new one appears among them.
-  spread(edit vessels, view, vessel => not vessel.is_at_sea)
+  moored = callers.filter(caller => not vessels[caller.ship].is_at_sea)
+  spread(edit vessels, moored, view, 100)
 }
 
 fn at_most(step: Vec2, length: F32) -> Vec2 {
   if step.length() <= length { step } else { step.normalize_or_zero() * length }
 }
 
-// Pushes apart the wanted ships that are in harbors. Two harbors' crowds may meet.
-fn spread(edit vessels: [Vessel], view: View, is_wanted: fn(Vessel) -> Bool) {
-  var ships = List<(Size, Harbor)>()
+// A ship that's in a harbor.
+data Caller { ship: Size, harbor: Harbor }
+
+fn callers_among(vessels: [Vessel]) -> List<Caller> {
+  var callers = List<Caller>()
   for ship, vessel in vessels {
-    if vessel.presence == 0 or not is_wanted(vessel) { continue }
-    if harbor_near(vessel.place) is some(harbor) { ships.push((ship, harbor)) }
+    if vessel.presence == 0 { continue }
+    index = berths.find_where(berth => globe.offset(berth, vessel.place).length() < harbor_reach)
+      else continue
+    callers.push(Caller { ship, harbor: harbor_of(Port.all[index]) })
   }
 
-  var outlines = vessels.map(vessel => Outline(vessel, view))
-  for _ in 0..most_rounds {
+  callers
+}
+
+// Pushes these ships apart, whichever harbors they're in, since two crowds may meet. One that
+// hasn't settled in so many rounds goes on in the next frame.
+fn spread(edit vessels: [Vessel], callers: [Caller], view: View, rounds: Size) {
+  var outlines = callers.map(caller => Outline(vessels[caller.ship], view))
+  for _ in 0..rounds {
     var is_settled = true
-    for index, one in ships {
-      for other in ships[..index] {
-        push = outlines[one.0].push(outlines[other.0]) else continue
-        total = readiness(vessels[one.0]) + readiness(vessels[other.0])
-        for ((ship, harbor), way) in [(one, push * -1), (other, push)] {
-          step = way * (readiness(vessels[ship]) / total)
-          nudge(edit vessels[ship], step, harbor, view)
-          outlines[ship] = Outline(vessels[ship], view)
+    for one in 1..callers.size {
+      for other in 0..one {
+        push = outlines[one].push(outlines[other]) else continue
+        total = readiness(vessels[callers[one].ship]) + readiness(vessels[callers[other].ship])
+        for (index, way) in [(one, push * -1), (other, push)] {
+          edit vessel = vessels[callers[index].ship]
+          step = way * (readiness(vessel) / total)
+          nudge(edit vessel, step, callers[index].harbor, view)
+          outlines[index] = Outline(vessel, view)
         }
 
         is_settled = false
@@ -65,14 +77,6 @@ fn spread(edit vessels: [Vessel], view: View, is_wanted: fn(Vessel) -> Bool) {
 
     if is_settled { return }
   }
-}
-
-fn harbor_near(place: Vec2) -> Harbor? {
-  port = try Port.all.min_by(
-    port => globe.offset(harbor_of(port).berth(), place).length().to_int_clamped()
-  )
-  harbor = harbor_of(port)
-  if globe.offset(harbor.berth(), place).length() < harbor_reach { harbor } else { none }
 }
 
 // A ship gives way more readily if it's at sea, or is fading in or out.
@@ -125,7 +129,7 @@ fn Outline.push(self, other: Outline) -> Vec2? {
     axis = way.normalize_or_zero() * (if way.dot(gap) < 0 { -1 } else { 1 })
     reach = @radius + other.radius + axis.dot(@keel).abs() + axis.dot(other.keel).abs()
     depth = reach - axis.dot(gap)
-    if depth < 0.02 { return none }
+    if depth < 0.05 { return none }
     if depth < least { (least, direction) = (depth, axis) }
   }
 
