@@ -35,6 +35,9 @@ fn measure(book: Logbook, figure: Figure) -> Int? {
 
 // To the nearest whole number, with halves rounded up.
 fn share(total: Int, parts: Int) -> Int? {
+  claim (result is none) == (parts <= 0)
+  claim if result is some(each) { -parts < 2 * (each * parts - total) <= parts }
+
   if parts <= 0 { return none }
   (2 * total + parts).floor_div(2 * parts)
 }

@@ -14,22 +14,69 @@ pub data Meter {
   sources: List<Int> = List.filled(port_count, 0),
 } where sources.size == port_count
 
+// The claims use this, so don't merge it with `empties`, which they check.
+pub spec fn Meter.net(self) -> Int { (@unpacked + @canceled + @landed) - (@filled + @lifted) }
+
 pub fn Meter.empties(self) -> Int { @unpacked + @canceled + @landed - @filled - @lifted }
 
-// `emptied_at` has the port where each box last became empty, in the order of their ids.
+data Move { id: ContainerId, was: Status, now: Status }
+
+// `moves` haven't yet been posted to the meters. They wait, so that no sum of the logbook's is done
+// in the middle of a ship's call. `emptied_at` has the port where each box last became empty.
 pub type Journal {
-  pub readonly meters: List<Meter> = List.filled(port_count, Meter {}),
+  meters: List<Meter> = List.filled(port_count, Meter {}),
   emptied_at: List<Port> = List.filled(container_count, Port.norhaven),
+  moves: List<Move> = [],
 } where meters.size == port_count and emptied_at.size == container_count
+  // Each box that's filled has just one source.
+  claim every meter in @meters { meter.sources.sum() == meter.filled }
 
 pub fn Journal.new() -> Journal { Journal {} }
+
+spec fn Move.gain_at(self, port: Port) -> Int {
+  (if @now == :empty(port) { 1 } else { 0 }) - (if @was == :empty(port) { 1 } else { 0 })
+}
+
+pub spec fn Journal.empties_at(self, port: Port) -> Int {
+  @meters[Int(port)].net() + @moves.sum(move => move.gain_at(port))
+}
+
+pub fn Journal.note_move(edit self, id: ContainerId, was: Status, now: Status) {
+  @moves.push(Move { id, was, now })
+}
+
+pub fn Journal.read(edit self) -> List<Meter> {
+  claim result.size == port_count and every meter in result { meter.sources.sum() == meter.filled }
+  claim every port: Port {
+    result[Int(port)].net() == old @empties_at(port) and @empties_at(port) == old @empties_at(port)
+  }
+
+  moves = replace(edit @moves, [])
+  for done, move in moves {
+    invariant @moves.is_empty()
+    invariant every port: Port {
+      @meters[Int(port)].net()
+        == (old @meters)[Int(port)].net() + moves[..done].sum(posted => posted.gain_at(port))
+    }
+
+    @post(move)
+  }
+
+  @meters
+}
 
 pub fn Journal.note_unpacked(edit self, id: ContainerId, port: Port) {
   @meters[Int(port)].unpacked += 1
   @emptied_at[id] = port
 }
 
-pub fn Journal.note_move(edit self, id: ContainerId, was: Status, now: Status) {
+fn Journal.post(edit self, move: Move) {
+  claim @moves == old @moves
+  claim every port: Port {
+    @meters[Int(port)].net() == (old @meters)[Int(port)].net() + move.gain_at(port)
+  }
+
+  Move { id, was, now } = move
   if was is :empty(port) {
     edit meter = @meters[Int(port)]
     if now is :returning(_) {

@@ -3,7 +3,7 @@
 import ./containers {
   Call, Container, ContainerId, ShipId, Status, container_count, ship_count, unpacked_by,
 }
-import ./journal { Journal }
+import ./journal { Journal, Meter }
 import ./moves {
   after_canceling, after_unpacking, follows_call, follows_withdrawal, keeps_its_customer,
 }
@@ -17,7 +17,7 @@ pub type Ledger {
   pub readonly containers: List<Container>,
   pub readonly slots: List<Size>,
   pub readonly orders: List<List<Port>>,
-  pub readonly journal: Journal,
+  journal: Journal,
 } where slots.size == ship_count and orders.size == port_count
   // The number of containers never changes, and none is ever swapped for a copy of another.
   claim @containers.size == container_count
@@ -27,6 +27,10 @@ pub type Ledger {
     @containers.count(box => box.status is :laden(on, _, _) and on == ship)
         + @containers.count(box => box.status == :returning(ship))
       <= @slots[ship]
+  }
+  // The journal accounts for every empty that a port has.
+  claim every port: Port {
+    @journal.empties_at(port) == @containers.count(box => box.status == :empty(port))
   }
 
 // The containers begin empty, and are dealt out to `homes` in turn.
@@ -88,6 +92,17 @@ pub fn Ledger.shortage_at(self, port: Port) -> Size {
   claim result == max(-surplus(self, port), 0)
 
   max(@needs(port) - @empties_at(port), 0)
+}
+
+// Each port's meter has just the empties that are there, and reading them moves nothing.
+pub fn Ledger.read_meters(edit self) -> List<Meter> {
+  claim every port: Port {
+    result[Int(port)].net() == @containers.count(box => box.status == :empty(port))
+  }
+
+  claim @containers == old @containers and @orders == old @orders and @slots == old @slots
+
+  @journal.read()
 }
 
 // ## What the rules count
@@ -392,6 +407,13 @@ pub fn Ledger.work(edit self, call: Call, planned: Size, hour: Int) {
   @load_cargo(call)
   @trim_empties(call, min(planned, @spare_slots(call.ship)))
   proof counts_agree(self, call)
+
+  // Without this step, the claim about waits needs the longest search.
+  prove every box in @containers {
+    if box.status is :booked(_, _, since) and since != hour {
+      @box(box.id) == box and (old self).box(box.id) == box
+    }
+  }
 }
 
 // Empties have only passed between the ship and its port, and the orders and slots are as they

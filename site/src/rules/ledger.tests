@@ -1,5 +1,3 @@
-import ./journal { Meter }
-
 test "every port begins with the same number of empties" {
   ledger = Ledger()
   expect Port.all.all(port => ledger.empties_at(port) == 80)
@@ -86,7 +84,7 @@ test "a ship that retires lands everything" {
   expect ledger.containers.count(box => box.status == :unpacking(:tamoa, 122)) == 1
 }
 
-fn meter_at(ledger: Ledger, port: Port) -> Meter { ledger.journal.meters[Int(port)] }
+fn meter_at(take ledger: Ledger, port: Port) -> Meter { ledger.read_meters()[Int(port)] }
 
 test "an empty that changes ships within an hour is landed and lifted, but not one that stays" {
   var ledger = with_cargo([])

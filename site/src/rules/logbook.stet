@@ -52,6 +52,22 @@ pub data Logbook {
 // It covers the `wanted` weeks, or as many as have finished.
 pub fn Logbook.new(shipping: Shipping, wanted: Size) -> Logbook {
   require wanted > 0 and not shipping.past_weeks.is_empty()
+  claim result.weeks == min(wanted, shipping.past_weeks.size)
+
+  // Every port's balance comes out exactly, between the readings at the period's two ends.
+  spec first = shipping.past_weeks[shipping.past_weeks.size - result.weeks]
+  claim every port: Port {
+    balance = result.ports[Int(port)].balance
+    balance.start == first.meters[Int(port)].net()
+      and balance.end == shipping.this_week.meters[Int(port)].net()
+      and balance.start
+          + balance.unpacked
+          + balance.canceled
+          + balance.landed
+          - balance.filled
+          - balance.lifted
+        == balance.end
+  }
 
   weeks = shipping.past_weeks[max(shipping.past_weeks.size - wanted, 0)..]
   Logbook {
@@ -90,6 +106,12 @@ fn on_services(fleet: Fleet, sailings: [Sailing]) -> List<ServiceLog> {
 }
 
 fn on_leg(itinerary: Itinerary, leg: Size, sailings: [Sailing]) -> LegLog {
+  // Full, empty and spare add up to the slots of the leg's sailings.
+  claim result.full + result.empty + result.spare
+    == sailings
+      .filter(sailing => sailing.itinerary.serial == itinerary.serial and sailing.leg == leg)
+      .sum(sailing => sailing.full + sailing.empty + sailing.spare)
+
   own = sailings.filter(
     sailing => sailing.itinerary.serial == itinerary.serial and sailing.leg == leg
   )

@@ -29,8 +29,14 @@ pub type Shipping {
 }
 
 pub fn Shipping.new(homes: [Port] = Port.all) -> Shipping {
-  ledger = Ledger(homes: homes)
-  Shipping { ledger, this_week: Week { meters: ledger.journal.meters } }
+  claim every port: Port {
+    result.this_week.meters[Int(port)].net()
+      == result.ledger.containers.count(box => box.status == :empty(port))
+  }
+
+  var ledger = Ledger(homes: homes)
+  meters = ledger.read_meters()
+  Shipping { ledger, this_week: Week { meters } }
 }
 
 pub fn Shipping.week(self) -> Int { @hour / week_hours }
@@ -107,6 +113,12 @@ spec fn is_full_of_cargo(ledger: Ledger, ship: ShipId) -> Bool {
     == ledger.slots[ship]
 }
 
+spec fn tells_of(sailing: Sailing, ledger: Ledger, ship: ShipId) -> Bool {
+  sailing.full == ledger.containers.count(box => box.status is :laden(on, _, _) and on == ship)
+    and sailing.empty == ledger.containers.count(box => box.status == :returning(ship))
+    and sailing.full + sailing.empty + sailing.spare == ledger.slots[ship]
+}
+
 fn Shipping.receive(edit self, visit: Visit) {
   require @fleet.services.has(visit.line)
 
@@ -120,6 +132,19 @@ fn Shipping.receive(edit self, visit: Visit) {
         not ahead.any(stop => is_nearer(Routes(@fleet), stop.0, at, to))
       }
     }
+
+  // The call is written down as one sailing, with what's really aboard, unless it's the ship's
+  // last.
+  spec earlier = old @this_week.sailings
+  claim if visit.ship.is_retiring {
+    @this_week.sailings == earlier
+  } else {
+    @this_week.sailings.last() is some(sailing)
+      and @this_week.sailings == earlier + [sailing]
+      and sailing.leg == visit.stop
+      and sailing.itinerary.serial == (old @fleet).services[visit.line].serial
+      and tells_of(sailing, @ledger, visit.ship.id)
+  }
 
   ship = visit.ship.id
   if visit.ship.is_retiring {
@@ -165,8 +190,17 @@ fn Shipping.fill_due_orders(edit self, port: Port) {
 }
 
 fn Shipping.end_week(edit self) {
+  // The reading that ends one week and begins the next has the empties that each port really has.
+  claim every port: Port {
+    @this_week.meters[Int(port)].net()
+      == @ledger.containers.count(box => box.status == :empty(port))
+  }
+
+  claim @past_weeks.last()?.meters == old @this_week.meters
+
   for port in Port.all { @this_week.tallies[Int(port)].no_box = @ledger.needs(port) }
-  @past_weeks.push(replace(edit @this_week, Week { meters: @ledger.journal.meters }))
+  meters = @ledger.read_meters()
+  @past_weeks.push(replace(edit @this_week, Week { meters }))
   if @past_weeks.size > year_weeks { _ = @past_weeks.remove(0) }
 }
 
