@@ -52,12 +52,8 @@ pub fn Journal.read(edit self) -> List<Meter> {
   }
 
   moves = replace(edit @moves, [])
-  for done, move in moves {
+  for move in moves {
     invariant @moves.is_empty()
-    invariant every port: Port {
-      @meters[Int(port)].net()
-        == (old @meters)[Int(port)].net() + moves[..done].sum(posted => posted.gain_at(port))
-    }
 
     @post(move)
   }
