@@ -46,6 +46,15 @@ More are proved in routes.stet, service.stet and shipping.stet. Their terms and 
   are, it never goes round in circles.
 - Which size of ship a loop of so many hours gets, and which orders a port accepts.
 
+The logbook's are in journal.stet, ledger.stet, shipping.stet, logbook.stet and headline.stet.
+
+- A reading of the journal gives just the empties that each port has, and moves no box.
+- Every port's balance comes out exactly, and starts and ends with the readings at its period's ends.
+- A call is written down as one sailing, unless it's a withdrawn ship's last. That has the cargo and
+  the empties that are really aboard, and with its spare slots they add up to the ship's. A leg's
+  full, empty and spare add up to the slots of its sailings.
+- The headline's division gives the nearest whole number, with halves rounded up.
+
 Each proof stops at its own step. What feeds the steps is **only tested**: which ports are linked,
 how long the quickest journeys are, which ports a ship goes on to, which ships take cargo that isn't
 overdue, which of the nearer ports it gets off at, how long a drawn loop takes, what's canceled, and
@@ -54,6 +63,10 @@ that each step is taken at the right hour, for the right port and with the right
 - Every order is filled, lost or refused, and all cargo arrives unless it's left with no route. A
   second set of books follows each box, hour by hour, through random games in which services open
   and close. It also works out the journeys for itself, and checks each booking.
+- In the same games, a clerk keeps a second logbook, and compares all three periods each week. That
+  checks when the readings are taken, which column each empty is counted in, where it last became
+  empty, which week and row each sailing belongs to, the two kinds of refusal, and the spending.
+- The trade goes the same way whether or not the logbook is used.
 - In two sample worlds, one quick ship beside a long loop costs under 1% of its trade, or adds to it.
 - No plan asks for a box that its port needs this week.
 - Unless its search is stopped, as described below, the plan is the best of all the loadings that
@@ -65,14 +78,16 @@ that each step is taken at the right hour, for the right port and with the right
   forecast knows just how many slots cargo will leave at each call.
 - The forecast counts on no slot of a ship that's being withdrawn. In a sample year with all 24
   ships, each sails with just the empties that were planned.
-- Lanes stay at sea, and the picture's piles hold what the ledger says.
+- Lanes stay at sea, and the picture's piles hold what the ledger says. No moored ship lies on
+  another, with a crowd at any port or all 24 on one short loop.
 - The ports, ships, boxes, wakes and shortages are drawn where they should be, and the page's figures
   are right. Messages keep clear of the followed box's card, in windows from 320 to 1,440 pixels
-  wide. The mouse, the wheel, the keys, a finger and a pinch do what they should. Those tests
-  use a GPU and a touch screen that are simulated in software. It hasn't been tried on real ones.
+  wide. The nine tags are in view and apart at 390 by 800, and beside the logbook at 1,440 by 900.
+  The mouse, the wheel, the keys, a finger and a pinch do what they should. Those tests use a GPU
+  and a touch screen that are simulated in software. It hasn't been tried on real ones.
 
 It's **checked at run time** that a service has at least two stops, that a ship which calls has a
-service, and that only a ship that's laid up is launched.
+service, that only a ship that's laid up is launched, and that a logbook has a week to cover.
 
 Where SPEC.md is silent, the world goes by these:
 
@@ -106,6 +121,7 @@ Where SPEC.md is silent, the world goes by these:
 - A tall heap's boxes are drawn smaller, so go by its tag for the number of empties. A port with no
   service gives that too.
 - Ships at one berth make room for each other. That's only in the picture, and delays none of them.
+  Ships that are under way may still cross, out at sea or in a very crowded harbor.
 - Nothing is saved. A reload is how a student starts again.
 
 The logbook tells what happened, never what was planned, and changes nothing in the trade.
@@ -127,13 +143,16 @@ The logbook tells what happened, never what was planned, and changes nothing in 
 - Spending is $150 for each lift, and $1 for each empty aboard at the end of each hour.
 - The headline has orders to one decimal and whole dollars, and halves round up. One that's kept
   stays until it's replaced or cleared. The differences are between the figures as they're shown.
+- It opens to the left of the map. In a window up to 1,050 pixels wide it covers the map instead.
 
 ## The code
 
 In site/src, rules/ has the trade, in whole numbers, and shipping.stet is the place to start. map/
 has the globe and its sea lanes, motion/ moves things smoothly from one hour to the next, picture/
-has the shaders, and page/ has the controls.
+has the shaders, and page/ has the controls, with the logbook's in page/logbook/.
 
-The page uses Stet's look, icons, dialog, toasts, tooltips, shortcuts and gestures. It leaves out
-extra/zoomable, which is for a picture with edges and not a globe that turns, and extra/data_table,
-since the services are a few rows of buttons with nothing to sort or filter.
+The page uses Stet's look, icons, dialog, toasts, tooltips, shortcuts, gestures and tabs, and
+extra/data_table for the logbook's tables. It leaves out extra/zoomable, which is for a picture with
+edges and not a globe that turns. The logbook isn't a dialog's sheet, which would keep the pointer
+from the map, or one of extra/panes, since it has one width and on a phone covers the map. The
+services in the dock are a few rows of buttons, and not a data table.
