@@ -8,6 +8,7 @@ ship's wake is a solid amber ribbon for its cargo, and a chain of hollow rings f
 - **Drag a port's tag up or down** to change its trade from next Monday, and watch the stacks shift.
 - **Tap a box** to follow it. Drag the sea to turn the globe, and scroll or pinch to zoom.
 - **Open the logbook**, or press L, to see what sailed, where the empties went and what they cost.
+- **Press the size in a service's row** to switch its ships between 12 and 24 slots.
 - The keyboard can do each of those too. Press ? to see how.
 - Add ships or take them off, give the planner a safety margin, or turn it off and see who starves.
 
@@ -116,20 +117,35 @@ Where SPEC.md is silent, the world goes by these:
 - Cargo that's filled late may take slots that were planned for empties.
 - A ship that's withdrawn lands everything at its next port. Cargo that's left with no route is
   taken out of its boxes on Monday.
-- There are 24 ships and at most six services, of up to 12 stops. A loop of up to three weeks has
-  ships of 12 slots, and a longer one 24.
+- There are 24 ships and at most six services, of up to 12 stops. A loop of up to three weeks starts
+  with ships of 12 slots, and a longer one 24.
 - A tall heap's boxes are drawn smaller, so go by its tag for the number of empties. A port with no
   service gives that too.
 - Ships at one berth make room for each other. That's only in the picture, and delays none of them.
   Ships that are under way may still cross, out at sea or in a very crowded harbor.
 - Nothing is saved. A reload is how a student starts again.
 
+A service's size of ship can be switched at any time, unless it's closing, and that costs nothing.
+
+- Its row and its slots a week show the choice at once, and a ship that's added has that size.
+  Adding a ship while one is being withdrawn keeps that one, at the size that it has.
+- A ship changes size only as it arrives at a port, and is loaded at its new size in that call. One
+  that's already moored has had its call. It's drawn at the size that it has.
+- A ship grows at its next call. It shrinks at the first where the cargo that stays aboard fits in
+  12 slots, and puts ashore the empties that don't fit.
+- Until then it's loaded as a ship of 24, since no cargo is landed early or left beside a free slot.
+  So a ship that carries more than 12 full boxes through every port stays large while that lasts.
+- This week's plan stands, as far as the slots allow, and next Monday's allows for the switch.
+- Switching changes no ship's timetable, and the size of no other service's ships. Switching back
+  before the next hour changes nothing. Until a size is switched, every ship keeps its first one.
+
 The logbook tells what happened, never what was planned, and changes nothing in the trade.
 
 - It covers the last 4, 13 or 52 finished weeks, or as many as there have been. Those before the
   page opened count.
 - A sailing belongs to the week of the call that loaded it, and a withdrawn ship's last call isn't
-  one. A leg's full, empty and spare slots add up to those that sailed.
+  one. A leg's full, empty and spare slots add up to those that sailed, and each sailing counts at
+  the size that its ship then had.
 - A running service has a row for each leg of its loop, even before it has sailed. A closed one
   stays while the period has a sailing of it, and a later one with its name has its own rows. A
   service counts as closed from when its last ship is told to withdraw.
