@@ -366,19 +366,29 @@ spec fn cargo_is_kept(before: Ledger, after: Ledger) -> Bool {
   }
 }
 
-// Works a ship in port. The planner would like it to sail with `planned` empties.
-pub fn Ledger.work(edit self, call: Call, planned: Size, hour: Int) {
-  spec slots = old @slots[call.ship]
+// Works a ship in port. The planner would like it to sail with `planned` empties, and its service
+// would like it to have `refit_to` slots.
+pub fn Ledger.work(edit self, call: Call, planned: Size, hour: Int, refit_to: Size? = none) {
+  // The ship changes size if the cargo that stays aboard fits, and no other ship does. The claims
+  // that follow are about the size that it sails at.
+  spec staying = cargo_aboard(old self, call.ship) - cargo_to_land(old self, call)
+  spec slots = if refit_to is some(wanted) and staying <= wanted {
+    wanted
+  } else {
+    old @slots[call.ship]
+  }
+
+  claim @slots == (old @slots).with_item_at(call.ship, slots)
 
   // Empties never displace booked cargo: if any is left behind, every slot holds cargo.
   claim cargo_to_load(self, call) == 0 or cargo_aboard(self, call.ship) == slots
 
   // Nor is room made by landing cargo early, or by unbooking it.
-  spec staying = cargo_aboard(old self, call.ship) - cargo_to_land(old self, call)
+  claim cargo_aboard(self, call.ship) >= staying
   claim cargo_aboard(self, call.ship) >= min(staying + cargo_to_load(old self, call), slots)
 
   // No port loses a box that it needs for this week's exports.
-  claim @orders == old @orders and @slots == old @slots
+  claim @orders == old @orders
   claim every port: Port { surplus(self, port) >= min(surplus(old self, port), 0) }
 
   // Within those two rules, the planner gets all that it asks for.
@@ -404,6 +414,7 @@ pub fn Ledger.work(edit self, call: Call, planned: Size, hour: Int) {
 
   proof counts_agree(self, call)
   @discharge(call, hour)
+  if refit_to is some(wanted) and @cargo_on(call.ship) <= wanted { @refit(call, wanted) }
   @load_cargo(call)
   @trim_empties(call, min(planned, @spare_slots(call.ship)))
   proof counts_agree(self, call)
@@ -466,6 +477,14 @@ fn Ledger.discharge(edit self, call: Call, hour: Int) {
 
     @handle(index, @containers[index].status.landed_at(call.port, hour))
   }
+}
+
+// The empties that don't fit go ashore.
+fn Ledger.refit(edit self, call: Call, slots: Size) {
+  proved require @cargo_on(call.ship) <= slots
+
+  @trim_empties(call, min(@empties_on(call.ship), slots - @cargo_on(call.ship)))
+  @slots[call.ship] = slots
 }
 
 // The cargo that has waited longest goes first, and an empty goes ashore if it's in the way.

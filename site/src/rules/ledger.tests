@@ -76,6 +76,36 @@ test "a greedy plan leaves the port the boxes for its orders" {
   expect ledger.empties_on(0) == 3 and ledger.empties_at(:tamoa) == 77
 }
 
+fn slots_and_load(ledger: Ledger) -> (Int, Int, Int) {
+  (ledger.slots[0], ledger.cargo_on(0), ledger.empties_on(0))
+}
+
+test "a ship that grows is loaded at its new size in that call" {
+  var ledger = with_cargo(List.filled(14, Port.solano))
+  ledger.work(call_at(:meilun, [(:solano, :solano)]), 99, 0, refit_to: 20)
+  expect slots_and_load(ledger) == (20, 14, 6)
+}
+
+test "a ship shrinks once its cargo is landed, and puts ashore just the empties that don't fit" {
+  var ledger = with_cargo(List.filled(4, Port.tamoa) + List.filled(2, Port.solano))
+  ledger.work(call_at(:meilun, [(:tamoa, :tamoa), (:solano, :solano)]), 99, 0)
+  expect slots_and_load(ledger) == (10, 6, 4)
+  ledger.work(call_at(:tamoa), 99, 50, refit_to: 5)
+  expect slots_and_load(ledger) == (5, 2, 3)
+  expect meter_at(ledger, :tamoa) == Meter { unpacked: 80, landed: 1 }
+}
+
+test "a ship with too much cargo staying aboard keeps its size, and is loaded at that" {
+  for (staying, after) in [(5, (5, 5, 0)), (6, (10, 8, 2))] {
+    var ledger = with_cargo(List.filled(staying, Port.solano))
+    ledger.work(call_at(:meilun, [(:solano, :solano)]), 0, 0)
+    ledger.take_orders(:tamoa, [:solano, :solano])
+    while ledger.fill(:tamoa, 0) {}
+    ledger.work(call_at(:tamoa, [(:solano, :solano)]), 99, 50, refit_to: 5)
+    expect slots_and_load(ledger) == after
+  }
+}
+
 test "a ship that retires lands everything" {
   var ledger = with_cargo([:solano, :tamoa])
   ledger.work(call_at(:meilun, [(:solano, :solano), (:tamoa, :tamoa)]), 5, 0)
