@@ -8,18 +8,21 @@ import ./service { Service }
 import ./shipping { Shipping }
 import ./tally { Tally }
 
-// `boxes` is in order of id, and `since` has the hour at which each last moved. `unfilled` and
-// `tallies` are each port's for this week, and the last three count from the start. The `clerk`
-// checks the logbook.
+// `boxes` is in order of id, and `since` has the hour at which each last moved. `slots` has each
+// ship's as it last sailed. `unfilled` and `tallies` are each port's for this week, and the public
+// fields count from the start. The `clerk` checks the logbook.
 pub type Audit {
   boxes: List<Container>,
   clerk: Clerk,
   since: List<Int> = List.filled(720, 0),
+  slots: List<Int> = List.filled(24, 0),
   unfilled: List<List<Port>> = List.filled(9, []),
   tallies: List<Tally> = List.filled(9, Tally {}),
   pub readonly delivered: Int = 0,
   pub readonly stranded: Int = 0,
   pub readonly sent_slowly: Int = 0,
+  pub readonly resized: Int = 0,
+  pub readonly kept_large: Int = 0,
 }
 
 pub fn Audit.new(shipping: Shipping) -> Audit {
@@ -36,22 +39,32 @@ pub fn Audit.play(edit self, edit shipping: Shipping, hours: Int) {
     if hour % 168 == 0 { @begin_week(shipping) }
     visits = shipping.fleet.visits(hour, hour + 1)
     @clerk.see_services(shipping.fleet)
+    for visit in visits { @size_ship(shipping.fleet, visit) }
     shipping.play_hour()
-    @clerk.see_ships(shipping, visits)
+    expect shipping.ledger.slots.map(slots => Int(slots)) == @slots
+    @clerk.see_ships(shipping, visits, @slots)
     @clerk.see_services(shipping.fleet)
     @check_bookings(shipping, visits, hour)
     @follow_boxes(shipping, visits, hour)
-    for visit in visits {
-      slots = if visit.ship.is_retiring {
-        0
-      } else {
-        shipping.fleet.services[visit.line].class.slots
-      }
-
-      expect shipping.ledger.slots[visit.ship.id] == slots
-    }
-
     if hour % 168 == 167 { @end_week(shipping) }
+  }
+}
+
+// A ship takes on the chosen size at any call where the cargo that's going further fits in it.
+fn Audit.size_ship(edit self, fleet: Fleet, visit: Visit) {
+  chosen = fleet.services[visit.line].class.slots
+  going_further = @boxes.count(
+    box => box.status is :laden(on, off_at, _) and on == visit.ship.id and off_at != visit.port
+  )
+
+  edit slots = @slots[visit.ship.id]
+  if visit.ship.is_retiring {
+    slots = 0
+  } else if going_further > chosen {
+    @kept_large += 1
+  } else {
+    if slots != 0 and slots != chosen { @resized += 1 }
+    slots = chosen
   }
 }
 
@@ -167,7 +180,7 @@ fn Audit.check_bookings(edit self, shipping: Shipping, visits: [Visit], hour: In
   boxes = shipping.ledger.containers
   for visit in visits.filter(visit => not visit.ship.is_retiring) {
     cargo = boxes.filter(box => box.status is :laden(on, _, _) and on == visit.ship.id)
-    is_full = cargo.size == shipping.fleet.services[visit.line].class.slots
+    is_full = cargo.size == @slots[visit.ship.id]
     is_alone = visits.count(other => other.port == visit.port) == 1
     for to in Port.all {
       waited = @boxes.filter(box => is_on_quay(box.status, visit.port, to))

@@ -74,7 +74,8 @@ pub fn Clerk.see_move(edit self, id: Int, was: Status, now: Status, port: Port) 
   if now is :booked(_, _, _) { @note(port, :filled(@emptied_at[id])) }
 }
 
-pub fn Clerk.see_ships(edit self, shipping: Shipping, visits: [Visit]) {
+// `slots` has the size that each ship should now have.
+pub fn Clerk.see_ships(edit self, shipping: Shipping, visits: [Visit], slots: [Int]) {
   boxes = shipping.ledger.containers
   edit page = @pages[@pages.size - 1]
   page.hours_aboard += boxes.count(box => box.status is :returning(_))
@@ -84,7 +85,7 @@ pub fn Clerk.see_ships(edit self, shipping: Shipping, visits: [Visit]) {
       leg: visit.stop,
       full: boxes.count(box => box.status is :laden(on, _, _) and on == visit.ship.id),
       empty: boxes.count(box => box.status == :returning(visit.ship.id)),
-      slots: shipping.fleet.services[visit.line].class.slots,
+      slots: slots[visit.ship.id],
     })
   }
 }

@@ -38,7 +38,8 @@ pub fn Fleet.open(edit self, take service: Service, wanted: Size, hour: Int) -> 
   ids.truncate(wanted)
   if ids.is_empty() { fail Refusal.no_ships }
   for place, id in ids {
-    service.ships.push(Ship { id, start: hour + 1 + place * service.round_trip() / ids.size })
+    start = hour + 1 + place * service.round_trip() / ids.size
+    service.ships.push(Ship { id, start, joined_as: service.class })
   }
 
   @opened += 1
@@ -54,7 +55,7 @@ pub fn Fleet.add_ship(edit self, line: Line, hour: Int) {
   if service.ships.find_where(ship => ship.is_retiring) is some(index) {
     service.ships[index].is_retiring = false
   } else if idle is some(id) {
-    service.ships.push(Ship { id, start: service.widest_gap(hour) })
+    service.ships.push(Ship { id, start: service.widest_gap(hour), joined_as: service.class })
   }
 }
 
@@ -62,6 +63,29 @@ pub fn Fleet.withdraw_ship(edit self, line: Line) {
   edit service = @services.get(line) else return
   newest = service.ships.find_last_where(ship => not ship.is_retiring) else return
   service.ships[newest].is_retiring = true
+}
+
+// Chooses the other size of ship. No ship changes until it calls.
+pub fn Fleet.switch_class(edit self, line: Line) {
+  // That's all that changes, so every ship keeps its timetable, and every other service its size.
+  claim @services.keys() == (old @services).keys()
+  claim every name, was in old @services {
+    now = @services[name]
+    now == Service { ..was, class: now.class } and (now.class != was.class) == (name == line)
+  }
+
+  edit service = @services.get(line) else return
+  service.class = service.class.other()
+}
+
+pub proof fn switching_back_changes_nothing(fleet: Fleet, line: Line) {
+  claim identical(switched(switched(fleet, line), line), fleet)
+}
+
+spec fn switched(fleet: Fleet, line: Line) -> Fleet {
+  var after = fleet
+  after.switch_class(line)
+  after
 }
 
 pub fn Fleet.close(edit self, line: Line) {

@@ -63,6 +63,27 @@ test "adding a ship undoes a withdrawal" {
   expect fleet.services[line].working_ships().size == 2 and fleet.idle_ships().size == 22
 }
 
+test "switching size changes no timetable and no other service, and switching back undoes it" {
+  var fleet = Fleet()
+  for _ in 0..2 { _ = fleet.open(shuttle(), 2, 0) }
+  before = copy fleet
+  fleet.switch_class(:petrel)
+  expect fleet.services.values().map(service => service.class.slots) == [24, 12]
+  expect fleet.visits(0, 1000) == before.visits(0, 1000)
+  fleet.switch_class(:petrel)
+  fleet.switch_class(:skua)
+  expect fleet == before
+}
+
+test "a ship that's added has the chosen size, and one that's kept from retiring has its own" {
+  var fleet = Fleet()
+  line = fleet.open(shuttle(), 2, 0)
+  fleet.withdraw_ship(line)
+  fleet.switch_class(line)
+  for _ in 0..2 { fleet.add_ship(line, 0) }
+  expect fleet.services[line].ships.map(ship => ship.joined_as.slots) == [24, 24, 12]
+}
+
 test "a service that takes an earlier one's name has a serial of its own" {
   var fleet = Fleet()
   line = fleet.open(shuttle(), 1, 0)

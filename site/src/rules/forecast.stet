@@ -83,7 +83,7 @@ fn Forecast.spread_orders(edit self, port: Port, customers: [Port], week_start: 
 
 fn Forecast.add_calls(edit self, shipping: Shipping, routes: Routes) {
   fleet = shipping.fleet
-  var seen = Set<ShipId>()
+  var seen = Set<ShipId>(), slots = shipping.ledger.slots
   for visit in fleet.visits(shipping.hour, shipping.hour + horizon_weeks * week_hours) {
     ship = visit.ship.id
     aboard = if seen.has(ship) { 0 } else { shipping.ledger.empties_on(ship) }
@@ -92,9 +92,12 @@ fn Forecast.add_calls(edit self, shipping: Shipping, routes: Routes) {
     @fill_before(visit.hour)
     overdue = @cargo.filter_map(status => status.overdue_for(visit.port, visit.hour))
     call = routes.call_for(fleet, visit, overdue)
-    slots = if visit.ship.is_retiring { 0 } else { fleet.services[visit.line].class.slots }
     @discharge(call, visit.hour, visit.ship.is_retiring)
-    spare_slots = @load(call, slots)
+
+    // As in the ledger, a ship changes size once the cargo that stays aboard fits.
+    wanted = if visit.ship.is_retiring { 0 } else { fleet.services[visit.line].class.slots }
+    if @cargo_on(ship) <= wanted { slots[ship] = wanted }
+    spare_slots = @load(call, slots[ship])
     @events.push(Event {
       hour: visit.hour,
       port: visit.port,
@@ -120,9 +123,13 @@ fn gets_off(status: Status, call: Call, is_last_call: Bool) -> Bool {
   if is_last_call { status.is_cargo_on(call.ship) } else { status.is_due_off(call) }
 }
 
+fn Forecast.cargo_on(self, ship: ShipId) -> Size {
+  @cargo.count(status => status.is_cargo_on(ship))
+}
+
 // Returns how many slots are left.
 fn Forecast.load(edit self, call: Call, slots: Size) -> Size {
-  spare = slots - @cargo.count(status => status.is_cargo_on(call.ship))
+  spare = slots - @cargo_on(call.ship)
   var loaded = List<Status>(), others = List<Status>()
   for status in @cargo {
     if loaded.size < spare and status.is_booked_for(call) {

@@ -105,3 +105,62 @@ test "a leg that's in a loop twice has two rows, even before it has sailed" {
   play_weeks(edit shipping, 5)
   expect Logbook(shipping, 13).services[0].legs.map(log => log.sailings) == [2, 1, 1, 1]
 }
+
+// The opening world, with one more service that's drawn by keyboard.
+fn with_tern(from: Port, to: Port) -> Shipping {
+  var world = World()
+  expect world.open([Leg { port: from }, Leg { port: to }]) == :tern
+  world.shipping
+}
+
+// Tamoa exports 40, and Tern is switched this many times halfway through 26 weeks.
+fn switched_halfway(times: Int) -> Shipping {
+  var shipping = with_tern(:tamoa, :solano)
+  shipping.trade.set_exports(:tamoa, 40)
+  play_weeks(edit shipping, 13)
+  for _ in 0..times { shipping.fleet.switch_class(:tern) }
+  play_weeks(edit shipping, 13)
+  shipping
+}
+
+test "larger ships carry more of Tamoa's trade, and each sailing counts at the size that it had" {
+  set_time_limit(120s)
+  shipping = switched_halfway(1)
+  quarter = Logbook(shipping, 13)
+  expect leg_of(quarter, :tern, :tamoa, :solano) == [18, 310, 0, 122, 4]
+  expect leg_of(quarter, :tern, :solano, :tamoa) == [18, 21, 294, 117, 4]
+  expect quarter.ports[Int(Port.tamoa)].orders.no_box == 169
+
+  // That's 19 sailings of 12 slots, and 18 of 24.
+  year = Logbook(shipping, 52)
+  expect year.services.map(log => log.line) == [:albatross, :petrel, :tern]
+  expect leg_of(year, :tern, :tamoa, :solano) == [37, 514, 0, 146, 21]
+}
+
+test "a service that's switched and switched straight back goes on as if it never had been" {
+  set_time_limit(120s)
+  shipping = switched_halfway(2)
+  quarter = Logbook(shipping, 13)
+  expect leg_of(quarter, :tern, :tamoa, :solano) == [18, 216, 0, 0, 18]
+  expect quarter.ports[Int(Port.tamoa)].orders.no_box == 260
+  expect shipping == switched_halfway(0)
+}
+
+test "a long loop can be worked by small ships" {
+  set_time_limit(120s)
+  var shipping = with_tern(:norhaven, :kaishan)
+  shipping.fleet.switch_class(:tern)
+  play_weeks(edit shipping, 52)
+  book = Logbook(shipping, 52)
+  expect leg_of(book, :tern, :norhaven, :kaishan) == [60, 37, 589, 94, 46]
+  expect leg_of(book, :tern, :kaishan, :norhaven) == [60, 398, 0, 322, 11]
+  expect book.dollars() == 851_618
+}
+
+test "a ship that's added after a switch sails at the chosen size" {
+  var shipping = with_tern(:tamoa, :solano)
+  shipping.fleet.switch_class(:tern)
+  shipping.fleet.add_ship(:tern, shipping.hour)
+  play_weeks(edit shipping, 4)
+  expect leg_of(Logbook(shipping, 4), :tern, :tamoa, :solano) == [9, 11, 0, 205, 0]
+}

@@ -10,26 +10,30 @@ pub table Class | slots: Size {
   liner         | 24
 }
 
+pub fn Class.other(self) -> Class { if self is :feeder { :liner } else { :feeder } }
+
 // `sailing_hours` is how long it takes to reach the next stop.
 pub data Stop { port: Port, sailing_hours: Size }
 
 // The ship reaches the first stop at the hour `start`, and again after each round trip. One that's
-// retiring goes no further than its next port.
-pub data Ship { id: ShipId, start: Int, is_retiring: Bool = false }
+// retiring goes no further than its next port. It has the size that it `joined_as` until its first
+// call, and from then on the ledger has its slots.
+pub data Ship { id: ShipId, start: Int, joined_as: Class, is_retiring: Bool = false }
 
 // A ship arrived at this stop `hours` ago. It's at sea again once those pass `hours_in_port`.
 pub data Progress { stop: Size, hours: Size }
 
-// The fleet gives each service that it opens a new `serial`, since names are used again.
+// `class` is the size that's been chosen, which its ships take on as they call. The fleet gives each
+// service that it opens a new `serial`, since names are used again.
 pub data Service { stops: List<Stop>, class: Class, ships: List<Ship> = [], serial: Int = 0 }
   where stops.size >= 2
 
-// A short loop is worked by small ships.
+// A short loop starts with small ships.
 pub fn Service.new(stops: [Stop]) -> Service {
   require stops.size >= 2
   claim result.stops == stops and result.ships.is_empty()
 
-  // A loop of up to three weeks, with a day and a half in each port, has ships of 12 slots.
+  // A loop of up to three weeks, with a day and a half in each port, gets ships of 12 slots.
   spec hours = stops.sum(stop => 36 + stop.sailing_hours)
   claim result.class.slots == if hours <= 21 * 24 { 12 } else { 24 }
 

@@ -146,6 +146,21 @@ fn Shipping.receive(edit self, visit: Visit) {
       and tells_of(sailing, @ledger, visit.ship.id)
   }
 
+  // A working ship sails at the size that's been chosen, unless too much cargo stays aboard. It
+  // then keeps the size that it had. No other ship's size changes, and nor does any timetable.
+  spec chosen = (old @fleet).services[visit.line].class.slots
+  spec staying = (old @ledger).containers.count(
+    box => box.status is :laden(on, off_at, _) and on == visit.ship.id and off_at != visit.port
+  )
+  claim visit.ship.is_retiring
+    or @ledger.slots[visit.ship.id]
+      == if staying <= chosen { chosen } else { (old @ledger).slots[visit.ship.id] }
+  claim every other: ShipId {
+    other == visit.ship.id or @ledger.slots[other] == (old @ledger).slots[other]
+  }
+
+  claim visit.ship.is_retiring or identical(@fleet, old @fleet)
+
   ship = visit.ship.id
   if visit.ship.is_retiring {
     @ledger.retire(ship, visit.port, @hour)
@@ -153,14 +168,11 @@ fn Shipping.receive(edit self, visit: Visit) {
     return
   }
 
-  if @ledger.slots[ship] == 0 {
-    @ledger.launch(ship, @fleet.services[visit.line].class.slots)
-  }
-
+  if @ledger.slots[ship] == 0 { @ledger.launch(ship, visit.ship.joined_as.slots) }
   planned = if @is_planning { @plan.load(ship, @hour) } else { 0 }
   overdue = @ledger.containers.filter_map(box => box.status.overdue_for(visit.port, @hour))
   call = Routes(@fleet).call_for(@fleet, visit, overdue)
-  @ledger.work(call, planned, @hour)
+  @ledger.work(call, planned, @hour, refit_to: @fleet.services[visit.line].class.slots)
   prove is_full_of_cargo(@ledger, ship) or every box in @ledger.containers {
     if box.status is :booked(at, to, _) and at == visit.port { not call.drop_offs.has(to) }
   }

@@ -215,6 +215,67 @@ test "a sailing is in the week of the call that loaded it, and a withdrawn ship'
   }
 }
 
+// Nobody exports. One large ship takes some cargo from Meilun to Solano by way of Suvarna, where 4
+// more boxes are waiting. It calls every 100 hours, and is switched just after the first.
+fn switched_with(cargo: Size) -> Shipping {
+  var shipping = Shipping()
+  for port in Port.all { shipping.trade.set_exports(port, 0) }
+  _ = shipping.fleet.open(loop_of([:meilun, :suvarna, :solano], 64), 1, 0)
+  shipping.play_hour()
+  book(edit shipping, cargo, :meilun, :solano)
+  book(edit shipping, 4, :suvarna, :solano)
+  shipping.play_hour()
+  shipping.fleet.switch_class(:albatross)
+  shipping
+}
+
+// The full, empty and spare slots of each sailing so far.
+fn loads(shipping: Shipping) -> List<(Int, Int, Int)> {
+  (shipping.past_weeks + [shipping.this_week])
+    .flat_map(week => week.sailings)
+    .map(sailing => (Int(sailing.full), Int(sailing.empty), Int(sailing.spare)))
+}
+
+test "a ship shrinks at its next call if 12 full boxes stay aboard, and not at sea" {
+  var shipping = switched_with(12)
+  play_until(edit shipping, 101)
+  expect shipping.ledger.slots[0] == 24
+  play_until(edit shipping, 202)
+  expect loads(shipping) == [(12, 0, 12), (12, 0, 0), (0, 0, 12)]
+  expect shipping.ledger.booked_at(:suvarna) == 4
+}
+
+test "with 13 it's loaded as a large ship, and shrinks where they're landed" {
+  var shipping = switched_with(13)
+  play_until(edit shipping, 202)
+  expect loads(shipping) == [(13, 0, 11), (17, 0, 7), (0, 0, 12)]
+}
+
+test "a ship that's switched back before it could shrink never does" {
+  var shipping = switched_with(13)
+  play_until(edit shipping, 102)
+  shipping.fleet.switch_class(:albatross)
+  play_until(edit shipping, 202)
+  expect loads(shipping) == [(13, 0, 11), (17, 0, 7), (0, 0, 24)]
+}
+
+test "this week's plan stands, as far as a ship that has shrunk has room for it" {
+  var shipping = switched_with(3)
+  shipping.plan.loads[(0, 101)] = 17
+  plan = copy shipping.plan
+  play_until(edit shipping, 102)
+  expect shipping.plan == plan and loads(shipping)[1] == (7, 5, 0)
+}
+
+test "Monday's forecast knows at which call a ship will shrink" {
+  for (cargo, spares) in [(12, [0, 12, 12, 8]), (13, [7, 12, 12, 12])] {
+    shipping = switched_with(cargo)
+    calls = forecast.events(shipping, Routes(shipping.fleet))
+      .filter_map(event => if event.what is :call(_, _, spare) { some(Int(spare)) } else { none })
+    expect calls[..4] == spares
+  }
+}
+
 test "closing a service brings every box ashore, and empties it" {
   var shipping = one_way_trade()
   play_weeks(edit shipping, 3)
@@ -341,9 +402,11 @@ fn has_surprise(shipping: Shipping) -> Bool {
   )
 }
 
-// Plays on from the Monday when the holiday ends, for nine weeks or until there's a surprise.
-fn check_spare_slots(take shipping: Shipping) {
+// Plays on from the Monday when the holiday ends, for nine weeks or until there's a surprise. The
+// `switched` services change size just before it.
+fn check_spare_slots(take shipping: Shipping, switched: [Line] = []) {
   play_weeks(edit shipping, 5)
+  for line in switched { shipping.fleet.switch_class(line) }
   routes = Routes(shipping.fleet)
   var monday = copy shipping
   monday.begin_week()
@@ -369,11 +432,39 @@ test "until there's a surprise, the forecast knows how many slots cargo will lea
   check_spare_slots(crowded_services(seed))
 }
 
+test "that holds too when some services have just been switched to 12, and others to 24" (
+  seed: u32,
+) {
+  set_time_limit(120s)
+  var shipping = crowded_services(seed)
+  for line in Line.all[..3] { shipping.fleet.switch_class(line) }
+  check_spare_slots(shipping, switched: Line.all[1..4])
+}
+
+test "after a switch either way, ships sail with just the empties of the next Monday's plan" {
+  var shipping = whole_fleet(), carried = 0
+  play_weeks(edit shipping, 8)
+  for hour in 8 * week_hours..20 * week_hours {
+    if hour % (4 * week_hours) == 0 {
+      for line in Line.all { shipping.fleet.switch_class(line) }
+    }
+
+    shipping.play_hour()
+    for visit in shipping.fleet.visits(hour, hour + 1) {
+      expect shipping.ledger.empties_on(visit.ship.id) == shipping.plan.load(visit.ship.id, hour)
+      carried += shipping.ledger.empties_on(visit.ship.id)
+    }
+  }
+
+  expect carried > 100
+}
+
 type Move =
   | open(first: Port, second: Port, third: Port, sailing_hours: u8, class: Class)
   | close(Line)
   | add_ship(Line)
   | withdraw_ship(Line)
+  | switch_class(Line)
   | set_exports(Port, Exports)
   | set_planning(Bool)
   | set_margin(Margin)
@@ -390,6 +481,7 @@ fn make(edit shipping: Shipping, move: Move) {
     :close(line) => shipping.fleet.close(line)
     :add_ship(line) => shipping.fleet.add_ship(line, shipping.hour)
     :withdraw_ship(line) => shipping.fleet.withdraw_ship(line)
+    :switch_class(line) => shipping.fleet.switch_class(line)
     :set_exports(port, exports) => shipping.trade.set_exports(port, exports)
     :set_planning(is_on) => shipping.is_planning = is_on
     :set_margin(margin) => shipping.margin = margin
@@ -399,9 +491,6 @@ fn make(edit shipping: Shipping, move: Move) {
 fn check_ships(shipping: Shipping) {
   (fleet, slots) = (shipping.fleet, shipping.ledger.slots)
   for ship in fleet.idle_ships() { expect slots[ship] == 0 }
-  for _, service in fleet.services {
-    expect service.ships.all(ship => slots[ship.id] <= service.class.slots)
-  }
 
   // This would be more if a ship were on two services.
   expect fleet.idle_ships().size + fleet.services.values().sum(service => service.ships.size) == 24
@@ -478,6 +567,22 @@ test "the books also balance in long games, where services meet and close, and p
   }
 
   expect delivered > 1000 and stranded > 100 and lost > 100 and sent_slowly > 100
+}
+
+test "and in long games where sizes are switched all the time, and some ships are too full to shrink" {
+  set_time_limit(120s)
+  var resized = 0, kept_large = 0
+  for seed in 0..8 {
+    var shipping = Shipping(), rng = random.new(seed), game = List<(Move, u8)>()
+    for port in Port.all { shipping.trade.set_exports(port, 30) }
+    _ = shipping.fleet.open(loop_of([:meilun, :kaishan, :norhaven, :bellmouth]), 4, 0)
+    for turn in long_game(seed) { game += [(:switch_class(Line.all[rng.below(4)]), 0), turn] }
+    audit = play_audited(edit shipping, game)
+    resized += audit.resized
+    kept_large += audit.kept_large
+  }
+
+  expect resized > 100 and kept_large > 20
 }
 
 test "the logbook forgets the weeks before its period, but not where a box became empty in them" {
