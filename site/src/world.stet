@@ -83,7 +83,7 @@ fn World.advance(edit self, hours: F64, seconds: F32) {
 
   if edit @diary is some(story) { story.note(hours, @stowage.boxes[story.id].box.status) }
   @stowage.fade(hours)
-  vessels.update(edit @vessels, @shipping.fleet, @courses, @hours, seconds)
+  vessels.update(edit @vessels, @shipping, @courses, @hours, seconds)
   berthing.make_room(edit @vessels, @view, F32(hours))
   @wakes.trail(@vessels, @shipping.ledger, @hours)
 }

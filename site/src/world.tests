@@ -1,6 +1,8 @@
 import ./map/globe
 import ./map/harbors { harbor_of }
 import ./map/sketch { Sketch }
+import ./picture/heaps { Layout }
+import ./picture/hulls { Hull }
 import ./rules/census { Census }
 
 test "a ship is at a port's berth whenever the rules have it call there, and never jumps" {
@@ -39,6 +41,54 @@ test "the piles in the picture hold just what the ledger says, with one box in e
       expect stowage.size_of(:deck(ship)) == ledger.cargo_on(ship) + ledger.empties_on(ship)
     }
   }
+}
+
+fn slots_drawn(world: World, ship: Int) -> Int {
+  hull = Hull(world.vessels[ship], world.view)
+  (hull.rows * hull.abreast).to_int_clamped(0, 99)
+}
+
+test "a ship is drawn at its old size until it next arrives, even if it has never called" {
+  for hours_before in [0.0, 168.0] {
+    var world = World()
+    line = world.open([Leg { port: :tamoa }, Leg { port: :solano }])
+    world.step(hours_before / hours_a_second)
+    world.shipping.fleet.switch_class(line)
+    world.shipping.fleet.add_ship(line, world.shipping.hour)
+    switched_at = copy world.shipping.hour
+    expect world.vessels[12..14].any(vessel => vessel.is_at_sea)
+
+    // Ships 12 and 13 were there before the switch, and 14 has been added since.
+    for _ in 0..400 {
+      world.step(0.025)
+      calls = world.shipping.fleet.visits(switched_at, world.shipping.hour)
+      for ship in 0..15 {
+        is_waiting = ship is 12 | 13 and not calls.any(visit => visit.ship.id == ship)
+        expect slots_drawn(world, ship) == if is_waiting { 12 } else { 24 }
+      }
+    }
+
+    expect slots_drawn(world, 12) == 24 and slots_drawn(world, 13) == 24
+  }
+}
+
+test "the boxes that wait for the crane on a ship that has shrunk are still drawn on its deck" {
+  var world = World(), extra = 0
+  for line in [Line.albatross, :petrel] { world.shipping.fleet.switch_class(line) }
+  for _ in 0..400 {
+    world.step(0.05)
+    layout = Layout(world)
+    for stowed in world.stowage.boxes.filter(stowed => stowed.flown(world.hours) == 0) {
+      :deck(ship) = stowed.before.pile else continue
+      hull = layout.ships[ship]
+      away = layout.pose_of(stowed, world.hours).center - hull.center
+      expect away.dot(hull.forward).abs() < hull.half_deck().x
+      expect away.cross(hull.forward).abs() < hull.half_deck().y
+      if stowed.before.index >= slots_drawn(world, ship) { extra += 1 }
+    }
+  }
+
+  expect extra > 0
 }
 
 fn eastward_empties(world: World) -> Int {

@@ -107,3 +107,17 @@ test "ships that are added while the world is paused find room too" {
 
   expect pairs >= 3
 }
+
+test "ships that grow in a crowded harbor find room too" {
+  set_time_limit(120s)
+  var world = World(), pairs = 0
+  line = world.open([Leg { port: :norhaven }, Leg { port: :bellmouth }], ships: 12)
+  world.step(10)
+  world.shipping.fleet.switch_class(line)
+  for _ in 0..200 {
+    world.step(0.05)
+    pairs += check_berths(world)
+  }
+
+  expect pairs > 400 and world.vessels.all(vessel => vessel.class == :liner)
+}

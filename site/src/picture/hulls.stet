@@ -1,7 +1,7 @@
 // The ships, seen from above. Their containers are drawn by boxes.stet.
 import gpu
 import graphics { RenderPass }
-import shading { Quad, Rgb, Rgba, Vec2, black, exp, saturate, sin, smoothstep, srgb, vec2 }
+import shading { Quad, Rgb, Rgba, Vec2, black, exp, modulo, saturate, sin, smoothstep, srgb, vec2 }
 import ../map/globe { View }
 import ../motion/vessels { Vessel }
 import ./colors
@@ -37,10 +37,12 @@ pub fn Hull.new(vessel: Vessel, view: View) -> Hull {
   }
 }
 
-// Slots are numbered from the bow.
-pub fn Hull.slot(self, number: Int) -> Vec2 {
-  row = ((F32(number) + 0.5) / @abreast).floor()
-  from_middle = vec2(@rows - 1, @abreast - 1) / 2 - vec2(row, F32(number) - row * @abreast)
+// Slots are numbered from the bow. A ship that has just shrunk may have more boxes than slots until
+// the crane has lifted them, and those stand on top of the others.
+pub fn Hull.slot(self, index: Int) -> Vec2 {
+  number = modulo(F32(index), @rows * @abreast)
+  row = ((number + 0.5) / @abreast).floor()
+  from_middle = vec2(@rows - 1, @abreast - 1) / 2 - vec2(row, number - row * @abreast)
   @center + (from_middle * slot_size).rotate(@forward)
 }
 

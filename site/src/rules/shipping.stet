@@ -8,6 +8,7 @@ import ./ledger { Ledger }
 import ./planner { Plan }
 import ./ports { Port }
 import ./routes { Routes, is_nearer }
+import ./service { Class, Ship }
 import ./tally { Tally }
 import ./trade { Trade }
 import ./week { Itinerary, Sailing, Week }
@@ -42,6 +43,11 @@ pub fn Shipping.new(homes: [Port] = Port.all) -> Shipping {
 pub fn Shipping.week(self) -> Int { @hour / week_hours }
 
 pub fn Shipping.season(self) -> Season { calendar.season_of(@week()) }
+
+// The size that a ship has now, which may not yet be the one that's been chosen.
+pub fn Shipping.class_of(self, ship: Ship) -> Class {
+  Class.all.first_where(class => class.slots == @ledger.slots[ship.id]) else ship.joined_as
+}
 
 pub fn Shipping.play_hour(edit self) {
   if @hour % week_hours == 0 { @begin_week() }
