@@ -16,7 +16,7 @@ dialog.help { width: 38rem; max-width: calc(100vw - 2rem); }
 dialog.help h2 { outline: none; }
 dialog.help p { color: inherit; }
 
-.dock { grid-area: dock; display: grid; grid-template-columns: minmax(15.5rem, 3fr) minmax(18rem, 5fr) minmax(16rem, 3.8fr) minmax(18.5rem, 4fr); height: 8.6rem; overflow-x: auto; background: #0c131d; border-top: 1px solid #ffffff1c; }
+.dock { grid-area: dock; display: grid; grid-template-columns: minmax(15.5rem, 3fr) minmax(18rem, 4.4fr) minmax(16rem, 3.8fr) minmax(18.5rem, 4.6fr); height: 8.6rem; overflow-x: auto; background: #0c131d; border-top: 1px solid #ffffff1c; }
 .dock section { display: flex; flex-direction: column; gap: 0.35rem; min-width: 0; min-height: 0; padding: 0.65rem 1.1rem; line-height: 1.4; }
 .dock section + section { border-left: 1px solid #ffffff12; }
 .dock header { display: flex; align-items: center; justify-content: space-between; gap: 0.5rem; height: 1.3rem; flex: none; white-space: nowrap; }

@@ -19,6 +19,16 @@ pub fn open_world(has_touch: Bool = false) -> BrowserTab {
   tab
 }
 
+// The page has its tags, but hasn't yet played another hour.
+pub fn open_at_once() -> BrowserTab {
+  tab = open_blank_tab()
+  tab.add_gpu()
+  tab.set_frame_rate(4)
+  tab.visit("/")
+  tab.set_gpu_drawing(false)
+  tab
+}
+
 pub fn view_of(tab: BrowserTab) -> View {
   box = tab.bounding_box(css("canvas"))
   View { window: vec2(F32(box.width), F32(box.height)) }

@@ -53,6 +53,13 @@ pub view Help() {
         "and ${hourly_dollars * day_hours} a day aboard. It expects trade to stay as it is, so any "
         "change catches it out."
       </p>
+      <h3>"Small ships or large"</h3>
+      <p>
+        "A service's row shows its size of ship, 12 or 24 slots. Press that to switch to the other, "
+        "which costs nothing. Each ship changes as it next arrives in port, and keeps its timetable. "
+        "A large ship can only shrink where no more than 12 full boxes stay aboard, so a busy one "
+        "may stay large for a long time. The planner allows for the switch from next Monday."
+      </p>
       <h3>"The logbook"</h3>
       <p>
         "The logbook tells what happened in the last 4, 13 or 52 finished weeks. Keep its headline, "
@@ -85,6 +92,7 @@ pub view Help() {
           "Drag the sea to turn the globe. Orissay and Lastlight are neighbors round the back."
         </li>
         <li>"Find out from the logbook why Kaishan loses orders in the course of a year."</li>
+        <li>"Compare a few large ships with twice as many small ones, on the same loop."</li>
         <li>"Reach every port, and fill every order."</li>
       </ul>
       <h3>"Keys"</h3>

@@ -1,4 +1,4 @@
-// The list of services, where ships are added and taken off.
+// The list of services, where ships are added, taken off and switched to the other size.
 import icons { Icon }
 import ../picture/colors
 import ../rules/report { ServiceReport }
@@ -21,6 +21,7 @@ pub view Services() {
 
 view Row(service: ServiceReport) {
   live line = service.line
+  live slots = service.class.slots
 
   <li>
     <b style.color="{colors.css(colors.line_hex(@line))}">{@line.title}</b>
@@ -35,32 +36,42 @@ view Row(service: ServiceReport) {
         <i style.color="{colors.css(colors.port_hex(port))}"></i>
       }
     </span>
-    <button
-      class="ghost icon small"
-      aria-label="Take a ship off {@line.title}"
-      disabled={service.ships <= 1}
-      on.click={state.withdraw_ship(@line)}
-    >
-      <Icon name={icons.minus}/>
-    </button>
-    <span class="ships">
-      if service.ships == 0 { "closing" } else { {service.ships.with_noun("ship", "ships")} }
-    </span>
-    <button
-      class="ghost icon small"
-      aria-label="Add a ship to {@line.title}"
-      disabled={not service.can_grow}
-      on.click={state.add_ship(@line)}
-    >
-      <Icon name={icons.plus}/>
-    </button>
-    <button
-      class="ghost icon small"
-      aria-label="Close {@line.title}"
-      disabled={service.ships == 0}
-      on.click={state.close(@line)}
-    >
-      <Icon name={icons.x}/>
-    </button>
+    <div class="controls">
+      <button
+        class="size small"
+        aria-label="{@line.title}'s ships: {@slots} slots. Switch to {service.class.other().slots}"
+        disabled={service.ships == 0}
+        on.click={state.switch_class(@line)}
+      >
+        "{@slots} slots"
+      </button>
+      <button
+        class="ghost icon small"
+        aria-label="Take a ship off {@line.title}"
+        disabled={service.ships <= 1}
+        on.click={state.withdraw_ship(@line)}
+      >
+        <Icon name={icons.minus}/>
+      </button>
+      <span class="ships">
+        if service.ships == 0 { "closing" } else { {service.ships.with_noun("ship", "ships")} }
+      </span>
+      <button
+        class="ghost icon small"
+        aria-label="Add a ship to {@line.title}"
+        disabled={not service.can_grow}
+        on.click={state.add_ship(@line)}
+      >
+        <Icon name={icons.plus}/>
+      </button>
+      <button
+        class="ghost icon small"
+        aria-label="Close {@line.title}"
+        disabled={service.ships == 0}
+        on.click={state.close(@line)}
+      >
+        <Icon name={icons.x}/>
+      </button>
+    </div>
   </li>
 }

@@ -100,6 +100,11 @@ pub fn withdraw_ship(line: Line) {
   refresh()
 }
 
+pub fn switch_class(line: Line) {
+  @world.shipping.fleet.switch_class(line)
+  refresh()
+}
+
 pub fn close(line: Line) {
   @world.shipping.fleet.close(line)
   refresh()

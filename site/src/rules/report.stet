@@ -5,7 +5,7 @@ import ./fleet { Line }
 import ./forecast { Margin }
 import ./ports { Exports, Port }
 import ./routes { Routes }
-import ./service { Service }
+import ./service { Class, Service }
 import ./shipping { Shipping }
 import ./tally { Tally }
 
@@ -21,6 +21,7 @@ pub data ServiceReport {
   key line: Line,
   ports: List<Port>,
   ships: Size,
+  class: Class,
   weekly_slots: Size,
   days: Size,
   can_grow: Bool,
@@ -80,6 +81,7 @@ fn on_service(line: Line, service: Service, idle_ships: Size) -> ServiceReport {
     line,
     ports: service.stops.map(stop => stop.port),
     ships,
+    class: service.class,
     weekly_slots: ships * service.class.slots * week_hours / service.round_trip(),
     days: service.round_trip().ceil_div(day_hours),
     can_grow: idle_ships > 0 or ships < service.ships.size,

@@ -1,6 +1,6 @@
 import test_tabs { BrowserTab, css, open_blank_tab, open_tab, wait }
 import ../../helpers {
-  check_tags_are_clear, color_of, drag_tag, drag_through, is_near, numbers, open_world, pass_time,
+  check_tags_are_clear, color_of, drag_tag, drag_through, is_near, numbers, open_at_once, open_world, pass_time,
 }
 import ../../map/harbors { harbor_of }
 import ../../rules/fleet { Line }
@@ -15,16 +15,6 @@ fn play_weeks(tab: BrowserTab, weeks: Int) {
   wait(200ms * (weeks * 168 / 20))
   tab.click("Play")
   wait(200ms * (weeks * 168 % 20 / 4))
-}
-
-// The page has its tags, but hasn't yet played another hour.
-fn open_at_once() -> BrowserTab {
-  tab = open_blank_tab()
-  tab.add_gpu()
-  tab.set_frame_rate(4)
-  tab.visit("/")
-  tab.set_gpu_drawing(false)
-  tab
 }
 
 test "the button or L opens and closes the logbook, and the focus follows" {

@@ -1,0 +1,140 @@
+import test_tabs { BrowserTab, css, wait }
+import ../helpers { open_at_once, open_world }
+import ../rules/fleet { Line }
+import ../rules/ports { Port }
+
+with test_tabs
+
+fn draw(tab: BrowserTab, ports: [Port]) {
+  for port in ports { tab.press_in("{port.title}'s exports", "enter") }
+  tab.press("enter")
+}
+
+// This is what a screen reader is told.
+fn control(line: Line, slots: Int) -> Text {
+  "{line.title}'s ships: {slots} slots. Switch to {36 - slots}"
+}
+
+fn sizes(tab: BrowserTab) -> List<Text> { tab.texts(css(".services .size")) }
+
+fn weekly_slots(tab: BrowserTab) -> List<Text> {
+  List.filled_by(tab.count(css(".stops")), row => {
+    tip = tab.attribute(css(".services li:nth-child({row + 1}) .stops"), "data-tip") else never
+    "{(tip.cut_last(',').1 else never).trim()}"
+  })
+}
+
+test "a row shows its size of ship, and a switch changes that row at once, and no other" {
+  set_time_limit(20m)
+  tab = open_at_once()
+  expect sizes(tab) == ["24 slots", "24 slots"]
+  draw(tab, [:tamoa, :solano])
+  expect sizes(tab) == ["24 slots", "24 slots", "12 slots"]
+  expect weekly_slots(tab) == ["28 slots a week", "29 slots a week", "16 slots a week"]
+
+  tab.click(control(:tern, 12))
+  expect sizes(tab) == ["24 slots", "24 slots", "24 slots"]
+  expect weekly_slots(tab) == ["28 slots a week", "29 slots a week", "33 slots a week"]
+  expect tab.texts(css(".ships")) == ["6 ships", "6 ships", "2 ships"]
+}
+
+test "two quick presses switch a size and switch it back" {
+  set_time_limit(20m)
+  tab = open_world(has_touch: true)
+  tab.set_gpu_drawing(false)
+  for slots in [24, 12] { tab.tap(control(:petrel, slots)) }
+  tab.double_click(control(:albatross, 24))
+  expect sizes(tab) == ["24 slots", "24 slots"]
+}
+
+test "Enter and the space bar switch a size, and the focus stays on the control" {
+  set_time_limit(20m)
+  tab = open_at_once()
+  draw(tab, [:norhaven, :kaishan])
+  expect tab.texts(css(".ships"))[2] == "4 ships" and weekly_slots(tab)[2] == "27 slots a week"
+  tab.focus(css(".services li:last-child .stops"))
+  tab.press("tab")
+  tab.press("enter")
+  expect tab.is_focused(control(:tern, 12)) and weekly_slots(tab)[2] == "13 slots a week"
+  tab.press("space")
+  expect tab.is_focused(control(:tern, 24)) and weekly_slots(tab)[2] == "27 slots a week"
+}
+
+// At four frames a second, fast forward plays 25 hours in a frame, and Play 5. So this may go on
+// for up to four hours more.
+fn play_hours(tab: BrowserTab, hours: Int) {
+  tab.click("Fast forward")
+  wait(250ms * (hours / 25))
+  tab.click("Play")
+  wait(250ms * (hours % 25).ceil_div(5))
+}
+
+fn terns_legs(tab: BrowserTab) -> List<Text> { tab.texts(css(".loop:last-child tbody tr")) }
+
+test "an added ship has the chosen size, a closing service can't switch, and a new one starts afresh" {
+  set_time_limit(20m)
+  tab = open_at_once()
+  draw(tab, [:tamoa, :solano])
+  tab.click(control(:tern, 12))
+  tab.click("Add a ship to Tern")
+  play_hours(tab, 4 * 168)
+  tab.press("l")
+  tab.click("4 weeks")
+  expect terns_legs(tab)[0] == "Tamoa → Solano 9 11 0 205 0"
+
+  tab.click("Close Tern")
+  expect tab.is_disabled(control(:tern, 24)) and not tab.is_disabled(control(:petrel, 24))
+  play_hours(tab, 168)
+  expect tab.texts(css(".services b")) == ["Albatross", "Petrel"]
+  draw(tab, [:tamoa, :solano])
+  expect tab.is_visible(control(:tern, 12)) and weekly_slots(tab)[2] == "16 slots a week"
+}
+
+// One of them has 12 stops.
+fn open_six(has_touch: Bool) -> BrowserTab {
+  tab = open_world(has_touch: has_touch)
+  tab.set_gpu_drawing(false)
+  tab.click("Pause")
+  draw(tab, [:tamoa, :solano])
+  draw(tab, [:orissay, :lastlight])
+  draw(tab, [:meilun, :suvarna])
+  draw(tab, Port.all + Port.all[1..3])
+  tab
+}
+
+// Scrolls down a little at a time, by finger or by wheel, until all of the target is in view.
+fn reach(tab: BrowserTab, target: Str, has_touch: Bool) {
+  list = css(if has_touch { ".dock" } else { ".services ul" })
+  for _ in 0..40 {
+    (box, frame) = (tab.bounding_box(target), tab.bounding_box(list))
+    expect frame.x <= box.x and box.x + box.width <= frame.x + frame.width
+    if frame.y <= box.y and box.y + box.height <= frame.y + frame.height { return }
+    if has_touch {
+      tab.finger_down(list, 8.0, 200.0)
+      for y in [170.0, 120.0] { tab.finger_move(list, 8.0, y) }
+      tab.finger_up()
+    } else {
+      tab.scroll_by(list, 0.0, 20.0)
+    }
+
+    wait(600ms)
+  }
+
+  panic("it can't be scrolled into view")
+}
+
+test "with six services, each control can be reached and used, and nothing scrolls sideways" {
+  set_time_limit(20m)
+  (width, height, has_touch) = each((1440, 900, false), (1100, 720, false), (390, 800, true))
+  tab = open_six(has_touch)
+  tab.resize(width, height)
+  before = [24, 24, 12, 12, 12, 24]
+  for row, line in Line.all {
+    target = control(line, before[row])
+    reach(tab, target, has_touch)
+    if has_touch { tab.tap(target) } else { tab.click(target) }
+  }
+
+  expect sizes(tab) == before.map(slots => "{36 - slots} slots")
+  for box in ["html", ".dock", ".services ul"] { expect not tab.overflows_horizontally(css(box)) }
+}
