@@ -1,8 +1,8 @@
 import test_tabs { css, open_tab, wait }
 import ./helpers {
-  brightness, check_card_is_clear, check_tags_are_clear, color_of, colors_along, colors_down,
-  drag_through, is_near, numbers, open_world, pass_time, pixel_of, point_at, slide_to, tag_note,
-  touch_through, twin_of, view_of, yard_pixel, zoom_of,
+  boxes_under_tags, brightness, check_card_is_clear, check_tags_are_clear, color_of, colors_along,
+  colors_down, drag_through, is_near, numbers, open_world, pass_time, pixel_of, point_at, slide_to,
+  tag_note, touch_through, twin_of, view_of, yard_pixel, zoom_of,
 }
 import ./map/harbors { harbor_of }
 import ./picture/colors
@@ -525,4 +525,21 @@ test "on a phone, every tag is wholly on the screen and clear of the others, ser
 
   expect tab.count(css(".tag em")) == 9
   check_tags_are_clear(tab)
+}
+
+test "on a phone, no tag hides a box of any heap as the page opens" {
+  set_time_limit(20m)
+  tab = open_world(has_touch: true)
+  tab.set_gpu_drawing(false)
+  tab.resize(390, 800)
+  wait(200ms)
+  world = twin_of(tab)
+  expect Port.all.map(port => boxes_under_tags(tab, world, port)) == List.filled(9, 0)
+
+  // The tags that have moved to the window's edges still have room for their captions.
+  for port in [Port.lastlight, :orissay] {
+    tab.hover("{port.title}'s exports")
+    caption = tab.bounding_box(css(".tag:hover .caption"))
+    expect caption.x >= 0 and caption.x + caption.width <= 390
+  }
 }

@@ -155,3 +155,17 @@ pub fn check_tags_are_clear(tab: BrowserTab) {
     }
   }
 }
+
+// How many of the boxes in a port's yard are under some tag, even in part.
+pub fn boxes_under_tags(tab: BrowserTab, world: World, port: Port) -> Int {
+  tags = Port.all.map(other => tab.bounding_box("{other.title}'s exports"))
+  layout = Layout(world)
+  world.stowage.boxes.filter(stowed => stowed.spot.pile == :yard(port)).count(stowed => {
+    pose = layout.pose_at(stowed.spot)
+    (from, to) =
+      (world.view.to_pixel(pose.center - pose.size / 2), world.view.to_pixel(pose.center + pose.size / 2))
+    tags.any(
+      tag => tag.x < to.x and from.x < tag.x + tag.width and tag.y < to.y and from.y < tag.y + tag.height
+    )
+  })
+}

@@ -25,3 +25,16 @@ em { line-height: 1; }
 
 .caption { display: none; position: absolute; top: 115%; left: 50%; translate: -50%; padding: 0.2em 0.5em; color: white; background: inherit; border-radius: inherit; pointer-events: none; }
 .tag:hover .caption, .tag.held .caption, .tag:focus-visible .caption { display: block; }
+
+/* On a phone the map shrinks and the words can't. So the tags are narrower, and those that would
+   hang over a neighbor's heap step aside, in Orissay's case as far as the window's edge. */
+@media (max-width: 500px) {
+  .words { padding-inline: 0.3em; }
+  .lever { flex-direction: column; width: 1.6em; }
+  .at-bellmouth { translate: -1vw 6px; }
+  .at-lastlight { translate: -11vw 6px; }
+  .at-kaishan { translate: -60% 6px; }
+  .at-orissay { translate: calc(10.5vw - 100%) 6px; }
+  .at-lastlight .caption { left: 0; translate: none; }
+  .at-orissay .caption { left: 100%; translate: -100%; }
+}

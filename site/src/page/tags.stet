@@ -43,7 +43,7 @@ view Tag(figures: PortReport) {
   }
 
   <div
-    class="tag"
+    class="tag at-{@port.name}"
     class.held={@grip is not none}
     role="slider"
     tabindex="0"
