@@ -19,6 +19,9 @@ h2 em { color: var(--cargo); }
 .pages :global(thead th) { font-size: 0.85em; font-weight: 400; line-height: 1.15; white-space: normal; vertical-align: bottom; color: #93a2b3; border-color: #8a806880; }
 .pages :global(:is(th, td):first-child) { padding-left: 0.2rem; }
 
+/* The cells have no background, so the table's own hover would show only past each end of a row. */
+.pages :global(tbody tr) { --row-background: transparent; }
+
 @media (max-width: 700px) {
   .logbook { --margin: 0.8rem; }
   h2 { font-size: 1.2em; }
