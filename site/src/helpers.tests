@@ -162,10 +162,15 @@ pub fn boxes_under_tags(tab: BrowserTab, world: World, port: Port) -> Int {
   layout = Layout(world)
   world.stowage.boxes.filter(stowed => stowed.spot.pile == :yard(port)).count(stowed => {
     pose = layout.pose_at(stowed.spot)
-    (from, to) =
-      (world.view.to_pixel(pose.center - pose.size / 2), world.view.to_pixel(pose.center + pose.size / 2))
+    (from, to) = (
+      world.view.to_pixel(pose.center - pose.size / 2),
+      world.view.to_pixel(pose.center + pose.size / 2),
+    )
     tags.any(
-      tag => tag.x < to.x and from.x < tag.x + tag.width and tag.y < to.y and from.y < tag.y + tag.height
+      tag => tag.x < to.x
+        and from.x < tag.x + tag.width
+        and tag.y < to.y
+        and from.y < tag.y + tag.height
     )
   })
 }

@@ -430,8 +430,12 @@ pub fn Ledger.work(edit self, call: Call, planned: Size, hour: Int, refit_to: Si
 // Empties have only passed between the ship and its port, and the orders and slots are as they
 // were.
 spec fn only_traded_empties(before: Ledger, after: Ledger, call: Call) -> Bool {
+  after.slots == before.slots and keeps_empties(before, after, call)
+}
+
+// The same, except that the ship may have changed size.
+spec fn keeps_empties(before: Ledger, after: Ledger, call: Call) -> Bool {
   after.orders == before.orders
-    and after.slots == before.slots
     and after.empties_on(call.ship) + after.empties_at(call.port)
       == before.empties_on(call.ship) + before.empties_at(call.port)
     and every port: Port {
@@ -482,6 +486,12 @@ fn Ledger.discharge(edit self, call: Call, hour: Int) {
 // The empties that don't fit go ashore.
 fn Ledger.refit(edit self, call: Call, slots: Size) {
   proved require @cargo_on(call.ship) <= slots
+  claim @slots == (old @slots).with_item_at(call.ship, slots)
+  claim only_loaded(old self, self, call)
+  claim keeps_empties(old self, self, call)
+  claim @waiting_for(call) == old @waiting_for(call)
+  claim @cargo_on(call.ship) == old @cargo_on(call.ship)
+  claim @empties_on(call.ship) == min(old @empties_on(call.ship), @spare_slots(call.ship))
 
   @trim_empties(call, min(@empties_on(call.ship), slots - @cargo_on(call.ship)))
   @slots[call.ship] = slots

@@ -10,7 +10,9 @@ pub table Class | slots: Size {
   liner         | 24
 }
 
-pub fn Class.other(self) -> Class { if self is :feeder { :liner } else { :feeder } }
+pub fn Class.other(self) -> Class {
+  if self is :feeder { :liner } else { :feeder }
+}
 
 // `sailing_hours` is how long it takes to reach the next stop.
 pub data Stop { port: Port, sailing_hours: Size }
@@ -23,8 +25,8 @@ pub data Ship { id: ShipId, start: Int, joined_as: Class, is_retiring: Bool = fa
 // A ship arrived at this stop `hours` ago. It's at sea again once those pass `hours_in_port`.
 pub data Progress { stop: Size, hours: Size }
 
-// `class` is the size that's been chosen, which its ships take on as they call. The fleet gives each
-// service that it opens a new `serial`, since names are used again.
+// `class` is the size that's been chosen, which its ships take on as they call. The fleet gives
+// each service that it opens a new `serial`, since names are used again.
 pub data Service { stops: List<Stop>, class: Class, ships: List<Ship> = [], serial: Int = 0 }
   where stops.size >= 2
 

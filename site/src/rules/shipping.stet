@@ -119,6 +119,13 @@ spec fn is_full_of_cargo(ledger: Ledger, ship: ShipId) -> Bool {
     == ledger.slots[ship]
 }
 
+spec fn cargo_going_further(ledger: Ledger, visit: Visit) -> Int {
+  ledger.containers.count(box => box.status is :laden(on, _, _) and on == visit.ship.id)
+    - ledger.containers.count(
+      box => box.status is :laden(on, off_at, _) and on == visit.ship.id and off_at == visit.port
+    )
+}
+
 spec fn tells_of(sailing: Sailing, ledger: Ledger, ship: ShipId) -> Bool {
   sailing.full == ledger.containers.count(box => box.status is :laden(on, _, _) and on == ship)
     and sailing.empty == ledger.containers.count(box => box.status == :returning(ship))
@@ -155,9 +162,7 @@ fn Shipping.receive(edit self, visit: Visit) {
   // A working ship sails at the size that's been chosen, unless too much cargo stays aboard. It
   // then keeps the size that it had. No other ship's size changes, and nor does any timetable.
   spec chosen = (old @fleet).services[visit.line].class.slots
-  spec staying = (old @ledger).containers.count(
-    box => box.status is :laden(on, off_at, _) and on == visit.ship.id and off_at != visit.port
-  )
+  spec staying = cargo_going_further(old @ledger, visit)
   claim visit.ship.is_retiring
     or @ledger.slots[visit.ship.id]
       == if staying <= chosen { chosen } else { (old @ledger).slots[visit.ship.id] }

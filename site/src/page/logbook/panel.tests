@@ -1,6 +1,7 @@
 import test_tabs { BrowserTab, css, open_blank_tab, open_tab, wait }
 import ../../helpers {
-  check_tags_are_clear, color_of, drag_tag, drag_through, is_near, numbers, open_at_once, open_world, pass_time,
+  check_tags_are_clear, color_of, drag_tag, drag_through, is_near, numbers, open_at_once,
+  open_world, pass_time,
 }
 import ../../map/harbors { harbor_of }
 import ../../rules/fleet { Line }
