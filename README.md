@@ -36,38 +36,47 @@ is planned. The claims about ships read the boxes for themselves, and not throug
 - A call or a withdrawal always ends, and can't panic unless the count of hours overflows.
 - Filling an order books one of that port's empties for that customer. An import is empty once its
   three days are up, and not before. Canceling empties only one quay's cargo for one customer.
-- Of these steps, only filling strikes off an order. Once a ship is launched, only its withdrawal
-  changes its slots.
+- Of these steps, only filling strikes off an order. Once a ship is launched, only its own call or
+  its withdrawal changes its slots. A call gives it the size that's asked for if the cargo that
+  stays aboard fits, and otherwise leaves its size alone. The rules above hold at the size that it
+  sails at.
 
-More are proved in routes.stet, service.stet and shipping.stet. Their terms and limits are below.
+More are proved in routes.stet, service.stet, fleet.stet and shipping.stet. Their terms and limits
+are below.
 
 - Once a box has waited a week on a quay, no working ship that would bring it nearer sails without
   it, unless all of its slots hold cargo.
 - Cargo is only booked to a port that's nearer to its customer. So while the services stay as they
   are, it never goes round in circles.
-- Which size of ship a loop of so many hours gets, and which orders a port accepts.
+- Which size of ship a loop of so many hours starts with, and which orders a port accepts.
+- A switch changes that service's chosen size and nothing else in the fleet, and a second undoes it.
+- A working ship leaves each call at its service's chosen size, unless more cargo stays aboard than
+  that holds. The call changes no other ship's size, and no timetable.
 
 The logbook's are in journal.stet, ledger.stet, shipping.stet, logbook.stet and headline.stet.
 
 - A reading of the journal gives just the empties that each port has, and moves no box.
 - Every port's balance comes out exactly, and starts and ends with the readings at its period's ends.
 - A call is written down as one sailing, unless it's a withdrawn ship's last. That has the cargo and
-  the empties that are really aboard, and with its spare slots they add up to the ship's. A leg's
-  full, empty and spare add up to the slots of its sailings.
+  the empties that are really aboard, and with its spare slots they add up to the ship's, at the
+  size that it then has. A leg's full, empty and spare add up to the slots of its sailings.
 - The headline's division gives the nearest whole number, with halves rounded up.
 
 Each proof stops at its own step. What feeds the steps is **only tested**: which ports are linked,
 how long the quickest journeys are, which ports a ship goes on to, which ships take cargo that isn't
 overdue, which of the nearer ports it gets off at, how long a drawn loop takes, what's canceled, and
-that each step is taken at the right hour, for the right port and with the right slots. So are these:
+that each step is taken at the right hour, and for the right port. So are these:
 
 - Every order is filled, lost or refused, and all cargo arrives unless it's left with no route. A
-  second set of books follows each box, hour by hour, through random games in which services open
-  and close. It also works out the journeys for itself, and checks each booking.
+  second set of books follows each box, hour by hour, through random games in which services open,
+  close and switch size. It also works out the journeys and each ship's size for itself, and checks
+  each booking.
 - In the same games, a clerk keeps a second logbook, and compares all three periods each week. That
   checks when the readings are taken, which column each empty is counted in, where it last became
   empty, which week and row each sailing belongs to, the two kinds of refusal, and the spending.
-- The trade goes the same way whether or not the logbook is used.
+- The trade goes the same way whether or not the logbook is used, or a size is switched and switched
+  straight back. Until one is switched, sample years give the figures that they always did.
+- A ship that's added has the chosen size, and each ship is drawn at the size that it has.
 - In two sample worlds, one quick ship beside a long loop costs under 1% of its trade, or adds to it.
 - No plan asks for a box that its port needs this week.
 - Unless its search is stopped, as described below, the plan is the best of all the loadings that
@@ -76,16 +85,18 @@ that each step is taken at the right hour, for the right port and with the right
 - In nine weeks of steady trade between two ports, no order is lost that a ship could have brought a
   box for.
 - Until the trade or the services change, or an order is refused for a backlog or filled late, the
-  forecast knows just how many slots cargo will leave at each call.
+  forecast knows just how many slots cargo will leave at each call, even just after a switch.
 - The forecast counts on no slot of a ship that's being withdrawn. In a sample year with all 24
   ships, each sails with just the empties that were planned.
 - Lanes stay at sea, and the picture's piles hold what the ledger says. No moored ship lies on
   another, with a crowd at any port or all 24 on one short loop.
-- The ports, ships, boxes, wakes and shortages are drawn where they should be, and the page's figures
-  are right. Messages keep clear of the followed box's card, in windows from 320 to 1,440 pixels
-  wide. The nine tags are in view and apart at 390 by 800, and beside the logbook at 1,440 by 900.
-  The mouse, the wheel, the keys, a finger and a pinch do what they should. Those tests use a GPU
-  and a touch screen that are simulated in software. It hasn't been tried on real ones.
+- The ports, ships, boxes, wakes and shortages are drawn where they should be, and the page's
+  figures are right. Messages keep clear of the followed box's card, in windows from 320 to 1,440
+  pixels wide. The nine tags are in view and apart at 390 by 800, and beside the logbook at 1,440 by
+  900. At 390 by 800 they hide no box in any yard as the page opens. At both sizes, each of six
+  services' controls can be reached. The mouse, the wheel, the keys, a finger and a pinch do what
+  they should. Those tests use a GPU and a touch screen that are simulated in software. It hasn't
+  been tried on real ones.
 
 It's **checked at run time** that a service has at least two stops, that a ship which calls has a
 service, that only a ship that's laid up is launched, and that a logbook has a week to cover.
@@ -121,6 +132,8 @@ Where SPEC.md is silent, the world goes by these:
   with ships of 12 slots, and a longer one 24.
 - A tall heap's boxes are drawn smaller, so go by its tag for the number of empties. A port with no
   service gives that too.
+- In a window up to 500 pixels wide the tags are narrower, and four hang to one side of their yards.
+  A heap that grows tall or wide can still reach under one.
 - Ships at one berth make room for each other. That's only in the picture, and delays none of them.
   Ships that are under way may still cross, out at sea or in a very crowded harbor.
 - Nothing is saved. A reload is how a student starts again.
@@ -130,7 +143,8 @@ A service's size of ship can be switched at any time, unless it's closing, and t
 - Its row and its slots a week show the choice at once, and a ship that's added has that size.
   Adding a ship while one is being withdrawn keeps that one, at the size that it has.
 - A ship changes size only as it arrives at a port, and is loaded at its new size in that call. One
-  that's already moored has had its call. It's drawn at the size that it has.
+  that's already moored has had its call. It's drawn at the size that it has, and boxes that no
+  longer fit stand on top of the others until they're lifted.
 - A ship grows at its next call. It shrinks at the first where the cargo that stays aboard fits in
   12 slots, and puts ashore the empties that don't fit.
 - Until then it's loaded as a ship of 24, since no cargo is landed early or left beside a free slot.
@@ -159,6 +173,7 @@ The logbook tells what happened, never what was planned, and changes nothing in 
 - Spending is $150 for each lift, and $1 for each empty aboard at the end of each hour.
 - The headline has orders to one decimal and whole dollars, and halves round up. One that's kept
   stays until it's replaced or cleared. The differences are between the figures as they're shown.
+- Pointing at a running service's leg lights its row. No other row is lit.
 - It opens to the left of the map. In a window up to 1,050 pixels wide it covers the map instead.
 
 ## The code
