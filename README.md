@@ -20,60 +20,75 @@ It's written in Stet, and needs a browser with WebGPU.
 
 ## Its rules
 
-These are **proved**, in site/src/rules/ledger.stet and moves.stet, whatever is drawn and whatever
-is planned. The claims about ships read the boxes for themselves, and not through the code's helpers.
+A *call* is a ship's stop at a port. Cargo is *booked* on a ship when it's waiting at that port and
+is meant to take that ship. A port is *nearer* if the quickest journey from it to the cargo's
+customer is shorter.
+
+These are **proved** of the boxes, whatever is drawn and whatever is planned. The claims are in
+ledger.stet and moves.stet, in site/src/rules.
 
 - There are always 720 containers, and each is in exactly one place.
-- No ship carries more than its slots.
+- No ship carries more than its slots, at the size that it has.
 - Empties never displace booked cargo. If a ship sails without some of the cargo that's booked on
   it, every one of its slots holds cargo, and no cargo is landed early to make room for an empty.
 - When a ship is loaded, no port loses a box that it needs for the rest of this week's exports.
-- Within those rules, a ship takes as many empties as the planner asks for, if they're there.
+- Within those rules, a ship takes as many empties as it's asked to, if they're there.
 - A call moves boxes only between that ship and that port. Cargo keeps its exporter and its
-  customer, and is unpacked only at that customer's port. What a full ship leaves stays booked there.
-- A box's wait begins in the hour when it's filled or landed, and no later step restarts it.
-- A withdrawn ship lands all of its boxes at the one port, and no other box moves.
-- A call or a withdrawal always ends, and can't panic unless the count of hours overflows.
-- Filling an order books one of that port's empties for that customer. An import is empty once its
-  three days are up, and not before. Canceling empties only one quay's cargo for one customer.
-- Of these steps, only filling strikes off an order. Once a ship is launched, only its own call or
-  its withdrawal changes its slots. A call gives it the size that's asked for if the cargo that
-  stays aboard fits, and otherwise leaves its size alone. The rules above hold at the size that it
-  sails at.
+  customer, and is unpacked only at that customer's port. What a full ship leaves goes on waiting.
+- A box's wait on a quay begins when it's filled or landed there, and nothing restarts it.
+- A withdrawn ship lands all of its boxes at one port, and no other box moves.
+- Loading and unloading a ship always ends, and can't crash unless the count of hours overflows.
+- Filling an order turns one of that port's empties into cargo for that customer. Nothing else that
+  happens to a box or a ship strikes off an order.
+- An import is empty once its three days are up, and not before.
+- Canceling takes the goods out of only one quay's boxes for one customer.
 
-More are proved in routes.stet, service.stet, fleet.stet and shipping.stet. Their terms and limits
-are below.
+These are **proved** of the services, in ledger.stet, routes.stet, service.stet, fleet.stet and
+shipping.stet. A *working* ship is one that isn't being withdrawn.
 
 - Once a box has waited a week on a quay, no working ship that would bring it nearer sails without
-  it, unless all of its slots hold cargo.
-- Cargo is only booked to a port that's nearer to its customer. So while the services stay as they
-  are, it never goes round in circles.
-- Which size of ship a loop of so many hours starts with, and which orders a port accepts.
+  it, unless all of its slots hold cargo. That sets no limit on the wait: where ships keep coming
+  full, it can be years.
+- Cargo is only booked on a ship that will land it at a nearer port. So while the services stay as
+  they are, it never goes round in circles.
+- A port accepts a customer's orders unless there's no route, or too much of their cargo is waiting.
+  The limit is given below.
+- A loop of up to three weeks starts with ships of 12 slots, and a longer one with 24.
 - A switch changes that service's chosen size and nothing else in the fleet, and a second undoes it.
-- A working ship leaves each call at its service's chosen size, unless more cargo stays aboard than
-  that holds. The call changes no other ship's size, and no timetable.
+- A working ship leaves each call at its service's chosen size. If more cargo stays aboard than that
+  holds, it keeps the size that it had. It changes size at no other time, and its call changes no
+  timetable.
 
-The logbook's are in journal.stet, ledger.stet, shipping.stet, logbook.stet and headline.stet.
+These are **proved** of the logbook, in journal.stet, ledger.stet, shipping.stet, logbook.stet and
+headline.stet.
 
-- A reading of the journal gives just the empties that each port has, and moves no box.
-- Every port's balance comes out exactly, and starts and ends with the readings at its period's ends.
-- A call is written down as one sailing, unless it's a withdrawn ship's last. That has the cargo and
-  the empties that are really aboard, and with its spare slots they add up to the ship's, at the
-  size that it then has. A leg's full, empty and spare add up to the slots of its sailings.
-- The headline's division gives the nearest whole number, with halves rounded up.
+- Every port's balance of empties adds up exactly. It starts and ends with counts of the empties
+  that were really there, and counting them moves no box.
+- Each call of a working ship is written down as one sailing, with the cargo and the empties that
+  are really aboard. With its spare slots, they add up to the size that the ship then has.
+- A leg's full, empty and spare add up to the slots of its sailings. Only that total is proved.
+- The headline's averages are rounded correctly, with halves going up.
 
-Each proof stops at its own step. What feeds the steps is **only tested**: which ports are linked,
-how long the quickest journeys are, which ports a ship goes on to, which ships take cargo that isn't
-overdue, which of the nearer ports it gets off at, how long a drawn loop takes, what's canceled, and
-that each step is taken at the right hour, and for the right port. So are these:
+Each proof covers one step, and takes on trust what that step is given. These are **only tested**:
 
-- Every order is filled, lost or refused, and all cargo arrives unless it's left with no route. A
-  second set of books follows each box, hour by hour, through random games in which services open,
-  close and switch size. It also works out the journeys and each ship's size for itself, and checks
-  each booking.
+- Everything about the plan, including that it's the cheapest, and that each ship is asked for the
+  empties that were planned.
+- The routes: which ports are linked, how long journeys and drawn loops take, where a ship goes
+  next, which ships take cargo that has waited under a week, and which nearer port it gets off at.
+- Which orders a port gets, and that it goes on to fill the ones that it accepted. Also which cargo
+  is canceled, and that each step is taken at the right hour and the right port.
+- Each of the logbook's figures by itself, including the money and the totals behind the headline.
+- All that the page shows, and what its controls do.
+
+The tests check these:
+
+- Every order is filled, lost or refused. Once exports stop, all cargo arrives unless it's left with
+  no route. A second set of books follows each box, hour by hour, through random games in which
+  services open, close and switch size. It also works out the journeys and each ship's size for
+  itself, and checks each booking.
 - In the same games, a clerk keeps a second logbook, and compares all three periods each week. That
-  checks when the readings are taken, which column each empty is counted in, where it last became
-  empty, which week and row each sailing belongs to, the two kinds of refusal, and the spending.
+  checks when a port's empties are counted, which column each is in, where it last became empty,
+  each sailing's week and row, each leg's figures, the two kinds of refusal, and the spending.
 - The trade goes the same way whether or not the logbook is used, or a size is switched and switched
   straight back. Until one is switched, sample years give the figures that they always did.
 - A ship that's added has the chosen size, and each ship is drawn at the size that it has.
