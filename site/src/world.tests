@@ -4,6 +4,8 @@ import ./map/sketch { Sketch }
 import ./picture/heaps { Layout }
 import ./picture/hulls { Hull }
 import ./rules/census { Census }
+import ./rules/logbook { Logbook }
+import ./rules/tally { Tally }
 
 test "a ship is at a port's berth whenever the rules have it call there, and never jumps" {
   var world = World(), calls = 0
@@ -170,4 +172,34 @@ test "left alone, the opening world fills at least 2,590 orders in its next year
   set_time_limit(120s)
   var world = World()
   expect filled_in_next_year(edit world) >= 2590
+}
+
+fn play_hours(edit world: World, hours: Int) {
+  for _ in 0..hours { world.shipping.play_hour() }
+}
+
+// Both services are closed at once, and this loop is opened some weeks later, as Albatross.
+fn only_loop(ports: [Port], weeks_later: Int, days_round: Int) -> World {
+  var world = World()
+  for line in [Line.albatross, :petrel] { world.shipping.fleet.close(line) }
+  play_hours(edit world, weeks_later * week_hours)
+  expect world.open(drawn(ports, :keyboard)) == :albatross
+  expect world.shipping.fleet.services[:albatross].round_trip().ceil_div(24) == days_round
+  world
+}
+
+fn last_year(world: World) -> Tally { Logbook(world.shipping, 52).orders() }
+
+test "a loop that's 97 days round loses few orders" {
+  set_time_limit(120s)
+  var world = only_loop([:orissay, :meilun, :bellmouth, :lastlight, :solano], 2, 97)
+  play_hours(edit world, 3 * 52 * week_hours)
+  expect last_year(world).no_box <= 40 and last_year(world).filled >= 1010
+}
+
+test "a loop that's 75 days round loses few orders" {
+  set_time_limit(120s)
+  var world = only_loop([:kaishan, :bellmouth, :lastlight, :norhaven], 2, 75)
+  play_hours(edit world, 3 * 52 * week_hours)
+  expect last_year(world).no_box <= 30
 }
