@@ -1,6 +1,6 @@
 import ./helpers { loop_of }
 import ./planner { Happening }
-import ./service { Class }
+import ./service { Class, Service, Stop }
 
 // All of the boxes begin at `home`, and the first week's orders have just been taken.
 fn shuttle_from(home: Port) -> Shipping {
@@ -98,12 +98,16 @@ test "a withdrawn ship's cargo is expected to wait at its next port, and take an
 }
 
 // All of the boxes begin at Bellmouth, which exports nothing. Tamoa's trade has no seasons.
-fn supplying_tamoa(sailing_hours: Size, ships: Size, class: Class = :liner) -> Shipping {
+fn supplying_tamoa_by(service: Service, ships: Size) -> Shipping {
   var shipping = Shipping(homes: [Port.bellmouth])
   shipping.trade.set_exports(:bellmouth, 0)
   shipping.trade.set_exports(:tamoa, 40)
-  _ = shipping.fleet.open(loop_of([:bellmouth, :tamoa], sailing_hours, class), ships, 0)
+  _ = shipping.fleet.open(service, ships, 0)
   shipping
+}
+
+fn supplying_tamoa(sailing_hours: Size, ships: Size, class: Class = :liner) -> Shipping {
+  supplying_tamoa_by(loop_of([:bellmouth, :tamoa], sailing_hours, class), ships)
 }
 
 test "a port that has fallen a week behind catches up, where there are boxes and slots to spare" {
@@ -119,9 +123,9 @@ test "a port that has fallen a week behind catches up, where there are boxes and
 }
 
 // No planner could do better for Tamoa than to send it every ship full of empties.
-fn check_losses(take shipping: Shipping) {
+fn check_losses(take shipping: Shipping, weeks: Int = 9) {
   var has_loaded = Set<ShipId>(), stock = 0
-  for week in 0..horizon_weeks {
+  for week in 0..weeks {
     for visit in shipping.fleet.visits(week * 168, (week + 1) * 168) {
       if visit.port == :bellmouth {
         has_loaded.add(visit.ship.id)
@@ -153,4 +157,54 @@ test "that goes for a ship that arrives in the last hour of a week, or the first
   // The first ship calls at Bellmouth at hour 1, and stays for 36.
   arrival = each(1..=4) * week_hours - each(0, 1)
   check_losses(supplying_tamoa(arrival - 37, each(1, 2, 6)))
+}
+
+type LoopWeeks = Int where 2 <= it <= 14
+
+test "and for half a year of weekly calls, on any loop of up to 14 weeks that's long one way" (
+  weeks: LoopWeeks,
+  hours_back: u8,
+  class: Class,
+) {
+  set_time_limit(120s)
+  stops = [
+    Stop { port: :bellmouth, sailing_hours: weeks * 168 - 2 * 36 - hours_back },
+    Stop { port: :tamoa, sailing_hours: hours_back },
+  ]
+
+  check_losses(supplying_tamoa_by(Service { stops, class }, weeks), weeks: 26)
+}
+
+// Each service has two ships, of which `withdrawn` are being withdrawn.
+data Loop { round_trip: Int where 72 <= it <= 3500, withdrawn: Int where 0 <= it <= 2 }
+type Loops = List<Loop> where it.size <= 6
+
+fn check_reach(loops: [Loop]) {
+  var shipping = Shipping(), weeks = 9
+  for drawn in loops {
+    stops = [
+      Stop { port: :meilun, sailing_hours: drawn.round_trip - 72 },
+      Stop { port: :solano, sailing_hours: 0 },
+    ]
+
+    line = shipping.fleet.open(Service(stops), 2, 0)
+    for _ in 0..drawn.withdrawn { shipping.fleet.withdraw_ship(line) }
+    while drawn.withdrawn < 2 and weeks < 16 and (weeks - 2) * 168 < drawn.round_trip { weeks += 1 }
+  }
+
+  foreseen = events(shipping, Routes(shipping.fleet))
+  expect foreseen.count(event => event.what is :demand(_, _)) == 9 * (weeks + 1)
+  expect foreseen.filter(event => event.what is :call(_, _, _)).map(call => call.hour)
+    == shipping.fleet.visits(0, weeks * 168).map(visit => visit.hour)
+}
+
+test "the forecast reaches two weeks past the longest working loop, and from 9 to 16 in all" (
+  loops: Loops,
+) {
+  set_time_limit(120s)
+  check_reach(loops)
+}
+
+test "a loop that's an hour over some whole weeks counts as one more" {
+  check_reach([Loop { round_trip: each(6..=15) * 168 + each(0, 1), withdrawn: 0 }])
 }
