@@ -95,10 +95,11 @@ The tests check these:
 - In two sample worlds, one quick ship beside a long loop costs under 1% of its trade, or adds to it.
 - No plan asks for a box that its port needs this week.
 - Unless its search is stopped, as described below, the plan is the best of all the loadings that
-  take no such box. On small forecasts it's compared with every one of them. With 24 ships and nine
-  weeks, a separate search looks for a better one among those that leave the same calls short.
+  take no such box. On small forecasts it's compared with every one of them. With 24 ships and 9
+  to 16 weeks, a separate search looks for a better one among those that leave the same calls short.
 - In nine weeks of steady trade between two ports, no order is lost that a ship could have brought a
-  box for.
+  box for. With weekly calls, that holds for half a year, on loops of up to 14 weeks.
+- The planner looks as far ahead as the rule below says, whatever the services.
 - Until the trade or the services change, or an order is refused for a backlog or filled late, the
   forecast knows just how many slots cargo will leave at each call, even just after a switch.
 - The forecast counts on no slot of a ship that's being withdrawn. In a sample year with all 24
@@ -131,15 +132,18 @@ Where SPEC.md is silent, the world goes by these:
   landed there. All of that quay's cargo for its customer is then booked on any ship that calls and
   would bring it nearer, however slow. The oldest goes first.
 - Cargo and empties both change ships where services meet. Unpacking takes three days.
+- Each Monday the planner takes the longest round trip of any service with a working ship, rounds it
+  up to whole weeks, and adds two. It looks that far ahead, but at least nine weeks and at most 16.
+  Its line gives the weeks of the plan that it has made.
 - The best plan covers the most of this week's orders, then of next week's, and so on. After that it
   has the most boxes there by Monday and not just by Sunday, then costs least, and then lifts latest.
 - So that a Monday can't stall the page, the search for that plan stops once the flow networks that
-  it has solved add up to 10,000 links. That's about nine solves with all 24 ships. It then takes the
-  best legal plan that it has seen, or a rationed one if that's better, in which each call that would
-  take a needed box is held to what its port can spare. In 3,200 weeks of random games on the map,
-  no search was stopped.
-- The planner doesn't foresee a new season, or later refusals for a backlog, and it looks nine weeks
-  ahead. Surprises are what the margin is for.
+  it has solved add up to 10,000 links. With all 24 ships that's about nine solves of a nine-week
+  plan, or five of a 16-week one. It then takes the best legal plan that it has seen, or a rationed
+  one if that's better, in which each call that would take a needed box is held to what its port can
+  spare. In 12,800 weeks of random games on the map, most with a long loop, no search was stopped.
+- The planner doesn't foresee a new season, or later refusals for a backlog. Surprises are what the
+  margin is for.
 - Cargo that's filled late may take slots that were planned for empties.
 - A ship that's withdrawn lands everything at its next port. Cargo that's left with no route is
   taken out of its boxes on Monday.

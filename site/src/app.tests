@@ -264,6 +264,7 @@ test "the keys work the clock and the planner, and open the help" {
   expect not tab.is_checked("Return empties")
   tab.press("?")
   expect tab.has_text(css("dialog"), "Each costs $150 to lift and $24 a day aboard.")
+  expect tab.has_text(css("dialog"), "that far ahead, but at least 9 weeks and at most 16.")
   expect tab.has_text(css("dialog"), "The logbook tells what happened")
   expect tab.has_text(css("dialog"), "A service's row shows its size of ship, 12 or 24 slots.")
   expect tab.has_text(css(".shortcuts"), "Open or close the logbook")

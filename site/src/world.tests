@@ -195,11 +195,36 @@ test "a loop that's 97 days round loses few orders" {
   var world = only_loop([:orissay, :meilun, :bellmouth, :lastlight, :solano], 2, 97)
   play_hours(edit world, 3 * 52 * week_hours)
   expect last_year(world).no_box <= 40 and last_year(world).filled >= 1010
+  expect world.shipping.plan.weeks == 16
 }
 
 test "a loop that's 75 days round loses few orders" {
   set_time_limit(120s)
   var world = only_loop([:kaishan, :bellmouth, :lastlight, :norhaven], 2, 75)
   play_hours(edit world, 3 * 52 * week_hours)
-  expect last_year(world).no_box <= 30
+  expect last_year(world).no_box <= 30 and world.shipping.plan.weeks == 13
+}
+
+test "a loop that takes over 18 weeks still gets a 16-week plan" {
+  var world = World()
+  line = world.open(
+    drawn(
+      [:tamoa, :kaishan, :orissay, :solano, :lastlight, :norhaven, :meilun, :bellmouth],
+      :keyboard,
+    )
+  )
+  play_hours(edit world, week_hours)
+  expect world.shipping.fleet.services[line].round_trip() > 18 * week_hours
+  expect world.shipping.plan.weeks == 16
+}
+
+test "left alone for a year, every plan is for nine weeks, and 2,609 orders are filled and 85 lost" {
+  set_time_limit(120s)
+  var world = World()
+  for _ in 0..52 {
+    play_hours(edit world, week_hours)
+    expect world.shipping.plan.weeks == 9
+  }
+
+  expect (last_year(world).filled, last_year(world).no_box) == (2609, 85)
 }

@@ -1,5 +1,4 @@
 // How the export orders are faring, and what the planner is doing about it.
-import ../rules/planner { horizon_weeks }
 import ./state
 
 pub view Orders() {
@@ -50,7 +49,7 @@ pub view Planner() {
         }
       </p>
       <small>
-        "Its {horizon_weeks}-week plan costs ${state.report.plan_dollars.with_commas()}."
+        "Its {state.report.plan_weeks}-week plan costs ${state.report.plan_dollars.with_commas()}."
       </small>
       <label class="margin" data-tip="Send boxes for this many more orders than are expected">
         "Margin"

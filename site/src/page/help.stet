@@ -3,7 +3,7 @@ import widgets/dialog
 import widgets/shortcuts { Command }
 import ../rules/calendar { day_hours }
 import ../rules/containers { container_count, ship_count }
-import ../rules/planner { horizon_weeks, hourly_dollars, lift_dollars }
+import ../rules/planner { fewest_weeks, hourly_dollars, lift_dollars, most_weeks }
 import ./logbook/panel
 import ./state { Speed }
 
@@ -48,10 +48,15 @@ pub view Help() {
         "the end of its week is lost."
       </p>
       <p>
-        "Each Monday the planner looks {horizon_weeks} weeks ahead, and finds the cheapest way to "
-        "bring empties back in the slots that cargo leaves spare. Each costs ${lift_dollars} to lift "
-        "and ${hourly_dollars * day_hours} a day aboard. It expects trade to stay as it is, so any "
+        "Each Monday the planner looks ahead, and finds the cheapest way to bring empties back in "
+        "the slots that cargo leaves spare. Each costs ${lift_dollars} to lift and "
+        "${hourly_dollars * day_hours} a day aboard. It expects trade to stay as it is, so any "
         "change catches it out."
+      </p>
+      <p>
+        "It takes the longest round trip of any service with a working ship, rounds that up to whole "
+        "weeks, and adds two. It looks that far ahead, but at least {fewest_weeks} weeks and at most "
+        "{most_weeks}."
       </p>
       <h3>"Small ships or large"</h3>
       <p>

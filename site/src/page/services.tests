@@ -69,6 +69,26 @@ fn play_hours(tab: BrowserTab, hours: Int) {
   wait(250ms * (hours % 25).ceil_div(5))
 }
 
+fn plan_length(tab: BrowserTab) -> Text { tab.texts(css(".planner small"))[0].cut_text(" costs").0 }
+
+test "the planner's line gives the weeks of Monday's plan, as a long loop opens and closes" {
+  set_time_limit(20m)
+  tab = open_at_once()
+  draw(tab, [:orissay, :norhaven])
+  expect tab.screen().contains("Orissay → Norhaven: 52 days round")
+  play_hours(tab, 160)
+  expect tab.texts(css("time")) == ["Year 1, week 16 Sun"] and plan_length(tab) == "Its 9-week plan"
+  play_hours(tab, 10)
+  expect plan_length(tab) == "Its 10-week plan"
+
+  tab.click("Close Tern")
+  play_hours(tab, 160)
+  expect tab.texts(css("time")) == ["Year 1, week 17 Sun"]
+    and plan_length(tab) == "Its 10-week plan"
+  play_hours(tab, 10)
+  expect plan_length(tab) == "Its 9-week plan"
+}
+
 fn terns_legs(tab: BrowserTab) -> List<Text> { tab.texts(css(".loop:last-child tbody tr")) }
 
 test "an added ship has the chosen size, a closing service can't switch, and a new one starts afresh" {

@@ -3,7 +3,8 @@
 // so a new season, or a hand on a port's trade, takes it by surprise.
 import ./calendar { week_hours }
 import ./containers { Call, ShipId, Status }
-import ./planner { Event, Happening, WeeksAhead, horizon_weeks }
+import ./fleet { Fleet }
+import ./planner { Event, Happening, Horizon, WeeksAhead, fewest_weeks, most_weeks }
 import ./ports { Port }
 import ./routes { Routes }
 import ./shipping { Shipping }
@@ -15,16 +16,31 @@ pub type Margin = Int where 0 <= it <= 100
 data Order { hour: Int, port: Port, to: Port }
 
 // As in the ledger, `cargo` is in the order that it was last handled, so the oldest sails first.
-type Forecast { events: List<Event> = [], cargo: List<Status> = [], orders: List<Order> = [] }
+type Forecast {
+  weeks: Horizon,
+  events: List<Event> = [],
+  cargo: List<Status> = [],
+  orders: List<Order> = [],
+}
 
 // Call this at the start of a week, once the ports have taken their orders.
 pub fn events(shipping: Shipping, routes: Routes) -> List<Event> {
-  var forecast = Forecast {}
+  var forecast = Forecast { weeks: horizon(shipping.fleet) }
   forecast.add_stock(shipping)
   forecast.add_orders(shipping, routes)
   forecast.orders.sort_by(order => order.hour)
   forecast.add_calls(shipping, routes)
   forecast.events.sorted_by(event => (event.hour, turn_in_hour(event.what)))
+}
+
+// A box may have to go right round a loop, so the planner looks two weeks past the longest.
+fn horizon(fleet: Fleet) -> Horizon {
+  longest = fleet.services
+      .filter((_, service) => not service.working_ships().is_empty())
+      .map((_, service) => service.round_trip())
+      .max()
+    else 0
+  (longest.ceil_div(week_hours) + 2).clamp(fewest_weeks, most_weeks)
 }
 
 // A box that's unpacked in some hour can leave in the same one, and one that's landed can be
@@ -58,7 +74,7 @@ fn Forecast.follow(edit self, status: Status) {
 fn Forecast.add_orders(edit self, shipping: Shipping, routes: Routes) {
   for port in Port.all {
     @spread_orders(port, shipping.ledger.orders[Int(port)], shipping.hour)
-    for week in 1..=horizon_weeks {
+    for week in 1..=@weeks {
       hour = shipping.hour + week * week_hours
       customers = shipping.trade.customers(port, shipping.week() + week, shipping.season())
         .filter(to => routes.links(port, to))
@@ -84,7 +100,7 @@ fn Forecast.spread_orders(edit self, port: Port, customers: [Port], week_start: 
 fn Forecast.add_calls(edit self, shipping: Shipping, routes: Routes) {
   fleet = shipping.fleet
   var seen = Set<ShipId>(), slots = shipping.ledger.slots
-  for visit in fleet.visits(shipping.hour, shipping.hour + horizon_weeks * week_hours) {
+  for visit in fleet.visits(shipping.hour, shipping.hour + @weeks * week_hours) {
     ship = visit.ship.id
     aboard = if seen.has(ship) { 0 } else { shipping.ledger.empties_on(ship) }
     seen.add(ship)

@@ -6,13 +6,16 @@ import ./calendar { day_hours, week_hours }
 import ./containers { ShipId, container_count, ship_count }
 import ./ports { Port, port_count }
 
-pub const horizon_weeks = 9
+// How far ahead a plan looks.
+pub const fewest_weeks = 9
+pub const most_weeks = 16
+pub type Horizon = Int where fewest_weeks <= it <= most_weeks
 
 // Each empty costs this much to lift on and off a ship, and this much for each hour aboard.
 pub const lift_dollars = 150
 pub const hourly_dollars = 1
 
-pub type WeeksAhead = Int where 0 <= it <= horizon_weeks
+pub type WeeksAhead = Int where 0 <= it <= most_weeks
 
 // A port would like its boxes at the hour of its `demand`, and can use them until its `deadline`.
 // `aboard` counts the empties that a ship is carrying already, so it's 0 after the first call.
@@ -24,10 +27,11 @@ pub type Happening =
 
 pub data Event { hour: Int, port: Port, what: Happening }
 
-// `loads` says how many empties a ship should sail with, after its call at some hour. `covered`
-// counts the orders that will get a box, and `lifts` the empties that leave each port in the first
-// week.
+// `weeks` is how far its events looked ahead. `loads` says how many empties a ship should sail
+// with, after its call at some hour. `covered` counts the orders that will get a box, and `lifts`
+// the empties that leave each port in the first week.
 pub data Plan {
+  weeks: Horizon = fewest_weeks,
   loads: Map<(ShipId, Int), Size> = Map(),
   lifts: Map<Port, Int> = Map(),
   covered: Int = 0,
@@ -103,7 +107,7 @@ data Draft {
   plan: Plan = Plan {},
   meets_terms: Bool = true,
   overdrafts: List<Overdraft> = [],
-  covered_by_week: List<Int> = List.filled(horizon_weeks + 1, 0),
+  covered_by_week: List<Int> = List.filled(most_weeks + 1, 0),
   kept_waiting: Int = 0,
   days_early: Int = 0,
 }
@@ -148,7 +152,12 @@ fn cheapest(events: [Event], terms: Terms) -> Draft {
   }
 
   flow = network.solve()
-  var draft = Draft { terms, link_count: network.links.size }
+  var draft = Draft {
+    terms,
+    link_count: network.links.size,
+    plan: Plan { weeks: horizon_of(events) },
+  }
+
   for index, link in network.links {
     boxes = Int(flow.edge_flows[index])
     if link.is_promised and boxes < link.room { draft.meets_terms = false }
@@ -166,6 +175,15 @@ fn cheapest(events: [Event], terms: Terms) -> Draft {
   draft.plan.covered = flow.total
   draft.overdrafts = draft.plan.overdrafts(events)
   draft
+}
+
+fn horizon_of(events: [Event]) -> Horizon {
+  var weeks: Horizon = fewest_weeks
+  for event in events {
+    if event.what is :demand(_, week) { weeks = max(weeks, week) }
+  }
+
+  weeks
 }
 
 const source = 0
@@ -282,9 +300,26 @@ fn Network.arrive(edit self, ship: ShipId, hour: Int, spare_slots: Size) -> Int 
   node
 }
 
+data Edge { from: Int, to: Int, room: Size, cost: Int }
+
+const dearest_edge = Int(u32.max_value())
+
+// The solver's costs are 32 bits wide, which is too narrow for orders over nine weeks ahead. Such a
+// link is laid as two edges in a row, and the first keeps its place among the flows.
 fn Network.solve(self) -> graph.Flow {
-  shape = graph.Network.from_edges(@node_count, @links.map(link => (link.from, link.to)))
+  var edges =
+    @links.map(link => Edge { from: link.from, to: link.to, room: link.room, cost: link.cost() })
+  var node_count = @node_count
+  for index in 0..@links.size {
+    whole = copy edges[index]
+    if whole.cost <= dearest_edge { continue }
+    edges[index] = Edge { ..whole, to: node_count, cost: dearest_edge }
+    edges.push(Edge { ..whole, from: node_count, cost: whole.cost - dearest_edge })
+    node_count += 1
+  }
+
+  shape = graph.Network.from_edges(node_count, edges.map(edge => (edge.from, edge.to)))
     else panic("every link joins two nodes")
-  costs = @links.map(link => u32(link.cost()))
-  shape.min_cost_flow(source, sink, @links.map(link => u32(link.room)), costs, Int.max_value())
+  costs = edges.map(edge => u32(edge.cost))
+  shape.min_cost_flow(source, sink, edges.map(edge => u32(edge.room)), costs, Int.max_value())
 }

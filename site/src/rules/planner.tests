@@ -41,6 +41,19 @@ test "a box goes to the sooner order, even if that takes eight weeks and eight s
   expect plan(events).dollars == 8 * (150 + 167)
 }
 
+test "a box goes to the sooner order in any week of the longest plan, however long it has to sail" {
+  week = each(1..16)
+  found = plan([
+    at(0, :norhaven, :supply(1)),
+    at(0, :norhaven, :call(0, 0, 1)),
+    at(week * 168 - 1, :meilun, :call(0, 0, 1)),
+    at(week * 168, :meilun, :demand(1, week)),
+    at((week + 1) * 168, :norhaven, :demand(1, week + 1)),
+  ])
+
+  expect found.load(0, 0) == 1 and found.weeks == max(week + 1, 9)
+}
+
 test "of two ships that cost the same, a box waits for the later" {
   found = plan([
     at(0, :solano, :supply(1)),
@@ -245,17 +258,17 @@ test "the search for cycles, which the larger tests rely on, finds just the bett
   }
 }
 
-// All 24 ships wander among the nine ports for nine weeks. Boxes and slots may be scarce or not.
-fn large_world(seed: u32) -> List<Event> {
+// All 24 ships wander among the nine ports for some weeks. Boxes and slots may be scarce or not.
+fn large_world(seed: u32, weeks: Horizon = 9) -> List<Event> {
   var rng = random.new(seed), events = List<Event>()
   (most_boxes, most_slots) = (rng.between(2, 14), rng.between(2, 25))
   for port in Port.all {
     for _ in 0..5 {
-      events.push(at(rng.below(9 * 168), port, :supply(rng.below(most_boxes))))
+      events.push(at(rng.below(weeks * 168), port, :supply(rng.below(most_boxes))))
     }
 
     most_orders = [1, 3, 10, 41][rng.below(4)]
-    for week in 0..=9 {
+    for week in 0..=weeks {
       events.push(at(week * 168, port, :demand(rng.below(most_orders), week)))
       events.push(at(week * 168 + 167, port, :deadline))
     }
@@ -263,7 +276,7 @@ fn large_world(seed: u32) -> List<Event> {
 
   for ship in 0..24 {
     var hour = rng.below(200), aboard = rng.below(4)
-    while hour < 9 * 168 {
+    while hour < weeks * 168 {
       events.push(at(hour, Port.all[rng.below(9)], :call(ship, aboard, rng.below(most_slots))))
       (hour, aboard) = (hour + rng.between(36, 300), 0)
     }
@@ -278,6 +291,13 @@ test "no change to the loads of 24 ships for nine weeks betters a search that's 
   set_time_limit(120s)
   events = large_world(seed)
   _ = check_plan(plan(events, budget: Int.max_value()), events)
+}
+
+test "nor for up to 16 weeks" (seed: u32, weeks: Horizon) {
+  set_time_limit(120s)
+  events = large_world(seed, weeks)
+  found = plan(events, budget: Int.max_value())
+  expect check_plan(found, events).covered[weeks + 1..].sum() == 0 and found.weeks == weeks
 }
 
 test "wherever the search stops, its plan is legal, and no worse than rationing" (seed: u32) {

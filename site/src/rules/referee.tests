@@ -35,7 +35,7 @@ fn days_early(events: [Event], event: Event) -> Int {
 // the one that's carried out.
 pub fn outcome(events: [Event], loads: [Int]) -> Outcome? {
   var stock = List.filled(9, 0), decks = List.filled(24, 0), left_at = List.filled(24, 0)
-  var played = Outcome { covered: List.filled(10, 0) }, calls = 0
+  var played = Outcome { covered: List.filled(17, 0) }, calls = 0
   var open_orders = Map<Port, (Int, Int, Int)>(), needs = List.filled(9, 0)
   for index, event in events {
     edit here = stock[Int(event.port)]
@@ -144,7 +144,7 @@ fn possible_changes(events: [Event], loads: [Int], played: Outcome) -> List<Chan
         (demand, boxes, week) = open_orders.swap_remove(event.port) else continue
         (book, covered) = (2 * demand + 2, played.moved[demand] + moved)
         allow(edit changes, quay, book, moved, cost: waiting_worth)
-        allow(edit changes, book, 0, covered, room: boxes, cost: (week - 10) * week_worth)
+        allow(edit changes, book, 0, covered, room: boxes, cost: (week - 17) * week_worth)
       }
       :call(ship, _, spare_slots) => {
         if not played.is_short(index) {

@@ -39,6 +39,7 @@ pub data Report {
   is_planning: Bool,
   margin: Margin,
   lifts: List<(Port, Int)>,
+  plan_weeks: Int,
   plan_dollars: Int,
 }
 
@@ -56,6 +57,7 @@ pub fn Report.new(shipping: Shipping) -> Report {
     is_planning: shipping.is_planning,
     margin: shipping.margin,
     lifts: shipping.plan.lifts.map((port, boxes) => (port, boxes)).sorted_by(lift => -lift.1),
+    plan_weeks: shipping.plan.weeks,
     plan_dollars: shipping.plan.dollars,
   }
 }

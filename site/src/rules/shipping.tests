@@ -367,6 +367,28 @@ test "each Monday's plan for the whole fleet is the best for its nine-week forec
   }
 }
 
+test "so is each 16-week plan, once one of its loops is long, and the ships carry it out" {
+  set_time_limit(120s)
+  var shipping = whole_fleet(homes: Port.all[..each(1, port_count)])
+  shipping.fleet.close(:skua)
+  play_weeks(edit shipping, 1)
+  _ = shipping.fleet.open(loop_of([:suvarna, :norhaven, :orissay, :tamoa], 600), 4, shipping.hour)
+  expect shipping.fleet.idle_ships().is_empty()
+  for _ in 0..20 {
+    var monday = copy shipping
+    monday.begin_week()
+    expect monday.plan.weeks == 16
+    expect check_plan(monday.plan, forecast.events(monday, Routes(monday.fleet))).covered[16] > 0
+
+    for hour in shipping.hour..shipping.hour + week_hours {
+      shipping.play_hour()
+      for visit in shipping.fleet.visits(hour, hour + 1) {
+        expect shipping.ledger.empties_on(visit.ship.id) == monday.plan.load(visit.ship.id, hour)
+      }
+    }
+  }
+}
+
 test "the whole fleet can carry out its plans, where cargo changes ships and seasons turn" {
   var shipping = whole_fleet(), carried = 0
   for hour in 0..52 * week_hours {
