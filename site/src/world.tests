@@ -228,3 +228,60 @@ test "left alone for a year, every plan is for nine weeks, and 2,609 orders are 
 
   expect (last_year(world).filled, last_year(world).no_box) == (2609, 85)
 }
+
+fn albatross_slots(world: World) -> List<Int> {
+  world.shipping.fleet.services[:albatross].ships.map(
+    ship => Int(world.shipping.ledger.slots[ship.id])
+  )
+}
+
+test "four busy ships shrink within a round trip, and then fill what small ships can" {
+  set_time_limit(120s)
+  ports = [
+    Port.kaishan,
+    :norhaven,
+    :bellmouth,
+    :solano,
+    :tamoa,
+    :suvarna,
+    :lastlight,
+    :orissay,
+    :meilun,
+  ]
+
+  var world = only_loop(ports, 3, 71)
+  for _ in 0..7 { world.shipping.fleet.withdraw_ship(:albatross) }
+  play_hours(edit world, 52 * week_hours)
+  world.shipping.fleet.switch_class(:albatross)
+  play_hours(edit world, 71 * 24)
+  expect albatross_slots(world) == [12, 12, 12, 12]
+
+  play_hours(edit world, 2 * 52 * week_hours - 71 * 24)
+  sailings = world.shipping.past_weeks.flat_map(week => week.sailings)
+  expect sailings.size > 150 and sailings.all(left => left.full + left.empty + left.spare == 12)
+  expect last_year(world).filled < 520
+}
+
+test "13 ships that are full of cargo all shrink, and take on nothing until they do" {
+  set_time_limit(120s)
+  ports = [Port.lastlight, :solano, :meilun, :norhaven, :bellmouth, :kaishan, :orissay]
+  var world = only_loop(ports, 2, 88), still_large = 0
+  for port in ports { world.shipping.trade.set_exports(port, 40) }
+  play_hours(edit world, 13 * week_hours)
+  world.shipping.fleet.switch_class(:albatross)
+  for hour in world.shipping.hour..world.shipping.hour + 13 * week_hours {
+    before = copy world.shipping.ledger.containers
+    world.shipping.play_hour()
+    for visit in world.shipping.fleet.visits(hour, hour + 1) {
+      slots = world.shipping.ledger.slots[visit.ship.id]
+      if slots == 12 { continue }
+      aboard = world.shipping.ledger.containers.filter(box => box.status.ship() == visit.ship.id)
+      expect aboard.size == slots and aboard.all(box => box.status.is_full() and before.has(box))
+      still_large += 1
+    }
+  }
+
+  expect still_large > 0 and albatross_slots(world) == List.filled(13, 12)
+  world.step(0.0)
+  for ship in 0..13 { expect slots_drawn(world, ship) == 12 }
+}
