@@ -9,13 +9,15 @@ import ./shipping { Shipping }
 import ./tally { Tally }
 
 // `boxes` is in order of id, and `since` has the hour at which each last moved. `slots` has each
-// ship's as it last sailed. `unfilled` and `tallies` are each port's for this week, and the public
-// fields count from the start. The `clerk` checks the logbook.
+// ship's as it last sailed, and `hours_amiss` how long it has worked at a size that isn't the chosen
+// one. `unfilled` and `tallies` are each port's for this week, and the public fields count from the
+// start. The `clerk` checks the logbook.
 pub type Audit {
   boxes: List<Container>,
   clerk: Clerk,
   since: List<Int> = List.filled(720, 0),
   slots: List<Int> = List.filled(24, 0),
+  hours_amiss: List<Int> = List.filled(24, 0),
   unfilled: List<List<Port>> = List.filled(9, []),
   tallies: List<Tally> = List.filled(9, Tally {}),
   pub readonly delivered: Int = 0,
@@ -42,6 +44,7 @@ pub fn Audit.play(edit self, edit shipping: Shipping, hours: Int) {
     for visit in visits { @size_ship(shipping.fleet, visit) }
     shipping.play_hour()
     expect shipping.ledger.slots.map(slots => Int(slots)) == @slots
+    @check_sizes_settle(shipping)
     @clerk.see_ships(shipping, visits, @slots)
     @clerk.see_services(shipping.fleet)
     @check_bookings(shipping, visits, hour)
@@ -66,6 +69,20 @@ fn Audit.size_ship(edit self, fleet: Fleet, visit: Visit) {
     if slots != 0 and slots != chosen { @resized += 1 }
     slots = chosen
   }
+}
+
+// Within a round trip of a choice that's left standing, every working ship has that size.
+fn Audit.check_sizes_settle(edit self, shipping: Shipping) {
+  var hours_amiss = List.filled(24, 0)
+  for _, service in shipping.fleet.services {
+    for ship in service.ships.filter(ship => not ship.is_retiring) {
+      if shipping.ledger.slots[ship.id] == service.class.slots { continue }
+      hours_amiss[ship.id] = @hours_amiss[ship.id] + 1
+      expect hours_amiss[ship.id] < service.round_trip()
+    }
+  }
+
+  @hours_amiss = hours_amiss
 }
 
 fn customer(status: Status) -> Port? {

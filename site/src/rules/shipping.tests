@@ -607,6 +607,30 @@ test "and in long games where sizes are switched all the time, and some ships ar
   expect resized > 100 and kept_large > 20
 }
 
+// One to three large ships on a loop of five to nine ports, with more cargo than they can carry.
+fn overloaded_loop(seed: u32) -> Shipping {
+  var rng = random.new(seed), shipping = Shipping(), ports = copy Port.all
+  for port in ports { shipping.trade.set_exports(port, rng.between(20, 40)) }
+  rng.shuffle(edit ports)
+  service = loop_of(ports[..rng.between(5, 9)], rng.between(10, 80))
+  _ = shipping.fleet.open(service, rng.between(1, 3), 0)
+  shipping
+}
+
+test "however busy a loop is, its ships all have 12 slots within a round trip of the switch" (
+  seed: u32,
+  hours: u8,
+) {
+  set_time_limit(120s)
+  var shipping = overloaded_loop(seed), audit = Audit(shipping)
+  audit.play(edit shipping, 4 * week_hours + hours)
+  shipping.fleet.switch_class(:albatross)
+  audit.play(edit shipping, shipping.fleet.services[:albatross].round_trip())
+  for ship in shipping.fleet.services[:albatross].ships {
+    expect shipping.ledger.slots[ship.id] == 12
+  }
+}
+
 test "the logbook forgets the weeks before its period, but not where a box became empty in them" {
   set_time_limit(120s)
 
