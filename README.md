@@ -56,8 +56,8 @@ shipping.stet. A *working* ship is one that isn't being withdrawn.
 - A loop of up to three weeks starts with ships of 12 slots, and a longer one with 24.
 - A switch changes that service's chosen size and nothing else in the fleet, and a second undoes it.
 - A working ship leaves each call at its service's chosen size. If more cargo stays aboard than that
-  holds, it keeps the size that it had. It changes size at no other time, and its call changes no
-  timetable.
+  holds, it has just that cargo's slots, and sails with no empty and no box that it didn't come in
+  with. It changes size at no other time, and its call changes no timetable.
 
 These are **proved** of the logbook, in journal.stet, ledger.stet, shipping.stet, logbook.stet and
 headline.stet.
@@ -91,7 +91,8 @@ The tests check these:
   each sailing's week and row, each leg's figures, the two kinds of refusal, and the spending.
 - The trade goes the same way whether or not the logbook is used, or a size is switched and switched
   straight back. Until one is switched, sample years give the figures that they always did.
-- A ship that's added has the chosen size, and each ship is drawn at the size that it has.
+- A ship that's added has the chosen size, and each ship is drawn at the size that it has. Within one
+  round trip of a switch that's left standing, every working ship has that size, however busy it is.
 - In two sample worlds, one quick ship beside a long loop costs under 1% of its trade, or adds to it.
 - No plan asks for a box that its port needs this week.
 - Unless its search is stopped, as described below, the plan is the best of all the loadings that
@@ -166,8 +167,10 @@ A service's size of ship can be switched at any time, unless it's closing, and t
   longer fit stand on top of the others until they're lifted.
 - A ship grows at its next call. It shrinks at the first where the cargo that stays aboard fits in
   12 slots, and puts ashore the empties that don't fit.
-- Until then it's loaded as a ship of 24, since no cargo is landed early or left beside a free slot.
-  So a ship that carries more than 12 full boxes through every port stays large while that lasts.
+- Until then it has, for each sailing, only as many slots as the cargo that stays aboard. So it takes
+  on no cargo and puts all of its empties ashore, and the cargo that it leaves goes on waiting. No
+  cargo is landed early, and it has 12 slots within one round trip.
+- It's drawn large until it has 12. Switched back, it has 24 again from its next call.
 - This week's plan stands, as far as the slots allow, and next Monday's allows for the switch.
 - Switching changes no ship's timetable, and the size of no other service's ships. Switching back
   before the next hour changes nothing. Until a size is switched, every ship keeps its first one.
@@ -178,7 +181,7 @@ The logbook tells what happened, never what was planned, and changes nothing in 
   page opened count.
 - A sailing belongs to the week of the call that loaded it, and a withdrawn ship's last call isn't
   one. A leg's full, empty and spare slots add up to those that sailed, and each sailing counts at
-  the size that its ship then had.
+  the slots that its ship then had. One that can't yet shrink has them all full, and none to spare.
 - A running service has a row for each leg of its loop, even before it has sailed. A closed one
   stays while the period has a sailing of it, and a later one with its name has its own rows. A
   service counts as closed from when its last ship is told to withdraw.

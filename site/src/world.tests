@@ -262,6 +262,27 @@ test "four busy ships shrink within a round trip, and then fill what small ships
   expect last_year(world).filled < 520
 }
 
+test "a ship that began small is drawn large, once it has grown, until it has 12 slots again" {
+  var world = World(), between = 0
+  for port in [Port.tamoa, :solano] { world.shipping.trade.set_exports(port, 40) }
+  for line in [Line.albatross, :petrel] { world.shipping.fleet.close(line) }
+  play_hours(edit world, 2 * week_hours)
+  world.hours = F64(world.shipping.hour)
+  line = world.open(drawn([:tamoa, :solano, :bellmouth], :keyboard), ships: 1)
+  expect world.shipping.fleet.services[line].class == :feeder
+  for _ in 0..12 {
+    world.shipping.fleet.switch_class(line)
+    for _ in 0..25 {
+      world.step(1)
+      slots = world.shipping.ledger.slots[0]
+      expect slots_drawn(world, 0) == if slots == 12 { 12 } else { 24 }
+      if 12 < slots < 24 { between += 1 }
+    }
+  }
+
+  expect between > 0
+}
+
 test "13 ships that are full of cargo all shrink, and take on nothing until they do" {
   set_time_limit(120s)
   ports = [Port.lastlight, :solano, :meilun, :norhaven, :bellmouth, :kaishan, :orissay]

@@ -62,8 +62,9 @@ pub view Help() {
       <p>
         "A service's row shows its size of ship, 12 or 24 slots. Press that to switch to the other, "
         "which costs nothing. Each ship changes as it next arrives in port, and keeps its timetable. "
-        "A large ship can only shrink where no more than 12 full boxes stay aboard, so a busy one "
-        "may stay large for a long time. The planner allows for the switch from next Monday."
+        "A large ship can only shrink where no more than 12 full boxes stay aboard, and until then "
+        "it takes on no cargo and carries no empties. So all have shrunk within one round trip. The "
+        "planner allows for the switch from next Monday."
       </p>
       <h3>"The logbook"</h3>
       <p>

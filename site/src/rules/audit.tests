@@ -9,9 +9,9 @@ import ./shipping { Shipping }
 import ./tally { Tally }
 
 // `boxes` is in order of id, and `since` has the hour at which each last moved. `slots` has each
-// ship's as it last sailed, and `hours_amiss` how long it has worked at a size that isn't the chosen
-// one. `unfilled` and `tallies` are each port's for this week, and the public fields count from the
-// start. The `clerk` checks the logbook.
+// ship's as it last sailed, and `hours_amiss` how long it has worked at a size that isn't the
+// chosen one. `unfilled` and `tallies` are each port's for this week, and the public fields count
+// from the start. The `clerk` checks the logbook.
 pub type Audit {
   boxes: List<Container>,
   clerk: Clerk,
@@ -53,7 +53,8 @@ pub fn Audit.play(edit self, edit shipping: Shipping, hours: Int) {
   }
 }
 
-// A ship takes on the chosen size at any call where the cargo that's going further fits in it.
+// A ship takes on the chosen size at any call where the cargo that's going further fits in it. At
+// any other, it has just that cargo's slots.
 fn Audit.size_ship(edit self, fleet: Fleet, visit: Visit) {
   chosen = fleet.services[visit.line].class.slots
   going_further = @boxes.count(
@@ -65,6 +66,7 @@ fn Audit.size_ship(edit self, fleet: Fleet, visit: Visit) {
     slots = 0
   } else if going_further > chosen {
     @kept_large += 1
+    slots = going_further
   } else {
     if slots != 0 and slots != chosen { @resized += 1 }
     slots = chosen

@@ -99,7 +99,7 @@ fn Forecast.spread_orders(edit self, port: Port, customers: [Port], week_start: 
 
 fn Forecast.add_calls(edit self, shipping: Shipping, routes: Routes) {
   fleet = shipping.fleet
-  var seen = Set<ShipId>(), slots = shipping.ledger.slots
+  var seen = Set<ShipId>()
   for visit in fleet.visits(shipping.hour, shipping.hour + @weeks * week_hours) {
     ship = visit.ship.id
     aboard = if seen.has(ship) { 0 } else { shipping.ledger.empties_on(ship) }
@@ -110,10 +110,9 @@ fn Forecast.add_calls(edit self, shipping: Shipping, routes: Routes) {
     call = routes.call_for(fleet, visit, overdue)
     @discharge(call, visit.hour, visit.ship.is_retiring)
 
-    // As in the ledger, a ship changes size once the cargo that stays aboard fits.
+    // As in the ledger, a ship that can't yet shrink has just the slots of the cargo that stays.
     wanted = if visit.ship.is_retiring { 0 } else { fleet.services[visit.line].class.slots }
-    if @cargo_on(ship) <= wanted { slots[ship] = wanted }
-    spare_slots = @load(call, slots[ship])
+    spare_slots = @load(call, max(wanted, @cargo_on(ship)))
     @events.push(Event {
       hour: visit.hour,
       port: visit.port,

@@ -369,15 +369,10 @@ spec fn cargo_is_kept(before: Ledger, after: Ledger) -> Bool {
 // Works a ship in port. The planner would like it to sail with `planned` empties, and its service
 // would like it to have `refit_to` slots.
 pub fn Ledger.work(edit self, call: Call, planned: Size, hour: Int, refit_to: Size? = none) {
-  // The ship changes size if the cargo that stays aboard fits, and no other ship does. The claims
-  // that follow are about the size that it sails at.
+  // The ship gets those slots, or just enough for the cargo that stays aboard if that's more. No
+  // other ship's change. The claims that follow are about the slots that it sails with.
   spec staying = cargo_aboard(old self, call.ship) - cargo_to_land(old self, call)
-  spec slots = if refit_to is some(wanted) and staying <= wanted {
-    wanted
-  } else {
-    old @slots[call.ship]
-  }
-
+  spec slots = if refit_to is some(wanted) { max(wanted, staying) } else { old @slots[call.ship] }
   claim @slots == (old @slots).with_item_at(call.ship, slots)
 
   // Empties never displace booked cargo: if any is left behind, every slot holds cargo.
@@ -386,6 +381,11 @@ pub fn Ledger.work(edit self, call: Call, planned: Size, hour: Int, refit_to: Si
   // Nor is room made by landing cargo early, or by unbooking it.
   claim cargo_aboard(self, call.ship) >= staying
   claim cargo_aboard(self, call.ship) >= min(staying + cargo_to_load(old self, call), slots)
+
+  // A ship whose slots are all taken by the cargo that stays is given no other.
+  claim staying < slots or every box in @containers {
+    if box.status is :laden(_, _, _) { (old @containers).has(box) }
+  }
 
   // No port loses a box that it needs for this week's exports.
   claim @orders == old @orders
@@ -414,7 +414,7 @@ pub fn Ledger.work(edit self, call: Call, planned: Size, hour: Int, refit_to: Si
 
   proof counts_agree(self, call)
   @discharge(call, hour)
-  if refit_to is some(wanted) and @cargo_on(call.ship) <= wanted { @refit(call, wanted) }
+  if refit_to is some(wanted) { @refit(call, max(wanted, @cargo_on(call.ship))) }
   @load_cargo(call)
   @trim_empties(call, min(planned, @spare_slots(call.ship)))
   proof counts_agree(self, call)
@@ -424,6 +424,16 @@ pub fn Ledger.work(edit self, call: Call, planned: Size, hour: Int, refit_to: Si
     if box.status is :booked(_, _, since) and since != hour {
       @box(box.id) == box and (old self).box(box.id) == box
     }
+  }
+
+  prove staying < slots or every box in @containers {
+    if box.status is :laden(_, _, _) { @box(box.id) == box and (old self).box(box.id) == box }
+  }
+}
+
+spec fn loads_no_cargo(before: Ledger, after: Ledger) -> Bool {
+  every id: ContainerId {
+    after.box(id).status is not :laden(_, _, _) or after.box(id) == before.box(id)
   }
 }
 
@@ -488,6 +498,7 @@ fn Ledger.refit(edit self, call: Call, slots: Size) {
   proved require @cargo_on(call.ship) <= slots
   claim @slots == (old @slots).with_item_at(call.ship, slots)
   claim only_loaded(old self, self, call)
+  claim loads_no_cargo(old self, self)
   claim keeps_empties(old self, self, call)
   claim @waiting_for(call) == old @waiting_for(call)
   claim @cargo_on(call.ship) == old @cargo_on(call.ship)
@@ -502,6 +513,7 @@ fn Ledger.load_cargo(edit self, call: Call) {
   claim only_loaded(old self, self, call)
   claim only_traded_empties(old self, self, call)
   claim @waiting_for(call) == 0 or @spare_slots(call.ship) == 0
+  claim old @spare_slots(call.ship) > 0 or identical(self, old self)
   claim @cargo_on(call.ship) + @waiting_for(call)
     == old @cargo_on(call.ship) + old @waiting_for(call)
   claim @empties_on(call.ship) == min(old @empties_on(call.ship), @spare_slots(call.ship))
@@ -526,6 +538,7 @@ fn Ledger.load_cargo(edit self, call: Call) {
 fn Ledger.trim_empties(edit self, call: Call, wanted: Size) {
   proved require wanted <= @spare_slots(call.ship)
   claim only_loaded(old self, self, call)
+  claim loads_no_cargo(old self, self)
   claim only_traded_empties(old self, self, call)
   claim @waiting_for(call) == old @waiting_for(call)
   claim @cargo_on(call.ship) == old @cargo_on(call.ship)

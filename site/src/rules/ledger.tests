@@ -95,14 +95,15 @@ test "a ship shrinks once its cargo is landed, and puts ashore just the empties 
   expect meter_at(ledger, :tamoa) == Meter { unpacked: 80, landed: 1 }
 }
 
-test "a ship with too much cargo staying aboard keeps its size, and is loaded at that" {
-  for (staying, after) in [(5, (5, 5, 0)), (6, (10, 8, 2))] {
+test "a ship with too much cargo staying aboard has only that cargo's slots, and lands its empties" {
+  for (staying, after) in [(5, (5, 5, 0)), (6, (6, 6, 0))] {
     var ledger = with_cargo(List.filled(staying, Port.solano))
-    ledger.work(call_at(:meilun, [(:solano, :solano)]), 0, 0)
+    ledger.work(call_at(:meilun, [(:solano, :solano)]), 99, 0)
     ledger.take_orders(:tamoa, [:solano, :solano])
     while ledger.fill(:tamoa, 0) {}
     ledger.work(call_at(:tamoa, [(:solano, :solano)]), 99, 50, refit_to: 5)
-    expect slots_and_load(ledger) == after
+    expect slots_and_load(ledger) == after and ledger.booked_at(:tamoa) == 2
+    expect meter_at(ledger, :tamoa).landed == 10 - staying
   }
 }
 

@@ -44,9 +44,12 @@ pub fn Shipping.week(self) -> Int { @hour / week_hours }
 
 pub fn Shipping.season(self) -> Season { calendar.season_of(@week()) }
 
-// The size that a ship has now, which may not yet be the one that's been chosen.
+// The size that a ship has now, which may not yet be the one that's been chosen. One that's
+// shrinking is large until it has a small ship's slots.
 pub fn Shipping.class_of(self, ship: Ship) -> Class {
-  Class.all.first_where(class => class.slots == @ledger.slots[ship.id]) else ship.joined_as
+  slots = @ledger.slots[ship.id]
+  if slots == 0 { return ship.joined_as }
+  if slots > Class.feeder.slots { :liner } else { :feeder }
 }
 
 pub fn Shipping.play_hour(edit self) {
@@ -160,12 +163,10 @@ fn Shipping.receive(edit self, visit: Visit) {
   }
 
   // A working ship sails at the size that's been chosen, unless too much cargo stays aboard. It
-  // then keeps the size that it had. No other ship's size changes, and nor does any timetable.
+  // then has just that cargo's slots. No other ship's size changes, and nor does any timetable.
   spec chosen = (old @fleet).services[visit.line].class.slots
   spec staying = cargo_going_further(old @ledger, visit)
-  claim visit.ship.is_retiring
-    or @ledger.slots[visit.ship.id]
-      == if staying <= chosen { chosen } else { (old @ledger).slots[visit.ship.id] }
+  claim visit.ship.is_retiring or @ledger.slots[visit.ship.id] == max(chosen, staying)
   claim every other: ShipId {
     other == visit.ship.id or @ledger.slots[other] == (old @ledger).slots[other]
   }

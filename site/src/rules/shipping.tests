@@ -245,18 +245,21 @@ test "a ship shrinks at its next call if 12 full boxes stay aboard, and not at s
   expect shipping.ledger.booked_at(:suvarna) == 4
 }
 
-test "with 13 it's loaded as a large ship, and shrinks where they're landed" {
+test "with 13 it sails with just those, none to spare, and shrinks where they're landed" {
   var shipping = switched_with(13)
   play_until(edit shipping, 202)
-  expect loads(shipping) == [(13, 0, 11), (17, 0, 7), (0, 0, 12)]
+  expect loads(shipping) == [(13, 0, 11), (13, 0, 0), (0, 0, 12)]
+  expect shipping.ledger.booked_at(:suvarna) == 4
 }
 
-test "a ship that's switched back before it could shrink never does" {
+test "a ship that's switched back before it could shrink has 24 slots again from its next call" {
   var shipping = switched_with(13)
   play_until(edit shipping, 102)
   shipping.fleet.switch_class(:albatross)
-  play_until(edit shipping, 202)
-  expect loads(shipping) == [(13, 0, 11), (17, 0, 7), (0, 0, 24)]
+  play_until(edit shipping, 201)
+  expect shipping.ledger.slots[0] == 13
+  shipping.play_hour()
+  expect loads(shipping) == [(13, 0, 11), (13, 0, 0), (0, 0, 24)]
 }
 
 test "this week's plan stands, as far as a ship that has shrunk has room for it" {
@@ -268,7 +271,7 @@ test "this week's plan stands, as far as a ship that has shrunk has room for it"
 }
 
 test "Monday's forecast knows at which call a ship will shrink" {
-  for (cargo, spares) in [(12, [0, 12, 12, 8]), (13, [7, 12, 12, 12])] {
+  for (cargo, spares) in [(12, [0, 12, 12, 8]), (13, [0, 12, 12, 8])] {
     shipping = switched_with(cargo)
     calls = forecast.events(shipping, Routes(shipping.fleet))
       .filter_map(event => if event.what is :call(_, _, spare) { some(Int(spare)) } else { none })
@@ -628,6 +631,24 @@ test "however busy a loop is, its ships all have 12 slots within a round trip of
   audit.play(edit shipping, shipping.fleet.services[:albatross].round_trip())
   for ship in shipping.fleet.services[:albatross].ships {
     expect shipping.ledger.slots[ship.id] == 12
+  }
+}
+
+test "the forecast knows the slots of ships that are too full to shrink" (seed: u32) {
+  set_time_limit(120s)
+  var shipping = overloaded_loop(seed)
+  play_weeks(edit shipping, 5)
+  shipping.fleet.switch_class(:albatross)
+  var monday = copy shipping
+  monday.begin_week()
+
+  // Such a loop soon has surprises, but none can reach a ship until it takes on cargo again.
+  var has_shrunk = Set<ShipId>()
+  for event in forecast.events(monday, Routes(monday.fleet)) {
+    :call(ship, _, spare_slots) = event.what else continue
+    if has_shrunk.has(ship) { continue }
+    play_until(edit shipping, event.hour + 1)
+    if shipping.ledger.slots[ship] > 12 { expect spare_slots == 0 } else { has_shrunk.add(ship) }
   }
 }
 
