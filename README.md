@@ -202,7 +202,9 @@ The logbook tells what happened, never what was planned, and changes nothing in 
 
 In site/src, rules/ has the trade, in whole numbers, and shipping.stet is the place to start. map/
 has the globe and its sea lanes, motion/ moves things smoothly from one hour to the next, picture/
-has the shaders, and page/ has the controls, with the logbook's in page/logbook/.
+has the shaders, and page/ has the controls, with the logbook's in page/logbook/. The planner
+runs as Wasm, which keeps a Monday with 24 ships and a 16-week plan to about a fifth of a second at
+worst in the games that were timed.
 
 The page uses Stet's look, icons, dialog, toasts, tooltips, shortcuts, gestures and tabs, and
 extra/data_table for the logbook's tables. It leaves out extra/zoomable, which is for a picture with

@@ -3,6 +3,7 @@ import browser
 import gpu
 import graphics
 import shading { vec2 }
+import site
 import widgets/toasts
 import widgets/tooltips
 import ./page/figures
@@ -18,6 +19,9 @@ import ./page/state
 import ./page/tags { Tags }
 import ./picture/scene
 import ./picture/terrain { Terrain }
+
+// As JavaScript, a 16-week plan for 24 ships can hold up a Monday for over half a second.
+const config = site.Config { wasm: ["site/src/rules/planner"] }
 
 var screen: HTMLCanvasElement? = none
 var has_gpu: Bool? = none

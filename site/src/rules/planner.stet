@@ -47,7 +47,7 @@ const most_links = 10_000
 // The events have to be in order. A flow may borrow a box that a port needs this week and replace
 // it by Sunday, which no port allows. So this searches by branch and bound: while the best draft
 // borrows, it's replaced by two that between them allow all of its legal loadings.
-pub fn plan(events: [Event], budget: Int = most_links) -> Plan {
+export fn plan(events: [Event], budget: Int = most_links) -> Plan {
   first = cheapest(events, Terms {})
   var drafts: List<Draft> = [first], spent = first.link_count
   loop {
