@@ -152,6 +152,9 @@ Where SPEC.md is silent, the world goes by these:
   with ships of 12 slots, and a longer one 24.
 - A tall heap's boxes are drawn smaller, so go by its tag for the number of empties. A port with no
   service gives that too.
+- A line that's let go on a tag ends at that tag's port, unless it has 12 stops already. A port that
+  it passed on the way is a stop too, even one that lies under the tag, but a tag that it only
+  crossed isn't.
 - In a window up to 500 pixels wide the tags are narrower, and four hang to one side of their yards.
   A heap that grows tall or wide can still reach under one.
 - Ships at one berth make room for each other. That's only in the picture, and delays none of them.

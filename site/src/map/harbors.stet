@@ -46,7 +46,7 @@ pub fn Harbor.beacon(self) -> Vec2 { @seaward(10) }
 
 pub fn Harbor.berth(self) -> Vec2 { @seaward(16.5) }
 
-// The port that a pointer at this place is on, anywhere from its berth to its yard and its tag.
+// The port that a pointer at this place is on, anywhere from its berth to its yard.
 pub fn port_at(place: Vec2) -> Port? {
   Port.all.first_where(port => {
     harbor = harbor_of(port)

@@ -47,7 +47,8 @@ pub fn move(event: PointerEvent) {
 pub fn lift(event: PointerEvent) {
   is_tap = @pointers.lift(event)
   if is_tap { state.follow(heaps.box_near(state.world, on_sheet(event))) }
-  line = @drawing.take() else return
+  var line = @drawing.take() else return
+  if not is_tap and tags.port_under(event) is some(port) { _ = line.jump_to(port) }
   if line.finish() is some(legs) {
     state.open(legs)
   } else if not is_tap {

@@ -1,6 +1,6 @@
 import shading { Vec2, vec2 }
 import test_tabs { BoundingBox, BrowserTab, css, wait }
-import ../helpers { numbers, open_world, view_of, zoom_of }
+import ../helpers { numbers, open_world, touch_through, view_of, zoom_of }
 import ../map/globe { View }
 import ../map/harbors { harbor_of }
 import ../rules/ports { Port }
@@ -62,31 +62,30 @@ fn drag(tab: BrowserTab, from: Vec2, to: Vec2, has_touch: Bool) {
   }
 }
 
-// Expects a new service between these two ends, and then frees its name and its ships.
-fn check_tern_and_close(tab: BrowserTab, first: Port, last: Port) {
+fn start_again(tab: BrowserTab, wheel_notches: Int = 0) {
+  tab.reload()
+  wait(100ms)
+  for _ in 0..wheel_notches { tab.scroll_by(css("canvas"), 0.0, -200.0) }
+}
+
+fn check_only_opened(tab: BrowserTab, first: Port, last: Port) {
   stops = terns_stops(tab)
   expect (stops.first() else "none", stops.last() else "none") == (first.title, last.title)
-  tab.click("Dismiss")
-  tab.press_in("Close Tern", "enter")
-  tab.press_in("Fast forward", "enter")
-  while not terns_stops(tab).is_empty() { wait(1s) }
-  tab.press_in("Pause", "enter")
+  expect exports(tab) == first_exports
 }
 
 test "on a phone, a drag from any port to any other's tag ends there, and changes no trade" {
-  set_time_limit(20m)
+  set_time_limit(60m)
   tab = open_phone()
-  tab.set_frame_rate(4)
   view = view_of(tab)
   for first in Port.all {
     beacon = view.to_pixel(view.to_sheet(harbor_of(first).beacon()))
     for last in Port.all.filter(port => port != first) {
       drag(tab, beacon, on_tag(tab, last), true)
-      check_tern_and_close(tab, first, last)
+      check_only_opened(tab, first, last)
+      start_again(tab)
     }
   }
-
-  expect exports(tab) == first_exports
 }
 
 test "so does one to a tag's far corners, at other sizes and zooms, by finger or by mouse" {
@@ -94,8 +93,7 @@ test "so does one to a tag's far corners, at other sizes and zooms, by finger or
   (width, height, notches, has_touch) =
     each((320, 568, 0, true), (800, 390, 2, true), (600, 800, 1, false))
   tab = open_sized(width, height, has_touch)
-  tab.set_frame_rate(4)
-  for _ in 0..notches { tab.scroll_by(css("canvas"), 0.0, -200.0) }
+  start_again(tab, notches)
   view = View { ..view_of(tab), zoom: zoom_of(tab) }
   var tried = 0
   for last in Port.all {
@@ -106,10 +104,36 @@ test "so does one to a tag's far corners, at other sizes and zooms, by finger or
         and tab.bounding_boxes(css(".tag, .corner button")).count(box => covers(box, corner)) == 1
       if not is_in_view { continue }
       drag(tab, view.to_pixel(view.to_sheet(harbor_of(first).beacon())), corner, has_touch)
-      check_tern_and_close(tab, first, last)
+      check_only_opened(tab, first, last)
+      start_again(tab, notches)
       tried += 1
     }
   }
 
-  expect tried >= 6 and exports(tab) == first_exports
+  expect tried >= 6
+}
+
+// Draws through some ports' beacons with one finger, and lets go on a tag.
+fn stops_ending_on_tag(ports: [Port], tagged: Port) -> List<Text> {
+  tab = open_phone()
+  touch_through(tab, ports.map(port => harbor_of(port).beacon()))
+  end = on_tag(tab, tagged)
+  tab.finger_move(css("canvas"), end.x, end.y)
+  tab.finger_up()
+  terns_stops(tab)
+}
+
+test "a line that's let go on a tag keeps the ports that it passed, and has none twice running" {
+  set_time_limit(20m)
+  expect stops_ending_on_tag([:tamoa, :solano, :bellmouth], :bellmouth)
+    == ["Tamoa", "Solano", "Bellmouth"]
+  expect stops_ending_on_tag([:bellmouth, :tamoa], :bellmouth) == ["Bellmouth", "Tamoa"]
+}
+
+test "a tag can be a line's twelfth stop, but not its thirteenth" {
+  set_time_limit(20m)
+  (passed, last) = each((11, "Suvarna"), (12, "Solano"))
+  scribble = List.filled_by(passed, turn => if turn % 2 == 0 { Port.tamoa } else { Port.solano })
+  stops = stops_ending_on_tag(scribble, :suvarna)
+  expect stops.size == 12 and stops.last() == last
 }

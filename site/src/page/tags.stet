@@ -1,4 +1,5 @@
 // The tag under each port's yard, which is dragged up or down to change the port's trade.
+import browser
 import icons { Icon }
 import widgets/shortcuts
 import ../map/harbors { harbor_of }
@@ -15,6 +16,13 @@ pub var touched: Port? = none
 
 pub view Tags() {
   for figures in state.report.ports { <Tag figures={figures}/> }
+}
+
+// The port whose tag shows under the pointer. Only the browser knows, since a tag's size and place
+// come from its styles, and something else may cover it.
+pub fn port_under(event: PointerEvent) -> Port? {
+  tag = try document.element_from_point(event.client_x, event.client_y)?.closest(".tag")
+  Port.from_name(try tag.get_attribute("data-port"))
 }
 
 // Where a drag began, and what the port was exporting then.
@@ -45,6 +53,7 @@ view Tag(figures: PortReport) {
   <div
     class="tag at-{@port.name}"
     class.held={@grip is not none}
+    data-port={@port.name}
     role="slider"
     tabindex="0"
     aria-label="{@port.title}'s exports"
