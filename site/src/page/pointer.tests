@@ -137,3 +137,41 @@ test "a tag can be a line's twelfth stop, but not its thirteenth" {
   stops = stops_ending_on_tag(scribble, :suvarna)
   expect stops.size == 12 and stops.last() == last
 }
+
+fn put_down(tab: BrowserTab, finger: Int, at: Vec2) {
+  tab.finger_down(css(".map"), at.x, at.y, finger: finger)
+}
+
+fn slide(tab: BrowserTab, finger: Int, to: Vec2) {
+  tab.finger_move(css(".map"), to.x, to.y, finger: finger)
+}
+
+test "two fingers that spread from two tags zoom the map, and change no trade" {
+  set_time_limit(20m)
+  tab = open_phone()
+  (kaishan, meilun) = (on_tag(tab, :kaishan), on_tag(tab, :meilun))
+  put_down(tab, 1, kaishan)
+  put_down(tab, 2, meilun)
+  slide(tab, 1, kaishan - vec2(0, 40))
+  slide(tab, 2, meilun + vec2(0, 40))
+  for finger in [1, 2] { tab.finger_up(finger: finger) }
+  expect exports(tab) == first_exports
+  expect zoom_of(tab) > 2 and terns_stops(tab).is_empty()
+}
+
+const open_sea = vec2(200, 330)
+
+test "a second finger puts back the trade that the first had dragged, and there it stays" {
+  set_time_limit(20m)
+  tab = open_phone()
+  suvarna = on_tag(tab, :suvarna)
+  put_down(tab, 1, suvarna)
+  slide(tab, 1, suvarna - vec2(0, 40))
+  expect exports(tab)[Int(Port.suvarna)] == 22
+  put_down(tab, 2, open_sea)
+  expect exports(tab) == first_exports
+  tab.finger_up(finger: 2)
+  slide(tab, 1, suvarna - vec2(0, 80))
+  tab.finger_up(finger: 1)
+  expect exports(tab) == first_exports
+}
