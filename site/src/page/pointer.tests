@@ -1,6 +1,6 @@
 import shading { Vec2, vec2 }
 import test_tabs { BoundingBox, BrowserTab, css, wait }
-import ../helpers { numbers, open_world, touch_through, view_of, zoom_of }
+import ../helpers { numbers, open_world, pixel_of, touch_through, view_of, zoom_of }
 import ../map/globe { View }
 import ../map/harbors { harbor_of }
 import ../rules/ports { Port }
@@ -39,10 +39,11 @@ test "on a phone, a drag from Tamoa that ends on a port's tag opens a service to
   expect terns_stops(tab).last() == name and exports(tab) == first_exports
 }
 
-// The map is at the window's top left corner, so these are its pixels too.
+// A pixel of the map.
 fn on_tag(tab: BrowserTab, port: Port, across: F64 = 0.5, down: F64 = 0.5) -> Vec2 {
   tag = tab.bounding_box("{port.title}'s exports")
-  vec2(F32(tag.x + tag.width * across), F32(tag.y + tag.height * down))
+  map = tab.bounding_box(css(".map"))
+  vec2(F32(tag.x - map.x + tag.width * across), F32(tag.y - map.y + tag.height * down))
 }
 
 fn covers(box: BoundingBox, pixel: Vec2) -> Bool {
@@ -174,4 +175,49 @@ test "a second finger puts back the trade that the first had dragged, and there 
   slide(tab, 1, suvarna - vec2(0, 80))
   tab.finger_up(finger: 1)
   expect exports(tab) == first_exports
+}
+
+// Each finger in turn widens the gap, which ends up doubled. The one that's left then moves on.
+fn check_pinch(tab: BrowserTab, first: Vec2, second: Vec2, lifted: Int) {
+  put_down(tab, 2, second)
+  expect exports(tab) == first_exports
+  ends = [first - (second - first) / 2, second + (second - first) / 2]
+  for finger in [1, 2] { slide(tab, finger, ends[finger - 1]) }
+  tab.finger_up(finger: lifted)
+  slide(tab, 3 - lifted, ends[2 - lifted] - vec2(0, 30))
+  tab.finger_up(finger: 3 - lifted)
+  expect exports(tab) == first_exports and zoom_of(tab).is_near(2, 0.05)
+  expect terns_stops(tab).is_empty() and tab.count(css(".following, .toast")) == 0
+}
+
+test "any two fingers are only a pinch, wherever they land and whatever the first had begun" {
+  set_time_limit(20m)
+  tab = open_phone()
+  for start in [on_tag(tab, :suvarna), pixel_of(tab, harbor_of(:tamoa).beacon()), open_sea] {
+    for is_second_on_tag in [true, false] {
+      for (head_start, lifted) in [(0, 1), (0, 2), (20, 1), (20, 2)] {
+        first = start - vec2(0, F32(head_start))
+        put_down(tab, 1, start)
+        slide(tab, 1, first)
+        second = if is_second_on_tag { on_tag(tab, :kaishan) } else { vec2(200, 200) }
+        check_pinch(tab, first, second, lifted)
+        start_again(tab)
+      }
+    }
+  }
+}
+
+test "that's so beside the logbook too, and one finger can drag a tag again afterward" {
+  set_time_limit(20m)
+  tab = open_sized(1440, 900, true)
+  tab.press("l")
+  wait(200ms)
+  put_down(tab, 1, on_tag(tab, :tamoa))
+  check_pinch(tab, on_tag(tab, :tamoa), pixel_of(tab, vec2(0, -20)), 2)
+
+  tamoa = on_tag(tab, :tamoa)
+  put_down(tab, 1, tamoa)
+  slide(tab, 1, tamoa - vec2(0, 4))
+  tab.finger_up()
+  expect exports(tab)[Int(Port.tamoa)] == 5
 }
