@@ -155,6 +155,9 @@ Where SPEC.md is silent, the world goes by these:
 - A line that's let go on a tag ends at that tag's port, unless it has 12 stops already. A port that
   it passed on the way is a stop too, even one that lies under the tag, but a tag that it only
   crossed isn't.
+- Two fingers on the map are a pinch, even on tags. If the first had moved a tag, that port's exports
+  go back to what they were when it came down, though orders that a Monday took meanwhile stand. The
+  finger that's left only turns the globe.
 - In a window up to 500 pixels wide the tags are narrower, and four hang to one side of their yards.
   A heap that grows tall or wide can still reach under one.
 - Ships at one berth make room for each other. That's only in the picture, and delays none of them.

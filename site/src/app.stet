@@ -33,6 +33,7 @@ task find_gpu {
     if @has_gpu == true {
       await gpu.lost()
       @has_gpu = none
+      pointer.release_all()
     }
 
     await sleep(2s)

@@ -1,5 +1,7 @@
-// What the pointer does on the map. A drag from a port draws a service, and any other turns the
-// globe. A tap picks a container to follow. Keys can draw and turn in its place.
+// What the pointer does on the map. A drag from a port draws a service, one from a tag changes its
+// port's trade, and any other turns the globe. Two fingers are a pinch, wherever they are. A tap
+// picks a container to follow. Keys can draw and turn in the pointer's place.
+import page
 import shading { Vec2, vec2 }
 import extra/gestures
 import widgets/toasts
@@ -9,12 +11,20 @@ import ../map/sketch { Sketch }
 import ../picture/heaps
 import ../picture/strokes { Stroke }
 import ../picture/tracks
-import ../rules/ports { Port }
+import ../rules/ports { Exports, Port, max_exports }
 import ./state
 import ./tags
 
+const pixels_an_export = 4.0
+
+// A tag that's held: where the drag began, and what the port was exporting then.
+data Grip { pointer_id: Int, port: Port, y: F64, exports: Exports }
+
+// These are on the canvas or on a tag.
 var pointers = gestures.Pointers()
 var drawing: Sketch? = none
+var grip: Grip? = none
+pub live held = @grip?.port
 pub var hovered: Port? = none
 
 fn on_sheet(event: PointerEvent) -> Vec2 {
@@ -32,10 +42,14 @@ fn port_under(event: PointerEvent) -> Port? {
 pub fn press(event: PointerEvent) {
   if event.button != 0 { return }
   @pointers.press(event)
+  if @pointers.count() > 1 { return begin_pinch() }
+  @drawing = port_under(event).map(port => Sketch(port, place_of(event)))
+}
 
-  // A second finger means a pinch.
-  start = if @pointers.count() == 1 { port_under(event) } else { none }
-  @drawing = start.map(port => Sketch(port, place_of(event)))
+// Whatever the first finger had begun is undone.
+fn begin_pinch() {
+  @drawing = none
+  if @grip.take() is some(start) { state.set_exports(start.port, start.exports) }
 }
 
 pub fn move(event: PointerEvent) {
@@ -60,6 +74,38 @@ pub fn cancel(event: PointerEvent) {
   @pointers.cancel(event)
   @drawing = none
 }
+
+// A tag's events are measured from its own corner.
+fn on_map(event: PointerEvent) -> PointerEvent {
+  map = page.rect(".map") else panic("the tags are on the map")
+  PointerEvent { ..event, x: event.client_x - map.x, y: event.client_y - map.y }
+}
+
+pub fn press_tag(event: PointerEvent, port: Port) {
+  if event.button != 0 { return }
+  @pointers.press(on_map(event))
+  if @pointers.count() > 1 { return begin_pinch() }
+  exports = state.world.shipping.trade.exports(port)
+  @grip = Grip { pointer_id: event.id, port, y: event.client_y, exports }
+}
+
+pub fn move_tag(event: PointerEvent) {
+  motion = @pointers.move(on_map(event))
+  if @grip is some(start) and start.pointer_id == event.id {
+    more = ((start.y - event.client_y) / pixels_an_export).round().to_int_clamped(-999, 999)
+    state.set_exports(start.port, (start.exports + more).clamp(0, max_exports))
+  } else if motion is some(pinch) {
+    state.move_view(pinch)
+  }
+}
+
+pub fn release_tag(event: PointerEvent) {
+  @pointers.cancel(event)
+  @grip = none
+}
+
+// A tag that's taken off the page never hears its finger lift, and the next would make a pinch.
+pub fn release_all() { (@pointers, @grip) = (gestures.Pointers(), none) }
 
 pub fn leave() { @hovered = none }
 

@@ -221,3 +221,45 @@ test "that's so beside the logbook too, and one finger can drag a tag again afte
   tab.finger_up()
   expect exports(tab)[Int(Port.tamoa)] == 5
 }
+
+test "two fingers that rest and lift aren't a tap, though one was on a tag" {
+  set_time_limit(20m)
+  tab = open_phone()
+  on_box = pixel_of(tab, harbor_of(:tamoa).yard() - vec2(0, 0.7))
+  put_down(tab, 1, on_box)
+  put_down(tab, 2, on_tag(tab, :suvarna))
+  for finger in [2, 1] { tab.finger_up(finger: finger) }
+  expect tab.count(css(".following")) == 0
+
+  drag(tab, on_box, on_box, true)
+  expect tab.count(css(".following")) == 1
+}
+
+test "a finger whose tag is canceled or lost with the GPU doesn't make the next one a pinch" {
+  set_time_limit(20m)
+  tab = open_phone()
+  suvarna = on_tag(tab, :suvarna)
+  put_down(tab, 1, suvarna)
+  tab.cancel_touch()
+  put_down(tab, 2, suvarna)
+  slide(tab, 2, suvarna - vec2(0, 8))
+  tab.lose_gpu(missing_for: 1s)
+  wait(2300ms)
+  slide(tab, 2, vec2(200, 700))
+  tab.finger_up(finger: 2)
+
+  put_down(tab, 3, suvarna)
+  slide(tab, 3, suvarna - vec2(0, 8))
+  expect exports(tab)[Int(Port.suvarna)] == 16
+}
+
+test "a click on a tag doesn't end a line that the keyboard is drawing" {
+  set_time_limit(20m)
+  tab = open_sized(1100, 720, false)
+  for port in [Port.tamoa, :solano, :solano] {
+    tab.click("{port.title}'s exports")
+    tab.press("enter")
+  }
+
+  expect terns_stops(tab) == ["Tamoa", "Solano"] and tab.count(css(".following")) == 0
+}

@@ -9,8 +9,6 @@ import ../rules/report { PortReport }
 import ./pointer
 import ./state
 
-const pixels_an_export = 4.0
-
 // The port whose tag the pointer or the focus is on.
 pub var touched: Port? = none
 
@@ -25,20 +23,11 @@ pub fn port_under(event: PointerEvent) -> Port? {
   Port.from_name(try tag.get_attribute("data-port"))
 }
 
-// Where a drag began, and what the port was exporting then.
-data Grip { y: F64, exports: Int }
-
 view Tag(figures: PortReport) {
-  var grip: Grip? = none
   live port = figures.port
   live at = state.world.view.to_pixel(state.world.view.to_sheet(harbor_of(@port).yard()))
 
   fn set(exports: Int) { state.set_exports(@port, exports.clamp(0, max_exports)) }
-
-  fn drag_to(y: F64) {
-    start = @grip else return
-    set(start.exports + ((start.y - y) / pixels_an_export).round().to_int_clamped(-999, 999))
-  }
 
   fn press(event: KeyEvent) {
     if event.repeat { return }
@@ -52,7 +41,7 @@ view Tag(figures: PortReport) {
 
   <div
     class="tag at-{@port.name}"
-    class.held={@grip is not none}
+    class.held={pointer.held == @port}
     data-port={@port.name}
     role="slider"
     tabindex="0"
@@ -64,12 +53,10 @@ view Tag(figures: PortReport) {
     style.left="{@at.x.round()}px"
     style.top="{@at.y.round()}px"
     style.color="{colors.css(colors.port_hex(@port))}"
-    on.pointerdown={
-      if event.button == 0 { @grip = Grip { y: event.client_y, exports: figures.exports } }
-    }
-    on.pointermove={drag_to(event.client_y)}
-    on.pointerup={@grip = none}
-    on.pointercancel={@grip = none}
+    on.pointerdown={pointer.press_tag(event, @port)}
+    on.pointermove={pointer.move_tag(event)}
+    on.pointerup={pointer.release_tag(event)}
+    on.pointercancel={pointer.release_tag(event)}
     on.pointerenter={@touched = @port}
     on.pointerleave={@touched = none}
     on.focus={@touched = @port}
