@@ -1,4 +1,4 @@
-import test_tabs { css, open_tab, wait }
+import test_tabs { BrowserTab, css, open_tab, wait }
 import ./helpers {
   boxes_under_tags, brightness, check_card_is_clear, check_tags_are_clear, color_of, colors_along,
   colors_down, drag_through, is_near, numbers, open_world, pass_time, pixel_of, point_at, slide_to,
@@ -235,6 +235,24 @@ test "the chart accounts for every box, as they drain to the west" {
   wait(15s)
   later = numbers(tab, css(".history b"))
   expect later.sum() == 720 and later[2] == 0 and later[3] > west + 150
+}
+
+// The empties on the west's tags, and on the others. It's none if a tag shows a shortage instead.
+fn empties_on_tags(tab: BrowserTab) -> (Int, Int)? {
+  empties = tab.texts(css(".tag small")).filter_map(note => note.strip_suffix(" empty")?.to_int())
+  if empties.size < 9 { return none }
+  (empties[..4].sum(), empties[4..].sum())
+}
+
+test "paused on Thursday of week 16, the figures beside the chart agree with the tags" {
+  set_time_limit(20m)
+  tab = open_world()
+  tab.set_gpu_drawing(false)
+  wait(4200ms)
+  tab.click("Pause")
+  expect tab.texts(css("time")) == ["Year 1, week 16 Thu"]
+  [full, east, at_sea, west] = numbers(tab, css(".history b")) else never
+  expect empties_on_tags(tab) == (west, east) and full + east + at_sea + west == 720
 }
 
 test "a box that's tapped is ringed, and its days are counted" {
