@@ -255,6 +255,26 @@ test "paused on Thursday of week 16, the figures beside the chart agree with the
   expect empties_on_tags(tab) == (west, east) and full + east + at_sea + west == 720
 }
 
+test "they agree at every frame, at any speed, and at each pause" {
+  set_time_limit(20m)
+  tab = open_world()
+  tab.set_gpu_drawing(false)
+  var compared = 0
+  for frame in 0..60 {
+    if frame % 5 == 0 {
+      tab.click(["Play", "Pause", "Fast forward", "Pause"][frame / 5 % 4])
+    }
+
+    wait(100ms)
+    on_tags = empties_on_tags(tab) else continue
+    [full, east, at_sea, west] = numbers(tab, css(".history b")) else never
+    expect on_tags == (west, east) and full + east + at_sea + west == 720
+    compared += 1
+  }
+
+  expect compared > 40
+}
+
 test "a box that's tapped is ringed, and its days are counted" {
   set_time_limit(20m)
   tab = open_world()
