@@ -158,6 +158,8 @@ Where SPEC.md is silent, the world goes by these:
 - Two fingers on the map are a pinch, even on tags. If the first had moved a tag, that port's exports
   go back to what they were when it came down, though orders that a Monday took meanwhile stand. The
   finger that's left only turns the globe.
+- The four figures of "Where the 720 boxes are" are for the same hour as the tags. Its chart has a
+  point for the start of each day.
 - In a window up to 500 pixels wide the tags are narrower, and four hang to one side of their yards.
   A heap that grows tall or wide can still reach under one.
 - Ships at one berth make room for each other. That's only in the picture, and delays none of them.

@@ -224,11 +224,14 @@ test "the planner says what it lifts, and without it orders are lost for want of
 test "the chart accounts for every box, as they drain to the west" {
   set_time_limit(20m)
   tab = open_tab("/")
-  ledger = World().shipping.ledger
+  shipping = World().shipping
   [full, east, at_sea, west] = numbers(tab, css(".history b")) else never
   expect full + east + at_sea + west == 720
-  expect at_sea == ledger.containers.count(box => box.status is :returning(_)) > 0
-  expect tab.attribute(css("polygon.at-sea"), "points")?.ends_with(" 1000,{full + east}") == true
+  expect at_sea == shipping.ledger.containers.count(box => box.status is :returning(_)) > 0
+  today = shipping.censuses.last() else never
+  expect tab.attribute(css("polygon.at-sea"), "points")
+      ?.ends_with(" 1000,{today.full + today.east}")
+    == true
 
   tab.click("Return empties")
   tab.click("Fast forward")

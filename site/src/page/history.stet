@@ -1,5 +1,4 @@
 // A chart of where the containers have been. Its bands always add up to the same height.
-import ../rules/census { Census }
 import ../rules/containers { container_count }
 import ./state
 
@@ -7,7 +6,7 @@ const width = 1000
 
 pub view History() {
   live days = state.report.censuses
-  live now = @days.last() else Census {}
+  live now = state.report.census
 
   <section class="history" aria-label="Where the boxes are">
     <header>

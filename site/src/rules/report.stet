@@ -27,7 +27,8 @@ pub data ServiceReport {
   can_grow: Bool,
 }
 
-// `recent` covers the last four whole weeks.
+// `recent` covers the last four whole weeks. `census` is for this hour, as the ports' figures are,
+// and `censuses` has one for the start of each day.
 pub data Report {
   hour: Int,
   season: Season,
@@ -35,6 +36,7 @@ pub data Report {
   services: List<ServiceReport>,
   idle_ships: Size,
   recent: Tally,
+  census: Census,
   censuses: List<Census>,
   is_planning: Bool,
   margin: Margin,
@@ -53,6 +55,7 @@ pub fn Report.new(shipping: Shipping) -> Report {
     services: shipping.fleet.services.map((line, service) => on_service(line, service, idle_ships)),
     idle_ships,
     recent: tally.total(Port.all.map(port => recent_at(port, shipping))),
+    census: Census(shipping.ledger.containers),
     censuses: shipping.censuses,
     is_planning: shipping.is_planning,
     margin: shipping.margin,
