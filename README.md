@@ -65,7 +65,7 @@ headline.stet.
 - Every port's balance of empties adds up exactly. It starts and ends with counts of the empties
   that were really there, and counting them moves no box.
 - Each call of a working ship is written down as one sailing, with the cargo and the empties that
-  are really aboard. With its spare slots, they add up to the size that the ship then has.
+  are really aboard. With its spare slots, they add up to the slots that the ship then has.
 - A leg's full, empty and spare add up to the slots of its sailings. Only that total is proved.
 - The headline's averages are rounded correctly, with halves going up.
 
@@ -90,7 +90,8 @@ The tests check these:
   checks when a port's empties are counted, which column each is in, where it last became empty,
   each sailing's week and row, each leg's figures, the two kinds of refusal, and the spending.
 - The trade goes the same way whether or not the logbook is used, or a size is switched and switched
-  straight back. Until one is switched, sample years give the figures that they always did.
+  straight back. Until one is switched, or a loop takes over seven weeks, sample years give the
+  figures that they always did.
 - A ship that's added has the chosen size, and each ship is drawn at the size that it has. Within one
   round trip of a switch that's left standing, every working ship has that size, however busy it is.
 - In two sample worlds, one quick ship beside a long loop costs under 1% of its trade, or adds to it.
@@ -107,6 +108,9 @@ The tests check these:
   ships, each sails with just the empties that were planned.
 - Lanes stay at sea, and the picture's piles hold what the ledger says. No moored ship lies on
   another, with a crowd at any port or all 24 on one short loop.
+- At 390 by 800, a drag from any port to any other's tag ends at that port. So do drags to the tags'
+  corners at three other sizes, two of them zoomed in. A pinch that begins on a tag, a port or the
+  sea zooms, and leaves every port's exports as they were.
 - The ports, ships, boxes, wakes and shortages are drawn where they should be, and the page's
   figures are right. Messages keep clear of the followed box's card, in windows from 320 to 1,440
   pixels wide. The nine tags are in view and apart at 390 by 800, and beside the logbook at 1,440 by
@@ -145,9 +149,15 @@ Where SPEC.md is silent, the world goes by these:
   spare. In 12,800 weeks of random games on the map, most with a long loop, no search was stopped.
 - The planner doesn't foresee a new season, or later refusals for a backlog. Surprises are what the
   margin is for.
+- A margin can lose orders where boxes are scarce, since one port's spares may then come before
+  another's real orders.
+- The planner's line tells Monday's plan. It stays the same all week, even if the ships that were to
+  lift those empties are withdrawn.
 - Cargo that's filled late may take slots that were planned for empties.
 - A ship that's withdrawn lands everything at its next port. Cargo that's left with no route is
   taken out of its boxes on Monday.
+- Withdrawn ships, and a closed service's place among the six, are free only once the ships reach
+  port. On a paused page they never do.
 - There are 24 ships and at most six services, of up to 12 stops. A loop of up to three weeks starts
   with ships of 12 slots, and a longer one 24.
 - A tall heap's boxes are drawn smaller, so go by its tag for the number of empties. A port with no
