@@ -92,9 +92,11 @@ The tests check these:
 - The trade goes the same way whether or not the logbook is used, or a size is switched and switched
   straight back. Until one is switched, or a loop takes over seven weeks, sample years give the
   figures that they always did.
-- A ship that's added has the chosen size, and each ship is drawn at the size that it has. Within one
-  round trip of a switch that's left standing, every working ship has that size, however busy it is.
-- In two sample worlds, one quick ship beside a long loop costs under 1% of its trade, or adds to it.
+- A ship that's added has the chosen size, and each ship is drawn at the size that it has. Within
+  one round trip of a switch that's left standing, every working ship has that size, however busy it
+  is.
+- In two sample worlds, one quick ship beside a long loop costs under 1% of its trade, or adds to
+  it.
 - No plan asks for a box that its port needs this week.
 - Unless its search is stopped, as described below, the plan is the best of all the loadings that
   take no such box. On small forecasts it's compared with every one of them. With 24 ships and 9
@@ -131,8 +133,8 @@ Where SPEC.md is silent, the world goes by these:
   So with 12 orders, all are accepted if 41 boxes are waiting, and all are refused if 42 are.
 - Cargo is booked on a ship that brings it nearer, and makes its journey at most half as long again
   as the quickest. Nearer means that the ship goes on to a port from which the quickest journey to
-  the customer is shorter. Of those ports, the cargo gets off at the one that makes its whole journey
-  shortest, or the last if there's a tie. Each boarding counts as five days.
+  the customer is shorter. Of those ports, the cargo gets off at the one that makes its whole
+  journey shortest, or the last if there's a tie. Each boarding counts as five days.
 - A box is overdue once it has waited 168 hours on one quay, from the hour when it was filled or
   landed there. All of that quay's cargo for its customer is then booked on any ship that calls and
   would bring it nearer, however slow. The oldest goes first.
@@ -141,7 +143,8 @@ Where SPEC.md is silent, the world goes by these:
   up to whole weeks, and adds two. It looks that far ahead, but at least nine weeks and at most 16.
   Its line gives the weeks of the plan that it has made.
 - The best plan covers the most of this week's orders, then of next week's, and so on. After that it
-  has the most boxes there by Monday and not just by Sunday, then costs least, and then lifts latest.
+  has the most boxes there by Monday and not just by Sunday, then costs least, and then lifts
+  latest.
 - So that a Monday can't stall the page, the search for that plan stops once the flow networks that
   it has solved add up to 10,000 links. With all 24 ships that's about nine solves of a nine-week
   plan, or five of a 16-week one. It then takes the best legal plan that it has seen, or a rationed
@@ -165,9 +168,9 @@ Where SPEC.md is silent, the world goes by these:
 - A line that's let go on a tag ends at that tag's port, unless it has 12 stops already. A port that
   it passed on the way is a stop too, even one that lies under the tag, but a tag that it only
   crossed isn't.
-- Two fingers on the map are a pinch, even on tags. If the first had moved a tag, that port's exports
-  go back to what they were when it came down, though orders that a Monday took meanwhile stand. The
-  finger that's left only turns the globe.
+- Two fingers on the map are a pinch, even on tags. If the first had moved a tag, that port's
+  exports go back to what they were when it came down, though orders that a Monday took meanwhile
+  stand. The finger that's left only turns the globe.
 - The four figures of "Where the 720 boxes are" are for the same hour as the tags. Its chart has a
   point for the start of each day.
 - In a window up to 500 pixels wide the tags are narrower, and four hang to one side of their yards.
@@ -185,9 +188,9 @@ A service's size of ship can be switched at any time, unless it's closing, and t
   longer fit stand on top of the others until they're lifted.
 - A ship grows at its next call. It shrinks at the first where the cargo that stays aboard fits in
   12 slots, and puts ashore the empties that don't fit.
-- Until then it has, for each sailing, only as many slots as the cargo that stays aboard. So it takes
-  on no cargo and puts all of its empties ashore, and the cargo that it leaves goes on waiting. No
-  cargo is landed early, and it has 12 slots within one round trip.
+- Until then it has, for each sailing, only as many slots as the cargo that stays aboard. So it
+  takes on no cargo and puts all of its empties ashore, and the cargo that it leaves goes on
+  waiting. No cargo is landed early, and it has 12 slots within one round trip.
 - It's drawn large until it has 12. Switched back, it has 24 again from its next call.
 - This week's plan stands, as far as the slots allow, and next Monday's allows for the switch.
 - Switching changes no ship's timetable, and the size of no other service's ships. Switching back
@@ -220,9 +223,9 @@ The logbook tells what happened, never what was planned, and changes nothing in 
 
 In site/src, rules/ has the trade, in whole numbers, and shipping.stet is the place to start. map/
 has the globe and its sea lanes, motion/ moves things smoothly from one hour to the next, picture/
-has the shaders, and page/ has the controls, with the logbook's in page/logbook/. The planner
-runs as Wasm, which keeps a Monday with 24 ships and a 16-week plan to about a fifth of a second at
-worst in the games that were timed.
+has the shaders, and page/ has the controls, with the logbook's in page/logbook/. The planner runs
+as Wasm. In the games that were timed, the slowest Monday with 24 ships and a 16-week plan then took
+a fifth of a second.
 
 The page uses Stet's look, icons, dialog, toasts, tooltips, shortcuts, gestures and tabs, and
 extra/data_table for the logbook's tables. It leaves out extra/zoomable, which is for a picture with

@@ -173,8 +173,8 @@ fn Shipping.receive(edit self, visit: Visit) {
 
   claim visit.ship.is_retiring or identical(@fleet, old @fleet)
 
-  // A ship gains nothing by being larger than its row says. All that it then has aboard is cargo
-  // that it came in with, and so it soon runs out of reasons to stay large.
+  // A ship that's larger than its row says carries only cargo that it came in with. So it gains no
+  // trade by its size, and takes on nothing that would keep it large.
   claim @ledger.slots[visit.ship.id] <= chosen or every box in @ledger.containers {
     box.status != :returning(visit.ship.id)
       and if box.status is :laden(on, _, _) and on == visit.ship.id {
