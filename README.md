@@ -227,6 +227,9 @@ has the shaders, and page/ has the controls, with the logbook's in page/logbook/
 as Wasm. In the games that were timed, the slowest Monday with 24 ships and a 16-week plan then took
 a fifth of a second.
 
+The 15 weeks before the page opens are played when it's built, which Stet notes as slow. That adds
+64 KB to the download, for 250 KB in all, and cuts the scripts' time at loading from 570 ms to 155.
+
 The page uses Stet's look, icons, dialog, toasts, tooltips, shortcuts, gestures and tabs, and
 extra/data_table for the logbook's tables. It leaves out extra/zoomable, which is for a picture with
 edges and not a globe that turns. The logbook isn't a dialog's sheet, which would keep the pointer

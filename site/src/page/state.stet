@@ -19,7 +19,11 @@ pub table Speed | title: Str     | pace: F64 {
   fast          | "Fast forward" | 5.0
 }
 
-pub var world = World()
+// Every visit opens on the same world, so its first weeks are played when the page is built.
+// Playing them in the browser would be four fifths of the work of loading.
+const opening = World()
+
+pub var world = opening
 pub var speed = Speed.normal
 
 // This isn't a live value, which would be worked out again at every frame.
