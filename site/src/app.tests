@@ -157,8 +157,7 @@ test "a week takes 8.4 seconds, or a fifth of that, or for ever" {
 
 test "when the world is paused, a tag counts the boxes that are there" {
   set_time_limit(20m)
-  tab = open_world()
-  tab.set_gpu_drawing(false)
+  tab = open_world(is_drawn: false)
 
   // Bellmouth has 64, and eight more are unpacked just before the pause.
   for _ in 0..6 { wait(100ms) }
@@ -168,8 +167,7 @@ test "when the world is paused, a tag counts the boxes that are there" {
 
 test "no figure is out of date, at whichever frame the world is paused" {
   set_time_limit(20m)
-  tab = open_world()
-  tab.set_gpu_drawing(false)
+  tab = open_world(is_drawn: false)
   for _ in 0..16 {
     wait(100ms)
     tab.press("p")
@@ -249,8 +247,7 @@ fn empties_on_tags(tab: BrowserTab) -> (Int, Int)? {
 
 test "paused on Thursday of week 16, the figures beside the chart agree with the tags" {
   set_time_limit(20m)
-  tab = open_world()
-  tab.set_gpu_drawing(false)
+  tab = open_world(is_drawn: false)
   wait(4200ms)
   tab.click("Pause")
   expect tab.texts(css("time")) == ["Year 1, week 16 Thu"]
@@ -260,8 +257,7 @@ test "paused on Thursday of week 16, the figures beside the chart agree with the
 
 test "they agree at every frame, at any speed, and at each pause" {
   set_time_limit(20m)
-  tab = open_world()
-  tab.set_gpu_drawing(false)
+  tab = open_world(is_drawn: false)
   var compared = 0
   for frame in 0..60 {
     if frame % 5 == 0 {
@@ -399,8 +395,7 @@ test "a pinch zooms about the middle of the fingers, and draws no service" {
 
 test "a finger draws a service, unless it's interrupted or joined by another" {
   set_time_limit(20m)
-  tab = open_world(has_touch: true)
-  tab.set_gpu_drawing(false)
+  tab = open_world(has_touch: true, is_drawn: false)
   line = [harbor_of(:tamoa).beacon(), vec2(-50, 24), harbor_of(:solano).beacon()]
   touch_through(tab, line)
   tab.cancel_touch()
@@ -417,8 +412,7 @@ test "a finger draws a service, unless it's interrupted or joined by another" {
 
 test "a finger taps a box, drags a port's trade, and turns the globe" {
   set_time_limit(20m)
-  tab = open_world(has_touch: true)
-  tab.set_gpu_drawing(false)
+  tab = open_world(has_touch: true, is_drawn: false)
 
   // This is in the bottom row, just above the port's tag.
   yard = harbor_of(:tamoa).yard()
@@ -439,8 +433,7 @@ test "a finger taps a box, drags a port's trade, and turns the globe" {
 
 test "a finger that's on the map is heard by the map, however near it is to a tag" {
   set_time_limit(20m)
-  tab = open_world(has_touch: true)
-  tab.set_gpu_drawing(false)
+  tab = open_world(has_touch: true, is_drawn: false)
   for port in Port.all {
     tag = tab.bounding_box("{port.title}'s exports")
     for x in [tag.x + 3, tag.x + tag.width / 2] {
@@ -460,8 +453,7 @@ test "a finger that's on the map is heard by the map, however near it is to a ta
 
 test "the keyboard opens a service, or gives one up" {
   set_time_limit(20m)
-  tab = open_world()
-  tab.set_gpu_drawing(false)
+  tab = open_world(is_drawn: false)
   tab.press_in("Norhaven's exports", "enter")
   tab.press("escape")
   for _ in 0..2 { tab.press_in("Kaishan's exports", "enter") }
@@ -477,8 +469,7 @@ test "the keyboard opens a service, or gives one up" {
 
 test "the keyboard turns and zooms the globe, but not from a tag" {
   set_time_limit(20m)
-  tab = open_world()
-  tab.set_gpu_drawing(false)
+  tab = open_world(is_drawn: false)
   yard = yard_pixel(tab, :tamoa)
   tab.press_in("Tamoa's exports", "right")
   expect yard_pixel(tab, :tamoa) == yard
@@ -492,8 +483,7 @@ test "the keyboard turns and zooms the globe, but not from a tag" {
 
 test "the keyboard follows a box" {
   set_time_limit(20m)
-  tab = open_world()
-  tab.set_gpu_drawing(false)
+  tab = open_world(is_drawn: false)
   for port in Port.all {
     tab.press_in("{port.title}'s exports", "b")
     expect tab.has_text(css(".following"), "at {port.title}")
@@ -502,8 +492,7 @@ test "the keyboard follows a box" {
 
 test "two messages leave the followed box's card clear, on a wide screen and on a phone" {
   set_time_limit(20m)
-  tab = open_world(has_touch: true)
-  tab.set_gpu_drawing(false)
+  tab = open_world(has_touch: true, is_drawn: false)
   for (width, height) in [(1440, 900), (390, 800)] {
     tab.resize(width, height)
     wait(200ms)
@@ -518,8 +507,7 @@ test "two messages leave the followed box's card clear, on a wide screen and on 
 
 test "any number of messages keep clear of the card, and inside a window of any shape" {
   set_time_limit(20m)
-  tab = open_world(has_touch: true)
-  tab.set_gpu_drawing(false)
+  tab = open_world(has_touch: true, is_drawn: false)
   tab.press_in("Meilun's exports", "b")
   for _ in 0..12 { tab.click("Add a ship to Petrel") }
 
@@ -556,8 +544,7 @@ test "Tab reaches everything that has a tooltip, and the map" {
 
 test "on a phone, every tag is wholly on the screen and clear of the others, served or not" {
   set_time_limit(20m)
-  tab = open_world(has_touch: true)
-  tab.set_gpu_drawing(false)
+  tab = open_world(has_touch: true, is_drawn: false)
   tab.resize(390, 800)
   wait(200ms)
   check_tags_are_clear(tab)
@@ -572,8 +559,7 @@ test "on a phone, every tag is wholly on the screen and clear of the others, ser
 
 test "on a phone, no tag hides a box of any heap as the page opens" {
   set_time_limit(20m)
-  tab = open_world(has_touch: true)
-  tab.set_gpu_drawing(false)
+  tab = open_world(has_touch: true, is_drawn: false)
   tab.resize(390, 800)
   wait(200ms)
   world = twin_of(tab)

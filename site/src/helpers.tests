@@ -8,10 +8,13 @@ import ./picture/heaps { Layout }
 import ./rules/ports { Port }
 import ./world { World }
 
-pub fn open_world(has_touch: Bool = false) -> BrowserTab {
+// Drawing in software takes every core from the other tests, whose pages have just 30 s to load. So
+// leave it off if the test never looks at the picture. The terrain is only painted at the start.
+pub fn open_world(has_touch: Bool = false, is_drawn: Bool = true) -> BrowserTab {
   tab = open_blank_tab()
   if has_touch { tab.add_touch_screen() }
   tab.add_gpu()
+  tab.set_gpu_drawing(is_drawn)
   tab.resize(1100, 720)
   tab.set_frame_rate(10)
   tab.visit("/")
@@ -23,9 +26,9 @@ pub fn open_world(has_touch: Bool = false) -> BrowserTab {
 pub fn open_at_once() -> BrowserTab {
   tab = open_blank_tab()
   tab.add_gpu()
+  tab.set_gpu_drawing(false)
   tab.set_frame_rate(4)
   tab.visit("/")
-  tab.set_gpu_drawing(false)
   tab
 }
 

@@ -8,8 +8,7 @@ import ../rules/ports { Port }
 with test_tabs
 
 fn open_sized(width: Int, height: Int, has_touch: Bool) -> BrowserTab {
-  tab = open_world(has_touch: has_touch)
-  tab.set_gpu_drawing(false)
+  tab = open_world(has_touch: has_touch, is_drawn: false)
   tab.resize(width, height)
   wait(200ms)
   tab

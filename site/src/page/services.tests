@@ -40,8 +40,7 @@ test "a row shows its size of ship, and a switch changes that row at once, and n
 
 test "two quick presses switch a size and switch it back" {
   set_time_limit(20m)
-  tab = open_world(has_touch: true)
-  tab.set_gpu_drawing(false)
+  tab = open_world(has_touch: true, is_drawn: false)
   for slots in [24, 12] { tab.tap(control(:petrel, slots)) }
   tab.double_click(control(:albatross, 24))
   expect sizes(tab) == ["24 slots", "24 slots"]
@@ -112,8 +111,7 @@ test "an added ship has the chosen size, a closing service can't switch, and a n
 
 // One of them has 12 stops.
 fn open_six(has_touch: Bool) -> BrowserTab {
-  tab = open_world(has_touch: has_touch)
-  tab.set_gpu_drawing(false)
+  tab = open_world(has_touch: has_touch, is_drawn: false)
   tab.click("Pause")
   draw(tab, [:tamoa, :solano])
   draw(tab, [:orissay, :lastlight])

@@ -280,8 +280,7 @@ test "the two kinds of refusal add up to the orders that had no ship" {
 
 test "at 1440 by 900, all nine tags can be seen and dragged beside the logbook" {
   set_time_limit(20m)
-  tab = open_world()
-  tab.set_gpu_drawing(false)
+  tab = open_world(is_drawn: false)
   tab.resize(1440, 900)
   tab.press("l")
   wait(200ms)
