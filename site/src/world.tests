@@ -4,6 +4,7 @@ import ./map/sketch { Sketch }
 import ./picture/heaps { Layout }
 import ./picture/hulls { Hull }
 import ./rules/census { Census }
+import ./rules/helpers { play_until, play_weeks }
 import ./rules/logbook { Logbook }
 import ./rules/tally { Tally }
 
@@ -116,10 +117,7 @@ test "turning the trade round moves the stacks to the east, and sends the emptie
   expect after.east > 2 * after.west and eastward_empties(world) < 0
 }
 
-fn filled_in_next_year(edit world: World) -> Int {
-  for _ in 0..52 * week_hours { world.shipping.play_hour() }
-  world.shipping.past_weeks.sum(week => week.tallies.sum(tally => tally.filled))
-}
+fn last_year(world: World) -> Tally { Logbook(world.shipping, 52).orders() }
 
 // A loop that's dragged from pier to pier hugs the coast, so it's slower than the keyboard's.
 type Hand = pointer | keyboard
@@ -141,7 +139,7 @@ fn drawn(ports: [Port], hand: Hand) -> List<Leg> {
 fn second_years(ports: [Port], ships: Size, shortcut: [Port], hand: Hand) -> (Int, Int) {
   var alone = World()
   for line in [Line.albatross, :petrel] { alone.shipping.fleet.close(line) }
-  for _ in 0..3 * week_hours { alone.shipping.play_hour() }
+  play_weeks(edit alone.shipping, 3)
   _ = alone.open(drawn(ports, hand), ships: ships)
 
   var joined = copy alone
@@ -150,8 +148,9 @@ fn second_years(ports: [Port], ships: Size, shortcut: [Port], hand: Hand) -> (In
     joined.shipping.fleet.withdraw_ship(quick)
   }
 
-  _ = (filled_in_next_year(edit alone), filled_in_next_year(edit joined))
-  (filled_in_next_year(edit alone), filled_in_next_year(edit joined))
+  play_weeks(edit alone.shipping, 2 * 52)
+  play_weeks(edit joined.shipping, 2 * 52)
+  (last_year(alone).filled, last_year(joined).filled)
 }
 
 test "one quick ship beside a long loop loses next to no trade" {
@@ -168,32 +167,20 @@ test "one quick ship beside a loop round the globe gains trade" {
   expect joined > alone > 1700
 }
 
-test "left alone, the opening world fills at least 2,590 orders in its next year" {
-  set_time_limit(120s)
-  var world = World()
-  expect filled_in_next_year(edit world) >= 2590
-}
-
-fn play_hours(edit world: World, hours: Int) {
-  for _ in 0..hours { world.shipping.play_hour() }
-}
-
 // Both services are closed at once, and this loop is opened some weeks later, as Albatross.
 fn only_loop(ports: [Port], weeks_later: Int, days_round: Int) -> World {
   var world = World()
   for line in [Line.albatross, :petrel] { world.shipping.fleet.close(line) }
-  play_hours(edit world, weeks_later * week_hours)
+  play_weeks(edit world.shipping, weeks_later)
   expect world.open(drawn(ports, :keyboard)) == :albatross
   expect world.shipping.fleet.services[:albatross].round_trip().ceil_div(24) == days_round
   world
 }
 
-fn last_year(world: World) -> Tally { Logbook(world.shipping, 52).orders() }
-
 test "a loop that's 97 days round loses few orders" {
   set_time_limit(120s)
   var world = only_loop([:orissay, :meilun, :bellmouth, :lastlight, :solano], 2, 97)
-  play_hours(edit world, 3 * 52 * week_hours)
+  play_weeks(edit world.shipping, 3 * 52)
   expect last_year(world).no_box <= 40 and last_year(world).filled >= 1010
   expect world.shipping.plan.weeks == 16
 }
@@ -201,7 +188,7 @@ test "a loop that's 97 days round loses few orders" {
 test "a loop that's 75 days round loses few orders" {
   set_time_limit(120s)
   var world = only_loop([:kaishan, :bellmouth, :lastlight, :norhaven], 2, 75)
-  play_hours(edit world, 3 * 52 * week_hours)
+  play_weeks(edit world.shipping, 3 * 52)
   expect last_year(world).no_box <= 30 and world.shipping.plan.weeks == 13
 }
 
@@ -213,7 +200,7 @@ test "a loop that takes over 18 weeks still gets a 16-week plan" {
       :keyboard,
     )
   )
-  play_hours(edit world, week_hours)
+  play_weeks(edit world.shipping, 1)
   expect world.shipping.fleet.services[line].round_trip() > 18 * week_hours
   expect world.shipping.plan.weeks == 16
 }
@@ -222,7 +209,7 @@ test "left alone for a year, every plan is for nine weeks, and 2,609 orders are 
   set_time_limit(120s)
   var world = World()
   for _ in 0..52 {
-    play_hours(edit world, week_hours)
+    play_weeks(edit world.shipping, 1)
     expect world.shipping.plan.weeks == 9
   }
 
@@ -251,12 +238,13 @@ test "four busy ships shrink within a round trip, and then fill what small ships
 
   var world = only_loop(ports, 3, 71)
   for _ in 0..7 { world.shipping.fleet.withdraw_ship(:albatross) }
-  play_hours(edit world, 52 * week_hours)
+  play_weeks(edit world.shipping, 52)
   world.shipping.fleet.switch_class(:albatross)
-  play_hours(edit world, 71 * 24)
+  switched_at = copy world.shipping.hour
+  play_until(edit world.shipping, switched_at + 71 * 24)
   expect albatross_slots(world) == [12, 12, 12, 12]
 
-  play_hours(edit world, 2 * 52 * week_hours - 71 * 24)
+  play_until(edit world.shipping, switched_at + 2 * 52 * week_hours)
   sailings = world.shipping.past_weeks.flat_map(week => week.sailings)
   expect sailings.size > 150 and sailings.all(left => left.full + left.empty + left.spare == 12)
   expect last_year(world).filled < 520
@@ -266,7 +254,7 @@ test "a ship that began small is drawn large, once it has grown, until it has 12
   var world = World(), between = 0
   for port in [Port.tamoa, :solano] { world.shipping.trade.set_exports(port, 40) }
   for line in [Line.albatross, :petrel] { world.shipping.fleet.close(line) }
-  play_hours(edit world, 2 * week_hours)
+  play_weeks(edit world.shipping, 2)
   world.hours = F64(world.shipping.hour)
   line = world.open(drawn([:tamoa, :solano, :bellmouth], :keyboard), ships: 1)
   expect world.shipping.fleet.services[line].class == :feeder
@@ -288,7 +276,7 @@ test "13 ships that are full of cargo all shrink, and take on nothing until they
   ports = [Port.lastlight, :solano, :meilun, :norhaven, :bellmouth, :kaishan, :orissay]
   var world = only_loop(ports, 2, 88), still_large = 0
   for port in ports { world.shipping.trade.set_exports(port, 40) }
-  play_hours(edit world, 13 * week_hours)
+  play_weeks(edit world.shipping, 13)
   world.shipping.fleet.switch_class(:albatross)
   for hour in world.shipping.hour..world.shipping.hour + 13 * week_hours {
     before = copy world.shipping.ledger.containers

@@ -1,4 +1,4 @@
-import ./helpers { loop_of }
+import ./helpers { loop_of, play_until, play_weeks }
 import ./planner { Happening }
 import ./service { Class, Service, Stop }
 
@@ -28,7 +28,7 @@ test "imports are expected to come free in the very hour that they do" {
   later.trade.set_exports(:bellmouth, 0)
 
   // The ship is back at hour 169, and unpacking takes 72 more.
-  while later.hour <= 241 { later.play_hour() }
+  play_until(edit later, 242)
   expect supply_at(:bellmouth, first_day, 240) == 0
   expect supply_at(:bellmouth, first_day, 241) == later.ledger.empties_at(:bellmouth) > 0
 }
@@ -36,7 +36,7 @@ test "imports are expected to come free in the very hour that they do" {
 test "boxes are rushed to a port that's short, if they can get there within the week" {
   var shipping = shuttle_from(:bellmouth)
   expect shipping.ledger.shortage_at(:meilun) > 0
-  while shipping.hour <= week_hours { shipping.play_hour() }
+  play_until(edit shipping, week_hours + 1)
 
   // That was on top of the boxes for the second week, which has just begun.
   expect shipping.past_weeks[0].tallies[Int(Port.meilun)].no_box == 0
@@ -48,7 +48,7 @@ fn two_ships_at(hour: Int) -> Shipping {
   var shipping = Shipping(homes: [Port.bellmouth])
   shipping.trade.set_exports(:bellmouth, 0)
   _ = shipping.fleet.open(loop_of([:bellmouth, :meilun]), 2, 0)
-  while shipping.hour < hour { shipping.play_hour() }
+  play_until(edit shipping, hour)
   shipping
 }
 
@@ -87,7 +87,7 @@ test "a withdrawn ship's cargo is expected to wait at its next port, and take an
   // Ship 1 has just left Meilun with the first week's cargo, and there will be no more.
   shipping.play_hour()
   shipping.trade.set_exports(:meilun, 0)
-  while shipping.hour < 170 { shipping.play_hour() }
+  play_until(edit shipping, 170)
   cargo = shipping.ledger.cargo_on(1)
   expect cargo > 0 and calls_of(0, shipping).all(what => what == :call(0, 0, 24))
 
@@ -114,7 +114,7 @@ test "a port that has fallen a week behind catches up, where there are boxes and
   // From the second week on, a ship brings up to 24 empties each Wednesday, for about 12 orders.
   var shipping = supplying_tamoa(216, 3)
   for week in 2..12 {
-    while shipping.hour <= week * week_hours { shipping.play_hour() }
+    play_until(edit shipping, week * week_hours + 1)
     expect shipping.past_weeks[week - 1].tallies[Int(Port.tamoa)].no_box == 0
 
     // The first ship can't quite bring two weeks' boxes.
@@ -134,7 +134,7 @@ fn check_losses(take shipping: Shipping, weeks: Int = 9) {
       }
     }
 
-    for _ in 0..168 { shipping.play_hour() }
+    play_weeks(edit shipping, 1)
     tally = shipping.past_weeks[week].tallies[Int(Port.tamoa)]
     expect tally.filled == min(tally.filled + tally.no_box, stock)
     stock -= tally.filled

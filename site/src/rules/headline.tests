@@ -1,11 +1,9 @@
 import ../world { World }
 import ./fleet { Line }
+import ./helpers { play_weeks }
 import ./shipping { Shipping }
 
-fn after_weeks(edit shipping: Shipping, weeks: Int, period: Size) -> Headline {
-  for _ in 0..weeks * 168 { shipping.play_hour() }
-  Headline(Logbook(shipping, period))
-}
+fn headline_of(shipping: Shipping, weeks: Size) -> Headline { Headline(Logbook(shipping, weeks)) }
 
 fn shown(headline: Headline) -> List<Text> { Figure.all.map(figure => headline.show(figure)) }
 
@@ -25,9 +23,11 @@ test share {
 test "two more ships on Albatross change the next year's headline, by the figures as shown" {
   set_time_limit(120s)
   var shipping = World().shipping
-  kept = after_weeks(edit shipping, 52, 52)
+  play_weeks(edit shipping, 52)
+  kept = headline_of(shipping, 52)
   for _ in 0..2 { shipping.fleet.add_ship(:albatross, shipping.hour) }
-  now = after_weeks(edit shipping, 52, 52)
+  play_weeks(edit shipping, 52)
+  now = headline_of(shipping, 52)
   expect shown(kept) == ["50.2", "1.6", "24.0", "$18,518", "$369"]
   expect shown(now) == ["51.2", "0.5", "24.1", "$19,144", "$374"]
   expect changes(now, kept) == ["+1.0", "−1.1", "+0.1", "+$626", "+$5"]
@@ -37,16 +37,18 @@ test "two more ships on Albatross change the next year's headline, by the figure
 
 test "the cost of an order is rounded to the nearest dollar" {
   var shipping = World().shipping
-  expect after_weeks(edit shipping, 0, 4).show(:order_cost) == "$222"
+  expect headline_of(shipping, 4).show(:order_cost) == "$222"
   shipping.is_planning = false
-  expect after_weeks(edit shipping, 4, 4).show(:order_cost) == "$63"
+  play_weeks(edit shipping, 4)
+  expect headline_of(shipping, 4).show(:order_cost) == "$63"
 }
 
 test "with no order filled, the cost of one is a dash, and so is any difference in it" {
   var shipping = World().shipping
-  busy = after_weeks(edit shipping, 0, 4)
+  busy = headline_of(shipping, 4)
   for line in Line.all { shipping.fleet.close(line) }
-  idle = after_weeks(edit shipping, 8, 4)
+  play_weeks(edit shipping, 8)
+  idle = headline_of(shipping, 4)
   expect shown(idle) == ["0.0", "0.0", "73.0", "$0", "–"]
   expect changes(idle, busy) == ["−50.0", "0.0", "+50.0", "−$11,086", "–"]
   expect changes(busy, idle)[4] == "–" and changes(idle, idle)[4] == "–"

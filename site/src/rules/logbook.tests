@@ -1,10 +1,6 @@
 import ../map/course { Leg }
 import ../world { World }
-import ./helpers { loop_of }
-
-fn play_weeks(edit shipping: Shipping, weeks: Int) {
-  for _ in 0..weeks * 168 { shipping.play_hour() }
-}
+import ./helpers { loop_of, play_weeks }
 
 fn five(log: LegLog) -> List<Int> { [log.sailings, log.full, log.empty, log.spare, log.packed] }
 

@@ -2,7 +2,7 @@ import random
 import ./audit { Audit }
 import ./containers { Call }
 import ./fleet { Line }
-import ./helpers { loop_of }
+import ./helpers { loop_of, play_until, play_weeks }
 import ./logbook { Logbook }
 import ./ports { Exports, port_count }
 import ./referee { check_plan }
@@ -17,10 +17,6 @@ fn one_way_trade() -> Shipping {
   shipping.trade.set_exports(:meilun, 40)
   _ = shipping.fleet.open(loop_of([:meilun, :bellmouth]), 2, 0)
   shipping
-}
-
-fn play_weeks(edit shipping: Shipping, weeks: Int) {
-  for _ in 0..weeks * week_hours { shipping.play_hour() }
 }
 
 fn all_weeks(shipping: Shipping) -> Tally {
@@ -47,7 +43,7 @@ test "with no planner, one-way trade piles empties on the importer and starves t
 
 test "a port fills its orders evenly through the week" {
   var shipping = one_way_trade()
-  for _ in 0..84 { shipping.play_hour() }
+  play_until(edit shipping, 84)
   left = shipping.ledger.needs(:meilun)
   expect left == 6 and shipping.this_week.tallies[Int(Port.meilun)].filled is 6 | 7
 }
@@ -144,10 +140,6 @@ fn slow_and_quick(call: Int) -> Shipping {
   _ = shipping.fleet.open(Service(stops), 1, call - 1)
   _ = shipping.fleet.open(loop_of([:meilun, :bellmouth], 273), 1, 599)
   shipping
-}
-
-fn play_until(edit shipping: Shipping, hour: Int) {
-  while shipping.hour < hour { shipping.play_hour() }
 }
 
 test "a slow ship leaves a box that has waited 167 hours, but at 168 takes it and the newer ones" {
@@ -319,10 +311,11 @@ test "empties change ships to reach a port that's two services away" {
   expect late.no_box == 0 and late.filled > 240
 }
 
-test "while nothing is changed, every ship sails with just the empties that were planned" {
-  var shipping = Shipping(), carried = 0
-  _ = shipping.fleet.open(loop_of([:meilun, :kaishan, :norhaven, :bellmouth]), 5, 0)
-  for hour in 0..16 * week_hours {
+// Plays on, and expects each ship to sail with just the empties that were planned. Returns how many
+// they all carried.
+fn play_as_planned(edit shipping: Shipping, weeks: Int) -> Int {
+  var carried = 0
+  for hour in shipping.hour..shipping.hour + weeks * week_hours {
     shipping.play_hour()
     for visit in shipping.fleet.visits(hour, hour + 1) {
       expect shipping.ledger.empties_on(visit.ship.id) == shipping.plan.load(visit.ship.id, hour)
@@ -330,7 +323,13 @@ test "while nothing is changed, every ship sails with just the empties that were
     }
   }
 
-  expect carried > 200
+  carried
+}
+
+test "while nothing is changed, every ship sails with just the empties that were planned" {
+  var shipping = Shipping()
+  _ = shipping.fleet.open(loop_of([:meilun, :kaishan, :norhaven, :bellmouth]), 5, 0)
+  expect play_as_planned(edit shipping, 16) > 200
 }
 
 // All 24 ships, on six services that join the nine ports.
@@ -383,26 +382,14 @@ test "so is each 16-week plan, once one of its loops is long, and the ships carr
     expect monday.plan.weeks == 16
     expect check_plan(monday.plan, forecast.events(monday, Routes(monday.fleet))).covered[16] > 0
 
-    for hour in shipping.hour..shipping.hour + week_hours {
-      shipping.play_hour()
-      for visit in shipping.fleet.visits(hour, hour + 1) {
-        expect shipping.ledger.empties_on(visit.ship.id) == monday.plan.load(visit.ship.id, hour)
-      }
-    }
+    _ = play_as_planned(edit shipping, 1)
+    expect shipping.plan == monday.plan
   }
 }
 
 test "the whole fleet can carry out its plans, where cargo changes ships and seasons turn" {
-  var shipping = whole_fleet(), carried = 0
-  for hour in 0..52 * week_hours {
-    shipping.play_hour()
-    for visit in shipping.fleet.visits(hour, hour + 1) {
-      expect shipping.ledger.empties_on(visit.ship.id) == shipping.plan.load(visit.ship.id, hour)
-      carried += shipping.ledger.empties_on(visit.ship.id)
-    }
-  }
-
-  expect carried > 1000
+  var shipping = whole_fleet()
+  expect play_as_planned(edit shipping, 52) > 1000
 }
 
 // A few small ships on each of four loops, so that cargo changes ships, queues and falls overdue.
@@ -469,16 +456,9 @@ test "that holds too when some services have just been switched to 12, and other
 test "after a switch either way, ships sail with just the empties of the next Monday's plan" {
   var shipping = whole_fleet(), carried = 0
   play_weeks(edit shipping, 8)
-  for hour in 8 * week_hours..20 * week_hours {
-    if hour % (4 * week_hours) == 0 {
-      for line in Line.all { shipping.fleet.switch_class(line) }
-    }
-
-    shipping.play_hour()
-    for visit in shipping.fleet.visits(hour, hour + 1) {
-      expect shipping.ledger.empties_on(visit.ship.id) == shipping.plan.load(visit.ship.id, hour)
-      carried += shipping.ledger.empties_on(visit.ship.id)
-    }
+  for _ in 0..3 {
+    for line in Line.all { shipping.fleet.switch_class(line) }
+    carried += play_as_planned(edit shipping, 4)
   }
 
   expect carried > 100
