@@ -1,8 +1,9 @@
 import test_tabs { BrowserTab, css, open_tab, wait }
 import ./helpers {
-  boxes_under_tags, brightness, check_card_is_clear, check_tags_are_clear, color_of, colors_along,
-  colors_down, drag_through, is_near, numbers, open_world, pass_time, pixel_of, point_at, slide_to,
-  tag_note, touch_through, twin_of, view_of, yard_pixel, zoom_of,
+  Device, boxes_under_tags, brightness, check_card_is_clear, check_tags_are_clear, color_of,
+  colors_along, colors_down, desktop, drag_through, draw, is_near, numbers, open_world, pass_time,
+  phone, pixel_of, point_at, press_enter_on, slide_to, tag_note, touch_screen, touch_through,
+  twin_of, view_of, yard_pixel, zoom_of,
 }
 import ./map/harbors { harbor_of }
 import ./picture/colors
@@ -372,7 +373,7 @@ test "the wheel zooms about the pointer, even over a tag, up to four times and b
 
 test "a pinch zooms about the middle of the fingers, and draws no service" {
   set_time_limit(20m)
-  tab = open_world(has_touch: true)
+  tab = open_world(touch_screen)
 
   // The first finger comes down on the port, and the gap between the two is then doubled.
   (beacon, yard) = (harbor_of(:tamoa).beacon(), yard_pixel(tab, :tamoa))
@@ -395,7 +396,7 @@ test "a pinch zooms about the middle of the fingers, and draws no service" {
 
 test "a finger draws a service, unless it's interrupted or joined by another" {
   set_time_limit(20m)
-  tab = open_world(has_touch: true, is_drawn: false)
+  tab = open_world(touch_screen, is_drawn: false)
   line = [harbor_of(:tamoa).beacon(), vec2(-50, 24), harbor_of(:solano).beacon()]
   touch_through(tab, line)
   tab.cancel_touch()
@@ -412,7 +413,7 @@ test "a finger draws a service, unless it's interrupted or joined by another" {
 
 test "a finger taps a box, drags a port's trade, and turns the globe" {
   set_time_limit(20m)
-  tab = open_world(has_touch: true, is_drawn: false)
+  tab = open_world(touch_screen, is_drawn: false)
 
   // This is in the bottom row, just above the port's tag.
   yard = harbor_of(:tamoa).yard()
@@ -433,7 +434,7 @@ test "a finger taps a box, drags a port's trade, and turns the globe" {
 
 test "a finger that's on the map is heard by the map, however near it is to a tag" {
   set_time_limit(20m)
-  tab = open_world(has_touch: true, is_drawn: false)
+  tab = open_world(touch_screen, is_drawn: false)
   for port in Port.all {
     tag = tab.bounding_box("{port.title}'s exports")
     for x in [tag.x + 3, tag.x + tag.width / 2] {
@@ -454,13 +455,13 @@ test "a finger that's on the map is heard by the map, however near it is to a ta
 test "the keyboard opens a service, or gives one up" {
   set_time_limit(20m)
   tab = open_world(is_drawn: false)
-  tab.press_in("Norhaven's exports", "enter")
+  press_enter_on(tab, [:norhaven])
   tab.press("escape")
-  for _ in 0..2 { tab.press_in("Kaishan's exports", "enter") }
+  draw(tab, [:kaishan])
   expect tab.is_visible("A service needs two ports.")
 
   // A straight line from Solano to Norhaven would cross Bellmouth's berth.
-  for port in [Port.tamoa, :solano, :norhaven] { tab.press_in("{port.title}'s exports", "enter") }
+  press_enter_on(tab, [:tamoa, :solano, :norhaven])
   expect tab.texts(css(".services b")) == ["Albatross", "Petrel"]
   tab.press("enter")
   expect tab.texts(css(".services b")) == ["Albatross", "Petrel", "Tern"]
@@ -492,28 +493,23 @@ test "the keyboard follows a box" {
 
 test "two messages leave the followed box's card clear, on a wide screen and on a phone" {
   set_time_limit(20m)
-  tab = open_world(has_touch: true, is_drawn: false)
-  for (width, height) in [(1440, 900), (390, 800)] {
-    tab.resize(width, height)
-    wait(200ms)
-    tab.press_in("Tamoa's exports", "b")
-    for _ in 0..2 { tab.press_in("Kaishan's exports", "enter") }
-    check_card_is_clear(tab, 2)
-    tab.tap("Stop following")
-    expect tab.count(css(".following")) == 0 and tab.count(css(".toast")) == 2
-    wait(6s)
-  }
+  tab = open_world(each(Device { ..desktop, has_touch: true }, phone), is_drawn: false)
+  tab.press_in("Tamoa's exports", "b")
+  draw(tab, [:kaishan])
+  check_card_is_clear(tab, 2)
+  tab.tap("Stop following")
+  expect tab.count(css(".following")) == 0 and tab.count(css(".toast")) == 2
 }
 
 test "any number of messages keep clear of the card, and inside a window of any shape" {
   set_time_limit(20m)
-  tab = open_world(has_touch: true, is_drawn: false)
+  tab = open_world(touch_screen, is_drawn: false)
   tab.press_in("Meilun's exports", "b")
   for _ in 0..12 { tab.click("Add a ship to Petrel") }
 
   // With every ship busy, each try at a service leaves a hint and a warning. Only three hints stay.
   for tries in 1..=12 {
-    for port in [Port.tamoa, :solano, :solano] { tab.press_in("{port.title}'s exports", "enter") }
+    draw(tab, [:tamoa, :solano])
     if tries is not 1 | 3 | 12 { continue }
     for width in [320, 390, 568, 700, 701, 800, 1440] {
       for height in [320, 390, 800, 1200] {
@@ -544,9 +540,7 @@ test "Tab reaches everything that has a tooltip, and the map" {
 
 test "on a phone, every tag is wholly on the screen and clear of the others, served or not" {
   set_time_limit(20m)
-  tab = open_world(has_touch: true, is_drawn: false)
-  tab.resize(390, 800)
-  wait(200ms)
+  tab = open_world(phone, is_drawn: false)
   check_tags_are_clear(tab)
   for line in ["Albatross", "Petrel"] {
     tab.tap("Close {line}")
@@ -559,9 +553,7 @@ test "on a phone, every tag is wholly on the screen and clear of the others, ser
 
 test "on a phone, no tag hides a box of any heap as the page opens" {
   set_time_limit(20m)
-  tab = open_world(has_touch: true, is_drawn: false)
-  tab.resize(390, 800)
-  wait(200ms)
+  tab = open_world(phone, is_drawn: false)
   world = twin_of(tab)
   expect Port.all.map(port => boxes_under_tags(tab, world, port)) == List.filled(9, 0)
 

@@ -1,35 +1,72 @@
-// Ways for a test to open the page, look at its picture and use the pointer.
+// Ways for a test to open the page, play it, look at its picture and use its controls.
 import shading { Vec2, vec2 }
 import test_tabs { BrowserTab, TestColor, css, open_blank_tab, wait }
 import ./map/globe { View }
 import ./map/harbors { harbor_of }
 import ./motion/stowage { Stowed }
 import ./picture/heaps { Layout }
+import ./rules/calendar { week_hours }
 import ./rules/ports { Port }
 import ./world { World }
 
+pub data Device {
+  width: Int = 1100,
+  height: Int = 720,
+  has_touch: Bool = false,
+  has_gpu: Bool = true,
+}
+
+pub const desktop = Device { width: 1440, height: 900 }
+pub const touch_screen = Device { has_touch: true }
+pub const phone = Device { width: 390, height: 800, has_touch: true }
+
+// Opens the page with its map and tags. A test that needs neither is quicker with `open_tab`.
+//
 // Drawing in software takes every core from the other tests, whose pages have just 30 s to load. So
 // leave it off if the test never looks at the picture. The terrain is only painted at the start.
-pub fn open_world(has_touch: Bool = false, is_drawn: Bool = true) -> BrowserTab {
+//
+// The page is given three frames, in which it fits the map to the window and plays four hours. With
+// `at_once`, the test takes over before the next hour. Such tests go on to play for weeks, and
+// frames are slow, so they get half as many.
+pub fn open_world(
+  device: Device = Device {},
+  is_drawn: Bool = true,
+  at_once: Bool = false,
+) -> BrowserTab {
   tab = open_blank_tab()
-  if has_touch { tab.add_touch_screen() }
-  tab.add_gpu()
-  tab.set_gpu_drawing(is_drawn)
-  tab.resize(1100, 720)
-  tab.set_frame_rate(10)
+  if device.has_touch { tab.add_touch_screen() }
+  if device.has_gpu {
+    tab.add_gpu()
+    tab.set_gpu_drawing(is_drawn)
+  }
+
+  tab.resize(device.width, device.height)
+  tab.set_frame_rate(if at_once { 5 } else { 10 })
   tab.visit("/")
-  wait(250ms)
+  if not at_once { wait(250ms) }
   tab
 }
 
-// The page has its tags, but hasn't yet played another hour.
-pub fn open_at_once() -> BrowserTab {
-  tab = open_blank_tab()
-  tab.add_gpu()
-  tab.set_gpu_drawing(false)
-  tab.set_frame_rate(4)
-  tab.visit("/")
-  tab
+// Plays just this long, and leaves the speed at Play. Every 200 ms, with a GPU or without, Fast
+// forward plays 20 hours and Play four.
+pub fn fast_forward(tab: BrowserTab, weeks: Int = 0, hours: Int = 0) {
+  require hours % 4 == 0
+
+  total = weeks * week_hours + hours
+  tab.click("Fast forward")
+  wait(200ms * (total / 20))
+  tab.click("Play")
+  wait(200ms * (total % 20 / 4))
+}
+
+pub fn press_enter_on(tab: BrowserTab, ports: [Port]) {
+  for port in ports { tab.press_in("{port.title}'s exports", "enter") }
+}
+
+// Draws a service by keyboard.
+pub fn draw(tab: BrowserTab, ports: [Port]) {
+  press_enter_on(tab, ports)
+  tab.press("enter")
 }
 
 pub fn view_of(tab: BrowserTab) -> View {

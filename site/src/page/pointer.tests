@@ -1,20 +1,13 @@
 import shading { Vec2, vec2 }
 import test_tabs { BoundingBox, BrowserTab, css, wait }
-import ../helpers { numbers, open_world, pixel_of, touch_through, view_of, zoom_of }
+import ../helpers {
+  Device, desktop, numbers, open_world, phone, pixel_of, touch_through, view_of, zoom_of,
+}
 import ../map/globe { View }
 import ../map/harbors { harbor_of }
 import ../rules/ports { Port }
 
 with test_tabs
-
-fn open_sized(width: Int, height: Int, has_touch: Bool) -> BrowserTab {
-  tab = open_world(has_touch: has_touch, is_drawn: false)
-  tab.resize(width, height)
-  wait(200ms)
-  tab
-}
-
-fn open_phone() -> BrowserTab { open_sized(390, 800, true) }
 
 fn exports(tab: BrowserTab) -> List<Int> { numbers(tab, css(".lever")) }
 
@@ -31,7 +24,7 @@ fn terns_stops(tab: BrowserTab) -> List<Text> {
 test "on a phone, a drag from Tamoa that ends on a port's tag opens a service to that port" {
   set_time_limit(20m)
   (x, y, name) = each((77.0, 217.0, "Norhaven"), (91.0, 270.0, "Bellmouth"))
-  tab = open_phone()
+  tab = open_world(phone, is_drawn: false)
   tab.finger_down(css("canvas"), 178.0, 289.0)
   tab.finger_move(css("canvas"), x, y)
   tab.finger_up()
@@ -76,7 +69,7 @@ fn check_only_opened(tab: BrowserTab, first: Port, last: Port) {
 
 test "on a phone, a drag from any port to any other's tag ends there, and changes no trade" {
   set_time_limit(60m)
-  tab = open_phone()
+  tab = open_world(phone, is_drawn: false)
   view = view_of(tab)
   for first in Port.all {
     beacon = view.to_pixel(view.to_sheet(harbor_of(first).beacon()))
@@ -92,7 +85,7 @@ test "so does one to a tag's far corners, at other sizes and zooms, by finger or
   set_time_limit(20m)
   (width, height, notches, has_touch) =
     each((320, 568, 0, true), (800, 390, 2, true), (600, 800, 1, false))
-  tab = open_sized(width, height, has_touch)
+  tab = open_world(Device { width, height, has_touch }, is_drawn: false)
   start_again(tab, notches)
   view = View { ..view_of(tab), zoom: zoom_of(tab) }
   var tried = 0
@@ -115,7 +108,7 @@ test "so does one to a tag's far corners, at other sizes and zooms, by finger or
 
 // Draws through some ports' beacons with one finger, and lets go on a tag.
 fn stops_ending_on_tag(ports: [Port], tagged: Port) -> List<Text> {
-  tab = open_phone()
+  tab = open_world(phone, is_drawn: false)
   touch_through(tab, ports.map(port => harbor_of(port).beacon()))
   end = on_tag(tab, tagged)
   tab.finger_move(css("canvas"), end.x, end.y)
@@ -148,7 +141,7 @@ fn slide(tab: BrowserTab, finger: Int, to: Vec2) {
 
 test "two fingers that spread from two tags zoom the map, and change no trade" {
   set_time_limit(20m)
-  tab = open_phone()
+  tab = open_world(phone, is_drawn: false)
   (kaishan, meilun) = (on_tag(tab, :kaishan), on_tag(tab, :meilun))
   put_down(tab, 1, kaishan)
   put_down(tab, 2, meilun)
@@ -163,7 +156,7 @@ const open_sea = vec2(200, 330)
 
 test "a second finger puts back the trade that the first had dragged, and there it stays" {
   set_time_limit(20m)
-  tab = open_phone()
+  tab = open_world(phone, is_drawn: false)
   suvarna = on_tag(tab, :suvarna)
   put_down(tab, 1, suvarna)
   slide(tab, 1, suvarna - vec2(0, 40))
@@ -191,7 +184,7 @@ fn check_pinch(tab: BrowserTab, first: Vec2, second: Vec2, lifted: Int) {
 
 test "any two fingers are only a pinch, wherever they land and whatever the first had begun" {
   set_time_limit(20m)
-  tab = open_phone()
+  tab = open_world(phone, is_drawn: false)
   for start in [on_tag(tab, :suvarna), pixel_of(tab, harbor_of(:tamoa).beacon()), open_sea] {
     for is_second_on_tag in [true, false] {
       for (head_start, lifted) in [(0, 1), (0, 2), (20, 1), (20, 2)] {
@@ -208,7 +201,7 @@ test "any two fingers are only a pinch, wherever they land and whatever the firs
 
 test "that's so beside the logbook too, and one finger can drag a tag again afterward" {
   set_time_limit(20m)
-  tab = open_sized(1440, 900, true)
+  tab = open_world(Device { ..desktop, has_touch: true }, is_drawn: false)
   tab.press("l")
   wait(200ms)
   put_down(tab, 1, on_tag(tab, :tamoa))
@@ -223,7 +216,7 @@ test "that's so beside the logbook too, and one finger can drag a tag again afte
 
 test "two fingers that rest and lift aren't a tap, though one was on a tag" {
   set_time_limit(20m)
-  tab = open_phone()
+  tab = open_world(phone, is_drawn: false)
   on_box = pixel_of(tab, harbor_of(:tamoa).yard() - vec2(0, 0.7))
   put_down(tab, 1, on_box)
   put_down(tab, 2, on_tag(tab, :suvarna))
@@ -236,7 +229,7 @@ test "two fingers that rest and lift aren't a tap, though one was on a tag" {
 
 test "a finger whose tag is canceled or lost with the GPU doesn't make the next one a pinch" {
   set_time_limit(20m)
-  tab = open_phone()
+  tab = open_world(phone, is_drawn: false)
   suvarna = on_tag(tab, :suvarna)
   put_down(tab, 1, suvarna)
   tab.cancel_touch()
@@ -254,7 +247,7 @@ test "a finger whose tag is canceled or lost with the GPU doesn't make the next 
 
 test "a click on a tag doesn't end a line that the keyboard is drawing" {
   set_time_limit(20m)
-  tab = open_sized(1100, 720, false)
+  tab = open_world(is_drawn: false)
   for port in [Port.tamoa, :solano, :solano] {
     tab.click("{port.title}'s exports")
     tab.press("enter")

@@ -1,14 +1,9 @@
 import test_tabs { BrowserTab, css, wait }
-import ../helpers { open_at_once, open_world }
+import ../helpers { Device, desktop, draw, fast_forward, open_world, phone, touch_screen }
 import ../rules/fleet { Line }
 import ../rules/ports { Port }
 
 with test_tabs
-
-fn draw(tab: BrowserTab, ports: [Port]) {
-  for port in ports { tab.press_in("{port.title}'s exports", "enter") }
-  tab.press("enter")
-}
 
 // This is what a screen reader is told.
 fn control(line: Line, slots: Int) -> Text {
@@ -26,7 +21,7 @@ fn weekly_slots(tab: BrowserTab) -> List<Text> {
 
 test "a row shows its size of ship, and a switch changes that row at once, and no other" {
   set_time_limit(20m)
-  tab = open_at_once()
+  tab = open_world(is_drawn: false, at_once: true)
   expect sizes(tab) == ["24 slots", "24 slots"]
   draw(tab, [:tamoa, :solano])
   expect sizes(tab) == ["24 slots", "24 slots", "12 slots"]
@@ -40,7 +35,7 @@ test "a row shows its size of ship, and a switch changes that row at once, and n
 
 test "two quick presses switch a size and switch it back" {
   set_time_limit(20m)
-  tab = open_world(has_touch: true, is_drawn: false)
+  tab = open_world(touch_screen, is_drawn: false)
   for slots in [24, 12] { tab.tap(control(:petrel, slots)) }
   tab.double_click(control(:albatross, 24))
   expect sizes(tab) == ["24 slots", "24 slots"]
@@ -48,7 +43,7 @@ test "two quick presses switch a size and switch it back" {
 
 test "Enter and the space bar switch a size, and the focus stays on the control" {
   set_time_limit(20m)
-  tab = open_at_once()
+  tab = open_world(is_drawn: false, at_once: true)
   draw(tab, [:norhaven, :kaishan])
   expect tab.texts(css(".ships"))[2] == "4 ships" and weekly_slots(tab)[2] == "27 slots a week"
   tab.focus(css(".services li:last-child .stops"))
@@ -59,32 +54,23 @@ test "Enter and the space bar switch a size, and the focus stays on the control"
   expect tab.is_focused(control(:tern, 24)) and weekly_slots(tab)[2] == "27 slots a week"
 }
 
-// At four frames a second, fast forward plays 25 hours in a frame, and Play 5. So this may go on
-// for up to four hours more.
-fn play_hours(tab: BrowserTab, hours: Int) {
-  tab.click("Fast forward")
-  wait(250ms * (hours / 25))
-  tab.click("Play")
-  wait(250ms * (hours % 25).ceil_div(5))
-}
-
 fn plan_length(tab: BrowserTab) -> Text { tab.texts(css(".planner small"))[0].cut_text(" costs").0 }
 
 test "the planner's line gives the weeks of Monday's plan, as a long loop opens and closes" {
   set_time_limit(20m)
-  tab = open_at_once()
+  tab = open_world(is_drawn: false, at_once: true)
   draw(tab, [:orissay, :norhaven])
   expect tab.screen().contains("Orissay → Norhaven: 52 days round")
-  play_hours(tab, 160)
+  fast_forward(tab, hours: 160)
   expect tab.texts(css("time")) == ["Year 1, week 16 Sun"] and plan_length(tab) == "Its 9-week plan"
-  play_hours(tab, 10)
+  fast_forward(tab, hours: 12)
   expect plan_length(tab) == "Its 10-week plan"
 
   tab.click("Close Tern")
-  play_hours(tab, 160)
+  fast_forward(tab, hours: 160)
   expect tab.texts(css("time")) == ["Year 1, week 17 Sun"]
     and plan_length(tab) == "Its 10-week plan"
-  play_hours(tab, 10)
+  fast_forward(tab, hours: 12)
   expect plan_length(tab) == "Its 9-week plan"
 }
 
@@ -92,26 +78,26 @@ fn terns_legs(tab: BrowserTab) -> List<Text> { tab.texts(css(".loop:last-child t
 
 test "an added ship has the chosen size, a closing service can't switch, and a new one starts afresh" {
   set_time_limit(20m)
-  tab = open_at_once()
+  tab = open_world(is_drawn: false, at_once: true)
   draw(tab, [:tamoa, :solano])
   tab.click(control(:tern, 12))
   tab.click("Add a ship to Tern")
-  play_hours(tab, 4 * 168)
+  fast_forward(tab, weeks: 4)
   tab.press("l")
   tab.click("4 weeks")
   expect terns_legs(tab)[0] == "Tamoa → Solano 9 11 0 205 0"
 
   tab.click("Close Tern")
   expect tab.is_disabled(control(:tern, 24)) and not tab.is_disabled(control(:petrel, 24))
-  play_hours(tab, 168)
+  fast_forward(tab, weeks: 1)
   expect tab.texts(css(".services b")) == ["Albatross", "Petrel"]
   draw(tab, [:tamoa, :solano])
   expect tab.is_visible(control(:tern, 12)) and weekly_slots(tab)[2] == "16 slots a week"
 }
 
 // One of them has 12 stops.
-fn open_six(has_touch: Bool) -> BrowserTab {
-  tab = open_world(has_touch: has_touch, is_drawn: false)
+fn open_six(device: Device) -> BrowserTab {
+  tab = open_world(device, is_drawn: false)
   tab.click("Pause")
   draw(tab, [:tamoa, :solano])
   draw(tab, [:orissay, :lastlight])
@@ -143,14 +129,13 @@ fn reach(tab: BrowserTab, target: Str, has_touch: Bool) {
 
 test "with six services, each control can be reached and used, and nothing scrolls sideways" {
   set_time_limit(20m)
-  (width, height, has_touch) = each((1440, 900, false), (1100, 720, false), (390, 800, true))
-  tab = open_six(has_touch)
-  tab.resize(width, height)
+  device = each(desktop, Device {}, phone)
+  tab = open_six(device)
   before = [24, 24, 12, 12, 12, 24]
   for row, line in Line.all {
     target = control(line, before[row])
-    reach(tab, target, has_touch)
-    if has_touch { tab.tap(target) } else { tab.click(target) }
+    reach(tab, target, device.has_touch)
+    if device.has_touch { tab.tap(target) } else { tab.click(target) }
   }
 
   expect sizes(tab) == before.map(slots => "{36 - slots} slots")

@@ -1,7 +1,7 @@
-import test_tabs { BrowserTab, css, open_blank_tab, open_tab, wait }
+import test_tabs { BrowserTab, css, open_tab, wait }
 import ../../helpers {
-  check_tags_are_clear, color_of, drag_tag, drag_through, is_near, numbers, open_at_once,
-  open_world, pass_time,
+  Device, check_tags_are_clear, color_of, desktop, drag_tag, drag_through, draw, fast_forward,
+  is_near, numbers, open_world, pass_time, phone,
 }
 import ../../map/harbors { harbor_of }
 import ../../rules/fleet { Line }
@@ -9,14 +9,6 @@ import ../../rules/ports { Port }
 import ../../world { World }
 
 with test_tabs
-
-// With no GPU, fast forward plays 20 hours every 200 ms.
-fn play_weeks(tab: BrowserTab, weeks: Int) {
-  tab.click("Fast forward")
-  wait(200ms * (weeks * 168 / 20))
-  tab.click("Play")
-  wait(200ms * (weeks * 168 % 20 / 4))
-}
 
 test "the button or L opens and closes the logbook, and the focus follows" {
   set_time_limit(20m)
@@ -57,7 +49,7 @@ test "the world goes on while the logbook is open, and it moves on as each week 
   wait(200ms)
   expect tab.texts(css("time")) == ["Year 1, week 17 Mon"]
     and tab.is_visible("Year 1, weeks 4 to 16")
-  play_weeks(tab, 2)
+  fast_forward(tab, weeks: 2)
   expect tab.is_visible("Year 1, weeks 6 to 18")
 }
 
@@ -66,13 +58,13 @@ fn compared(tab: BrowserTab) -> List<Text> { tab.texts(css(".comparison tbody tr
 test "a kept headline stays beside the current one, while two more ships sail for a year" {
   set_time_limit(20m)
   tab = open_tab("/")
-  play_weeks(tab, 52)
+  fast_forward(tab, weeks: 52)
   tab.press("l")
   tab.click("52 weeks")
   expect tab.texts(css(".headline dd")) == ["50.2", "1.6", "24.0", "$18,518", "$369"]
   tab.click("Keep for comparison")
   for _ in 0..2 { tab.click("Add a ship to Albatross") }
-  play_weeks(tab, 52)
+  fast_forward(tab, weeks: 52)
   expect tab.is_visible("Kept: Year 1, week 16 to year 2, week 15")
   expect tab.is_visible("Year 2, week 16 to year 3, week 15")
   expect compared(tab) == [
@@ -135,7 +127,7 @@ test "once every service has been closed for long enough, nothing has sailed or 
   tab.press("l")
   for line in ["Albatross", "Petrel"] { tab.click("Close {line}") }
   expect tab.texts(css(".loop h3")) == ["Albatross closed", "Petrel closed"]
-  play_weeks(tab, 8)
+  fast_forward(tab, weeks: 8)
   tab.click("4 weeks")
   expect tab.count(css(".loop")) == 0 and tab.is_visible("Nothing sailed in these weeks.")
   tab.click("Keep for comparison")
@@ -161,9 +153,8 @@ fn lit_legs(tab: BrowserTab, world: World) -> List<(Line, Int)> {
 
 test "focusing a running service's row, or pointing at it, lights that leg and no other" {
   set_time_limit(20m)
-  (tab, world) = (open_world(), World())
+  (tab, world) = (open_world(desktop), World())
   tab.set_gpu_drawing(false)
-  tab.resize(1440, 900)
   tab.press("l")
   tab.focus(row_of("Kaishan → Norhaven"))
   expect lit_legs(tab, world) == [(:albatross, 1)]
@@ -180,16 +171,15 @@ test "focusing a running service's row, or pointing at it, lights that leg and n
 
 test "a closed service is listed while the period has a sailing of it, apart from its namesake" {
   set_time_limit(20m)
-  tab = open_at_once()
+  tab = open_world(is_drawn: false, at_once: true)
   tab.click("Close Petrel")
-  tab.click("Fast forward")
-  wait(7s)
+  fast_forward(tab, weeks: 4)
   tab.press("l")
   tab.click("4 weeks")
   expect tab.texts(css(".loop h3")) == ["Albatross"]
   tab.click("13 weeks")
-  for port in ["Tamoa", "Solano", "Solano"] { tab.press_in("{port}'s exports", "enter") }
-  wait(1750ms)
+  draw(tab, [:tamoa, :solano])
+  fast_forward(tab, weeks: 1)
   expect tab.texts(css(".loop h3")) == ["Albatross", "Petrel closed", "Petrel"]
   expect tab.count(css(".loop:not(.running) .ends")) == 4
   expect tab.texts(css(".loop:last-child .ends")) == ["Tamoa → Solano", "Solano → Tamoa"]
@@ -202,7 +192,7 @@ fn port_row(tab: BrowserTab, table: Str, port: Port) -> Text {
 test "a year alone shows Kaishan's orders, its balance, where its boxes came from and the cost" {
   set_time_limit(20m)
   tab = open_tab("/")
-  play_weeks(tab, 52)
+  fast_forward(tab, weeks: 52)
   tab.press("l")
   tab.click("52 weeks")
   tab.click("Ports")
@@ -229,7 +219,7 @@ test "canceled cargo is in a port's balance, and with no order filled the cost o
   set_time_limit(20m)
   tab = open_tab("/")
   tab.click("Close Petrel")
-  play_weeks(tab, 4)
+  fast_forward(tab, weeks: 4)
   tab.press("l")
   tab.click("4 weeks")
   tab.click("Ports")
@@ -238,7 +228,7 @@ test "canceled cargo is in a port's balance, and with no order filled the cost o
   expect port_row(tab, ".balances", :suvarna) == "Suvarna 11 3 20 13 11 0 36"
 
   tab.click("Close Albatross")
-  play_weeks(tab, 8)
+  fast_forward(tab, weeks: 8)
   tab.click("Money")
   expect tab.texts(css(".money dd")) == ["$0", "$0", "$0", "0", "–"]
 }
@@ -264,11 +254,10 @@ test "the more boxes that a cell counts, the brighter it's shaded" {
 
 test "the two kinds of refusal add up to the orders that had no ship" {
   set_time_limit(20m)
-  tab = open_at_once()
+  tab = open_world(is_drawn: false, at_once: true)
   for port in Port.all { drag_tag(tab, port, 40 - port.exports) }
 
-  tab.click("Fast forward")
-  wait(22s)
+  fast_forward(tab, weeks: 13)
   tab.press("l")
   tab.click("Ports")
   expect port_row(tab, ".port-orders", :norhaven) == "Norhaven 283 0 192 8"
@@ -280,8 +269,7 @@ test "the two kinds of refusal add up to the orders that had no ship" {
 
 test "at 1440 by 900, all nine tags can be seen and dragged beside the logbook" {
   set_time_limit(20m)
-  tab = open_world(is_drawn: false)
-  tab.resize(1440, 900)
+  tab = open_world(desktop, is_drawn: false)
   tab.press("l")
   wait(200ms)
   (book, map) = (tab.bounding_box(css(".logbook")), tab.bounding_box(css(".map")))
@@ -298,10 +286,7 @@ test "at 1440 by 900, all nine tags can be seen and dragged beside the logbook" 
 
 test "on a phone, a finger reaches the last figure of each part, and nothing scrolls sideways" {
   set_time_limit(20m)
-  tab = open_blank_tab()
-  tab.add_touch_screen()
-  tab.resize(390, 800)
-  tab.visit("/")
+  tab = open_world(Device { ..phone, has_gpu: false }, at_once: true)
   tab.tap("Logbook")
   for button in ["Pause", "52 weeks", "Keep for comparison"] { tab.tap(button) }
   last_cell = "tbody tr:last-child td:last-child"
