@@ -1,8 +1,8 @@
 import test_tabs { BrowserTab, css, open_tab, wait }
 import ./helpers {
-  Device, boxes_under_tags, brightness, check_card_is_clear, check_tags_are_clear, color_of,
-  colors_along, colors_down, desktop, drag_through, draw, is_near, numbers, open_world, pass_time,
-  phone, pixel_of, point_at, press_enter_on, slide_to, tag_note, touch_screen, touch_through,
+  Device, begin_drag, boxes_under_tags, brightness, check_card_is_clear, check_tags_are_clear,
+  color_of, colors_along, colors_down, desktop, drag, drag_tag, draw, is_near, let_go, numbers,
+  open_world, pass_time, phone, pixel_of, pixels_of, press_enter_on, slide, tag_note, touch_screen,
   twin_of, view_of, yard_pixel, zoom_of,
 }
 import ./map/harbors { harbor_of }
@@ -87,10 +87,11 @@ test "cargo leaves a solid amber wake going west, and empties a hollow blue one 
 test "a line that's drawn between two ports shows under the pointer, and opens a service" {
   set_time_limit(20m)
   tab = open_world()
-  drag_through(tab, [harbor_of(:tamoa).beacon(), vec2(-50, 24), harbor_of(:solano).beacon()])
+  line = pixels_of(tab, [harbor_of(:tamoa).beacon(), vec2(-50, 24), harbor_of(:solano).beacon()])
+  begin_drag(tab, :mouse, line)
   wait(200ms)
   expect is_near(color_of(tab, vec2(-34, 24)), 0xffffff)
-  tab.pointer_up()
+  let_go(tab, :mouse)
   expect tab.is_visible("The Tern line opens with 2 ships.")
   expect tab.texts(css(".services b")) == ["Albatross", "Petrel", "Tern"]
 
@@ -100,8 +101,7 @@ test "a line that's drawn between two ports shows under the pointer, and opens a
   expect colors_along(tab, berth - vec2(10, 0), berth)
     .any(color => is_near(color, colors.line_hex(:tern)))
 
-  drag_through(tab, [harbor_of(:tamoa).beacon(), vec2(-40, 15)])
-  tab.pointer_up()
+  drag(tab, :mouse, pixels_of(tab, [harbor_of(:tamoa).beacon(), vec2(-40, 15)]))
   expect tab.is_visible("A service needs two ports. Drag on until you reach another.")
 }
 
@@ -109,8 +109,7 @@ test "dragging the sea turns the globe, which stays turned if the GPU is lost" {
   set_time_limit(20m)
   tab = open_world()
   beacon = harbor_of(:tamoa).beacon()
-  drag_through(tab, [beacon - vec2(30, 0), beacon + vec2(30, 0)])
-  tab.pointer_up()
+  drag(tab, :mouse, pixels_of(tab, [beacon - vec2(30, 0), beacon + vec2(30, 0)]))
   wait(200ms)
   expect is_near(color_of(tab, beacon + vec2(60, 0)), colors.port_hex(:tamoa))
   tab.lose_gpu(missing_for: 1s)
@@ -127,10 +126,7 @@ test "dragging a port's trade up uses up its stack, and it starves in red" {
   below_yard = harbor_of(:suvarna).yard() + vec2(0, 4)
   before = color_of(tab, below_yard)
 
-  tab.point_at("Suvarna's exports", 10.0, 10.0)
-  tab.pointer_down()
-  tab.point_at("Suvarna's exports", 10.0, -98.0)
-  tab.pointer_up()
+  drag_tag(tab, :suvarna, 27)
   expect tab.attribute("Suvarna's exports", "aria-valuenow") == "39"
   for _ in 0..2 { tab.press_in("Suvarna's exports", "up") }
   expect tab.texts(css(".lever")) == ["3", "4", "4", "2", "4", "18", "20", "40", "6"]
@@ -279,8 +275,7 @@ test "a box that's tapped is ringed, and its days are counted" {
   set_time_limit(20m)
   tab = open_world()
   foot = harbor_of(:tamoa).yard()
-  drag_through(tab, [foot - vec2(0, 0.7)])
-  tab.pointer_up()
+  drag(tab, :mouse, pixels_of(tab, [foot - vec2(0, 0.7)]))
   pass_time(tab, 2200ms)
   expect tab.texts(css(".following span")) == ["Empty at Tamoa"]
   expect tab.is_visible("Empty for 2 of 2 days")
@@ -377,10 +372,10 @@ test "a pinch zooms about the middle of the fingers, and draws no service" {
 
   // The first finger comes down on the port, and the gap between the two is then doubled.
   (beacon, yard) = (harbor_of(:tamoa).beacon(), yard_pixel(tab, :tamoa))
-  touch_through(tab, [beacon - vec2(0, 6)])
-  touch_through(tab, [beacon + vec2(0, 6), beacon + vec2(0, 12)], finger: 2)
-  slide_to(tab, beacon - vec2(0, 12))
-  for finger in [1, 2] { tab.finger_up(finger: finger) }
+  begin_drag(tab, :finger(1), pixels_of(tab, [beacon - vec2(0, 6)]))
+  begin_drag(tab, :finger(2), pixels_of(tab, [beacon + vec2(0, 6), beacon + vec2(0, 12)]))
+  slide(tab, :finger(1), pixel_of(tab, beacon - vec2(0, 12)))
+  for finger in [1, 2] { let_go(tab, :finger(finger)) }
   wait(200ms)
   middle = pixel_of(tab, beacon)
   expect zoom_of(tab).is_near(2, 0.02)
@@ -389,24 +384,23 @@ test "a pinch zooms about the middle of the fingers, and draws no service" {
   expect tab.count(css(".following")) == 0
   expect not tab.is_visible("A service needs two ports. Drag on until you reach another.")
 
-  touch_through(tab, [vec2(-30, -20)])
-  touch_through(tab, [vec2(10, -20), vec2(0, -20)], finger: 2)
+  begin_drag(tab, :finger(1), pixels_of(tab, [vec2(-30, -20)]))
+  begin_drag(tab, :finger(2), pixels_of(tab, [vec2(10, -20), vec2(0, -20)]))
   expect zoom_of(tab).is_near(1.5, 0.02)
 }
 
 test "a finger draws a service, unless it's interrupted or joined by another" {
   set_time_limit(20m)
   tab = open_world(touch_screen, is_drawn: false)
-  line = [harbor_of(:tamoa).beacon(), vec2(-50, 24), harbor_of(:solano).beacon()]
-  touch_through(tab, line)
+  line = pixels_of(tab, [harbor_of(:tamoa).beacon(), vec2(-50, 24), harbor_of(:solano).beacon()])
+  begin_drag(tab, :finger(1), line)
   tab.cancel_touch()
-  touch_through(tab, line)
-  touch_through(tab, [vec2(0, -20)], finger: 2)
-  for finger in [2, 1] { tab.finger_up(finger: finger) }
+  begin_drag(tab, :finger(1), line)
+  begin_drag(tab, :finger(2), pixels_of(tab, [vec2(0, -20)]))
+  for finger in [2, 1] { let_go(tab, :finger(finger)) }
   expect tab.texts(css(".services b")) == ["Albatross", "Petrel"]
 
-  touch_through(tab, line)
-  tab.finger_up()
+  drag(tab, :finger(1), line)
   expect tab.texts(css(".services b")) == ["Albatross", "Petrel", "Tern"]
   expect (yard_pixel(tab, :tamoa) - pixel_of(tab, harbor_of(:tamoa).yard())).length() < 1
 }
@@ -417,8 +411,7 @@ test "a finger taps a box, drags a port's trade, and turns the globe" {
 
   // This is in the bottom row, just above the port's tag.
   yard = harbor_of(:tamoa).yard()
-  touch_through(tab, [yard - vec2(0, 0.7)])
-  tab.finger_up()
+  drag(tab, :finger(1), pixels_of(tab, [yard - vec2(0, 0.7)]))
   expect tab.texts(css(".following span")) == ["Empty at Tamoa"]
 
   tab.finger_down("Suvarna's exports", 10.0, 10.0)
@@ -426,8 +419,7 @@ test "a finger taps a box, drags a port's trade, and turns the globe" {
   tab.finger_up()
   expect tab.attribute("Suvarna's exports", "aria-valuenow") == "22"
 
-  touch_through(tab, [vec2(-30, -20), vec2(10, -20)])
-  tab.finger_up()
+  drag(tab, :finger(1), pixels_of(tab, [vec2(-30, -20), vec2(10, -20)]))
   expect (yard_pixel(tab, :tamoa) - pixel_of(tab, yard + vec2(40, 0))).length() < 2
   expect zoom_of(tab).is_near(1, 0.01)
 }
@@ -439,15 +431,13 @@ test "a finger that's on the map is heard by the map, however near it is to a ta
     tag = tab.bounding_box("{port.title}'s exports")
     for x in [tag.x + 3, tag.x + tag.width / 2] {
       // On the tag, this drag would change the port's trade.
-      tab.finger_down(css("canvas"), x, tag.y - 3)
-      tab.finger_move(css("canvas"), x, tag.y - 23)
-      tab.finger_up()
+      above = vec2(F32(x), F32(tag.y - 3))
+      drag(tab, :finger(1), [above, above - vec2(0, 20)])
       expect tab.attribute("{port.title}'s exports", "aria-valuenow") == "{port.exports}"
       if tab.is_visible("Dismiss") { tab.click("Dismiss") }
     }
 
-    touch_through(tab, [harbor_of(port).yard() - vec2(0, 0.7)])
-    tab.finger_up()
+    drag(tab, :finger(1), pixels_of(tab, [harbor_of(port).yard() - vec2(0, 0.7)]))
     expect tab.has_text(css(".following"), port.title)
   }
 }

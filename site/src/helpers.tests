@@ -79,6 +79,10 @@ pub fn pixel_of(tab: BrowserTab, place: Vec2) -> Vec2 {
   view.to_pixel(view.to_sheet(place))
 }
 
+pub fn pixels_of(tab: BrowserTab, places: [Vec2]) -> List<Vec2> {
+  places.map(place => pixel_of(tab, place))
+}
+
 pub fn color_of(tab: BrowserTab, place: Vec2) -> TestColor {
   pixel = pixel_of(tab, place)
   tab.color_at(css("canvas"), pixel.x, pixel.y)
@@ -109,28 +113,49 @@ pub fn twin_of(tab: BrowserTab) -> World {
 
 pub fn brightness(color: TestColor) -> Int { max(max(color.r, color.g), color.b) }
 
-pub fn point_at(tab: BrowserTab, place: Vec2) {
-  pixel = pixel_of(tab, place)
-  tab.point_at(css("canvas"), pixel.x, pixel.y)
+// Each finger has a number, from 1. The helpers that move a pointer take pixels of the map.
+pub type Pointer = mouse | finger(Int)
+
+// On the map, or on any tag that's there.
+pub fn put_down(tab: BrowserTab, pointer: Pointer, at: Vec2) {
+  put_down_in(css(".map"), tab, pointer, at)
 }
 
-// Presses at the first place and moves through the others, but doesn't let go.
-pub fn drag_through(tab: BrowserTab, places: [Vec2]) {
-  point_at(tab, places[0])
-  tab.pointer_down()
-  for place in places[1..] { point_at(tab, place) }
+// The test fails if something outside the target is at that pixel.
+fn put_down_in(target: Str, tab: BrowserTab, pointer: Pointer, at: Vec2) {
+  match pointer {
+    :mouse => {
+      tab.point_at(target, at.x, at.y)
+      tab.pointer_down()
+    }
+    :finger(number) => tab.finger_down(target, at.x, at.y, finger: number)
+  }
 }
 
-// The same, with a finger.
-pub fn touch_through(tab: BrowserTab, places: [Vec2], finger: Int = 1) {
-  start = pixel_of(tab, places[0])
-  tab.finger_down(css("canvas"), start.x, start.y, finger: finger)
-  for place in places[1..] { slide_to(tab, place, finger: finger) }
+pub fn slide(tab: BrowserTab, pointer: Pointer, to: Vec2) {
+  match pointer {
+    :mouse => tab.point_at(css(".map"), to.x, to.y)
+    :finger(number) => tab.finger_move(css(".map"), to.x, to.y, finger: number)
+  }
 }
 
-pub fn slide_to(tab: BrowserTab, place: Vec2, finger: Int = 1) {
-  pixel = pixel_of(tab, place)
-  tab.finger_move(css("canvas"), pixel.x, pixel.y, finger: finger)
+pub fn let_go(tab: BrowserTab, pointer: Pointer) {
+  match pointer {
+    :mouse => tab.pointer_up()
+    :finger(number) => tab.finger_up(finger: number)
+  }
+}
+
+// Comes down at the first pixel, which no tag may cover, and slides through the others.
+pub fn begin_drag(tab: BrowserTab, pointer: Pointer, pixels: [Vec2]) {
+  put_down_in(css("canvas"), tab, pointer, pixels[0])
+  for pixel in pixels[1..] { slide(tab, pointer, pixel) }
+}
+
+// With only one pixel, this is a tap.
+pub fn drag(tab: BrowserTab, pointer: Pointer, pixels: [Vec2]) {
+  begin_drag(tab, pointer, pixels)
+  let_go(tab, pointer)
 }
 
 // The pixel of a port's yard, going by the tag that hangs just below it.

@@ -1,7 +1,8 @@
 import shading { Vec2, vec2 }
 import test_tabs { BoundingBox, BrowserTab, css, wait }
 import ../helpers {
-  Device, desktop, numbers, open_world, phone, pixel_of, touch_through, view_of, zoom_of,
+  Device, Pointer, desktop, drag, let_go, numbers, open_world, phone, pixel_of, put_down, slide,
+  view_of, zoom_of,
 }
 import ../map/globe { View }
 import ../map/harbors { harbor_of }
@@ -23,11 +24,9 @@ fn terns_stops(tab: BrowserTab) -> List<Text> {
 
 test "on a phone, a drag from Tamoa that ends on a port's tag opens a service to that port" {
   set_time_limit(20m)
-  (x, y, name) = each((77.0, 217.0, "Norhaven"), (91.0, 270.0, "Bellmouth"))
+  (tag, name) = each((vec2(77, 217), "Norhaven"), (vec2(91, 270), "Bellmouth"))
   tab = open_world(phone, is_drawn: false)
-  tab.finger_down(css("canvas"), 178.0, 289.0)
-  tab.finger_move(css("canvas"), x, y)
-  tab.finger_up()
+  drag(tab, :finger(1), [vec2(178, 289), tag])
   expect terns_stops(tab).last() == name and exports(tab) == first_exports
 }
 
@@ -40,19 +39,6 @@ fn on_tag(tab: BrowserTab, port: Port, across: F64 = 0.5, down: F64 = 0.5) -> Ve
 
 fn covers(box: BoundingBox, pixel: Vec2) -> Bool {
   box.x <= pixel.x <= box.x + box.width and box.y <= pixel.y <= box.y + box.height
-}
-
-fn drag(tab: BrowserTab, from: Vec2, to: Vec2, has_touch: Bool) {
-  if has_touch {
-    tab.finger_down(css("canvas"), from.x, from.y)
-    tab.finger_move(css("canvas"), to.x, to.y)
-    tab.finger_up()
-  } else {
-    tab.point_at(css("canvas"), from.x, from.y)
-    tab.pointer_down()
-    tab.point_at(css("canvas"), to.x, to.y)
-    tab.pointer_up()
-  }
 }
 
 fn start_again(tab: BrowserTab, wheel_notches: Int = 0) {
@@ -74,7 +60,7 @@ test "on a phone, a drag from any port to any other's tag ends there, and change
   for first in Port.all {
     beacon = view.to_pixel(view.to_sheet(harbor_of(first).beacon()))
     for last in Port.all.filter(port => port != first) {
-      drag(tab, beacon, on_tag(tab, last), true)
+      drag(tab, :finger(1), [beacon, on_tag(tab, last)])
       check_only_opened(tab, first, last)
       start_again(tab)
     }
@@ -86,6 +72,7 @@ test "so does one to a tag's far corners, at other sizes and zooms, by finger or
   (width, height, notches, has_touch) =
     each((320, 568, 0, true), (800, 390, 2, true), (600, 800, 1, false))
   tab = open_world(Device { width, height, has_touch }, is_drawn: false)
+  pointer: Pointer = if has_touch { :finger(1) } else { :mouse }
   start_again(tab, notches)
   view = View { ..view_of(tab), zoom: zoom_of(tab) }
   var tried = 0
@@ -96,7 +83,7 @@ test "so does one to a tag's far corners, at other sizes and zooms, by finger or
       is_in_view = covers(tab.bounding_box(css(".map")), corner)
         and tab.bounding_boxes(css(".tag, .corner button")).count(box => covers(box, corner)) == 1
       if not is_in_view { continue }
-      drag(tab, view.to_pixel(view.to_sheet(harbor_of(first).beacon())), corner, has_touch)
+      drag(tab, pointer, [view.to_pixel(view.to_sheet(harbor_of(first).beacon())), corner])
       check_only_opened(tab, first, last)
       start_again(tab, notches)
       tried += 1
@@ -109,10 +96,8 @@ test "so does one to a tag's far corners, at other sizes and zooms, by finger or
 // Draws through some ports' beacons with one finger, and lets go on a tag.
 fn stops_ending_on_tag(ports: [Port], tagged: Port) -> List<Text> {
   tab = open_world(phone, is_drawn: false)
-  touch_through(tab, ports.map(port => harbor_of(port).beacon()))
-  end = on_tag(tab, tagged)
-  tab.finger_move(css("canvas"), end.x, end.y)
-  tab.finger_up()
+  beacons = ports.map(port => pixel_of(tab, harbor_of(port).beacon()))
+  drag(tab, :finger(1), beacons + [on_tag(tab, tagged)])
   terns_stops(tab)
 }
 
@@ -131,23 +116,15 @@ test "a tag can be a line's twelfth stop, but not its thirteenth" {
   expect stops.size == 12 and stops.last() == last
 }
 
-fn put_down(tab: BrowserTab, finger: Int, at: Vec2) {
-  tab.finger_down(css(".map"), at.x, at.y, finger: finger)
-}
-
-fn slide(tab: BrowserTab, finger: Int, to: Vec2) {
-  tab.finger_move(css(".map"), to.x, to.y, finger: finger)
-}
-
 test "two fingers that spread from two tags zoom the map, and change no trade" {
   set_time_limit(20m)
   tab = open_world(phone, is_drawn: false)
   (kaishan, meilun) = (on_tag(tab, :kaishan), on_tag(tab, :meilun))
-  put_down(tab, 1, kaishan)
-  put_down(tab, 2, meilun)
-  slide(tab, 1, kaishan - vec2(0, 40))
-  slide(tab, 2, meilun + vec2(0, 40))
-  for finger in [1, 2] { tab.finger_up(finger: finger) }
+  put_down(tab, :finger(1), kaishan)
+  put_down(tab, :finger(2), meilun)
+  slide(tab, :finger(1), kaishan - vec2(0, 40))
+  slide(tab, :finger(2), meilun + vec2(0, 40))
+  for finger in [1, 2] { let_go(tab, :finger(finger)) }
   expect exports(tab) == first_exports
   expect zoom_of(tab) > 2 and terns_stops(tab).is_empty()
 }
@@ -158,26 +135,26 @@ test "a second finger puts back the trade that the first had dragged, and there 
   set_time_limit(20m)
   tab = open_world(phone, is_drawn: false)
   suvarna = on_tag(tab, :suvarna)
-  put_down(tab, 1, suvarna)
-  slide(tab, 1, suvarna - vec2(0, 40))
+  put_down(tab, :finger(1), suvarna)
+  slide(tab, :finger(1), suvarna - vec2(0, 40))
   expect exports(tab)[Int(Port.suvarna)] == 22
-  put_down(tab, 2, open_sea)
+  put_down(tab, :finger(2), open_sea)
   expect exports(tab) == first_exports
-  tab.finger_up(finger: 2)
-  slide(tab, 1, suvarna - vec2(0, 80))
-  tab.finger_up(finger: 1)
+  let_go(tab, :finger(2))
+  slide(tab, :finger(1), suvarna - vec2(0, 80))
+  let_go(tab, :finger(1))
   expect exports(tab) == first_exports
 }
 
 // Each finger in turn widens the gap, which ends up doubled. The one that's left then moves on.
 fn check_pinch(tab: BrowserTab, first: Vec2, second: Vec2, lifted: Int) {
-  put_down(tab, 2, second)
+  put_down(tab, :finger(2), second)
   expect exports(tab) == first_exports
   ends = [first - (second - first) / 2, second + (second - first) / 2]
-  for finger in [1, 2] { slide(tab, finger, ends[finger - 1]) }
-  tab.finger_up(finger: lifted)
-  slide(tab, 3 - lifted, ends[2 - lifted] - vec2(0, 30))
-  tab.finger_up(finger: 3 - lifted)
+  for finger in [1, 2] { slide(tab, :finger(finger), ends[finger - 1]) }
+  let_go(tab, :finger(lifted))
+  slide(tab, :finger(3 - lifted), ends[2 - lifted] - vec2(0, 30))
+  let_go(tab, :finger(3 - lifted))
   expect exports(tab) == first_exports and zoom_of(tab).is_near(2, 0.05)
   expect terns_stops(tab).is_empty() and tab.count(css(".following, .toast")) == 0
 }
@@ -189,8 +166,8 @@ test "any two fingers are only a pinch, wherever they land and whatever the firs
     for is_second_on_tag in [true, false] {
       for (head_start, lifted) in [(0, 1), (0, 2), (20, 1), (20, 2)] {
         first = start - vec2(0, F32(head_start))
-        put_down(tab, 1, start)
-        slide(tab, 1, first)
+        put_down(tab, :finger(1), start)
+        slide(tab, :finger(1), first)
         second = if is_second_on_tag { on_tag(tab, :kaishan) } else { vec2(200, 200) }
         check_pinch(tab, first, second, lifted)
         start_again(tab)
@@ -204,13 +181,13 @@ test "that's so beside the logbook too, and one finger can drag a tag again afte
   tab = open_world(Device { ..desktop, has_touch: true }, is_drawn: false)
   tab.press("l")
   wait(200ms)
-  put_down(tab, 1, on_tag(tab, :tamoa))
+  put_down(tab, :finger(1), on_tag(tab, :tamoa))
   check_pinch(tab, on_tag(tab, :tamoa), pixel_of(tab, vec2(0, -20)), 2)
 
   tamoa = on_tag(tab, :tamoa)
-  put_down(tab, 1, tamoa)
-  slide(tab, 1, tamoa - vec2(0, 4))
-  tab.finger_up()
+  put_down(tab, :finger(1), tamoa)
+  slide(tab, :finger(1), tamoa - vec2(0, 4))
+  let_go(tab, :finger(1))
   expect exports(tab)[Int(Port.tamoa)] == 5
 }
 
@@ -218,12 +195,12 @@ test "two fingers that rest and lift aren't a tap, though one was on a tag" {
   set_time_limit(20m)
   tab = open_world(phone, is_drawn: false)
   on_box = pixel_of(tab, harbor_of(:tamoa).yard() - vec2(0, 0.7))
-  put_down(tab, 1, on_box)
-  put_down(tab, 2, on_tag(tab, :suvarna))
-  for finger in [2, 1] { tab.finger_up(finger: finger) }
+  put_down(tab, :finger(1), on_box)
+  put_down(tab, :finger(2), on_tag(tab, :suvarna))
+  for finger in [2, 1] { let_go(tab, :finger(finger)) }
   expect tab.count(css(".following")) == 0
 
-  drag(tab, on_box, on_box, true)
+  drag(tab, :finger(1), [on_box, on_box])
   expect tab.count(css(".following")) == 1
 }
 
@@ -231,17 +208,17 @@ test "a finger whose tag is canceled or lost with the GPU doesn't make the next 
   set_time_limit(20m)
   tab = open_world(phone, is_drawn: false)
   suvarna = on_tag(tab, :suvarna)
-  put_down(tab, 1, suvarna)
+  put_down(tab, :finger(1), suvarna)
   tab.cancel_touch()
-  put_down(tab, 2, suvarna)
-  slide(tab, 2, suvarna - vec2(0, 8))
+  put_down(tab, :finger(2), suvarna)
+  slide(tab, :finger(2), suvarna - vec2(0, 8))
   tab.lose_gpu(missing_for: 1s)
   wait(2300ms)
-  slide(tab, 2, vec2(200, 700))
-  tab.finger_up(finger: 2)
+  slide(tab, :finger(2), vec2(200, 700))
+  let_go(tab, :finger(2))
 
-  put_down(tab, 3, suvarna)
-  slide(tab, 3, suvarna - vec2(0, 8))
+  put_down(tab, :finger(3), suvarna)
+  slide(tab, :finger(3), suvarna - vec2(0, 8))
   expect exports(tab)[Int(Port.suvarna)] == 16
 }
 

@@ -1,7 +1,7 @@
 import test_tabs { BrowserTab, css, open_tab, wait }
 import ../../helpers {
-  Device, check_tags_are_clear, color_of, desktop, drag_tag, drag_through, draw, fast_forward,
-  is_near, numbers, open_world, pass_time, phone,
+  Device, check_tags_are_clear, color_of, desktop, drag, drag_tag, draw, fast_forward, is_near,
+  numbers, open_world, pass_time, phone, pixels_of,
 }
 import ../../map/harbors { harbor_of }
 import ../../rules/fleet { Line }
@@ -279,8 +279,7 @@ test "at 1440 by 900, all nine tags can be seen and dragged beside the logbook" 
   expect numbers(tab, css(".lever")) == Port.all.map(port => port.exports + 2)
 
   // The map has moved over, and still knows what's under the pointer.
-  drag_through(tab, [harbor_of(:tamoa).beacon(), harbor_of(:solano).beacon()])
-  tab.pointer_up()
+  drag(tab, :mouse, pixels_of(tab, [harbor_of(:tamoa).beacon(), harbor_of(:solano).beacon()]))
   expect tab.texts(css(".loop:last-child .ends")) == ["Tamoa → Solano", "Solano → Tamoa"]
 }
 
