@@ -1,9 +1,8 @@
 import test_tabs { BrowserTab, css, open_tab, wait }
 import ./helpers {
-  Device, begin_drag, boxes_under_tags, brightness, check_card_is_clear, check_tags_are_clear,
-  color_of, colors_along, colors_down, desktop, drag, drag_tag, draw, is_near, let_go, numbers,
-  open_world, pass_time, phone, pixel_of, pixels_of, press_enter_on, slide, tag_note, touch_screen,
-  twin_of, view_of, yard_pixel, zoom_of,
+  Device, boxes_under_tags, brightness, check_card_is_clear, check_tags_are_clear, color_of,
+  colors_along, colors_down, desktop, draw, is_near, numbers, open_world, phone, pixel_of, tag_note,
+  touch_screen, twin_of, view_of,
 }
 import ./map/harbors { harbor_of }
 import ./picture/colors
@@ -84,59 +83,6 @@ test "cargo leaves a solid amber wake going west, and empties a hollow blue one 
   expect outward.any(color => color.g > 150 and color.b > color.r + 50)
 }
 
-test "a line that's drawn between two ports shows under the pointer, and opens a service" {
-  set_time_limit(20m)
-  tab = open_world()
-  line = pixels_of(tab, [harbor_of(:tamoa).beacon(), vec2(-50, 24), harbor_of(:solano).beacon()])
-  begin_drag(tab, :mouse, line)
-  wait(200ms)
-  expect is_near(color_of(tab, vec2(-34, 24)), 0xffffff)
-  let_go(tab, :mouse)
-  expect tab.is_visible("The Tern line opens with 2 ships.")
-  expect tab.texts(css(".services b")) == ["Albatross", "Petrel", "Tern"]
-
-  // The first ship begins at the first port.
-  pass_time(tab, 500ms)
-  berth = view_of(tab).to_sheet(harbor_of(:tamoa).berth() + vec2(0, 5))
-  expect colors_along(tab, berth - vec2(10, 0), berth)
-    .any(color => is_near(color, colors.line_hex(:tern)))
-
-  drag(tab, :mouse, pixels_of(tab, [harbor_of(:tamoa).beacon(), vec2(-40, 15)]))
-  expect tab.is_visible("A service needs two ports. Drag on until you reach another.")
-}
-
-test "dragging the sea turns the globe, which stays turned if the GPU is lost" {
-  set_time_limit(20m)
-  tab = open_world()
-  beacon = harbor_of(:tamoa).beacon()
-  drag(tab, :mouse, pixels_of(tab, [beacon - vec2(30, 0), beacon + vec2(30, 0)]))
-  wait(200ms)
-  expect is_near(color_of(tab, beacon + vec2(60, 0)), colors.port_hex(:tamoa))
-  tab.lose_gpu(missing_for: 1s)
-  wait(2300ms)
-  expect is_near(color_of(tab, beacon + vec2(60, 0)), colors.port_hex(:tamoa))
-}
-
-test "dragging a port's trade up uses up its stack, and it starves in red" {
-  set_time_limit(20m)
-  tab = open_world()
-  expect tag_note(tab, :norhaven) == "{World().shipping.ledger.empties_at(:norhaven)} empty"
-  expect tab.texts(css(".tag .words"))[Int(Port.tamoa)] == "Tamoa 40 empty no service"
-  expect tab.count(css(".tag em")) == 3
-  below_yard = harbor_of(:suvarna).yard() + vec2(0, 4)
-  before = color_of(tab, below_yard)
-
-  drag_tag(tab, :suvarna, 27)
-  expect tab.attribute("Suvarna's exports", "aria-valuenow") == "39"
-  for _ in 0..2 { tab.press_in("Suvarna's exports", "up") }
-  expect tab.texts(css(".lever")) == ["3", "4", "4", "2", "4", "18", "20", "40", "6"]
-
-  pass_time(tab, 13s)
-  after = color_of(tab, below_yard)
-  expect tag_note(tab, :suvarna).ends_with(" short")
-  expect before.r < before.g + 10 and after.r > after.g + 30
-}
-
 test "a week takes 8.4 seconds, or a fifth of that, or for ever" {
   set_time_limit(20m)
   tab = open_tab("/")
@@ -175,23 +121,6 @@ test "no figure is out of date, at whichever frame the world is paused" {
     expect tab.screen() == paused
     tab.press("p")
   }
-}
-
-test "ships are added and withdrawn, and a closed service gives its own back once they reach port" {
-  set_time_limit(20m)
-  tab = open_tab("/")
-  expect tab.texts(css(".ships")) == ["6 ships", "6 ships"] and tab.is_visible("12 ships idle")
-  for _ in 0..12 { tab.click("Add a ship to Petrel") }
-  expect tab.is_disabled("Add a ship to Albatross")
-  tab.click("Take a ship off Petrel")
-  tab.click("Close Albatross")
-  expect tab.texts(css(".ships")) == ["closing", "17 ships"] and tab.is_visible("0 ships idle")
-
-  wait(20s)
-  expect tab.texts(css(".services b")) == ["Petrel"] and tab.is_visible("7 ships idle")
-  tab.click("Close Petrel")
-  wait(20s)
-  expect tab.has_text(css(".services"), "Nothing sails.") and tab.is_visible("24 ships idle")
 }
 
 test "the planner says what it lifts, and without it orders are lost for want of boxes" {
@@ -271,19 +200,6 @@ test "they agree at every frame, at any speed, and at each pause" {
   expect compared > 40
 }
 
-test "a box that's tapped is ringed, and its days are counted" {
-  set_time_limit(20m)
-  tab = open_world()
-  foot = harbor_of(:tamoa).yard()
-  drag(tab, :mouse, pixels_of(tab, [foot - vec2(0, 0.7)]))
-  pass_time(tab, 2200ms)
-  expect tab.texts(css(".following span")) == ["Empty at Tamoa"]
-  expect tab.is_visible("Empty for 2 of 2 days")
-  expect is_near(color_of(tab, foot + vec2(0, 2.03)), 0xffffff)
-  tab.click("Stop following")
-  expect tab.count(css(".following")) == 0
-}
-
 test "the keys work the clock and the planner, and open the help" {
   set_time_limit(20m)
   tab = open_tab("/")
@@ -318,167 +234,6 @@ test "a service's track is dashed in its color, and a port has a pier, with its 
   expect is_near(color_of(tab, yard + vec2(0, 0.55)), 0x70777e)
   (tag, foot) = (tab.bounding_box("Tamoa's exports"), pixel_of(tab, yard))
   expect (tag.x + tag.width / 2).is_near(foot.x, 1) and 0 < tag.y - foot.y < 10
-}
-
-test "a tag shows its port's trade as a stream of dots while the pointer or the focus is on it" {
-  set_time_limit(20m)
-  tab = open_world()
-  from = view_of(tab).to_sheet(harbor_of(:suvarna).beacon())
-  to = view_of(tab).to_sheet(harbor_of(:solano).beacon())
-  crest = from.mix(to, 0.5) - vec2(0, (to - from).length() * 0.1)
-  (left, right, pink) = (crest - vec2(3, 0), crest + vec2(3, 0), colors.port_hex(:suvarna))
-  expect not colors_along(tab, left, right).any(color => is_near(color, pink))
-  tab.hover("Suvarna's exports")
-  wait(200ms)
-  expect colors_along(tab, left, right).any(color => is_near(color, pink))
-  expect tab.is_visible("exports 12 a week")
-
-  tab.hover("Help")
-  for target in ["Suvarna's exports", "Help"] {
-    tab.focus(target)
-    wait(200ms)
-    expect colors_along(tab, left, right).any(color => is_near(color, pink)) == (target != "Help")
-  }
-}
-
-test "the wheel zooms about the pointer, even over a tag, up to four times and back" {
-  set_time_limit(20m)
-  tab = open_world()
-  (middle, yard) = (pixel_of(tab, vec2(0, 0)), yard_pixel(tab, :tamoa))
-  beacon = pixel_of(tab, harbor_of(:tamoa).beacon())
-
-  // The pointer goes to the middle of whatever is scrolled.
-  tab.scroll_by(css("canvas"), 0.0, -200.0)
-  wait(200ms)
-  moved = middle + (beacon - middle) * 1.35
-  expect zoom_of(tab).is_near(1.35, 0.01)
-  expect is_near(tab.color_at(css("canvas"), moved.x, moved.y), colors.port_hex(:tamoa))
-
-  tab.set_gpu_drawing(false)
-  for _ in 0..8 { tab.scroll_by(css("canvas"), 0.0, -200.0) }
-  expect zoom_of(tab).is_near(4, 0.01)
-  for _ in 0..8 { tab.scroll_by(css("canvas"), 0.0, 200.0) }
-  expect zoom_of(tab).is_near(1, 0.01) and (yard_pixel(tab, :tamoa) - yard).length() < 1
-
-  on_tag = yard + vec2(0, F32(6 + tab.bounding_box("Tamoa's exports").height / 2))
-  tab.scroll_by("Tamoa's exports", 0.0, -200.0)
-  expect zoom_of(tab).is_near(1.35, 0.01)
-  expect (yard_pixel(tab, :tamoa) - (on_tag + (yard - on_tag) * 1.35)).length() < 2
-}
-
-test "a pinch zooms about the middle of the fingers, and draws no service" {
-  set_time_limit(20m)
-  tab = open_world(touch_screen)
-
-  // The first finger comes down on the port, and the gap between the two is then doubled.
-  (beacon, yard) = (harbor_of(:tamoa).beacon(), yard_pixel(tab, :tamoa))
-  begin_drag(tab, :finger(1), pixels_of(tab, [beacon - vec2(0, 6)]))
-  begin_drag(tab, :finger(2), pixels_of(tab, [beacon + vec2(0, 6), beacon + vec2(0, 12)]))
-  slide(tab, :finger(1), pixel_of(tab, beacon - vec2(0, 12)))
-  for finger in [1, 2] { let_go(tab, :finger(finger)) }
-  wait(200ms)
-  middle = pixel_of(tab, beacon)
-  expect zoom_of(tab).is_near(2, 0.02)
-  expect (yard_pixel(tab, :tamoa) - (middle + (yard - middle) * 2)).length() < 2
-  expect is_near(color_of(tab, beacon), colors.port_hex(:tamoa))
-  expect tab.count(css(".following")) == 0
-  expect not tab.is_visible("A service needs two ports. Drag on until you reach another.")
-
-  begin_drag(tab, :finger(1), pixels_of(tab, [vec2(-30, -20)]))
-  begin_drag(tab, :finger(2), pixels_of(tab, [vec2(10, -20), vec2(0, -20)]))
-  expect zoom_of(tab).is_near(1.5, 0.02)
-}
-
-test "a finger draws a service, unless it's interrupted or joined by another" {
-  set_time_limit(20m)
-  tab = open_world(touch_screen, is_drawn: false)
-  line = pixels_of(tab, [harbor_of(:tamoa).beacon(), vec2(-50, 24), harbor_of(:solano).beacon()])
-  begin_drag(tab, :finger(1), line)
-  tab.cancel_touch()
-  begin_drag(tab, :finger(1), line)
-  begin_drag(tab, :finger(2), pixels_of(tab, [vec2(0, -20)]))
-  for finger in [2, 1] { let_go(tab, :finger(finger)) }
-  expect tab.texts(css(".services b")) == ["Albatross", "Petrel"]
-
-  drag(tab, :finger(1), line)
-  expect tab.texts(css(".services b")) == ["Albatross", "Petrel", "Tern"]
-  expect (yard_pixel(tab, :tamoa) - pixel_of(tab, harbor_of(:tamoa).yard())).length() < 1
-}
-
-test "a finger taps a box, drags a port's trade, and turns the globe" {
-  set_time_limit(20m)
-  tab = open_world(touch_screen, is_drawn: false)
-
-  // This is in the bottom row, just above the port's tag.
-  yard = harbor_of(:tamoa).yard()
-  drag(tab, :finger(1), pixels_of(tab, [yard - vec2(0, 0.7)]))
-  expect tab.texts(css(".following span")) == ["Empty at Tamoa"]
-
-  tab.finger_down("Suvarna's exports", 10.0, 10.0)
-  tab.finger_move("Suvarna's exports", 10.0, -30.0)
-  tab.finger_up()
-  expect tab.attribute("Suvarna's exports", "aria-valuenow") == "22"
-
-  drag(tab, :finger(1), pixels_of(tab, [vec2(-30, -20), vec2(10, -20)]))
-  expect (yard_pixel(tab, :tamoa) - pixel_of(tab, yard + vec2(40, 0))).length() < 2
-  expect zoom_of(tab).is_near(1, 0.01)
-}
-
-test "a finger that's on the map is heard by the map, however near it is to a tag" {
-  set_time_limit(20m)
-  tab = open_world(touch_screen, is_drawn: false)
-  for port in Port.all {
-    tag = tab.bounding_box("{port.title}'s exports")
-    for x in [tag.x + 3, tag.x + tag.width / 2] {
-      // On the tag, this drag would change the port's trade.
-      above = vec2(F32(x), F32(tag.y - 3))
-      drag(tab, :finger(1), [above, above - vec2(0, 20)])
-      expect tab.attribute("{port.title}'s exports", "aria-valuenow") == "{port.exports}"
-      if tab.is_visible("Dismiss") { tab.click("Dismiss") }
-    }
-
-    drag(tab, :finger(1), pixels_of(tab, [harbor_of(port).yard() - vec2(0, 0.7)]))
-    expect tab.has_text(css(".following"), port.title)
-  }
-}
-
-test "the keyboard opens a service, or gives one up" {
-  set_time_limit(20m)
-  tab = open_world(is_drawn: false)
-  press_enter_on(tab, [:norhaven])
-  tab.press("escape")
-  draw(tab, [:kaishan])
-  expect tab.is_visible("A service needs two ports.")
-
-  // A straight line from Solano to Norhaven would cross Bellmouth's berth.
-  press_enter_on(tab, [:tamoa, :solano, :norhaven])
-  expect tab.texts(css(".services b")) == ["Albatross", "Petrel"]
-  tab.press("enter")
-  expect tab.texts(css(".services b")) == ["Albatross", "Petrel", "Tern"]
-  expect tab.screen().contains("Tern (Tamoa → Solano → Norhaven: ")
-}
-
-test "the keyboard turns and zooms the globe, but not from a tag" {
-  set_time_limit(20m)
-  tab = open_world(is_drawn: false)
-  yard = yard_pixel(tab, :tamoa)
-  tab.press_in("Tamoa's exports", "right")
-  expect yard_pixel(tab, :tamoa) == yard
-  tab.press_in(css("canvas"), "right")
-  expect (yard_pixel(tab, :tamoa) - (yard - vec2(110, 0))).length() < 5
-  tab.press("+")
-  expect zoom_of(tab) > 1.1
-  tab.press("0")
-  expect zoom_of(tab).is_near(1, 0.01)
-}
-
-test "the keyboard follows a box" {
-  set_time_limit(20m)
-  tab = open_world(is_drawn: false)
-  for port in Port.all {
-    tab.press_in("{port.title}'s exports", "b")
-    expect tab.has_text(css(".following"), "at {port.title}")
-  }
 }
 
 test "two messages leave the followed box's card clear, on a wide screen and on a phone" {

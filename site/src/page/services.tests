@@ -1,4 +1,4 @@
-import test_tabs { BrowserTab, css, wait }
+import test_tabs { BrowserTab, css, open_tab, wait }
 import ../helpers { Device, desktop, draw, fast_forward, open_world, phone, touch_screen }
 import ../rules/fleet { Line }
 import ../rules/ports { Port }
@@ -140,4 +140,21 @@ test "with six services, each control can be reached and used, and nothing scrol
 
   expect sizes(tab) == before.map(slots => "{36 - slots} slots")
   for box in ["html", ".dock", ".services ul"] { expect not tab.overflows_horizontally(css(box)) }
+}
+
+test "ships are added and withdrawn, and a closed service gives its own back once they reach port" {
+  set_time_limit(20m)
+  tab = open_tab("/")
+  expect tab.texts(css(".ships")) == ["6 ships", "6 ships"] and tab.is_visible("12 ships idle")
+  for _ in 0..12 { tab.click("Add a ship to Petrel") }
+  expect tab.is_disabled("Add a ship to Albatross")
+  tab.click("Take a ship off Petrel")
+  tab.click("Close Albatross")
+  expect tab.texts(css(".ships")) == ["closing", "17 ships"] and tab.is_visible("0 ships idle")
+
+  wait(20s)
+  expect tab.texts(css(".services b")) == ["Petrel"] and tab.is_visible("7 ships idle")
+  tab.click("Close Petrel")
+  wait(20s)
+  expect tab.has_text(css(".services"), "Nothing sails.") and tab.is_visible("24 ships idle")
 }
