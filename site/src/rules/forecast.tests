@@ -1,6 +1,11 @@
+import random
+import ./fleet { Line }
 import ./helpers { loop_of, play_until, play_weeks }
 import ./planner { Happening }
 import ./service { Class, Service, Stop }
+
+// These three are in shipping.tests, which uses them too.
+import ./shipping { overloaded_loop, switched_with, with_week_begun }
 
 // All of the boxes begin at `home`, and the first week's orders have just been taken.
 fn shuttle_from(home: Port) -> Shipping {
@@ -207,4 +212,90 @@ test "the forecast reaches two weeks past the longest working loop, and from 9 t
 
 test "a loop that's an hour over some whole weeks counts as one more" {
   check_reach([Loop { round_trip: each(6..=15) * 168 + each(0, 1), withdrawn: 0 }])
+}
+
+// A few small ships on each of four loops, so that cargo changes ships, queues and falls overdue.
+fn crowded_services(seed: u32) -> Shipping {
+  var rng = random.new(seed), shipping = Shipping()
+  var ports = [Port.bellmouth, :solano, :tamoa, :meilun, :suvarna]
+  for port in ports { shipping.trade.set_exports(port, rng.between(4, 14)) }
+  for _ in 0..4 {
+    rng.shuffle(edit ports)
+    service = loop_of(ports[..rng.between(2, 4)], rng.between(20, 300), :feeder)
+    _ = shipping.fleet.open(service, rng.between(1, 3), rng.below(168))
+  }
+
+  shipping
+}
+
+// Whether some port has refused orders for a backlog this week, or may fill them late.
+fn has_surprise(shipping: Shipping) -> Bool {
+  Port.all.any(
+    port => shipping.this_week.tallies[Int(port)].backlog > 0
+      or shipping.ledger.shortage_at(port) > 0
+  )
+}
+
+// Plays on from the Monday when the holiday ends, for nine weeks or until there's a surprise. The
+// `switched` services change size just before it.
+fn check_spare_slots(take shipping: Shipping, switched: [Line] = []) {
+  play_weeks(edit shipping, 5)
+  for line in switched { shipping.fleet.switch_class(line) }
+  routes = Routes(shipping.fleet)
+  monday = with_week_begun(shipping)
+  for event in events(monday, routes) {
+    :call(ship, _, spare_slots) = event.what else continue
+    while shipping.hour <= event.hour {
+      shipping.play_hour()
+      if shipping.hour % week_hours == 1 and has_surprise(shipping) { return }
+    }
+
+    expect spare_slots == shipping.ledger.spare_slots(ship)
+  }
+}
+
+test "the forecast has cargo that changes ships go ahead of what's filled after it lands" {
+  check_spare_slots(crowded_services(37929))
+}
+
+test "until there's a surprise, the forecast knows how many slots cargo will leave at each call" (
+  seed: u32,
+) {
+  set_time_limit(120s)
+  check_spare_slots(crowded_services(seed))
+}
+
+test "that holds too when some services have just been switched to 12, and others to 24" (
+  seed: u32,
+) {
+  set_time_limit(120s)
+  var shipping = crowded_services(seed)
+  for line in Line.all[..3] { shipping.fleet.switch_class(line) }
+  check_spare_slots(shipping, switched: Line.all[1..4])
+}
+
+test "Monday's forecast knows at which call a ship will shrink" {
+  for (cargo, spares) in [(12, [0, 12, 12, 8]), (13, [0, 12, 12, 8])] {
+    shipping = switched_with(cargo)
+    calls = events(shipping, Routes(shipping.fleet))
+      .filter_map(event => if event.what is :call(_, _, spare) { some(Int(spare)) } else { none })
+    expect calls[..4] == spares
+  }
+}
+
+test "the forecast knows the slots of ships that are too full to shrink" (seed: u32) {
+  set_time_limit(120s)
+  var shipping = overloaded_loop(seed)
+  play_weeks(edit shipping, 5)
+  shipping.fleet.switch_class(:albatross)
+  monday = with_week_begun(shipping)
+
+  // Such a loop soon has surprises, but none can reach a ship until it takes on cargo again.
+  var has_shrunk = Set<ShipId>()
+  for event in events(monday, Routes(monday.fleet)) {
+    :call(ship, _, spare_slots) = event.what else continue
+    if has_shrunk.has(ship) { continue }
+    play_until(edit shipping, event.hour + 1)
+    if shipping.ledger.slots[ship] > 12 { expect spare_slots == 0 } else { has_shrunk.add(ship) }
+  }
 }

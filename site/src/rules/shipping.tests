@@ -63,9 +63,14 @@ fn book(edit shipping: Shipping, boxes: Size, from: Port, to: Port) {
   for _ in 0..boxes { expect shipping.ledger.fill(from, shipping.hour) }
 }
 
-fn accepted_for_bellmouth(take shipping: Shipping) -> Size {
+// The trade as the planner finds it on Monday, with the orders taken but no hour played.
+pub fn with_week_begun(take shipping: Shipping) -> Shipping {
   shipping.begin_week()
-  shipping.ledger.orders[Int(Port.meilun)].count(to => to == :bellmouth)
+  shipping
+}
+
+fn accepted_for_bellmouth(shipping: Shipping) -> Size {
+  with_week_begun(shipping).ledger.orders[Int(Port.meilun)].count(to => to == :bellmouth)
 }
 
 test "orders are accepted until three weeks of their boxes and six more are waiting" {
@@ -209,7 +214,7 @@ test "a sailing is in the week of the call that loaded it, and a withdrawn ship'
 
 // Nobody exports. One large ship takes some cargo from Meilun to Solano by way of Suvarna, where 4
 // more boxes are waiting. It calls every 100 hours, and is switched just after the first.
-fn switched_with(cargo: Size) -> Shipping {
+pub fn switched_with(cargo: Size) -> Shipping {
   var shipping = Shipping()
   for port in Port.all { shipping.trade.set_exports(port, 0) }
   _ = shipping.fleet.open(loop_of([:meilun, :suvarna, :solano], 64), 1, 0)
@@ -260,15 +265,6 @@ test "this week's plan stands, as far as a ship that has shrunk has room for it"
   plan = copy shipping.plan
   play_until(edit shipping, 102)
   expect shipping.plan == plan and loads(shipping)[1] == (7, 5, 0)
-}
-
-test "Monday's forecast knows at which call a ship will shrink" {
-  for (cargo, spares) in [(12, [0, 12, 12, 8]), (13, [0, 12, 12, 8])] {
-    shipping = switched_with(cargo)
-    calls = forecast.events(shipping, Routes(shipping.fleet))
-      .filter_map(event => if event.what is :call(_, _, spare) { some(Int(spare)) } else { none })
-    expect calls[..4] == spares
-  }
 }
 
 test "closing a service brings every box ashore, and empties it" {
@@ -358,8 +354,7 @@ test "each Monday's plan for the whole fleet is the best for its nine-week forec
   for week in 0..52 {
     if week == 20 { shipping.fleet.withdraw_ship(:albatross) }
     if week == 35 { shipping.margin = 100 }
-    var monday = copy shipping
-    monday.begin_week()
+    monday = with_week_begun(shipping)
     events = forecast.events(monday, Routes(monday.fleet))
     last_call = events.last_where(event => event.what is :call(_, _, _)) else never
     expect last_call.hour / week_hours == week + 8
@@ -377,8 +372,7 @@ test "so is each 16-week plan, once one of its loops is long, and the ships carr
   _ = shipping.fleet.open(loop_of([:suvarna, :norhaven, :orissay, :tamoa], 600), 4, shipping.hour)
   expect shipping.fleet.idle_ships().is_empty()
   for _ in 0..20 {
-    var monday = copy shipping
-    monday.begin_week()
+    monday = with_week_begun(shipping)
     expect monday.plan.weeks == 16
     expect check_plan(monday.plan, forecast.events(monday, Routes(monday.fleet))).covered[16] > 0
 
@@ -390,67 +384,6 @@ test "so is each 16-week plan, once one of its loops is long, and the ships carr
 test "the whole fleet can carry out its plans, where cargo changes ships and seasons turn" {
   var shipping = whole_fleet()
   expect play_as_planned(edit shipping, 52) > 1000
-}
-
-// A few small ships on each of four loops, so that cargo changes ships, queues and falls overdue.
-fn crowded_services(seed: u32) -> Shipping {
-  var rng = random.new(seed), shipping = Shipping()
-  var ports = [Port.bellmouth, :solano, :tamoa, :meilun, :suvarna]
-  for port in ports { shipping.trade.set_exports(port, rng.between(4, 14)) }
-  for _ in 0..4 {
-    rng.shuffle(edit ports)
-    service = loop_of(ports[..rng.between(2, 4)], rng.between(20, 300), :feeder)
-    _ = shipping.fleet.open(service, rng.between(1, 3), rng.below(168))
-  }
-
-  shipping
-}
-
-// Whether some port has refused orders for a backlog this week, or may fill them late.
-fn has_surprise(shipping: Shipping) -> Bool {
-  Port.all.any(
-    port => shipping.this_week.tallies[Int(port)].backlog > 0
-      or shipping.ledger.shortage_at(port) > 0
-  )
-}
-
-// Plays on from the Monday when the holiday ends, for nine weeks or until there's a surprise. The
-// `switched` services change size just before it.
-fn check_spare_slots(take shipping: Shipping, switched: [Line] = []) {
-  play_weeks(edit shipping, 5)
-  for line in switched { shipping.fleet.switch_class(line) }
-  routes = Routes(shipping.fleet)
-  var monday = copy shipping
-  monday.begin_week()
-  for event in forecast.events(monday, routes) {
-    :call(ship, _, spare_slots) = event.what else continue
-    while shipping.hour <= event.hour {
-      shipping.play_hour()
-      if shipping.hour % week_hours == 1 and has_surprise(shipping) { return }
-    }
-
-    expect spare_slots == shipping.ledger.spare_slots(ship)
-  }
-}
-
-test "the forecast has cargo that changes ships go ahead of what's filled after it lands" {
-  check_spare_slots(crowded_services(37929))
-}
-
-test "until there's a surprise, the forecast knows how many slots cargo will leave at each call" (
-  seed: u32,
-) {
-  set_time_limit(120s)
-  check_spare_slots(crowded_services(seed))
-}
-
-test "that holds too when some services have just been switched to 12, and others to 24" (
-  seed: u32,
-) {
-  set_time_limit(120s)
-  var shipping = crowded_services(seed)
-  for line in Line.all[..3] { shipping.fleet.switch_class(line) }
-  check_spare_slots(shipping, switched: Line.all[1..4])
 }
 
 test "after a switch either way, ships sail with just the empties of the next Monday's plan" {
@@ -591,7 +524,7 @@ test "and in long games where sizes are switched all the time, and some ships ar
 }
 
 // One to three large ships on a loop of five to nine ports, with more cargo than they can carry.
-fn overloaded_loop(seed: u32) -> Shipping {
+pub fn overloaded_loop(seed: u32) -> Shipping {
   var rng = random.new(seed), shipping = Shipping(), ports = copy Port.all
   for port in ports { shipping.trade.set_exports(port, rng.between(20, 40)) }
   rng.shuffle(edit ports)
@@ -611,24 +544,6 @@ test "however busy a loop is, its ships all have 12 slots within a round trip of
   audit.play(edit shipping, shipping.fleet.services[:albatross].round_trip())
   for ship in shipping.fleet.services[:albatross].ships {
     expect shipping.ledger.slots[ship.id] == 12
-  }
-}
-
-test "the forecast knows the slots of ships that are too full to shrink" (seed: u32) {
-  set_time_limit(120s)
-  var shipping = overloaded_loop(seed)
-  play_weeks(edit shipping, 5)
-  shipping.fleet.switch_class(:albatross)
-  var monday = copy shipping
-  monday.begin_week()
-
-  // Such a loop soon has surprises, but none can reach a ship until it takes on cargo again.
-  var has_shrunk = Set<ShipId>()
-  for event in forecast.events(monday, Routes(monday.fleet)) {
-    :call(ship, _, spare_slots) = event.what else continue
-    if has_shrunk.has(ship) { continue }
-    play_until(edit shipping, event.hour + 1)
-    if shipping.ledger.slots[ship] > 12 { expect spare_slots == 0 } else { has_shrunk.add(ship) }
   }
 }
 
