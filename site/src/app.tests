@@ -181,7 +181,7 @@ test "paused on Thursday of week 16, the figures beside the chart agree with the
   expect empties_on_tags(tab) == (west, east) and full + east + at_sea + west == 720
 }
 
-test "they agree at every frame, at any speed, and at each pause" {
+test "the figures beside the chart agree with the tags at every frame, speed and pause" {
   set_time_limit(20m)
   tab = open_world(is_drawn: false)
   var compared = 0

@@ -109,7 +109,7 @@ fn covers(box: BoundingBox, pixel: Vec2) -> Bool {
   box.x <= pixel.x <= box.x + box.width and box.y <= pixel.y <= box.y + box.height
 }
 
-test "so does one to a tag's far corners, at other sizes and zooms, by finger or by mouse" {
+test "a drag to a tag's corner ends at its port, at three sizes and zooms, by finger or by mouse" {
   set_time_limit(20m)
   (width, height, notches, has_touch) =
     each((320, 568, 0, true), (800, 390, 2, true), (600, 800, 1, false))
@@ -425,7 +425,7 @@ test "any two fingers are only a pinch, wherever they land and whatever the firs
   }
 }
 
-test "that's so beside the logbook too, and one finger can drag a tag again afterward" {
+test "a pinch from a tag zooms beside the logbook, and one finger can drag the tag afterward" {
   set_time_limit(20m)
   tab = open_world(Device { ..desktop, has_touch: true }, is_drawn: false)
   tab.press("l")

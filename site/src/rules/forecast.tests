@@ -158,7 +158,7 @@ test "in steady trade, no order is lost that a ship could have brought a box for
   check_losses(supplying_tamoa(sailing_hours, ships, class))
 }
 
-test "that goes for a ship that arrives in the last hour of a week, or the first of the next" {
+test "no order is lost needlessly if a ship arrives in a week's last hour, or the next one's first" {
   // The first ship calls at Bellmouth at hour 1, and stays for 36.
   arrival = each(1..=4) * week_hours - each(0, 1)
   check_losses(supplying_tamoa(arrival - 37, each(1, 2, 6)))
@@ -166,7 +166,7 @@ test "that goes for a ship that arrives in the last hour of a week, or the first
 
 type LoopWeeks = Int where 2 <= it <= 14
 
-test "and for half a year of weekly calls, on any loop of up to 14 weeks that's long one way" (
+test "half a year of weekly calls loses no order needlessly, on a lopsided loop of up to 14 weeks" (
   weeks: LoopWeeks,
   hours_back: u8,
   class: Class,
@@ -210,7 +210,7 @@ test "the forecast reaches two weeks past the longest working loop, and from 9 t
   check_reach(loops)
 }
 
-test "a loop that's an hour over some whole weeks counts as one more" {
+test "the forecast looks a week further for a loop that's an hour over some whole weeks" {
   check_reach([Loop { round_trip: each(6..=15) * 168 + each(0, 1), withdrawn: 0 }])
 }
 
@@ -265,17 +265,15 @@ test "until there's a surprise, the forecast knows how many slots cargo will lea
   check_spare_slots(crowded_services(seed))
 }
 
-test "that holds too when some services have just been switched to 12, and others to 24" (
-  seed: u32,
-) {
+test "the forecast knows each call's spare slots just after switches to 12 and to 24" (seed: u32) {
   set_time_limit(120s)
   var shipping = crowded_services(seed)
   for line in Line.all[..3] { shipping.fleet.switch_class(line) }
   check_spare_slots(shipping, switched: Line.all[1..4])
 }
 
-test "Monday's forecast knows at which call a ship will shrink" {
-  for (cargo, spares) in [(12, [0, 12, 12, 8]), (13, [0, 12, 12, 8])] {
+test "a ship that's switched to 12 is forecast to spare what cargo leaves of 12 slots, if anything" {
+  for (cargo, spares) in [(7, [1, 12, 12, 12]), (12, [0, 12, 12, 8]), (13, [0, 12, 12, 8])] {
     shipping = switched_with(cargo)
     calls = events(shipping, Routes(shipping.fleet))
       .filter_map(event => if event.what is :call(_, _, spare) { some(Int(spare)) } else { none })

@@ -293,7 +293,10 @@ test "no change to the loads of 24 ships for nine weeks betters a search that's 
   _ = check_plan(plan(events, budget: Int.max_value()), events)
 }
 
-test "nor for up to 16 weeks" (seed: u32, weeks: Horizon) {
+test "no change to the loads of 24 ships for up to 16 weeks betters a search that's finished" (
+  seed: u32,
+  weeks: Horizon,
+) {
   set_time_limit(120s)
   events = large_world(seed, weeks)
   found = plan(events, budget: Int.max_value())

@@ -102,7 +102,7 @@ test "an order that has no route and a backlog too is refused for having no rout
   expect shipping.this_week.tallies[Int(Port.meilun)] == Tally { no_route: 28 }
 }
 
-test "the boxes of another exporter, or for another customer, don't count toward that limit" {
+test "the boxes of another exporter, or for another customer, don't count toward a backlog" {
   var shipping = one_way_trade()
   book(edit shipping, 41, :meilun, :bellmouth)
   book(edit shipping, 1, :kaishan, :bellmouth)
@@ -110,7 +110,7 @@ test "the boxes of another exporter, or for another customer, don't count toward
   expect accepted_for_bellmouth(shipping) == 12
 }
 
-test "a box counts toward that limit while it waits to change ships, but not while it's aboard" {
+test "a box counts toward a backlog while it waits to change ships, but not while it's aboard" {
   var shipping = one_way_trade()
   _ = shipping.fleet.open(loop_of([:tamoa, :bellmouth]), 1, 0)
   book(edit shipping, 42, :meilun, :bellmouth)
@@ -122,7 +122,7 @@ test "a box counts toward that limit while it waits to change ships, but not whi
   expect accepted_for_bellmouth(shipping) == 0
 }
 
-test "a box that's stranded, and so emptied on Monday, doesn't count toward that limit" {
+test "a box that's stranded, and so emptied on Monday, doesn't count toward a backlog" {
   var shipping = one_way_trade()
   book(edit shipping, 42, :meilun, :bellmouth)
   drop_offs = Map.of([Port.bellmouth], to => (to, to))
@@ -242,7 +242,7 @@ test "a ship shrinks at its next call if 12 full boxes stay aboard, and not at s
   expect shipping.ledger.booked_at(:suvarna) == 4
 }
 
-test "with 13 it sails with just those, none to spare, and shrinks where they're landed" {
+test "a switched ship with 13 full boxes aboard has just their slots, and shrinks where they land" {
   var shipping = switched_with(13)
   play_until(edit shipping, 202)
   expect loads(shipping) == [(13, 0, 11), (13, 0, 0), (0, 0, 12)]
@@ -276,7 +276,7 @@ test "closing a service brings every box ashore, and empties it" {
   expect shipping.ledger.containers.all(box => box.status is :empty(_))
 }
 
-test "with the planner, the same trade loses no order" {
+test "with the planner, one-way trade loses no order" {
   var shipping = one_way_trade()
   play_weeks(edit shipping, 20)
   expect all_weeks(shipping).no_box == 0 and all_weeks(shipping).filled > 200
@@ -364,7 +364,7 @@ test "each Monday's plan for the whole fleet is the best for its nine-week forec
   }
 }
 
-test "so is each 16-week plan, once one of its loops is long, and the ships carry it out" {
+test "with a long loop, each 16-week plan for the whole fleet is the best, and is carried out" {
   set_time_limit(120s)
   var shipping = whole_fleet(homes: Port.all[..each(1, port_count)])
   shipping.fleet.close(:skua)
@@ -492,7 +492,7 @@ fn long_game(seed: Int) -> List<(Move, u8)> {
   game
 }
 
-test "the books also balance in long games, where services meet and close, and ports run short" {
+test "the books balance in long games, where services meet and close, and ports run short" {
   set_time_limit(120s)
   var delivered = 0, stranded = 0, lost = 0, sent_slowly = 0
   for seed in 0..12 {
@@ -507,7 +507,7 @@ test "the books also balance in long games, where services meet and close, and p
   expect delivered > 1000 and stranded > 100 and lost > 100 and sent_slowly > 100
 }
 
-test "and in long games where sizes are switched all the time, and some ships are too full to shrink" {
+test "the books balance in long games of switching sizes, where some ships are too full to shrink" {
   set_time_limit(120s)
   var resized = 0, kept_large = 0
   for seed in 0..8 {

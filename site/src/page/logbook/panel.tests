@@ -76,7 +76,7 @@ test "a kept headline stays beside the current one, while two more ships sail fo
   ]
 }
 
-test "it outlasts a change of period and closing, until it's replaced, cleared or reloaded" {
+test "a kept headline outlasts a new period and closing, until it's replaced, cleared or reloaded" {
   set_time_limit(20m)
   tab = open_tab("/")
   tab.press("l")
