@@ -1,8 +1,8 @@
 import test_tabs { BrowserTab, css, open_tab, wait }
 import ./helpers {
   Device, boxes_under_tags, brightness, check_card_is_clear, check_tags_are_clear, color_of,
-  colors_along, colors_down, desktop, draw, is_near, numbers, open_world, phone, pixel_of, tag_note,
-  touch_screen, twin_of, view_of,
+  colors_along, colors_down, desktop, draw, fast_forward, is_near, numbers, open_world, phone,
+  pixel_of, tag_note, touch_screen, twin_of, view_of,
 }
 import ./map/harbors { harbor_of }
 import ./picture/colors
@@ -143,6 +143,63 @@ test "the planner says what it lifts, and without it orders are lost for want of
   wait(15s)
   starved = numbers(tab, css(".orders b"))
   expect starved[1] > 100 and starved.sum() == 4 * 73
+}
+
+test "the planner's line tells Monday's plan all week, though every service has been closed" {
+  set_time_limit(20m)
+  tab = open_tab("/")
+  for line in ["Albatross", "Petrel"] { tab.click("Close {line}") }
+  fast_forward(tab, hours: 164)
+  expect tab.texts(css("time")) == ["Year 1, week 16 Sun"]
+  expect tab.is_visible("This week it lifts 21 at Solano, 14 at Bellmouth.")
+  expect tab.is_visible("Its 9-week plan costs $123,088.")
+  fast_forward(tab, hours: 4)
+  expect tab.is_visible("It lifts no empties this week.")
+  expect tab.is_visible("Its 9-week plan costs $0.")
+}
+
+test "once no port has exported for four weeks, the share of orders filled is a dash" {
+  set_time_limit(20m)
+  tab = open_world(is_drawn: false, at_once: true)
+  for port in Port.all {
+    tab.focus("{port.title}'s exports")
+    for _ in 0..21 { tab.press("down") }
+  }
+
+  expect numbers(tab, css(".lever")) == List.filled(9, 0)
+  fast_forward(tab, weeks: 4)
+  expect tab.texts(css("time")) == ["Year 1, week 20 Mon"]
+  expect tab.texts(css(".orders strong, .orders b")) == ["68%", "50", "0", "23"]
+  fast_forward(tab, weeks: 1)
+  expect tab.texts(css(".orders strong, .orders b")) == ["–", "0", "0", "0"]
+}
+
+test "with a margin of 50%, a year fills 2,657 orders and loses 36, for $1,057,708" {
+  set_time_limit(20m)
+  tab = open_tab("/")
+  tab.type("Safety margin", "50")
+  fast_forward(tab, weeks: 52)
+  tab.press("l")
+  for button in ["52 weeks", "Ports"] { tab.click(button) }
+  expect [2, 3].map(column => numbers(tab, css(".port-orders td:nth-child({column})")).sum())
+    == [2657, 36]
+  tab.click("Money")
+  expect tab.texts(css(".money dd"))[2] == "$1,057,708"
+}
+
+test "left alone, the news follows the seasons into a second year, and the chart keeps 52 weeks" {
+  set_time_limit(20m)
+  tab = open_tab("/")
+  for (weeks, date, news) in [
+    (25, "Year 1, week 41 Mon", "Midwinter rush: the east exports a third more"),
+    (8, "Year 1, week 49 Mon", "Steady trade"),
+    (6, "Year 2, week 3 Mon", "Lantern holiday: the east exports half"),
+  ] {
+    fast_forward(tab, weeks: weeks)
+    expect tab.texts(css("time")) == [date] and tab.is_visible(news)
+  }
+
+  expect tab.is_visible("Its 9-week plan costs $19,776.") and tab.is_visible("last 52 weeks")
 }
 
 test "the chart accounts for every box, as they drain to the west" {

@@ -216,6 +216,19 @@ test "left alone for a year, every plan is for nine weeks, and 2,609 orders are 
   expect (last_year(world).filled, last_year(world).no_box) == (2609, 85)
 }
 
+test "where boxes are scarce, a margin loses orders" {
+  set_time_limit(120s)
+  (margin, filled, lost) = each((0, 3771, 842), (100, 3568, 1354))
+  var world = World()
+  world.shipping.margin = margin
+  _ = world.open(drawn([:orissay, :norhaven], :keyboard))
+  _ = world.open(drawn([:tamoa, :orissay, :norhaven], :keyboard))
+  for port in [Port.norhaven, :meilun] { world.shipping.trade.set_exports(port, 30) }
+  world.shipping.trade.set_exports(:bellmouth, 0)
+  play_weeks(edit world.shipping, 2 * 52)
+  expect (last_year(world).filled, last_year(world).no_box) == (filled, lost)
+}
+
 fn albatross_slots(world: World) -> List<Int> {
   world.shipping.fleet.services[:albatross].ships.map(
     ship => Int(world.shipping.ledger.slots[ship.id])

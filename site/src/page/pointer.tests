@@ -1,9 +1,9 @@
 import shading { Vec2, vec2 }
 import test_tabs { BoundingBox, BrowserTab, css, wait }
 import ../helpers {
-  Device, Pointer, begin_drag, color_of, colors_along, desktop, drag, drag_tag, draw, is_near,
-  let_go, numbers, open_world, pass_time, phone, pixel_of, pixels_of, press_enter_on, put_down,
-  slide, tag_note, touch_screen, view_of, yard_pixel, zoom_of,
+  Device, Pointer, begin_drag, color_of, colors_along, desktop, drag, drag_tag, draw, fast_forward,
+  is_near, let_go, numbers, open_world, pass_time, phone, pixel_of, pixels_of, press_enter_on,
+  put_down, slide, tag_note, touch_screen, view_of, yard_pixel, zoom_of,
 }
 import ../map/globe { View }
 import ../map/harbors { harbor_of }
@@ -172,6 +172,17 @@ test "the keyboard opens a service, or gives one up" {
   tab.press("enter")
   expect tab.texts(css(".services b")) == ["Albatross", "Petrel", "Tern"]
   expect tab.screen().contains("Tern (Tamoa → Solano → Norhaven: ")
+}
+
+test "the keyboard's thirteenth port opens a service of the twelve before it" {
+  set_time_limit(20m)
+  tab = open_world(is_drawn: false, at_once: true)
+  for _ in 0..6 { press_enter_on(tab, [:tamoa, :solano]) }
+  expect terns_stops(tab).is_empty()
+  press_enter_on(tab, [:suvarna])
+  expect tab.is_visible("The Tern line opens with 9 ships.")
+  expect terns_stops(tab).join(", ") == List.filled(6, "Tamoa, Solano").join(", ")
+  expect tab.screen().contains("Solano: 61 days round")
 }
 
 test "a click on a tag doesn't end a line that the keyboard is drawing" {
@@ -393,6 +404,24 @@ test "a second finger puts back the trade that the first had dragged, and there 
   slide(tab, :finger(1), suvarna - vec2(0, 80))
   let_go(tab, :finger(1))
   expect exports(tab) == first_exports
+}
+
+test "the orders that a Monday took from a held tag stand, though a pinch then puts it back" {
+  set_time_limit(20m)
+  tab = open_world(phone, is_drawn: false)
+  suvarna = on_tag(tab, :suvarna)
+  put_down(tab, :finger(1), suvarna)
+  slide(tab, :finger(1), suvarna - vec2(0, 40))
+  fast_forward(tab, weeks: 1)
+  expect tab.texts(css("time")) == ["Year 1, week 17 Mon"] and exports(tab)[Int(Port.suvarna)] == 22
+  put_down(tab, :finger(2), open_sea)
+  expect exports(tab) == first_exports
+  for finger in [1, 2] { let_go(tab, :finger(finger)) }
+
+  // That's ten more than the usual 292.
+  fast_forward(tab, weeks: 3)
+  expect tab.texts(css("time")) == ["Year 1, week 20 Mon"]
+  expect numbers(tab, css(".orders b")) == [208, 0, 94]
 }
 
 // Each finger in turn widens the gap, which ends up doubled. The one that's left then moves on.

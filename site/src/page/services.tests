@@ -158,3 +158,42 @@ test "ships are added and withdrawn, and a closed service gives its own back onc
   wait(20s)
   expect tab.has_text(css(".services"), "Nothing sails.") and tab.is_visible("24 ships idle")
 }
+
+test "a seventh service is refused until a closed one's ships have reached port" {
+  set_time_limit(20m)
+  tab = open_world(is_drawn: false, at_once: true)
+  tab.click("Pause")
+  draw(tab, [:tamoa, :solano])
+  draw(tab, [:orissay, :lastlight])
+  draw(tab, [:meilun, :suvarna])
+  draw(tab, [:norhaven, :bellmouth])
+  expect tab.is_visible("4 ships idle")
+
+  refusal = css(".toast", showing: "There can only be six services. Close one first.")
+  draw(tab, [:kaishan, :meilun])
+  expect tab.count(refusal) == 1
+  tab.click("Close Albatross")
+  draw(tab, [:kaishan, :meilun])
+  expect tab.count(refusal) == 2
+
+  fast_forward(tab, weeks: 2)
+  draw(tab, [:kaishan, :meilun])
+  expect tab.is_visible("The Albatross line opens with 2 ships.") and tab.is_visible("8 ships idle")
+  expect tab.texts(css(".services b")).last() == "Albatross"
+}
+
+test "a service opens with the last idle ship, and one that's withdrawn isn't idle yet" {
+  set_time_limit(20m)
+  tab = open_world(is_drawn: false, at_once: true)
+  tab.click("Pause")
+  for _ in 0..11 { tab.click("Add a ship to Petrel") }
+  draw(tab, [:norhaven, :kaishan])
+  expect tab.is_visible("The Tern line opens with 1 ship.")
+  expect tab.is_disabled("Take a ship off Tern")
+  draw(tab, [:tamoa, :solano])
+  expect tab.is_visible("Every ship is busy. Take some off another service first.")
+
+  tab.click("Take a ship off Petrel")
+  expect tab.is_visible("0 ships idle")
+  expect tab.is_enabled("Add a ship to Petrel") and tab.is_disabled("Add a ship to Tern")
+}
