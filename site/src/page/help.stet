@@ -3,7 +3,8 @@ import widgets/dialog
 import widgets/shortcuts { Command }
 import ../rules/calendar { day_hours }
 import ../rules/containers { container_count, ship_count }
-import ../rules/planner { fewest_weeks, hourly_dollars, lift_dollars, most_weeks }
+import ../rules/outlook { fewest_weeks, most_weeks }
+import ../rules/prices { hourly_dollars, lift_dollars }
 import ./logbook/panel
 import ./state { Speed }
 

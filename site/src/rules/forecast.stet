@@ -4,7 +4,7 @@
 import ./calendar { week_hours }
 import ./containers { Call, ShipId, Status }
 import ./fleet { Fleet }
-import ./planner { Event, Happening, Horizon, WeeksAhead, fewest_weeks, most_weeks }
+import ./outlook { Event, Happening, Horizon, Outlook, WeeksAhead, fewest_weeks, most_weeks }
 import ./ports { Port }
 import ./routes { Routes }
 import ./shipping { Shipping }
@@ -24,13 +24,14 @@ type Forecast {
 }
 
 // Call this at the start of a week, once the ports have taken their orders.
-pub fn events(shipping: Shipping, routes: Routes) -> List<Event> {
+pub fn look_ahead(shipping: Shipping, routes: Routes) -> Outlook {
   var forecast = Forecast { weeks: horizon(shipping.fleet) }
   forecast.add_stock(shipping)
   forecast.add_orders(shipping, routes)
   forecast.orders.sort_by(order => order.hour)
   forecast.add_calls(shipping, routes)
-  forecast.events.sorted_by(event => (event.hour, turn_in_hour(event.what)))
+  events = forecast.events.sorted_by(event => (event.hour, turn_in_hour(event.what)))
+  Outlook { weeks: forecast.weeks, events }
 }
 
 // A box may have to go right round a loop, so the planner looks two weeks past the longest.

@@ -1,7 +1,6 @@
 import random
 import ./fleet { Line }
-import ./helpers { loop_of, play_until, play_weeks }
-import ./planner { Happening }
+import ./helpers { loop_of, outlook_of, play_until, play_weeks }
 import ./service { Class, Service, Stop }
 
 // These three are in shipping.tests, which uses them too.
@@ -16,7 +15,7 @@ fn shuttle_from(home: Port) -> Shipping {
 }
 
 fn supply_at(port: Port, shipping: Shipping, until: Int) -> Int {
-  events(shipping, Routes(shipping.fleet))
+  outlook_of(shipping).events
     .filter(event => event.port == port and event.hour <= until)
     .sum(event => if event.what is :supply(boxes) { Int(boxes) } else { 0 })
 }
@@ -58,7 +57,7 @@ fn two_ships_at(hour: Int) -> Shipping {
 }
 
 fn calls_of(ship: ShipId, shipping: Shipping) -> List<Happening> {
-  events(shipping, Routes(shipping.fleet))
+  outlook_of(shipping).events
     .map(event => event.what)
     .filter(what => what is :call(caller, _, _) and caller == ship)
 }
@@ -197,9 +196,10 @@ fn check_reach(loops: [Loop]) {
     while drawn.withdrawn < 2 and weeks < 16 and (weeks - 2) * 168 < drawn.round_trip { weeks += 1 }
   }
 
-  foreseen = events(shipping, Routes(shipping.fleet))
-  expect foreseen.count(event => event.what is :demand(_, _)) == 9 * (weeks + 1)
-  expect foreseen.filter(event => event.what is :call(_, _, _)).map(call => call.hour)
+  foreseen = outlook_of(shipping)
+  expect foreseen.weeks == weeks
+  expect foreseen.events.count(event => event.what is :demand(_, _)) == 9 * (weeks + 1)
+  expect foreseen.events.filter(event => event.what is :call(_, _, _)).map(call => call.hour)
     == shipping.fleet.visits(0, weeks * 168).map(visit => visit.hour)
 }
 
@@ -241,9 +241,8 @@ fn has_surprise(shipping: Shipping) -> Bool {
 fn check_spare_slots(take shipping: Shipping, switched: [Line] = []) {
   play_weeks(edit shipping, 5)
   for line in switched { shipping.fleet.switch_class(line) }
-  routes = Routes(shipping.fleet)
   monday = with_week_begun(shipping)
-  for event in events(monday, routes) {
+  for event in outlook_of(monday).events {
     :call(ship, _, spare_slots) = event.what else continue
     while shipping.hour <= event.hour {
       shipping.play_hour()
@@ -275,7 +274,7 @@ test "the forecast knows each call's spare slots just after switches to 12 and t
 test "a ship that's switched to 12 is forecast to spare what cargo leaves of 12 slots, if anything" {
   for (cargo, spares) in [(7, [1, 12, 12, 12]), (12, [0, 12, 12, 8]), (13, [0, 12, 12, 8])] {
     shipping = switched_with(cargo)
-    calls = events(shipping, Routes(shipping.fleet))
+    calls = outlook_of(shipping).events
       .filter_map(event => if event.what is :call(_, _, spare) { some(Int(spare)) } else { none })
     expect calls[..4] == spares
   }
@@ -290,7 +289,7 @@ test "the forecast knows the slots of ships that are too full to shrink" (seed: 
 
   // Such a loop soon has surprises, but none can reach a ship until it takes on cargo again.
   var has_shrunk = Set<ShipId>()
-  for event in events(monday, Routes(monday.fleet)) {
+  for event in outlook_of(monday).events {
     :call(ship, _, spare_slots) = event.what else continue
     if has_shrunk.has(ship) { continue }
     play_until(edit shipping, event.hour + 1)

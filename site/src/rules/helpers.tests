@@ -1,6 +1,9 @@
 // Ways for a test to set up the trade and play it, with no page.
 import ./calendar { week_hours }
+import ./forecast
+import ./outlook { Outlook }
 import ./ports { Port }
+import ./routes { Routes }
 import ./service { Class, Service, Stop }
 import ./shipping { Shipping }
 
@@ -16,4 +19,8 @@ pub fn play_until(edit shipping: Shipping, hour: Int) {
 
 pub fn play_weeks(edit shipping: Shipping, weeks: Int) {
   play_until(edit shipping, shipping.hour + weeks * week_hours)
+}
+
+pub fn outlook_of(shipping: Shipping) -> Outlook {
+  forecast.look_ahead(shipping, Routes(shipping.fleet))
 }

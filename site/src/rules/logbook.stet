@@ -2,8 +2,8 @@
 import fields
 import ./fleet { Fleet, Line }
 import ./journal { Meter }
-import ./planner { hourly_dollars, lift_dollars }
 import ./ports { Port }
+import ./prices { hourly_dollars, lift_dollars }
 import ./shipping { Shipping }
 import ./tally { Tally }
 import ./week { Itinerary, Sailing }

@@ -4,30 +4,11 @@
 import graph
 import ./calendar { day_hours, week_hours }
 import ./containers { ShipId, container_count, ship_count }
+import ./outlook { Event, Horizon, Outlook, WeeksAhead, fewest_weeks, most_weeks }
 import ./ports { Port, port_count }
+import ./prices { hourly_dollars, lift_dollars }
 
-// How far ahead a plan looks.
-pub const fewest_weeks = 9
-pub const most_weeks = 16
-pub type Horizon = Int where fewest_weeks <= it <= most_weeks
-
-// Each empty costs this much to lift on and off a ship, and this much for each hour aboard.
-pub const lift_dollars = 150
-pub const hourly_dollars = 1
-
-pub type WeeksAhead = Int where 0 <= it <= most_weeks
-
-// A port would like its boxes at the hour of its `demand`, and can use them until its `deadline`.
-// `aboard` counts the empties that a ship is carrying already, so it's 0 after the first call.
-pub type Happening =
-  | supply(boxes: Size)
-  | demand(boxes: Size, week: WeeksAhead)
-  | deadline
-  | call(ship: ShipId, aboard: Size, spare_slots: Size)
-
-pub data Event { hour: Int, port: Port, what: Happening }
-
-// `weeks` is how far its events looked ahead. `loads` says how many empties a ship should sail
+// `weeks` is how far it looked ahead. `loads` says how many empties a ship should sail
 // with, after its call at some hour. `covered` counts the orders that will get a box, and `lifts`
 // the empties that leave each port in the first week.
 pub data Plan {
@@ -44,11 +25,11 @@ pub fn Plan.load(self, ship: ShipId, hour: Int) -> Size { @loads.get((ship, hour
 // links, so that a Monday can't stall the page.
 const most_links = 10_000
 
-// The events have to be in order. A flow may borrow a box that a port needs this week and replace
+// A flow may borrow a box that a port needs this week and replace
 // it by Sunday, which no port allows. So this searches by branch and bound: while the best draft
 // borrows, it's replaced by two that between them allow all of its legal loadings.
-export fn plan(events: [Event], budget: Int = most_links) -> Plan {
-  first = cheapest(events, Terms {})
+export fn plan(outlook: Outlook, budget: Int = most_links) -> Plan {
+  first = cheapest(outlook, Terms {})
   var drafts: List<Draft> = [first], spent = first.link_count
   loop {
     drafts.sort_by(draft => draft.score())
@@ -56,24 +37,24 @@ export fn plan(events: [Event], budget: Int = most_links) -> Plan {
     overdraft = best.overdrafts.last() else return best.plan
     if spent >= budget { break }
     for terms in best.terms.split_at(overdraft) {
-      draft = cheapest(events, terms)
+      draft = cheapest(outlook, terms)
       spent += draft.link_count
       if draft.meets_terms { drafts.push(draft) }
     }
   }
 
-  drafts.push(rationed(events, first))
+  drafts.push(rationed(outlook, first))
   drafts.retain(draft => draft.overdrafts.is_empty())
   (drafts.max_by(draft => draft.score()) else never).plan
 }
 
 // A quick way to some legal plan. Each call that borrows is rationed to what its port could spare,
 // and the plan is made again. That ends, since a ration only ever shrinks.
-fn rationed(events: [Event], take draft: Draft) -> Draft {
+fn rationed(outlook: Outlook, take draft: Draft) -> Draft {
   while not draft.overdrafts.is_empty() {
     var terms = draft.terms
     for overdraft in draft.overdrafts { terms.rations[overdraft.call] = overdraft.spare }
-    draft = cheapest(events, terms)
+    draft = cheapest(outlook, terms)
   }
 
   draft
@@ -145,18 +126,15 @@ fn Plan.overdrafts(self, events: [Event]) -> List<Overdraft> {
 
 // Covers as many orders as it can, the soonest first, and keeps as few as it can waiting, for the
 // fewest dollars.
-fn cheapest(events: [Event], terms: Terms) -> Draft {
+fn cheapest(outlook: Outlook, terms: Terms) -> Draft {
+  events = outlook.events
   var network = Network { terms }
   for index, event in events {
     network.add(index, event, (events[events.size - 1].hour - event.hour) / day_hours)
   }
 
   flow = network.solve()
-  var draft = Draft {
-    terms,
-    link_count: network.links.size,
-    plan: Plan { weeks: horizon_of(events) },
-  }
+  var draft = Draft { terms, link_count: network.links.size, plan: Plan { weeks: outlook.weeks } }
 
   for index, link in network.links {
     boxes = Int(flow.edge_flows[index])
@@ -175,15 +153,6 @@ fn cheapest(events: [Event], terms: Terms) -> Draft {
   draft.plan.covered = flow.total
   draft.overdrafts = draft.plan.overdrafts(events)
   draft
-}
-
-fn horizon_of(events: [Event]) -> Horizon {
-  var weeks: Horizon = fewest_weeks
-  for event in events {
-    if event.what is :demand(_, week) { weeks = max(weeks, week) }
-  }
-
-  weeks
 }
 
 const source = 0

@@ -1,10 +1,15 @@
 import random
+import ./outlook { Happening }
 import ./referee { Outcome, can_be_bettered, check_plan, outcome, play_plan }
 
 fn at(hour: Int, port: Port, what: Happening) -> Event { Event { hour, port, what } }
 
+fn nine_week_plan(events: [Event], budget: Int = most_links) -> Plan {
+  plan(Outlook { weeks: 9, events }, budget: budget)
+}
+
 test "the nearer port gives all that it has, and the farther one the rest" {
-  found = plan([
+  found = nine_week_plan([
     at(0, :solano, :supply(9)),
     at(0, :tamoa, :supply(3)),
     at(10, :solano, :call(0, 0, 24)),
@@ -19,7 +24,7 @@ test "the nearer port gives all that it has, and the farther one the rest" {
 }
 
 test "a box goes to the sooner order, even though it costs more" {
-  found = plan([
+  found = nine_week_plan([
     at(0, :solano, :supply(1)),
     at(10, :solano, :call(0, 0, 24)),
     at(160, :meilun, :call(0, 0, 24)),
@@ -38,24 +43,26 @@ test "a box goes to the sooner order, even if that takes eight weeks and eight s
   }
 
   events += [at(8 * 168, :orissay, :demand(1, 8)), at(9 * 168, :norhaven, :demand(1, 9))]
-  expect plan(events).dollars == 8 * (150 + 167)
+  expect nine_week_plan(events).dollars == 8 * (150 + 167)
 }
 
 test "a box goes to the sooner order in any week of the longest plan, however long it has to sail" {
   week = each(1..16)
-  found = plan([
+  events = [
     at(0, :norhaven, :supply(1)),
     at(0, :norhaven, :call(0, 0, 1)),
     at(week * 168 - 1, :meilun, :call(0, 0, 1)),
     at(week * 168, :meilun, :demand(1, week)),
     at((week + 1) * 168, :norhaven, :demand(1, week + 1)),
-  ])
+  ]
 
-  expect found.load(0, 0) == 1 and found.weeks == max(week + 1, 9)
+  weeks = max(week + 1, 9)
+  found = plan(Outlook { weeks, events })
+  expect found.load(0, 0) == 1 and found.weeks == weeks
 }
 
 test "of two ships that cost the same, a box waits for the later" {
-  found = plan([
+  found = nine_week_plan([
     at(0, :solano, :supply(1)),
     at(10, :solano, :call(0, 0, 24)),
     at(60, :meilun, :call(0, 0, 24)),
@@ -68,7 +75,7 @@ test "of two ships that cost the same, a box waits for the later" {
 }
 
 test "boxes come by Monday where they can, though it costs more, and otherwise by Sunday" {
-  found = plan([
+  found = nine_week_plan([
     at(0, :solano, :supply(9)),
     at(10, :solano, :call(0, 0, 2)),
     at(160, :meilun, :call(0, 0, 2)),
@@ -96,7 +103,7 @@ test "a port that's short this week isn't asked for its boxes, even if they'd be
     at(336, :meilun, :demand(2, 2)),
   ]
 
-  found = plan(events, budget: each(0, most_links))
+  found = nine_week_plan(events, budget: each(0, most_links))
 
   // Tamoa will keep its two, so Meilun only gets any if they go by the slow ship.
   expect (found.load(0, 10), found.load(1, 20), found.load(2, 30)) == (0, 0, 2)
@@ -114,7 +121,7 @@ test "a port that began the week short still gives all that it comes to have to 
     at(168, :meilun, :demand(20, 1)),
   ]
 
-  found = plan(events, budget: each(0, most_links))
+  found = nine_week_plan(events, budget: each(0, most_links))
   expect found.load(0, 10) == 18
 }
 
@@ -132,13 +139,13 @@ test "a second ship's ration allows for the boxes that the first was refused" {
     at(168, :meilun, :demand(20, 1)),
   ]
 
-  found = plan(events, budget: each(0, most_links))
+  found = nine_week_plan(events, budget: each(0, most_links))
   expect (found.load(0, 10), found.load(1, 20)) == (8, 10)
 }
 
 test "a short port is stocked early, so that it has boxes to pass on" {
   // Ship 1 would be the better way to stock Tamoa, but it comes after ship 2 has left for Meilun.
-  found = plan([
+  found = nine_week_plan([
     at(0, :solano, :supply(9)),
     at(0, :tamoa, :demand(2, 0)),
     at(5, :tamoa, :supply(2)),
@@ -157,7 +164,7 @@ test "a short port is stocked early, so that it has boxes to pass on" {
 }
 
 test "nothing is sent that would arrive too late" {
-  found = plan([
+  found = nine_week_plan([
     at(0, :solano, :supply(9)),
     at(10, :solano, :call(0, 0, 24)),
     at(168, :meilun, :demand(5, 1)),
@@ -165,7 +172,7 @@ test "nothing is sent that would arrive too late" {
     at(336, :meilun, :call(0, 0, 24)),
   ])
 
-  expect found == Plan {} and plan([]) == Plan {}
+  expect found == Plan {} and nine_week_plan([]) == Plan {}
 }
 
 // Two ships make six calls at three ports, over two weeks.
@@ -239,7 +246,7 @@ fn legal_loadings(events: [Event]) -> List<(List<Int>, Outcome)> {
 test "no way of loading the ships is better than the plan" (seed: u32) {
   set_time_limit(120s)
   for events in [small_world(seed), short_world(seed)] {
-    best = play_plan(plan(events), events)
+    best = play_plan(nine_week_plan(events), events)
     for (_, other) in legal_loadings(events) { expect other.score() <= best.score() }
   }
 }
@@ -290,7 +297,7 @@ test "no change to the loads of 24 ships for nine weeks betters a search that's 
 ) {
   set_time_limit(120s)
   events = large_world(seed)
-  _ = check_plan(plan(events, budget: Int.max_value()), events)
+  _ = check_plan(nine_week_plan(events, budget: Int.max_value()), events)
 }
 
 test "no change to the loads of 24 ships for up to 16 weeks betters a search that's finished" (
@@ -299,7 +306,7 @@ test "no change to the loads of 24 ships for up to 16 weeks betters a search tha
 ) {
   set_time_limit(120s)
   events = large_world(seed, weeks)
-  found = plan(events, budget: Int.max_value())
+  found = plan(Outlook { weeks, events }, budget: Int.max_value())
   expect check_plan(found, events).covered[weeks + 1..].sum() == 0 and found.weeks == weeks
 }
 
@@ -309,17 +316,17 @@ test "wherever the search stops, its plan is legal, and no worse than rationing"
     (short_world(seed), Int(seed % 300)),
     (large_world(seed), Int(seed % 2 + 1) * most_links / 2),
   ] {
-    by_rationing = play_plan(plan(events, budget: 0), events)
-    expect play_plan(plan(events, budget: budget), events).score() >= by_rationing.score()
+    by_rationing = play_plan(nine_week_plan(events, budget: 0), events)
+    expect play_plan(nine_week_plan(events, budget: budget), events).score() >= by_rationing.score()
   }
 }
 
 test "a forecast that would take too long to search gets the rationed plan" {
   (seed, covered, dollars) = each((u32(109), 215, 32_014), (u32(751), 231, 18_174))
   events = large_world(seed)
-  stopped = plan(events)
-  expect stopped == plan(events, budget: 0)
+  stopped = nine_week_plan(events)
+  expect stopped == nine_week_plan(events, budget: 0)
     and (stopped.covered, stopped.dollars) == (covered, dollars)
-  finished = plan(events, budget: Int.max_value())
+  finished = nine_week_plan(events, budget: Int.max_value())
   expect check_plan(finished, events).score() > play_plan(stopped, events).score()
 }

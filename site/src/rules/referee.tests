@@ -1,6 +1,7 @@
 // Says whether a plan is the best one for its events, without the planner's network or its solver.
 import ./containers { ShipId }
-import ./planner { Event, Plan }
+import ./outlook { Event }
+import ./planner { Plan }
 import ./ports { Port }
 
 // `covered` has the orders that get a box in each week, and `kept_waiting` counts those that only

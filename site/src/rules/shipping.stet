@@ -86,7 +86,7 @@ fn Shipping.begin_week(edit self) {
     @ledger.take_orders(port, accepted)
   }
 
-  @plan = planner.plan(forecast.events(self, routes))
+  @plan = planner.plan(forecast.look_ahead(self, routes))
 }
 
 fn Shipping.acceptable(self, port: Port, wanted: [Port], routes: Routes) -> List<Port> {

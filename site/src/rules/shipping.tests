@@ -2,7 +2,7 @@ import random
 import ./audit { Audit }
 import ./containers { Call }
 import ./fleet { Line }
-import ./helpers { loop_of, play_until, play_weeks }
+import ./helpers { loop_of, outlook_of, play_until, play_weeks }
 import ./logbook { Logbook }
 import ./ports { Exports, port_count }
 import ./referee { check_plan }
@@ -355,7 +355,7 @@ test "each Monday's plan for the whole fleet is the best for its nine-week forec
     if week == 20 { shipping.fleet.withdraw_ship(:albatross) }
     if week == 35 { shipping.margin = 100 }
     monday = with_week_begun(shipping)
-    events = forecast.events(monday, Routes(monday.fleet))
+    events = outlook_of(monday).events
     last_call = events.last_where(event => event.what is :call(_, _, _)) else never
     expect last_call.hour / week_hours == week + 8
 
@@ -374,7 +374,7 @@ test "with a long loop, each 16-week plan for the whole fleet is the best, and i
   for _ in 0..20 {
     monday = with_week_begun(shipping)
     expect monday.plan.weeks == 16
-    expect check_plan(monday.plan, forecast.events(monday, Routes(monday.fleet))).covered[16] > 0
+    expect check_plan(monday.plan, outlook_of(monday).events).covered[16] > 0
 
     _ = play_as_planned(edit shipping, 1)
     expect shipping.plan == monday.plan

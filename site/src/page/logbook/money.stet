@@ -1,7 +1,7 @@
 // What it cost to bring the empties back.
 import ../../rules/headline { Headline }
 import ../../rules/logbook { Logbook }
-import ../../rules/planner { hourly_dollars, lift_dollars }
+import ../../rules/prices { hourly_dollars, lift_dollars }
 
 pub view Money(book: Logbook) {
   <div class="money">
