@@ -1,5 +1,4 @@
-// What it costs to move an empty. The planner plans by these prices, and the logbook adds up by
-// them.
+// What it costs to move an empty, both in a plan and in the logbook.
 
 // This is for lifting it on and off a ship.
 pub const lift_dollars = 150
