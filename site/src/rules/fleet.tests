@@ -46,8 +46,9 @@ test "the fleet runs out of ships, or of names" {
 test "a service that's closed lasts until its last ship is laid up" {
   var fleet = Fleet()
   line = fleet.open(shuttle(), 2, 0)
+  expect fleet.services[line].is_running()
   fleet.close(line)
-  expect fleet.services[line].working_ships().is_empty()
+  expect fleet.services[line].working_ships().is_empty() and not fleet.services[line].is_running()
   fleet.lay_up(line, 0)
   expect fleet.services.has(line) and fleet.idle_ships().size == 23
   fleet.lay_up(line, 1)

@@ -37,7 +37,7 @@ pub fn look_ahead(shipping: Shipping, routes: Routes) -> Outlook {
 // A box may have to go right round a loop, so the planner looks two weeks past the longest.
 fn horizon(fleet: Fleet) -> Horizon {
   longest = fleet.services
-      .filter((_, service) => not service.working_ships().is_empty())
+      .filter((_, service) => service.is_running())
       .map((_, service) => service.round_trip())
       .max()
     else 0

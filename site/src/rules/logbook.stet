@@ -89,7 +89,7 @@ pub fn Logbook.new(shipping: Shipping, wanted: Size) -> Logbook {
 // The running services, and the closed ones that sailed, in the order that they opened.
 fn on_services(fleet: Fleet, sailings: [Sailing]) -> List<ServiceLog> {
   running = fleet.services
-    .filter((_, service) => not service.working_ships().is_empty())
+    .filter((_, service) => service.is_running())
     .map((line, service) => Itinerary(line, service))
   var listed = copy running
   for sailing in sailings {

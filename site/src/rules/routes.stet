@@ -14,7 +14,7 @@ pub fn Routes.new(fleet: Fleet) -> Routes {
   var routes = Routes { quickest: List.filled(port_count * port_count, none) }
   for port in Port.all { routes.offer(port, port, 0) }
   for _, service in fleet.services {
-    if not service.working_ships().is_empty() { routes.offer_rides(service) }
+    if service.is_running() { routes.offer_rides(service) }
   }
 
   // This is the Floyd-Warshall algorithm.

@@ -52,6 +52,9 @@ pub fn Service.ships_for_weekly_calls(self) -> Size { @round_trip().ceil_div(wee
 
 pub fn Service.working_ships(self) -> List<Ship> { @ships.filter(ship => not ship.is_retiring) }
 
+// A service stops running when its last ship is told to withdraw, and not when that reaches port.
+pub fn Service.is_running(self) -> Bool { @ships.any(ship => not ship.is_retiring) }
+
 pub fn Service.progress(self, ship: Ship, hour: Int) -> Progress {
   var hours = (hour - ship.start).floor_mod(@round_trip()), stop = 0
   while hours >= @stops[stop].hours() {
