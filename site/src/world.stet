@@ -64,7 +64,7 @@ pub fn World.new() -> World {
 pub fn World.open(edit self, legs: [Leg], ships: Size? = none) -> Line {
   course = Course(legs)
   service = course.service()
-  line = @shipping.fleet.open(service, ships else service.ships_for_weekly_calls(), @shipping.hour)
+  line = @shipping.open(service, ships else service.ships_for_weekly_calls(), @shipping.hour)
   @courses[line] = course
   line
 }

@@ -56,8 +56,8 @@ test "a ship is drawn at its old size until it next arrives, even if it has neve
     var world = World()
     line = world.open([Leg { port: :tamoa }, Leg { port: :solano }])
     world.step(hours_before / hours_a_second)
-    world.shipping.fleet.switch_class(line)
-    world.shipping.fleet.add_ship(line, world.shipping.hour)
+    world.shipping.switch_class(line)
+    world.shipping.add_ship(line)
     switched_at = copy world.shipping.hour
     expect world.vessels[12..14].any(vessel => vessel.is_at_sea)
 
@@ -77,7 +77,7 @@ test "a ship is drawn at its old size until it next arrives, even if it has neve
 
 test "the boxes that wait for the crane on a ship that has shrunk are still drawn on its deck" {
   var world = World(), extra = 0
-  for line in [Line.albatross, :petrel] { world.shipping.fleet.switch_class(line) }
+  for line in [Line.albatross, :petrel] { world.shipping.switch_class(line) }
   for _ in 0..400 {
     world.step(0.05)
     layout = Layout(world)
@@ -138,14 +138,14 @@ fn drawn(ports: [Port], hand: Hand) -> List<Leg> {
 // The orders that a loop fills in its second year, without and with one ship on a shortcut.
 fn second_years(ports: [Port], ships: Size, shortcut: [Port], hand: Hand) -> (Int, Int) {
   var alone = World()
-  for line in [Line.albatross, :petrel] { alone.shipping.fleet.close(line) }
+  for line in [Line.albatross, :petrel] { alone.shipping.close(line) }
   play_weeks(edit alone.shipping, 3)
   _ = alone.open(drawn(ports, hand), ships: ships)
 
   var joined = copy alone
   quick = joined.open(drawn(shortcut, hand))
   while joined.shipping.fleet.services[quick].working_ships().size > 1 {
-    joined.shipping.fleet.withdraw_ship(quick)
+    joined.shipping.withdraw_ship(quick)
   }
 
   play_weeks(edit alone.shipping, 2 * 52)
@@ -170,7 +170,7 @@ test "one quick ship beside a loop round the globe gains trade" {
 // Both services are closed at once, and this loop is opened some weeks later, as Albatross.
 fn only_loop(ports: [Port], weeks_later: Int, days_round: Int) -> World {
   var world = World()
-  for line in [Line.albatross, :petrel] { world.shipping.fleet.close(line) }
+  for line in [Line.albatross, :petrel] { world.shipping.close(line) }
   play_weeks(edit world.shipping, weeks_later)
   expect world.open(drawn(ports, :keyboard)) == :albatross
   expect world.shipping.fleet.services[:albatross].round_trip().ceil_div(24) == days_round
@@ -250,9 +250,9 @@ test "four busy ships shrink within a round trip, and then fill what small ships
   ]
 
   var world = only_loop(ports, 3, 71)
-  for _ in 0..7 { world.shipping.fleet.withdraw_ship(:albatross) }
+  for _ in 0..7 { world.shipping.withdraw_ship(:albatross) }
   play_weeks(edit world.shipping, 52)
-  world.shipping.fleet.switch_class(:albatross)
+  world.shipping.switch_class(:albatross)
   switched_at = copy world.shipping.hour
   play_until(edit world.shipping, switched_at + 71 * 24)
   expect albatross_slots(world) == [12, 12, 12, 12]
@@ -266,13 +266,13 @@ test "four busy ships shrink within a round trip, and then fill what small ships
 test "a ship that began small is drawn large, once it has grown, until it has 12 slots again" {
   var world = World(), between = 0
   for port in [Port.tamoa, :solano] { world.shipping.trade.set_exports(port, 40) }
-  for line in [Line.albatross, :petrel] { world.shipping.fleet.close(line) }
+  for line in [Line.albatross, :petrel] { world.shipping.close(line) }
   play_weeks(edit world.shipping, 2)
   world.hours = F64(world.shipping.hour)
   line = world.open(drawn([:tamoa, :solano, :bellmouth], :keyboard), ships: 1)
   expect world.shipping.fleet.services[line].class == :feeder
   for _ in 0..12 {
-    world.shipping.fleet.switch_class(line)
+    world.shipping.switch_class(line)
     for _ in 0..25 {
       world.step(1)
       slots = world.shipping.ledger.slots[0]
@@ -290,7 +290,7 @@ test "13 ships that are full of cargo all shrink, and take on nothing until they
   var world = only_loop(ports, 2, 88), still_large = 0
   for port in ports { world.shipping.trade.set_exports(port, 40) }
   play_weeks(edit world.shipping, 13)
-  world.shipping.fleet.switch_class(:albatross)
+  world.shipping.switch_class(:albatross)
   for hour in world.shipping.hour..world.shipping.hour + 13 * week_hours {
     before = copy world.shipping.ledger.containers
     world.shipping.play_hour()

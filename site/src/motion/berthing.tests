@@ -87,7 +87,7 @@ test "a crowd at any port lies side by side, afloat and near its berth, however 
 test "all 24 ships find room on one short loop" {
   set_time_limit(120s)
   var world = World()
-  for line in Line.all { world.shipping.fleet.close(line) }
+  for line in Line.all { world.shipping.close(line) }
   world.step(30)
   _ = world.open([Leg { port: :norhaven }, Leg { port: :bellmouth }], ships: 24)
   for _ in 0..400 {
@@ -100,7 +100,7 @@ test "ships that are added while the world is paused find room too" {
   var world = World(), pairs = 0
   _ = world.open([Leg { port: :norhaven }, Leg { port: :bellmouth }], ships: 1)
   for _ in 0..11 {
-    world.shipping.fleet.add_ship(:tern, world.shipping.hour)
+    world.shipping.add_ship(:tern)
     world.step(0.1, pace: 0.0)
     pairs = check_berths(world)
   }
@@ -113,7 +113,7 @@ test "ships that grow in a crowded harbor find room too" {
   var world = World(), pairs = 0
   line = world.open([Leg { port: :norhaven }, Leg { port: :bellmouth }], ships: 12)
   world.step(10)
-  world.shipping.fleet.switch_class(line)
+  world.shipping.switch_class(line)
   for _ in 0..200 {
     world.step(0.05)
     pairs += check_berths(world)

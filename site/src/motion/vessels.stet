@@ -31,7 +31,7 @@ pub fn update(
       vessels[ship.id] = Vessel {
         ..locate(service, courses[line], ship, hours),
         line,
-        class: shipping.class_of(ship),
+        class: hull_for(shipping.ledger.slots[ship.id]),
         presence,
         aside,
       }
@@ -42,6 +42,11 @@ pub fn update(
     vessels[id].presence = saturate(vessels[id].presence - seconds * 0.7)
     vessels[id].is_at_sea = false
   }
+}
+
+// A ship that's shrinking is drawn large until it has a small ship's slots.
+fn hull_for(slots: Size) -> Class {
+  if slots > Class.feeder.slots { :liner } else { :feeder }
 }
 
 fn locate(service: Service, course: Course, ship: Ship, hours: F64) -> Vessel {

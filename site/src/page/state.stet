@@ -95,22 +95,22 @@ pub fn open(legs: [Leg]) {
 }
 
 pub fn add_ship(line: Line) {
-  @world.shipping.fleet.add_ship(line, @world.shipping.hour)
+  @world.shipping.add_ship(line)
   refresh()
 }
 
 pub fn withdraw_ship(line: Line) {
-  @world.shipping.fleet.withdraw_ship(line)
+  @world.shipping.withdraw_ship(line)
   refresh()
 }
 
 pub fn switch_class(line: Line) {
-  @world.shipping.fleet.switch_class(line)
+  @world.shipping.switch_class(line)
   refresh()
 }
 
 pub fn close(line: Line) {
-  @world.shipping.fleet.close(line)
+  @world.shipping.close(line)
   refresh()
 }
 

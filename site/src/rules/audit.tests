@@ -9,7 +9,7 @@ import ./shipping { Shipping }
 import ./tally { Tally }
 
 // `boxes` is in order of id, and `since` has the hour at which each last moved. `slots` has each
-// ship's as it last sailed, and `hours_amiss` how long it has worked at a size that isn't the
+// ship's size, and `hours_amiss` how long it has worked at a size that isn't the
 // chosen one. `unfilled` and `tallies` are each port's for this week, and the public fields count
 // from the start. The `clerk` checks the logbook.
 pub type Audit {
@@ -31,12 +31,15 @@ pub fn Audit.new(shipping: Shipping) -> Audit {
   require shipping.hour == 0
 
   boxes = shipping.ledger.containers.sorted_by(box => box.id)
-  Audit { boxes, clerk: Clerk(boxes) }
+  var audit = Audit { boxes, clerk: Clerk(boxes) }
+  audit.size_new_ships(shipping.fleet)
+  audit
 }
 
 pub fn Audit.cargo_under_way(self) -> Size { @boxes.count(box => customer(box.status) is not none) }
 
 pub fn Audit.play(edit self, edit shipping: Shipping, hours: Int) {
+  @size_new_ships(shipping.fleet)
   for hour in shipping.hour..shipping.hour + hours {
     if hour % 168 == 0 { @begin_week(shipping) }
     visits = shipping.fleet.visits(hour, hour + 1)
@@ -50,6 +53,15 @@ pub fn Audit.play(edit self, edit shipping: Shipping, hours: Int) {
     @check_bookings(shipping, visits, hour)
     @follow_boxes(shipping, visits, hour)
     if hour % 168 == 167 { @end_week(shipping) }
+  }
+}
+
+// A ship joins at the size that's chosen then. So play, if only for no hours, before it's switched.
+fn Audit.size_new_ships(edit self, fleet: Fleet) {
+  for _, service in fleet.services {
+    for ship in service.ships {
+      if @slots[ship.id] == 0 { @slots[ship.id] = service.class.slots }
+    }
   }
 }
 
@@ -68,7 +80,7 @@ fn Audit.size_ship(edit self, fleet: Fleet, visit: Visit) {
     @kept_large += 1
     slots = going_further
   } else {
-    if slots != 0 and slots != chosen { @resized += 1 }
+    if slots != chosen { @resized += 1 }
     slots = chosen
   }
 }

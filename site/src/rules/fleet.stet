@@ -39,7 +39,7 @@ pub fn Fleet.open(edit self, take service: Service, wanted: Size, hour: Int) -> 
   if ids.is_empty() { fail Refusal.no_ships }
   for place, id in ids {
     start = hour + 1 + place * service.round_trip() / ids.size
-    service.ships.push(Ship { id, start, joined_as: service.class })
+    service.ships.push(Ship { id, start })
   }
 
   @opened += 1
@@ -48,15 +48,18 @@ pub fn Fleet.open(edit self, take service: Service, wanted: Size, hour: Int) -> 
   line
 }
 
-// Keeps a ship that was going to retire, or else adds an idle one if there is one.
-pub fn Fleet.add_ship(edit self, line: Line, hour: Int) {
+// Keeps a ship that was going to retire, or else adds an idle one. Returns any that was added.
+pub fn Fleet.add_ship(edit self, line: Line, hour: Int) -> ShipId? {
   idle = @idle_ships().first()
-  edit service = @services.get(line) else return
+  edit service = @services.get(line) else return none
   if service.ships.find_where(ship => ship.is_retiring) is some(index) {
     service.ships[index].is_retiring = false
-  } else if idle is some(id) {
-    service.ships.push(Ship { id, start: service.widest_gap(hour), joined_as: service.class })
+    return none
   }
+
+  id = try idle
+  service.ships.push(Ship { id, start: service.widest_gap(hour) })
+  id
 }
 
 pub fn Fleet.withdraw_ship(edit self, line: Line) {

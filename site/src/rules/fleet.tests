@@ -27,14 +27,14 @@ test "ships are evenly spaced, and keep to their timetable" {
 test "a ship that's added goes into the longest wait" {
   var fleet = Fleet()
   line = fleet.open(shuttle(), 1, 9)
-  for _ in 0..3 { fleet.add_ship(line, 50) }
+  for _ in 0..3 { _ = fleet.add_ship(line, 50) }
   expect fleet.services[line].ships.map(ship => ship.start) == [10, 160, 85, 235]
 }
 
 test "the fleet runs out of ships, or of names" {
   var fleet = Fleet()
   line = fleet.open(shuttle(), 99, 0)
-  fleet.add_ship(line, 0)
+  expect fleet.add_ship(line, 0) is none
   expect fleet.services[line].ships.size == 24
   expect fleet.open(shuttle(), 1, 0) fails Refusal.no_ships
 
@@ -60,7 +60,7 @@ test "adding a ship undoes a withdrawal" {
   line = fleet.open(shuttle(), 2, 0)
   fleet.withdraw_ship(line)
   expect fleet.services[line].working_ships().size == 1
-  fleet.add_ship(line, 0)
+  expect fleet.add_ship(line, 0) is none
   expect fleet.services[line].working_ships().size == 2 and fleet.idle_ships().size == 22
 }
 
@@ -74,15 +74,6 @@ test "switching size changes no timetable and no other service, and switching ba
   fleet.switch_class(:petrel)
   fleet.switch_class(:skua)
   expect fleet == before
-}
-
-test "a ship that's added has the chosen size, and one that's kept from retiring has its own" {
-  var fleet = Fleet()
-  line = fleet.open(shuttle(), 2, 0)
-  fleet.withdraw_ship(line)
-  fleet.switch_class(line)
-  for _ in 0..2 { fleet.add_ship(line, 0) }
-  expect fleet.services[line].ships.map(ship => ship.joined_as.slots) == [24, 24, 12]
 }
 
 test "a service that takes an earlier one's name has a serial of its own" {

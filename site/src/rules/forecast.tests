@@ -9,7 +9,7 @@ import ./shipping { overloaded_loop, switched_with, with_week_begun }
 // All of the boxes begin at `home`, and the first week's orders have just been taken.
 fn shuttle_from(home: Port) -> Shipping {
   var shipping = Shipping(homes: [home])
-  _ = shipping.fleet.open(loop_of([:bellmouth, :meilun], 48), 1, 0)
+  _ = shipping.open(loop_of([:bellmouth, :meilun], 48), 1, 0)
   shipping.play_hour()
   shipping
 }
@@ -51,7 +51,7 @@ test "boxes are rushed to a port that's short, if they can get there within the 
 fn two_ships_at(hour: Int) -> Shipping {
   var shipping = Shipping(homes: [Port.bellmouth])
   shipping.trade.set_exports(:bellmouth, 0)
-  _ = shipping.fleet.open(loop_of([:bellmouth, :meilun]), 2, 0)
+  _ = shipping.open(loop_of([:bellmouth, :meilun]), 2, 0)
   play_until(edit shipping, hour)
   shipping
 }
@@ -67,7 +67,7 @@ test "a ship that's being withdrawn brings in its empties, and then has no slots
   aboard = shipping.ledger.empties_on(1)
   expect aboard > 0 and calls_of(1, shipping)[1] == :call(1, 0, 24)
 
-  shipping.fleet.withdraw_ship(:albatross)
+  shipping.withdraw_ship(:albatross)
   expect calls_of(1, shipping)[0] == :call(1, aboard, 0)
   expect calls_of(1, shipping)[1..].all(what => what == :call(1, 0, 0))
   expect calls_of(0, shipping)[0] == :call(0, 0, 24)
@@ -75,7 +75,7 @@ test "a ship that's being withdrawn brings in its empties, and then has no slots
 
 test "the ship that stays is given the empties that a withdrawn one would have carried" {
   var kept = two_ships_at(6 * week_hours), cut = copy kept
-  cut.fleet.withdraw_ship(:albatross)
+  cut.withdraw_ship(:albatross)
   kept.play_hour()
   cut.play_hour()
   expect kept.plan.loads.any((sailing, _) => sailing.0 == 1)
@@ -86,7 +86,7 @@ test "the ship that stays is given the empties that a withdrawn one would have c
 test "a withdrawn ship's cargo is expected to wait at its next port, and take another's slots" {
   var shipping = Shipping(homes: [Port.meilun])
   for port in [Port.kaishan, :bellmouth] { shipping.trade.set_exports(port, 0) }
-  _ = shipping.fleet.open(loop_of([:meilun, :kaishan, :bellmouth], 76), 2, 0)
+  _ = shipping.open(loop_of([:meilun, :kaishan, :bellmouth], 76), 2, 0)
 
   // Ship 1 has just left Meilun with the first week's cargo, and there will be no more.
   shipping.play_hour()
@@ -96,7 +96,7 @@ test "a withdrawn ship's cargo is expected to wait at its next port, and take an
   expect cargo > 0 and calls_of(0, shipping).all(what => what == :call(0, 0, 24))
 
   // Ship 0 calls at Bellmouth, Meilun, Kaishan and Bellmouth again.
-  shipping.fleet.withdraw_ship(:albatross)
+  shipping.withdraw_ship(:albatross)
   expect calls_of(0, shipping)[..4]
     == [24, 24, 24 - cargo, 24].map(spare => Happening.call(0, 0, spare))
 }
@@ -106,7 +106,7 @@ fn supplying_tamoa_by(service: Service, ships: Size) -> Shipping {
   var shipping = Shipping(homes: [Port.bellmouth])
   shipping.trade.set_exports(:bellmouth, 0)
   shipping.trade.set_exports(:tamoa, 40)
-  _ = shipping.fleet.open(service, ships, 0)
+  _ = shipping.open(service, ships, 0)
   shipping
 }
 
@@ -191,8 +191,8 @@ fn check_reach(loops: [Loop]) {
       Stop { port: :solano, sailing_hours: 0 },
     ]
 
-    line = shipping.fleet.open(Service(stops), 2, 0)
-    for _ in 0..drawn.withdrawn { shipping.fleet.withdraw_ship(line) }
+    line = shipping.open(Service(stops), 2, 0)
+    for _ in 0..drawn.withdrawn { shipping.withdraw_ship(line) }
     while drawn.withdrawn < 2 and weeks < 16 and (weeks - 2) * 168 < drawn.round_trip { weeks += 1 }
   }
 
@@ -222,7 +222,7 @@ fn crowded_services(seed: u32) -> Shipping {
   for _ in 0..4 {
     rng.shuffle(edit ports)
     service = loop_of(ports[..rng.between(2, 4)], rng.between(20, 300), :feeder)
-    _ = shipping.fleet.open(service, rng.between(1, 3), rng.below(168))
+    _ = shipping.open(service, rng.between(1, 3), rng.below(168))
   }
 
   shipping
@@ -240,7 +240,7 @@ fn has_surprise(shipping: Shipping) -> Bool {
 // `switched` services change size just before it.
 fn check_spare_slots(take shipping: Shipping, switched: [Line] = []) {
   play_weeks(edit shipping, 5)
-  for line in switched { shipping.fleet.switch_class(line) }
+  for line in switched { shipping.switch_class(line) }
   monday = with_week_begun(shipping)
   for event in outlook_of(monday).events {
     :call(ship, _, spare_slots) = event.what else continue
@@ -267,7 +267,7 @@ test "until there's a surprise, the forecast knows how many slots cargo will lea
 test "the forecast knows each call's spare slots just after switches to 12 and to 24" (seed: u32) {
   set_time_limit(120s)
   var shipping = crowded_services(seed)
-  for line in Line.all[..3] { shipping.fleet.switch_class(line) }
+  for line in Line.all[..3] { shipping.switch_class(line) }
   check_spare_slots(shipping, switched: Line.all[1..4])
 }
 
@@ -284,7 +284,7 @@ test "the forecast knows the slots of ships that are too full to shrink" (seed: 
   set_time_limit(120s)
   var shipping = overloaded_loop(seed)
   play_weeks(edit shipping, 5)
-  shipping.fleet.switch_class(:albatross)
+  shipping.switch_class(:albatross)
   monday = with_week_begun(shipping)
 
   // Such a loop soon has surprises, but none can reach a ship until it takes on cargo again.

@@ -25,7 +25,7 @@ test "two more ships on Albatross change the next year's headline, by the figure
   var shipping = World().shipping
   play_weeks(edit shipping, 52)
   kept = headline_of(shipping, 52)
-  for _ in 0..2 { shipping.fleet.add_ship(:albatross, shipping.hour) }
+  for _ in 0..2 { shipping.add_ship(:albatross) }
   play_weeks(edit shipping, 52)
   now = headline_of(shipping, 52)
   expect shown(kept) == ["50.2", "1.6", "24.0", "$18,518", "$369"]
@@ -46,7 +46,7 @@ test "the cost of an order is rounded to the nearest dollar" {
 test "with no order filled, the cost of one is a dash, and so is any difference in it" {
   var shipping = World().shipping
   busy = headline_of(shipping, 4)
-  for line in Line.all { shipping.fleet.close(line) }
+  for line in Line.all { shipping.close(line) }
   play_weeks(edit shipping, 8)
   idle = headline_of(shipping, 4)
   expect shown(idle) == ["0.0", "0.0", "73.0", "$0", "–"]

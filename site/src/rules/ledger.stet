@@ -10,9 +10,9 @@ import ./moves {
 import ./ports { Port, port_count }
 
 // A container goes to the end of the list whenever it's handled. So among those in one place, the
-// first has waited longest, and the last is on top of the stack. A ship that's laid up has no
-// slots. `orders` has, for each port, the customers of this week's exports that are still to fill.
-// The `journal` is told of each move, and has no say in any.
+// first has waited longest, and the last is on top of the stack. `slots` has each ship's size,
+// which is 0 only while it's laid up. `orders` has, for each port, the customers of this week's
+// exports that are still to fill. The `journal` is told of each move, and has no say in any.
 pub type Ledger {
   pub readonly containers: List<Container>,
   pub readonly slots: List<Size>,
@@ -368,11 +368,11 @@ spec fn cargo_is_kept(before: Ledger, after: Ledger) -> Bool {
 
 // Works a ship in port. The planner would like it to sail with `planned` empties, and its service
 // would like it to have `refit_to` slots.
-pub fn Ledger.work(edit self, call: Call, planned: Size, hour: Int, refit_to: Size? = none) {
+pub fn Ledger.work(edit self, call: Call, planned: Size, hour: Int, refit_to: Size) {
   // The ship gets those slots, or just enough for the cargo that stays aboard if that's more. No
   // other ship's change. The claims that follow are about the slots that it sails with.
   spec staying = cargo_aboard(old self, call.ship) - cargo_to_land(old self, call)
-  spec slots = if refit_to is some(wanted) { max(wanted, staying) } else { old @slots[call.ship] }
+  spec slots = max(refit_to, staying)
   claim @slots == (old @slots).with_item_at(call.ship, slots)
 
   // Empties never displace booked cargo: if any is left behind, every slot holds cargo.
@@ -414,7 +414,7 @@ pub fn Ledger.work(edit self, call: Call, planned: Size, hour: Int, refit_to: Si
 
   proof counts_agree(self, call)
   @discharge(call, hour)
-  if refit_to is some(wanted) { @refit(call, max(wanted, @cargo_on(call.ship))) }
+  @refit(call, max(refit_to, @cargo_on(call.ship)))
   @load_cargo(call)
   @trim_empties(call, min(planned, @spare_slots(call.ship)))
   proof counts_agree(self, call)

@@ -36,10 +36,10 @@ fn with_cargo(customers: [Port]) -> Ledger {
 
 test "cargo is delivered, and is an empty of its exporter's three days later" {
   var ledger = with_cargo([:solano, :norhaven])
-  ledger.work(call_at(:meilun, [(:solano, :solano)]), 0, 0)
-  ledger.work(call_at(:tamoa), 0, 50)
+  ledger.work(call_at(:meilun, [(:solano, :solano)]), 0, 0, refit_to: 10)
+  ledger.work(call_at(:tamoa), 0, 50, refit_to: 10)
   expect ledger.cargo_on(0) == 1 and ledger.booked_at(:meilun) == 1
-  ledger.work(call_at(:solano), 0, 100)
+  ledger.work(call_at(:solano), 0, 100, refit_to: 10)
   ledger.unpack(171)
   expect ledger.cargo_on(0) == 0 and ledger.empties_at(:solano) == 80
   ledger.unpack(172)
@@ -48,23 +48,23 @@ test "cargo is delivered, and is an empty of its exporter's three days later" {
 
 test "cargo that changes ships waits on the quay, and is still its exporter's" {
   var ledger = with_cargo([:solano])
-  ledger.work(call_at(:meilun, [(:solano, :tamoa)]), 0, 0)
-  ledger.work(call_at(:tamoa), 0, 50)
+  ledger.work(call_at(:meilun, [(:solano, :tamoa)]), 0, 0, refit_to: 10)
+  ledger.work(call_at(:tamoa), 0, 50, refit_to: 10)
   expect ledger.containers.last()?.status == :booked(:tamoa, :solano, 50)
   expect ledger.containers.last()?.origin == :meilun
 }
 
 test "a ship that's full of empties lands just enough of them to take the cargo" {
   var ledger = with_cargo(List.filled(4, Port.solano))
-  ledger.work(call_at(:tamoa), 99, 0)
+  ledger.work(call_at(:tamoa), 99, 0, refit_to: 10)
   expect ledger.empties_on(0) == 10
-  ledger.work(call_at(:meilun, [(:solano, :solano)]), 99, 50)
+  ledger.work(call_at(:meilun, [(:solano, :solano)]), 99, 50, refit_to: 10)
   expect ledger.cargo_on(0) == 4 and ledger.empties_on(0) == 6
 }
 
 test "the newest cargo is what a full ship leaves behind" {
   var ledger = with_cargo(List.filled(10, Port.solano) + [Port.tamoa])
-  ledger.work(call_at(:meilun, [(:solano, :solano), (:tamoa, :tamoa)]), 5, 0)
+  ledger.work(call_at(:meilun, [(:solano, :solano), (:tamoa, :tamoa)]), 5, 0, refit_to: 10)
   expect ledger.containers.count(box => box.status == :booked(:meilun, :tamoa, 0)) == 1
   expect ledger.cargo_on(0) == 10 and ledger.empties_on(0) == 0
 }
@@ -72,7 +72,7 @@ test "the newest cargo is what a full ship leaves behind" {
 test "a greedy plan leaves the port the boxes for its orders" {
   var ledger = with_cargo([])
   ledger.take_orders(:tamoa, List.filled(77, Port.solano))
-  ledger.work(call_at(:tamoa), 10, 0)
+  ledger.work(call_at(:tamoa), 10, 0, refit_to: 10)
   expect ledger.empties_on(0) == 3 and ledger.empties_at(:tamoa) == 77
 }
 
@@ -88,7 +88,7 @@ test "a ship that grows is loaded at its new size in that call" {
 
 test "a ship shrinks once its cargo is landed, and puts ashore just the empties that don't fit" {
   var ledger = with_cargo(List.filled(4, Port.tamoa) + List.filled(2, Port.solano))
-  ledger.work(call_at(:meilun, [(:tamoa, :tamoa), (:solano, :solano)]), 99, 0)
+  ledger.work(call_at(:meilun, [(:tamoa, :tamoa), (:solano, :solano)]), 99, 0, refit_to: 10)
   expect slots_and_load(ledger) == (10, 6, 4)
   ledger.work(call_at(:tamoa), 99, 50, refit_to: 5)
   expect slots_and_load(ledger) == (5, 2, 3)
@@ -98,7 +98,7 @@ test "a ship shrinks once its cargo is landed, and puts ashore just the empties 
 test "a ship with too much cargo staying aboard has only that cargo's slots, and lands its empties" {
   for (staying, after) in [(5, (5, 5, 0)), (6, (6, 6, 0))] {
     var ledger = with_cargo(List.filled(staying, Port.solano))
-    ledger.work(call_at(:meilun, [(:solano, :solano)]), 99, 0)
+    ledger.work(call_at(:meilun, [(:solano, :solano)]), 99, 0, refit_to: 10)
     ledger.take_orders(:tamoa, [:solano, :solano])
     while ledger.fill(:tamoa, 0) {}
     ledger.work(call_at(:tamoa, [(:solano, :solano)]), 99, 50, refit_to: 5)
@@ -109,7 +109,7 @@ test "a ship with too much cargo staying aboard has only that cargo's slots, and
 
 test "a ship that retires lands everything" {
   var ledger = with_cargo([:solano, :tamoa])
-  ledger.work(call_at(:meilun, [(:solano, :solano), (:tamoa, :tamoa)]), 5, 0)
+  ledger.work(call_at(:meilun, [(:solano, :solano), (:tamoa, :tamoa)]), 5, 0, refit_to: 10)
   ledger.retire(0, :tamoa, 50)
   expect ledger.booked_at(:tamoa) == 1 and ledger.empties_at(:tamoa) == 85
   expect ledger.containers.count(box => box.status == :unpacking(:tamoa, 122)) == 1
@@ -120,17 +120,17 @@ fn meter_at(take ledger: Ledger, port: Port) -> Meter { ledger.read_meters()[Int
 test "an empty that changes ships within an hour is landed and lifted, but not one that stays" {
   var ledger = with_cargo([])
   ledger.launch(1, 10)
-  ledger.work(call_at(:solano), 7, 0)
-  ledger.work(call_at(:tamoa), 4, 50)
-  ledger.work(Call { ..call_at(:tamoa), ship: 1 }, 3, 50)
+  ledger.work(call_at(:solano), 7, 0, refit_to: 10)
+  ledger.work(call_at(:tamoa), 4, 50, refit_to: 10)
+  ledger.work(Call { ..call_at(:tamoa), ship: 1 }, 3, 50, refit_to: 10)
   expect meter_at(ledger, :solano) == Meter { unpacked: 80, lifted: 7 }
   expect meter_at(ledger, :tamoa) == Meter { unpacked: 80, landed: 3, lifted: 3 }
 }
 
 test "an empty is landed when it makes room for cargo, or its ship is withdrawn" {
   var ledger = with_cargo(List.filled(4, Port.solano))
-  ledger.work(call_at(:tamoa), 10, 0)
-  ledger.work(call_at(:meilun, [(:solano, :solano)]), 10, 50)
+  ledger.work(call_at(:tamoa), 10, 0, refit_to: 10)
+  ledger.work(call_at(:meilun, [(:solano, :solano)]), 10, 50, refit_to: 10)
   ledger.retire(0, :kaishan, 100)
   expect meter_at(ledger, :meilun).landed == 4 and meter_at(ledger, :meilun).lifted == 0
   expect meter_at(ledger, :kaishan) == Meter { unpacked: 80, landed: 6 }
@@ -138,16 +138,16 @@ test "an empty is landed when it makes room for cargo, or its ship is withdrawn"
 
 test "a box's source is where it was unpacked, canceled or began, whatever ships it has taken" {
   var ledger = with_cargo([:solano, :norhaven])
-  ledger.work(call_at(:meilun, [(:solano, :solano), (:norhaven, :tamoa)]), 0, 0)
-  ledger.work(call_at(:tamoa), 0, 50)
+  ledger.work(call_at(:meilun, [(:solano, :solano), (:norhaven, :tamoa)]), 0, 0, refit_to: 10)
+  ledger.work(call_at(:tamoa), 0, 50, refit_to: 10)
   ledger.cancel(:tamoa, :norhaven)
-  ledger.work(call_at(:tamoa), 1, 50)
-  ledger.work(call_at(:solano), 1, 100)
+  ledger.work(call_at(:tamoa), 1, 50, refit_to: 10)
+  ledger.work(call_at(:solano), 1, 100, refit_to: 10)
   ledger.unpack(172)
-  ledger.work(call_at(:solano), 2, 172)
-  ledger.work(call_at(:orissay), 0, 200)
-  ledger.work(call_at(:orissay), 3, 250)
-  ledger.work(call_at(:kaishan), 0, 300)
+  ledger.work(call_at(:solano), 2, 172, refit_to: 10)
+  ledger.work(call_at(:orissay), 0, 200, refit_to: 10)
+  ledger.work(call_at(:orissay), 3, 250, refit_to: 10)
+  ledger.work(call_at(:kaishan), 0, 300, refit_to: 10)
   ledger.take_orders(:kaishan, List.filled(4, Port.solano))
   while ledger.fill(:kaishan, 300) {}
   expect meter_at(ledger, :tamoa) == Meter { unpacked: 80, canceled: 1, lifted: 1 }

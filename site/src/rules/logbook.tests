@@ -59,7 +59,7 @@ test "with the planner off nothing is lifted, but the empties that were at sea s
 
 test "a closed service stays while the period has a sailing of it, beside a later namesake" {
   var world = World()
-  world.shipping.fleet.close(:petrel)
+  world.shipping.close(:petrel)
   expect listed(Logbook(world.shipping, 4)) == [(:albatross, false, 4), (:petrel, true, 4)]
   play_weeks(edit world.shipping, 4)
   expect listed(Logbook(world.shipping, 4)) == [(:albatross, false, 4)]
@@ -82,7 +82,7 @@ test "a port's refusals are divided between no route and a backlog" {
 
 test "with every service closed, no legs are listed and nothing is spent" {
   var shipping = World().shipping
-  for line in Line.all { shipping.fleet.close(line) }
+  for line in Line.all { shipping.close(line) }
   play_weeks(edit shipping, 8)
   book = Logbook(shipping, 4)
   expect book.services.is_empty() and not book.has_sailings()
@@ -92,7 +92,7 @@ test "with every service closed, no legs are listed and nothing is spent" {
 test "a leg that's in a loop twice has two rows, even before it has sailed" {
   var shipping = Shipping()
   play_weeks(edit shipping, 1)
-  _ = shipping.fleet.open(loop_of([:meilun, :tamoa, :meilun, :tamoa]), 1, shipping.hour)
+  _ = shipping.open(loop_of([:meilun, :tamoa, :meilun, :tamoa]), 1, shipping.hour)
   expect not Logbook(shipping, 4).has_sailings()
   expect Logbook(shipping, 4).services[0].legs.map(log => (log.from, log.to))
     == [(:meilun, :tamoa), (:tamoa, :meilun), (:meilun, :tamoa), (:tamoa, :meilun)]
@@ -114,7 +114,7 @@ fn switched_halfway(times: Int) -> Shipping {
   var shipping = with_tern(:tamoa, :solano)
   shipping.trade.set_exports(:tamoa, 40)
   play_weeks(edit shipping, 13)
-  for _ in 0..times { shipping.fleet.switch_class(:tern) }
+  for _ in 0..times { shipping.switch_class(:tern) }
   play_weeks(edit shipping, 13)
   shipping
 }
@@ -145,7 +145,7 @@ test "a service that's switched and switched straight back goes on as if it neve
 test "a long loop can be worked by small ships" {
   set_time_limit(120s)
   var shipping = with_tern(:norhaven, :kaishan)
-  shipping.fleet.switch_class(:tern)
+  shipping.switch_class(:tern)
   play_weeks(edit shipping, 52)
   book = Logbook(shipping, 52)
   expect leg_of(book, :tern, :norhaven, :kaishan) == [60, 37, 589, 94, 46]
@@ -155,8 +155,8 @@ test "a long loop can be worked by small ships" {
 
 test "a ship that's added after a switch sails at the chosen size" {
   var shipping = with_tern(:tamoa, :solano)
-  shipping.fleet.switch_class(:tern)
-  shipping.fleet.add_ship(:tern, shipping.hour)
+  shipping.switch_class(:tern)
+  shipping.add_ship(:tern)
   play_weeks(edit shipping, 4)
   expect leg_of(Logbook(shipping, 4), :tern, :tamoa, :solano) == [9, 11, 0, 205, 0]
 }

@@ -18,9 +18,8 @@ pub fn Class.other(self) -> Class {
 pub data Stop { port: Port, sailing_hours: Size }
 
 // The ship reaches the first stop at the hour `start`, and again after each round trip. One that's
-// retiring goes no further than its next port. It has the size that it `joined_as` until its first
-// call, and from then on the ledger has its slots.
-pub data Ship { id: ShipId, start: Int, joined_as: Class, is_retiring: Bool = false }
+// retiring goes no further than its next port. The ledger has its size.
+pub data Ship { id: ShipId, start: Int, is_retiring: Bool = false }
 
 // A ship arrived at this stop `hours` ago. It's at sea again once those pass `hours_in_port`.
 pub data Progress { stop: Size, hours: Size }

@@ -2,13 +2,13 @@
 import ./calendar { Season, day_hours, week_hours, year_weeks }
 import ./census { Census }
 import ./containers { ShipId }
-import ./fleet { Fleet, Visit }
+import ./fleet { Fleet, Line, Visit }
 import ./forecast { Margin }
 import ./ledger { Ledger }
 import ./planner { Plan }
 import ./ports { Port }
 import ./routes { Routes, is_nearer }
-import ./service { Class, Ship }
+import ./service { Service }
 import ./tally { Tally }
 import ./trade { Trade }
 import ./week { Itinerary, Sailing, Week }
@@ -18,7 +18,7 @@ import ./week { Itinerary, Sailing, Week }
 // made every week, but ships only follow it while `is_planning`.
 pub type Shipping {
   pub trade: Trade = Trade(),
-  pub fleet: Fleet = Fleet(),
+  pub readonly fleet: Fleet = Fleet(),
   pub is_planning: Bool = true,
   pub margin: Margin = 0,
   pub readonly ledger: Ledger,
@@ -44,13 +44,31 @@ pub fn Shipping.week(self) -> Int { @hour / week_hours }
 
 pub fn Shipping.season(self) -> Season { calendar.season_of(@week()) }
 
-// The size that a ship has now, which may not yet be the one that's been chosen. One that's
-// shrinking is large until it has a small ship's slots.
-pub fn Shipping.class_of(self, ship: Ship) -> Class {
-  slots = @ledger.slots[ship.id]
-  if slots == 0 { return ship.joined_as }
-  if slots > Class.feeder.slots { :liner } else { :feeder }
+// ## Changing the services
+//
+// A service has the size that's been chosen, and the ledger has the size that each ship is. A ship
+// is launched at the chosen size as it joins, and after that only changes when it calls.
+
+// The first of its ships arrives just after `hour`.
+pub fn Shipping.open(edit self, take service: Service, wanted: Size, hour: Int) -> Line {
+  line = @fleet.open(service, wanted, hour)
+  opened = @fleet.services[line]
+  for ship in opened.ships { @ledger.launch(ship.id, opened.class.slots) }
+  line
 }
+
+pub fn Shipping.add_ship(edit self, line: Line) {
+  ship = @fleet.add_ship(line, @hour) else return
+  @ledger.launch(ship, @fleet.services[line].class.slots)
+}
+
+pub fn Shipping.withdraw_ship(edit self, line: Line) { @fleet.withdraw_ship(line) }
+
+pub fn Shipping.switch_class(edit self, line: Line) { @fleet.switch_class(line) }
+
+pub fn Shipping.close(edit self, line: Line) { @fleet.close(line) }
+
+// ## Playing an hour
 
 pub fn Shipping.play_hour(edit self) {
   if @hour % week_hours == 0 { @begin_week() }
@@ -189,7 +207,6 @@ fn Shipping.receive(edit self, visit: Visit) {
     return
   }
 
-  if @ledger.slots[ship] == 0 { @ledger.launch(ship, visit.ship.joined_as.slots) }
   planned = if @is_planning { @plan.load(ship, @hour) } else { 0 }
   overdue = @ledger.containers.filter_map(box => box.status.overdue_for(visit.port, @hour))
   call = Routes(@fleet).call_for(@fleet, visit, overdue)

@@ -9,13 +9,18 @@ import ./referee { check_plan }
 import ./service { Class, Service, Stop }
 import ./tally
 
-// Meilun would export 40 a week, of which about 12 are for Bellmouth, and nobody else exports. A
-// ship calls at each of the two every week.
-fn one_way_trade() -> Shipping {
+// Meilun would export 40 a week, of which about 12 are for Bellmouth, and nobody else exports.
+fn meilun_exporting() -> Shipping {
   var shipping = Shipping()
   for port in Port.all { shipping.trade.set_exports(port, 0) }
   shipping.trade.set_exports(:meilun, 40)
-  _ = shipping.fleet.open(loop_of([:meilun, :bellmouth]), 2, 0)
+  shipping
+}
+
+// A ship calls at Meilun and at Bellmouth every week.
+fn one_way_trade() -> Shipping {
+  var shipping = meilun_exporting()
+  _ = shipping.open(loop_of([:meilun, :bellmouth]), 2, 0)
   shipping
 }
 
@@ -50,7 +55,7 @@ test "a port fills its orders evenly through the week" {
 
 test "a service that's too small makes the exporter refuse orders, and not hoard boxes" {
   var shipping = Shipping()
-  _ = shipping.fleet.open(loop_of([:meilun, :bellmouth], 2000, :feeder), 1, 0)
+  _ = shipping.open(loop_of([:meilun, :bellmouth], 2000, :feeder), 1, 0)
   play_weeks(edit shipping, 10)
 
   // Bellmouth orders six or seven a week, so the limit is 24 or 27, and a week's orders can pass
@@ -89,13 +94,13 @@ test "orders are accepted until three weeks of their boxes and six more are wait
 
 test "an order that has no route and a backlog too is refused for having no route" {
   var shipping = one_way_trade()
-  _ = shipping.fleet.open(loop_of([:tamoa, :solano]), 1, 0)
+  _ = shipping.open(loop_of([:tamoa, :solano]), 1, 0)
 
   // These wait at Tamoa, from where they can still reach Solano, so they aren't canceled.
   book(edit shipping, 60, :meilun, :solano)
   drop_offs = Map.of([Port.solano], to => (to, to))
   shipping.ledger.launch(9, 60)
-  shipping.ledger.work(Call { ship: 9, port: :meilun, drop_offs }, 0, 0)
+  shipping.ledger.work(Call { ship: 9, port: :meilun, drop_offs }, 0, 0, refit_to: 60)
   shipping.ledger.retire(9, :tamoa, 0)
   shipping.begin_week()
   expect shipping.backlog(:meilun, :solano) == 60
@@ -112,11 +117,11 @@ test "the boxes of another exporter, or for another customer, don't count toward
 
 test "a box counts toward a backlog while it waits to change ships, but not while it's aboard" {
   var shipping = one_way_trade()
-  _ = shipping.fleet.open(loop_of([:tamoa, :bellmouth]), 1, 0)
+  _ = shipping.open(loop_of([:tamoa, :bellmouth]), 1, 0)
   book(edit shipping, 42, :meilun, :bellmouth)
   drop_offs = Map.of([Port.bellmouth], to => (to, Port.tamoa))
   shipping.ledger.launch(9, 1)
-  shipping.ledger.work(Call { ship: 9, port: :meilun, drop_offs }, 0, 0)
+  shipping.ledger.work(Call { ship: 9, port: :meilun, drop_offs }, 0, 0, refit_to: 1)
   expect accepted_for_bellmouth(shipping) == 12
   shipping.ledger.retire(9, :tamoa, 0)
   expect accepted_for_bellmouth(shipping) == 0
@@ -127,7 +132,7 @@ test "a box that's stranded, and so emptied on Monday, doesn't count toward a ba
   book(edit shipping, 42, :meilun, :bellmouth)
   drop_offs = Map.of([Port.bellmouth], to => (to, to))
   shipping.ledger.launch(9, 1)
-  shipping.ledger.work(Call { ship: 9, port: :meilun, drop_offs }, 0, 0)
+  shipping.ledger.work(Call { ship: 9, port: :meilun, drop_offs }, 0, 0, refit_to: 1)
 
   // One of these is before Meilun in the list of ports, and the other after.
   shipping.ledger.retire(9, each(Port.tamoa, Port.suvarna), 0)
@@ -142,8 +147,8 @@ fn slow_and_quick(call: Int) -> Shipping {
   ports = [Port.meilun, :suvarna, :solano, :bellmouth, :norhaven, :kaishan]
   hours: List<Size> = [100, 237, 119, 95, 257, 117]
   stops = List.filled_by(6, leg => Stop { port: ports[leg], sailing_hours: hours[leg] })
-  _ = shipping.fleet.open(Service(stops), 1, call - 1)
-  _ = shipping.fleet.open(loop_of([:meilun, :bellmouth], 273), 1, 599)
+  _ = shipping.open(Service(stops), 1, call - 1)
+  _ = shipping.open(loop_of([:meilun, :bellmouth], 273), 1, 599)
   shipping
 }
 
@@ -173,7 +178,7 @@ test "cargo that has waited a week puts a slow ship's empties ashore, but not it
 
   book(edit shipping, 10, :kaishan, :solano)
   drop_offs = Map.of([Port.solano], to => (to, to))
-  shipping.ledger.work(Call { ship: 0, port: :kaishan, drop_offs }, 14, 200)
+  shipping.ledger.work(Call { ship: 0, port: :kaishan, drop_offs }, 14, 200, refit_to: 24)
   shipping.plan.loads[(0, 200)] = 14
   expect (shipping.ledger.cargo_on(0), shipping.ledger.empties_on(0)) == (10, 14)
 
@@ -184,7 +189,7 @@ test "cargo that has waited a week puts a slow ship's empties ashore, but not it
 
 test "a ship that wouldn't bring cargo nearer never takes it, however long it has waited" {
   var shipping = slow_and_quick(590)
-  _ = shipping.fleet.open(loop_of([:meilun, :orissay], 60), 2, 0)
+  _ = shipping.open(loop_of([:meilun, :orissay], 60), 2, 0)
   book(edit shipping, 5, :meilun, :bellmouth)
   while shipping.hour < 590 {
     shipping.play_hour()
@@ -199,11 +204,11 @@ test "a sailing is in the week of the call that loaded it, and a withdrawn ship'
   for (call, week) in [(167, 0), (168, 1)] {
     var shipping = Shipping()
     for port in Port.all { shipping.trade.set_exports(port, 0) }
-    _ = shipping.fleet.open(loop_of([:meilun, :suvarna], 200), 1, call - 1)
+    _ = shipping.open(loop_of([:meilun, :suvarna], 200), 1, call - 1)
     play_until(edit shipping, call)
     book(edit shipping, 5, :meilun, :suvarna)
     shipping.play_hour()
-    shipping.fleet.close(:albatross)
+    shipping.close(:albatross)
     play_until(edit shipping, 3 * week_hours)
     expect not shipping.fleet.services.has(:albatross)
     [sailing] = shipping.past_weeks.flat_map(past => past.sailings) else never
@@ -212,17 +217,25 @@ test "a sailing is in the week of the call that loaded it, and a withdrawn ship'
   }
 }
 
+test "a ship that's added has the chosen size, and one that's kept from retiring has its own" {
+  var shipping = one_way_trade()
+  shipping.withdraw_ship(:albatross)
+  shipping.switch_class(:albatross)
+  for _ in 0..2 { shipping.add_ship(:albatross) }
+  expect shipping.ledger.slots[..4] == [24, 24, 12, 0]
+}
+
 // Nobody exports. One large ship takes some cargo from Meilun to Solano by way of Suvarna, where 4
 // more boxes are waiting. It calls every 100 hours, and is switched just after the first.
 pub fn switched_with(cargo: Size) -> Shipping {
   var shipping = Shipping()
   for port in Port.all { shipping.trade.set_exports(port, 0) }
-  _ = shipping.fleet.open(loop_of([:meilun, :suvarna, :solano], 64), 1, 0)
+  _ = shipping.open(loop_of([:meilun, :suvarna, :solano], 64), 1, 0)
   shipping.play_hour()
   book(edit shipping, cargo, :meilun, :solano)
   book(edit shipping, 4, :suvarna, :solano)
   shipping.play_hour()
-  shipping.fleet.switch_class(:albatross)
+  shipping.switch_class(:albatross)
   shipping
 }
 
@@ -252,7 +265,7 @@ test "a switched ship with 13 full boxes aboard has just their slots, and shrink
 test "a ship that's switched back before it could shrink has 24 slots again from its next call" {
   var shipping = switched_with(13)
   play_until(edit shipping, 102)
-  shipping.fleet.switch_class(:albatross)
+  shipping.switch_class(:albatross)
   play_until(edit shipping, 201)
   expect shipping.ledger.slots[0] == 13
   shipping.play_hour()
@@ -270,7 +283,7 @@ test "this week's plan stands, as far as a ship that has shrunk has room for it"
 test "closing a service brings every box ashore, and empties it" {
   var shipping = one_way_trade()
   play_weeks(edit shipping, 3)
-  shipping.fleet.close(:albatross)
+  shipping.close(:albatross)
   play_weeks(edit shipping, 3)
   expect shipping.fleet.services.is_empty() and shipping.ledger.slots.sum() == 0
   expect shipping.ledger.containers.all(box => box.status is :empty(_))
@@ -286,22 +299,20 @@ test "the rush catches a lean planner out, but not one with a margin" {
   set_time_limit(120s)
   (sailing_hours, ships) = each((400, 6), (600, 8))
   for margin in [0, 50] {
-    var shipping = one_way_trade()
+    var shipping = meilun_exporting()
     shipping.margin = margin
 
     // Over the shorter passage, even a lean planner has time to answer.
-    shipping.fleet = Fleet()
-    _ = shipping.fleet.open(loop_of([:meilun, :bellmouth], sailing_hours), ships, 0)
+    _ = shipping.open(loop_of([:meilun, :bellmouth], sailing_hours), ships, 0)
     play_weeks(edit shipping, 46)
     expect (all_weeks(shipping).no_box > 0) == (margin == 0 and sailing_hours == 600)
   }
 }
 
 test "empties change ships to reach a port that's two services away" {
-  var shipping = one_way_trade()
-  shipping.fleet = Fleet()
-  _ = shipping.fleet.open(loop_of([:tamoa, :bellmouth]), 2, 0)
-  _ = shipping.fleet.open(loop_of([:meilun, :tamoa]), 2, 0)
+  var shipping = meilun_exporting()
+  _ = shipping.open(loop_of([:tamoa, :bellmouth]), 2, 0)
+  _ = shipping.open(loop_of([:meilun, :tamoa]), 2, 0)
   play_weeks(edit shipping, 28)
   late = tally.total(shipping.past_weeks[12..].map(week => tally.total(week.tallies)))
   expect late.no_box == 0 and late.filled > 240
@@ -324,7 +335,7 @@ fn play_as_planned(edit shipping: Shipping, weeks: Int) -> Int {
 
 test "while nothing is changed, every ship sails with just the empties that were planned" {
   var shipping = Shipping()
-  _ = shipping.fleet.open(loop_of([:meilun, :kaishan, :norhaven, :bellmouth]), 5, 0)
+  _ = shipping.open(loop_of([:meilun, :kaishan, :norhaven, :bellmouth]), 5, 0)
   expect play_as_planned(edit shipping, 16) > 200
 }
 
@@ -339,7 +350,7 @@ fn whole_fleet(homes: [Port] = Port.all) -> Shipping {
     loop_of([:kaishan, :tamoa], 200, :feeder),
     loop_of([:suvarna, :orissay], 60, :feeder),
   ] {
-    _ = shipping.fleet.open(service, 4, 0)
+    _ = shipping.open(service, 4, 0)
   }
 
   expect shipping.fleet.idle_ships().is_empty()
@@ -352,7 +363,7 @@ test "each Monday's plan for the whole fleet is the best for its nine-week forec
   // With every box at Norhaven, the other ports are short for months.
   var shipping = whole_fleet(homes: Port.all[..each(1, port_count)])
   for week in 0..52 {
-    if week == 20 { shipping.fleet.withdraw_ship(:albatross) }
+    if week == 20 { shipping.withdraw_ship(:albatross) }
     if week == 35 { shipping.margin = 100 }
     monday = with_week_begun(shipping)
     events = outlook_of(monday).events
@@ -367,9 +378,9 @@ test "each Monday's plan for the whole fleet is the best for its nine-week forec
 test "with a long loop, each 16-week plan for the whole fleet is the best, and is carried out" {
   set_time_limit(120s)
   var shipping = whole_fleet(homes: Port.all[..each(1, port_count)])
-  shipping.fleet.close(:skua)
+  shipping.close(:skua)
   play_weeks(edit shipping, 1)
-  _ = shipping.fleet.open(loop_of([:suvarna, :norhaven, :orissay, :tamoa], 600), 4, shipping.hour)
+  _ = shipping.open(loop_of([:suvarna, :norhaven, :orissay, :tamoa], 600), 4, shipping.hour)
   expect shipping.fleet.idle_ships().is_empty()
   for _ in 0..20 {
     monday = with_week_begun(shipping)
@@ -390,7 +401,7 @@ test "after a switch either way, ships sail with just the empties of the next Mo
   var shipping = whole_fleet(), carried = 0
   play_weeks(edit shipping, 8)
   for _ in 0..3 {
-    for line in Line.all { shipping.fleet.switch_class(line) }
+    for line in Line.all { shipping.switch_class(line) }
     carried += play_as_planned(edit shipping, 4)
   }
 
@@ -410,16 +421,12 @@ type Move =
 fn make(edit shipping: Shipping, move: Move) {
   match move {
     :open(first, second, third, hours, class) => {
-      _ = shipping.fleet.open(
-        loop_of([first, second, third], hours, class),
-        5,
-        shipping.hour,
-      ) catch _ {}
+      _ = shipping.open(loop_of([first, second, third], hours, class), 5, shipping.hour) catch _ {}
     }
-    :close(line) => shipping.fleet.close(line)
-    :add_ship(line) => shipping.fleet.add_ship(line, shipping.hour)
-    :withdraw_ship(line) => shipping.fleet.withdraw_ship(line)
-    :switch_class(line) => shipping.fleet.switch_class(line)
+    :close(line) => shipping.close(line)
+    :add_ship(line) => shipping.add_ship(line)
+    :withdraw_ship(line) => shipping.withdraw_ship(line)
+    :switch_class(line) => shipping.switch_class(line)
     :set_exports(port, exports) => shipping.trade.set_exports(port, exports)
     :set_planning(is_on) => shipping.is_planning = is_on
     :set_margin(margin) => shipping.margin = margin
@@ -428,10 +435,11 @@ fn make(edit shipping: Shipping, move: Move) {
 
 fn check_ships(shipping: Shipping) {
   (fleet, slots) = (shipping.fleet, shipping.ledger.slots)
-  for ship in fleet.idle_ships() { expect slots[ship] == 0 }
+  idle = fleet.idle_ships()
+  for ship in 0..24 { expect (slots[ship] == 0) == idle.has(ship) }
 
   // This would be more if a ship were on two services.
-  expect fleet.idle_ships().size + fleet.services.values().sum(service => service.ships.size) == 24
+  expect idle.size + fleet.services.values().sum(service => service.ships.size) == 24
 }
 
 // Each move is followed by some hours. After the last, trade stops and all of the cargo has to
@@ -513,7 +521,7 @@ test "the books balance in long games of switching sizes, where some ships are t
   for seed in 0..8 {
     var shipping = Shipping(), rng = random.new(seed), game = List<(Move, u8)>()
     for port in Port.all { shipping.trade.set_exports(port, 30) }
-    _ = shipping.fleet.open(loop_of([:meilun, :kaishan, :norhaven, :bellmouth]), 4, 0)
+    _ = shipping.open(loop_of([:meilun, :kaishan, :norhaven, :bellmouth]), 4, 0)
     for turn in long_game(seed) { game += [(:switch_class(Line.all[rng.below(4)]), 0), turn] }
     audit = play_audited(edit shipping, game)
     resized += audit.resized
@@ -529,7 +537,7 @@ pub fn overloaded_loop(seed: u32) -> Shipping {
   for port in ports { shipping.trade.set_exports(port, rng.between(20, 40)) }
   rng.shuffle(edit ports)
   service = loop_of(ports[..rng.between(5, 9)], rng.between(10, 80))
-  _ = shipping.fleet.open(service, rng.between(1, 3), 0)
+  _ = shipping.open(service, rng.between(1, 3), 0)
   shipping
 }
 
@@ -540,7 +548,7 @@ test "however busy a loop is, its ships all have 12 slots within a round trip of
   set_time_limit(120s)
   var shipping = overloaded_loop(seed), audit = Audit(shipping)
   audit.play(edit shipping, 4 * week_hours + hours)
-  shipping.fleet.switch_class(:albatross)
+  shipping.switch_class(:albatross)
   audit.play(edit shipping, shipping.fleet.services[:albatross].round_trip())
   for ship in shipping.fleet.services[:albatross].ships {
     expect shipping.ledger.slots[ship.id] == 12
@@ -553,8 +561,8 @@ test "the logbook forgets the weeks before its period, but not where a box becam
   // Norhaven has no service for the first year, so its boxes lie where they began.
   var shipping = one_way_trade(), audit = Audit(shipping)
   audit.play(edit shipping, 54 * week_hours)
-  shipping.fleet.close(:albatross)
-  _ = shipping.fleet.open(loop_of([:meilun, :norhaven], 60), 3, shipping.hour)
+  shipping.close(:albatross)
+  _ = shipping.open(loop_of([:meilun, :norhaven], 60), 3, shipping.hour)
   audit.play(edit shipping, 6 * week_hours)
   expect Logbook(shipping, 4).ports[Int(Port.meilun)].sources[Int(Port.norhaven)] > 0
 }
