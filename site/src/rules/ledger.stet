@@ -5,7 +5,8 @@ import ./containers {
 }
 import ./journal { Journal, Meter }
 import ./moves {
-  after_canceling, after_unpacking, follows_call, follows_withdrawal, keeps_its_customer,
+  after_canceling, after_unpacking, follows_call, follows_discharge, follows_withdrawal,
+  keeps_its_customer,
 }
 import ./ports { Port, port_count }
 
@@ -326,7 +327,7 @@ pub fn Ledger.retire(edit self, ship: ShipId, port: Port, hour: Int) {
   claim terminates
 
   while @containers.find_where(box => box.status.is_cargo_on(ship)) is some(index) {
-    invariant is_partly_landed(old self, self, ship, port, hour)
+    invariant is_partly_withdrawn(old self, self, ship, port, hour)
     decreases @cargo_on(ship)
 
     @handle(index, @containers[index].status.landed_at(port, hour))
@@ -334,7 +335,7 @@ pub fn Ledger.retire(edit self, ship: ShipId, port: Port, hour: Int) {
 
   while @empties_on(ship) > 0 {
     invariant @cargo_on(ship) == 0
-    invariant is_partly_landed(old self, self, ship, port, hour)
+    invariant is_partly_withdrawn(old self, self, ship, port, hour)
     decreases @empties_on(ship)
 
     @handle(@top(:returning(ship)), :empty(port))
@@ -343,8 +344,8 @@ pub fn Ledger.retire(edit self, ship: ShipId, port: Port, hour: Int) {
   @slots[ship] = 0
 }
 
-// Each box is where it was, or has been landed from this ship as it should be.
-spec fn is_partly_landed(
+// Each box is where it was, or has been landed as this ship's withdrawal calls for.
+spec fn is_partly_withdrawn(
   before: Ledger,
   after: Ledger,
   ship: ShipId,
@@ -379,7 +380,6 @@ pub fn Ledger.work(edit self, call: Call, planned: Size, hour: Int, refit_to: Si
   claim cargo_to_load(self, call) == 0 or cargo_aboard(self, call.ship) == slots
 
   // Nor is room made by landing cargo early, or by unbooking it.
-  claim cargo_aboard(self, call.ship) >= staying
   claim cargo_aboard(self, call.ship) >= min(staying + cargo_to_load(old self, call), slots)
 
   // A ship whose slots are all taken by the cargo that stays is given no other.
@@ -426,67 +426,77 @@ pub fn Ledger.work(edit self, call: Call, planned: Size, hour: Int, refit_to: Si
     }
   }
 
+  // The steps follow each box by its id, and the claim that a full ship is given no other cargo
+  // looks for it in the list. This joins the two.
   prove staying < slots or every box in @containers {
     if box.status is :laden(_, _, _) { @box(box.id) == box and (old self).box(box.id) == box }
   }
 }
 
-spec fn loads_no_cargo(before: Ledger, after: Ledger) -> Bool {
-  every id: ContainerId {
-    after.box(id).status is not :laden(_, _, _) or after.box(id) == before.box(id)
-  }
-}
+// ## The steps of a call
+//
+// Each step claims which boxes it may move, and what that does to the counts. `work` is proved from
+// those claims.
 
-// Empties have only passed between the ship and its port, and the orders and slots are as they
-// were.
-spec fn only_traded_empties(before: Ledger, after: Ledger, call: Call) -> Bool {
-  after.slots == before.slots and keeps_empties(before, after, call)
-}
-
-// The same, except that the ship may have changed size.
-spec fn keeps_empties(before: Ledger, after: Ledger, call: Call) -> Bool {
-  after.orders == before.orders
-    and after.empties_on(call.ship) + after.empties_at(call.port)
+// The ship and its port have as many empties between them as they had, and so has each other port.
+spec fn empties_are_conserved(before: Ledger, after: Ledger, call: Call) -> Bool {
+  after.empties_on(call.ship) + after.empties_at(call.port)
       == before.empties_on(call.ship) + before.empties_at(call.port)
     and every port: Port {
       port == call.port or after.empties_at(port) == before.empties_at(port)
     }
 }
 
-// No cargo has been landed. A box that has moved is booked cargo that's now aboard, or an empty
-// that has crossed between the ship and its port.
-spec fn only_loaded(before: Ledger, after: Ledger, call: Call) -> Bool {
+// Each box is where it was, or is cargo that the ship had for this port and has landed.
+spec fn is_partly_discharged(before: Ledger, after: Ledger, call: Call, hour: Int) -> Bool {
+  every id: ContainerId {
+    (was, now) = (before.box(id), after.box(id))
+    now.origin == was.origin
+      and (now.status == was.status or follows_discharge(was.status, now.status, call, hour))
+  }
+}
+
+// A box that has moved is an empty that has crossed between the ship and its port, either way.
+spec fn only_empties_cross(before: Ledger, after: Ledger, call: Call) -> Bool {
   every id: ContainerId {
     (was, now) = (before.box(id).status, after.box(id).status)
     after.box(id).origin == before.box(id).origin
       and (now == was
         or (was == :empty(call.port) and now == :returning(call.ship))
-        or (was == :returning(call.ship) and now == :empty(call.port))
-        or (was.is_booked_for(call) and now == was.loaded_for(call)))
+        or (was == :returning(call.ship) and now == :empty(call.port)))
+  }
+}
+
+// A box that has moved is booked cargo that's now aboard, or one of the ship's empties that's now
+// ashore.
+spec fn only_cargo_boards_and_empties_land(before: Ledger, after: Ledger, call: Call) -> Bool {
+  every id: ContainerId {
+    (was, now) = (before.box(id).status, after.box(id).status)
+    after.box(id).origin == before.box(id).origin
+      and (now == was
+        or (was.is_booked_for(call) and now == was.loaded_for(call))
+        or (was == :returning(call.ship) and now == :empty(call.port)))
   }
 }
 
 fn Ledger.discharge(edit self, call: Call, hour: Int) {
-  claim is_partly_landed(old self, self, call.ship, call.port, hour)
   claim every id: ContainerId {
-    (@box(id) != (old self).box(id)) == (old self).box(id).status.is_due_off(call)
+    follows_discharge((old self).box(id).status, @box(id).status, call, hour)
   }
 
-  claim only_traded_empties(old self, self, call)
+  claim cargo_is_kept(old self, self)
+  claim empties_are_conserved(old self, self, call)
+  claim @orders == old @orders and @slots == old @slots
   claim @empties_on(call.ship) == old @empties_on(call.ship)
   claim @cargo_on(call.ship) == old @cargo_on(call.ship) - old @due_off(call)
   claim @waiting_for(call) >= old @waiting_for(call)
 
   while @containers.find_where(box => box.status.is_due_off(call)) is some(index) {
-    invariant only_traded_empties(old self, self, call)
+    invariant empties_are_conserved(old self, self, call)
     invariant @empties_on(call.ship) == old @empties_on(call.ship)
     invariant @cargo_on(call.ship) - @due_off(call) == old @cargo_on(call.ship) - old @due_off(call)
     invariant @waiting_for(call) >= old @waiting_for(call)
-    invariant is_partly_landed(old self, self, call.ship, call.port, hour)
-    invariant every id: ContainerId {
-      @box(id) == (old self).box(id) or (old self).box(id).status.is_due_off(call)
-    }
-
+    invariant is_partly_discharged(old self, self, call, hour)
     decreases @due_off(call)
 
     @handle(index, @containers[index].status.landed_at(call.port, hour))
@@ -497,9 +507,9 @@ fn Ledger.discharge(edit self, call: Call, hour: Int) {
 fn Ledger.refit(edit self, call: Call, slots: Size) {
   proved require @cargo_on(call.ship) <= slots
   claim @slots == (old @slots).with_item_at(call.ship, slots)
-  claim only_loaded(old self, self, call)
-  claim loads_no_cargo(old self, self)
-  claim keeps_empties(old self, self, call)
+  claim only_empties_cross(old self, self, call)
+  claim empties_are_conserved(old self, self, call)
+  claim @orders == old @orders
   claim @waiting_for(call) == old @waiting_for(call)
   claim @cargo_on(call.ship) == old @cargo_on(call.ship)
   claim @empties_on(call.ship) == min(old @empties_on(call.ship), @spare_slots(call.ship))
@@ -510,8 +520,9 @@ fn Ledger.refit(edit self, call: Call, slots: Size) {
 
 // The cargo that has waited longest goes first, and an empty goes ashore if it's in the way.
 fn Ledger.load_cargo(edit self, call: Call) {
-  claim only_loaded(old self, self, call)
-  claim only_traded_empties(old self, self, call)
+  claim only_cargo_boards_and_empties_land(old self, self, call)
+  claim empties_are_conserved(old self, self, call)
+  claim @orders == old @orders and @slots == old @slots
   claim @waiting_for(call) == 0 or @spare_slots(call.ship) == 0
   claim old @spare_slots(call.ship) > 0 or identical(self, old self)
   claim @cargo_on(call.ship) + @waiting_for(call)
@@ -519,7 +530,7 @@ fn Ledger.load_cargo(edit self, call: Call) {
   claim @empties_on(call.ship) == min(old @empties_on(call.ship), @spare_slots(call.ship))
 
   while @waiting_for(call) > 0 and @spare_slots(call.ship) > 0 {
-    invariant only_traded_empties(old self, self, call)
+    invariant empties_are_conserved(old self, self, call)
     invariant @empties_on(call.ship) == min(old @empties_on(call.ship), @spare_slots(call.ship))
     invariant @cargo_on(call.ship) + @waiting_for(call)
       == old @cargo_on(call.ship) + old @waiting_for(call)
@@ -537,16 +548,16 @@ fn Ledger.load_cargo(edit self, call: Call) {
 
 fn Ledger.trim_empties(edit self, call: Call, wanted: Size) {
   proved require wanted <= @spare_slots(call.ship)
-  claim only_loaded(old self, self, call)
-  claim loads_no_cargo(old self, self)
-  claim only_traded_empties(old self, self, call)
+  claim only_empties_cross(old self, self, call)
+  claim empties_are_conserved(old self, self, call)
+  claim @orders == old @orders and @slots == old @slots
   claim @waiting_for(call) == old @waiting_for(call)
   claim @cargo_on(call.ship) == old @cargo_on(call.ship)
   claim @empties_on(call.ship) == min(wanted, old @empties_on(call.ship) + old @spare_at(call.port))
 
   goal = min(wanted, @empties_on(call.ship) + @spare_at(call.port))
   while @empties_on(call.ship) != goal {
-    invariant only_traded_empties(old self, self, call)
+    invariant empties_are_conserved(old self, self, call)
     invariant @waiting_for(call) == old @waiting_for(call)
     invariant @cargo_on(call.ship) == old @cargo_on(call.ship)
     decreases (goal - @empties_on(call.ship)).abs()

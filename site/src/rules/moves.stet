@@ -37,11 +37,24 @@ pub spec fn follows_withdrawal(
 ) -> Bool {
   match was {
     :returning(on) if on == ship => now == :empty(port)
-    :laden(on, _, to) if on == ship => {
-      if to == port { is_delivered(now, to, hour) } else { now == :booked(port, to, hour) }
+    :laden(on, _, to) if on == ship => is_landed(now, to, port, hour)
+    else => now == was
+  }
+}
+
+// The cargo that the ship has for this port is landed, and no other box moves.
+pub spec fn follows_discharge(was: Status, now: Status, call: Call, hour: Int) -> Bool {
+  match was {
+    :laden(on, off_at, to) if on == call.ship and off_at == call.port => {
+      is_landed(now, to, call.port, hour)
     }
     else => now == was
   }
+}
+
+// Cargo is delivered if this is its customer's port, and otherwise begins to wait there.
+spec fn is_landed(now: Status, to: Port, port: Port, hour: Int) -> Bool {
+  if to == port { is_delivered(now, to, hour) } else { now == :booked(port, to, hour) }
 }
 
 // Unpacking takes three days.
