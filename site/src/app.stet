@@ -6,6 +6,7 @@ import shading { vec2 }
 import site
 import widgets/toasts
 import widgets/tooltips
+import ./page/drawing
 import ./page/figures
 import ./page/following { Following }
 import ./page/help { Help }
@@ -13,6 +14,7 @@ import ./page/history { History }
 import ./page/logbook/legs
 import ./page/logbook/panel
 import ./page/margins
+import ./page/overlay
 import ./page/pointer
 import ./page/services { Services }
 import ./page/state
@@ -53,7 +55,7 @@ task play {
     state.step(min(now - last_frame, 250.0) / 1000.0)
     last_frame = now
     graphics.resize_to_display(canvas)
-    scene.draw(canvas, state.world, terrain, legs.highlight(), pointer.overlay())
+    scene.draw(canvas, state.world, terrain, legs.highlight(), overlay.strokes_now())
   }
 }
 
@@ -69,18 +71,18 @@ task play_unseen {
 
 view Page() {
   <main class="dark" on.keydown={help.press(event)}>
-    <div class="map" on.wheel.prevent={pointer.wheel(event)} on.keydown.escape={pointer.give_up()}>
+    <div class="map" on.wheel.prevent={pointer.wheel(event)} on.keydown.escape={drawing.give_up()}>
       // Unless the map can take the focus, a browser gives any touch that's near a tag to the tag.
       <canvas
         role="img"
         tabindex="0"
         aria-label="A map of an invented world, where ships carry full containers west and empty ones back east."
-        class.on-port={pointer.hovered is not none}
+        class.on-port={pointer.hovered_harbor is not none}
         on.mount={@screen = element}
-        on.pointerdown={pointer.press(event)}
-        on.pointermove={pointer.move(event)}
-        on.pointerup={pointer.lift(event)}
-        on.pointercancel={pointer.cancel(event)}
+        on.pointerdown={pointer.press(event, :canvas)}
+        on.pointermove={pointer.move(event, :canvas)}
+        on.pointerup={pointer.lift(event, :canvas)}
+        on.pointercancel={pointer.cancel(event, :canvas)}
         on.pointerleave={pointer.leave()}
         on.keydown={pointer.steer(event)}
       ></canvas>

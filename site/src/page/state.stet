@@ -9,7 +9,7 @@ import ../rules/diary { Diary }
 import ../rules/fleet { Line }
 import ../rules/forecast { Margin }
 import ../rules/logbook { Logbook }
-import ../rules/ports { Exports, Port }
+import ../rules/ports { Port, max_exports }
 import ../rules/report { Report }
 import ../world { World }
 
@@ -65,8 +65,9 @@ pub fn step(seconds: F64) {
   }
 }
 
-pub fn set_exports(port: Port, exports: Exports) {
-  @world.shipping.trade.set_exports(port, exports)
+// A drag or a key that goes past either limit stops at it.
+pub fn set_exports(port: Port, wanted: Int) {
+  @world.shipping.trade.set_exports(port, wanted.clamp(0, max_exports))
   refresh()
 }
 
