@@ -51,6 +51,8 @@ pub fn Shipping.season(self) -> Season { calendar.season_of(@week()) }
 
 // The first of its ships arrives just after `hour`.
 pub fn Shipping.open(edit self, take service: Service, wanted: Size, hour: Int) -> Line {
+  claim resizes_no_ship(old @ledger, @ledger)
+
   line = @fleet.open(service, wanted, hour)
   opened = @fleet.services[line]
   for ship in opened.ships { @ledger.launch(ship.id, opened.class.slots) }
@@ -58,8 +60,17 @@ pub fn Shipping.open(edit self, take service: Service, wanted: Size, hour: Int) 
 }
 
 pub fn Shipping.add_ship(edit self, line: Line) {
+  claim resizes_no_ship(old @ledger, @ledger)
+
   ship = @fleet.add_ship(line, @hour) else return
   @ledger.launch(ship, @fleet.services[line].class.slots)
+}
+
+// Only a ship that was laid up has been given slots.
+spec fn resizes_no_ship(before: Ledger, after: Ledger) -> Bool {
+  every ship: ShipId {
+    before.slots[ship] == 0 or after.slots[ship] == before.slots[ship]
+  }
 }
 
 pub fn Shipping.withdraw_ship(edit self, line: Line) { @fleet.withdraw_ship(line) }
