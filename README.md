@@ -1,31 +1,103 @@
 # Where the Empties Go
 
-On an invented globe, the east sells far more than it buys. Full containers cross the ocean and pile
-up in the west, and each week a planner looks for the cheapest way to bring the empties back. A
-ship's wake is a solid amber ribbon for its cargo, and a chain of hollow rings for its empties.
+This is a web page that shows a logistics student what exports hide, which is the empty containers
+that have to come back. On an invented globe, the east sells far more than it buys. Full boxes cross
+the ocean and pile up in the west, and each week a planner looks for the cheapest way to return the
+empties in ships' spare slots. You draw the shipping services and change the trade, and a logbook
+tells you what came of it.
 
-- **Drag from port to port** to draw a service. Its ships follow your line, and go round any land.
-- **Drag a port's tag up or down** to change its trade from next Monday, and watch the stacks shift.
-- **Tap a box** to follow it. Drag the sea to turn the globe, and scroll or pinch to zoom.
-- **Open the logbook**, or press L, to see what sailed, where the empties went and what they cost.
-- **Press the size in a service's row** to switch its ships between 12 and 24 slots.
+## Running it
+
+The page is written in Stet. You need the Stet toolchain, node 22.15 or later, and a browser with
+WebGPU. Run these from the top of the project.
+
+    stet run      # This serves the page, and prints its address.
+    stet prove    # This proves the claims.
+    stet test     # This runs the tests. It needs Chromium, and takes several minutes.
+
+On the map, a ship's wake is a solid amber ribbon for its cargo, and a chain of hollow rings for its
+empties. Each port has a tag that bears its name, and the strip below the map is the dock.
+
+- Drag from port to port to draw a service. Its ships follow your line, and go round any land.
+- Drag a port's tag up or down to change its trade from next Monday, and watch the stacks shift.
+- Tap a box to follow it. Drag the sea to turn the globe, and scroll or pinch to zoom.
+- Open the logbook to see what sailed, where the empties went and what they cost.
+- In the dock, add ships or take them off, or press a service's size to switch between 12 and 24
+  slots. Give the planner a safety margin, or turn it off and see who starves.
 - The keyboard can do each of those too. Press ? to see how.
-- Add ships or take them off, give the planner a safety margin, or turn it off and see who starves.
 
-It's written in Stet, and needs a browser with WebGPU.
+## An example
 
-    stet run      # serves it, and prints the address
-    stet prove
-    stet test
+No ship calls at the island of Tamoa when the page opens, so all of its trade is refused. This gives
+it a service.
 
-## Its rules
+1. Run `stet run`, and open the address that it prints, which is http://127.0.0.1:8080.
+2. Press P to pause while the date still says "Year 1, week 16". A week lasts about eight seconds,
+   so reload the page if you miss it.
+3. Click Logbook, and then "4 weeks". It says that 50.0 orders a week are filled, 0.0 lost and 23.0
+   refused. Press L to close it.
+4. Click Tamoa's tag and press Enter. Then click Solano's tag and press Enter twice. The page says
+   "The Tern line opens with 2 ships."
+5. Press P to play on, and press it again when the date says "Year 1, week 21".
+6. Press L. The logbook now covers "Year 1, weeks 17 to 20", and gives these figures.
 
-A *call* is a ship's stop at a port. Cargo is *booked* on a ship when it's waiting at that port and
-is meant to take that ship. A port is *nearer* if the quickest journey from it to the cargo's
-customer is shorter.
+| Filled a week | Lost a week | Refused a week | Cost a week |
+|-|-|-|-|
+| 59.5 | 0.0 | 13.5 | $20,700 to $20,900 |
 
-These are **proved** of the boxes, whatever is drawn and whatever is planned. The claims are in
-ledger.stet and moves.stet, in site/src/rules.
+Its Ports tab shows that Tamoa filled all 16 of its orders. Only the cost depends on the hour at
+which you paused in week 16.
+
+## What's proved and what's only tested
+
+The proofs are about the boxes. Whatever is drawn and whatever is planned, they show that none is
+lost, that no ship is overloaded, and that an empty never pushes out booked cargo or leaves a port
+that needs it this week. They also cover parts of booking cargo, sizing ships and adding up the
+logbook. **Below, a sentence is proved only if it ends in "(proved)", or its list says so. The
+others are only tested.** The claims are in site/src/rules, and ledger.stet has most of them.
+
+Each proof covers one step, and takes on trust what that step is given. So these are only tested:
+
+- Everything about the plan, including that it's the cheapest, and that each ship is asked for the
+  empties that were planned.
+- The routes: which ports are linked, how long journeys and drawn loops take, where a ship goes
+  next, which ships take cargo that has waited under a week, and which nearer port it gets off at.
+- Which orders a port gets, and that it goes on to fill the ones that it accepted. Also which cargo
+  is canceled, and that each step is taken at the right hour and the right port.
+- Each of the logbook's figures by itself, including the money and the totals behind the headline.
+- All that the page shows, and what its controls do. Those tests use a GPU and a touch screen that
+  are simulated in software, and the page hasn't been tried on real ones.
+
+It's checked at run time that a service has at least two stops, that a ship which calls has a
+service, that only a ship that's laid up is launched, and that a logbook has a week to cover.
+
+The tests go about it in these ways:
+
+- An audit follows each box, hour by hour, through random games in which services open, close and
+  switch size. It works out the orders, the journeys and each ship's size for itself, and checks
+  each booking. In the same games a clerk keeps a second logbook, and compares every period each
+  week.
+- On small forecasts, the plan is compared with every legal loading. With 24 ships and 9 to 16
+  weeks, a referee looks for a better one among those that leave the same calls short. In a sample
+  year with all 24 ships, each sails with just the empties that were planned.
+- In nine weeks of steady trade between two ports, no order is lost that a ship could have brought a
+  box for. With weekly calls, that holds for half a year, on loops of up to 14 weeks.
+- In two sample worlds, one quick ship beside a long loop costs under 1% of its trade, or adds to
+  it. Other sample years have to give exact figures.
+- The page's figures and pixels are read back, and it's worked by mouse, wheel, keys, finger and
+  pinch. At 390 by 800, a line is dragged from every port to every other's tag. Drags to the tags'
+  corners are tried at three other sizes, two of them zoomed in.
+- Ships are moored in a crowd at each port, and with all 24 on one short loop.
+
+## The rules
+
+A *call* is a ship's stop at a port, and a *working* ship is one that isn't being withdrawn. Cargo
+is *booked* on a ship when it's waiting at that port and is meant to take that ship. A port is
+*nearer* if the quickest journey from it to the cargo's customer is shorter.
+
+### Rules that must always hold
+
+These are all proved.
 
 - There are always 720 containers, and each is in exactly one place.
 - No ship carries more than its slots, at the size that it has.
@@ -35,200 +107,168 @@ ledger.stet and moves.stet, in site/src/rules.
 - Within those rules, a ship takes as many empties as it's asked to, if they're there.
 - A call moves boxes only between that ship and that port. Cargo keeps its exporter and its
   customer, and is unpacked only at that customer's port. What a full ship leaves goes on waiting.
-- A box's wait on a quay begins when it's filled or landed there, and nothing restarts it.
-- A withdrawn ship lands all of its boxes at one port, and no other box moves.
-- Loading and unloading a ship always ends, and can't crash unless the count of hours overflows.
-- Filling an order turns one of that port's empties into cargo for that customer. Nothing else that
-  happens to a box or a ship strikes off an order.
-- An import is empty once its three days are up, and not before.
-- Canceling takes the goods out of only one quay's boxes for one customer.
-
-These are **proved** of the services, in ledger.stet, routes.stet, service.stet, fleet.stet and
-shipping.stet. A *working* ship is one that isn't being withdrawn.
-
-- Once a box has waited a week on a quay, no working ship that would bring it nearer sails without
-  it, unless all of its slots hold cargo. That sets no limit on the wait: where ships keep coming
-  full, it can be years.
 - Cargo is only booked on a ship that will land it at a nearer port. So while the services stay as
   they are, it never goes round in circles.
-- A port accepts a customer's orders unless there's no route, or too much of their cargo is waiting.
-  The limit is given below.
-- A loop of up to three weeks starts with ships of 12 slots, and a longer one with 24.
-- A switch changes that service's chosen size and nothing else in the fleet, and a second undoes it.
-- A working ship leaves each call at its service's chosen size. If more cargo stays aboard than that
-  holds, it has just that cargo's slots, and sails with no empty and no box that it didn't come in
-  with. It changes size at no other time, and its call changes no timetable.
+- Loading and unloading a ship always ends, and can't crash unless the count of hours overflows.
 
-These are **proved** of the logbook, in journal.stet, ledger.stet, shipping.stet, logbook.stet and
-headline.stet.
+These are only tested.
 
-- Every port's balance of empties adds up exactly. It starts and ends with counts of the empties
-  that were really there, and counting them moves no box.
-- Each call of a working ship is written down as one sailing, with the cargo and the empties that
-  are really aboard. With its spare slots, they add up to the slots that the ship then has.
-- A leg's full, empty and spare add up to the slots of its sailings. Only that total is proved.
-- The headline's averages are rounded correctly, with halves going up.
-
-Each proof covers one step, and takes on trust what that step is given. These are **only tested**:
-
-- Everything about the plan, including that it's the cheapest, and that each ship is asked for the
-  empties that were planned.
-- The routes: which ports are linked, how long journeys and drawn loops take, where a ship goes
-  next, which ships take cargo that has waited under a week, and which nearer port it gets off at.
-- Which orders a port gets, and that it goes on to fill the ones that it accepted. Also which cargo
-  is canceled, and that each step is taken at the right hour and the right port.
-- Each of the logbook's figures by itself, including the money and the totals behind the headline.
-- All that the page shows, and what its controls do.
-
-The tests check these:
-
-- Every order is filled, lost or refused. Once exports stop, all cargo arrives unless it's left with
-  no route. A second set of books follows each box, hour by hour, through random games in which
-  services open, close and switch size. It also works out the journeys and each ship's size for
-  itself, and checks each booking.
-- In the same games, a clerk keeps a second logbook, and compares all three periods each week. That
-  checks when a port's empties are counted, which column each is in, where it last became empty,
-  each sailing's week and row, each leg's figures, the two kinds of refusal, and the spending.
-- The trade goes the same way whether or not the logbook is used, or a size is switched and switched
-  straight back. Until one is switched, or a loop takes over seven weeks, sample years give the
-  figures that they always did.
-- A ship that's added has the chosen size, and each ship is drawn at the size that it has. Within
-  one round trip of a switch that's left standing, every working ship has that size, however busy it
-  is.
-- In two sample worlds, one quick ship beside a long loop costs under 1% of its trade, or adds to
-  it.
 - No plan asks for a box that its port needs this week.
-- Unless its search is stopped, as described below, the plan is the best of all the loadings that
-  take no such box. On small forecasts it's compared with every one of them. With 24 ships and 9
-  to 16 weeks, a separate search looks for a better one among those that leave the same calls short.
-- In nine weeks of steady trade between two ports, no order is lost that a ship could have brought a
-  box for. With weekly calls, that holds for half a year, on loops of up to 14 weeks.
-- The planner looks as far ahead as the rule below says, whatever the services.
-- Until the trade or the services change, or an order is refused for a backlog or filled late, the
-  forecast knows just how many slots cargo will leave at each call, even just after a switch.
-- The forecast counts on no slot of a ship that's being withdrawn. In a sample year with all 24
-  ships, each sails with just the empties that were planned.
-- Lanes stay at sea, and the picture's piles hold what the ledger says. No moored ship lies on
-  another, with a crowd at any port or all 24 on one short loop.
-- At 390 by 800, a drag from any port to any other's tag ends at that port. So do drags to the tags'
-  corners at three other sizes, two of them zoomed in. A pinch that begins on a tag, a port or the
-  sea zooms, and leaves every port's exports as they were.
-- The ports, ships, boxes, wakes and shortages are drawn where they should be, and the page's
-  figures are right. Messages keep clear of the followed box's card, in windows from 320 to 1,440
-  pixels wide. The nine tags are in view and apart at 390 by 800, and beside the logbook at 1,440 by
-  900. At 390 by 800 they hide no box in any yard as the page opens. At both sizes, each of six
-  services' controls can be reached. The mouse, the wheel, the keys, a finger and a pinch do what
-  they should. Those tests use a GPU and a touch screen that are simulated in software. It hasn't
-  been tried on real ones.
+- Every order is filled, lost or refused.
+- Once exports stop, all cargo arrives unless it's left with no route.
 
-It's **checked at run time** that a service has at least two stops, that a ship which calls has a
-service, that only a ship that's laid up is launched, and that a logbook has a week to cover.
-
-Where SPEC.md is silent, the world goes by these:
+### Orders
 
 - A port sells only to other shores, and the more it sells, the less it buys.
-- An order is lost if it has no box by the end of its week. It's refused if no service leads to its
-  customer, or if on Monday at least three weeks and six boxes of that port's cargo for that
-  customer are waiting, on any quay. A week is that customer's orders from that port in this week.
-  So with 12 orders, all are accepted if 41 boxes are waiting, and all are refused if 42 are.
-- Cargo is booked on a ship that brings it nearer, and makes its journey at most half as long again
-  as the quickest. Nearer means that the ship goes on to a port from which the quickest journey to
-  the customer is shorter. Of those ports, the cargo gets off at the one that makes its whole
-  journey shortest, or the last if there's a tie. Each boarding counts as five days.
-- A box is overdue once it has waited 168 hours on one quay, from the hour when it was filled or
-  landed there. All of that quay's cargo for its customer is then booked on any ship that calls and
-  would bring it nearer, however slow. The oldest goes first.
-- Cargo and empties both change ships where services meet. Unpacking takes three days.
+- On Monday a port accepts a customer's orders unless no service leads there, or at least three
+  weeks and six boxes of its cargo for that customer are waiting, on any quay (proved). A week is
+  that customer's orders from that port in this week. So with 12 orders, all are accepted if 41
+  boxes are waiting, and all are refused if 42 are.
+- Filling an order turns one of that port's empties into cargo for that customer, and nothing else
+  that happens to a box or a ship strikes off an order (proved).
+- An order is lost if it has no box by the end of its week.
+
+### Cargo
+
+- Cargo is booked on a ship that makes its journey at most half as long again as the quickest. Each
+  boarding counts as five days. Of the nearer ports that the ship goes on to, the cargo gets off at
+  the one that makes its whole journey shortest, or the last if there's a tie.
+- Cargo and empties both change ships where services meet.
+- A box's wait on a quay begins when it's filled or landed there, and nothing restarts it (proved).
+- A box is overdue once it has waited 168 hours. No working ship that would bring it nearer then
+  sails without it, however slow, unless all of its slots hold cargo (proved). The rest of that
+  quay's cargo for its customer is booked on that ship too, and the oldest goes first. That sets no
+  limit on the wait, which can be years where ships keep coming full.
+- An import is empty once its three days of unpacking are up, and not before (proved).
+- Cargo that's left with no route is canceled on Monday. Canceling takes the goods out of only one
+  quay's boxes for one customer (proved).
+
+### Services
+
+- There are 24 ships and at most six services, of up to 12 stops.
+- A ship that's withdrawn goes no further than its next port. It lands all of its boxes at one port,
+  and no other box moves (proved).
+- Withdrawn ships, and a closed service's place among the six, are free only once the ships reach
+  port. On a paused page they never do.
+- Adding a ship while one is being withdrawn keeps that one, at the size that it has.
+
+### The sizes of ships
+
+- A service's size begins at 12 slots if its loop takes up to three weeks, and at 24 if it's longer
+  (proved). A ship joins at the size that its service then has.
+- That size can be switched at any time, unless the service is closing, and it costs nothing. The
+  service's row and its slots a week show the choice at once. A switch changes nothing else in the
+  fleet, and a second undoes it (proved). So switching back before the next hour changes nothing.
+- A working ship leaves each call at its service's size, if the cargo that stays aboard fits
+  (proved). It's loaded at that size, and puts ashore the empties that don't fit.
+- If that cargo doesn't fit, the ship has just that cargo's slots, and sails with no empty and no
+  box that it didn't come in with (proved). It still has 12 slots within one round trip of a switch
+  that's left standing, however busy it is.
+- A ship changes size only at its own call, which changes no timetable (proved). One that's already
+  moored has had its call.
+- A ship is drawn at the size that it has, and one that's shrinking is drawn large until it has 12.
+  Boxes that no longer fit stand on top of the others until they're lifted.
+
+### The planner
+
 - Each Monday the planner takes the longest round trip of any service with a working ship, rounds it
   up to whole weeks, and adds two. It looks that far ahead, but at least nine weeks and at most 16.
-  Its line gives the weeks of the plan that it has made.
+- Its forecast knows just how many slots cargo will leave at each call, until the trade or the
+  services change, or an order is refused for a backlog or filled late. It allows for ships that are
+  changing size, and counts on no slot of one that's being withdrawn.
+- It doesn't foresee a new season, or later refusals for a backlog. Surprises are what the margin is
+  for. A margin can lose orders where boxes are scarce, since one port's spares may then come before
+  another's real orders.
 - The best plan covers the most of this week's orders, then of next week's, and so on. After that it
   has the most boxes there by Monday and not just by Sunday, then costs least, and then lifts
   latest.
-- So that a Monday can't stall the page, the search for that plan stops once the flow networks that
-  it has solved add up to 10,000 links. With all 24 ships that's about nine solves of a nine-week
-  plan, or five of a 16-week one. It then takes the best legal plan that it has seen, or a rationed
-  one if that's better, in which each call that would take a needed box is held to what its port can
-  spare. In 12,800 weeks of random games on the map, most with a long loop, no search was stopped.
-- The planner doesn't foresee a new season, or later refusals for a backlog. Surprises are what the
-  margin is for.
-- A margin can lose orders where boxes are scarce, since one port's spares may then come before
-  another's real orders.
-- The planner's line tells Monday's plan. It stays the same all week, even if the ships that were to
-  lift those empties are withdrawn.
-- Cargo that's filled late may take slots that were planned for empties.
-- A ship that's withdrawn lands everything at its next port. Cargo that's left with no route is
-  taken out of its boxes on Monday.
-- Withdrawn ships, and a closed service's place among the six, are free only once the ships reach
-  port. On a paused page they never do.
-- There are 24 ships and at most six services, of up to 12 stops. A loop of up to three weeks starts
-  with ships of 12 slots, and a longer one 24.
-- A tall heap's boxes are drawn smaller, so go by its tag for the number of empties. A port with no
-  service gives that too.
+- The planner finds the best plan, unless its search is stopped. So that a Monday can't stall the
+  page, that happens once the flow networks that it has solved add up to 10,000 links. With all 24
+  ships that's about nine solves of a nine-week plan, or five of a 16-week one. It then takes the
+  best legal plan that it has seen, or a rationed one if that's better, in which each call that
+  would take a needed box is held to what its port can spare. In 12,800 weeks of random games on the
+  map, most with a long loop, no search was stopped.
+- Monday's plan stands all week, as far as the slots allow. A switch of size, or cargo that's filled
+  late, may take slots that were planned for empties.
+- The planner's line in the dock tells that plan, and how many weeks it covers. It stays the same
+  all week, even if the ships that were to lift those empties are withdrawn.
+
+### The logbook
+
+- The logbook tells what happened, never what was planned, and using it changes nothing in the
+  trade.
+- It covers the last 4, 13 or 52 finished weeks, or as many as there have been. Those before the
+  page opened count.
+- Each call of a working ship is one sailing, with the cargo and the empties that are really aboard.
+  With its spare slots, those add up to the slots that the ship then has (proved). A sailing belongs
+  to the week of its call, and a withdrawn ship's last call isn't one.
+- A leg's full, empty and spare add up to the slots of its sailings (proved, but only as a total).
+- A running service has a row for each leg of its loop, even before it has sailed. A closed one
+  stays while the period has a sailing of it, and a later one with its name has its own rows. A
+  service counts as closed from when its last ship is told to withdraw.
+- Pointing at a running service's row lights that leg on the map, and no other.
+- An order that has no route and a backlog too is counted as refused for having no route.
+- A port's empties at the start, plus those unpacked, emptied of canceled cargo and landed, less
+  those filled and lifted, are its empties at the end (proved). Both ends are counts of the empties
+  that were really there, and counting them moves no box (proved).
+- An empty that changes ships is landed and lifted, even within an hour, and one that stays aboard
+  is neither. One that's put ashore to make room for cargo, or by a withdrawn ship, is landed.
+- A box last became empty where it was unpacked, had its cargo canceled or began the world, however
+  long ago, and whatever ships it has taken since.
+- Spending is $150 for each lift, and $1 for each empty aboard at the end of each hour.
+- The headline has orders to one decimal and whole dollars. Its averages are rounded to the nearest,
+  with halves going up (proved). One that's kept stays until it's replaced or cleared, and the
+  differences are between the figures as they're shown.
+
+### Gestures
+
 - A line that's let go on a tag ends at that tag's port, unless it has 12 stops already. A port that
   it passed on the way is a stop too, even one that lies under the tag, but a tag that it only
   crossed isn't.
 - Two fingers on the map are a pinch, even on tags. If the first had moved a tag, that port's
   exports go back to what they were when it came down, though orders that a Monday took meanwhile
   stand. The finger that's left only turns the globe.
+
+### What the page shows
+
+- Lanes stay at sea, and the piles hold the boxes that are really there. A tall heap's boxes are
+  drawn smaller, so go by its tag for the number of empties. A port with no service gives that too.
 - The four figures of "Where the 720 boxes are" are for the same hour as the tags. Its chart has a
   point for the start of each day.
-- In a window up to 500 pixels wide the tags are narrower, and four hang to one side of their yards.
-  A heap that grows tall or wide can still reach under one.
-- Ships at one berth make room for each other. That's only in the picture, and delays none of them.
+- No moored ship lies on another. They make room only in the picture, which delays none of them.
   Ships that are under way may still cross, out at sea or in a very crowded harbor.
+- The logbook opens to the left of the map. In a window up to 1,050 pixels wide it covers the map
+  instead.
+- The nine tags are in view and apart at 390 by 800, and beside the logbook at 1,440 by 900. At both
+  sizes, each of six services' controls can be reached.
+- In a window up to 500 pixels wide the tags are narrower, and four hang to one side of their yards.
+  At 390 by 800 they hide no box as the page opens, but a heap that grows can reach under one.
+- Messages keep clear of the followed box's card, in windows from 320 to 1,440 pixels wide.
+
+### Limits
+
 - Nothing is saved. A reload is how a student starts again.
-
-A service's size of ship can be switched at any time, unless it's closing, and that costs nothing.
-
-- Its row and its slots a week show the choice at once, and a ship that's added has that size.
-  Adding a ship while one is being withdrawn keeps that one, at the size that it has.
-- A ship changes size only as it arrives at a port, and is loaded at its new size in that call. One
-  that's already moored has had its call. It's drawn at the size that it has, and boxes that no
-  longer fit stand on top of the others until they're lifted.
-- A ship grows at its next call. It shrinks at the first where the cargo that stays aboard fits in
-  12 slots, and puts ashore the empties that don't fit.
-- Until then it has, for each sailing, only as many slots as the cargo that stays aboard. So it
-  takes on no cargo and puts all of its empties ashore, and the cargo that it leaves goes on
-  waiting. No cargo is landed early, and it has 12 slots within one round trip.
-- It's drawn large until it has 12. Switched back, it has 24 again from its next call.
-- This week's plan stands, as far as the slots allow, and next Monday's allows for the switch.
-- Switching changes no ship's timetable, and the size of no other service's ships. Switching back
-  before the next hour changes nothing. Until a size is switched, every ship keeps its first one.
-
-The logbook tells what happened, never what was planned, and changes nothing in the trade.
-
-- It covers the last 4, 13 or 52 finished weeks, or as many as there have been. Those before the
-  page opened count.
-- A sailing belongs to the week of the call that loaded it, and a withdrawn ship's last call isn't
-  one. A leg's full, empty and spare slots add up to those that sailed, and each sailing counts at
-  the slots that its ship then had. One that can't yet shrink has them all full, and none to spare.
-- A running service has a row for each leg of its loop, even before it has sailed. A closed one
-  stays while the period has a sailing of it, and a later one with its name has its own rows. A
-  service counts as closed from when its last ship is told to withdraw.
-- An order that has no route and a backlog too is refused for having no route.
-- A port's empties at the start, plus those unpacked, emptied of canceled cargo and landed, less
-  those filled and lifted, are its empties at the end. One that changes ships is landed and lifted,
-  even within an hour, and one that stays aboard is neither. One that's put ashore to make room for
-  cargo, or by a withdrawn ship, is landed.
-- A box last became empty where it was unpacked, had its cargo canceled or began the world, however
-  long ago, and whatever ships it has taken since.
-- Spending is $150 for each lift, and $1 for each empty aboard at the end of each hour.
-- The headline has orders to one decimal and whole dollars, and halves round up. One that's kept
-  stays until it's replaced or cleared. The differences are between the figures as they're shown.
-- Pointing at a running service's leg lights its row. No other row is lit.
-- It opens to the left of the map. In a window up to 1,050 pixels wide it covers the map instead.
+- At 1,024 by 768, the dock has to be scrolled sideways to reach the services' buttons.
 
 ## The code
 
-In site/src, rules/ has the trade, in whole numbers, and shipping.stet is the place to start. map/
-has the globe and its sea lanes, motion/ moves things smoothly from one hour to the next, picture/
-has the shaders, and page/ has the controls, with the logbook's in page/logbook/. The planner runs
-as Wasm. In the games that were timed, the slowest Monday with 24 ships and a 16-week plan then took
-a fifth of a second.
+It's all in site/src, and each file's tests are beside it.
 
-The 15 weeks before the page opens are played when it's built, which Stet notes as slow. That adds
-64 KB to the download, for 250 KB in all, and cuts the scripts' time at loading from 570 ms to 155.
+- rules/ has the trade, in whole numbers, and shipping.stet is the place to start. Only ledger.stet
+  moves a box. Each Monday forecast.stet makes an outlook, and planner.stet searches for a plan by
+  solving what network.stet builds from it.
+- map/ has the globe and its sea lanes, motion/ moves things smoothly from one hour to the next, and
+  picture/ has the shaders.
+- page/ has the controls, with the gestures in pointer.stet and the logbook in page/logbook/.
+- helpers.tests has the ways to open and work the page, and rules/helpers.tests the ways to play the
+  trade without it.
+
+The spec functions, moves.stet, audit.tests, clerk.tests and referee.tests look like copies of the
+code that they check. Keep them apart from it, so that one slip can't change both.
+
+The planner runs as Wasm. In the games that were timed, the slowest Monday with 24 ships and a
+16-week plan took a fifth of a second. The 15 weeks before the page opens are played when it's
+built, which Stet notes as slow, so that it loads quickly. The download is 250 KB.
 
 The page uses Stet's look, icons, dialog, toasts, tooltips, shortcuts, gestures and tabs, and
 extra/data_table for the logbook's tables. It leaves out extra/zoomable, which is for a picture with

@@ -366,3 +366,28 @@ test "on a phone, no tag hides a box of any heap as the page opens" {
     expect caption.x >= 0 and caption.x + caption.width <= 390
   }
 }
+
+test "the README's example runs as shown" {
+  set_time_limit(20m)
+  tab = open_world(is_drawn: false, at_once: true)
+  wait(2s)
+  tab.press("p")
+  expect tab.texts(css("time")) == ["Year 1, week 16 Tue"]
+  for button in ["Logbook", "4 weeks"] { tab.click(button) }
+  expect tab.texts(css(".headline dd"))[..3] == ["50.0", "0.0", "23.0"]
+  tab.press("l")
+
+  tab.click("Tamoa's exports")
+  tab.press("enter")
+  tab.click("Solano's exports")
+  for _ in 0..2 { tab.press("enter") }
+  expect tab.is_visible("The Tern line opens with 2 ships.")
+
+  fast_forward(tab, weeks: 5)
+  for key in ["p", "l"] { tab.press(key) }
+  expect tab.texts(css("time")) == ["Year 1, week 21 Tue"]
+  expect tab.is_visible("Year 1, weeks 17 to 20")
+  expect tab.texts(css(".headline dd"))[..3] == ["59.5", "0.0", "13.5"]
+  tab.click("Ports")
+  expect tab.texts(css(".port-orders tbody tr"))[Int(Port.tamoa)] == "Tamoa 16 0 0 0"
+}

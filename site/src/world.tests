@@ -229,6 +229,22 @@ test "where boxes are scarce, a margin loses orders" {
   expect (last_year(world).filled, last_year(world).no_box) == (filled, lost)
 }
 
+type HourOfWeek = Int where 0 <= it < week_hours
+
+test "the README's example has its figures at whichever hour of week 16 the service is drawn" (
+  hour: HourOfWeek,
+) {
+  set_time_limit(120s)
+  var world = World()
+  play_until(edit world.shipping, world.shipping.hour + hour)
+  _ = world.open(drawn([:tamoa, :solano], :keyboard))
+  play_until(edit world.shipping, 20 * week_hours)
+  book = Logbook(world.shipping, 4)
+  expect (book.orders().filled, book.orders().no_box, book.orders().refused()) == (238, 0, 54)
+  expect book.ports[Int(Port.tamoa)].orders == Tally { filled: 16 }
+  expect 4 * 20_700 <= book.dollars() <= 4 * 20_900
+}
+
 fn albatross_slots(world: World) -> List<Int> {
   world.shipping.fleet.services[:albatross].ships.map(
     ship => Int(world.shipping.ledger.slots[ship.id])
